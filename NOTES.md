@@ -1,0 +1,21 @@
+# Notes
+
+## Open questions about the spec
+Each has the answer that the service gives today.
+
+1. **Ahead of what?** Oil still in the tanks belongs to somebody, so "taken minus produced" can't add up to zero. A partner's *position* is what it has loaded, minus its own part of every cargo that anyone has loaded. The tanks are one mixed pool, so a cargo or a loss is made of each partner's oil in proportion to what each has in them.
+2. **Who is eligible?** A partner that would be no further ahead than the limit once it had loaded a standard cargo. One with no share can't pay oil back, so the whole cargo also has to be covered by oil that it has produced and not yet taken.
+3. **What if a ship was loaded out of turn, or past the limit?** The entry is refused, unless the terminal gives a written `exception`. The oil has gone either way, so it then counts, and every statement shows the breach. Should an exception need a lawyer's consent?
+4. **What if nobody is eligible?** Nobody is given the cargo, even if the tanks will fill. The schedule says when they will, so that the lawyers can raise the limit.
+5. **At what price is a settlement?** The lawyers enter one with the limit. A settlement is only valued, and can't be recorded as paid, so a partner that has left keeps any position that's too small for a cargo.
+6. **May ownership be backdated?** Yes. Everything from its effective date is worked out again, which can show a past loading as out of turn.
+7. **Are there opening balances?** No. Everyone starts level, so a venture that's already running has to enter its history.
+
+## Rules that must always hold
+1. The amounts by which partners are ahead or behind add up to exactly zero barrels.
+2. The next cargo goes to the eligible partner furthest behind.
+3. A change in ownership affects only oil produced from its effective date onward.
+4. No partner is offered a cargo that would put it further ahead than the agreed limit.
+5. Every barrel produced is in the tanks, lost or loaded, once. The tanks never give more than they hold.
+6. The schedule never lets the tanks fill without saying so.
+7. Only the terminal records oil, only lawyers change the agreement, and no partner reads another's statement.
