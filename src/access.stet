@@ -1,0 +1,75 @@
+// Who is calling, and which rows they may reach. A statement takes each table from one of these
+// functions, and those that allow a write ask for the caller who may make it.
+
+import error
+import json { Json }
+import keys
+import sql { Row }
+import server/auth
+import server/http { SignedIn, Staff }
+import server/tables
+import server/verbs
+
+// ## Callers
+
+// The library knows a role by its position, and treats the last as staff. The others have no rank.
+// An account's role never changes.
+pub type Role = partner | terminal | lawyer | admin
+pub Role is Json
+pub Role is Row
+
+// The first migration adds this account.
+const admin_id: Str = "1"
+
+data TokenOwner is Row { id: Int, role: Role }
+
+// The admin's token is a setting. Every other is stored, as its hash.
+pub fn sign_in(request: http.SignInRequest, admin_token: keys.Key) -> auth.SignIn<Text> {
+  proof = auth.verify_key("ADMIN_TOKEN", request.bearer(), admin_token) catch e {
+    return auth.key_unavailable(e)
+  }
+
+  if proof is not none {
+    return auth.by_proof_lookup(proof, _ => :found(copy admin_id, Int(Role.admin)))
+  }
+
+  auth.by_hash(request.bearer(), hash => {
+    owner = Accounts.whole().find_by_token<TokenOwner>("token_hash", hash) else return :unknown
+    :found("{owner.id}", Int(owner.role))
+  })
+}
+
+// Returns the caller's account id, or refuses a caller in any other role.
+fn account_in_role(caller: SignedIn<Text>, role: Role) -> Int {
+  if caller.role != Int(role) { fail error.forbidden("Your role doesn't allow that.") }
+  caller.id.to_int() else panic("sign_in gives each caller the number of their account")
+}
+
+pub check Lawyer { pub account_id: Int }
+
+pub Lawyer is verbs.Caller<Text> {
+  checks = ["lawyer"]
+  fn admit(take by: SignedIn<Text>, _given: (), edit _tx: verbs.NoDatabase) -> Lawyer {
+    Lawyer { account_id: account_in_role(by, :lawyer) }
+  }
+}
+
+// ## Tables
+// The venture's records are joint, so everyone who is signed in may read them.
+
+pub type Accounts {}
+
+Accounts is tables.OfMember {
+  name = "account"
+  member_column = "id"
+}
+
+pub fn accounts(admin: Staff<Text>) -> sql.Writable<Accounts, sql.Everyone> {
+  Accounts.whole().for_staff(admin)
+}
+
+pub type Partners {}
+Partners is tables.Shared { name = "partner" }
+
+pub fn partners() -> sql.Rows<Partners> { Partners.rows().read_only() }
+pub fn partners_for(_: Lawyer) -> sql.Writable<Partners, sql.Everyone> { Partners.rows() }

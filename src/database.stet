@@ -1,0 +1,32 @@
+// The tables.
+import server/db
+import server/idempotency_sql
+
+pub type Migrations {}
+
+// At startup the server runs any of these that it hasn't run before. To change a table, add a step
+// at the end, and never edit one that has run.
+pub Migrations is db.Schema {
+  steps = [
+    // Another app has another id, so neither starts on the other's database.
+    db.app_id("8e6ebff9cdc7c3a7"),
+    idempotency_sql.create_table,
+    db.step(
+      "create_partner",
+      "create table partner (id bigserial primary key, name text not null unique)",
+    ),
+    db.step(
+      "create_account",
+      """
+        create table account (
+          id bigserial primary key,
+          name text not null,
+          role text not null,
+          partner_id bigint references partner,
+          token_hash bytea unique,
+          check ((role = 'partner') = (partner_id is not null)));
+        insert into account (name, role) values ('admin', 'admin')
+        """,
+    ),
+  ]
+}

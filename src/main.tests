@@ -1,0 +1,70 @@
+// These tests run the real server beside an empty database, on a simulated network and clock. The
+// clock starts on 2027-03-01.
+import json
+import keys { FakeKeys }
+import server/db { Schema }
+import server/scenarios { Reply, TestClient, anonymous, as_user }
+import server/test_db
+
+with scenarios
+
+const admin_token: Str = "the admin's token for tests"
+
+// The test database accepts any client, so its password is empty.
+with Keys, KeyChecks =
+  FakeKeys.with_keys([("DATABASE_URL", "".bytes), ("ADMIN_TOKEN", admin_token.bytes)])
+
+fn with_server(scene: fn()) { test_db.run(main, database.Migrations.steps, scene) }
+
+fn with_token(name: Str, token: Str) -> TestClient {
+  as_user(name).with_header("authorization", "Bearer {token}")
+}
+
+fn admin() -> TestClient { with_token("admin", admin_token) }
+
+fn add_account(role: Str, partner_id: Int? = none) -> TestClient {
+  var body = json.object().put("name", role).put("role", role)
+  if partner_id is some(id) { body = body.put("partner_id", id) }
+  id = admin().post("/accounts", body.finish()).int_at("id")
+  with_token("{role}{id}", admin().post("/accounts/{id}/token", "").text_at("token"))
+}
+
+// A refusal's status and code, such as "409 name_taken".
+fn refusal(reply: Reply) -> Text { "{reply.status()} {reply.text_at("code")}" }
+
+// ## Accounts and partners
+
+test "only the admin hands out tokens, and a new token ends the last one" {
+  with_server(() => {
+    lawyer = add_account("lawyer")
+    expect lawyer.get("/partners").status() == 200 and anonymous().get("/partners").status() == 401
+    expect lawyer.post("/accounts/2/token", "").status() == 403
+    expect admin().post("/accounts/2/token", "").status() == 201
+    expect lawyer.get("/partners").status() == 401
+  })
+}
+
+test "a lawyer registers each partner once" {
+  with_server(() => {
+    lawyer = add_account("lawyer")
+    expect lawyer.post("/partners", `{"name":"Abia"}`).status() == 201
+    expect refusal(lawyer.post("/partners", `{"name":"Abia"}`)) == "409 name_taken"
+    expect lawyer.post("/partners", `{"name":" "}`).status() == 400
+    expect admin().post("/partners", `{"name":"Bonny"}`).status() == 403
+    expect lawyer.get("/partners").json_at("items") == `[{"id":1,"name":"Abia"}]`
+  })
+}
+
+test "a partner's account, and no other, names a registered partner" {
+  with_server(() => {
+    _ = add_account("lawyer").post("/partners", `{"name":"Abia"}`)
+    for (body, status) in [
+      (`{"name":"a","role":"partner"}`, 400),
+      (`{"name":"a","role":"partner","partner_id":2}`, 400),
+      (`{"name":"a","role":"lawyer","partner_id":1}`, 400),
+      (`{"name":"a","role":"partner","partner_id":1}`, 201),
+    ] {
+      expect admin().post("/accounts", body).status() == status
+    }
+  })
+}
