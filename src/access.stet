@@ -73,3 +73,15 @@ Partners is tables.Shared { name = "partner" }
 
 pub fn partners() -> sql.Rows<Partners> { Partners.rows().read_only() }
 pub fn partners_for(_: Lawyer) -> sql.Writable<Partners, sql.Everyone> { Partners.rows() }
+
+pub type Ownerships {}
+Ownerships is tables.Shared { name = "ownership" }
+
+pub fn ownerships() -> sql.Rows<Ownerships> { Ownerships.rows().read_only() }
+pub fn ownerships_for(_: Lawyer) -> sql.Writable<Ownerships, sql.Everyone> { Ownerships.rows() }
+
+pub type Shares {}
+Shares is tables.Shared { name = "ownership_share" }
+
+pub fn shares() -> sql.Rows<Shares> { Shares.rows().read_only() }
+pub fn shares_for(_: Lawyer) -> sql.Writable<Shares, sql.Everyone> { Shares.rows() }

@@ -1,5 +1,6 @@
 // The tables.
 import server/db
+import server/db_rules
 import server/idempotency_sql
 
 pub type Migrations {}
@@ -27,6 +28,26 @@ pub Migrations is db.Schema {
           check ((role = 'partner') = (partner_id is not null)));
         insert into account (name, role) values ('admin', 'admin')
         """,
+    ),
+    db.step(
+      "create_ownership",
+      """
+        create table ownership (
+          id bigserial primary key,
+          effective_on date not null,
+          recorded_by bigint not null references account,
+          recorded_at timestamptz not null default now());
+        create table ownership_share (
+          ownership_id bigint not null references ownership,
+          partner_id bigint not null references partner,
+          percent numeric(9, 6) not null check (percent between 0 and 100),
+          primary key (ownership_id, partner_id))
+        """,
+    ),
+    db_rules.always(
+      "shares_add_up",
+      "ownership",
+      "100 = (select sum(percent) from ownership_share where ownership_id = ownership.id)",
     ),
   ]
 }

@@ -12,11 +12,13 @@ import server/http
 import ./access { Role }
 import ./accounts
 import ./database
+import ./ownership
 import ./partners
 
 fn add_routes(edit router: http.Router<Text>) {
   accounts.add_routes(edit router)
   partners.add_routes(edit router)
+  ownership.add_routes(edit router)
   router.health("/healthz", () => true)
 }
 

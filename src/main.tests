@@ -5,6 +5,7 @@ import keys { FakeKeys }
 import server/db { Schema }
 import server/scenarios { Reply, TestClient, anonymous, as_user }
 import server/test_db
+import ./units
 
 with scenarios
 
@@ -66,5 +67,56 @@ test "a partner's account, and no other, names a registered partner" {
     ] {
       expect admin().post("/accounts", body).status() == status
     }
+  })
+}
+
+// ## Ownership
+
+// Its partners have the ids 1, 2 and 3.
+data Venture { lawyer: TestClient, terminal: TestClient }
+
+fn new_venture() -> Venture {
+  venture = Venture { lawyer: add_account("lawyer"), terminal: add_account("terminal") }
+  for name in ["Abia", "Bonny", "Calabar"] {
+    expect venture.lawyer.post("/partners", json.object().put("name", name).finish()).status()
+      == 201
+  }
+
+  venture
+}
+
+fn shares_body(day: Str, shares: [(Int, units.Percent)]) -> Text {
+  items = shares.map(((id, percent)) => "\{\"partner_id\":{id},\"percent\":{percent}}")
+  "\{\"effective_on\":\"{day}\",\"shares\":[{items.join(",")}]}"
+}
+
+fn Venture.own(self, day: Str, shares: [(Int, units.Percent)]) -> Reply {
+  @lawyer.post("/ownership", shares_body(day, shares))
+}
+
+test "ownership changes are listed by date, with who entered them" {
+  with_server(() => {
+    venture = new_venture()
+    expect venture.own("2027-06-01", [(3, 66.666667), (1, 33.333333)]).status() == 201
+    expect venture.own("2027-01-01", [(1, 100)]).status() == 201
+
+    listed = venture.terminal.get("/ownership")
+    expect listed.text_at("items.0.effective_on") == "2027-01-01"
+    expect listed.int_at("items.0.recorded_by") == 2
+    expect listed.json_at("items.1.shares")
+      == `[{"partner_id":1,"percent":33.333333},{"partner_id":3,"percent":66.666667}]`
+  })
+}
+
+test "shares have to add up to 100%, with each registered partner once" {
+  with_server(() => {
+    venture = new_venture()
+    expect refusal(venture.own("2027-01-01", [(1, 50), (2, 49.999999)])) == "400 shares_not_100"
+    expect refusal(venture.own("2027-01-01", [])) == "400 shares_not_100"
+    expect refusal(venture.own("2027-01-01", [(1, 50), (1, 50)])) == "400 partner_repeated"
+    expect refusal(venture.own("2027-01-01", [(1, 50), (4, 50)])) == "400 unknown_partner"
+    expect venture.own("2027-01-01", [(1, 110), (2, -10)]).status() == 400
+    expect venture.own("0027-01-01", [(1, 100)]).status() == 400
+    expect venture.lawyer.get("/ownership").int_at("items.size") == 0
   })
 }

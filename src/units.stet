@@ -1,6 +1,10 @@
 // The quantities that the books are kept in. All are exact.
+import time { Date }
 
 pub type Barrels = Decimal(2)
 pub type Percent = Decimal(6)
 
 pub type Share = Percent where 0 <= it <= 100
+
+// A day as a caller may give it. The range catches a mistyped year.
+pub type Day = Date where 1950 <= it.year <= 2199, "must be from 1950 to 2199"
