@@ -4,6 +4,9 @@ import time { Date }
 pub type Barrels = Decimal(2)
 pub type Percent = Decimal(6)
 
+// One day's production, one loss or one cargo. The largest tankers carry about 3 million barrels.
+pub type Volume = Barrels where 0 <= it <= 10_000_000
+
 pub type Share = Percent where 0 <= it <= 100
 
 // A day as a caller may give it. The range catches a mistyped year.

@@ -1,0 +1,53 @@
+// What the lawyers have entered, and which of it applies on a given day.
+import time { Date }
+import ./units { Share }
+
+pub data Dated<T> { effective_on: Date, value: T }
+
+// Each list of changes is in the order of entry.
+pub data Agreement {
+  partners: Size,
+  ownership: List<Dated<List<Share>>> = [],  // Each has a share for every seat.
+}
+
+// Finds the latest change that has taken effect by `day`. Of two with the same date, the one that
+// was entered later replaces the other.
+fn find_in_force<T>(changes: [Dated<T>], day: Date) -> Size? {
+  claim (result is none) == changes.all(change => change.effective_on > day)
+  claim if result is some(found) { is_in_force(changes, found, day) }
+
+  var latest: Size? = none
+  for at, change in changes {
+    invariant (latest is none) == changes[..at].all(each => each.effective_on > day)
+    invariant if latest is some(found) { is_in_force(changes[..at], found, day) }
+    if change.effective_on > day { continue }
+    if latest is some(found) and changes[found].effective_on > change.effective_on { continue }
+    latest = at
+  }
+
+  latest
+}
+
+spec fn is_in_force<T>(changes: [Dated<T>], at: Int, day: Date) -> Bool {
+  0 <= at < changes.size and changes[at].effective_on <= day and every other in 0..changes.size {
+    date = changes[other].effective_on
+    date > day or date < changes[at].effective_on or (date == changes[at].effective_on and other <= at)
+  }
+}
+
+// Returns none before the first ownership takes effect.
+pub fn Agreement.shares_on(self, day: Date) -> read List<Share>? {
+  @ownership[try find_in_force(@ownership, day)].value
+}
+
+// Whether `after` is `before` with one more change of ownership, which takes effect on `date`.
+pub spec fn adds_ownership(before: Agreement, after: Agreement, date: Date) -> Bool {
+  after.ownership.size == before.ownership.size + 1
+    and after.ownership[..before.ownership.size] == before.ownership
+    and after.ownership[before.ownership.size].effective_on == date
+}
+
+pub proof fn earlier_shares_stay(before: Agreement, after: Agreement, date: Date, day: Date) {
+  require adds_ownership(before, after, date) and day < date
+  claim after.shares_on(day) == before.shares_on(day)
+}
