@@ -54,6 +54,15 @@ pub Lawyer is verbs.Caller<Text> {
   }
 }
 
+pub check Terminal { pub account_id: Int }
+
+pub Terminal is verbs.Caller<Text> {
+  checks = ["terminal"]
+  fn admit(take by: SignedIn<Text>, _given: (), edit _tx: verbs.NoDatabase) -> Terminal {
+    Terminal { account_id: account_in_role(by, :terminal) }
+  }
+}
+
 // ## Tables
 // The venture's records are joint, so everyone who is signed in may read them.
 
@@ -85,3 +94,9 @@ Shares is tables.Shared { name = "ownership_share" }
 
 pub fn shares() -> sql.Rows<Shares> { Shares.rows().read_only() }
 pub fn shares_for(_: Lawyer) -> sql.Writable<Shares, sql.Everyone> { Shares.rows() }
+
+pub type Movements {}
+Movements is tables.Shared { name = "movement" }
+
+pub fn movements() -> sql.Rows<Movements> { Movements.rows().read_only() }
+pub fn movements_for(_: Terminal) -> sql.Writable<Movements, sql.Everyone> { Movements.rows() }

@@ -20,6 +20,7 @@ fn find_in_force<T>(changes: [Dated<T>], day: Date) -> Size? {
   for at, change in changes {
     invariant (latest is none) == changes[..at].all(each => each.effective_on > day)
     invariant if latest is some(found) { is_in_force(changes[..at], found, day) }
+
     if change.effective_on > day { continue }
     if latest is some(found) and changes[found].effective_on > change.effective_on { continue }
     latest = at
@@ -31,7 +32,9 @@ fn find_in_force<T>(changes: [Dated<T>], day: Date) -> Size? {
 spec fn is_in_force<T>(changes: [Dated<T>], at: Int, day: Date) -> Bool {
   0 <= at < changes.size and changes[at].effective_on <= day and every other in 0..changes.size {
     date = changes[other].effective_on
-    date > day or date < changes[at].effective_on or (date == changes[at].effective_on and other <= at)
+    date > day
+      or date < changes[at].effective_on
+      or (date == changes[at].effective_on and other <= at)
   }
 }
 

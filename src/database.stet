@@ -49,5 +49,19 @@ pub Migrations is db.Schema {
       "ownership",
       "100 = (select sum(percent) from ownership_share where ownership_id = ownership.id)",
     ),
+    db.step(
+      "create_movement",
+      """
+        create table movement (
+          id bigserial primary key,
+          day date not null,
+          kind text not null check (kind in ('production', 'loss')),
+          barrels numeric(10, 2) not null check (barrels between 0 and 10000000),
+          recorded_by bigint not null references account,
+          recorded_at timestamptz not null default now());
+        create index movement_by_day on movement (day, id);
+        create unique index one_production_a_day on movement (day) where kind = 'production'
+        """,
+    ),
   ]
 }

@@ -12,13 +12,17 @@ import server/http
 import ./access { Role }
 import ./accounts
 import ./database
+import ./movements
 import ./ownership
 import ./partners
+import ./reports
 
 fn add_routes(edit router: http.Router<Text>) {
   accounts.add_routes(edit router)
   partners.add_routes(edit router)
   ownership.add_routes(edit router)
+  movements.add_routes(edit router)
+  reports.add_routes(edit router)
   router.health("/healthz", () => true)
 }
 

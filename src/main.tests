@@ -2,10 +2,11 @@
 // clock starts on 2027-03-01.
 import json
 import keys { FakeKeys }
+import tasks
 import server/db { Schema }
-import server/scenarios { Reply, TestClient, anonymous, as_user }
+import server/scenarios { Reply, TestClient, anonymous, as_user, wait }
 import server/test_db
-import ./units
+import ./units { Barrels }
 
 with scenarios
 
@@ -118,5 +119,103 @@ test "shares have to add up to 100%, with each registered partner once" {
     expect venture.own("2027-01-01", [(1, 110), (2, -10)]).status() == 400
     expect venture.own("0027-01-01", [(1, 100)]).status() == 400
     expect venture.lawyer.get("/ownership").int_at("items.size") == 0
+  })
+}
+
+// ## Production and losses
+
+// Abia owns 50%, Bonny 30% and Calabar 20%.
+fn owned_venture() -> Venture {
+  venture = new_venture()
+  expect venture.own("2027-01-01", [(1, 50), (2, 30), (3, 20)]).status() == 201
+  venture
+}
+
+fn Venture.record(self, path: Str, day: Str, barrels: Barrels) -> Reply {
+  @terminal.post(path, json.object().put("day", day).put("barrels", barrels).finish())
+}
+
+fn Venture.produce(self, day: Str, barrels: Barrels) -> Reply {
+  @record("/production", day, barrels)
+}
+
+fn Venture.lose(self, day: Str, barrels: Barrels) -> Reply { @record("/losses", day, barrels) }
+
+// One field of each item in a list, as in "50.00 30.00 20.00".
+fn column(reply: Reply, list: Str, field: Str) -> Text {
+  List.filled_by(reply.int_at("{list}.size"), at => reply.json_at("{list}.{at}.{field}")).join(" ")
+}
+
+fn Venture.figures(self, field: Str) -> Text {
+  column(@lawyer.get("/positions"), "partners", field)
+}
+
+test "production and losses are shared out, and put nobody ahead" {
+  with_server(() => {
+    venture = owned_venture()
+    expect venture.produce("2027-02-01", 1000).status() == 201
+    expect venture.lose("2027-02-01", 10.50).status() == 201
+
+    expect venture.figures("produced") == "500.00 300.00 200.00"
+    expect venture.figures("lost") == "5.25 3.15 2.10"
+    expect venture.figures("position") == "0.00 0.00 0.00"
+    expect venture.lawyer.get("/positions").json_at("stock") == "989.50"
+    expect column(venture.lawyer.get("/movements"), "items", "kind") == `"production" "loss"`
+    expect venture.lawyer.get("/movements?from=2027-02-02").int_at("items.size") == 0
+  })
+}
+
+test "a backdated sale moves only the oil produced from its date" {
+  with_server(() => {
+    venture = owned_venture()
+    for day in ["2027-02-01", "2027-02-02"] { _ = venture.produce(day, 1000) }
+    before = venture.lawyer.get("/positions?on=2027-02-01").body
+
+    expect venture.own("2027-02-02", [(1, 50), (3, 50)]).status() == 201
+    expect venture.figures("produced") == "1000.00 300.00 700.00"
+    expect venture.figures("percent") == "50.000000 0.000000 50.000000"
+    expect venture.lawyer.get("/positions?on=2027-02-01").body == before
+  })
+}
+
+test "an entry that can't be true is refused" {
+  with_server(() => {
+    venture = owned_venture()
+    _ = venture.produce("2027-02-01", 100)
+    _ = venture.lose("2027-02-05", 60)
+    _ = venture.produce("2027-02-06", 100)
+
+    expect refusal(venture.produce("2027-02-01", 100)) == "409 already_reported"
+    expect refusal(venture.produce("2026-12-31", 100)) == "409 no_owners"
+    expect refusal(venture.lose("2027-02-06", 140.01)) == "409 not_enough_oil"
+
+    // There was enough on its own day, but the loss of the 5th would then be short.
+    expect venture.lose("2027-02-02", 50).text_at("error")
+      == "More oil would leave the tanks on 2027-02-05 than they held."
+    for barrels in ["-1", "0.001", "10000000.01"] {
+      body = "\{\"day\":\"2027-02-07\",\"barrels\":{barrels}}"
+      expect venture.terminal.post("/production", body).status() == 400
+    }
+
+    expect venture.lawyer.get("/movements").int_at("items.size") == 3
+  })
+}
+
+test "a day can be reported once it has begun in Nigeria" {
+  with_server(() => {
+    venture = owned_venture()
+    wait(13h + 50m)
+    expect refusal(venture.produce("2027-03-02", 1)) == "400 future_day"
+    wait(20m)  // It's now 23:10 UTC.
+    expect venture.produce("2027-03-02", 1).status() == 201
+  })
+}
+
+test "two losses at once can't both take the last of the oil" {
+  with_server(() => {
+    venture = owned_venture()
+    _ = venture.produce("2027-02-01", 100)
+    statuses = tasks.map_index(2, _ => venture.lose("2027-02-01", 60).status())
+    expect statuses.sorted() == [201, 409]
   })
 }

@@ -11,3 +11,6 @@ pub type Share = Percent where 0 <= it <= 100
 
 // A day as a caller may give it. The range catches a mistyped year.
 pub type Day = Date where 1950 <= it.year <= 2199, "must be from 1950 to 2199"
+
+// The terminal's day is Nigeria's, which is an hour ahead of UTC all year.
+pub fn today() -> Date { time.date(Clock.now() + 1h) }

@@ -1,0 +1,95 @@
+// Reads the venture's whole history from the database, in the form that the rules work on.
+import error
+import json { Json }
+import sql { Row }
+import time { Date }
+import server/db { Tx }
+import ./access
+import ./agreement { Agreement, Dated }
+import ./books { Movement, Problem }
+import ./ledger { Ledger, Seat }
+import ./partners { Partner }
+import ./units { Share, Volume }
+
+pub data Records { partners: List<Partner>, agreement: Agreement, movements: List<Movement> }
+
+pub type MovementKind = production | loss
+pub MovementKind is Json
+pub MovementKind is Row
+
+pub fn load(edit tx: Tx) -> Records {
+  partners = tx.all<Partner>("select id, name from {access.partners()} order by id")
+  agreement = Agreement { partners: partners.size, ownership: load_ownership(edit tx, partners) }
+  movements = load_movements(edit tx)
+  Records { partners, agreement, movements }
+}
+
+// Call this after a write. It fails the transaction if the history no longer makes sense.
+pub fn check(edit tx: Tx) {
+  history = load(edit tx)
+  _ = books.ledger_after(history.agreement, history.movements) catch problem {
+    fail refusal(problem)
+  }
+}
+
+// The ledger at the end of `day`.
+pub fn Records.ledger_on(self, day: Date) -> Ledger {
+  count = @movements.partition_point(movement => movement.day <= day)
+  books.ledger_after(@agreement, @movements[..count]) catch problem { fail refusal(problem) }
+}
+
+fn refusal(problem: Problem) -> error.Error {
+  match problem {
+    :no_owners(day) =>
+      error.conflict("Nobody would own the oil produced on {written(day)}.", code: "no_owners")
+    :not_enough_oil(day) => error.conflict(
+      "More oil would leave the tanks on {written(day)} than they held.",
+      code: "not_enough_oil",
+    )
+  }
+}
+
+// An error's sentence can hold numbers, but not a Date.
+fn written(day: Date) -> error.Sentence {
+  "{day.year}-{day.month / 10}{day.month % 10}-{day.day / 10}{day.day % 10}"
+}
+
+fn seat_of(partners: [Partner], id: Int) -> Seat {
+  partners.find_where(partner => partner.id == id) else panic("a foreign key names a partner")
+}
+
+data ShareRow is Row { ownership_id: Int, effective_on: Date, partner_id: Int, percent: Share }
+
+fn load_ownership(edit tx: Tx, partners: [Partner]) -> List<Dated<List<Share>>> {
+  rows = tx.all<ShareRow>("""
+    select ownership_id, effective_on, partner_id, percent
+    from {access.ownerships()} join {access.shares()} on ownership_id = ownership.id
+    order by ownership_id
+    """)
+
+  var changes = List<Dated<List<Share>>>()
+  for change in rows.chunks_by(row => row.ownership_id) {
+    var shares = List.filled(partners.size, Share(0))
+    for row in change { shares[seat_of(partners, row.partner_id)] = row.percent }
+    changes.push(Dated { effective_on: change[0].effective_on, value: shares })
+  }
+
+  changes
+}
+
+data MovementRow is Row { id: Int, day: Date, kind: MovementKind, barrels: Volume }
+
+fn load_movements(edit tx: Tx) -> List<Movement> {
+  rows = tx.all<MovementRow>("select id, day, kind, barrels from {access.movements()}")
+  var movements = rows.map(row => {
+    kind: books.Kind = match row.kind {
+      :production => :production
+      :loss => :loss
+    }
+
+    Movement { id: row.id, day: row.day, kind, barrels: row.barrels }
+  })
+
+  books.sort_movements(edit movements)
+  movements
+}
