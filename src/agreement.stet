@@ -1,8 +1,14 @@
 // What the lawyers have entered, and which of it applies on a given day.
 import time { Date }
-import ./units { Share }
+import ./units { Allowance, CargoSize, Price, Share }
 
 pub data Dated<T> { effective_on: Date, value: T }
+
+pub data Terms {
+  limit: Allowance,  // how far ahead a cargo may put a partner
+  cargo_size: CargoSize,
+  settlement_price: Price,
+}
 
 // Each list of changes is in the order of entry.
 pub data Agreement {

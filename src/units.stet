@@ -3,9 +3,18 @@ import time { Date }
 
 pub type Barrels = Decimal(2)
 pub type Percent = Decimal(6)
+pub type Usd = Decimal(2)
 
 // One day's production, one loss or one cargo. The largest tankers carry about 3 million barrels.
 pub type Volume = Barrels where 0 <= it <= 10_000_000
+
+pub type CargoSize = Barrels where 0 < it <= 10_000_000
+
+// The limit on taking ahead, or what the tanks hold.
+pub type Allowance = Barrels where 0 <= it <= 1_000_000_000
+
+// For one barrel.
+pub type Price = Usd where 0 <= it <= 10_000
 
 pub type Share = Percent where 0 <= it <= 100
 

@@ -1,0 +1,130 @@
+// Who is entitled to the next cargo.
+import ./agreement { Terms }
+import ./ledger { Ledger, Seat }
+import ./units { Barrels, Share }
+
+// Why a partner may not take a cargo.
+pub type Bar =
+  | over_limit  // It would end up further ahead than the agreed limit.
+  | no_share    // It has no future production to repay with, and too little oil left for a cargo.
+
+// Where one partner stands when a cargo is ready.
+pub data Standing {
+  seat: Seat,
+  share: Share,
+  position: Barrels,
+  position_after: Barrels,  // if it took the cargo
+  bar: Bar?,
+}
+
+spec fn is_eligible(
+  ledger: Ledger,
+  shares: [Share],
+  limit: Barrels,
+  cargo: Barrels,
+  seat: Seat,
+) -> Bool {
+  holding = ledger.holdings[seat]
+  holding.loaded + cargo - holding.supplied - ledger.parts_of(cargo)[seat] <= limit
+    and (shares[seat] > 0 or holding.loaded + cargo <= holding.produced - holding.lost)
+}
+
+// Returns a Standing for each seat.
+pub fn standings(
+  ledger: Ledger,
+  shares: [Share],
+  limit: Barrels,
+  cargo: Barrels,
+) -> List<Standing> {
+  require 0 <= cargo <= ledger.stock and shares.size == ledger.holdings.size
+
+  parts = ledger.parts_of(cargo)
+  List.filled_by(shares.size, seat => {
+    holding = ledger.holdings[seat]
+    position_after = holding.position() + cargo - parts[seat]
+    bar: Bar? = if shares[seat] == 0 and holding.untaken() < cargo {
+      :no_share
+    } else if position_after > limit {
+      :over_limit
+    } else {
+      none
+    }
+
+    Standing { seat, share: shares[seat], position: holding.position(), position_after, bar }
+  })
+}
+
+// The furthest behind comes first. A tie goes to the larger share, and then to the earlier seat.
+pub fn Standing.priority(self) -> (Barrels, Int, Seat) { (@position, -@share.units, @seat) }
+
+pub fn next_lifter(ledger: Ledger, shares: [Share], limit: Barrels, cargo: Barrels) -> Seat? {
+  require 0 <= cargo <= ledger.stock and shares.size == ledger.holdings.size
+
+  // The cargo goes to an eligible partner.
+  claim if result is some(lifter) {
+    lifter < shares.size and is_eligible(ledger, shares, limit, cargo, lifter)
+  }
+
+  // If anyone is eligible then somebody gets it, and no eligible partner is further behind.
+  claim every seat in 0..shares.size {
+    if is_eligible(ledger, shares, limit, cargo, seat) {
+      result is some(lifter)
+        and ledger.holdings[lifter].position() <= ledger.holdings[seat].position()
+    }
+  }
+
+  eligible = standings(ledger, shares, limit, cargo).filter(standing => standing.bar is none)
+  eligible.min_by(standing => standing.priority())?.seat
+}
+
+// Loads the next cargo, for a forecast. Returns who got it, or none if nobody is eligible.
+pub fn load_next(edit ledger: Ledger, shares: [Share], limit: Barrels, cargo: Barrels) -> Seat? {
+  require 0 <= cargo <= ledger.stock and shares.size == ledger.holdings.size
+
+  // Once the ship has sailed, nobody has been moved ahead to beyond the limit.
+  claim every seat in 0..shares.size {
+    ledger.holdings[seat].position() <= max(limit, (old ledger).holdings[seat].position())
+  }
+
+  // A partner that has left never sails with more oil than it produced.
+  claim if result is some(lifter) { shares[lifter] > 0 or ledger.holdings[lifter].untaken() >= 0 }
+
+  lifter = try next_lifter(ledger, shares, limit, cargo)
+  ledger.load(lifter, cargo)
+  lifter
+}
+
+// How a real loading broke the agreement.
+pub type Breach = over_limit | no_share | out_of_turn
+
+pub data Verdict { entitled: Seat?, breach: Breach? }
+
+// A real cargo is seldom exactly the standard size. The turn goes by the standard size, as it does
+// in the schedule, so a few barrels more or less can't change whose it is. Only if nobody could
+// take that does it go by the real size. The lifter has to be eligible for what it really took.
+pub fn judge(
+  ledger: Ledger,
+  shares: [Share],
+  terms: Terms,
+  lifter: Seat,
+  barrels: Barrels,
+) -> Verdict {
+  require 0 <= barrels <= ledger.stock and lifter < shares.size == ledger.holdings.size
+  claim (result.breach is none)
+    == (result.entitled == lifter and is_eligible(ledger, shares, terms.limit, barrels, lifter))
+  claim if next_lifter(ledger, shares, terms.limit, min(terms.cargo_size, ledger.stock))
+      is some(next) {
+    result.entitled == next
+  }
+
+  standard = min(terms.cargo_size, ledger.stock)
+  entitled = next_lifter(ledger, shares, terms.limit, standard)
+    else next_lifter(ledger, shares, terms.limit, barrels)
+  breach: Breach? = match standings(ledger, shares, terms.limit, barrels)[lifter].bar {
+    some(:over_limit) => :over_limit
+    some(:no_share) => :no_share
+    none => if entitled == lifter { none } else { :out_of_turn }
+  }
+
+  Verdict { entitled, breach }
+}

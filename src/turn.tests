@@ -1,0 +1,49 @@
+const shares: List<Share> = [50, 40, 10]
+
+// The positions are 300, -240 and -60, and the tanks hold 2400.
+fn after_one_cargo() -> Ledger {
+  var ledger = Ledger(3)
+  ledger.produce(3000, shares)
+  ledger.load(0, 600)
+  ledger
+}
+
+fn terms(limit: units.Allowance) -> Terms { Terms { limit, cargo_size: 600, settlement_price: 80 } }
+
+test "the partner furthest behind is next" {
+  expect next_lifter(after_one_cargo(), shares, 1000, 600) == 1
+}
+
+test "a tie goes to the larger share, and then to the earlier partner" {
+  var ledger = Ledger(3)
+  ledger.produce(1000, [20, 40, 40])
+  expect next_lifter(ledger, [20, 40, 40], 1000, 600) == 1
+}
+
+test "a small partner is passed over until a whole cargo fits under the limit" {
+  var ledger = after_one_cargo()
+  ledger.load(1, 600)  // The positions are now 0, 120 and -120.
+  expect next_lifter(ledger, shares, 420, 600) == 2
+  expect next_lifter(ledger, shares, 419.99, 600) == 0
+  expect next_lifter(ledger, shares, 299.99, 600) is none
+}
+
+test "a partner that has left may only take oil that it produced" {
+  ledger = after_one_cargo()  // The second partner has 1200 untaken.
+  expect next_lifter(ledger, [50, 0, 50], 5000, 1200) == 1
+  expect next_lifter(ledger, [50, 0, 50], 5000, 1200.01) == 2
+  expect judge(ledger, [50, 0, 50], terms(5000), 1, 1200.01).breach == :no_share
+}
+
+test "a real cargo keeps its turn at another size, but not past the limit" {
+  ledger = after_one_cargo()
+  expect judge(ledger, shares, terms(150), 1, 650) == Verdict { entitled: 1, breach: none }
+  expect judge(ledger, shares, terms(150), 1, 651).breach == :over_limit
+  expect judge(ledger, shares, terms(150), 2, 10) == Verdict { entitled: 1, breach: :out_of_turn }
+}
+
+test "if nobody can take a standard cargo, a smaller one goes by the same rule" {
+  ledger = after_one_cargo()
+  expect judge(ledger, shares, terms(0), 1, 400).breach is none
+  expect judge(ledger, shares, terms(0), 2, 10).breach == :out_of_turn
+}
