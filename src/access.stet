@@ -100,3 +100,9 @@ Movements is tables.Shared { name = "movement" }
 
 pub fn movements() -> sql.Rows<Movements> { Movements.rows().read_only() }
 pub fn movements_for(_: Terminal) -> sql.Writable<Movements, sql.Everyone> { Movements.rows() }
+
+pub type AgreedTerms {}
+AgreedTerms is tables.Shared { name = "terms" }
+
+pub fn terms() -> sql.Rows<AgreedTerms> { AgreedTerms.rows().read_only() }
+pub fn terms_for(_: Lawyer) -> sql.Writable<AgreedTerms, sql.Everyone> { AgreedTerms.rows() }

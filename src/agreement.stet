@@ -5,7 +5,7 @@ import ./units { Allowance, CargoSize, Price, Share }
 pub data Dated<T> { effective_on: Date, value: T }
 
 pub data Terms {
-  limit: Allowance,  // how far ahead a cargo may put a partner
+  limit_ahead: Allowance,  // how far ahead a cargo may put a partner
   cargo_size: CargoSize,
   settlement_price: Price,
 }
@@ -14,6 +14,7 @@ pub data Terms {
 pub data Agreement {
   partners: Size,
   ownership: List<Dated<List<Share>>> = [],  // Each has a share for every seat.
+  terms: List<Dated<Terms>> = [],
 }
 
 // Finds the latest change that has taken effect by `day`. Of two with the same date, the one that
@@ -47,6 +48,10 @@ spec fn is_in_force<T>(changes: [Dated<T>], at: Int, day: Date) -> Bool {
 // Returns none before the first ownership takes effect.
 pub fn Agreement.shares_on(self, day: Date) -> read List<Share>? {
   @ownership[try find_in_force(@ownership, day)].value
+}
+
+pub fn Agreement.terms_on(self, day: Date) -> Terms? {
+  @terms[try find_in_force(@terms, day)].value
 }
 
 // Whether `after` is `before` with one more change of ownership, which takes effect on `date`.

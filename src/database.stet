@@ -63,5 +63,18 @@ pub Migrations is db.Schema {
         create unique index one_production_a_day on movement (day) where kind = 'production'
         """,
     ),
+    db.step(
+      "create_terms",
+      """
+        create table terms (
+          id bigserial primary key,
+          effective_on date not null,
+          limit_ahead numeric(12, 2) not null check (limit_ahead >= 0),
+          cargo_size numeric(10, 2) not null check (cargo_size > 0),
+          settlement_price numeric(7, 2) not null check (settlement_price >= 0),
+          recorded_by bigint not null references account,
+          recorded_at timestamptz not null default now())
+        """,
+    ),
   ]
 }

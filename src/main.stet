@@ -16,11 +16,13 @@ import ./movements
 import ./ownership
 import ./partners
 import ./reports
+import ./terms
 
 fn add_routes(edit router: http.Router<Text>) {
   accounts.add_routes(edit router)
   partners.add_routes(edit router)
   ownership.add_routes(edit router)
+  terms.add_routes(edit router)
   movements.add_routes(edit router)
   reports.add_routes(edit router)
   router.health("/healthz", () => true)

@@ -219,3 +219,25 @@ test "two losses at once can't both take the last of the oil" {
     expect statuses.sorted() == [201, 409]
   })
 }
+
+// ## Terms
+
+fn Venture.agree(self, day: Str, limit: Barrels, cargo_size: Barrels = 600) -> Reply {
+  body = json.object()
+    .put("effective_on", day)
+    .put("limit_ahead", limit)
+    .put("cargo_size", cargo_size)
+    .put("settlement_price", 80)
+  @lawyer.post("/terms", body.finish())
+}
+
+test "terms are listed by date, and need a limit and a cargo that make sense" {
+  with_server(() => {
+    venture = new_venture()
+    expect venture.agree("2027-02-01", 0).status() == 201
+    expect venture.agree("2027-01-01", 500).status() == 201
+    expect venture.agree("2027-01-01", -1).status() == 400
+    expect venture.agree("2027-01-01", 500, cargo_size: 0).status() == 400
+    expect column(venture.terminal.get("/terms"), "items", "limit_ahead") == "500.00 0.00"
+  })
+}

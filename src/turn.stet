@@ -111,16 +111,17 @@ pub fn judge(
 ) -> Verdict {
   require 0 <= barrels <= ledger.stock and lifter < shares.size == ledger.holdings.size
   claim (result.breach is none)
-    == (result.entitled == lifter and is_eligible(ledger, shares, terms.limit, barrels, lifter))
-  claim if next_lifter(ledger, shares, terms.limit, min(terms.cargo_size, ledger.stock))
+    == (result.entitled == lifter
+      and is_eligible(ledger, shares, terms.limit_ahead, barrels, lifter))
+  claim if next_lifter(ledger, shares, terms.limit_ahead, min(terms.cargo_size, ledger.stock))
       is some(next) {
     result.entitled == next
   }
 
   standard = min(terms.cargo_size, ledger.stock)
-  entitled = next_lifter(ledger, shares, terms.limit, standard)
-    else next_lifter(ledger, shares, terms.limit, barrels)
-  breach: Breach? = match standings(ledger, shares, terms.limit, barrels)[lifter].bar {
+  entitled = next_lifter(ledger, shares, terms.limit_ahead, standard)
+    else next_lifter(ledger, shares, terms.limit_ahead, barrels)
+  breach: Breach? = match standings(ledger, shares, terms.limit_ahead, barrels)[lifter].bar {
     some(:over_limit) => :over_limit
     some(:no_share) => :no_share
     none => if entitled == lifter { none } else { :out_of_turn }

@@ -8,7 +8,9 @@ fn after_one_cargo() -> Ledger {
   ledger
 }
 
-fn terms(limit: units.Allowance) -> Terms { Terms { limit, cargo_size: 600, settlement_price: 80 } }
+fn terms(limit: units.Allowance) -> Terms {
+  Terms { limit_ahead: limit, cargo_size: 600, settlement_price: 80 }
+}
 
 test "the partner furthest behind is next" {
   expect next_lifter(after_one_cargo(), shares, 1000, 600) == 1
