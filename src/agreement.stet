@@ -1,10 +1,11 @@
 // What the lawyers have entered, and which of it applies on a given day.
+import sql { Row }
 import time { Date }
 import ./units { Allowance, CargoSize, Price, Share }
 
 pub data Dated<T> { effective_on: Date, value: T }
 
-pub data Terms {
+pub data Terms is Row {
   limit_ahead: Allowance,  // how far ahead a cargo may put a partner
   cargo_size: CargoSize,
   settlement_price: Price,

@@ -3,14 +3,15 @@
 import time { Date }
 import ./agreement { Agreement, adds_ownership, earlier_shares_stay }
 import ./ledger { Ledger, Seat }
-import ./units { Share, Volume }
+import ./turn { Verdict }
+import ./units { Barrels, Share, Volume }
 
 pub type Kind = production | loss | loading(Seat)
 
 pub data Movement { id: Int, day: Date, kind: Kind, barrels: Volume }
 
 // Why the records can't be true.
-pub type Problem = no_owners(Date) | not_enough_oil(Date)
+pub type Problem = no_owners(Date) | no_terms(Date) | not_enough_oil(Date)
 
 // Within a day, production comes first, then losses, and then loadings in the order of entry.
 pub fn sort_movements(edit movements: List<Movement>) {
@@ -82,4 +83,33 @@ pub fn ledger_after(agreement: Agreement, movements: [Movement]) -> Ledger {
   }
 
   ledger
+}
+
+// A loading, with what it did to each partner.
+pub data Cargo {
+  id: Int,
+  day: Date,
+  lifter: Seat,
+  barrels: Volume,
+  verdict: Verdict,
+  parts: List<Barrels>,  // what each seat supplied
+}
+
+// Judges each loading by the ledger just before it, and the agreement on its day.
+pub fn cargoes(agreement: Agreement, movements: [Movement]) -> List<Cargo> {
+  var ledger = Ledger(agreement.partners), loaded = List<Cargo>()
+  for movement in movements {
+    if movement.kind is :loading(lifter) {
+      Movement { id, day, barrels, .. } = movement
+      if barrels > ledger.stock { fail Problem.not_enough_oil(day) }
+      shares = agreement.shares_on(day) else fail Problem.no_owners(day)
+      terms = agreement.terms_on(day) else fail Problem.no_terms(day)
+      verdict = turn.judge(ledger, shares, terms, lifter, barrels)
+      loaded.push(Cargo { id, day, lifter, barrels, verdict, parts: ledger.parts_of(barrels) })
+    }
+
+    post(edit ledger, agreement, movement)
+  }
+
+  loaded
 }

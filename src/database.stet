@@ -55,11 +55,17 @@ pub Migrations is db.Schema {
         create table movement (
           id bigserial primary key,
           day date not null,
-          kind text not null check (kind in ('production', 'loss')),
+          kind text not null check (kind in ('production', 'loss', 'loading')),
           barrels numeric(10, 2) not null check (barrels between 0 and 10000000),
+          partner_id bigint references partner,
+          bill_of_lading text,
+          exception text,
           recorded_by bigint not null references account,
-          recorded_at timestamptz not null default now());
+          recorded_at timestamptz not null default now(),
+          check ((kind = 'loading') = (partner_id is not null)),
+          check ((kind = 'loading') = (bill_of_lading is not null)));
         create index movement_by_day on movement (day, id);
+        create unique index one_loading_a_bill on movement (bill_of_lading) where barrels > 0;
         create unique index one_production_a_day on movement (day) where kind = 'production'
         """,
     ),

@@ -241,3 +241,113 @@ test "terms are listed by date, and need a limit and a cargo that make sense" {
     expect column(venture.terminal.get("/terms"), "items", "limit_ahead") == "500.00 0.00"
   })
 }
+
+// ## Loadings
+
+// The tanks hold 3000 barrels from 2027-02-01. A cargo is 600, and the limit is 500.
+fn stocked_venture() -> Venture {
+  venture = owned_venture()
+  expect venture.agree("2027-01-01", 500).status() == 201
+  expect venture.produce("2027-02-01", 3000).status() == 201
+  venture
+}
+
+fn loading_body(
+  bill: Str,
+  day: Str,
+  partner_id: Int,
+  barrels: Barrels,
+  exception: Str? = none,
+) -> Text {
+  var body = json.object()
+    .put("bill_of_lading", bill)
+    .put("day", day)
+    .put("partner_id", partner_id)
+    .put("barrels", barrels)
+  if exception is some(reason) { body = body.put("exception", reason) }
+  body.finish()
+}
+
+fn Venture.load(
+  self,
+  bill: Str,
+  day: Str,
+  partner_id: Int,
+  barrels: Barrels = 600,
+  exception: Str? = none,
+) -> Reply {
+  @terminal.post("/loadings", loading_body(bill, day, partner_id, barrels, exception))
+}
+
+test "loadings go in turn, and move the positions" {
+  with_server(() => {
+    venture = stocked_venture()
+    expect venture.load("A", "2027-02-02", 1).status() == 201
+    expect venture.figures("position") == "300.00 -180.00 -120.00"
+
+    early = venture.load("B", "2027-02-02", 3)
+    expect refusal(early) == "409 out_of_turn"
+    expect early.text_at("error") == "It's the turn of partner 2."
+    expect refusal(venture.load("B", "2027-02-02", 2, 1000)) == "409 over_limit"
+    expect venture.load("B", "2027-02-02", 2, 610).status() == 201
+    expect venture.figures("position") == "-5.00 247.00 -242.00"
+  })
+}
+
+test "an exception records a ship that broke the rules, but not one that can't have sailed" {
+  with_server(() => {
+    venture = stocked_venture()
+    expect venture.load("A", "2027-02-02", 3, 1000, "Berthed in error").status() == 201
+    expect venture.figures("position") == "-500.00 -300.00 800.00"
+    expect venture.lawyer.get("/movements").text_at("items.1.exception") == "Berthed in error"
+
+    expect refusal(venture.load("A", "2027-02-03", 1, 600, "Why")) == "409 already_reported"
+    expect refusal(venture.load("B", "2027-02-03", 1, 2001, "Why")) == "409 not_enough_oil"
+    expect refusal(venture.load("B", "2027-02-03", 4, 600, "Why")) == "400 unknown_partner"
+    expect refusal(venture.load("B", "2027-03-02", 1, 600, "Why")) == "400 future_day"
+    expect venture.load("B", "2027-02-03", 3, 600, " ").status() == 400
+  })
+}
+
+test "a turn can't be used twice by backdating" {
+  with_server(() => {
+    venture = stocked_venture()
+    expect venture.load("A", "2027-02-05", 1).status() == 201
+    expect refusal(venture.load("B", "2027-02-04", 1)) == "409 out_of_order"
+  })
+}
+
+test "a loading is judged by the terms of its day" {
+  with_server(() => {
+    venture = owned_venture()
+    _ = venture.produce("2027-02-01", 3000)
+    _ = venture.agree("2027-02-02", 100)
+    _ = venture.agree("2027-02-03", 300)
+    expect refusal(venture.load("A", "2027-02-01", 1)) == "409 no_terms"
+    expect refusal(venture.load("A", "2027-02-02", 1)) == "409 over_limit"
+    expect venture.load("A", "2027-02-03", 1).status() == 201
+  })
+}
+
+test "when several loadings claim one turn at once, only one gets it" {
+  with_server(() => {
+    venture = stocked_venture()
+    statuses = tasks.map_index(3, at => venture.load("B{at}", "2027-02-02", 1).status())
+    expect statuses.sorted() == [201, 409, 409]
+    expect venture.figures("loaded") == "600.00 0.00 0.00"
+  })
+}
+
+test "a retry doesn't record a loss twice, even if a reply is lost" {
+  with_server(() => {
+    venture = stocked_venture()
+    retrying = Venture {
+      ..copy venture,
+      terminal: venture.terminal.with_header("idempotency-key", "k"),
+    }
+
+    _ = simulate(only: [:lost_reply], () => retrying.lose("2027-02-02", 10))
+    expect retrying.lose("2027-02-02", 10).status() == 201
+    expect venture.figures("lost") == "5.00 3.00 2.00"
+  })
+}

@@ -8,14 +8,16 @@ import server/http { Created, SignedIn }
 import server/row
 import server/verbs { Verbs }
 import ./access { Terminal }
-import ./records { MovementKind }
-import ./units { Day, Volume }
-import ./wire { Added, Paging }
+import ./partners
+import ./records { MovementKind, Records }
+import ./units { CargoSize, Day, Volume }
+import ./wire { Added, Name, Paging, Reason }
 
 pub fn add_routes(edit router: http.Router<Text>) {
   router.read("GET /movements", list_movements)
   router.change("POST /production", add_production)
   router.change("POST /losses", add_loss)
+  router.change("POST /loadings", add_loading)
 }
 
 data Listed is Json, Row {
@@ -23,6 +25,9 @@ data Listed is Json, Row {
   day: Date,
   kind: MovementKind,
   barrels: Volume,
+  partner_id: Int?,
+  bill_of_lading: Text?,
+  exception: Text?,
   recorded_by: Int,
   recorded_at: Moment,
 }
@@ -59,6 +64,60 @@ fn add_loss(terminal: Terminal, edit tx: Tx, new: Measurement) -> Created<Added>
 
   records.check(edit tx)
   Created(added)
+}
+
+data NewLoading is Json {
+  day: Day,
+  partner_id: Int,
+  barrels: CargoSize,
+  bill_of_lading: Name,
+  exception: Reason? = none,
+}
+
+// A ship that was loaded against the rules has still taken the oil, so an exception lets it be
+// recorded. Nothing lets the tanks give more than they held.
+fn add_loading(terminal: Terminal, edit tx: Tx, new: NewLoading) -> Created<Added> {
+  check_not_future(new.day)
+  partners.check_exists(edit tx, new.partner_id)
+  added = tx.execute_one<Added>("""
+    insert into {access.movements_for(terminal)}
+      (day, kind, barrels, partner_id, bill_of_lading, exception, recorded_by)
+    values ({new.day}, 'loading', {new.barrels}, {new.partner_id}, {new.bill_of_lading},
+      {new.exception}, {terminal.account_id})
+    on conflict do nothing returning id
+    """)
+    else fail error.conflict("That bill of lading is already recorded.", code: "already_reported")
+
+  if objection(records.load(edit tx), added.id) is some(refusal) and new.exception is none {
+    fail refusal
+  }
+
+  Created(added)
+}
+
+// Says why the loading with this id needs an exception. Fails if the history can't be true.
+fn objection(history: Records, id: Int) -> error.Error? {
+  cargoes = history.cargoes()
+  latest = cargoes.last() else panic("a loading has just been added")
+
+  // Otherwise a partner could use one turn twice, by dating a second cargo before the first.
+  if latest.id != id {
+    return error.conflict("A later loading is already recorded.", code: "out_of_order")
+  }
+
+  match try latest.verdict.breach {
+    :over_limit =>
+      error.conflict("That would put the partner further ahead than the limit.", code: "over_limit")
+    :no_share =>
+      error.conflict("That partner has no share, and too little oil left.", code: "no_share")
+    :out_of_turn => {
+      entitled = latest.verdict.entitled else panic("the lifter was eligible, so somebody was next")
+      error.conflict(
+        "It's the turn of partner {history.partners[entitled].id}.",
+        code: "out_of_turn",
+      )
+    }
+  }
 }
 
 fn check_not_future(day: Date) {

@@ -5,31 +5,35 @@ import sql { Row }
 import time { Date }
 import server/db { Tx }
 import ./access
-import ./agreement { Agreement, Dated }
-import ./books { Movement, Problem }
+import ./agreement { Agreement, Dated, Terms }
+import ./books { Cargo, Movement, Problem }
 import ./ledger { Ledger, Seat }
 import ./partners { Partner }
 import ./units { Share, Volume }
 
 pub data Records { partners: List<Partner>, agreement: Agreement, movements: List<Movement> }
 
-pub type MovementKind = production | loss
+pub type MovementKind = production | loss | loading
 pub MovementKind is Json
 pub MovementKind is Row
 
 pub fn load(edit tx: Tx) -> Records {
   partners = tx.all<Partner>("select id, name from {access.partners()} order by id")
-  agreement = Agreement { partners: partners.size, ownership: load_ownership(edit tx, partners) }
-  movements = load_movements(edit tx)
+  agreement = Agreement {
+    partners: partners.size,
+    ownership: load_ownership(edit tx, partners),
+    terms: load_terms(edit tx),
+  }
+
+  movements = load_movements(edit tx, partners)
   Records { partners, agreement, movements }
 }
 
 // Call this after a write. It fails the transaction if the history no longer makes sense.
-pub fn check(edit tx: Tx) {
-  history = load(edit tx)
-  _ = books.ledger_after(history.agreement, history.movements) catch problem {
-    fail refusal(problem)
-  }
+pub fn check(edit tx: Tx) { _ = load(edit tx).cargoes() }
+
+pub fn Records.cargoes(self) -> List<Cargo> {
+  books.cargoes(@agreement, @movements) catch problem { fail refusal(problem) }
 }
 
 // The ledger at the end of `day`.
@@ -42,6 +46,8 @@ fn refusal(problem: Problem) -> error.Error {
   match problem {
     :no_owners(day) =>
       error.conflict("Nobody would own the oil produced on {written(day)}.", code: "no_owners")
+    :no_terms(day) =>
+      error.conflict("No terms would cover the loading on {written(day)}.", code: "no_terms")
     :not_enough_oil(day) => error.conflict(
       "More oil would leave the tanks on {written(day)} than they held.",
       code: "not_enough_oil",
@@ -77,14 +83,28 @@ fn load_ownership(edit tx: Tx, partners: [Partner]) -> List<Dated<List<Share>>> 
   changes
 }
 
-data MovementRow is Row { id: Int, day: Date, kind: MovementKind, barrels: Volume }
+data TermsRow is Row { effective_on: Date, terms: Terms }
 
-fn load_movements(edit tx: Tx) -> List<Movement> {
-  rows = tx.all<MovementRow>("select id, day, kind, barrels from {access.movements()}")
+fn load_terms(edit tx: Tx) -> List<Dated<Terms>> {
+  rows = tx.all<TermsRow>("select * from {access.terms()} order by id")
+  rows.map(row => Dated { effective_on: row.effective_on, value: row.terms })
+}
+
+data MovementRow is Row {
+  id: Int,
+  day: Date,
+  kind: MovementKind,
+  barrels: Volume,
+  partner_id: Int?,
+}
+
+fn load_movements(edit tx: Tx, partners: [Partner]) -> List<Movement> {
+  rows = tx.all<MovementRow>("select id, day, kind, barrels, partner_id from {access.movements()}")
   var movements = rows.map(row => {
     kind: books.Kind = match row.kind {
       :production => :production
       :loss => :loss
+      :loading => :loading(seat_of(partners, row.partner_id else panic("a loading has a partner")))
     }
 
     Movement { id: row.id, day: row.day, kind, barrels: row.barrels }

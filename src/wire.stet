@@ -4,6 +4,7 @@ import sql { Row }
 import server/owned
 
 pub type Name = Text where not it.is_blank() and it.char_count() <= 100
+pub type Reason = Text where not it.is_blank() and it.char_count() <= 2000
 
 // The reply to a request that adds a row.
 pub data Added is Json, Row { id: Int }
