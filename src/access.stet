@@ -106,3 +106,12 @@ AgreedTerms is tables.Shared { name = "terms" }
 
 pub fn terms() -> sql.Rows<AgreedTerms> { AgreedTerms.rows().read_only() }
 pub fn terms_for(_: Lawyer) -> sql.Writable<AgreedTerms, sql.Everyone> { AgreedTerms.rows() }
+
+pub type Corrections {}
+Corrections is tables.Shared { name = "correction" }
+
+pub fn corrections() -> sql.Rows<Corrections> { Corrections.rows().read_only() }
+
+pub fn corrections_for(_: Terminal) -> sql.Writable<Corrections, sql.Everyone> {
+  Corrections.rows()
+}

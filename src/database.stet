@@ -82,5 +82,27 @@ pub Migrations is db.Schema {
           recorded_at timestamptz not null default now())
         """,
     ),
+    db.step(
+      "create_correction",
+      """
+        create table correction (
+          id bigserial primary key,
+          movement_id bigint not null references movement,
+          old_barrels numeric(10, 2) not null,
+          barrels numeric(10, 2) not null,
+          reason text not null,
+          recorded_by bigint not null references account,
+          recorded_at timestamptz not null default now())
+        """,
+    ),
+    db.step(
+      "add_withdrawals",
+      """
+        alter table ownership
+          add withdrawn_by bigint references account, add withdrawn_at timestamptz;
+        alter table terms
+          add withdrawn_by bigint references account, add withdrawn_at timestamptz
+        """,
+    ),
   ]
 }

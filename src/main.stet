@@ -11,6 +11,7 @@ import server/db { Db, Tx }
 import server/http
 import ./access { Role }
 import ./accounts
+import ./corrections
 import ./database
 import ./movements
 import ./ownership
@@ -24,6 +25,7 @@ fn add_routes(edit router: http.Router<Text>) {
   ownership.add_routes(edit router)
   terms.add_routes(edit router)
   movements.add_routes(edit router)
+  corrections.add_routes(edit router)
   reports.add_routes(edit router)
   router.health("/healthz", () => true)
 }

@@ -351,3 +351,66 @@ test "a retry doesn't record a loss twice, even if a reply is lost" {
     expect venture.figures("lost") == "5.00 3.00 2.00"
   })
 }
+
+// ## Corrections
+
+fn Venture.correct(self, id: Int, barrels: Barrels) -> Reply {
+  body = json.object().put("barrels", barrels).put("reason", "Meter fault")
+  @terminal.post("/movements/{id}/corrections", body.finish())
+}
+
+test "a correction changes the positions, and keeps the old figure" {
+  with_server(() => {
+    venture = stocked_venture()
+    id = venture.load("A", "2027-02-02", 1).int_at("id")
+    expect venture.correct(id, 500).status() == 201
+    expect venture.figures("position") == "250.00 -150.00 -100.00"
+
+    listed = venture.lawyer.get("/corrections")
+    expect listed.int_at("items.0.movement_id") == id
+    expect column(listed, "items", "old_barrels") == "600.00"
+    expect listed.text_at("items.0.reason") == "Meter fault"
+  })
+}
+
+test "correcting a loading to zero gives back the turn and the bill of lading" {
+  with_server(() => {
+    venture = stocked_venture()
+    id = venture.load("A", "2027-02-05", 1).int_at("id")
+    expect venture.correct(id, 0).status() == 201
+    expect venture.load("A", "2027-02-02", 1).status() == 201
+    expect venture.correct(id, 600).status() == 409
+  })
+}
+
+test "a correction can't take away oil that has been loaded" {
+  with_server(() => {
+    venture = stocked_venture()
+    _ = venture.load("A", "2027-02-02", 1)
+    expect refusal(venture.correct(1, 599.99)) == "409 not_enough_oil"
+    expect venture.correct(99, 1).status() == 404
+    expect venture.lawyer.get("/corrections").int_at("items.size") == 0
+    expect venture.correct(1, 600).status() == 201
+  })
+}
+
+test "a withdrawn entry stops counting, but stays on the list" {
+  with_server(() => {
+    venture = stocked_venture()
+    sale = venture.own("2027-01-15", [(3, 100)]).int_at("id")
+    strict_terms = venture.agree("2027-01-15", 0).int_at("id")
+    expect venture.figures("produced") == "0.00 0.00 3000.00"
+
+    expect venture.lawyer.delete("/ownership/{sale}").status() == 204
+    expect venture.lawyer.delete("/terms/{strict_terms}").status() == 204
+    expect venture.lawyer.delete("/terms/{strict_terms}").status() == 404
+    expect venture.figures("produced") == "1500.00 900.00 600.00"
+    expect venture.load("A", "2027-02-02", 1).status() == 201
+    for path in ["/ownership", "/terms"] {
+      expect venture.lawyer.get(path).int_at("items.1.withdrawn_by") == 2
+    }
+
+    expect refusal(venture.lawyer.delete("/ownership/1")) == "409 no_owners"
+    expect refusal(venture.lawyer.delete("/terms/1")) == "409 no_terms"
+  })
+}

@@ -26,6 +26,8 @@ data Change is Json, Row {
   shares: json.AsText<List<PartnerShare>>,
   recorded_by: Int,
   recorded_at: Moment,
+  withdrawn_by: Int?,
+  withdrawn_at: Moment?,
 }
 
 fn list_changes(_: SignedIn<Text>, edit tx: Tx, paging: Paging) -> Page<Change> {

@@ -70,7 +70,7 @@ fn load_ownership(edit tx: Tx, partners: [Partner]) -> List<Dated<List<Share>>> 
   rows = tx.all<ShareRow>("""
     select ownership_id, effective_on, partner_id, percent
     from {access.ownerships()} join {access.shares()} on ownership_id = ownership.id
-    order by ownership_id
+    where withdrawn_by is null order by ownership_id
     """)
 
   var changes = List<Dated<List<Share>>>()
@@ -86,7 +86,7 @@ fn load_ownership(edit tx: Tx, partners: [Partner]) -> List<Dated<List<Share>>> 
 data TermsRow is Row { effective_on: Date, terms: Terms }
 
 fn load_terms(edit tx: Tx) -> List<Dated<Terms>> {
-  rows = tx.all<TermsRow>("select * from {access.terms()} order by id")
+  rows = tx.all<TermsRow>("select * from {access.terms()} where withdrawn_by is null order by id")
   rows.map(row => Dated { effective_on: row.effective_on, value: row.terms })
 }
 
@@ -99,7 +99,12 @@ data MovementRow is Row {
 }
 
 fn load_movements(edit tx: Tx, partners: [Partner]) -> List<Movement> {
-  rows = tx.all<MovementRow>("select id, day, kind, barrels, partner_id from {access.movements()}")
+  // A loading of no barrels has been canceled, but a day without production counts in a forecast.
+  rows = tx.all<MovementRow>("""
+    select id, day, kind, barrels, partner_id from {access.movements()}
+    where barrels > 0 or kind = 'production'
+    """)
+
   var movements = rows.map(row => {
     kind: books.Kind = match row.kind {
       :production => :production

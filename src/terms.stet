@@ -24,6 +24,8 @@ data Listed is Json, Row {
   settlement_price: Price,
   recorded_by: Int,
   recorded_at: Moment,
+  withdrawn_by: Int?,
+  withdrawn_at: Moment?,
 }
 
 fn list_terms(_: SignedIn<Text>, paging: Paging) -> Page<Listed> {
