@@ -115,3 +115,9 @@ pub fn corrections() -> sql.Rows<Corrections> { Corrections.rows().read_only() }
 pub fn corrections_for(_: Terminal) -> sql.Writable<Corrections, sql.Everyone> {
   Corrections.rows()
 }
+
+pub type Capacities {}
+Capacities is tables.Shared { name = "tank_capacity" }
+
+pub fn capacities() -> sql.Rows<Capacities> { Capacities.rows().read_only() }
+pub fn capacities_for(_: Terminal) -> sql.Writable<Capacities, sql.Everyone> { Capacities.rows() }

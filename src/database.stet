@@ -104,5 +104,15 @@ pub Migrations is db.Schema {
           add withdrawn_by bigint references account, add withdrawn_at timestamptz
         """,
     ),
+    db.step(
+      "create_tank_capacity",
+      """
+        create table tank_capacity (
+          id bigserial primary key,
+          capacity numeric(12, 2) not null check (capacity >= 0),
+          recorded_by bigint not null references account,
+          recorded_at timestamptz not null default now())
+        """,
+    ),
   ]
 }

@@ -17,6 +17,7 @@ import ./movements
 import ./ownership
 import ./partners
 import ./reports
+import ./tanks
 import ./terms
 
 fn add_routes(edit router: http.Router<Text>) {
@@ -26,6 +27,7 @@ fn add_routes(edit router: http.Router<Text>) {
   terms.add_routes(edit router)
   movements.add_routes(edit router)
   corrections.add_routes(edit router)
+  tanks.add_routes(edit router)
   reports.add_routes(edit router)
   router.health("/healthz", () => true)
 }

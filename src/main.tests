@@ -414,3 +414,78 @@ test "a withdrawn entry stops counting, but stays on the list" {
     expect refusal(venture.lawyer.delete("/terms/1")) == "409 no_terms"
   })
 }
+
+// ## The schedule
+
+fn Venture.set_capacity(self, barrels: Barrels) -> Reply {
+  @terminal.put("/tanks", json.object().put("capacity", barrels).finish())
+}
+
+// The tanks can take 1000 barrels, and hold the 200 that were produced on the day before today.
+fn running_venture(limit: Barrels = 600) -> Venture {
+  venture = owned_venture()
+  expect venture.agree("2027-01-01", limit).status() == 201
+  expect venture.set_capacity(1000).status() == 204
+  expect venture.produce("2027-02-28", 200).status() == 201
+  venture
+}
+
+test "the schedule gives each cargo a partner and a window" {
+  with_server(() => {
+    planned = running_venture().lawyer.get("/schedule?days=10")
+    expect column(planned, "cargoes", "partner_id") == "1 2 3 1"
+    expect planned.json_at("cargoes.0")
+      == `{"partner_id":1,"name":"Abia","barrels":600.00,"ready_on":"2027-03-02","load_by":"2027-03-04"}`
+    expect planned.text_at("through") == "2027-03-11"
+    expect planned.json_at("tanks_full_on") == "null"
+  })
+}
+
+test "the schedule warns that the tanks will fill if nobody is eligible" {
+  with_server(() => {
+    planned = running_venture(limit: 100).lawyer.get("/schedule?days=10")
+    expect planned.int_at("cargoes.size") == 0
+    expect planned.text_at("nobody_eligible_on") == "2027-03-02"
+    expect planned.text_at("tanks_full_on") == "2027-03-05"
+    expect planned.json_at("shut_in") == "1400.00"
+  })
+}
+
+test "the schedule can be asked about another rate of production" {
+  with_server(() => {
+    lawyer = running_venture().lawyer
+    expect lawyer.get("/schedule?daily_production=400").text_at("cargoes.0.ready_on")
+      == "2027-03-01"
+    expect lawyer.get("/schedule?daily_production=0").int_at("cargoes.size") == 0
+    expect lawyer.get("/schedule?daily_production=-1").status() == 400
+    expect lawyer.get("/schedule?days=1097").status() == 400
+  })
+}
+
+test "the schedule says what's missing before it can be made" {
+  with_server(() => {
+    venture = new_venture()
+    expect refusal(venture.lawyer.get("/schedule")) == "409 no_capacity"
+    _ = venture.set_capacity(1)
+    _ = venture.set_capacity(1000)
+    expect refusal(venture.lawyer.get("/schedule")) == "409 no_owners"
+    _ = venture.own("2027-01-01", [(1, 100)])
+    expect refusal(venture.lawyer.get("/schedule")) == "409 no_terms"
+    _ = venture.agree("2027-01-01", 0)
+    expect venture.lawyer.get("/schedule").json_at("capacity") == "1000.00"
+  })
+}
+
+test "the terminal can load each cargo as it was scheduled" {
+  with_server(() => {
+    venture = running_venture()
+    planned = venture.lawyer.get("/schedule?days=10")
+    wait(24h * 10)
+    for day in 1..=11 { _ = venture.produce("2027-03-{day.zero_pad(2)}", 200) }
+    for at in 0..4 {
+      (day, id) =
+        (planned.text_at("cargoes.{at}.load_by"), planned.int_at("cargoes.{at}.partner_id"))
+      expect venture.load("B{at}", min(day, "2027-03-11"), id).status() == 201
+    }
+  })
+}

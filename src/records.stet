@@ -9,6 +9,7 @@ import ./agreement { Agreement, Dated, Terms }
 import ./books { Cargo, Movement, Problem }
 import ./ledger { Ledger, Seat }
 import ./partners { Partner }
+import ./schedule { Outlook, Schedule }
 import ./units { Share, Volume }
 
 pub data Records { partners: List<Partner>, agreement: Agreement, movements: List<Movement> }
@@ -42,12 +43,20 @@ pub fn Records.ledger_on(self, day: Date) -> Ledger {
   books.ledger_after(@agreement, @movements[..count]) catch problem { fail refusal(problem) }
 }
 
+pub fn Records.schedule(self, outlook: Outlook, today: Date, days: Int) -> Schedule {
+  last_day = today.plus_days(days) else panic("a schedule ends within a few years")
+  ledger = @ledger_on(today)
+  schedule.plan(ledger, @agreement, outlook, today, last_day) catch problem {
+    fail refusal(problem)
+  }
+}
+
 fn refusal(problem: Problem) -> error.Error {
   match problem {
     :no_owners(day) =>
       error.conflict("Nobody would own the oil produced on {written(day)}.", code: "no_owners")
     :no_terms(day) =>
-      error.conflict("No terms would cover the loading on {written(day)}.", code: "no_terms")
+      error.conflict("No terms would cover a loading on {written(day)}.", code: "no_terms")
     :not_enough_oil(day) => error.conflict(
       "More oil would leave the tanks on {written(day)} than they held.",
       code: "not_enough_oil",

@@ -6,9 +6,16 @@ import server/http { SignedIn }
 import server/verbs { Verbs }
 import ./ledger { Ledger, Seat }
 import ./records { Records }
-import ./units { Barrels, Day, Share }
+import ./schedule
+import ./tanks
+import ./units { Barrels, Day, Share, Volume }
 
-pub fn add_routes(edit router: http.Router<Text>) { router.query("GET /positions", show_positions) }
+pub fn add_routes(edit router: http.Router<Text>) {
+  router.query("GET /positions", show_positions)
+  router.query("GET /schedule", show_schedule)
+}
+
+// ## Positions
 
 data Positions is Json { on: Date, stock: Barrels, partners: List<Figures> }
 
@@ -46,5 +53,58 @@ fn figures_of(history: Records, ledger: Ledger, day: Date, seat: Seat) -> Figure
     supplied: holding.supplied,
     loaded: holding.loaded,
     position: holding.position(),
+  }
+}
+
+// ## The schedule
+
+data Forecast {
+  from: Date,
+  through: Date,
+  capacity: Barrels,
+  daily_production: Barrels,
+  reported_through: Date?,
+  cargoes: List<PlannedCargo>,
+  nobody_eligible_on: Date?,
+  tanks_full_on: Date?,
+  shut_in: Barrels,
+}
+
+data PlannedCargo { partner_id: Int, name: Text, barrels: Barrels, ready_on: Date, load_by: Date? }
+
+Forecast is Json { writes_null = true }
+PlannedCargo is Json { writes_null = true }
+
+type DaysAhead = Int where 0 <= it <= schedule.max_days
+data ScheduleQuery is http.Query { days: DaysAhead = 90, daily_production: Volume? = none }
+
+fn show_schedule(_: SignedIn<Text>, edit tx: Tx, query: ScheduleQuery) -> Forecast {
+  history = records.load(edit tx)
+  today = units.today()
+  var outlook = schedule.outlook_from(history.movements, tanks.capacity(edit tx))
+  if query.daily_production is some(barrels) { outlook.daily_production = barrels }
+
+  planned = history.schedule(outlook, today, query.days)
+  cargoes = planned.offers.filter_map(offer => {
+    partner = history.partners[try offer.lifter]
+    PlannedCargo {
+      partner_id: partner.id,
+      name: partner.name,
+      barrels: offer.barrels,
+      ready_on: offer.ready_on,
+      load_by: offer.load_by,
+    }
+  })
+
+  Forecast {
+    from: today,
+    through: planned.through,
+    capacity: outlook.capacity,
+    daily_production: outlook.daily_production,
+    reported_through: outlook.reported_through,
+    cargoes,
+    nobody_eligible_on: planned.offers.first_where(offer => offer.lifter is none)?.ready_on,
+    tanks_full_on: planned.tanks_full_on,
+    shut_in: planned.shut_in,
   }
 }

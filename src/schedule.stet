@@ -6,6 +6,9 @@ import ./ledger { Ledger, Seat }
 import ./turn { Standing }
 import ./units { Allowance, Barrels, CargoSize, Share, Volume }
 
+// How far ahead a schedule may look. A very small partner can wait years for a cargo.
+pub const max_days = 1096
+
 // A schedule ends early at this many offers, since a tiny cargo size could make billions.
 const max_offers = 1000
 
