@@ -6,6 +6,7 @@ import json { Json }
 import keys
 import sql { Row }
 import server/auth
+import server/db { Tx }
 import server/http { SignedIn, Staff }
 import server/tables
 import server/verbs
@@ -60,6 +61,25 @@ pub Terminal is verbs.Caller<Text> {
   checks = ["terminal"]
   fn admit(take by: SignedIn<Text>, _given: (), edit _tx: verbs.NoDatabase) -> Terminal {
     Terminal { account_id: account_in_role(by, :terminal) }
+  }
+}
+
+// Someone who may read the statement of the partner in the path: that partner, or a lawyer.
+pub check StatementReader { pub partner_id: Int }
+
+data OfPartner { id: Int }
+
+pub StatementReader is verbs.Caller<Text> {
+  checks = ["own partner or lawyer"]
+  fn admit(take by: SignedIn<Text>, given: OfPartner, edit tx: Tx) -> StatementReader {
+    if by.role != Int(Role.lawyer) {
+      own = Accounts.readable(by.owner())
+      if tx.one<Int>("select id from {own} where partner_id = {given.id}") is none {
+        fail error.forbidden("A statement is only for its partner and the lawyers.")
+      }
+    }
+
+    StatementReader { partner_id: given.id }
   }
 }
 

@@ -17,6 +17,7 @@ import ./movements
 import ./ownership
 import ./partners
 import ./reports
+import ./statement
 import ./tanks
 import ./terms
 
@@ -29,6 +30,7 @@ fn add_routes(edit router: http.Router<Text>) {
   corrections.add_routes(edit router)
   tanks.add_routes(edit router)
   reports.add_routes(edit router)
+  statement.add_routes(edit router)
   router.health("/healthz", () => true)
 }
 

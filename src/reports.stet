@@ -19,7 +19,7 @@ pub fn add_routes(edit router: http.Router<Text>) {
 
 data Positions is Json { on: Date, stock: Barrels, partners: List<Figures> }
 
-data Figures is Json {
+pub data Figures is Json {
   partner_id: Int,
   name: Text,
   percent: Share,
@@ -41,7 +41,7 @@ fn show_positions(_: SignedIn<Text>, edit tx: Tx, query: PositionsQuery) -> Posi
   Positions { on: day, stock: ledger.stock, partners }
 }
 
-fn figures_of(history: Records, ledger: Ledger, day: Date, seat: Seat) -> Figures {
+pub fn figures_of(history: Records, ledger: Ledger, day: Date, seat: Seat) -> Figures {
   holding = ledger.holdings[seat]
   Figures {
     partner_id: history.partners[seat].id,

@@ -1,0 +1,203 @@
+// A partner's statement: where it stands, why its turn falls where it does, and what a settlement
+// would be worth.
+import error
+import json { Json }
+import time { Date }
+import server/db { Tx }
+import server/http
+import server/verbs { Verbs }
+import ./access { StatementReader }
+import ./ledger { Seat }
+import ./records { Records }
+import ./reports { Figures }
+import ./schedule { Offer, Schedule }
+import ./tanks
+import ./turn { Breach }
+import ./units { Barrels, Price, Usd }
+
+pub fn add_routes(edit router: http.Router<Text>) {
+  router.query("GET /partners/:id/statement", show_statement)
+}
+
+data Statement {
+  on: Date,
+  summary: Text,
+  figures: Figures,
+  limit_ahead: Barrels,
+  settlement: Settlement,
+  turn: Turn?,
+  waits_for: List<Wait>,
+  past_cargoes: List<PastCargo>,
+}
+
+Statement is Json { writes_null = true }
+
+data StatementQuery is http.Query { price: Price? = none }
+
+fn show_statement(reader: StatementReader, edit tx: Tx, query: StatementQuery) -> Statement {
+  history = records.load(edit tx)
+  seat = error.found(history.partners.find_where(partner => partner.id == reader.partner_id))
+  today = units.today()
+  outlook = schedule.outlook_from(history.movements, tanks.capacity(edit tx))
+  planned = history.schedule(outlook, today, schedule.max_days)
+  terms = history.agreement.terms_on(today) else panic("there's no schedule without terms")
+
+  figures = reports.figures_of(history, history.ledger_on(today), today, seat)
+  own_offer = planned.offers.find_where(offer => offer.lifter == seat)
+  earlier = planned.offers[..own_offer else planned.offers.size]
+  waits_for = earlier.map(offer => wait_for(history, offer, seat))
+  turn = own_offer.map(at => turn_at(planned, at, seat))
+
+  Statement {
+    on: today,
+    summary: summarize(figures, turn, waits_for, planned.through),
+    figures,
+    limit_ahead: terms.limit_ahead,
+    settlement: settle(figures.position, query.price else terms.settlement_price),
+    turn,
+    waits_for,
+    past_cargoes: past_cargoes(history, seat),
+  }
+}
+
+// ## A settlement
+
+// It brings the partner level in cash. Its oil in the tanks stays its own.
+data Settlement { price: Usd, would_receive: Usd, would_pay: Usd }
+
+fn settle(position: Barrels, price: Price) -> Settlement {
+  // Only a partner that's behind is paid, and only one that's ahead pays.
+  claim result.would_receive >= 0 and (position < 0 or result.would_receive == 0)
+  claim result.would_pay >= 0 and (position > 0 or result.would_pay == 0)
+
+  // The amount is the position at that price, to the nearest cent.
+  claim -50
+    <= (result.would_pay - result.would_receive).units * 100 - position.units * price.units
+    <= 50
+
+  value = price.mul(position, :half_even) else panic("no position is worth 92 quadrillion dollars")
+  Settlement { price, would_receive: max(-value, 0), would_pay: max(value, 0) }
+}
+
+// ## The turn
+
+data Turn {
+  place: Int,  // It's 1 for the next cargo.
+  ready_on: Date,
+  load_by: Date?,
+  barrels: Barrels,
+  position_before: Barrels,
+  position_after: Barrels,
+}
+
+Turn is Json { writes_null = true }
+
+fn turn_at(planned: Schedule, at: Size, seat: Seat) -> Turn {
+  offer = planned.offers[at]
+  Turn {
+    place: planned.offers[..=at].count(each => each.lifter is not none),
+    ready_on: offer.ready_on,
+    load_by: offer.load_by,
+    barrels: offer.barrels,
+    position_before: offer.standings[seat].position,
+    position_after: offer.standings[seat].position_after,
+  }
+}
+
+// Why a cargo doesn't go to the statement's partner.
+table Reason     | words: Str {
+  further_behind | "another partner is further behind"
+  tie            | "a tie goes to the larger share, and then to the partner registered first"
+  over_limit     | "taking it would put this partner further ahead than the limit"
+  no_share       | "this partner has no share, and too little oil left for a cargo"
+}
+
+// A cargo that's offered before the partner's own.
+data Wait {
+  ready_on: Date,
+  goes_to: Int?,  // It's none if nobody is eligible.
+  their_position: Barrels?,
+  position: Barrels,
+  position_if_taken: Barrels,
+  reason: Reason,
+}
+
+Wait is Json { writes_null = true }
+
+fn wait_for(history: Records, offer: Offer, seat: Seat) -> Wait {
+  own = offer.standings[seat]
+  their_position = offer.lifter.map(lifter => offer.standings[lifter].position)
+  reason: Reason = match own.bar {
+    some(:over_limit) => :over_limit
+    some(:no_share) => :no_share
+    none => if their_position == own.position { :tie } else { :further_behind }
+  }
+
+  Wait {
+    ready_on: offer.ready_on,
+    goes_to: offer.lifter.map(lifter => history.partners[lifter].id),
+    their_position,
+    position: own.position,
+    position_if_taken: own.position_after,
+    reason,
+  }
+}
+
+fn summarize(figures: Figures, turn: Turn?, waits_for: [Wait], through: Date) -> Text {
+  amount = figures.position.abs().text().with_commas()
+  standing = if figures.position == 0 {
+    "level"
+  } else {
+    "{amount} barrels {if figures.position > 0 { "ahead" } else { "behind" }}"
+  }
+
+  when = match turn {
+    some(own) => "Its turn is cargo {own.place} in the schedule, ready on {own.ready_on}."
+    none => "It has no turn in the forecast, which runs to {through}."
+  }
+
+  why = if waits_for.first() is some(first) {
+    "It doesn't get the cargo of {first.ready_on}, because {first.reason.words}."
+  } else if turn is not none {
+    "No eligible partner is further behind."
+  } else {
+    "The tanks won't hold a whole cargo by then."
+  }
+
+  "{figures.name} is {standing}. {when} {why}"
+}
+
+// ## How the position came about
+
+data PastCargo {
+  id: Int,
+  day: Date,
+  loaded_by: Int,
+  barrels: Barrels,
+  supplied: Barrels,  // the part of it that was this partner's oil
+  position_after: Barrels,
+  entitled: Int?,
+  breach: Breach?,
+}
+
+PastCargo is Json { writes_null = true }
+
+fn past_cargoes(history: Records, seat: Seat) -> List<PastCargo> {
+  var position: Barrels = 0, lines = List<PastCargo>()
+  for cargo in history.cargoes() {
+    if cargo.lifter == seat { position += cargo.barrels }
+    position -= cargo.parts[seat]
+    lines.push(PastCargo {
+      id: cargo.id,
+      day: cargo.day,
+      loaded_by: history.partners[cargo.lifter].id,
+      barrels: cargo.barrels,
+      supplied: cargo.parts[seat],
+      position_after: position,
+      entitled: cargo.verdict.entitled.map(entitled => history.partners[entitled].id),
+      breach: cargo.verdict.breach,
+    })
+  }
+
+  lines
+}
