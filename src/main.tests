@@ -3,8 +3,9 @@
 import json
 import keys { FakeKeys }
 import tasks
+import time
 import server/db { Schema }
-import server/scenarios { Reply, TestClient, anonymous, as_user, wait }
+import server/scenarios { Reply, TestClient, anonymous, as_user, kill, start, wait }
 import server/test_db
 import ./units { Barrels }
 
@@ -569,5 +570,194 @@ test "a statement is only for its partner and the lawyers" {
     }
 
     expect venture.statement(4).status() == 404
+  })
+}
+
+// ## Roles
+
+test "each write is refused to every role but its own" {
+  with_server(() => {
+    venture = running_venture()
+    clients = [
+      ("lawyer", venture.lawyer),
+      ("terminal", venture.terminal),
+      ("partner", add_account("partner", 1)),
+      ("admin", admin()),
+    ]
+
+    for (owner, method, path) in [
+      ("admin", "POST", "/accounts"),
+      ("admin", "POST", "/accounts/99/token"),
+      ("lawyer", "POST", "/partners"),
+      ("lawyer", "POST", "/ownership"),
+      ("lawyer", "DELETE", "/ownership/99"),
+      ("lawyer", "POST", "/terms"),
+      ("lawyer", "DELETE", "/terms/99"),
+      ("terminal", "POST", "/production"),
+      ("terminal", "POST", "/losses"),
+      ("terminal", "POST", "/loadings"),
+      ("terminal", "POST", "/movements/1/corrections"),
+      ("terminal", "PUT", "/tanks"),
+    ] {
+      expect anonymous().call(method, path, "").status() == 401
+      for (role, client) in clients {
+        expect (client.call(method, path, "").status() == 403) == (role != owner)
+      }
+    }
+  })
+}
+
+test "the joint records are open to every account, and to nobody else" {
+  with_server(() => {
+    _ = running_venture()
+    partner = add_account("partner", 1)
+    for path in [
+      "/partners", "/ownership", "/terms", "/movements", "/corrections", "/positions", "/schedule",
+    ] {
+      expect partner.get(path).status() == 200 and anonymous().get(path).status() == 401
+    }
+  })
+}
+
+// ## Against a plain model
+// The model follows NOTES.md in floats, and shares no code with the server.
+
+type Small = Int where 1 <= it <= 9
+type PartnerId = Int where 1 <= it <= 3
+type Split = first | even | second_leaves | third_alone
+type DaysOff = Int where -3 <= it <= 2
+
+type Action =
+  | produce_next_day(hundreds: Small)
+  | lose(tens: Small)
+  | load(PartnerId)
+  | sell(Split, DaysOff)
+  | crash
+
+type Actions = List<Action> where it.size <= 20
+
+table percents(split: Split) -> [Int; 3] {
+  :first         => [50, 30, 20]
+  :even          => [33, 33, 34]
+  :second_leaves => [61, 0, 39]
+  :third_alone   => [0, 0, 100]
+}
+
+data ModelDay { produced: Int, losses: List<Int> = [], lifters: List<Int> = [] }
+
+// Day 0 is 2027-01-10. The limit is 400, and a cargo is 600.
+data Model { days: List<ModelDay>, sales: List<(Int, Split)> = [] }
+
+fn model_date(day: Int) -> Text {
+  "{time.Date.read("2027-01-10")?.plus_days(day) else panic("that's a date")}"
+}
+
+fn Model.shares(self, day: Int) -> [Int; 3] {
+  begun = @sales.filter(sale => sale.0 <= day).sorted_by(sale => sale.0)
+  percents(begun.last()?.1 else :first)
+}
+
+fn Model.stock(self) -> Int {
+  @days.sum(day => day.produced - day.losses.sum() - 600 * day.lifters.size)
+}
+
+// Returns each partner's oil in the tanks, and its position.
+fn Model.balances(self) -> ([F64; 3], [F64; 3]) {
+  var oil = [0.0; 3], ahead = [0.0; 3]
+  for number, day in @days {
+    for at in 0..3 { oil[at] += F64(day.produced * @shares(number)[at]) / 100.0 }
+    for loss in day.losses {
+      fraction = F64(loss) / (oil[0] + oil[1] + oil[2])
+      for at in 0..3 { oil[at] -= oil[at] * fraction }
+    }
+
+    for lifter in day.lifters {
+      fraction = 600.0 / (oil[0] + oil[1] + oil[2])
+      ahead[lifter] += 600.0
+      for at in 0..3 {
+        ahead[at] -= oil[at] * fraction
+        oil[at] -= oil[at] * fraction
+      }
+    }
+  }
+
+  (oil, ahead)
+}
+
+// The server rounds by up to a hundredth of a barrel for each entry.
+const rounding = 0.25
+
+// Whether the partner could be next, if each comparison is moved by `margin` in its favor.
+fn Model.is_next(self, partner: Int, margin: F64) -> Bool {
+  (_, ahead) = @balances()
+  @is_eligible(partner, margin) and [0, 1, 2].all(other => {
+    other == partner or not @is_eligible(other, -margin) or ahead[partner] < ahead[other] + margin
+  })
+}
+
+fn Model.is_eligible(self, partner: Int, margin: F64) -> Bool {
+  (oil, ahead) = @balances()
+  has_share = @shares(@days.size - 1)[partner] > 0
+  ahead[partner] + 600.0 * (1.0 - oil[partner] / F64(@stock())) <= 400.0 + margin
+    and (has_share or oil[partner] - ahead[partner] + margin >= 600.0)
+}
+
+fn take_action(venture: Venture, edit model: Model, action: Action, bill: Str) {
+  today = model.days.size - 1
+  match action {
+    :produce_next_day(hundreds) => {
+      expect venture.produce(model_date(today + 1), Barrels(hundreds * 101)).status() == 201
+      model.days.push(ModelDay { produced: hundreds * 101 })
+    }
+    :lose(tens) => {
+      fits = tens * 10 <= model.stock()
+      expect venture.lose(model_date(today), Barrels(tens * 10)).status()
+        == if fits { 201 } else { 409 }
+      if fits { model.days[today].losses.push(tens * 10) }
+    }
+    :load(id) => {
+      status = venture.load(bill, model_date(today), id).status()
+      if status == 201 {
+        expect model.stock() >= 600 and model.is_next(id - 1, rounding)
+        model.days[today].lifters.push(id - 1)
+      } else {
+        expect status == 409 and (model.stock() < 600 or not model.is_next(id - 1, -rounding))
+      }
+    }
+    :sell(split, days_off) => {
+      shares = List.filled_by(3, at => (at + 1, units.Percent(percents(split)[at])))
+      expect venture.own(model_date(today + days_off), shares).status() == 201
+      model.sales.push((today + days_off, split))
+    }
+    :crash => {
+      kill()
+      start([])
+    }
+  }
+}
+
+test "the server agrees with a plain model" (actions: Actions) {
+  set_time_limit(5m)
+  with_server(() => {
+    venture = owned_venture()
+    _ = venture.agree("2027-01-01", 400)
+    _ = venture.produce(model_date(0), 2000)
+    var model = Model { days: [ModelDay { produced: 2000 }] }
+    for step, action in actions {
+      take_action(venture, edit model, action, "B{step}")
+
+      shown = venture.lawyer.get("/positions")
+      (oil, ahead) = model.balances()
+      var total: Barrels = 0
+      for at in 0..3 {
+        position = json.decode<Barrels>(shown.json_at("partners.{at}.position"))
+        in_tanks = json.decode<Barrels>(shown.json_at("partners.{at}.in_tanks"))
+        expect (F64(position) - ahead[at]).abs() < rounding
+        expect (F64(in_tanks) - oil[at]).abs() < rounding
+        total += position
+      }
+
+      expect total == 0 and shown.json_at("stock") == "{model.stock()}.00"
+    }
   })
 }
