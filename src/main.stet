@@ -26,11 +26,16 @@ fn add_routes(edit router: http.Router<Text>) {
   partners.add_routes(edit router)
   ownership.add_routes(edit router)
   terms.add_routes(edit router)
-  movements.add_routes(edit router)
-  corrections.add_routes(edit router)
   tanks.add_routes(edit router)
-  reports.add_routes(edit router)
-  statement.add_routes(edit router)
+
+  // These work through the whole history, which takes about 0.2 s for 50 years and 20 partners.
+  router.with(http.Options { cpu: 5s }, group => {
+    movements.add_routes(edit group)
+    corrections.add_routes(edit group)
+    reports.add_routes(edit group)
+    statement.add_routes(edit group)
+  })
+
   router.health("/healthz", () => true)
 }
 

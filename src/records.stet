@@ -43,9 +43,15 @@ pub fn Records.ledger_on(self, day: Date) -> Ledger {
   books.ledger_after(@agreement, @movements[..count]) catch problem { fail refusal(problem) }
 }
 
-pub fn Records.schedule(self, outlook: Outlook, today: Date, days: Int) -> Schedule {
+// `ledger` is the ledger on `today`.
+pub fn Records.schedule(
+  self,
+  ledger: Ledger,
+  outlook: Outlook,
+  today: Date,
+  days: Int,
+) -> Schedule {
   last_day = today.plus_days(days) else panic("a schedule ends within a few years")
-  ledger = @ledger_on(today)
   schedule.plan(ledger, @agreement, outlook, today, last_day) catch problem {
     fail refusal(problem)
   }

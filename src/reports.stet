@@ -84,7 +84,7 @@ fn show_schedule(_: SignedIn<Text>, edit tx: Tx, query: ScheduleQuery) -> Foreca
   var outlook = schedule.outlook_from(history.movements, tanks.capacity(edit tx))
   if query.daily_production is some(barrels) { outlook.daily_production = barrels }
 
-  planned = history.schedule(outlook, today, query.days)
+  planned = history.schedule(history.ledger_on(today), outlook, today, query.days)
   cargoes = planned.offers.filter_map(offer => {
     partner = history.partners[try offer.lifter]
     PlannedCargo {

@@ -39,10 +39,11 @@ fn show_statement(reader: StatementReader, edit tx: Tx, query: StatementQuery) -
   seat = error.found(history.partners.find_where(partner => partner.id == reader.partner_id))
   today = units.today()
   outlook = schedule.outlook_from(history.movements, tanks.capacity(edit tx))
-  planned = history.schedule(outlook, today, schedule.max_days)
+  ledger = history.ledger_on(today)
+  planned = history.schedule(ledger, outlook, today, schedule.max_days)
   terms = history.agreement.terms_on(today) else panic("there's no schedule without terms")
 
-  figures = reports.figures_of(history, history.ledger_on(today), today, seat)
+  figures = reports.figures_of(history, ledger, today, seat)
   own_offer = planned.offers.find_where(offer => offer.lifter == seat)
   earlier = planned.offers[..own_offer else planned.offers.size]
   waits_for = earlier.map(offer => wait_for(history, offer, seat))
