@@ -1,5 +1,6 @@
 // These tests run the real server beside an empty database, on a simulated network and clock. The
 // clock starts on 2027-03-01.
+import error
 import json
 import keys { FakeKeys }
 import tasks
@@ -120,6 +121,17 @@ test "shares have to add up to 100%, with each registered partner once" {
     expect venture.own("2027-01-01", [(1, 110), (2, -10)]).status() == 400
     expect venture.own("0027-01-01", [(1, 100)]).status() == 400
     expect venture.lawyer.get("/ownership").int_at("items.size") == 0
+  })
+}
+
+test "the database itself refuses shares that don't add up" {
+  with_server(() => {
+    _ = owned_venture()
+    with db.Pool = db.new_pool(), db.Db = test_db.of_scene() {
+      expect db.execute(
+        "update ownership_share set percent = 1 where partner_id = 1"
+      ) fails error.Error { status: 500, .. }
+    }
   })
 }
 
