@@ -19,3 +19,20 @@ Each has the answer that the service gives today.
 5. Every barrel produced is in the tanks, lost or loaded, once. The tanks never give more than they hold.
 6. The schedule never lets the tanks fill without saying so.
 7. Only the terminal records oil, only lawyers change the agreement, and no partner reads another's statement.
+
+## Other rules
+- A day is Nigeria's (UTC+1). The terminal can't record a day that hasn't begun. Days run from 1950 to 2199.
+- Within a day, production counts first, then losses, and then loadings in the order of entry. So a loading that needs its own day's oil has to wait for that day's report.
+- One entry is at most 10 million barrels, a limit or a capacity a billion, and a price $10,000.
+- A hundredth of a barrel that can't be divided goes to the largest remainder, and then to the partner registered first. Each settlement is rounded by itself, so together they can be a few cents from zero.
+- A tie for a cargo goes to the larger share, and then to the partner registered first.
+- The turn goes by the standard cargo size, or by the whole stock if that's less. If nobody is eligible for that, it goes by the real size. A loading of any size uses the turn.
+- A loading that's dated before one already recorded needs an exception.
+- A correction needs a reason but no exception. A breach that it causes shows on the statements. To mend a loading's day or partner, correct it to zero and enter it again.
+- Bills of lading and partners' names are compared exactly as they're written.
+- Of two ownership changes, or two sets of terms, with the same date, the one entered later applies. A partner that a change leaves out has no share.
+- A settlement values the position alone. The partner's oil in the tanks stays its own.
+- The forecast is the average of the last seven production reports, with no losses. It also fills the days since the last report, so `tanks_full_on` can be in the past. Report a shutdown as zero barrels. A day that's skipped between two reports counts as no oil.
+- The schedule is a forecast, and reserves nothing. It follows future ownership and terms, may put several cargoes on one day, and ends early at 1,000 offers. A statement looks 1,096 days ahead.
+- The schedule and statements need a tank capacity, and ownership and terms that are in force today. Oil is recorded even if it exceeds the capacity.
+- Every account can read the joint records, positions and schedule.
