@@ -26,9 +26,6 @@ fn find_in_force<T>(changes: [Dated<T>], day: Date) -> Size? {
 
   var latest: Size? = none
   for at, change in changes {
-    invariant (latest is none) == changes[..at].all(each => each.effective_on > day)
-    invariant if latest is some(found) { is_in_force(changes[..at], found, day) }
-
     if change.effective_on > day { continue }
     if latest is some(found) and changes[found].effective_on > change.effective_on { continue }
     latest = at

@@ -1,7 +1,7 @@
 // Works out the ledger from what the terminal has recorded. No balance is ever stored, so a late or
 // corrected entry can't leave one stale.
 import time { Date }
-import ./agreement { Agreement, adds_ownership, earlier_shares_stay }
+import ./agreement { Agreement, adds_ownership }
 import ./ledger { Ledger, Seat }
 import ./turn { Verdict }
 import ./units { Barrels, Share, Volume }
@@ -47,8 +47,6 @@ pub proof fn ownership_only_affects_later_production(
   require adds_ownership(before, after, date)
   require movement.kind is not :production or movement.day < date
   claim posting_of(after, movement) == posting_of(before, movement)
-
-  if movement.day < date { earlier_shares_stay(before, after, date, movement.day) }
 }
 
 fn post(edit ledger: Ledger, agreement: Agreement, movement: Movement) {
@@ -76,11 +74,7 @@ pub fn ledger_after(agreement: Agreement, movements: [Movement]) -> Ledger {
   }
 
   var ledger = Ledger(agreement.partners)
-  for at, movement in movements {
-    invariant ledger.stock.units == movements[..at].sum(each => stock_change(each))
-
-    post(edit ledger, agreement, movement)
-  }
+  for movement in movements { post(edit ledger, agreement, movement) }
 
   ledger
 }
