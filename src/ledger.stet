@@ -103,6 +103,19 @@ pub fn Ledger.lose(edit self, barrels: Barrels) {
   @stock -= barrels
 }
 
+// Whether `after` is `before` once `lifter` has loaded a cargo.
+pub spec fn is_loaded(before: Ledger, lifter: Seat, barrels: Barrels, after: Ledger) -> Bool {
+  after.stock == before.stock - barrels
+    and after.holdings.size == before.holdings.size
+    and every seat in 0..after.holdings.size {
+      (was, now) = (before.holdings[seat], after.holdings[seat])
+      now.produced == was.produced
+        and now.lost == was.lost
+        and now.supplied == was.supplied + before.parts_of(barrels)[seat]
+        and now.loaded == was.loaded + if seat == lifter { barrels } else { 0 }
+    }
+}
+
 pub fn Ledger.load(edit self, lifter: Seat, barrels: Barrels) {
   require 0 <= barrels <= @stock and lifter < @holdings.size
   claim @stock == old @stock - barrels and @holdings.size == (old @holdings).size

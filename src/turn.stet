@@ -1,6 +1,6 @@
 // Who is entitled to the next cargo.
 import ./agreement { Terms }
-import ./ledger { Ledger, Seat }
+import ./ledger { Ledger, Seat, is_loaded }
 import ./units { Barrels, Share }
 
 // Why a partner may not take a cargo.
@@ -17,7 +17,12 @@ pub data Standing {
   bar: Bar?,
 }
 
-spec fn is_eligible(
+spec fn can_repay(ledger: Ledger, shares: [Share], cargo: Barrels, seat: Seat) -> Bool {
+  holding = ledger.holdings[seat]
+  shares[seat] > 0 or holding.loaded + cargo <= holding.produced - holding.lost
+}
+
+pub spec fn is_eligible(
   ledger: Ledger,
   shares: [Share],
   limit: Barrels,
@@ -26,7 +31,56 @@ spec fn is_eligible(
 ) -> Bool {
   holding = ledger.holdings[seat]
   holding.loaded + cargo - holding.supplied - ledger.parts_of(cargo)[seat] <= limit
-    and (shares[seat] > 0 or holding.loaded + cargo <= holding.produced - holding.lost)
+    and can_repay(ledger, shares, cargo, seat)
+}
+
+// Whether `first` is further behind than `second`, or wins a tie with it.
+spec fn goes_before(ledger: Ledger, shares: [Share], first: Seat, second: Seat) -> Bool {
+  (a, b) = (ledger.holdings[first], ledger.holdings[second])
+  lead = (a.loaded.units - a.supplied.units) - (b.loaded.units - b.supplied.units)
+  lead < 0
+    or (lead == 0 and shares[first] > shares[second])
+    or (lead == 0 and shares[first] == shares[second] and first < second)
+}
+
+// Whether `lifter` is the eligible partner furthest behind, or is none because nobody is eligible.
+pub spec fn is_next(
+  ledger: Ledger,
+  shares: [Share],
+  limit: Barrels,
+  cargo: Barrels,
+  lifter: Seat?,
+) -> Bool {
+  match lifter {
+    some(chosen) => chosen < shares.size
+      and is_eligible(ledger, shares, limit, cargo, chosen)
+      and every seat in 0..shares.size {
+        seat == chosen
+          or not is_eligible(ledger, shares, limit, cargo, seat)
+          or goes_before(ledger, shares, chosen, seat)
+      }
+    none => every seat in 0..shares.size { not is_eligible(ledger, shares, limit, cargo, seat) }
+  }
+}
+
+// Whether `shown` has the true figures of each seat, and bars just those that aren't eligible.
+pub spec fn are_standings(
+  ledger: Ledger,
+  shares: [Share],
+  limit: Barrels,
+  cargo: Barrels,
+  shown: [Standing],
+) -> Bool {
+  shown.size == shares.size and every seat, standing in shown {
+    holding = ledger.holdings[seat]
+    standing.position == holding.loaded - holding.supplied
+      and standing.position_after == standing.position + cargo - ledger.parts_of(cargo)[seat]
+      and match standing.bar {
+        none => is_eligible(ledger, shares, limit, cargo, seat)
+        some(:over_limit) => standing.position_after > limit
+        some(:no_share) => not can_repay(ledger, shares, cargo, seat)
+      }
+  }
 }
 
 // Returns a Standing for each seat.
@@ -37,6 +91,7 @@ pub fn standings(
   cargo: Barrels,
 ) -> List<Standing> {
   require 0 <= cargo <= ledger.stock and shares.size == ledger.holdings.size
+  claim are_standings(ledger, shares, limit, cargo, result)
 
   parts = ledger.parts_of(cargo)
   List.filled_by(shares.size, seat => {
@@ -73,6 +128,9 @@ pub fn next_lifter(ledger: Ledger, shares: [Share], limit: Barrels, cargo: Barre
     }
   }
 
+  // That, with the rule for ties, leaves only one answer.
+  claim is_next(ledger, shares, limit, cargo, result)
+
   eligible = standings(ledger, shares, limit, cargo).filter(standing => standing.bar is none)
   eligible.min_by(standing => standing.priority())?.seat
 }
@@ -80,6 +138,14 @@ pub fn next_lifter(ledger: Ledger, shares: [Share], limit: Barrels, cargo: Barre
 // Loads the next cargo, for a forecast. Returns who got it, or none if nobody is eligible.
 pub fn load_next(edit ledger: Ledger, shares: [Share], limit: Barrels, cargo: Barrels) -> Seat? {
   require 0 <= cargo <= ledger.stock and shares.size == ledger.holdings.size
+
+  claim is_next(old ledger, shares, limit, cargo, result)
+
+  // The cargo is charged to that partner, and without a taker it stays in the tanks.
+  claim match result {
+    some(lifter) => is_loaded(old ledger, lifter, cargo, ledger)
+    none => ledger == old ledger
+  }
 
   // Once the ship has sailed, nobody has been moved ahead to beyond the limit.
   claim every seat in 0..shares.size {
@@ -98,6 +164,28 @@ pub fn load_next(edit ledger: Ledger, shares: [Share], limit: Barrels, cargo: Ba
 pub type Breach = over_limit | no_share | out_of_turn
 
 pub data Verdict { entitled: Seat?, breach: Breach? }
+
+// Whether the verdict names the partner whose turn it was, and the breach that there was, if any.
+pub spec fn is_fair(
+  ledger: Ledger,
+  shares: [Share],
+  terms: Terms,
+  lifter: Seat,
+  barrels: Barrels,
+  verdict: Verdict,
+) -> Bool {
+  limit = terms.limit_ahead
+  standard = min(terms.cargo_size, ledger.stock)
+  size = if is_next(ledger, shares, limit, standard, none) { barrels } else { standard }
+  was_eligible = is_eligible(ledger, shares, limit, barrels, lifter)
+
+  is_next(ledger, shares, limit, size, verdict.entitled) and match verdict.breach {
+    none => was_eligible and verdict.entitled == lifter
+    some(:out_of_turn) => was_eligible and verdict.entitled != lifter
+    some(:over_limit) => can_repay(ledger, shares, barrels, lifter) and not was_eligible
+    some(:no_share) => not can_repay(ledger, shares, barrels, lifter)
+  }
+}
 
 // A real cargo is seldom exactly the standard size. The turn goes by the standard size, as it does
 // in the schedule, so a few barrels more or less can't change whose it is. Only if nobody could
@@ -118,6 +206,8 @@ pub fn judge(
     result.entitled == next
   }
 
+  claim is_fair(ledger, shares, terms, lifter, barrels, result)
+
   standard = min(terms.cargo_size, ledger.stock)
   entitled = next_lifter(ledger, shares, terms.limit_ahead, standard)
     else next_lifter(ledger, shares, terms.limit_ahead, barrels)
@@ -128,4 +218,12 @@ pub fn judge(
   }
 
   Verdict { entitled, breach }
+}
+
+// A partner that loads the cargo that it was offered is never found in breach.
+pub proof fn an_offer_can_be_loaded(ledger: Ledger, shares: [Share], terms: Terms, lifter: Seat) {
+  require terms.cargo_size <= ledger.stock and lifter < shares.size == ledger.holdings.size
+  claim if is_next(ledger, shares, terms.limit_ahead, terms.cargo_size, lifter) {
+    judge(ledger, shares, terms, lifter, terms.cargo_size).breach is none
+  }
 }
