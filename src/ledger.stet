@@ -63,6 +63,17 @@ pub fn Ledger.parts_of(self, barrels: Barrels) -> List<Barrels> {
     else panic("the oil in the tanks is somebody's")
 }
 
+// Whether `after` is `before` with some more production, or none.
+pub spec fn has_only_produced(before: Ledger, after: Ledger) -> Bool {
+  after.holdings.size == before.holdings.size and every seat in 0..after.holdings.size {
+    (was, now) = (before.holdings[seat], after.holdings[seat])
+    now.produced >= was.produced
+      and now.lost == was.lost
+      and now.supplied == was.supplied
+      and now.loaded == was.loaded
+  }
+}
+
 pub fn Ledger.produce(edit self, barrels: Barrels, shares: [Share]) {
   require barrels >= 0 and shares.size == @holdings.size
   claim @stock == old @stock + barrels and @holdings.size == (old @holdings).size

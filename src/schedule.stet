@@ -2,8 +2,8 @@
 import time { Date }
 import ./agreement { Agreement, Terms }
 import ./books { Movement, Problem }
-import ./ledger { Ledger, Seat }
-import ./turn { Standing }
+import ./ledger { Ledger, Seat, has_only_produced, is_loaded }
+import ./turn { Standing, are_standings, is_next }
 import ./units { Allowance, Barrels, CargoSize, Share, Volume }
 
 // How far ahead a schedule may look. A very small partner can wait years for a cargo.
@@ -45,6 +45,37 @@ pub data Offer {
   barrels: CargoSize,
   lifter: Seat?,  // It's none if nobody is eligible. The oil then stays in the tanks.
   standings: List<Standing>,
+  before: ProofOnly<Ledger>,  // the forecast's ledger when the cargo is ready
+  after: ProofOnly<Ledger>,   // and once it has been loaded, or left
+}
+
+// Whether the offer is a standard cargo for the eligible partner furthest behind.
+spec fn is_in_turn(offer: Offer, shares: [Share], terms: Terms) -> Bool {
+  Offer { before, after, barrels, lifter, .. } = offer
+  barrels == terms.cargo_size
+    and barrels <= before.stock
+    and shares.size == before.holdings.size
+    and is_next(before, shares, terms.limit_ahead, barrels, lifter)
+    and are_standings(before, shares, terms.limit_ahead, barrels, offer.standings)
+    and if lifter is some(seat) { is_loaded(before, seat, barrels, after) } else { after == before }
+}
+
+spec fn follows_agreement(offer: Offer, agreement: Agreement) -> Bool {
+  agreement.shares_on(offer.ready_on) is some(shares)
+    and agreement.terms_on(offer.ready_on) is some(terms)
+    and is_in_turn(offer, shares, terms)
+}
+
+// The ledger as the last of `offers` left it.
+spec fn left_by(start: Ledger, offers: [Offer]) -> Ledger {
+  if offers.last() is some(offer) { offer.after } else { start }
+}
+
+// Whether nothing but production comes between `start` and the first offer, or between two offers.
+spec fn are_chained(start: Ledger, offers: [Offer]) -> Bool {
+  every at, offer in offers {
+    has_only_produced(left_by(start, offers[..at]), offer.before)
+  }
 }
 
 pub type Schedule {
@@ -64,8 +95,25 @@ pub fn plan(
   today: Date,
   last_day: Date,
 ) -> Schedule {
+  // Each cargo goes to the eligible partner furthest behind, by the shares and terms of its day,
+  // and by the recorded positions as the earlier offers have moved them.
+  claim if succeeds {
+    every offer in result.offers { follows_agreement(offer, agreement) }
+  }
+
+  claim if succeeds { are_chained(old ledger, result.offers) }
+
+  // Each day's oil is divided by that day's shares.
+  claim before Schedule.fill_tanks(_, _, shares, day, _, _) {
+    agreement.shares_on(day) is some(in_force) and in_force == shares
+  }
+
   var schedule = Schedule { through: last_day }
   for day in min(outlook.reported_through else today, today).through(last_day) {
+    invariant every offer in schedule.offers { follows_agreement(offer, agreement) }
+    invariant are_chained(old ledger, schedule.offers)
+    invariant has_only_produced(left_by(old ledger, schedule.offers), ledger)
+
     shares = agreement.shares_on(day) else fail Problem.no_owners(day)
     is_reported = outlook.reported_through is some(reported) and day <= reported
     inflow: Barrels = if is_reported { 0 } else { outlook.daily_production }
@@ -97,6 +145,7 @@ fn Schedule.fill_tanks(
   claim ledger.stock + @shut_in == old ledger.stock + old @shut_in + inflow
   claim ledger.stock <= max(capacity, old ledger.stock)
   claim @shut_in == old @shut_in or ledger.stock >= capacity
+  claim has_only_produced(old ledger, ledger)
 
   if ledger.stock + inflow > capacity and @tanks_full_on is none { @tanks_full_on = day }
   stored = min(inflow, max(capacity - ledger.stock, 0))
@@ -119,8 +168,33 @@ fn Schedule.offer_cargoes(
     or @offers.size >= max_offers
     or turn.next_lifter(ledger, shares, terms.limit_ahead, terms.cargo_size) is none
 
+  // It only adds offers, each in turn.
+  spec kept = (old @offers).size
+  claim kept <= @offers.size and @offers[..kept] == old @offers
+  claim every offer in @offers[kept..] {
+    offer.ready_on == day and is_in_turn(offer, shares, terms)
+  }
+
+  claim every at in kept..@offers.size {
+    @offers[at].before == if at == kept { old ledger } else { @offers[at - 1].after }
+  }
+
+  claim ledger == left_by(old ledger, @offers[kept..])
+
   barrels = terms.cargo_size
   while ledger.stock >= barrels and @offers.size < max_offers {
+    invariant kept <= @offers.size and @offers[..kept] == old @offers
+    invariant every offer in @offers[kept..] {
+      offer.ready_on == day and is_in_turn(offer, shares, terms)
+    }
+
+    invariant every at in kept..@offers.size {
+      @offers[at].before == if at == kept { old ledger } else { @offers[at - 1].after }
+    }
+
+    invariant ledger == left_by(old ledger, @offers[kept..])
+
+    spec before = ledger
     standings = turn.standings(ledger, shares, terms.limit_ahead, barrels)
     load_by = outlook.load_by(day, ledger.stock)
     lifter = turn.load_next(edit ledger, shares, terms.limit_ahead, barrels)
@@ -128,7 +202,15 @@ fn Schedule.offer_cargoes(
     // A cargo that nobody can take is listed once, and not on each day that it waits.
     was_stalled = @offers.last() is some(last) and last.lifter is none
     if lifter is not none or not was_stalled {
-      @offers.push(Offer { ready_on: day, load_by, barrels, lifter, standings })
+      @offers.push(Offer {
+        ready_on: day,
+        load_by,
+        barrels,
+        lifter,
+        standings,
+        before: proof_only(before),
+        after: proof_only(ledger),
+      })
     }
 
     if lifter is none { return }
