@@ -87,6 +87,65 @@ pub type Schedule {
   // No production is turned away without a warning.
   claim @shut_in == 0 or @tanks_full_on is not none
 
+// The forecast begins at the last report, since the days after that have oil too.
+spec fn first_day(outlook: Outlook, today: Date) -> Int {
+  min(outlook.reported_through else today, today).day_number()
+}
+
+// All the production that's estimated up to the end of `day`, in hundredths of a barrel.
+spec fn estimated_by(outlook: Outlook, today: Date, day: Int) -> Int {
+  last_known = if outlook.reported_through is some(reported) {
+    reported.day_number()
+  } else {
+    today.day_number() - 1
+  }
+
+  outlook.daily_production.units * max(day - last_known, 0)
+}
+
+spec fn shipped(offers: [Offer]) -> Int {
+  offers.sum(offer => if offer.lifter is not none { offer.barrels.units } else { 0 })
+}
+
+spec fn shipped_before(offers: [Offer], day: Int) -> Int {
+  offers.sum(offer => if offer.lifter is not none and offer.ready_on.day_number() < day {
+    offer.barrels.units
+  } else {
+    0
+  })
+}
+
+// Whether the oil wouldn't fit on `day`, after its production and before its ships load.
+spec fn overflows(
+  stock: Barrels,
+  outlook: Outlook,
+  today: Date,
+  offers: [Offer],
+  day: Int,
+) -> Bool {
+  stock.units + estimated_by(outlook, today, day) - shipped_before(offers, day)
+    > outlook.capacity.units
+}
+
+// Whether `tanks_full_on` is the first day before `end` that overflows, or none if none does.
+spec fn warns_exactly(
+  stock: Barrels,
+  outlook: Outlook,
+  today: Date,
+  schedule: Schedule,
+  end: Int,
+) -> Bool {
+  first = first_day(outlook, today)
+  match schedule.tanks_full_on {
+    some(full) => first <= full.day_number() < end
+      and overflows(stock, outlook, today, schedule.offers, full.day_number())
+      and every day in first..full.day_number() {
+        not overflows(stock, outlook, today, schedule.offers, day)
+      }
+    none => every day in first..end { not overflows(stock, outlook, today, schedule.offers, day) }
+  }
+}
+
 // Returns the schedule from `today` to `last_day`, for a ledger that has all that's been recorded.
 pub fn plan(
   take ledger: Ledger,
@@ -108,8 +167,34 @@ pub fn plan(
     agreement.shares_on(day) is some(in_force) and in_force == shares
   }
 
+  // `tanks_full_on` is the first day that the tanks overflow, if every offer is loaded when ready.
+  claim if succeeds {
+    warns_exactly(old ledger.stock, outlook, today, result, result.through.day_number() + 1)
+  }
+
+  // It covers all the days that were asked for, and offers nothing in the past.
+  claim if succeeds {
+    result.through == last_day or (result.offers.size >= max_offers and result.through < last_day)
+  }
+
+  claim if succeeds {
+    every offer in result.offers { today <= offer.ready_on <= result.through }
+  }
+
   var schedule = Schedule { through: last_day }
-  for day in min(outlook.reported_through else today, today).through(last_day) {
+  for done, day in min(outlook.reported_through else today, today).through(last_day) {
+    spec number = first_day(outlook, today) + done
+
+    invariant schedule.through == last_day
+    invariant every offer in schedule.offers {
+      today <= offer.ready_on and offer.ready_on.day_number() < number
+    }
+
+    invariant warns_exactly(old ledger.stock, outlook, today, schedule, number)
+    invariant ledger.stock.units + schedule.shut_in.units
+      == old ledger.stock.units
+        + estimated_by(outlook, today, number - 1)
+        - shipped(schedule.offers)
     invariant every offer in schedule.offers { follows_agreement(offer, agreement) }
     invariant are_chained(old ledger, schedule.offers)
     invariant has_only_produced(left_by(old ledger, schedule.offers), ledger)
@@ -117,11 +202,23 @@ pub fn plan(
     shares = agreement.shares_on(day) else fail Problem.no_owners(day)
     is_reported = outlook.reported_through is some(reported) and day <= reported
     inflow: Barrels = if is_reported { 0 } else { outlook.daily_production }
+    proof all_have_shipped(schedule.offers, number)
+    prove day.day_number() == number
+    prove estimated_by(outlook, today, number)
+      == estimated_by(outlook, today, number - 1) + inflow.units
+    prove if schedule.tanks_full_on is none {
+      overflows(old ledger.stock, outlook, today, schedule.offers, number)
+        == (ledger.stock + inflow > outlook.capacity)
+    }
+
     schedule.fill_tanks(edit ledger, shares, day, inflow, outlook.capacity)
+    prove warns_exactly(old ledger.stock, outlook, today, schedule, number + 1)
+    spec filled = schedule
     if day < today { continue }
 
     terms = agreement.terms_on(day) else fail Problem.no_terms(day)
     schedule.offer_cargoes(edit ledger, shares, terms, day, outlook)
+    proof later_offers_keep_warning(old ledger.stock, outlook, today, filled, schedule, number)
     if schedule.offers.size >= max_offers {
       schedule.through = day
       break
@@ -146,6 +243,12 @@ fn Schedule.fill_tanks(
   claim ledger.stock <= max(capacity, old ledger.stock)
   claim @shut_in == old @shut_in or ledger.stock >= capacity
   claim has_only_produced(old ledger, ledger)
+  claim @tanks_full_on
+    == if old @tanks_full_on is none and old ledger.stock + inflow > capacity {
+      some(day)
+    } else {
+      old @tanks_full_on
+    }
 
   if ledger.stock + inflow > capacity and @tanks_full_on is none { @tanks_full_on = day }
   stored = min(inflow, max(capacity - ledger.stock, 0))
@@ -180,6 +283,7 @@ fn Schedule.offer_cargoes(
   }
 
   claim ledger == left_by(old ledger, @offers[kept..])
+  claim ledger.stock.units + shipped(@offers) == old ledger.stock.units + shipped(old @offers)
 
   barrels = terms.cargo_size
   while ledger.stock >= barrels and @offers.size < max_offers {
@@ -193,6 +297,7 @@ fn Schedule.offer_cargoes(
     }
 
     invariant ledger == left_by(old ledger, @offers[kept..])
+    invariant ledger.stock.units + shipped(@offers) == old ledger.stock.units + shipped(old @offers)
 
     spec before = ledger
     standings = turn.standings(ledger, shares, terms.limit_ahead, barrels)
@@ -214,5 +319,44 @@ fn Schedule.offer_cargoes(
     }
 
     if lifter is none { return }
+  }
+}
+
+proof fn all_have_shipped(offers: [Offer], day: Int) {
+  require every offer in offers { offer.ready_on.day_number() < day }
+  claim shipped_before(offers, day) == shipped(offers)
+}
+
+proof fn later_offers_ship_later(earlier: [Offer], offers: [Offer], day: Int) {
+  require earlier.size <= offers.size and offers[..earlier.size] == earlier
+  require every offer in offers[earlier.size..] { offer.ready_on.day_number() >= day }
+  claim shipped_before(offers, day) == shipped_before(earlier, day)
+
+  prove offers == earlier + offers[earlier.size..]
+  prove shipped_before(offers[earlier.size..], day) == 0
+}
+
+// A ship that loads on `day` makes no room until the day after.
+proof fn later_offers_keep_warning(
+  stock: Barrels,
+  outlook: Outlook,
+  today: Date,
+  before: Schedule,
+  after: Schedule,
+  day: Int,
+) {
+  spec kept = before.offers.size
+
+  require kept <= after.offers.size and after.offers[..kept] == before.offers
+  require every offer in after.offers[kept..] { offer.ready_on.day_number() == day }
+  require after.tanks_full_on == before.tanks_full_on
+  require warns_exactly(stock, outlook, today, before, day + 1)
+
+  claim warns_exactly(stock, outlook, today, after, day + 1)
+
+  prove every earlier in first_day(outlook, today)..day + 1 {
+    shipped_before(after.offers, earlier) == shipped_before(before.offers, earlier)
+  } by {
+    later_offers_ship_later(before.offers, after.offers, earlier)
   }
 }
