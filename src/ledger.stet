@@ -63,6 +63,11 @@ pub fn Ledger.parts_of(self, barrels: Barrels) -> List<Barrels> {
     else panic("the oil in the tanks is somebody's")
 }
 
+// One seat's part. Unlike an index, this has a value wherever a claim uses it.
+pub spec fn Ledger.part_of(self, barrels: Barrels, seat: Seat) -> Barrels {
+  @parts_of(barrels).get(seat) else 0
+}
+
 // Whether `after` is `before` with some more production, or none.
 pub spec fn has_only_produced(before: Ledger, after: Ledger) -> Bool {
   after.holdings.size == before.holdings.size and every seat in 0..after.holdings.size {
@@ -122,7 +127,7 @@ pub spec fn is_loaded(before: Ledger, lifter: Seat, barrels: Barrels, after: Led
       (was, now) = (before.holdings[seat], after.holdings[seat])
       now.produced == was.produced
         and now.lost == was.lost
-        and now.supplied == was.supplied + before.parts_of(barrels)[seat]
+        and now.supplied == was.supplied + before.part_of(barrels, seat)
         and now.loaded == was.loaded + if seat == lifter { barrels } else { 0 }
     }
 }

@@ -31,9 +31,25 @@ pub fn outlook_from(movements: [Movement], capacity: Allowance) -> Outlook {
   Outlook { capacity, daily_production, reported_through: latest.last()?.day }
 }
 
+spec fn is_last_day_with_room(outlook: Outlook, day: Date, stock: Barrels, last: Date?) -> Bool {
+  room = outlook.capacity.units - stock.units
+  daily = outlook.daily_production.units
+  if room < 0 { return last == day }
+
+  match last {
+    some(date) => {
+      days = date.day_number() - day.day_number()
+      days * daily <= room < (days + 1) * daily
+    }
+    none => (2_932_896 + 1 - day.day_number()) * daily <= room
+  }
+}
+
 // The last day that a ship can load before the tanks overflow, if they hold `stock` on `day`.
 // Returns none if they never would.
 fn Outlook.load_by(self, day: Date, stock: Barrels) -> Date? {
+  claim is_last_day_with_room(self, day, stock, result)
+
   if stock > @capacity { return day }
   if @daily_production == 0 { return none }
   day.plus_days((@capacity - stock).units / @daily_production.units)
@@ -51,6 +67,7 @@ pub data Offer {
 
 // Whether the offer is a standard cargo for the eligible partner furthest behind.
 spec fn is_in_turn(offer: Offer, shares: [Share], terms: Terms) -> Bool {
+  opaque
   Offer { before, after, barrels, lifter, .. } = offer
   barrels == terms.cargo_size
     and barrels <= before.stock
@@ -146,6 +163,29 @@ spec fn warns_exactly(
   }
 }
 
+spec fn can_keep_up(agreement: Agreement, outlook: Outlook, offers: [Offer]) -> Bool {
+  offers.all(offer => offer.lifter is not none) and every terms in agreement.terms {
+    terms.value.cargo_size + outlook.daily_production <= outlook.capacity
+  }
+}
+
+// Whether each offer found the recorded stock and the estimate in the tanks, less the earlier
+// cargoes. Oil that's shut in can only make that less.
+spec fn has_true_stocks(stock: Barrels, outlook: Outlook, today: Date, schedule: Schedule) -> Bool {
+  every at, offer in schedule.offers {
+    missing = stock.units
+      + estimated_by(outlook, today, offer.ready_on.day_number())
+      - shipped(schedule.offers[..at])
+      - offer.before.stock.units
+    0 <= missing <= schedule.shut_in.units
+  }
+}
+
+// Whether the oil still fits on `load_by`, but wouldn't a day later.
+spec fn has_true_deadline(offer: Offer, outlook: Outlook) -> Bool {
+  is_last_day_with_room(outlook, offer.ready_on, offer.before.stock, offer.load_by)
+}
+
 // Returns the schedule from `today` to `last_day`, for a ledger that has all that's been recorded.
 pub fn plan(
   take ledger: Ledger,
@@ -172,6 +212,24 @@ pub fn plan(
     warns_exactly(old ledger.stock, outlook, today, result, result.through.day_number() + 1)
   }
 
+  // Cargoes are scheduled before the tanks fill. After today, they only do if a cargo has no taker,
+  // or they're too small for a cargo and a day's oil.
+  claim if succeeds and result.tanks_full_on is some(full) and full > today {
+    not can_keep_up(agreement, outlook, result.offers)
+  }
+
+  // Each offer is of oil that will be there, and says the last day that its ship can load.
+  claim if succeeds { has_true_stocks(old ledger.stock, outlook, today, result) }
+  claim if succeeds {
+    every offer in result.offers { has_true_deadline(offer, outlook) }
+  }
+
+  // It's only refused for lack of an agreement.
+  claim if agreement.shares_on(min(outlook.reported_through else today, today)) is not none
+      and agreement.terms_on(today) is not none {
+    succeeds
+  }
+
   // It covers all the days that were asked for, and offers nothing in the past.
   claim if succeeds {
     result.through == last_day or (result.offers.size >= max_offers and result.through < last_day)
@@ -185,7 +243,7 @@ pub fn plan(
   for done, day in min(outlook.reported_through else today, today).through(last_day) {
     spec number = first_day(outlook, today) + done
 
-    invariant schedule.through == last_day
+    invariant schedule.through == last_day and schedule.shut_in >= 0
     invariant every offer in schedule.offers {
       today <= offer.ready_on and offer.ready_on.day_number() < number
     }
@@ -196,6 +254,14 @@ pub fn plan(
         + estimated_by(outlook, today, number - 1)
         - shipped(schedule.offers)
     invariant every offer in schedule.offers { follows_agreement(offer, agreement) }
+    invariant has_true_stocks(old ledger.stock, outlook, today, schedule)
+    invariant every offer in schedule.offers { has_true_deadline(offer, outlook) }
+    invariant if can_keep_up(agreement, outlook, schedule.offers) {
+      (schedule.tanks_full_on else today) <= today
+        and (number <= today.day_number()
+          or ledger.stock + outlook.daily_production <= outlook.capacity)
+    }
+
     invariant are_chained(old ledger, schedule.offers)
     invariant has_only_produced(left_by(old ledger, schedule.offers), ledger)
 
@@ -211,13 +277,27 @@ pub fn plan(
         == (ledger.stock + inflow > outlook.capacity)
     }
 
+    spec shut_in_before = schedule.shut_in
     schedule.fill_tanks(edit ledger, shares, day, inflow, outlook.capacity)
     prove warns_exactly(old ledger.stock, outlook, today, schedule, number + 1)
     spec filled = schedule
+    spec stock_on_day = ledger.stock
+    prove schedule.shut_in >= shut_in_before
+    prove has_true_stocks(old ledger.stock, outlook, today, schedule)
     if day < today { continue }
 
     terms = agreement.terms_on(day) else fail Problem.no_terms(day)
     schedule.offer_cargoes(edit ledger, shares, terms, day, outlook)
+    proof new_offers_follow_agreement(agreement, day, shares, terms, filled.offers, schedule.offers)
+    proof new_offers_have_true_stocks(
+      old ledger.stock,
+      outlook,
+      today,
+      filled,
+      schedule,
+      day,
+      stock_on_day,
+    )
     proof later_offers_keep_warning(old ledger.stock, outlook, today, filled, schedule, number)
     if schedule.offers.size >= max_offers {
       schedule.through = day
@@ -242,7 +322,7 @@ fn Schedule.fill_tanks(
   claim ledger.stock + @shut_in == old ledger.stock + old @shut_in + inflow
   claim ledger.stock <= max(capacity, old ledger.stock)
   claim @shut_in == old @shut_in or ledger.stock >= capacity
-  claim has_only_produced(old ledger, ledger)
+  claim has_only_produced(old ledger, ledger) and @shut_in >= old @shut_in
   claim @tanks_full_on
     == if old @tanks_full_on is none and old ledger.stock + inflow > capacity {
       some(day)
@@ -271,11 +351,15 @@ fn Schedule.offer_cargoes(
     or @offers.size >= max_offers
     or turn.next_lifter(ledger, shares, terms.limit_ahead, terms.cargo_size) is none
 
+  claim ledger.stock < terms.cargo_size
+    or @offers.size >= max_offers
+    or (@offers.last() is some(last) and last.lifter is none)
+
   // It only adds offers, each in turn.
   spec kept = (old @offers).size
   claim kept <= @offers.size and @offers[..kept] == old @offers
   claim every offer in @offers[kept..] {
-    offer.ready_on == day and is_in_turn(offer, shares, terms)
+    offer.ready_on == day and is_in_turn(offer, shares, terms) and has_true_deadline(offer, outlook)
   }
 
   claim every at in kept..@offers.size {
@@ -283,13 +367,20 @@ fn Schedule.offer_cargoes(
   }
 
   claim ledger == left_by(old ledger, @offers[kept..])
+  claim every at in kept..@offers.size {
+    @offers[at].before.stock.units + shipped(@offers[..at])
+      == old ledger.stock.units + shipped(old @offers)
+  }
+
   claim ledger.stock.units + shipped(@offers) == old ledger.stock.units + shipped(old @offers)
 
   barrels = terms.cargo_size
   while ledger.stock >= barrels and @offers.size < max_offers {
     invariant kept <= @offers.size and @offers[..kept] == old @offers
     invariant every offer in @offers[kept..] {
-      offer.ready_on == day and is_in_turn(offer, shares, terms)
+      offer.ready_on == day
+        and is_in_turn(offer, shares, terms)
+        and has_true_deadline(offer, outlook)
     }
 
     invariant every at in kept..@offers.size {
@@ -297,6 +388,11 @@ fn Schedule.offer_cargoes(
     }
 
     invariant ledger == left_by(old ledger, @offers[kept..])
+    invariant every at in kept..@offers.size {
+      @offers[at].before.stock.units + shipped(@offers[..at])
+        == old ledger.stock.units + shipped(old @offers)
+    }
+
     invariant ledger.stock.units + shipped(@offers) == old ledger.stock.units + shipped(old @offers)
 
     spec before = ledger
@@ -359,4 +455,61 @@ proof fn later_offers_keep_warning(
   } by {
     later_offers_ship_later(before.offers, after.offers, earlier)
   }
+}
+
+proof fn new_offers_follow_agreement(
+  agreement: Agreement,
+  day: Date,
+  shares: [Share],
+  terms: Terms,
+  earlier: [Offer],
+  offers: [Offer],
+) {
+  require agreement.shares_on(day) is some(in_force) and in_force == shares
+  require agreement.terms_on(day) == terms
+  require earlier.size <= offers.size and offers[..earlier.size] == earlier
+  require every offer in earlier { follows_agreement(offer, agreement) }
+  require every offer in offers[earlier.size..] {
+    offer.ready_on == day and is_in_turn(offer, shares, terms)
+  }
+
+  claim every offer in offers { follows_agreement(offer, agreement) }
+
+  prove every at in 0..earlier.size { offers[at] == earlier[at] }
+  prove every at in earlier.size..offers.size {
+    offers[at] == offers[earlier.size..][at - earlier.size]
+  }
+
+  prove every at in earlier.size..offers.size { follows_agreement(offers[at], agreement) }
+}
+
+proof fn new_offers_have_true_stocks(
+  stock: Barrels,
+  outlook: Outlook,
+  today: Date,
+  before: Schedule,
+  after: Schedule,
+  day: Date,
+  stock_on_day: Barrels,
+) {
+  spec kept = before.offers.size
+
+  require kept <= after.offers.size and after.offers[..kept] == before.offers
+  require after.shut_in == before.shut_in and before.shut_in >= 0
+  require has_true_stocks(stock, outlook, today, before)
+  require stock_on_day.units + before.shut_in.units
+    == stock.units + estimated_by(outlook, today, day.day_number()) - shipped(before.offers)
+  require every offer in after.offers[kept..] { offer.ready_on == day }
+  require every at in kept..after.offers.size {
+    after.offers[at].before.stock.units + shipped(after.offers[..at])
+      == stock_on_day.units + shipped(before.offers)
+  }
+
+  claim has_true_stocks(stock, outlook, today, after)
+
+  prove every at in 0..kept {
+    after.offers[at] == before.offers[at] and after.offers[..at] == before.offers[..at]
+  }
+
+  prove every at in kept..after.offers.size { after.offers[at] == after.offers[kept..][at - kept] }
 }

@@ -30,7 +30,7 @@ pub spec fn is_eligible(
   seat: Seat,
 ) -> Bool {
   holding = ledger.holdings[seat]
-  holding.loaded + cargo - holding.supplied - ledger.parts_of(cargo)[seat] <= limit
+  holding.loaded + cargo - holding.supplied - ledger.part_of(cargo, seat) <= limit
     and can_repay(ledger, shares, cargo, seat)
 }
 
@@ -74,7 +74,7 @@ pub spec fn are_standings(
   shown.size == shares.size and every seat, standing in shown {
     holding = ledger.holdings[seat]
     standing.position == holding.loaded - holding.supplied
-      and standing.position_after == standing.position + cargo - ledger.parts_of(cargo)[seat]
+      and standing.position_after == standing.position + cargo - ledger.part_of(cargo, seat)
       and match standing.bar {
         none => is_eligible(ledger, shares, limit, cargo, seat)
         some(:over_limit) => standing.position_after > limit
