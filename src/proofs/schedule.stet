@@ -1,0 +1,137 @@
+// Why each day of `plan` keeps its claims.
+part of schedule
+
+// The forecast partway through.
+spec data Progress { schedule: Schedule, ledger: Ledger }
+
+// The claims of `plan` for the days up to `last`, and what the next day needs to keep them.
+spec fn Basis.is_planned(self, agreement: Agreement, now: Progress, last: Int) -> Bool {
+  Progress { schedule, ledger } = now
+  schedule.shut_in >= 0
+    and ledger.stock.units + schedule.shut_in.units == @oil_by(last) - shipped(schedule.offers)
+    and has_only_produced(left_by(@recorded, schedule.offers), ledger)
+    and are_chained(@recorded, schedule.offers)
+    and @is_warned_of(schedule, last)
+    and @has_true_stocks(schedule)
+    and every offer in schedule.offers {
+      @today <= offer.ready_on
+        and offer.ready_on.day_number() <= last
+        and offer.follows(agreement)
+        and offer.has_true_deadline(@outlook)
+    }
+}
+
+// What `fill_tanks` does.
+spec fn has_filled(
+  was: Progress,
+  now: Progress,
+  day: Date,
+  inflow: Barrels,
+  capacity: Barrels,
+) -> Bool {
+  is_first_overflow = was.schedule.tanks_full_on is none and was.ledger.stock + inflow > capacity
+  has_only_produced(was.ledger, now.ledger)
+    and now.ledger.stock + now.schedule.shut_in == was.ledger.stock + was.schedule.shut_in + inflow
+    and now.schedule.shut_in >= was.schedule.shut_in
+    and identical(now.schedule.offers, was.schedule.offers)
+    and now.schedule.tanks_full_on
+      == if is_first_overflow { some(day) } else { was.schedule.tanks_full_on }
+}
+
+// What `offer_cargoes` does: it only adds offers, each in turn.
+spec fn has_offered(
+  was: Progress,
+  now: Progress,
+  shares: [Share],
+  terms: Terms,
+  day: Date,
+  outlook: Outlook,
+) -> Bool {
+  (earlier, offers) = (was.schedule.offers, now.schedule.offers)
+  oil = was.ledger.stock.units + shipped(earlier)
+  earlier.size <= offers.size
+    and offers[..earlier.size] == earlier
+    and now.schedule.shut_in == was.schedule.shut_in
+    and now.schedule.tanks_full_on == was.schedule.tanks_full_on
+    and now.ledger == left_by(was.ledger, offers[earlier.size..])
+    and now.ledger.stock.units + shipped(offers) == oil
+    and every at in earlier.size..offers.size {
+      offer = offers[at]
+      offer.ready_on == day
+        and offer.is_in_turn(shares, terms)
+        and offer.has_true_deadline(outlook)
+        and offer.before.stock.units + shipped(offers[..at]) == oil
+        and offer.before == if at == earlier.size { was.ledger } else { offers[at - 1].after }
+    }
+}
+
+proof fn filling_keeps_plan(
+  basis: Basis,
+  agreement: Agreement,
+  was: Progress,
+  now: Progress,
+  day: Date,
+  inflow: Barrels,
+) {
+  spec number = day.day_number()
+
+  require basis.first_day() <= day and basis.is_planned(agreement, was, number - 1)
+  require inflow.units == basis.oil_by(number) - basis.oil_by(number - 1)
+  require has_filled(was, now, day, inflow, basis.outlook.capacity)
+
+  claim basis.is_planned(agreement, now, number)
+
+  all_have_shipped(was.schedule.offers, number)
+  prove basis.is_warned_of(now.schedule, number)
+  prove basis.has_true_stocks(now.schedule)
+}
+
+proof fn offering_keeps_plan(
+  basis: Basis,
+  agreement: Agreement,
+  was: Progress,
+  now: Progress,
+  shares: [Share],
+  terms: Terms,
+  day: Date,
+) {
+  spec number = day.day_number()
+  spec earlier = was.schedule.offers
+  spec offers = now.schedule.offers
+
+  require agreement.shares_on(day) is some(in_force) and in_force == shares
+  require agreement.terms_on(day) == terms
+  require basis.today <= day and basis.is_planned(agreement, was, number)
+  require has_offered(was, now, shares, terms, day, basis.outlook)
+
+  claim basis.is_planned(agreement, now, number)
+
+  prove every at in 0..earlier.size { offers[at] == earlier[at] and offers[..at] == earlier[..at] }
+  prove every at in earlier.size..offers.size { offers[at].follows(agreement) }
+  prove every offer in offers { offer.follows(agreement) }
+  prove are_chained(basis.recorded, offers)
+  prove basis.has_true_stocks(now.schedule)
+
+  // A ship that loads on `day` makes no room until the day after.
+  prove every each in basis.first_day().day_number()..number + 1 {
+    shipped_before(offers, each) == shipped_before(earlier, each)
+  } by {
+    later_offers_ship_later(earlier, offers, each)
+  }
+
+  prove basis.is_warned_of(now.schedule, number)
+}
+
+proof fn all_have_shipped(offers: [Offer], day: Int) {
+  require every offer in offers { offer.ready_on.day_number() < day }
+  claim shipped_before(offers, day) == shipped(offers)
+}
+
+proof fn later_offers_ship_later(earlier: [Offer], offers: [Offer], day: Int) {
+  require earlier.size <= offers.size and offers[..earlier.size] == earlier
+  require every at in earlier.size..offers.size { offers[at].ready_on.day_number() >= day }
+  claim shipped_before(offers, day) == shipped_before(earlier, day)
+
+  prove offers == earlier + offers[earlier.size..]
+  prove shipped_before(offers[earlier.size..], day) == 0
+}
