@@ -45,21 +45,37 @@ spec fn is_in_force<T>(changes: [Dated<T>], at: Int, day: Date) -> Bool {
 
 // Returns none before the first ownership takes effect.
 pub fn Agreement.shares_on(self, day: Date) -> read List<Share>? {
+  claim (result is none) == @ownership.all(change => change.effective_on > day)
+  claim every at, change in @ownership {
+    if is_in_force(@ownership, at, day) { result is some(shares) and shares == change.value }
+  }
+
   @ownership[try find_in_force(@ownership, day)].value
 }
 
 pub fn Agreement.terms_on(self, day: Date) -> Terms? {
+  claim (result is none) == @terms.all(change => change.effective_on > day)
+  claim every at, change in @terms {
+    if is_in_force(@terms, at, day) { result == change.value }
+  }
+
   @terms[try find_in_force(@terms, day)].value
 }
 
-// Whether `after` is `before` with one more change of ownership, which takes effect on `date`.
-pub spec fn adds_ownership(before: Agreement, after: Agreement, date: Date) -> Bool {
-  after.ownership.size == before.ownership.size + 1
-    and after.ownership[..before.ownership.size] == before.ownership
-    and after.ownership[before.ownership.size].effective_on == date
+// Whether `longer` is `shorter` with one more change of ownership, the one at `at`.
+spec fn has_extra_change(shorter: Agreement, longer: Agreement, at: Int) -> Bool {
+  0 <= at < longer.ownership.size and shorter.ownership == longer.ownership.without(at)
+}
+
+// Whether lawyers have entered or withdrawn one change of ownership, which takes effect on `date`.
+pub spec fn changes_ownership(before: Agreement, after: Agreement, date: Date) -> Bool {
+  any at in 0..max(before.ownership.size, after.ownership.size) {
+    (has_extra_change(before, after, at) and after.ownership[at].effective_on == date)
+      or (has_extra_change(after, before, at) and before.ownership[at].effective_on == date)
+  }
 }
 
 pub proof fn earlier_shares_stay(before: Agreement, after: Agreement, date: Date, day: Date) {
-  require adds_ownership(before, after, date) and day < date
+  require changes_ownership(before, after, date) and day < date
   claim after.shares_on(day) == before.shares_on(day)
 }

@@ -1,8 +1,10 @@
 // Works out the ledger from what the terminal has recorded. No balance is ever stored, so a late or
 // corrected entry can't leave one stale.
+part books_rules
+
 import time { Date }
-import ./agreement { Agreement, adds_ownership }
-import ./ledger { Ledger, Seat }
+import ./agreement { Agreement, changes_ownership, earlier_shares_stay }
+import ./ledger { Ledger, Seat, is_loaded, is_lost, is_produced }
 import ./turn { Verdict }
 import ./units { Barrels, Share, Volume }
 
@@ -15,6 +17,8 @@ pub type Problem = no_owners(Date) | no_terms(Date) | not_enough_oil(Date)
 
 // Within a day, production comes first, then losses, and then loadings in the order of entry.
 pub fn sort_movements(edit movements: List<Movement>) {
+  claim is_in_order(movements) and is_permutation(movements, old movements)
+
   movements.sort_by(movement => {
     phase = match movement.kind {
       :production => 0
@@ -37,20 +41,15 @@ fn posting_of(agreement: Agreement, movement: Movement) -> Posting? {
   }
 }
 
-// A change in ownership affects only oil produced from its effective date onward.
-pub proof fn ownership_only_affects_later_production(
-  before: Agreement,
-  after: Agreement,
-  date: Date,
-  movement: Movement,
-) {
-  require adds_ownership(before, after, date)
-  require movement.kind is not :production or movement.day < date
-  claim posting_of(after, movement) == posting_of(before, movement)
-}
-
 fn post(edit ledger: Ledger, agreement: Agreement, movement: Movement) {
   posting = posting_of(agreement, movement) else fail Problem.no_owners(movement.day)
+  apply(edit ledger, posting, movement)
+}
+
+fn apply(edit ledger: Ledger, posting: Posting, movement: Movement) {
+  claim fails == (posting is not :produce(_) and movement.barrels > old ledger.stock)
+  claim if succeeds { is_posted(old ledger, posting, movement.barrels, ledger) }
+
   if posting is not :produce(_) and movement.barrels > ledger.stock {
     fail Problem.not_enough_oil(movement.day)
   }
@@ -73,10 +72,30 @@ pub fn ledger_after(agreement: Agreement, movements: [Movement]) -> Ledger {
     result.stock.units == movements.sum(movement => stock_change(movement))
   }
 
+  // Each partner's figures come from each movement in turn. Only an impossible history is refused.
+  claim succeeds == (replayed(agreement, movements) is not none)
+  claim if succeeds { replayed(agreement, movements) == result }
+
   var ledger = Ledger(agreement.partners)
-  for movement in movements { post(edit ledger, agreement, movement) }
+  for at, movement in movements {
+    invariant replayed(agreement, movements[..at]) == ledger
+
+    post(edit ledger, agreement, movement)
+  }
 
   ledger
+}
+
+// The ledger at the end of `day`.
+pub fn ledger_on(agreement: Agreement, movements: [Movement], day: Date) -> Ledger {
+  proved require is_in_order(movements)
+  spec so_far = through(movements, day)
+  claim succeeds == (replayed(agreement, so_far) is not none)
+  claim if succeeds { replayed(agreement, so_far) == result }
+
+  count = movements.partition_point(movement => movement.day <= day)
+  prove movements[..count] == so_far
+  ledger_after(agreement, movements[..count])
 }
 
 // A loading, with what it did to each partner.

@@ -79,6 +79,17 @@ pub spec fn has_only_produced(before: Ledger, after: Ledger) -> Bool {
   }
 }
 
+// Whether `after` is `before` with `barrels` of production, divided by `shares`.
+pub spec fn is_produced(before: Ledger, barrels: Barrels, shares: [Share], after: Ledger) -> Bool {
+  after.stock == before.stock + barrels
+    and has_only_produced(before, after)
+    and shares.size == after.holdings.size
+    and every seat, share in shares {
+      gained = after.holdings[seat].produced.units - before.holdings[seat].produced.units
+      is_in_proportion(gained, barrels.units, share.units, shares.sum(each => each.units))
+    }
+}
+
 pub fn Ledger.produce(edit self, barrels: Barrels, shares: [Share]) {
   require barrels >= 0 and shares.size == @holdings.size
   claim @stock == old @stock + barrels and @holdings.size == (old @holdings).size
@@ -102,6 +113,19 @@ pub fn Ledger.produce(edit self, barrels: Barrels, shares: [Share]) {
     else panic("somebody owns the production")
   for seat, part in parts { @holdings[seat].produced += part }
   @stock += barrels
+}
+
+// Whether `after` is `before` once the tanks have lost `barrels`.
+pub spec fn is_lost(before: Ledger, barrels: Barrels, after: Ledger) -> Bool {
+  after.stock == before.stock - barrels
+    and after.holdings.size == before.holdings.size
+    and every seat in 0..after.holdings.size {
+      (was, now) = (before.holdings[seat], after.holdings[seat])
+      now.produced == was.produced
+        and now.lost == was.lost + before.part_of(barrels, seat)
+        and now.supplied == was.supplied
+        and now.loaded == was.loaded
+    }
 }
 
 pub fn Ledger.lose(edit self, barrels: Barrels) {

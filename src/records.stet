@@ -12,7 +12,12 @@ import ./partners { Partner }
 import ./schedule { Outlook, Schedule }
 import ./units { Share, Volume }
 
-pub data Records { partners: List<Partner>, agreement: Agreement, movements: List<Movement> }
+pub type Records {
+  pub readonly partners: List<Partner>,
+  pub readonly agreement: Agreement,
+  pub readonly movements: List<Movement>,
+}
+  claim books.is_in_order(@movements)
 
 pub type MovementKind = production | loss | loading
 pub MovementKind is Json
@@ -39,8 +44,7 @@ pub fn Records.cargoes(self) -> List<Cargo> {
 
 // The ledger at the end of `day`.
 pub fn Records.ledger_on(self, day: Date) -> Ledger {
-  count = @movements.partition_point(movement => movement.day <= day)
-  books.ledger_after(@agreement, @movements[..count]) catch problem { fail refusal(problem) }
+  books.ledger_on(@agreement, @movements, day) catch problem { fail refusal(problem) }
 }
 
 // `ledger` is the ledger on `today`.
