@@ -5,7 +5,7 @@ part books_rules
 import time { Date }
 import ./agreement { Agreement, changes_ownership, earlier_shares_stay }
 import ./ledger { Ledger, Seat, is_loaded, is_lost, is_produced }
-import ./turn { Verdict }
+import ./turn { Verdict, is_fair }
 import ./units { Barrels, Share, Volume }
 
 pub type Kind = production | loss | loading(Seat)
@@ -110,15 +110,36 @@ pub data Cargo {
 
 // Judges each loading by the ledger just before it, and the agreement on its day.
 pub fn cargoes(agreement: Agreement, movements: [Movement]) -> List<Cargo> {
+  claim if succeeds { are_judged(agreement, movements, result) }
+
+  // It agrees with `ledger_after`, so the cargoes account for every partner's position.
+  claim if succeeds {
+    replayed(agreement, movements) is some(ledger) and account_for(result, ledger)
+  }
+
+  // Only an impossible history is refused, or a loading that no agreement covers.
+  claim succeeds
+    == (replayed(agreement, movements) is not none and are_covered(agreement, movements))
+
   var ledger = Ledger(agreement.partners), loaded = List<Cargo>()
-  for movement in movements {
+  for at, movement in movements {
+    invariant replayed(agreement, movements[..at]) == ledger
+    invariant are_covered(agreement, movements[..at])
+    invariant are_judged(agreement, movements[..at], loaded)
+    invariant account_for(loaded, ledger)
+
     if movement.kind is :loading(lifter) {
       Movement { id, day, barrels, .. } = movement
       if barrels > ledger.stock { fail Problem.not_enough_oil(day) }
       shares = agreement.shares_on(day) else fail Problem.no_owners(day)
       terms = agreement.terms_on(day) else fail Problem.no_terms(day)
       verdict = turn.judge(ledger, shares, terms, lifter, barrels)
-      loaded.push(Cargo { id, day, lifter, barrels, verdict, parts: ledger.parts_of(barrels) })
+      cargo = Cargo { id, day, lifter, barrels, verdict, parts: ledger.parts_of(barrels) }
+      prove is_judged(agreement, movements[..at], movement, cargo)
+      spec earlier = loaded
+      loaded.push(cargo)
+      prove loaded[..loaded.size - 1] == earlier and movements[..at + 1][..at] == movements[..at]
+      prove are_judged(agreement, movements[..at + 1], loaded)
     }
 
     post(edit ledger, agreement, movement)

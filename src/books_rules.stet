@@ -70,6 +70,61 @@ pub proof fn each_movement_counts(agreement: Agreement, movements: [Movement], a
   }
 }
 
+// ## Cargoes
+
+// Whether ownership and terms are in force on the day of each loading.
+spec fn are_covered(agreement: Agreement, movements: [Movement]) -> Bool {
+  every movement in movements {
+    movement.kind is not :loading(_)
+      or (agreement.shares_on(movement.day) is not none
+        and agreement.terms_on(movement.day) is not none)
+  }
+}
+
+// Whether `cargo` is that loading, judged by the ledger after `earlier` and its day's agreement.
+spec fn is_judged(
+  agreement: Agreement,
+  earlier: [Movement],
+  loading: Movement,
+  cargo: Cargo,
+) -> Bool {
+  opaque
+  Cargo { id, day, lifter, barrels, verdict, parts } = cargo
+  loading == Movement { id, day, kind: :loading(lifter), barrels }
+    and replayed(agreement, earlier) is some(ledger)
+    and agreement.shares_on(day) is some(shares)
+    and agreement.terms_on(day) is some(terms)
+    and barrels <= ledger.stock
+    and lifter < shares.size == ledger.holdings.size
+    and is_fair(ledger, shares, terms, lifter, barrels, verdict)
+    and parts == ledger.parts_of(barrels)
+}
+
+// Whether `listed` has a cargo for each loading, in order, and no others.
+pub spec fn are_judged(agreement: Agreement, movements: [Movement], listed: [Cargo]) -> Bool {
+  last = movements.last() else return listed.is_empty()
+  earlier = movements[..movements.size - 1]
+  if last.kind is not :loading(_) { return are_judged(agreement, earlier, listed) }
+
+  listed.last() is some(cargo)
+    and is_judged(agreement, earlier, last, cargo)
+    and are_judged(agreement, earlier, listed[..listed.size - 1])
+}
+
+// How far the cargoes have put the seat ahead, in hundredths of a barrel.
+pub spec fn position_from(listed: [Cargo], seat: Seat) -> Int {
+  listed.sum(
+    cargo => (if cargo.lifter == seat { cargo.barrels.units } else { 0 })
+      - (cargo.parts.get(seat) else 0).units
+  )
+}
+
+pub spec fn account_for(listed: [Cargo], ledger: Ledger) -> Bool {
+  every seat, holding in ledger.holdings {
+    holding.loaded.units - holding.supplied.units == position_from(listed, seat)
+  }
+}
+
 // ## A change in ownership
 
 // A change in ownership affects only oil produced from its effective date onward.
