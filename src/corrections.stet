@@ -42,6 +42,10 @@ fn correct_movement(
   id: Int,
   new: NewCorrection,
 ) -> Created<Added> {
+  claim if succeeds {
+    after Tx.must_change returned _ { records.was_checked() }
+  }
+
   movements = access.movements_for(terminal)
   old_barrels = error.found(tx.one<Volume>("select barrels from {movements} where id = {id}"))
   tx.must_change("update {movements} set barrels = {new.barrels} where id = {id}")
@@ -56,6 +60,10 @@ fn correct_movement(
 }
 
 fn withdraw_ownership(lawyer: Lawyer, edit tx: Tx, id: Int) {
+  claim if succeeds {
+    after Tx.must_change returned _ { records.was_checked() }
+  }
+
   tx.must_change("""
     update {access.ownerships_for(lawyer)}
     set withdrawn_by = {lawyer.account_id}, withdrawn_at = now()
@@ -65,6 +73,10 @@ fn withdraw_ownership(lawyer: Lawyer, edit tx: Tx, id: Int) {
 }
 
 fn withdraw_terms(lawyer: Lawyer, edit tx: Tx, id: Int) {
+  claim if succeeds {
+    after Tx.must_change returned _ { records.was_checked() }
+  }
+
   tx.must_change("""
     update {access.terms_for(lawyer)} set withdrawn_by = {lawyer.account_id}, withdrawn_at = now()
     where id = {id} and withdrawn_by is null

@@ -21,6 +21,18 @@ import ./statement
 import ./tanks
 import ./terms
 
+// Only these handlers change the history. Each claims to check it afterward, apart from the last of
+// a lawyer's, since a new entry can't leave a movement without owners or terms.
+claim never uses access.movements_for except [
+  movements.add_production,
+  movements.add_loss,
+  movements.add_loading,
+  corrections.correct_movement,
+]
+
+claim never uses access.ownerships_for except [corrections.withdraw_ownership, ownership.add_change]
+claim never uses access.terms_for except [corrections.withdraw_terms, terms.add_terms]
+
 fn add_routes(edit router: http.Router<Text>) {
   accounts.add_routes(edit router)
   partners.add_routes(edit router)

@@ -8,6 +8,7 @@ import server/http { Created, SignedIn }
 import server/row
 import server/verbs { Verbs }
 import ./access { Terminal }
+import ./books
 import ./partners
 import ./records { MovementKind, Records }
 import ./units { CargoSize, Day, Volume }
@@ -43,6 +44,10 @@ fn list_movements(_: SignedIn<Text>, filter: Filter, paging: Paging) -> Page<Lis
 data Measurement is Json { day: Day, barrels: Volume }
 
 fn add_production(terminal: Terminal, edit tx: Tx, new: Measurement) -> Created<Added> {
+  claim if succeeds {
+    after Tx.execute_one returned _ { records.was_checked() }
+  }
+
   check_not_future(new.day)
   added = tx.execute_one<Added>("""
     insert into {access.movements_for(terminal)} (day, kind, barrels, recorded_by)
@@ -56,6 +61,10 @@ fn add_production(terminal: Terminal, edit tx: Tx, new: Measurement) -> Created<
 }
 
 fn add_loss(terminal: Terminal, edit tx: Tx, new: Measurement) -> Created<Added> {
+  claim if succeeds {
+    after Tx.execute_one returned _ { records.was_checked() }
+  }
+
   check_not_future(new.day)
   added = row.required(tx.execute_one<Added>("""
     insert into {access.movements_for(terminal)} (day, kind, barrels, recorded_by)
@@ -77,6 +86,18 @@ data NewLoading is Json {
 // A ship that was loaded against the rules has still taken the oil, so an exception lets it be
 // recorded. Nothing lets the tanks give more than they held.
 fn add_loading(terminal: Terminal, edit tx: Tx, new: NewLoading) -> Created<Added> {
+  claim if succeeds {
+    after Tx.execute_one returned _ { records.was_checked() }
+  }
+
+  // Without an exception, a loading is only kept if the history has no objection to it.
+  claim if succeeds and new.exception is none {
+    last records.load returned history
+      and last objection(judged, id) returned none
+      and id == result.value.id
+      and identical(judged, history)
+  }
+
   check_not_future(new.day)
   partners.check_exists(edit tx, new.partner_id)
   added = tx.execute_one<Added>("""
@@ -97,6 +118,12 @@ fn add_loading(terminal: Terminal, edit tx: Tx, new: NewLoading) -> Created<Adde
 
 // Says why the loading with this id needs an exception. Fails if the history can't be true.
 fn objection(history: Records, id: Int) -> error.Error? {
+  claim if succeeds {
+    books.cargoes(history.agreement, history.movements) returns listed
+      and listed.last() is some(cargo)
+      and (result is none) == (cargo.id == id and cargo.verdict.breach is none)
+  }
+
   cargoes = history.cargoes()
   latest = cargoes.last() else panic("a loading has just been added")
 

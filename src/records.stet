@@ -36,7 +36,18 @@ pub fn load(edit tx: Tx) -> Records {
 }
 
 // Call this after a write. It fails the transaction if the history no longer makes sense.
-pub fn check(edit tx: Tx) { _ = load(edit tx).cargoes() }
+pub fn check(edit tx: Tx) {
+  claim if succeeds { was_checked() }
+
+  _ = load(edit tx).cargoes()
+}
+
+// Whether the history has been read, and found to make sense.
+pub spec fn was_checked() -> Bool {
+  any load returned history {
+    books.cargoes(history.agreement, history.movements) returned _
+  }
+}
 
 pub fn Records.cargoes(self) -> List<Cargo> {
   books.cargoes(@agreement, @movements) catch problem { fail refusal(problem) }
