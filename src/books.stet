@@ -74,7 +74,9 @@ pub fn ledger_after(agreement: Agreement, movements: [Movement]) -> Ledger {
 
   // Each partner's figures come from each movement in turn. Only an impossible history is refused.
   claim succeeds == (replayed(agreement, movements) is not none)
-  claim if succeeds { replayed(agreement, movements) == result }
+  claim if succeeds {
+    replayed(agreement, movements) == result and result.holdings.size == agreement.partners
+  }
 
   var ledger = Ledger(agreement.partners)
   for at, movement in movements {

@@ -17,7 +17,7 @@ pub type Records {
   pub readonly agreement: Agreement,
   pub readonly movements: List<Movement>,
 }
-  claim books.is_in_order(@movements)
+  claim books.is_in_order(@movements) and @agreement.partners == @partners.size
 
 pub type MovementKind = production | loss | loading
 pub MovementKind is Json

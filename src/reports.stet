@@ -34,6 +34,12 @@ pub data Figures is Json {
 data PositionsQuery is http.Query { on: Day? = none }
 
 fn show_positions(_: SignedIn<Text>, edit tx: Tx, query: PositionsQuery) -> Positions {
+  // The reply's own figures add up, so it leaves out no partner.
+  claim if succeeds {
+    result.partners.sum(figures => figures.position) == 0
+      and result.partners.sum(figures => figures.in_tanks) == result.stock
+  }
+
   history = records.load(edit tx)
   day = query.on else units.today()
   ledger = history.ledger_on(day)

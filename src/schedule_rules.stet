@@ -8,7 +8,7 @@ spec data Basis { recorded: Ledger, outlook: Outlook, today: Date }
 // ## Whom the cargoes go to
 
 // Whether the offer is a standard cargo for the eligible partner furthest behind.
-spec fn Offer.is_in_turn(self, shares: [Share], terms: Terms) -> Bool {
+pub spec fn Offer.is_in_turn(self, shares: [Share], terms: Terms) -> Bool {
   opaque
   @barrels == terms.cargo_size
     and @barrels <= @before.stock

@@ -7,13 +7,15 @@ import server/db { Tx }
 import server/http
 import server/verbs { Verbs }
 import ./access { StatementReader }
+import ./agreement { Terms }
+import ./books { Cargo }
 import ./ledger { Seat }
 import ./records { Records }
 import ./reports { Figures }
 import ./schedule { Offer, Schedule }
 import ./tanks
 import ./turn { Breach }
-import ./units { Barrels, Price, Usd }
+import ./units { Barrels, Price, Share, Usd }
 
 pub fn add_routes(edit router: http.Router<Text>) {
   router.query("GET /partners/:id/statement", show_statement)
@@ -144,6 +146,33 @@ fn wait_for(history: Records, offer: Offer, seat: Seat) -> Wait {
   }
 }
 
+// Each reason that a statement gives is true, of any offer that `schedule.plan` can make.
+pub proof fn reasons_are_true(
+  history: Records,
+  offer: Offer,
+  shares: [Share],
+  terms: Terms,
+  seat: Seat,
+) {
+  require offer.is_in_turn(shares, terms)
+    and seat < shares.size == history.partners.size
+    and offer.lifter != seat
+
+  spec wait = wait_for(history, offer, seat)
+  spec holding = offer.before.holdings[seat]
+
+  claim wait.position == holding.loaded - holding.supplied
+  claim match wait.reason {
+    :further_behind =>
+      offer.lifter is some(lifter) and offer.before.holdings[lifter].position() < wait.position
+    :tie => offer.lifter is some(lifter)
+      and offer.before.holdings[lifter].position() == wait.position
+      and (shares[lifter] > shares[seat] or (shares[lifter] == shares[seat] and lifter < seat))
+    :over_limit => wait.position_if_taken > terms.limit_ahead
+    :no_share => shares[seat] == 0 and holding.untaken() < offer.barrels
+  }
+}
+
 fn summarize(figures: Figures, turn: Turn?, waits_for: [Wait], through: Date) -> Text {
   amount = figures.position.abs().text().with_commas()
   standing = if figures.position == 0 {
@@ -183,9 +212,26 @@ data PastCargo {
 
 PastCargo is Json { writes_null = true }
 
+spec fn show_each(lines: [PastCargo], cargoes: [Cargo], seat: Seat) -> Bool {
+  lines.size == cargoes.size and every at, line in lines {
+    line.id == cargoes[at].id
+      and line.breach == cargoes[at].verdict.breach
+      and line.position_after.units == books.position_from(cargoes[..at + 1], seat)
+  }
+}
+
 fn past_cargoes(history: Records, seat: Seat) -> List<PastCargo> {
+  // It hides no breach, and its running total is the one that makes up the partner's position.
+  claim if succeeds {
+    history.cargoes() returns cargoes and show_each(result, cargoes, seat)
+  }
+
+  cargoes = history.cargoes()
   var position: Barrels = 0, lines = List<PastCargo>()
-  for cargo in history.cargoes() {
+  for done, cargo in cargoes {
+    invariant show_each(lines, cargoes[..done], seat)
+    invariant position.units == books.position_from(cargoes[..done], seat)
+
     if cargo.lifter == seat { position += cargo.barrels }
     position -= cargo.parts[seat]
     lines.push(PastCargo {
