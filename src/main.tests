@@ -5,7 +5,9 @@ import json
 import keys { FakeKeys }
 import tasks
 import time
+import server/access_test { Customer }
 import server/db { Schema }
+import server/request_search
 import server/scenarios { Reply, TestClient, anonymous, as_user, kill, start, wait }
 import server/test_db
 import ./units { Barrels }
@@ -585,6 +587,26 @@ test "a statement is only for its partner and the lawyers" {
   })
 }
 
+test "each partner reads its own statement, and learns nothing by asking for another" {
+  with_server(() => {
+    venture = venture_after_a_cargo(limit: 600)
+    for own in 1..=3 {
+      partner = add_account("partner", own)
+
+      // These reach past the accounts' ids, which mustn't be taken for partners'.
+      for asked in 0..=7 {
+        reply = partner.get("/partners/{asked}/statement")
+        if asked == own {
+          expect reply.status() == 200 and reply.body == venture.statement(own).body
+        } else {
+          expect reply.status() == 403
+          expect reply.text_at("error") == "A statement is only for its partner and the lawyers."
+        }
+      }
+    }
+  })
+}
+
 // ## Roles
 
 test "each write is refused to every role but its own" {
@@ -629,6 +651,85 @@ test "the joint records are open to every account, and to nobody else" {
       expect partner.get(path).status() == 200 and anonymous().get(path).status() == 401
     }
   })
+}
+
+// The access test finds the routes for itself. Each list below says what a role may use, so a new
+// route fails that test until it's added to a list.
+const joint_records: Str =
+  "/partners /ownership /terms /movements /corrections /positions /schedule /healthz"
+
+fn writes_other_than(paths: Str) -> Text { "POST PUT PATCH DELETE /* except {paths}" }
+
+// The access test calls this twice on one server. The venture is joint, so its "customers" share
+// it.
+fn set_up_roles(name: Str) -> Customer {
+  venture = Venture { lawyer: add_account("lawyer"), terminal: add_account("terminal") }
+  Venture { lawyer, terminal } = venture
+  ids = ["Oil", "Gas"].map(word => {
+    lawyer.post("/partners", json.object().put("name", "{name} {word}").finish()).int_at("id")
+  })
+
+  // Each is entered twice, so that one can be withdrawn.
+  for _ in 0..2 {
+    expect venture.own("2027-01-01", [(ids[0], 60), (ids[1], 40)]).status() == 201
+    expect venture.agree("2027-01-01", 500).status() == 201
+  }
+
+  day = "2027-02-0{ids[0]}"
+  expect venture.set_capacity(9000).status() == 204
+  expect venture.produce(day, 3000).status() == 201 and venture.lose(day, 10).status() == 201
+  loading = venture.load(name, day, ids[0], 600, "{name} came early").int_at("id")
+  for barrels in [580, 590] {
+    expect venture.correct(loading, Barrels(barrels)).status() == 201
+  }
+
+  for path in ["/partners", "/ownership", "/terms", "/movements", "/corrections"] {
+    next = lawyer.get("{path}?limit=1").text_at("next")
+    expect lawyer.get("{path}?limit=1&after={next}").json_at("items.0")
+      == lawyer.get(path).json_at("items.1")
+  }
+
+  expect venture.statement(ids[1]).status() == 200
+  partner = add_account("partner", ids[0])
+  Customer {
+    people: [lawyer, terminal, partner],
+    staff: [admin()],
+    staff_only: ["/accounts/*"],
+    refused: [
+      (anonymous(), "/* except /healthz"),
+      (lawyer, writes_other_than("/partners /ownership /ownership/:id /terms /terms/:id")),
+      (
+        terminal,
+        writes_other_than("/production /losses /loadings /movements/:id/corrections /tanks"),
+      ),
+      (admin(), writes_other_than("/accounts /accounts/:id/token")),
+      (partner, "POST PUT PATCH DELETE /*"),
+      (terminal, "GET /* except {joint_records}"),
+      (admin(), "GET /* except {joint_records}"),
+    ],
+    // Every statement's summary begins like this.
+    never_sees: [([partner], "select name || ' is ' from partner where id <> {ids[0]}")],
+    never_changes: [
+      ([lawyer, partner, admin()], "select * from movement"),
+      ([lawyer, partner, admin()], "select * from correction"),
+      ([lawyer, partner, admin()], "select * from tank_capacity"),
+      ([terminal, partner, admin()], "select * from partner"),
+      ([terminal, partner, admin()], "select * from ownership"),
+      ([terminal, partner, admin()], "select * from ownership_share"),
+      ([terminal, partner, admin()], "select * from terms"),
+      ([lawyer, terminal, partner], "select account::text from account"),
+    ],
+  }
+}
+
+test "no route lets a role do another's job" {
+  set_time_limit(5m)
+  access_test.run(with_server, set_up_roles, [:shared("/*")], read_rows: test_db.rows)
+}
+
+test "no sequence of requests gets a 500" (seed: request_search.Seed) {
+  set_time_limit(5m)
+  request_search.run(with_server, seed, set_up_roles, requests: 200)
 }
 
 // ## Against a plain model
