@@ -10,6 +10,7 @@ import server/db { Schema }
 import server/request_search
 import server/scenarios { Reply, TestClient, anonymous, as_user, kill, start, wait }
 import server/test_db
+import ./model as plain { Deal, Entry, Refused, Sale, amount, date }
 import ./units { Barrels }
 
 with scenarios
@@ -732,8 +733,8 @@ test "no sequence of requests gets a 500" (seed: request_search.Seed) {
   request_search.run(with_server, seed, set_up_roles, requests: 200)
 }
 
-// ## Against a plain model
-// The model follows NOTES.md in floats, and shares no code with the server.
+// ## Against a model that doesn't round
+// It follows NOTES.md in floats, so it shows that the server's rounding stays small.
 
 type Small = Int where 1 <= it <= 9
 type PartnerId = Int where 1 <= it <= 3
@@ -849,7 +850,7 @@ fn take_action(venture: Venture, edit model: Model, action: Action, bill: Str) {
   }
 }
 
-test "the server agrees with a plain model" (actions: Actions) {
+test "the server stays close to a model that doesn't round" (actions: Actions) {
   set_time_limit(5m)
   with_server(() => {
     venture = owned_venture()
@@ -872,5 +873,242 @@ test "the server agrees with a plain model" (actions: Actions) {
 
       expect total == 0 and shown.json_at("stock") == "{model.stock()}.00"
     }
+  })
+}
+
+// ## Against an exact model
+// model.tests has the model. Each step is taken by both, and every reply has to match exactly.
+
+type DaysAgo = Int where 0 <= it <= 3
+type DaysFromNow = Int where -8 <= it <= 3
+
+// Counts back from the latest entry, and wraps around.
+type Recent = Int where 0 <= it <= 5
+
+type Lifter = entitled | partner(PartnerId)
+type CargoKind = standard | short | heavy | whole_stock
+
+type Step =
+  | report(DaysAgo, Small)
+  | spill(DaysAgo, Small)
+  | sail(Lifter, CargoKind, DaysAgo, has_exception: Bool)
+  | sail_in_turn
+  | correct(Recent, Small)
+  | cancel(Recent)
+  | sell(Split, DaysFromNow)
+  | admit_partner(DaysFromNow)
+  | withdraw_sale(Recent)
+  | agree(DaysFromNow, limit: Small, cargo: Small)
+  | withdraw_deal(Recent)
+  | resize_tanks(Small)
+  | sleep
+  | crash
+
+type Steps = List<Step> where it.size <= 20
+
+// The server, and the model that it's compared with.
+data Twins {
+  venture: Venture,
+  model: plain.Model = plain.Model {},
+  bills: Int = 0,
+  refusals: Set<Text> = Set(),
+}
+
+// Expects the reply that the model gives to `change`, and keeps the change if it's accepted.
+fn Twins.settle(edit self, reply: Reply, status: Int, change: fn(edit plain.Model) fails Refused) {
+  var changed = copy @model
+  _ = {
+    change(edit changed)
+    changed.books(changed.today)
+  } catch refused {
+    expect refusal(reply) == "409 {refused.code}"
+    @refusals.add(refused.code)
+    return
+  }
+
+  expect reply.status() == status
+  @model = changed
+}
+
+fn id_of(reply: Reply) -> Int {
+  if reply.status() == 201 { reply.int_at("id") } else { 0 }
+}
+
+fn Twins.enter(
+  edit self,
+  days_ago: Int,
+  kind: plain.Kind,
+  barrels: Int,
+  has_exception: Bool = false,
+) {
+  day = @model.today - days_ago
+  @bills += 1
+  reply = match kind {
+    :production => @venture.produce("{date(day)}", amount(barrels))
+    :loss => @venture.lose("{date(day)}", amount(barrels))
+    :loading(partner) => @venture.load(
+      "B{@bills}",
+      "{date(day)}",
+      partner + 1,
+      amount(barrels),
+      if has_exception { "Why" } else { none },
+    )
+  }
+
+  @settle(
+    reply,
+    201,
+    model => model.record(Entry { id: id_of(reply), day, kind, barrels }, has_exception),
+  )
+}
+
+fn Twins.sail(edit self, lifter: Lifter, cargo: CargoKind, days_ago: Int, has_exception: Bool) {
+  standard = @model.deal(@model.today - days_ago)?.cargo else 60_000
+  barrels = match cargo {
+    :standard => standard
+    :short => standard / 3
+    :heavy => standard + 25_001
+    :whole_stock => max(@model.books(@model.today).stock(), 1)
+  }
+
+  partner = if lifter is :partner(id) { id - 1 } else { @model.entitled() else 0 }
+  @enter(days_ago, :loading(partner), barrels, has_exception)
+}
+
+fn index_of(recent: Recent, size: Int) -> Int? {
+  if size == 0 { none } else { size - 1 - recent % size }
+}
+
+fn Twins.correct(edit self, recent: Recent, barrels: Int) {
+  at = index_of(recent, @model.entries.size) else return
+  @settle(
+    @venture.correct(@model.entries[at].id, amount(barrels)),
+    201,
+    model => model.entries[at].barrels = barrels,
+  )
+}
+
+// Leaves out the partners that have no share.
+fn Twins.sell(edit self, days_from_now: Int, shares: [Int]) {
+  day = @model.today + days_from_now
+  listed = List.filled_by(shares.size, at => (at + 1, units.Percent(shares[at])))
+  reply = @venture.own("{date(day)}", listed.filter(share => share.1 > 0))
+  @settle(reply, 201, model => model.sales.push(Sale { id: id_of(reply), day, percents: shares }))
+}
+
+fn Twins.agree(edit self, days_from_now: Int, limit: Int, cargo: Int) {
+  deal = Deal { day: @model.today + days_from_now, limit, cargo, cents: 7_050 + limit / 400 }
+  body = json.object()
+    .put("effective_on", "{date(deal.day)}")
+    .put("limit_ahead", amount(limit))
+    .put("cargo_size", amount(cargo))
+    .put("settlement_price", amount(deal.cents))
+  reply = @venture.lawyer.post("/terms", body.finish())
+  @settle(reply, 201, model => model.deals.push(Deal { ..deal, id: id_of(reply) }))
+}
+
+fn Twins.take_step(edit self, step: Step) {
+  match step {
+    :report(days_ago, size) => @enter(days_ago, :production, size * 10_137)
+    :spill(days_ago, size) => @enter(days_ago, :loss, size * size * 1_111)
+    :sail(lifter, cargo, days_ago, has_exception) => @sail(lifter, cargo, days_ago, has_exception)
+    :sail_in_turn => @sail(:entitled, :standard, 0, false)
+    :correct(recent, size) => @correct(recent, size * 10_003)
+    :cancel(recent) => @correct(recent, 0)
+    :sell(split, days_from_now) => @sell(days_from_now, percents(split))
+    :admit_partner(days_from_now) => {
+      @model.partners += 1
+      name = json.object().put("name", "Partner {@model.partners}").finish()
+      expect @venture.lawyer.post("/partners", name).int_at("id") == @model.partners
+      @sell(days_from_now, [40, 20] + List.filled(@model.partners - 3, 0) + [40])
+    }
+    :withdraw_sale(recent) => if index_of(recent, @model.sales.size) is some(at) {
+      reply = @venture.lawyer.delete("/ownership/{@model.sales[at].id}")
+      @settle(reply, 204, model => _ = model.sales.remove(at))
+    }
+    :agree(days_from_now, limit, cargo) =>
+      @agree(days_from_now, (limit - 1) * 10_000, 20_000 + cargo * 10_000)
+    :withdraw_deal(recent) => if index_of(recent, @model.deals.size) is some(at) {
+      reply = @venture.lawyer.delete("/terms/{@model.deals[at].id}")
+      @settle(reply, 204, model => _ = model.deals.remove(at))
+    }
+    :resize_tanks(size) => {
+      @model.capacity = size * 30_000
+      expect @venture.set_capacity(amount(@model.capacity)).status() == 204
+    }
+    :sleep => {
+      wait(24h)
+      @model.today += 1
+    }
+    :crash => {
+      kill()
+      start([])
+    }
+  }
+}
+
+fn Twins.compare(self, count: Int) {
+  lawyer = @venture.lawyer
+  expect json.decode<plain.Positions>(lawyer.get("/positions").body)
+    == @model.positions(@model.today)
+
+  earlier = @model.today - 1 - count % 9
+  expect json.decode<plain.Positions>(lawyer.get("/positions?on={date(earlier)}").body)
+    == @model.positions(earlier)
+}
+
+// The tanks hold about four cargoes, and the last two days haven't been reported.
+fn twins_after(steps: [Step]) -> Twins {
+  var twins = Twins { venture: new_venture() }
+  twins.sell(-7, percents(:first))
+  twins.agree(-7, 40_000, 60_000)
+  twins.take_step(:resize_tanks(9))
+  for days_ago in 2..=7 {
+    twins.enter(days_ago, :production, 36_001 + days_ago * 1_000)
+  }
+
+  for count, step in steps {
+    twins.take_step(step)
+    twins.compare(count)
+  }
+
+  twins
+}
+
+test "the server agrees with an exact model" (steps: Steps) {
+  set_time_limit(5m)
+  with_server(() => _ = twins_after(steps))
+}
+
+// Generated steps seldom reach some of these.
+test "the exact model agrees on each kind of refusal" {
+  with_server(() => {
+    twins = twins_after([
+      :report(2, 1),
+      :withdraw_sale(0),
+      :sail(:partner(2), :short, 0, false),
+      :sail(:partner(3), :heavy, 0, false),
+      :sail_in_turn,
+      :sail(:partner(2), :short, 1, false),
+      :withdraw_deal(0),
+      :sell(:second_leaves, -8),
+      :withdraw_sale(1),
+      :sail(:partner(2), :short, 0, false),
+      :sail(:partner(2), :whole_stock, 1, true),
+      :correct(2, 1),
+      :cancel(0),
+      :admit_partner(-3),
+      :agree(0, 2, 1),
+      :sleep,
+      :report(0, 9),
+      :sail_in_turn,
+      :spill(3, 9),
+      :resize_tanks(1),
+    ])
+
+    expect twins.refusals.keys().sorted() == [
+      "already_reported", "no_owners", "no_share", "no_terms", "not_enough_oil", "out_of_order",
+      "out_of_turn", "over_limit",
+    ]
   })
 }
