@@ -1047,14 +1047,32 @@ fn Twins.take_step(edit self, step: Step) {
   }
 }
 
+fn expect_same<T: json.Json + Equal + Owned>(reply: Reply, modeled: fn() -> T fails Refused) {
+  expected = modeled() catch refused {
+    expect refusal(reply) == "409 {refused.code}"
+    return
+  }
+
+  expect json.decode<T>(reply.body) == expected
+}
+
+// `count` varies the day, the rate and the partner that are asked about.
 fn Twins.compare(self, count: Int) {
   lawyer = @venture.lawyer
-  expect json.decode<plain.Positions>(lawyer.get("/positions").body)
-    == @model.positions(@model.today)
+  expect_same(lawyer.get("/positions"), () => @model.positions(@model.today))
 
   earlier = @model.today - 1 - count % 9
-  expect json.decode<plain.Positions>(lawyer.get("/positions?on={date(earlier)}").body)
-    == @model.positions(earlier)
+  expect_same(lawyer.get("/positions?on={date(earlier)}"), () => @model.positions(earlier))
+
+  expect_same(lawyer.get("/schedule?days=15"), () => @model.forecast(15, none))
+  daily = count % 4 * 30_000
+  expect_same(
+    lawyer.get("/schedule?days={count}&daily_production={amount(daily)}"),
+    () => @model.forecast(count, daily),
+  )
+
+  partner = count % @model.partners
+  expect_same(@venture.statement(partner + 1), () => @model.statement(partner))
 }
 
 // The tanks hold about four cargoes, and the last two days haven't been reported.

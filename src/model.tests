@@ -3,7 +3,7 @@
 // one, and day 0 is the day that the tests' clock starts on.
 import json { Json }
 import time { Date }
-import ./units { Barrels, Percent }
+import ./units { Barrels, Percent, Usd }
 
 pub fn amount(hundredths: Int) -> Barrels { Barrels.units(hundredths) }
 
@@ -213,4 +213,202 @@ pub fn Model.positions(self, day: Int) -> Positions {
   })
 
   Positions { stock: amount(books.stock()), partners }
+}
+
+// ## The forecast
+
+// A cargo that's ready, and the books at that moment.
+data Ready { day: Int, lifter: Int?, deal: Deal, shares: List<Int>, books: Books }
+
+data Run {
+  daily: Int,
+  through: Int,
+  ready: List<Ready> = [],
+  full_on: Int? = none,
+  shut_in: Int = 0,
+}
+
+fn round_half_even(top: Int, bottom: Int) -> Int {
+  (whole, left) = (top / bottom, top % bottom)
+  if 2 * left > bottom or (2 * left == bottom and whole % 2 == 1) { whole + 1 } else { whole }
+}
+
+// Plays out the next `days`. It stops at the first cargo for `until`, if that's a partner.
+fn Model.run(self, days: Int, daily: Int? = none, until: Int? = none) -> Run {
+  reports = @entries.filter(entry => entry.kind is :production).sorted_by(entry => -entry.day)
+  latest = reports.first_items(7)
+  reported = latest[0].day
+
+  var books = Books { accounts: @books(@today).accounts }
+  var run = Run {
+    daily: daily else round_half_even(latest.sum(entry => entry.barrels), latest.size),
+    through: @today + days,
+  }
+
+  for day in reported..=@today + days {
+    shares = @shares(day) else fail Refused { code: "no_owners" }
+    inflow = if day > reported { run.daily } else { 0 }
+    excess = books.stock() + inflow - @capacity
+    if excess > 0 and run.full_on is none { run.full_on = day }
+    turned_away = excess.clamp(0, inflow)
+    run.shut_in += turned_away
+    books.produce(inflow - turned_away, shares)
+    if day < @today { continue }
+
+    deal = @deal(day) else fail Refused { code: "no_terms" }
+    while books.stock() >= deal.cargo {
+      lifter = books.next(deal.cargo, shares, deal.limit)
+      is_still_waiting = lifter is none and run.ready.last() is some(last) and last.lifter is none
+      if not is_still_waiting { run.ready.push(Ready { day, lifter, deal, shares, books }) }
+      if run.ready.size == 1000 or (until is not none and lifter == until) {
+        run.through = day
+        return run
+      }
+
+      books.load(lifter else break, deal.cargo)
+    }
+  }
+
+  run
+}
+
+// Waits a day at a time, for as long as the next day's oil would fit.
+fn Model.load_by(self, ready: Ready, daily: Int) -> Date? {
+  var day = ready.day, stock = ready.books.stock()
+  if daily == 0 and stock <= @capacity { return none }
+  while stock + daily <= @capacity {
+    stock += daily
+    day += 1
+  }
+
+  date(day)
+}
+
+pub data Forecast is Json {
+  through: Date,
+  daily_production: Barrels,
+  cargoes: List<PlannedCargo>,
+  nobody_eligible_on: Date?,
+  tanks_full_on: Date?,
+  shut_in: Barrels,
+}
+
+data PlannedCargo { partner_id: Int, barrels: Barrels, ready_on: Date, load_by: Date? }
+
+pub fn Model.forecast(self, days: Int, daily: Int?) -> Forecast {
+  run = @run(days, daily)
+  Forecast {
+    through: date(run.through),
+    daily_production: amount(run.daily),
+    cargoes: run.ready.filter_map(ready => PlannedCargo {
+      partner_id: (try ready.lifter) + 1,
+      barrels: amount(ready.deal.cargo),
+      ready_on: date(ready.day),
+      load_by: @load_by(ready, run.daily),
+    }),
+    nobody_eligible_on: run.ready
+      .first_where(ready => ready.lifter is none)
+      .map(ready => date(ready.day)),
+    tanks_full_on: run.full_on.map(day => date(day)),
+    shut_in: amount(run.shut_in),
+  }
+}
+
+// ## Statements
+
+pub data Statement is Json {
+  figures: Figures,
+  limit_ahead: Barrels,
+  settlement: Settlement,
+  turn: Turn?,
+  waits_for: List<Wait>,
+  past_cargoes: List<PastCargo>,
+}
+
+data Settlement { price: Usd, would_receive: Usd, would_pay: Usd }
+
+data Turn {
+  place: Int,
+  ready_on: Date,
+  load_by: Date?,
+  barrels: Barrels,
+  position_before: Barrels,
+  position_after: Barrels,
+}
+
+data Wait {
+  ready_on: Date,
+  goes_to: Int?,
+  their_position: Barrels?,
+  position: Barrels,
+  position_if_taken: Barrels,
+  reason: Text,
+}
+
+data PastCargo {
+  id: Int,
+  day: Date,
+  loaded_by: Int,
+  barrels: Barrels,
+  supplied: Barrels,
+  position_after: Barrels,
+  entitled: Int?,
+  breach: Text?,
+}
+
+fn Ready.as_wait(self, partner: Int) -> Wait {
+  position = @books.accounts[partner].ahead
+  theirs = @lifter.map(lifter => @books.accounts[lifter].ahead)
+  Wait {
+    ready_on: date(@day),
+    goes_to: @lifter.map(lifter => lifter + 1),
+    their_position: theirs.map(ahead => amount(ahead)),
+    position: amount(position),
+    position_if_taken: amount(@books.ahead_after(partner, @deal.cargo)),
+    reason: @books.bar(partner, @deal.cargo, @shares, @deal.limit)
+      else if theirs == position { "tie" } else { "further_behind" },
+  }
+}
+
+fn Sailing.as_seen_by(self, partner: Int) -> PastCargo {
+  PastCargo {
+    id: @entry.id,
+    day: date(@entry.day),
+    loaded_by: @lifter + 1,
+    barrels: amount(@entry.barrels),
+    supplied: amount(@parts[partner]),
+    position_after: amount(@after[partner].ahead),
+    entitled: @entitled.map(entitled => entitled + 1),
+    breach: @breach,
+  }
+}
+
+pub fn Model.statement(self, partner: Int) -> Statement {
+  deal = @deal(@today) else fail Refused { code: "no_terms" }
+  books = @books(@today)
+  run = @run(1096, until: partner)
+  ahead = books.accounts[partner].ahead
+  worth = Usd.units(round_half_even(ahead.abs() * deal.cents, 100))
+
+  Statement {
+    figures: @positions(@today).partners[partner],
+    limit_ahead: amount(deal.limit),
+    settlement: Settlement {
+      price: Usd.units(deal.cents),
+      would_receive: if ahead < 0 { worth } else { 0 },
+      would_pay: if ahead > 0 { worth } else { 0 },
+    },
+    turn: run.ready.first_where(ready => ready.lifter == partner).map(ready => Turn {
+      place: run.ready.count(each => each.lifter is not none),
+      ready_on: date(ready.day),
+      load_by: @load_by(ready, run.daily),
+      barrels: amount(ready.deal.cargo),
+      position_before: amount(ready.books.accounts[partner].ahead),
+      position_after: amount(ready.books.ahead_after(partner, ready.deal.cargo)),
+    }),
+    waits_for: run.ready
+      .filter(ready => ready.lifter != partner)
+      .map(ready => ready.as_wait(partner)),
+    past_cargoes: books.sailings.map(sailing => sailing.as_seen_by(partner)),
+  }
 }
