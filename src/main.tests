@@ -431,6 +431,41 @@ test "a withdrawn entry stops counting, but stays on the list" {
   })
 }
 
+// Makes two calls at the same time, in several orders, and says how they ended.
+fn at_once(call: concurrent fn(Int) -> Reply) -> List<Text> {
+  simulate(only: [], () => tasks.map_index(2, at => {
+    reply = call(at)
+    if reply.status() < 300 { "ok" } else { refusal(reply) }
+  })).sorted()
+}
+
+test "two withdrawals at once can't leave oil with no owner, or a cargo with no terms" {
+  with_server(() => {
+    venture = stocked_venture()
+    expect venture.load("A", "2027-02-02", 1).status() == 201
+    expect venture.own("2027-01-15", [(3, 100)]).status() == 201
+    expect venture.agree("2027-01-15", 600).status() == 201
+
+    (path, code) = each(("/ownership", "no_owners"), ("/terms", "no_terms"))
+    expect at_once(at => venture.lawyer.delete("{path}/{at + 1}")) == ["409 {code}", "ok"]
+    expect venture.figures("loaded") == "600.00 0.00 0.00"
+  })
+}
+
+test "a correction can't take away the oil that a ship is loading at the same time" {
+  with_server(() => {
+    venture = stocked_venture()
+    outcomes = at_once(at => if at == 0 {
+      venture.correct(1, 599)
+    } else {
+      venture.load("A", "2027-02-02", 1)
+    })
+
+    expect outcomes == ["409 not_enough_oil", "ok"]
+    expect ["599.00", "2400.00"].has(venture.lawyer.get("/positions").json_at("stock"))
+  })
+}
+
 // ## The schedule
 
 fn Venture.set_capacity(self, barrels: Barrels) -> Reply {
