@@ -174,11 +174,4 @@ pub proof fn earlier_figures_stay(
   }
 
   earlier_oil_keeps_its_owners(before, after, date, through(movements, day))
-  prove if ledger_on(before, movements, day) returns was {
-    replayed(before, through(movements, day)) == was
-  }
-
-  prove if ledger_on(after, movements, day) returns now {
-    replayed(after, through(movements, day)) == now
-  }
 }

@@ -82,8 +82,6 @@ proof fn filling_keeps_plan(
   claim basis.is_planned(agreement, now, number)
 
   all_have_shipped(was.schedule.offers, number)
-  prove basis.is_warned_of(now.schedule, number)
-  prove basis.has_true_stocks(now.schedule)
 }
 
 proof fn offering_keeps_plan(
@@ -107,8 +105,6 @@ proof fn offering_keeps_plan(
   claim basis.is_planned(agreement, now, number)
 
   prove every at in 0..earlier.size { offers[at] == earlier[at] and offers[..at] == earlier[..at] }
-  prove every at in earlier.size..offers.size { offers[at].follows(agreement) }
-  prove every offer in offers { offer.follows(agreement) }
   prove are_chained(basis.recorded, offers)
   prove basis.has_true_stocks(now.schedule)
 
@@ -118,8 +114,6 @@ proof fn offering_keeps_plan(
   } by {
     later_offers_ship_later(earlier, offers, each)
   }
-
-  prove basis.is_warned_of(now.schedule, number)
 }
 
 proof fn all_have_shipped(offers: [Offer], day: Int) {
@@ -131,7 +125,4 @@ proof fn later_offers_ship_later(earlier: [Offer], offers: [Offer], day: Int) {
   require earlier.size <= offers.size and offers[..earlier.size] == earlier
   require every at in earlier.size..offers.size { offers[at].ready_on.day_number() >= day }
   claim shipped_before(offers, day) == shipped_before(earlier, day)
-
-  prove offers == earlier + offers[earlier.size..]
-  prove shipped_before(offers[earlier.size..], day) == 0
 }
