@@ -21,8 +21,9 @@ import ./statement
 import ./tanks
 import ./terms
 
-// Only these handlers change the history. Each claims to check it afterward, apart from the last of
-// a lawyer's, since a new entry can't leave a movement without owners or terms.
+// Only these handlers change the history. Before you list another, have it claim
+// `records.was_checked()` after its write. `add_change` and `add_terms` don't have to, since a new
+// entry can't leave a movement without owners or terms.
 claim never uses access.movements_for except [
   movements.add_production,
   movements.add_loss,

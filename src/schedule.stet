@@ -4,7 +4,7 @@ part schedule_rules, proofs/schedule
 import time { Date }
 import ./agreement { Agreement, Terms }
 import ./books { Movement, Problem }
-import ./ledger { Ledger, Seat, has_only_produced, is_loaded }
+import ./ledger { Ledger, Seat, has_only_produced, is_loaded, is_produced }
 import ./turn { Standing, are_standings, is_next }
 import ./units { Allowance, Barrels, CargoSize, Share, Volume }
 
@@ -156,6 +156,9 @@ fn Schedule.fill_tanks(
   claim ledger.stock + @shut_in == old ledger.stock + old @shut_in + inflow
   claim ledger.stock <= max(capacity, old ledger.stock)
   claim @shut_in == old @shut_in or ledger.stock >= capacity
+
+  // What's stored is divided by the shares.
+  claim is_produced(old ledger, ledger.stock - old ledger.stock, shares, ledger)
 
   spec was = Progress { schedule: old self, ledger: old ledger }
   claim has_filled(was, Progress { schedule: self, ledger }, day, inflow, capacity)
