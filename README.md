@@ -64,19 +64,43 @@ A scheduled cargo can load from `ready_on`, and has to by `load_by`, or the tank
 A loading is refused with 409 and the `code` `out_of_turn`, `over_limit`, `no_share` or `out_of_order`, unless it has an `exception` that says what happened. Nothing overrides `not_enough_oil`, `no_owners`, `no_terms` or `already_reported`. A write that's sent again with the same `Idempotency-Key` header is only done once, apart from a request for a token.
 
 ## How it's checked
-**Proved,** for every input on which the calculation finishes:
-- The positions add up to exactly zero. Production and losses move nobody's position.
+### Proved
+These hold for every input on which the calculation finishes. A sum too large for 64 bits, or a history that the database wouldn't allow, such as one with no shares, panics and ends the request.
+
+**The books**
+- The positions add up to exactly zero, in every ledger and in the figures that `/positions` returns. Production and losses move nobody's position.
 - The stock is production minus losses and loadings. All of it is somebody's, and nobody has less than none in the tanks.
-- Production is divided by the shares, and a loss or a cargo by each partner's oil in the tanks, to within a hundredth of a barrel.
-- If anyone is eligible for a cargo, an eligible partner is chosen, and no eligible partner is further behind. A cargo given out that way moves nobody ahead to beyond the limit.
-- A real loading is judged free of breach only if its partner was entitled to the turn, and eligible for what it took.
-- Entering a change in ownership makes no difference to which shares divide earlier production. Shares play no part in dividing a loss or a cargo.
-- A forecast that turns production away has a date on which the tanks are full. Each day's offers leave a whole cargo in the tanks only if nobody may take it, or the schedule has reached its 1,000 offers.
+- Each partner's figures for a day come from every movement up to that day, once each and in order. Production is divided by the shares in force on its day, and a loss or a cargo by each partner's oil in the tanks, to within a hundredth of a barrel.
+- Entering or withdrawing a change in ownership leaves every partner's figures for each earlier day as they were. If nothing has been produced since its date, it changes none of their barrels, even where the oil was lost or loaded later.
+
+**Real loadings**
+- Each is judged by the ledger just before it and the agreement on its day. The verdict names the eligible partner furthest behind, with ties as NOTES.md says, and it has a breach exactly when the lifter was another partner or wasn't eligible for what it took.
+- Without an exception, a loading is only accepted if it's the latest and has no breach. A partner that loads a standard cargo in its turn is never found in breach.
+
+**The schedule**
+- Each offer is a standard cargo for the eligible partner furthest behind, by its day's shares and terms, and by the recorded positions as the earlier offers have moved them. It has no taker only if nobody is eligible, and it moves nobody ahead to beyond the limit.
+- `tanks_full_on` is the first day that the tanks overflow, if oil comes at the forecast's rate and each cargo loads on its `ready_on`. It's missing only if they don't overflow by `through`, and then nothing is shut in.
+- The tanks don't first overflow after today, if every cargo has a taker and they have room for a cargo and a day's oil. A day's offers leave a whole cargo in the tanks only if nobody may take it, or the schedule has reached its 1,000 offers.
+- No offer counts on more oil than the forecast gives. If none is shut in, `load_by` is the last day with room, given that the earlier cargoes have loaded.
+- It covers all the days asked for, unless it reaches 1,000 offers. The calculation is only refused for lack of ownership or terms.
+
+**A statement**
+- The reason that it gives for waiting for a cargo is true of that cargo.
+- Its past cargoes show every loading's breach, and their running total comes to the position that all the movements give.
 - A settlement is the position times the price, to the nearest cent. Only those ahead pay, and only those behind receive.
 
-**Only tested:** reading the records from the database and putting them in order, refusing a loading that has a breach, ties, whose turn it is when nobody can take a standard cargo, the forecast's rate and dates, the statement's reasons, the replies, roles, retries and races. The server is also compared with a plain model, and test/long_history.py runs it on 50 years of records for 20 partners, where a request takes about 0.2 s.
+**Where the proofs stop.** They start from the records as they've been read, and can't see what a SQL statement does. Apart from the sums in `/positions`, they end before the reply is put together. The ownership rule compares two histories with the same partners.
 
-**Checked at run time:** a write that could spoil the history works through all of it before it commits, and is refused if the tanks would ever give more than they held. The database refuses shares that don't add up to 100%, a second production report for a day, and a repeated bill of lading.
+### Checked at run time
+- A write that could spoil the history works through all of it before it commits, and is refused if the tanks would ever give more than they held, or a movement would have no owners or terms. Each such handler is proved to make that check after its write, and a new one doesn't compile until it's listed in src/main.stet.
+- The database refuses shares that don't add up to 100%, a second production report for a day, and a repeated bill of lading.
+
+### Only tested
+That leaves reading and writing the database, the forecast's rate, which hundredth goes to whom, registering a partner partway through, that a valid request is accepted, the rest of the replies, roles, retries and races.
+- **An exact model,** src/model.tests, takes generated steps beside the server: production, losses, loadings of several sizes, exceptions, corrections, withdrawals, new terms and partners, backdating and restarts. Each refusal's code, the positions, the schedule and a statement's figures have to match after every step. A second model, in floats, bounds the rounding.
+- **Roles** are tried on every route that the server has. A new route fails that test if a role that isn't listed for it can write through it, or if the admin, the terminal or a stranger can read it. No reply to a partner may have another's statement summary. A statement is private, but it's no secret, since any account can read the records that it's worked out from.
+- Generated sequences of requests never get a 500.
+- test/long_history.py runs the built server on 50 years of records for 20 partners, where a request takes about 0.2 s.
 
 ## The code
-The rules use no database: src/ledger.stet, agreement.stet, turn.stet, books.stet and schedule.stet. src/records.stet reads the history for them, access.stet says who may do what, and database.stet has the tables. Most of the other files are routes.
+The rules use no database: src/ledger.stet, agreement.stet, turn.stet, books.stet and schedule.stet. books_rules.stet and schedule_rules.stet define the terms that the claims use, and src/proofs/ has lemmas. src/records.stet reads the history for them, access.stet says who may do what, and database.stet has the tables. Most of the other files are routes.
