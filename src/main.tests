@@ -431,12 +431,16 @@ test "a withdrawn entry stops counting, but stays on the list" {
   })
 }
 
-// Makes two calls at the same time, in several orders, and says how they ended.
+// Makes two calls at the same time, and says how they ended. They go in step, and in other runs in
+// simulated orders, which alone seldom have both calls read before either commits.
 fn at_once(call: concurrent fn(Int) -> Reply) -> List<Text> {
-  simulate(only: [], () => tasks.map_index(2, at => {
-    reply = call(at)
-    if reply.status() < 300 { "ok" } else { refusal(reply) }
-  })).sorted()
+  replies = if each(true, false) {
+    tasks.map_index(2, call)
+  } else {
+    simulate(only: [], () => tasks.map_index(2, call))
+  }
+
+  replies.map(reply => if reply.status() < 300 { "ok" } else { refusal(reply) }).sorted()
 }
 
 test "two withdrawals at once can't leave oil with no owner, or a cargo with no terms" {
