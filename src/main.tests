@@ -545,6 +545,23 @@ test "the terminal can load each cargo as it was scheduled" {
   })
 }
 
+test "a ship makes no room for oil that came before it" {
+  with_server(() => {
+    venture = owned_venture()
+    _ = venture.agree("2027-01-01", 600)
+    _ = venture.set_capacity(1000)
+    for day in 23..=27 { _ = venture.produce("2027-02-{day}", 200) }
+
+    // The tanks have been full since the 27th, so this leaves 400 barrels in them.
+    expect venture.load("A", "2027-03-01", 1).status() == 201
+
+    planned = venture.lawyer.get("/schedule?days=3")
+    expect column(planned, "cargoes", "ready_on") == `"2027-03-02"`
+    expect planned.json_at("tanks_full_on") == `"2027-02-28"`
+    expect planned.json_at("shut_in") == "400.00"
+  })
+}
+
 // ## Statements
 
 fn Venture.statement(self, id: Int) -> Reply { @lawyer.get("/partners/{id}/statement") }
