@@ -245,14 +245,21 @@ fn Model.run(self, days: Int, daily: Int? = none, until: Int? = none) -> Run {
     through: @today + days,
   }
 
+  // What a gauge would read. The books have already lost the oil that leaves after the last report.
+  var level = @books(reported).stock()
   for day in reported..=@today + days {
     shares = @shares(day) else fail Refused { code: "no_owners" }
     inflow = if day > reported { run.daily } else { 0 }
-    excess = books.stock() + inflow - @capacity
+    excess = level + inflow - @capacity
     if excess > 0 and run.full_on is none { run.full_on = day }
     turned_away = excess.clamp(0, inflow)
     run.shut_in += turned_away
     books.produce(inflow - turned_away, shares)
+    level += inflow - turned_away
+    if day > reported {
+      level -= @entries.filter(each => each.day == day).sum(each => each.barrels)
+    }
+
     if day < @today { continue }
 
     deal = @deal(day) else fail Refused { code: "no_terms" }
@@ -266,6 +273,7 @@ fn Model.run(self, days: Int, daily: Int? = none, until: Int? = none) -> Run {
       }
 
       books.load(lifter else break, deal.cargo)
+      level -= deal.cargo
     }
   }
 

@@ -87,7 +87,7 @@ data ScheduleQuery is http.Query { days: DaysAhead = 90, daily_production: Volum
 fn show_schedule(_: SignedIn<Text>, edit tx: Tx, query: ScheduleQuery) -> Forecast {
   history = records.load(edit tx)
   today = units.today()
-  var outlook = schedule.outlook_from(history.movements, tanks.capacity(edit tx))
+  var outlook = schedule.outlook_from(history.movements, tanks.capacity(edit tx), today)
   if query.daily_production is some(barrels) { outlook.daily_production = barrels }
 
   planned = history.schedule(history.ledger_on(today), outlook, today, query.days)

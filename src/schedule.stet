@@ -22,15 +22,19 @@ pub data Outlook {
   capacity: Allowance,
   daily_production: Volume,
   reported_through: Date?,  // Production is estimated after this day, even for days that are past.
+  outflows: List<Movement> = [],  // the losses and loadings that are recorded for those days
 }
 
 // `movements` are in order of day.
-pub fn outlook_from(movements: [Movement], capacity: Allowance) -> Outlook {
-  reports = movements.filter(movement => movement.kind is :production)
+pub fn outlook_from(movements: [Movement], capacity: Allowance, today: Date) -> Outlook {
+  so_far = movements.filter(movement => movement.day <= today)
+  reports = so_far.filter(movement => movement.kind is :production)
   latest = reports.last_items(reports_averaged)
   total: Barrels = latest.sum(report => report.barrels)
   daily_production = if latest.is_empty() { 0 } else { total.div(latest.size, :half_even) }
-  Outlook { capacity, daily_production, reported_through: latest.last()?.day }
+  reported_through = latest.last()?.day
+  outflows = so_far.filter(movement => movement.day > (reported_through else today))
+  Outlook { capacity, daily_production, reported_through, outflows }
 }
 
 // The last day that a ship can load before the tanks overflow, if they hold `stock` on `day`.
@@ -70,6 +74,7 @@ pub fn plan(
   today: Date,
   last_day: Date,
 ) -> Schedule {
+  require outlook.outflows.all(outflow => outflow.day <= today)
   spec basis = Basis { recorded: old ledger, outlook, today }
 
   // Each cargo goes to the eligible partner furthest behind, by the shares and terms of its day,
@@ -97,6 +102,11 @@ pub fn plan(
     basis.has_true_stocks(result) and every offer in result.offers {
       today <= offer.ready_on <= result.through and offer.has_true_deadline(outlook)
     }
+  }
+
+  // No ship is offered oil that the tanks had no room for, beside what has left them that day.
+  claim if succeeds {
+    every offer in result.offers { basis.could_hold(offer.before, offer.ready_on.day_number()) }
   }
 
   // It covers all the days that were asked for, and is only refused for lack of an agreement.

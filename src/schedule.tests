@@ -80,8 +80,10 @@ test "the forecast is the average of the last seven reports" {
     Movement { id: at, day: march(at + 1), kind: :production, barrels: Barrels(at * 100) }
   })
 
-  movements.push(Movement { id: 9, day: march(12), kind: :loss, barrels: 50 })
-  expect outlook_from(movements, 1)
-    == Outlook { capacity: 1, daily_production: 500, reported_through: march(9) }
-  expect outlook_from([], 1) == Outlook { capacity: 1, daily_production: 0, reported_through: none }
+  loss = Movement { id: 9, day: march(12), kind: :loss, barrels: 50 }
+  movements.push(loss)
+  expect outlook_from(movements, 1, march(12))
+    == Outlook { capacity: 1, daily_production: 500, reported_through: march(9), outflows: [loss] }
+  expect outlook_from([], 1, march(12))
+    == Outlook { capacity: 1, daily_production: 0, reported_through: none }
 }

@@ -45,7 +45,7 @@ spec fn are_chained(start: Ledger, offers: [Offer]) -> Bool {
 // The forecast begins at the last report, since the days after that have oil too.
 spec fn Basis.first_day(self) -> Date { min(@outlook.reported_through else @today, @today) }
 
-// What the tanks would hold at the end of `day`, with no ships and no limit.
+// The recorded stock, and all the production that's estimated up to the end of `day`.
 spec fn Basis.oil_by(self, day: Int) -> Int {
   last_known = match @outlook.reported_through {
     some(reported) => reported.day_number()
@@ -65,9 +65,20 @@ spec fn shipped_before(offers: [Offer], day: Int) -> Int {
   offers.sum(offer => if offer.ready_on.day_number() < day { offer.taken() } else { 0 })
 }
 
+// Oil that the records have taken off the stock, but that was still there as `day`'s oil came in.
+spec fn Outlook.still_there(self, day: Int) -> Int {
+  @outflows.sum(outflow => if outflow.day.day_number() < day { 0 } else { outflow.barrels.units })
+}
+
+// Whether the tanks could hold the ledger's oil on `day`. Oil that has been measured always counts.
+spec fn Basis.could_hold(self, ledger: Ledger, day: Int) -> Bool {
+  ledger.stock <= @recorded.stock
+    or ledger.stock.units + @outlook.still_there(day) <= @outlook.capacity.units
+}
+
 // Whether the oil wouldn't fit on `day`, after its production and before its ships load.
 spec fn Basis.overflows(self, offers: [Offer], day: Int) -> Bool {
-  @oil_by(day) - shipped_before(offers, day) > @outlook.capacity.units
+  @oil_by(day) + @outlook.still_there(day) - shipped_before(offers, day) > @outlook.capacity.units
 }
 
 // Whether `tanks_full_on` is the first day up to `last` that overflows, or none if none does.

@@ -40,7 +40,7 @@ fn show_statement(reader: StatementReader, edit tx: Tx, query: StatementQuery) -
   history = records.load(edit tx)
   seat = error.found(history.partners.find_where(partner => partner.id == reader.partner_id))
   today = units.today()
-  outlook = schedule.outlook_from(history.movements, tanks.capacity(edit tx))
+  outlook = schedule.outlook_from(history.movements, tanks.capacity(edit tx), today)
   ledger = history.ledger_on(today)
   planned = history.schedule(ledger, outlook, today, schedule.max_days)
   terms = history.agreement.terms_on(today) else panic("there's no schedule without terms")
