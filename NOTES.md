@@ -32,7 +32,7 @@ Each has the answer that the service gives today.
 - Bills of lading and partners' names are compared exactly as they're written.
 - Of two ownership changes, or two sets of terms, with the same date, the one entered later applies. A partner that a change leaves out has no share.
 - A settlement values the position alone. The partner's oil in the tanks stays its own.
-- The forecast is the average of the last seven production reports, with no losses. It also fills the days since the last report, so `tanks_full_on` can be in the past. Losses and loadings since that report are taken off first, so an overflow on a day before them may not show. Report a shutdown as zero barrels. A day that's skipped between two reports counts as no oil.
+- The forecast is the average of the last seven production reports, with no losses. It also fills the days since the last report, so `tanks_full_on` can be in the past. A loss or a loading since that report makes room from the day after its own. Report a shutdown as zero barrels. A day that's skipped between two reports counts as no oil.
 - The schedule is a forecast, and reserves nothing. It follows future ownership and terms, may put several cargoes on one day, and ends early at 1,000 offers. A statement looks 1,096 days ahead.
 - The schedule and statements need a tank capacity, and ownership and terms that are in force today. Oil is recorded even if it exceeds the capacity.
 - Every account can read the joint records, positions and schedule.

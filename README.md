@@ -79,9 +79,9 @@ These hold for every input on which the calculation finishes. A sum too large fo
 
 **The schedule**
 - Each offer is a standard cargo for the eligible partner furthest behind, by its day's shares and terms, and by the recorded positions as the earlier offers have moved them. It has no taker only if nobody is eligible, and it moves nobody ahead to beyond the limit.
-- `tanks_full_on` is the first day that the tanks overflow, if oil comes at the forecast's rate and each cargo loads on its `ready_on`. It's missing only if they don't overflow by `through`, and then nothing is shut in.
+- `tanks_full_on` is the first day that the tanks overflow, if oil comes at the forecast's rate, each loss or loading since the last report leaves on its own day, and each cargo loads on its `ready_on`. It's missing only if they don't overflow by `through`, and then nothing is shut in.
 - The tanks don't first overflow after today, if every cargo has a taker and they have room for a cargo and a day's oil. A day's offers leave a whole cargo in the tanks only if nobody may take it, or the schedule has reached its 1,000 offers.
-- No offer counts on more oil than the forecast gives. If none is shut in, `load_by` is the last day with room, given that the earlier cargoes have loaded.
+- No offer counts on more oil than the forecast gives, or on estimated oil that the tanks had no room for that day. If none is shut in, `load_by` is the last day with room, given that the earlier cargoes have loaded.
 - It covers all the days asked for, unless it reaches 1,000 offers. The calculation is only refused for lack of ownership or terms.
 
 **A statement**
@@ -96,7 +96,7 @@ These hold for every input on which the calculation finishes. A sum too large fo
 - The database refuses shares that don't add up to 100%, a second production report for a day, and a repeated bill of lading.
 
 ### Only tested
-That leaves reading and writing the database, the forecast's rate, which hundredth goes to whom, registering a partner partway through, that a valid request is accepted, the rest of the replies, roles, retries and races.
+That leaves reading and writing the database, the forecast's rate, finding what has left since the last report, which hundredth goes to whom, registering a partner partway through, that a valid request is accepted, the rest of the replies, roles, retries and races.
 - **An exact model,** src/model.tests, takes generated steps beside the server: production, losses, loadings of several sizes, exceptions, corrections, withdrawals, new terms and partners, backdating and restarts. Each refusal's code, the positions, the schedule and a statement's figures have to match after every step. A second model, in floats, bounds the rounding.
 - **Roles** are tried on every route that the server has. A new route fails that test if a role that isn't listed for it can write through it, or if the admin, the terminal or a stranger can read it. No reply to a partner may have another's statement summary. A statement is private, but it's no secret, since any account can read the records that it's worked out from.
 - Generated sequences of requests never get a 500.

@@ -37,6 +37,13 @@ pub fn outlook_from(movements: [Movement], capacity: Allowance, today: Date) -> 
   Outlook { capacity, daily_production, reported_through, outflows }
 }
 
+// The ledger has already lost the outflows, but each takes up room until the end of its own day.
+fn Outlook.capacity_on(self, day: Date) -> Barrels {
+  claim result.units == @capacity.units - @still_there(day.day_number())
+
+  @capacity - @outflows.sum(outflow => if outflow.day < day { Barrels(0) } else { outflow.barrels })
+}
+
 // The last day that a ship can load before the tanks overflow, if they hold `stock` on `day`.
 // Returns none if they never would.
 fn Outlook.load_by(self, day: Date, stock: Barrels) -> Date? {
@@ -134,9 +141,11 @@ pub fn plan(
     shares = agreement.shares_on(day) else fail Problem.no_owners(day)
     is_reported = outlook.reported_through is some(reported) and day <= reported
     inflow: Barrels = if is_reported { 0 } else { outlook.daily_production }
-    schedule.fill_tanks(edit ledger, shares, day, inflow, outlook.capacity)
+    capacity = outlook.capacity_on(day)
+    schedule.fill_tanks(edit ledger, shares, day, inflow, capacity)
     spec filled = Progress { schedule, ledger }
-    proof filling_keeps_plan(basis, agreement, morning, filled, day, inflow)
+    proof filling_keeps_plan(basis, agreement, morning, filled, day, inflow, capacity)
+    proof outflows_leave(basis, day.day_number())
     if day < today { continue }
 
     terms = agreement.terms_on(day) else fail Problem.no_terms(day)

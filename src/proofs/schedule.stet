@@ -12,11 +12,13 @@ spec fn Basis.is_planned(self, agreement: Agreement, now: Progress, last: Int) -
     and has_only_produced(left_by(@recorded, schedule.offers), ledger)
     and are_chained(@recorded, schedule.offers)
     and @is_warned_of(schedule, last)
+    and @could_hold(ledger, last)
     and @has_true_stocks(schedule)
     and every offer in schedule.offers {
       @today <= offer.ready_on
         and offer.ready_on.day_number() <= last
         and offer.follows(agreement)
+        and @could_hold(offer.before, offer.ready_on.day_number())
         and offer.has_true_deadline(@outlook)
     }
 }
@@ -32,6 +34,7 @@ spec fn has_filled(
   is_first_overflow = was.schedule.tanks_full_on is none and was.ledger.stock + inflow > capacity
   has_only_produced(was.ledger, now.ledger)
     and now.ledger.stock + now.schedule.shut_in == was.ledger.stock + was.schedule.shut_in + inflow
+    and now.ledger.stock <= max(capacity, was.ledger.stock)
     and now.schedule.shut_in >= was.schedule.shut_in
     and identical(now.schedule.offers, was.schedule.offers)
     and now.schedule.tanks_full_on
@@ -54,12 +57,14 @@ spec fn has_offered(
     and now.schedule.shut_in == was.schedule.shut_in
     and now.schedule.tanks_full_on == was.schedule.tanks_full_on
     and now.ledger == left_by(was.ledger, offers[earlier.size..])
+    and now.ledger.stock <= was.ledger.stock
     and now.ledger.stock.units + shipped(offers) == oil
     and every at in earlier.size..offers.size {
       offer = offers[at]
       offer.ready_on == day
         and offer.is_in_turn(shares, terms)
         and offer.has_true_deadline(outlook)
+        and offer.before.stock <= was.ledger.stock
         and offer.before.stock.units + shipped(offers[..at]) == oil
         and offer.before == if at == earlier.size { was.ledger } else { offers[at - 1].after }
     }
@@ -72,16 +77,20 @@ proof fn filling_keeps_plan(
   now: Progress,
   day: Date,
   inflow: Barrels,
+  capacity: Barrels,
 ) {
   spec number = day.day_number()
 
+  require basis.outlook.outflows.all(outflow => outflow.day <= basis.today)
   require basis.first_day() <= day and basis.is_planned(agreement, was, number - 1)
   require inflow.units == basis.oil_by(number) - basis.oil_by(number - 1)
-  require has_filled(was, now, day, inflow, basis.outlook.capacity)
+  require capacity.units == basis.outlook.capacity.units - basis.outlook.still_there(number)
+  require has_filled(was, now, day, inflow, capacity)
 
   claim basis.is_planned(agreement, now, number)
 
   all_have_shipped(was.schedule.offers, number)
+  outflows_leave(basis, number)
 }
 
 proof fn offering_keeps_plan(
@@ -114,6 +123,12 @@ proof fn offering_keeps_plan(
   } by {
     later_offers_ship_later(earlier, offers, each)
   }
+}
+
+proof fn outflows_leave(basis: Basis, day: Int) {
+  require basis.outlook.outflows.all(outflow => outflow.day <= basis.today)
+  claim basis.outlook.still_there(day) <= basis.outlook.still_there(day - 1)
+  claim day <= basis.today.day_number() or basis.outlook.still_there(day) == 0
 }
 
 proof fn all_have_shipped(offers: [Offer], day: Int) {
