@@ -345,6 +345,23 @@ test "a loading is judged by the terms of its day" {
   })
 }
 
+test "a sale doesn't give the buyer the turn for oil that was produced before it" {
+  with_server(() => {
+    venture = new_venture()
+    _ = venture.own("2027-01-01", [(1, 100)])
+    _ = venture.agree("2027-01-01", 600)
+    _ = venture.set_capacity(1000)
+    _ = venture.produce("2027-02-28", 600)
+
+    // Every barrel in the tanks is Abia's.
+    expect venture.own("2027-03-01", [(1, 40), (2, 60)]).status() == 201
+    expect column(venture.lawyer.get("/schedule?daily_production=0"), "cargoes", "partner_id")
+      == "1"
+    expect refusal(venture.load("A", "2027-03-01", 2)) == "409 out_of_turn"
+    expect venture.load("A", "2027-03-01", 1).status() == 201
+  })
+}
+
 test "when several loadings claim one turn at once, only one gets it" {
   with_server(() => {
     venture = stocked_venture()
