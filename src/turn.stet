@@ -135,6 +135,24 @@ pub fn next_lifter(ledger: Ledger, shares: [Share], limit: Barrels, cargo: Barre
   eligible.min_by(standing => standing.priority())?.seat
 }
 
+// Shares are of oil that's still to come. So a change in ownership can't by itself move a cargo
+// between two partners that are eligible for it either way.
+pub proof fn a_sale_moves_no_turn(
+  ledger: Ledger,
+  before: [Share],
+  after: [Share],
+  limit: Barrels,
+  cargo: Barrels,
+) {
+  require 0 <= cargo <= ledger.stock and before.size == after.size == ledger.holdings.size
+  claim if next_lifter(ledger, before, limit, cargo) is some(was)
+      and next_lifter(ledger, after, limit, cargo) is some(now)
+      and is_eligible(ledger, after, limit, cargo, was)
+      and is_eligible(ledger, before, limit, cargo, now) {
+    now == was
+  }
+}
+
 // Loads the next cargo, for a forecast. Returns who got it, or none if nobody is eligible.
 pub fn load_next(edit ledger: Ledger, shares: [Share], limit: Barrels, cargo: Barrels) -> Seat? {
   require 0 <= cargo <= ledger.stock and shares.size == ledger.holdings.size
