@@ -25,7 +25,7 @@ Each has the answer that the service gives today.
 - Within a day, production counts first, then losses, and then loadings in the order of entry. So a loading that needs its own day's oil has to wait for that day's report.
 - One entry is at most 10 million barrels, a limit or a capacity a billion, and a price $10,000.
 - A hundredth of a barrel that can't be divided goes to the largest remainder, and then to the partner registered first. Each settlement is rounded by itself, so together they can be a few cents from zero.
-- A tie for a cargo goes to the larger share, and then to the partner registered first.
+- A tie for a cargo goes to the partner that has produced more so far, and then to the partner registered first.
 - The turn goes by the standard cargo size, or by the whole stock if that's less. If nobody is eligible for that, it goes by the real size. A loading of any size uses the turn.
 - A loading that's dated before one already recorded needs an exception.
 - A correction needs a reason but no exception. A breach that it causes shows on the statements. To mend a loading's day or partner, correct it to zero and enter it again.

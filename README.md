@@ -72,6 +72,7 @@ These hold for every input on which the calculation finishes. A sum too large fo
 - The stock is production minus losses and loadings. All of it is somebody's, and nobody has less than none in the tanks.
 - Each partner's figures for a day come from every movement up to that day, once each and in order. Production is divided by the shares in force on its day, and a loss or a cargo by each partner's oil in the tanks, to within a hundredth of a barrel.
 - Entering or withdrawing a change in ownership leaves every partner's figures for each earlier day as they were. If nothing has been produced since its date, it changes none of their barrels, even where the oil was lost or loaded later.
+- On the same ledger, new shares can't move a cargo between two partners that are eligible for it either way. They can change who is eligible, as a partner joins or leaves.
 
 **Real loadings**
 - Each is judged by the ledger just before it and the agreement on its day. The verdict names the eligible partner furthest behind, with ties as NOTES.md says, and it has a breach exactly when the lifter was another partner or wasn't eligible for what it took.

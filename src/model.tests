@@ -113,7 +113,7 @@ fn Books.bar(self, partner: Int, barrels: Int, shares: [Int], limit: Int) -> Tex
 fn Books.next(self, barrels: Int, shares: [Int], limit: Int) -> Int? {
   List
     .filled_by(shares.size, partner => partner)
-    .sorted_by(partner => (@accounts[partner].ahead, -shares[partner]))
+    .sorted_by(partner => (@accounts[partner].ahead, -@accounts[partner].produced))
     .first_where(partner => @bar(partner, barrels, shares, limit) is none)
 }
 

@@ -110,7 +110,7 @@ fn turn_at(planned: Schedule, at: Size, seat: Seat) -> Turn {
 // Why a cargo doesn't go to the statement's partner.
 table Reason     | words: Str {
   further_behind | "another partner is further behind"
-  tie            | "a tie goes to the larger share, and then to the partner registered first"
+  tie            | "a tie goes to whoever has produced more, and then to the first registered"
   over_limit     | "taking it would put this partner further ahead than the limit"
   no_share       | "this partner has no share, and too little oil left for a cargo"
 }
@@ -167,7 +167,8 @@ pub proof fn reasons_are_true(
       offer.lifter is some(lifter) and offer.before.holdings[lifter].position() < wait.position
     :tie => offer.lifter is some(lifter)
       and offer.before.holdings[lifter].position() == wait.position
-      and (shares[lifter] > shares[seat] or (shares[lifter] == shares[seat] and lifter < seat))
+      and offer.before.holdings[lifter].produced >= holding.produced
+      and (offer.before.holdings[lifter].produced > holding.produced or lifter < seat)
     :over_limit => wait.position_if_taken > terms.limit_ahead
     :no_share => shares[seat] == 0 and holding.untaken() < offer.barrels
   }

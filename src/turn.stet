@@ -11,7 +11,7 @@ pub type Bar =
 // Where one partner stands when a cargo is ready.
 pub data Standing {
   seat: Seat,
-  share: Share,
+  produced: Barrels,
   position: Barrels,
   position_after: Barrels,  // if it took the cargo
   bar: Bar?,
@@ -35,12 +35,12 @@ pub spec fn is_eligible(
 }
 
 // Whether `first` is further behind than `second`, or wins a tie with it.
-spec fn goes_before(ledger: Ledger, shares: [Share], first: Seat, second: Seat) -> Bool {
+spec fn goes_before(ledger: Ledger, first: Seat, second: Seat) -> Bool {
   (a, b) = (ledger.holdings[first], ledger.holdings[second])
   lead = (a.loaded.units - a.supplied.units) - (b.loaded.units - b.supplied.units)
   lead < 0
-    or (lead == 0 and shares[first] > shares[second])
-    or (lead == 0 and shares[first] == shares[second] and first < second)
+    or (lead == 0 and a.produced > b.produced)
+    or (lead == 0 and a.produced == b.produced and first < second)
 }
 
 // Whether `lifter` is the eligible partner furthest behind, or is none because nobody is eligible.
@@ -57,7 +57,7 @@ pub spec fn is_next(
       and every seat in 0..shares.size {
         seat == chosen
           or not is_eligible(ledger, shares, limit, cargo, seat)
-          or goes_before(ledger, shares, chosen, seat)
+          or goes_before(ledger, chosen, seat)
       }
     none => every seat in 0..shares.size { not is_eligible(ledger, shares, limit, cargo, seat) }
   }
@@ -105,12 +105,13 @@ pub fn standings(
       none
     }
 
-    Standing { seat, share: shares[seat], position: holding.position(), position_after, bar }
+    Standing { seat, produced: holding.produced, position: holding.position(), position_after, bar }
   })
 }
 
-// The furthest behind comes first. A tie goes to the larger share, and then to the earlier seat.
-pub fn Standing.priority(self) -> (Barrels, Int, Seat) { (@position, -@share.units, @seat) }
+// The furthest behind comes first. A tie goes to whoever has produced more, and then to the earlier
+// seat.
+pub fn Standing.priority(self) -> (Barrels, Barrels, Seat) { (@position, -@produced, @seat) }
 
 pub fn next_lifter(ledger: Ledger, shares: [Share], limit: Barrels, cargo: Barrels) -> Seat? {
   require 0 <= cargo <= ledger.stock and shares.size == ledger.holdings.size

@@ -16,7 +16,7 @@ test "the partner furthest behind is next" {
   expect next_lifter(after_one_cargo(), shares, 1000, 600) == 1
 }
 
-test "a tie goes to the larger share, and then to the earlier partner" {
+test "a tie goes to whoever has produced more, and then to the earlier partner" {
   var ledger = Ledger(3)
   ledger.produce(1000, [20, 40, 40])
   expect next_lifter(ledger, [20, 40, 40], 1000, 600) == 1
