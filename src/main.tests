@@ -51,6 +51,21 @@ test "only the admin hands out tokens, and a new token ends the last one" {
   })
 }
 
+test "ADMIN_TOKEN is the first account's only token" {
+  with_server(() => {
+    expect admin().post("/accounts/1/token", "").status() == 409
+
+    // A database may already hold one for it.
+    holder = add_account("admin")
+    with db.Pool = db.new_pool(), db.Db = test_db.of_scene() {
+      _ = db.execute("delete from account where id = 1")
+      _ = db.execute("update account set id = 1")
+    }
+
+    expect holder.get("/partners").status() == 401 and admin().get("/partners").status() == 200
+  })
+}
+
 test "a lawyer registers each partner once" {
   with_server(() => {
     lawyer = add_account("lawyer")
