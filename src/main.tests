@@ -51,6 +51,39 @@ test "only the admin hands out tokens, and a new token ends the last one" {
   })
 }
 
+type AccountId = Int where 1 <= it <= 5
+type Renewals = List<AccountId> where it.size <= 6
+
+test "each account signs in by the last token that it was given, and by no other" (
+  renewals: Renewals,
+) {
+  set_time_limit(5m)
+  with_server(() => {
+    lawyer = add_account("lawyer")
+    _ = lawyer.post("/partners", `{"name":"Abia"}`)
+    var holders: List<TestClient> = [
+      admin(),
+      lawyer,
+      add_account("terminal"),
+      add_account("partner", 1),
+      add_account("admin"),
+    ]
+    var replaced = List<TestClient>()
+
+    for id in renewals {
+      reply = holders[0].post("/accounts/{id}/token", "")
+      if reply.status() == 201 {
+        replaced.push(replace(edit holders[id - 1], with_token("new{id}", reply.text_at("token"))))
+      } else {
+        expect id == 1
+      }
+
+      for client in holders { expect client.get("/partners").status() == 200 }
+      for client in replaced { expect client.get("/partners").status() == 401 }
+    }
+  })
+}
+
 test "ADMIN_TOKEN is the first account's only token" {
   with_server(() => {
     expect admin().post("/accounts/1/token", "").status() == 409
