@@ -44,7 +44,7 @@ Bodies are JSON. Barrels and US dollars have up to 2 decimal places, and percent
 | Route | Role | What it takes or gives |
 |-|-|-|
 | `POST /accounts` | admin | `name`, `role` (`terminal`, `lawyer`, `partner` or `admin`), and for a partner its `partner_id` |
-| `POST /accounts/:id/token` | admin | Gives a new bearer token, and ends the last one |
+| `POST /accounts/:id/token` | admin | Gives a new bearer token, and ends the last one. Account 1 gets 409, since its token is `ADMIN_TOKEN`: change that and restart |
 | `POST /partners` | lawyer | `name` |
 | `POST /ownership` | lawyer | `effective_on`, and `shares` of `partner_id` and `percent` that add up to 100 |
 | `POST /terms` | lawyer | `effective_on`, `limit_ahead`, `cargo_size`, `settlement_price` |
