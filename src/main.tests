@@ -373,6 +373,15 @@ test "an exception records a ship that broke the rules, but not one that can't h
   })
 }
 
+test "a ship isn't counted twice because its bill of lading was typed differently" {
+  with_server(() => {
+    venture = stocked_venture()
+    expect venture.load("BL-1", "2027-02-02", 3, 600, "Berthed early").status() == 201
+    _ = venture.load("bl-1 ", "2027-02-02", 3, 600, "Berthed early")
+    expect venture.figures("loaded") == "0.00 0.00 600.00"
+  })
+}
+
 test "a turn can't be used twice by backdating" {
   with_server(() => {
     venture = stocked_venture()
