@@ -29,7 +29,7 @@ Each has the answer that the service gives today.
 - The turn goes by the standard cargo size, or by the whole stock if that's less. If nobody is eligible for that, it goes by the real size. A loading of any size uses the turn.
 - A loading that's dated before one already recorded needs an exception.
 - A correction needs a reason but no exception. A breach that it causes shows on the statements. To mend a loading's day or partner, correct it to zero and enter it again.
-- Bills of lading and partners' names are compared exactly as they're written.
+- Bills of lading and partners' names are kept as they're written, but compared without regard to case, spaces at either end, or how an accent was typed. "BL-1" and "BL 1" differ.
 - Of two ownership changes, or two sets of terms, with the same date, the one entered later applies. A partner that a change leaves out has no share.
 - A settlement values the position alone. The partner's oil in the tanks stays its own.
 - The forecast is the average of the last seven production reports, with no losses. It also fills the days since the last report, so `tanks_full_on` can be in the past. A loss or a loading since that report makes room from the day after its own. Report a shutdown as zero barrels. A day that's skipped between two reports counts as no oil.

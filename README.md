@@ -94,10 +94,10 @@ These hold for every input on which the calculation finishes. A sum too large fo
 
 ### Checked at run time
 - A write that could spoil the history works through all of it before it commits, and is refused if the tanks would ever give more than they held, or a movement would have no owners or terms. Each such handler is proved to make that check after its write, and a new one doesn't compile until it's listed in src/main.stet.
-- The database refuses shares that don't add up to 100%, a second production report for a day, and a repeated bill of lading.
+- The database refuses shares that don't add up to 100%, a second production report for a day, and a bill of lading that's repeated exactly.
 
 ### Only tested
-That leaves reading and writing the database, the forecast's rate, finding what has left since the last report, which hundredth goes to whom, registering a partner partway through, that a valid request is accepted, the rest of the replies, roles, retries and races.
+That leaves reading and writing the database, the forecast's rate, finding what has left since the last report, which hundredth goes to whom, registering a partner partway through, that a valid request is accepted, that a bill or a name in another spelling is refused, the rest of the replies, roles, retries and races.
 - **An exact model,** src/model.tests, takes generated steps beside the server: production, losses, loadings of several sizes, exceptions, corrections, withdrawals, new terms and partners, backdating and restarts. Each refusal's code, the positions, the schedule and a statement's figures have to match after every step. A second model, in floats, bounds the rounding.
 - **Roles** are tried on every route that the server has. A new route fails that test if a role that isn't listed for it can write through it, or if the admin, the terminal or a stranger can read it. No reply to a partner may have another's statement summary. A statement is private, but it's no secret, since any account can read the records that it's worked out from.
 - Generated sequences of requests never get a 500.

@@ -7,6 +7,7 @@ import server/http { Created, SignedIn }
 import server/row
 import server/verbs { Verbs }
 import ./access { Lawyer, Terminal }
+import ./movements { check_bill_is_free }
 import ./records
 import ./units { Volume }
 import ./wire { Added, Paging, Reason }
@@ -33,6 +34,7 @@ fn list_corrections(_: SignedIn<Text>, paging: Paging) -> Page<Correction> {
 }
 
 data NewCorrection is Json { barrels: Volume, reason: Reason }
+data Recorded is Row { barrels: Volume, bill_of_lading: Text? }
 
 // The reason stands in for an exception, so a correction isn't refused for a breach that it
 // reveals.
@@ -46,13 +48,17 @@ fn correct_movement(
     after Tx.must_change returned _ { records.was_checked() }
   }
 
-  movements = access.movements_for(terminal)
-  old_barrels = error.found(tx.one<Volume>("select barrels from {movements} where id = {id}"))
-  tx.must_change("update {movements} set barrels = {new.barrels} where id = {id}")
+  rows = access.movements_for(terminal)
+  was = error.found(tx.one<Recorded>("select barrels, bill_of_lading from {rows} where id = {id}"))
+  if was.bill_of_lading is some(bill) and was.barrels == 0 and new.barrels > 0 {
+    check_bill_is_free(edit tx, bill)
+  }
+
+  tx.must_change("update {rows} set barrels = {new.barrels} where id = {id}")
   added = row.required(tx.execute_one<Added>("""
     insert into {access.corrections_for(terminal)}
       (movement_id, old_barrels, barrels, reason, recorded_by)
-    values ({id}, {old_barrels}, {new.barrels}, {new.reason}, {terminal.account_id}) returning id
+    values ({id}, {was.barrels}, {new.barrels}, {new.reason}, {terminal.account_id}) returning id
     """))
 
   records.check(edit tx)

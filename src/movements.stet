@@ -100,20 +100,30 @@ fn add_loading(terminal: Terminal, edit tx: Tx, new: NewLoading) -> Created<Adde
 
   check_not_future(new.day)
   partners.check_exists(edit tx, new.partner_id)
-  added = tx.execute_one<Added>("""
+  check_bill_is_free(edit tx, new.bill_of_lading)
+  added = row.required(tx.execute_one<Added>("""
     insert into {access.movements_for(terminal)}
       (day, kind, barrels, partner_id, bill_of_lading, exception, recorded_by)
     values ({new.day}, 'loading', {new.barrels}, {new.partner_id}, {new.bill_of_lading},
       {new.exception}, {terminal.account_id})
-    on conflict do nothing returning id
-    """)
-    else fail error.conflict("That bill of lading is already recorded.", code: "already_reported")
+    returning id
+    """))
 
   if objection(records.load(edit tx), added.id) is some(refusal) and new.exception is none {
     fail refusal
   }
 
   Created(added)
+}
+
+// Call this before a loading is added or brought back. A canceled one gives up its bill.
+pub fn check_bill_is_free(edit tx: Tx, bill: Str) {
+  bills = tx.all<Text>("""
+    select bill_of_lading from {access.movements()} where bill_of_lading is not null and barrels > 0
+    """)
+  if wire.is_among(bill, bills) {
+    fail error.conflict("That bill of lading is already recorded.", code: "already_reported")
+  }
 }
 
 // Says why the loading with this id needs an exception. Fails if the history can't be true.

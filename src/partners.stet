@@ -4,6 +4,7 @@ import json { Json }
 import sql { Row }
 import server/db { Page, Tx }
 import server/http { Created, SignedIn }
+import server/row
 import server/verbs { Verbs }
 import ./access { Lawyer }
 import ./wire { Added, Name, Paging }
@@ -22,12 +23,16 @@ fn list_partners(_: SignedIn<Text>, paging: Paging) -> Page<Partner> {
 data NewPartner is Json { name: Name }
 
 fn add_partner(lawyer: Lawyer, edit tx: Tx, new: NewPartner) -> Created<Added> {
+  if wire.is_among(new.name, tx.all<Text>("select name from {access.partners()}")) {
+    fail error.conflict("A partner already has that name.", code: "name_taken")
+  }
+
   Created(
-    tx.execute_one<Added>("""
-      insert into {access.partners_for(lawyer)} (name) values ({new.name})
-      on conflict (name) do nothing returning id
-      """)
-      else fail error.conflict("A partner already has that name.", code: "name_taken")
+    row.required(
+      tx.execute_one<Added>(
+        "insert into {access.partners_for(lawyer)} (name) values ({new.name}) returning id"
+      )
+    )
   )
 }
 
