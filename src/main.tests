@@ -509,6 +509,9 @@ test "a withdrawn entry stops counting, but stays on the list" {
 // Makes two calls at the same time, and says how they ended. They go in step, and in other runs in
 // simulated orders, which alone seldom have both calls read before either commits.
 fn at_once(call: concurrent fn(Int) -> Reply) -> List<Text> {
+  // This opens a database connection for each call, so that neither starts far behind the other.
+  _ = tasks.map_index(2, _ => admin().get("/positions"))
+
   replies = if each(true, false) {
     tasks.map_index(2, call)
   } else {
@@ -542,6 +545,18 @@ test "a correction can't take away the oil that a ship is loading at the same ti
 
     expect outcomes == ["409 not_enough_oil", "ok"]
     expect ["599.00", "2400.00"].has(venture.lawyer.get("/positions").json_at("stock"))
+  })
+}
+
+test "two corrections at once can't together take away oil that has been loaded" {
+  with_server(() => {
+    venture = owned_venture()
+    _ = venture.agree("2027-01-01", 500)
+    for day in ["2027-02-01", "2027-02-02"] { _ = venture.produce(day, 400) }
+    expect venture.load("A", "2027-02-02", 1).status() == 201
+
+    expect at_once(at => venture.correct(at + 1, 250)) == ["409 not_enough_oil", "ok"]
+    expect venture.lawyer.get("/positions").json_at("stock") == "50.00"
   })
 }
 
@@ -918,6 +933,20 @@ fn set_up_roles(name: Str) -> Customer {
 test "no route lets a role do another's job" {
   set_time_limit(5m)
   access_test.run(with_server, set_up_roles, [:shared("/*")], read_rows: test_db.rows)
+}
+
+// The access test can't try this route against its queries, since its request only works once.
+test "a production report is only saved if the terminal sends it" {
+  with_server(() => {
+    venture = owned_venture()
+    body = `{"day":"2027-02-01","barrels":100}`
+    for client in [venture.lawyer, add_account("partner", 1), admin()] {
+      expect client.post("/production", body).status() == 403
+    }
+
+    expect venture.lawyer.get("/movements").int_at("items.size") == 0
+    expect venture.terminal.post("/production", body).status() == 201
+  })
 }
 
 test "no sequence of requests gets a 500" (seed: request_search.Seed) {
