@@ -93,7 +93,7 @@ These hold for every input on which the calculation finishes. A sum too large fo
 **Where the proofs stop.** They start from the records as they've been read, and can't see what a SQL statement does. Apart from the sums in `/positions`, they end before the reply is put together. The ownership rule compares two histories with the same partners.
 
 ### Checked at run time
-- A write that could spoil the history works through all of it before it commits, and is refused if the tanks would ever give more than they held, or a movement would have no owners or terms. Each such handler is proved to make that check after its write, and a new one doesn't compile until it's listed in src/main.stet.
+- A write that could spoil the history works through all of it before it commits, and is refused if the tanks would ever give more than they held, or a movement would have no owners or terms. Each such handler is proved to make that check after any write by `execute`, `execute_one` or `must_change`, but a write that was added in another way wouldn't be noticed. A new handler doesn't compile until it's listed in src/main.stet.
 - The database refuses shares that don't add up to 100%, a second production report for a day, and a bill of lading that's repeated exactly.
 
 ### Only tested

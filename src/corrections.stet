@@ -44,8 +44,13 @@ fn correct_movement(
   id: Int,
   new: NewCorrection,
 ) -> Created<Added> {
+  claim Tx.execute never called
   claim if succeeds {
     after Tx.must_change returned _ { records.was_checked() }
+  }
+
+  claim if succeeds {
+    after Tx.execute_one returned _ { records.was_checked() }
   }
 
   rows = access.movements_for(terminal)
@@ -66,6 +71,7 @@ fn correct_movement(
 }
 
 fn withdraw_ownership(lawyer: Lawyer, edit tx: Tx, id: Int) {
+  claim Tx.execute never called and Tx.execute_one never called
   claim if succeeds {
     after Tx.must_change returned _ { records.was_checked() }
   }
@@ -79,6 +85,7 @@ fn withdraw_ownership(lawyer: Lawyer, edit tx: Tx, id: Int) {
 }
 
 fn withdraw_terms(lawyer: Lawyer, edit tx: Tx, id: Int) {
+  claim Tx.execute never called and Tx.execute_one never called
   claim if succeeds {
     after Tx.must_change returned _ { records.was_checked() }
   }

@@ -32,6 +32,7 @@ claim never uses access.movements_for except [
 ]
 
 claim never uses access.ownerships_for except [corrections.withdraw_ownership, ownership.add_change]
+claim never uses access.shares_for except [ownership.add_change]
 claim never uses access.terms_for except [corrections.withdraw_terms, terms.add_terms]
 
 fn add_routes(edit router: http.Router<Text>) {

@@ -44,6 +44,7 @@ fn list_movements(_: SignedIn<Text>, filter: Filter, paging: Paging) -> Page<Lis
 data Measurement is Json { day: Day, barrels: Volume }
 
 fn add_production(terminal: Terminal, edit tx: Tx, new: Measurement) -> Created<Added> {
+  claim Tx.execute never called and Tx.must_change never called
   claim if succeeds {
     after Tx.execute_one returned _ { records.was_checked() }
   }
@@ -61,6 +62,7 @@ fn add_production(terminal: Terminal, edit tx: Tx, new: Measurement) -> Created<
 }
 
 fn add_loss(terminal: Terminal, edit tx: Tx, new: Measurement) -> Created<Added> {
+  claim Tx.execute never called and Tx.must_change never called
   claim if succeeds {
     after Tx.execute_one returned _ { records.was_checked() }
   }
@@ -86,6 +88,7 @@ data NewLoading is Json {
 // A ship that was loaded against the rules has still taken the oil, so an exception lets it be
 // recorded. Nothing lets the tanks give more than they held.
 fn add_loading(terminal: Terminal, edit tx: Tx, new: NewLoading) -> Created<Added> {
+  claim Tx.execute never called and Tx.must_change never called
   claim if succeeds {
     after Tx.execute_one returned _ { records.was_checked() }
   }
