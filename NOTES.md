@@ -5,11 +5,16 @@ Each has the answer that the service gives today.
 
 1. **Ahead of what?** Oil still in the tanks belongs to somebody, so "taken minus produced" can't add up to zero. A partner's *position* is what it has loaded, minus its own part of every cargo that anyone has loaded. The tanks are one mixed pool, so a cargo or a loss is made of each partner's oil in proportion to what each has in them.
 2. **Who is eligible?** A partner that would be no further ahead than the limit once it had loaded a standard cargo. One with no share can't pay oil back, so the whole cargo also has to be covered by oil that it has produced and not yet taken.
-3. **What if a ship was loaded out of turn, or past the limit?** The entry is refused, unless the terminal gives a written `exception`. The oil has gone either way, so it then counts, and every statement shows the breach. Should an exception need a lawyer's consent?
+3. **What if a ship was loaded out of turn, or past the limit?** The entry is refused, unless the terminal gives a written `exception`. The oil has gone either way, so it then counts, and every statement shows the breach. Should an exception need a lawyer's consent? If so, a correction would too, since it can enlarge a loading or bring a canceled one back.
 4. **What if nobody is eligible?** Nobody is given the cargo, even if the tanks will fill. The schedule says when they will, so that the lawyers can raise the limit.
 5. **At what price is a settlement?** The lawyers enter one with the limit. A settlement is only valued, and can't be recorded as paid, so a partner that has left keeps any position that's too small for a cargo.
-6. **May ownership be backdated?** Yes. Everything from its effective date is worked out again, which can show a past loading as out of turn.
+6. **May ownership and terms be backdated?** Yes. Everything from the effective date is worked out again, which can show a past loading as out of turn, or clear a breach from every statement. The alternative is to keep each loading's first verdict.
 7. **Are there opening balances?** No. Everyone starts level, so a venture that's already running has to enter its history.
+8. **Should a partner that has sold up get a last part cargo?** It gets none ahead of the others. With less than a standard cargo left, it's refused even its own oil while another partner is eligible, and a buyer is eligible before it has produced any. Since the tanks are one pool, a seller that has loaded all that it produced also still bears some later losses.
+9. **Was any oil produced on a day that's skipped between two reports?** It counts as none in the stock, and is left out of the forecast's average. So a report for today, with earlier days missing, can end a warning that the tanks are full. The alternatives are to estimate those days, or to refuse the report.
+10. **Does a cargo stay its partner's until `load_by`?** No. The offer goes by its `ready_on`, and the ship is judged on the day that it loads. If the limit drops in between, the ship can be refused, even though that change was already entered. The alternative is to end the window at the change.
+11. **Should a mended loading keep its place in its day?** It goes last. So another partner's loading from that day can show as out of turn, until that's canceled and entered again too. The alternative is to record the time of loading.
+12. **Is the admin trusted with every role?** Yes. It can issue itself any account's token, and so act in that name.
 
 ## Rules that must always hold
 1. The amounts by which partners are ahead or behind add up to exactly zero barrels.
@@ -17,7 +22,7 @@ Each has the answer that the service gives today.
 3. A change in ownership affects only oil produced from its effective date onward.
 4. No partner is offered a cargo that would put it further ahead than the agreed limit.
 5. Every barrel produced is in the tanks, lost or loaded, once. The tanks never give more than they hold.
-6. The schedule never lets the tanks fill without saying so.
+6. The schedule never lets the tanks fill without saying so, provided that no day was skipped between two reports.
 7. Only the terminal records oil, only lawyers change the agreement, and no partner reads another's statement.
 
 ## Other rules
@@ -26,13 +31,13 @@ Each has the answer that the service gives today.
 - One entry is at most 10 million barrels, a limit or a capacity a billion, and a price $10,000.
 - A hundredth of a barrel that can't be divided goes to the largest remainder, and then to the partner registered first. Each settlement is rounded by itself, so together they can be a few cents from zero.
 - A tie for a cargo goes to the partner that has produced more so far, and then to the partner registered first.
-- The turn goes by the standard cargo size, or by the whole stock if that's less. If nobody is eligible for that, it goes by the real size. A loading of any size uses the turn.
+- The turn goes by the standard cargo size, or by the whole stock if that's less. If nobody is eligible for that, it goes by the real size. A loading of any size needs the turn, and a partner that's still furthest behind afterward keeps it.
 - A loading that's dated before one already recorded needs an exception.
-- A correction needs a reason but no exception. A breach that it causes shows on the statements. To mend a loading's day or partner, correct it to zero and enter it again.
+- A correction needs a reason but no exception. A breach that it causes shows on the statements. To mend a loading's day or partner, correct it to zero and enter it again. A production report can't be canceled: at zero it's a shutdown, and its day still needs owners.
 - Bills of lading and partners' names are kept as they're written, but compared without regard to case, spaces at either end, or how an accent was typed. "BL-1" and "BL 1" differ.
 - Of two ownership changes, or two sets of terms, with the same date, the one entered later applies. A partner that a change leaves out has no share.
 - A settlement values the position alone. The partner's oil in the tanks stays its own.
-- The forecast is the average of the last seven production reports, with no losses. It also fills the days since the last report, so `tanks_full_on` can be in the past. A loss or a loading since that report makes room from the day after its own. Report a shutdown as zero barrels. A day that's skipped between two reports counts as no oil.
+- The forecast is the average of the last seven production reports, with no losses. It also fills the days since the last report, so `tanks_full_on` can be in the past. A loss or a loading since that report makes room from the day after its own. Report a shutdown as zero barrels.
 - The schedule is a forecast, and reserves nothing. It follows future ownership and terms, may put several cargoes on one day, and ends early at 1,000 offers. A statement looks 1,096 days ahead.
 - The schedule and statements need a tank capacity, and ownership and terms that are in force today. Oil is recorded even if it exceeds the capacity.
 - Every account can read the joint records, positions and schedule.

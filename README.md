@@ -59,7 +59,7 @@ Bodies are JSON. Barrels and US dollars have up to 2 decimal places, and percent
 | `GET /partners/:id/statement` | that partner, lawyer | Its figures, its `turn`, each cargo that it `waits_for` and why, its `settlement` at `price?`, and the `past_cargoes` |
 | `GET /healthz` | public | Whether the server is up |
 
-A scheduled cargo can load from `ready_on`, and has to by `load_by`, or the tanks overflow. If the schedule can't prevent that, it gives `tanks_full_on` and the barrels that would be `shut_in`. `nobody_eligible_on` is the first day that a cargo has no taker.
+A scheduled cargo can load from `ready_on`, and has to by `load_by`, or the tanks overflow. Its partner is the one entitled on `ready_on`, which may not hold on a later day. If the schedule can't prevent that, it gives `tanks_full_on` and the barrels that would be `shut_in`. `nobody_eligible_on` is the first day that a cargo has no taker.
 
 A loading is refused with 409 and the `code` `out_of_turn`, `over_limit`, `no_share` or `out_of_order`, unless it has an `exception` that says what happened. Nothing overrides `not_enough_oil`, `no_owners`, `no_terms` or `already_reported`. A write that's sent again with the same `Idempotency-Key` header is only done once, apart from a request for a token.
 
@@ -76,7 +76,7 @@ These hold for every input on which the calculation finishes. A sum too large fo
 
 **Real loadings**
 - Each is judged by the ledger just before it and the agreement on its day. The verdict names the eligible partner furthest behind, with ties as NOTES.md says, and it has a breach exactly when the lifter was another partner or wasn't eligible for what it took.
-- Without an exception, a loading is only accepted if it's the latest and has no breach. A partner that loads a standard cargo in its turn is never found in breach.
+- Without an exception, a loading is only accepted if it's the latest and has no breach. A partner that loads a standard cargo in its turn isn't found in breach, as long as the ledger before it and its day's agreement stay the same. A late or corrected entry can change the verdict.
 
 **The schedule**
 - Each offer is a standard cargo for the eligible partner furthest behind, by its day's shares and terms, and by the recorded positions as the earlier offers have moved them. It has no taker only if nobody is eligible, and it moves nobody ahead to beyond the limit.

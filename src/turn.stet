@@ -239,7 +239,7 @@ pub fn judge(
   Verdict { entitled, breach }
 }
 
-// A partner that loads the cargo that it was offered is never found in breach.
+// On the same ledger, shares and terms, a partner that loads what it was offered isn't in breach.
 pub proof fn an_offer_can_be_loaded(ledger: Ledger, shares: [Share], terms: Terms, lifter: Seat) {
   require terms.cargo_size <= ledger.stock and lifter < shares.size == ledger.holdings.size
   claim if is_next(ledger, shares, terms.limit_ahead, terms.cargo_size, lifter) {
