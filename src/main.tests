@@ -127,12 +127,12 @@ test "a partner's account, and no other, names a registered partner" {
 
 // ## Ownership
 
-// Its partners have the ids 1, 2 and 3.
+// Its partners' ids count from 1.
 data Venture { lawyer: TestClient, terminal: TestClient }
 
-fn new_venture() -> Venture {
+fn new_venture(partners: Size = 3) -> Venture {
   venture = Venture { lawyer: add_account("lawyer"), terminal: add_account("terminal") }
-  for name in ["Abia", "Bonny", "Calabar"] {
+  for name in ["Abia", "Bonny", "Calabar"].first_items(partners) {
     expect venture.lawyer.post("/partners", json.object().put("name", name).finish()).status()
       == 201
   }
@@ -812,6 +812,107 @@ test "each partner reads its own statement, and learns nothing by asking for ano
         }
       }
     }
+  })
+}
+
+// ## Skipped days
+// Here a day is a number, and today is 0.
+
+// Abia owns 60% and Bonny 40%. A cargo is 950,000 barrels, and the limit is 600,000.
+fn full_size_venture(capacity: Barrels) -> Venture {
+  venture = new_venture(partners: 2)
+  expect venture.own("{date(-30)}", [(1, 60), (2, 40)]).status() == 201
+  expect venture.agree("{date(-30)}", 600_000, 950_000).status() == 201
+  expect venture.set_capacity(capacity).status() == 204
+  venture
+}
+
+fn Venture.report(self, day: Int, barrels: Barrels = 150_000) -> Reply {
+  @produce("{date(day)}", barrels)
+}
+
+// Stores a report without the server's checks, as a version that allowed skipped days would have.
+fn insert_old_report(day: Int, barrels: Barrels = 150_000) {
+  with db.Pool = db.new_pool(), db.Db = test_db.of_scene() {
+    _ = db.execute("""
+      insert into movement (day, kind, barrels, recorded_by)
+      values ({date(day)}, 'production', {barrels}, 3)
+      """)
+  }
+}
+
+fn Venture.stock(self) -> Text { @lawyer.get("/positions").json_at("stock") }
+fn Venture.schedule(self) -> Reply { @lawyer.get("/schedule?days=10") }
+
+// Expects a refusal for a skipped day, whose message names these days.
+fn expect_skipped(reply: Reply, named: [Int]) {
+  expect reply.status() == 409 and reply.text_at("code") == "day_skipped"
+  for day in named { expect reply.text_at("error").contains("{date(day)}") }
+}
+
+test "a report that skips a day is refused, and the tanks are still said to be full" {
+  with_server(() => {
+    venture = full_size_venture(2_000_000)
+    for day in -15..=-4 { expect venture.report(day).status() == 201 }
+
+    skipping = venture.report(0)
+    expect venture.schedule().json_at("tanks_full_on") == "\"{date(-2)}\""
+    expect venture.schedule().json_at("shut_in") == "400000.00"
+    expect venture.stock() == "1800000.00"
+    expect_skipped(skipping, [-15, -4])
+
+    for (day, barrels) in [(-3, 150_000), (-2, 50_000), (-1, 0), (0, 0)] {
+      expect venture.report(day, Barrels(barrels)).status() == 201
+    }
+
+    expect venture.stock() == "2000000.00" and venture.schedule().json_at("tanks_full_on") == "null"
+
+    expect_skipped(venture.report(-17), [-15, 0])
+    for day in [-16, -17] { expect venture.report(day).status() == 201 }
+    expect refusal(venture.report(-10)) == "409 already_reported"
+    expect refusal(venture.report(2)) == "400 future_day"
+    expect refusal(venture.report(-31)) == "409 no_owners"
+  })
+}
+
+test "two first reports at once can't leave days between them" {
+  with_server(() => {
+    venture = full_size_venture(2_000_000)
+    expect at_once(at => venture.report([-5, 0][at])) == ["409 day_skipped", "ok"]
+    expect venture.stock() == "150000.00"
+  })
+}
+
+test "a database with skipped days gives no schedule or statement until they're reported" {
+  with_server(() => {
+    venture = full_size_venture(2_000_000)
+    for day in [-5, -4, 0] { insert_old_report(day) }
+    kill()
+    start([])
+
+    expect venture.stock() == "450000.00" and venture.lose("{date(0)}", 100).status() == 201
+    expect_skipped(venture.report(-2), [-5, 0])
+    for day in [-1, -2, -3] {
+      for reply in [venture.schedule(), venture.statement(1)] { expect_skipped(reply, [-3]) }
+      expect venture.report(day).status() == 201
+    }
+
+    expect venture.schedule().status() == 200 and venture.statement(1).status() == 200
+  })
+}
+
+test "a skipped day is the last reason to refuse a schedule or a statement" {
+  with_server(() => {
+    venture = owned_venture()
+    for day in [-2, 0] { insert_old_report(day) }
+    path = each("/schedule", "/partners/1/statement")
+
+    expect refusal(venture.lawyer.get(path)) == "409 no_capacity"
+    _ = venture.set_capacity(1000)
+    expect refusal(venture.lawyer.get(path)) == "409 no_terms"
+    _ = venture.agree("2027-01-01", 600)
+    expect venture.statement(4).status() == 404
+    expect_skipped(venture.lawyer.get(path), [-1])
   })
 }
 
