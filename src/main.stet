@@ -16,7 +16,9 @@ import ./database
 import ./movements
 import ./ownership
 import ./partners
+import ./records
 import ./reports
+import ./schedule
 import ./statement
 import ./tanks
 import ./terms
@@ -34,6 +36,9 @@ claim never uses access.movements_for except [
 claim never uses access.ownerships_for except [corrections.withdraw_ownership, ownership.add_change]
 claim never uses access.shares_for except [ownership.add_change]
 claim never uses access.terms_for except [corrections.withdraw_terms, terms.add_terms]
+
+// A forecast is only made from a history that skips no day.
+claim never uses schedule.plan except [records.Records.schedule]
 
 fn add_routes(edit router: http.Router<Text>) {
   accounts.add_routes(edit router)

@@ -916,6 +916,54 @@ test "a skipped day is the last reason to refuse a schedule or a statement" {
   })
 }
 
+type Lately = Int where -7 <= it <= 0
+type OldReports = List<Lately> where it.size <= 3
+type NewReports = List<Lately> where it.size <= 12
+
+// The days between the first and the last that aren't among them.
+fn missing_from(days: [Int]) -> List<Int> {
+  first = days.min() else return []
+  List.filled_by((days.max() else first) - first, at => first + at).filter(day => not days.has(day))
+}
+
+fn gaps_in(days: [Int]) -> Int { missing_from(days).count(day => days.has(day - 1)) }
+
+// The wells give 150,000 barrels every day, the tanks hold three days' worth, and no ship can load.
+test "in whatever order reports come, a schedule accounts for every day's oil" (
+  stored: OldReports,
+  sent: NewReports,
+) {
+  set_time_limit(5m)
+  with_server(() => {
+    venture = full_size_venture(450_000)
+    var days: List<Int> = Set.of(stored).keys().map(day => Int(day))
+    for day in days { insert_old_report(day) }
+
+    for day in sent {
+      reply = venture.report(day)
+      opens_gap = gaps_in(days + [Int(day)]) > gaps_in(days)
+      if reply.status() == 201 { days.push(day) }
+      (first, last) = (days.min() else panic("one is accepted"), days.max() else panic("one is"))
+
+      planned = venture.schedule()
+      if planned.status() == 200 {
+        expect planned.json_at("shut_in") == "{(10 - first + 1 - 3) * 150_000}.00"
+        expect planned.text_at("tanks_full_on") == "{date(max(first + 3, last))}"
+      } else {
+        expect_skipped(planned, [missing_from(days).first() else panic("no day is skipped")])
+      }
+
+      if opens_gap {
+        expect_skipped(reply, [first, last])
+      } else {
+        expect reply.status() == 201 or refusal(reply) == "409 already_reported"
+      }
+
+      expect days.has(day) != opens_gap and venture.stock() == "{days.size * 150_000}.00"
+    }
+  })
+}
+
 // ## Roles
 
 test "each write is refused to every role but its own" {
@@ -1441,14 +1489,17 @@ test "the exact model agrees on each kind of refusal" {
       :agree(0, 2, 1),
       :sleep,
       :report(0, 9),
+      :report(2, 9),
+      :report(1, 9),
+      :report(0, 9),
       :sail_in_turn,
       :spill(3, 9),
       :resize_tanks(1),
     ])
 
     expect twins.refusals.keys().sorted() == [
-      "already_reported", "no_owners", "no_share", "no_terms", "not_enough_oil", "out_of_order",
-      "out_of_turn", "over_limit",
+      "already_reported", "day_skipped", "no_owners", "no_share", "no_terms", "not_enough_oil",
+      "out_of_order", "out_of_turn", "over_limit",
     ]
   })
 }

@@ -160,16 +160,22 @@ pub fn Model.entitled(self) -> Int? {
   books.next(min(deal.cargo, books.stock()), try @shares(@today), deal.limit)
 }
 
+fn Model.reported_days(self) -> List<Int> {
+  @entries.filter(entry => entry.kind is :production).map(entry => entry.day)
+}
+
 // Adds what the terminal reports, or fails as the server should.
 pub fn Model.record(edit self, entry: Entry, has_exception: Bool) {
   earlier = copy @entries
-  if entry.kind is :production
-      and earlier.any(each => each.kind is :production and each.day == entry.day) {
+  reported = @reported_days()
+  if entry.kind is :production and reported.has(entry.day) {
     fail Refused { code: "already_reported" }
   }
 
   @entries.push(entry)
   books = @books(@today)
+  adjoins = reported.is_empty() or reported.has(entry.day - 1) or reported.has(entry.day + 1)
+  if entry.kind is :production and not adjoins { fail Refused { code: "day_skipped" } }
   if entry.kind is not :loading(_) or has_exception { return }
 
   if earlier.any(each => each.kind is :loading(_) and each.barrels > 0 and each.day > entry.day) {

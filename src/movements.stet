@@ -11,6 +11,7 @@ import ./access { Terminal }
 import ./books
 import ./partners
 import ./records { MovementKind, Records }
+import ./reported
 import ./units { CargoSize, Day, Volume }
 import ./wire { Added, Name, Paging, Reason }
 
@@ -47,6 +48,12 @@ fn add_production(terminal: Terminal, edit tx: Tx, new: Measurement) -> Created<
   claim Tx.execute never called and Tx.must_change never called
   claim if succeeds {
     after Tx.execute_one returned _ { records.was_checked() }
+  }
+
+  // No report is kept that opens a gap between reported days.
+  claim if succeeds {
+    last records.load returned history
+      and reported.opens_no_gap(history.movements, new.day.day_number())
   }
 
   check_not_future(new.day)

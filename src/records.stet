@@ -9,6 +9,7 @@ import ./agreement { Agreement, Dated, Terms }
 import ./books { Cargo, Movement, Problem }
 import ./ledger { Ledger, Seat }
 import ./partners { Partner }
+import ./reported
 import ./schedule { Outlook, Schedule }
 import ./units { Share, Volume }
 
@@ -66,6 +67,11 @@ pub fn Records.schedule(
   today: Date,
   days: Int,
 ) -> Schedule {
+  // Every day from the first report to the last has its oil in the ledger.
+  claim if succeeds {
+    every day: Int { not reported.is_skipped(@movements, day) }
+  }
+
   last_day = today.plus_days(days) else panic("a schedule ends within a few years")
   schedule.plan(ledger, @agreement, outlook, today, last_day) catch problem {
     fail refusal(problem)
