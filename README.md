@@ -61,6 +61,10 @@ Bodies are JSON. Barrels and US dollars have up to 2 decimal places, and percent
 
 A scheduled cargo can load from `ready_on`, and has to by `load_by`, or the tanks overflow. Its partner is the one entitled on `ready_on`, which may not hold on a later day. If the schedule can't prevent that, it gives `tanks_full_on` and the barrels that would be `shut_in`. `nobody_eligible_on` is the first day that a cargo has no taker.
 
+**Production reports can't skip a day.** Once there's a report, another is only accepted for the day directly before or after a reported day, and a report of zero counts. Any other gets 409 `day_skipped`, whose message gives the first and last days reported, unless `future_day`, `already_reported` or `no_owners` applies. Losses and loadings don't have to wait for a new report. **Check the first report's day, since it can't be changed afterward.** Its barrels can be corrected, but every day between it and a later or earlier report has to be reported too.
+
+An older database may already have skipped days. Until they're all reported, the schedule and statements get 409 `day_skipped`, after their other refusals, with a message that names the earliest. Everything else works meanwhile.
+
 A loading is refused with 409 and the `code` `out_of_turn`, `over_limit`, `no_share` or `out_of_order`, unless it has an `exception` that says what happened. Nothing overrides `not_enough_oil`, `no_owners`, `no_terms` or `already_reported`. A write that's sent again with the same `Idempotency-Key` header is only done once, apart from a request for a token.
 
 ## How it's checked
@@ -84,6 +88,7 @@ These hold for every input on which the calculation finishes. A sum too large fo
 - The tanks don't first overflow after today, if every cargo has a taker and they have room for a cargo and a day's oil. A day's offers leave a whole cargo in the tanks only if nobody may take it, or the schedule has reached its 1,000 offers.
 - No offer counts on more oil than the forecast gives, or on estimated oil that the tanks had no room for that day. If none is shut in, `load_by` is the last day with room, given that the earlier cargoes have loaded.
 - It covers all the days asked for, unless it reaches 1,000 offers. The calculation is only refused for lack of ownership or terms.
+- No schedule is made, for a statement either, from records that skip a day between two reports. The search for such a day finds the earliest, and only one that was really skipped.
 
 **A statement**
 - The reason that it gives for waiting for a cargo is true of that cargo.
@@ -94,14 +99,16 @@ These hold for every input on which the calculation finishes. A sum too large fo
 
 ### Checked at run time
 - A write that could spoil the history works through all of it before it commits, and is refused if the tanks would ever give more than they held, or a movement would have no owners or terms. Each such handler is proved to make that check after any write by `execute`, `execute_one` or `must_change`, but a write that was added in another way wouldn't be noticed. A new handler doesn't compile until it's listed in src/main.stet.
+- A production report is checked against all the others before it commits. It's proved to be kept only if it's the first, or next to a reported day, in the records that its transaction read.
 - The database refuses shares that don't add up to 100%, a second production report for a day, and a bill of lading that's repeated exactly.
 
 ### Only tested
 That leaves reading and writing the database, the forecast's rate, finding what has left since the last report, which hundredth goes to whom, registering a partner partway through, that a valid request is accepted, that a bill or a name in another spelling is refused, the rest of the replies, roles, retries and races.
 - **An exact model,** src/model.tests, takes generated steps beside the server: production, losses, loadings of several sizes, exceptions, corrections, withdrawals, new terms and partners, backdating and restarts. Each refusal's code, the positions, the schedule and a statement's figures have to match after every step. A second model, in floats, bounds the rounding.
+- **Reports in drawn orders,** on top of an older database's, never open a gap or leave a day's oil out of a schedule. Two first reports are also sent at once.
 - **Roles** are tried on every route that the server has. A new route fails that test if a role that isn't listed for it can write through it, or if the admin, the terminal or a stranger can read it. No reply to a partner may have another's statement summary. A statement is private, but it's no secret, since any account can read the records that it's worked out from.
 - Generated sequences of requests never get a 500.
 - test/long_history.py runs the built server on 50 years of records for 20 partners, where a request takes about 0.2 s.
 
 ## The code
-The rules use no database: src/ledger.stet, agreement.stet, turn.stet, books.stet and schedule.stet. books_rules.stet and schedule_rules.stet define the terms that the claims use, and src/proofs/ has lemmas. src/records.stet reads the history for them, access.stet says who may do what, and database.stet has the tables. Most of the other files are routes.
+The rules use no database: src/ledger.stet, agreement.stet, turn.stet, books.stet, reported.stet and schedule.stet. books_rules.stet and schedule_rules.stet define the terms that the claims use, and src/proofs/ has lemmas. src/records.stet reads the history for them, access.stet says who may do what, and database.stet has the tables. Most of the other files are routes.

@@ -247,6 +247,7 @@ test "an entry that can't be true is refused" {
   with_server(() => {
     venture = owned_venture()
     _ = venture.produce("2027-02-01", 100)
+    for day in 2..=5 { _ = venture.produce("2027-02-0{day}", 0) }
     _ = venture.lose("2027-02-05", 60)
     _ = venture.produce("2027-02-06", 100)
 
@@ -262,7 +263,7 @@ test "an entry that can't be true is refused" {
       expect venture.terminal.post("/production", body).status() == 400
     }
 
-    expect venture.lawyer.get("/movements").int_at("items.size") == 3
+    expect venture.lawyer.get("/movements").int_at("items.size") == 7
   })
 }
 
@@ -1032,7 +1033,8 @@ fn set_up_roles(name: Str) -> Customer {
     expect venture.agree("2027-01-01", 500).status() == 201
   }
 
-  day = "2027-02-0{ids[0]}"
+  // Yesterday and then the day before, so that the search can add a report for today.
+  day = "{date(-ids[1] / 2)}"
   expect venture.set_capacity(9000).status() == 204
   expect venture.produce(day, 3000).status() == 201 and venture.lose(day, 10).status() == 201
   loading = venture.load(name, day, ids[0], 600, "{name} came early").int_at("id")

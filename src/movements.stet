@@ -64,7 +64,7 @@ fn add_production(terminal: Terminal, edit tx: Tx, new: Measurement) -> Created<
     """)
     else fail error.conflict("That day's production is already recorded.", code: "already_reported")
 
-  records.check(edit tx)
+  records.check_report(edit tx, new.day)
   Created(added)
 }
 

@@ -43,6 +43,18 @@ pub fn check(edit tx: Tx) {
   _ = load(edit tx).cargoes()
 }
 
+// Call this in place of `check`, after adding the production report for `day`.
+pub fn check_report(edit tx: Tx, day: Date) {
+  history = load(edit tx)
+  _ = history.cargoes()
+  if reported.cut_off_from(history.movements, day) is some(others) {
+    fail error.conflict(
+      "That would skip a day. The first day reported is {written(others.first)}, and the last is {written(others.last)}.",
+      code: "day_skipped",
+    )
+  }
+}
+
 // Whether the history has been read, and found to make sense.
 pub spec fn was_checked() -> Bool {
   any load returned history {
@@ -73,9 +85,19 @@ pub fn Records.schedule(
   }
 
   last_day = today.plus_days(days) else panic("a schedule ends within a few years")
-  schedule.plan(ledger, @agreement, outlook, today, last_day) catch problem {
+  planned = schedule.plan(ledger, @agreement, outlook, today, last_day) catch problem {
     fail refusal(problem)
   }
+
+  // A new report can't skip a day, but an older database may have. The other refusals come first.
+  if reported.first_skipped(@movements) is some(day) {
+    fail error.conflict(
+      "The production of {written(day)} hasn't been reported.",
+      code: "day_skipped",
+    )
+  }
+
+  planned
 }
 
 fn refusal(problem: Problem) -> error.Error {

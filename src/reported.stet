@@ -1,5 +1,6 @@
 // Which days have a production report. The forecast only estimates the days after the last one, so
 // the oil of a day that's skipped between two reports would be counted nowhere.
+import time { Date }
 import ./books { Movement }
 
 // Whether there are reports before and after the day with this `day_number`, but none for it.
@@ -13,4 +14,42 @@ pub spec fn is_skipped(movements: [Movement], day: Int) -> Bool {
 pub spec fn opens_no_gap(movements: [Movement], day: Int) -> Bool {
   movements.all(each => each.kind is not :production or each.day.day_number() == day)
     or movements.any(each => each.kind is :production and (each.day.day_number() - day).abs() == 1)
+}
+
+// Finds the earliest day that's skipped between two reports.
+pub fn first_skipped(movements: [Movement]) -> Date? {
+  proved require books.is_in_order(movements)
+  claim if result is some(found) { is_skipped(movements, found.day_number()) }
+  claim every day: Int {
+    if is_skipped(movements, day) { result is some(found) and found.day_number() <= day }
+  }
+
+  var latest: Date? = none
+  for at, movement in movements {
+    invariant every day: Int { not is_skipped(movements[..at], day) }
+    invariant match latest {
+      some(last) => movements[..at].any(each => each.kind is :production and each.day == last)
+        and movements[..at].all(each => each.kind is not :production or each.day <= last)
+      none => movements[..at].all(each => each.kind is not :production)
+    }
+
+    if movement.kind is not :production { continue }
+    if latest?.plus_days(1) is some(next) and next < movement.day { return next }
+    latest = movement.day
+  }
+
+  none
+}
+
+// The first and the last of some days that have been reported.
+pub data Span { first: Date, last: Date }
+
+// If the report for `day` is cut off from all the others, returns the days that they span.
+pub fn cut_off_from(movements: [Movement], day: Date) -> Span? {
+  claim (result is none) == opens_no_gap(movements, day.day_number())
+
+  others = movements.filter(each => each.kind is :production and each.day != day)
+  if others.any(each => (each.day.day_number() - day.day_number()).abs() == 1) { return none }
+  days = others.map(each => each.day)
+  Span { first: try days.min(), last: try days.max() }
 }
