@@ -288,12 +288,18 @@ test "two losses at once can't both take the last of the oil" {
 
 // ## Terms
 
-fn Venture.agree(self, day: Str, limit: Barrels, cargo_size: Barrels = 600) -> Reply {
+fn Venture.agree(
+  self,
+  day: Str,
+  limit: Barrels,
+  cargo_size: Barrels = 600,
+  price: Int = 80,
+) -> Reply {
   body = json.object()
     .put("effective_on", day)
     .put("limit_ahead", limit)
     .put("cargo_size", cargo_size)
-    .put("settlement_price", 80)
+    .put("settlement_price", price)
   @lawyer.post("/terms", body.finish())
 }
 
@@ -962,6 +968,86 @@ test "in whatever order reports come, a schedule accounts for every day's oil" (
 
       expect days.has(day) != opens_gap and venture.stock() == "{days.size * 150_000}.00"
     }
+  })
+}
+
+// ## A window that outlasts its terms
+
+// Abia's cargo can load from day 0 to day 13, and Bonny's from day 6 to day 19.
+fn venture_with_two_windows() -> Venture {
+  venture = full_size_venture(3_000_000)
+  for day in -6..=0 { expect venture.report(day).status() == 201 }
+  venture
+}
+
+// What `column` gives for these days.
+fn dates(days: [Int?]) -> Text {
+  days.map(each => json.encode(each.map(day => date(day)))).join(" ")
+}
+
+fn warnings(planned: Reply) -> Text { column(planned, "cargoes", "agreement_changes_on") }
+
+test "a cargo and a statement warn of a limit that drops before the ship has to load" {
+  with_server(() => {
+    venture = venture_with_two_windows()
+    before = venture.schedule()
+    expect column(before, "cargoes", "partner_id") == "1 2"
+    expect column(before, "cargoes", "ready_on") == dates([0, 6])
+    expect column(before, "cargoes", "load_by") == dates([13, 19])
+
+    expect venture.agree("{date(3)}", 100_000, 950_000).status() == 201
+    statement = venture.statement(1)
+    expect statement.text_at("summary")
+      == "Abia is level. Its turn is cargo 1 in the schedule, ready on 2027-03-01. No eligible partner is further behind. The agreement changes on 2027-03-04, so a ship that loads from then on is judged afresh."
+    expect statement.json_at("turn.agreement_changes_on") == dates([3])
+    expect warnings(before) == dates([none, none])
+    for planned in [venture.schedule(), venture.lawyer.get("/schedule?days=0")] {
+      expect planned.json_at("cargoes.0")
+        == `{"partner_id":1,"name":"Abia","barrels":950000.00,"ready_on":"2027-03-01","load_by":"2027-03-14","agreement_changes_on":"2027-03-04"}`
+    }
+
+    // The warning reserves nothing.
+    wait(24h * 3)
+    expect refusal(venture.load("A", "{date(3)}", 1, 950_000)) == "409 over_limit"
+  })
+}
+
+test "withdrawn terms and a new price bring no warning, but new shares do" {
+  with_server(() => {
+    venture = venture_with_two_windows()
+    lowered = venture.agree("{date(3)}", 100_000, 950_000).int_at("id")
+    expect venture.lawyer.delete("/terms/{lowered}").status() == 204
+    expect venture.agree("{date(3)}", 600_000, 950_000, price: 90).status() == 201
+    expect warnings(venture.schedule()) == dates([none, none])
+    expect venture.statement(1).json_at("turn.agreement_changes_on") == "null"
+    expect venture.statement(1)
+      .text_at("summary")
+      .ends_with("No eligible partner is further behind.")
+
+    expect venture.own("{date(14)}", [(1, 50), (2, 50)]).status() == 201
+    expect warnings(venture.schedule()) == dates([none, 14])
+    shut_down = venture.lawyer.get("/schedule?days=10&daily_production=0")
+    expect column(shut_down, "cargoes", "partner_id") == "1"
+    expect column(shut_down, "cargoes", "load_by") == "null" and warnings(shut_down) == dates([14])
+
+    expect venture.own("{date(13)}", [(1, 50), (2, 50)]).status() == 201
+    expect warnings(venture.schedule()) == dates([13, 13])
+  })
+}
+
+test "a replaced or repeated entry brings no warning, but a cargo size that changes for a day does" {
+  with_server(() => {
+    venture = venture_with_two_windows()
+    expect venture.lawyer.post("/partners", `{"name":"Calabar"}`).status() == 201
+    expect venture.own("{date(2)}", [(1, 100)]).status() == 201
+    expect venture.own("{date(2)}", [(3, 0), (2, 40), (1, 60)]).status() == 201
+    expect venture.agree("{date(4)}", 600_000, 900_000).status() == 201
+    replacement = venture.agree("{date(4)}", 600_000, 950_000).int_at("id")
+    expect warnings(venture.schedule()) == dates([none, none])
+
+    expect venture.agree("{date(5)}", 600_000, 950_000).status() == 201
+    expect venture.lawyer.delete("/terms/{replacement}").status() == 204
+    expect warnings(venture.schedule()) == dates([4, none])
   })
 }
 
