@@ -62,6 +62,29 @@ pub fn Agreement.terms_on(self, day: Date) -> Terms? {
   @terms[try find_in_force(@terms, day)].value
 }
 
+// Whether the shares, the limit or the cargo size in force differ between the two days.
+spec fn Agreement.differs(self, one: Date, other: Date) -> Bool {
+  @shares_on(one) != @shares_on(other)
+    or @terms_on(one)?.limit_ahead != @terms_on(other)?.limit_ahead
+    or @terms_on(one)?.cargo_size != @terms_on(other)?.cargo_size
+}
+
+// Whether `found` is the first day of a cargo's window on which the agreement differs from that on
+// `ready_on`, or none if there's no such day.
+pub spec fn Agreement.is_first_change(self, ready_on: Date, load_by: Date?, found: Date?) -> Bool {
+  is_real = if found is some(day) {
+    ready_on < day <= (load_by else day) and @differs(ready_on, day)
+  } else {
+    true
+  }
+
+  is_real and every day: Date {
+    if ready_on < day <= (load_by else day) and @differs(ready_on, day) {
+      found is some(first) and first <= day
+    }
+  }
+}
+
 // Whether `longer` is `shorter` with one more change of ownership, the one at `at`.
 spec fn has_extra_change(shorter: Agreement, longer: Agreement, at: Int) -> Bool {
   0 <= at < longer.ownership.size and shorter.ownership == longer.ownership.without(at)

@@ -648,7 +648,7 @@ test "the schedule gives each cargo a partner and a window" {
     planned = running_venture().lawyer.get("/schedule?days=10")
     expect column(planned, "cargoes", "partner_id") == "1 2 3 1"
     expect planned.json_at("cargoes.0")
-      == `{"partner_id":1,"name":"Abia","barrels":600.00,"ready_on":"2027-03-02","load_by":"2027-03-04"}`
+      == `{"partner_id":1,"name":"Abia","barrels":600.00,"ready_on":"2027-03-02","load_by":"2027-03-04","agreement_changes_on":null}`
     expect planned.text_at("through") == "2027-03-11"
     expect planned.json_at("tanks_full_on") == "null"
   })
@@ -1454,8 +1454,9 @@ fn Twins.sell(edit self, days_from_now: Int, shares: [Int]) {
   @settle(reply, 201, model => model.sales.push(Sale { id: id_of(reply), day, percents: shares }))
 }
 
-fn Twins.agree(edit self, days_from_now: Int, limit: Int, cargo: Int) {
-  deal = Deal { day: @model.today + days_from_now, limit, cargo, cents: 7_050 + limit / 400 }
+fn Twins.agree(edit self, days_from_now: Int, limit: Int, cargo: Int, markup: Int = 0) {
+  cents = 7_050 + limit / 400 + markup
+  deal = Deal { day: @model.today + days_from_now, limit, cargo, cents }
   body = json.object()
     .put("effective_on", "{date(deal.day)}")
     .put("limit_ahead", amount(limit))
@@ -1554,6 +1555,41 @@ fn twins_after(steps: [Step]) -> Twins {
 test "the server agrees with an exact model" (steps: Steps) {
   set_time_limit(5m)
   with_server(() => _ = twins_after(steps))
+}
+
+// With so few days and values, entries often replace, repeat or undo each other.
+type Soon = Int where 1 <= it <= 6
+
+type Amendment =
+  | sell(Soon, is_even: Bool)
+  | agree(Soon, is_stricter: Bool, is_smaller: Bool, is_dearer: Bool)
+  | withdraw_sale(Recent)
+  | withdraw_deal(Recent)
+
+type Amendments = List<Amendment> where it.size <= 8
+
+test "the exact model agrees on each window, whatever the lawyers enter for the days ahead" (
+  amendments: Amendments,
+) {
+  set_time_limit(5m)
+  with_server(() => {
+    var twins = twins_after([])
+    for count, amendment in amendments {
+      match amendment {
+        :sell(day, is_even) => twins.sell(day, percents(if is_even { :even } else { :first }))
+        :agree(day, is_stricter, is_smaller, is_dearer) => twins.agree(
+          day,
+          if is_stricter { 35_000 } else { 40_000 },
+          if is_smaller { 50_000 } else { 60_000 },
+          markup: if is_dearer { 1 } else { 0 },
+        )
+        :withdraw_sale(recent) => twins.take_step(:withdraw_sale(recent))
+        :withdraw_deal(recent) => twins.take_step(:withdraw_deal(recent))
+      }
+
+      twins.compare(count)
+    }
+  })
 }
 
 // Generated steps seldom reach some of these.

@@ -287,7 +287,7 @@ fn Model.run(self, days: Int, daily: Int? = none, until: Int? = none) -> Run {
 }
 
 // Waits a day at a time, for as long as the next day's oil would fit.
-fn Model.load_by(self, ready: Ready, daily: Int) -> Date? {
+fn Model.load_by(self, ready: Ready, daily: Int) -> Int? {
   var day = ready.day, stock = ready.books.stock()
   if daily == 0 and stock <= @capacity { return none }
   while stock + daily <= @capacity {
@@ -295,7 +295,22 @@ fn Model.load_by(self, ready: Ready, daily: Int) -> Date? {
     day += 1
   }
 
-  date(day)
+  day
+}
+
+// Tries each day of the window. One that has no end is tried until the last entry takes effect.
+fn Model.changes_on(self, ready: Ready, daily: Int) -> Date? {
+  entered = @sales.map(sale => sale.day) + @deals.map(deal => deal.day)
+  for day in ready.day + 1..=(@load_by(ready, daily) else try entered.max()) {
+    deal = @deal(day) else panic("terms were in force on an earlier day")
+    if @shares(day) != ready.shares
+        or deal.limit != ready.deal.limit
+        or deal.cargo != ready.deal.cargo {
+      return date(day)
+    }
+  }
+
+  none
 }
 
 pub data Forecast is Json {
@@ -307,7 +322,13 @@ pub data Forecast is Json {
   shut_in: Barrels,
 }
 
-data PlannedCargo { partner_id: Int, barrels: Barrels, ready_on: Date, load_by: Date? }
+data PlannedCargo {
+  partner_id: Int,
+  barrels: Barrels,
+  ready_on: Date,
+  load_by: Date?,
+  agreement_changes_on: Date?,
+}
 
 pub fn Model.forecast(self, days: Int, daily: Int?) -> Forecast {
   run = @run(days, daily)
@@ -318,7 +339,8 @@ pub fn Model.forecast(self, days: Int, daily: Int?) -> Forecast {
       partner_id: (try ready.lifter) + 1,
       barrels: amount(ready.deal.cargo),
       ready_on: date(ready.day),
-      load_by: @load_by(ready, run.daily),
+      load_by: @load_by(ready, run.daily).map(day => date(day)),
+      agreement_changes_on: @changes_on(ready, run.daily),
     }),
     nobody_eligible_on: run.ready
       .first_where(ready => ready.lifter is none)
@@ -345,6 +367,7 @@ data Turn {
   place: Int,
   ready_on: Date,
   load_by: Date?,
+  agreement_changes_on: Date?,
   barrels: Barrels,
   position_before: Barrels,
   position_after: Barrels,
@@ -415,7 +438,8 @@ pub fn Model.statement(self, partner: Int) -> Statement {
     turn: run.ready.first_where(ready => ready.lifter == partner).map(ready => Turn {
       place: run.ready.count(each => each.lifter is not none),
       ready_on: date(ready.day),
-      load_by: @load_by(ready, run.daily),
+      load_by: @load_by(ready, run.daily).map(day => date(day)),
+      agreement_changes_on: @changes_on(ready, run.daily),
       barrels: amount(ready.deal.cargo),
       position_before: amount(ready.books.accounts[partner].ahead),
       position_after: amount(ready.books.ahead_after(partner, ready.deal.cargo)),

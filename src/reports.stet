@@ -76,7 +76,14 @@ data Forecast {
   shut_in: Barrels,
 }
 
-data PlannedCargo { partner_id: Int, name: Text, barrels: Barrels, ready_on: Date, load_by: Date? }
+data PlannedCargo {
+  partner_id: Int,
+  name: Text,
+  barrels: Barrels,
+  ready_on: Date,
+  load_by: Date?,
+  agreement_changes_on: Date?,
+}
 
 Forecast is Json { writes_null = true }
 PlannedCargo is Json { writes_null = true }
@@ -85,6 +92,13 @@ type DaysAhead = Int where 0 <= it <= schedule.max_days
 data ScheduleQuery is http.Query { days: DaysAhead = 90, daily_production: Volume? = none }
 
 fn show_schedule(_: SignedIn<Text>, edit tx: Tx, query: ScheduleQuery) -> Forecast {
+  // No cargo's window spans a change in the agreement without saying so.
+  claim if succeeds {
+    last records.load returned history and every cargo in result.cargoes {
+      history.agreement.is_first_change(cargo.ready_on, cargo.load_by, cargo.agreement_changes_on)
+    }
+  }
+
   history = records.load(edit tx)
   today = units.today()
   var outlook = schedule.outlook_from(history.movements, tanks.capacity(edit tx), today)
@@ -99,6 +113,7 @@ fn show_schedule(_: SignedIn<Text>, edit tx: Tx, query: ScheduleQuery) -> Foreca
       barrels: offer.barrels,
       ready_on: offer.ready_on,
       load_by: offer.load_by,
+      agreement_changes_on: none,
     }
   })
 

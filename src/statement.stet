@@ -37,6 +37,12 @@ Statement is Json { writes_null = true }
 data StatementQuery is http.Query { price: Price? = none }
 
 fn show_statement(reader: StatementReader, edit tx: Tx, query: StatementQuery) -> Statement {
+  // The turn's window doesn't span a change in the agreement without saying so.
+  claim if succeeds and result.turn is some(own) {
+    last records.load returned history
+      and history.agreement.is_first_change(own.ready_on, own.load_by, own.agreement_changes_on)
+  }
+
   history = records.load(edit tx)
   seat = error.found(history.partners.find_where(partner => partner.id == reader.partner_id))
   today = units.today()
@@ -88,6 +94,7 @@ data Turn {
   place: Int,  // It's 1 for the next cargo.
   ready_on: Date,
   load_by: Date?,
+  agreement_changes_on: Date?,
   barrels: Barrels,
   position_before: Barrels,
   position_after: Barrels,
@@ -101,6 +108,7 @@ fn turn_at(planned: Schedule, at: Size, seat: Seat) -> Turn {
     place: planned.offers[..=at].count(each => each.lifter is not none),
     ready_on: offer.ready_on,
     load_by: offer.load_by,
+    agreement_changes_on: none,
     barrels: offer.barrels,
     position_before: offer.standings[seat].position,
     position_after: offer.standings[seat].position_after,
