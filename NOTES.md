@@ -11,7 +11,6 @@ Each has the answer that the service gives today.
 6. **May ownership and terms be backdated?** Yes. Everything from the effective date is worked out again, which can show a past loading as out of turn, or clear a breach from every statement. The alternative is to keep each loading's first verdict.
 7. **Are there opening balances?** No. Everyone starts level, so a venture that's already running has to enter its history.
 8. **Should a partner that has sold up get a last part cargo?** It gets none ahead of the others. With less than a standard cargo left, it's refused even its own oil while another partner is eligible, and a buyer is eligible before it has produced any. Since the tanks are one pool, a seller that has loaded all that it produced also still bears some later losses.
-10. **Does a cargo stay its partner's until `load_by`?** No. The offer goes by its `ready_on`, and the ship is judged on the day that it loads. If the limit drops in between, the ship can be refused, even though that change was already entered. The alternative is to end the window at the change.
 11. **Should a mended loading keep its place in its day?** It goes last. So another partner's loading from that day can show as out of turn, until that's canceled and entered again too. The alternative is to record the time of loading.
 12. **Is the admin trusted with every role?** Yes. It can issue itself any account's token, and so act in that name.
 
@@ -24,6 +23,7 @@ Each has the answer that the service gives today.
 6. The schedule never lets the tanks fill without saying so, in whatever order the reports are sent.
 7. Only the terminal records oil, only lawyers change the agreement, and no partner reads another's statement.
 8. No accepted report, even one sent at the same moment as another, opens a new gap between reported days.
+9. A cargo's window never spans an entered change of shares, limit or cargo size without saying so.
 
 ## Other rules
 - A day is Nigeria's (UTC+1). The terminal can't record a day that hasn't begun. Days run from 1950 to 2199.

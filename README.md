@@ -59,7 +59,9 @@ Bodies are JSON. Barrels and US dollars have up to 2 decimal places, and percent
 | `GET /partners/:id/statement` | that partner, lawyer | Its figures, its `turn`, each cargo that it `waits_for` and why, its `settlement` at `price?`, and the `past_cargoes` |
 | `GET /healthz` | public | Whether the server is up |
 
-A scheduled cargo can load from `ready_on`, and has to by `load_by`, or the tanks overflow. Its partner is the one entitled on `ready_on`, which may not hold on a later day. If the schedule can't prevent that, it gives `tanks_full_on` and the barrels that would be `shut_in`. `nobody_eligible_on` is the first day that a cargo has no taker.
+A scheduled cargo can load from `ready_on`, and has to by `load_by`, or the tanks overflow. If the schedule can't prevent that, it gives `tanks_full_on` and the barrels that would be `shut_in`. `nobody_eligible_on` is the first day that a cargo has no taker.
+
+A cargo's partner is the one entitled on `ready_on`, but a ship is judged on the day that it loads. So each cargo, and a statement's `turn`, has `agreement_changes_on`: the first day after `ready_on`, up to and including `load_by`, on which the shares, the limit or the cargo size in force differ from those on `ready_on`. It's null if there's no such day. If `load_by` is null any later day counts, and the day may be after the schedule's `through`. A new price alone doesn't count, and nor does an entry that's withdrawn, is replaced by a later one with the same date, or repeats what's in force. If a turn has such a day, the statement's summary ends by saying so. **The field is a warning, and reserves nothing.**
 
 **Production reports can't skip a day.** Once there's a report, another is only accepted for the day directly before or after a reported day, and a report of zero counts. Any other gets 409 `day_skipped`, whose message gives the first and last days reported, unless `future_day`, `already_reported` or `no_owners` applies. Losses and loadings don't have to wait for a new report. **Check the first report's day, since it can't be changed afterward.** Its barrels can be corrected, but every day between it and a later or earlier report has to be reported too.
 
@@ -87,6 +89,7 @@ These hold for every input on which the calculation finishes. A sum too large fo
 - `tanks_full_on` is the first day that the tanks overflow, if oil comes at the forecast's rate, each loss or loading since the last report leaves on its own day, and each cargo loads on its `ready_on`. It's missing only if they don't overflow by `through`, and then nothing is shut in.
 - The tanks don't first overflow after today, if every cargo has a taker and they have room for a cargo and a day's oil. A day's offers leave a whole cargo in the tanks only if nobody may take it, or the schedule has reached its 1,000 offers.
 - No offer counts on more oil than the forecast gives, or on estimated oil that the tanks had no room for that day. If none is shut in, `load_by` is the last day with room, given that the earlier cargoes have loaded.
+- In the reply, each cargo's `agreement_changes_on` is the first day of its window on which the shares, the limit or the cargo size differ from those on `ready_on`, and is null only if there's none. The same holds for a statement's turn. Leaving out withdrawn entries, and the summary's sentence, are only tested.
 - It covers all the days asked for, unless it reaches 1,000 offers. The calculation is only refused for lack of ownership or terms.
 - No schedule is made, for a statement either, from records that skip a day between two reports. The search for such a day finds the earliest, and only one that was really skipped.
 
@@ -95,7 +98,7 @@ These hold for every input on which the calculation finishes. A sum too large fo
 - Its past cargoes show every loading's breach, and their running total comes to the position that all the movements give.
 - A settlement is the position times the price, to the nearest cent. Only those ahead pay, and only those behind receive.
 
-**Where the proofs stop.** They start from the records as they've been read, and can't see what a SQL statement does. Apart from the sums in `/positions`, they end before the reply is put together. The ownership rule compares two histories with the same partners.
+**Where the proofs stop.** They start from the records as they've been read, and can't see what a SQL statement does. Apart from the sums in `/positions` and `agreement_changes_on`, they end before the reply is put together. The ownership rule compares two histories with the same partners.
 
 ### Checked at run time
 - A write that could spoil the history works through all of it before it commits, and is refused if the tanks would ever give more than they held, or a movement would have no owners or terms. Each such handler is proved to make that check after any write by `execute`, `execute_one` or `must_change`, but a write that was added in another way wouldn't be noticed. A new handler doesn't compile until it's listed in src/main.stet.
@@ -104,7 +107,7 @@ These hold for every input on which the calculation finishes. A sum too large fo
 
 ### Only tested
 That leaves reading and writing the database, the forecast's rate, finding what has left since the last report, which hundredth goes to whom, registering a partner partway through, that a valid request is accepted, that a bill or a name in another spelling is refused, the rest of the replies, roles, retries and races.
-- **An exact model,** src/model.tests, takes generated steps beside the server: production, losses, loadings of several sizes, exceptions, corrections, withdrawals, new terms and partners, backdating and restarts. Each refusal's code, the positions, the schedule and a statement's figures have to match after every step. A second model, in floats, bounds the rounding.
+- **An exact model,** src/model.tests, takes generated steps beside the server: production, losses, loadings of several sizes, exceptions, corrections, withdrawals, new terms and partners, backdating and restarts. Each refusal's code, the positions, the schedule and a statement's figures have to match after every step. It's also run on future shares and terms that replace, repeat and undo each other. A second model, in floats, bounds the rounding.
 - **Reports in drawn orders,** on top of an older database's, never open a gap or leave a day's oil out of a schedule. Two first reports are also sent at once.
 - **Roles** are tried on every route that the server has. A new route fails that test if a role that isn't listed for it can write through it, or if the admin, the terminal or a stranger can read it. No reply to a partner may have another's statement summary. A statement is private, but it's no secret, since any account can read the records that it's worked out from.
 - Generated sequences of requests never get a 500.

@@ -62,6 +62,78 @@ pub fn Agreement.terms_on(self, day: Date) -> Terms? {
   @terms[try find_in_force(@terms, day)].value
 }
 
+// Finds the first day after `ready_on`, up to any `load_by`, on which a ship would be judged by
+// other shares, another limit or another cargo size.
+pub fn Agreement.first_change(self, ready_on: Date, load_by: Date?) -> Date? {
+  claim @is_first_change(ready_on, load_by, result)
+
+  shares = @shares_on(ready_on)
+  terms = @terms_on(ready_on)
+  sale = first_differing(@ownership, ready_on, load_by, new => shares != new)
+  amendment = first_differing(@terms, ready_on, load_by, new => {
+    terms?.limit_ahead != new.limit_ahead or terms?.cargo_size != new.cargo_size
+  })
+
+  if sale is some(sold) and amendment is some(amended) {
+    min(sold, amended)
+  } else {
+    sale else amendment
+  }
+}
+
+// Finds the first day after `after`, up to any `through`, on which a value that `differs` takes
+// effect. It makes one pass, since a schedule calls it for each of up to 1,000 cargoes.
+fn first_differing<T>(
+  changes: [Dated<T>],
+  after: Date,
+  through: Date?,
+  differs: fn(T) -> Bool,
+) -> Date? {
+  claim if result is some(day) {
+    is_within(day, after, through)
+      and any at, change in changes { is_in_force(changes, at, day) and differs(change.value) }
+  }
+
+  claim every at, change in changes {
+    day = change.effective_on
+    if is_within(day, after, through) and is_in_force(changes, at, day) and differs(change.value) {
+      result is some(found) and found <= day
+    }
+  }
+
+  var first: Date? = none, entered_later = Set<Date>()
+  for done, change in reverse changes {
+    invariant every day: Date {
+      entered_later.has(day)
+        == (is_within(day, after, through)
+          and any at in done..changes.size { changes[at].effective_on == day })
+    }
+
+    invariant if first is some(day) {
+      is_within(day, after, through)
+        and any at, each in changes { is_in_force(changes, at, day) and differs(each.value) }
+    }
+
+    invariant every at in done..changes.size {
+      day = changes[at].effective_on
+      if is_within(day, after, through)
+          and is_in_force(changes, at, day)
+          and differs(changes[at].value) {
+        first is some(found) and found <= day
+      }
+    }
+
+    day = change.effective_on
+    if not is_within(day, after, through) or entered_later.has(day) { continue }
+    entered_later.add(day)
+    if differs(change.value) { first = min(first else day, day) }
+  }
+
+  first
+}
+
+fn is_within(day: Date, after: Date, through: Date?) -> Bool { after < day <= (through else day) }
+
 // Whether the shares, the limit or the cargo size in force differ between the two days.
 spec fn Agreement.differs(self, one: Date, other: Date) -> Bool {
   @shares_on(one) != @shares_on(other)

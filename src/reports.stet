@@ -113,7 +113,7 @@ fn show_schedule(_: SignedIn<Text>, edit tx: Tx, query: ScheduleQuery) -> Foreca
       barrels: offer.barrels,
       ready_on: offer.ready_on,
       load_by: offer.load_by,
-      agreement_changes_on: none,
+      agreement_changes_on: history.agreement.first_change(offer.ready_on, offer.load_by),
     }
   })
 

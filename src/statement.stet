@@ -7,7 +7,7 @@ import server/db { Tx }
 import server/http
 import server/verbs { Verbs }
 import ./access { StatementReader }
-import ./agreement { Terms }
+import ./agreement { Agreement, Terms }
 import ./books { Cargo }
 import ./ledger { Seat }
 import ./records { Records }
@@ -55,7 +55,7 @@ fn show_statement(reader: StatementReader, edit tx: Tx, query: StatementQuery) -
   own_offer = planned.offers.find_where(offer => offer.lifter == seat)
   earlier = planned.offers[..own_offer else planned.offers.size]
   waits_for = earlier.map(offer => wait_for(history, offer, seat))
-  turn = own_offer.map(at => turn_at(planned, at, seat))
+  turn = own_offer.map(at => turn_at(planned, history.agreement, at, seat))
 
   Statement {
     on: today,
@@ -102,13 +102,13 @@ data Turn {
 
 Turn is Json { writes_null = true }
 
-fn turn_at(planned: Schedule, at: Size, seat: Seat) -> Turn {
+fn turn_at(planned: Schedule, agreement: Agreement, at: Size, seat: Seat) -> Turn {
   offer = planned.offers[at]
   Turn {
     place: planned.offers[..=at].count(each => each.lifter is not none),
     ready_on: offer.ready_on,
     load_by: offer.load_by,
-    agreement_changes_on: none,
+    agreement_changes_on: agreement.first_change(offer.ready_on, offer.load_by),
     barrels: offer.barrels,
     position_before: offer.standings[seat].position,
     position_after: offer.standings[seat].position_after,
@@ -203,7 +203,13 @@ fn summarize(figures: Figures, turn: Turn?, waits_for: [Wait], through: Date) ->
     "The tanks won't hold a whole cargo by then."
   }
 
-  "{figures.name} is {standing}. {when} {why}"
+  warning = match turn?.agreement_changes_on {
+    some(day) =>
+      " The agreement changes on {day}, so a ship that loads from then on is judged afresh."
+    none => ""
+  }
+
+  "{figures.name} is {standing}. {when} {why}{warning}"
 }
 
 // ## How the position came about
