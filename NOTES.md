@@ -1,18 +1,7 @@
 # Notes
 
 ## Open questions about the spec
-Each has the answer that the service gives today.
-
-1. **Ahead of what?** Oil still in the tanks belongs to somebody, so "taken minus produced" can't add up to zero. A partner's *position* is what it has loaded, minus its own part of every cargo that anyone has loaded. The tanks are one mixed pool, so a cargo or a loss is made of each partner's oil in proportion to what each has in them.
-2. **Who is eligible?** A partner that would be no further ahead than the limit once it had loaded a standard cargo. One with no share can't pay oil back, so the whole cargo also has to be covered by oil that it has produced and not yet taken.
-3. **What if a ship was loaded out of turn, or past the limit?** The entry is refused, unless the terminal gives a written `exception`. The oil has gone either way, so it then counts, and every statement shows the breach. Should an exception need a lawyer's consent? If so, a correction would too, since it can enlarge a loading or bring a canceled one back.
-4. **What if nobody is eligible?** Nobody is given the cargo, even if the tanks will fill. The schedule says when they will, so that the lawyers can raise the limit.
-5. **At what price is a settlement?** The lawyers enter one with the limit. A settlement is only valued, and can't be recorded as paid, so a partner that has left keeps any position that's too small for a cargo.
-6. **May ownership and terms be backdated?** Yes. Everything from the effective date is worked out again, which can show a past loading as out of turn, or clear a breach from every statement. The alternative is to keep each loading's first verdict.
-7. **Are there opening balances?** No. Everyone starts level, so a venture that's already running has to enter its history.
-8. **Should a partner that has sold up get a last part cargo?** It gets none ahead of the others. With less than a standard cargo left, it's refused even its own oil while another partner is eligible, and a buyer is eligible before it has produced any. Since the tanks are one pool, a seller that has loaded all that it produced also still bears some later losses.
-11. **Should a mended loading keep its place in its day?** It goes last. So another partner's loading from that day can show as out of turn, until that's canceled and entered again too. The alternative is to record the time of loading.
-12. **Is the admin trusted with every role?** Yes. It can issue itself any account's token, and so act in that name.
+None.
 
 ## Rules that must always hold
 1. The amounts by which partners are ahead or behind add up to exactly zero barrels.
@@ -26,6 +15,16 @@ Each has the answer that the service gives today.
 9. A cargo's window never spans an entered change of shares, limit or cargo size without saying so.
 
 ## Other rules
+- Oil still in the tanks belongs to somebody, so a partner's *position* is what it has loaded, minus its own part of every cargo that anyone has loaded. The tanks are one mixed pool, so a cargo or a loss is made of each partner's oil in proportion to what each has in them.
+- A partner is eligible if it would be no further ahead than the limit once it had loaded a standard cargo. One with no share can't pay oil back, so the whole cargo also has to be covered by oil that it has produced and not yet taken.
+- A ship that was loaded out of turn, or past the limit, is refused unless the terminal gives a written `exception`. It then counts, and every statement shows the breach. Neither an exception nor a correction needs a lawyer's consent.
+- If nobody is eligible, nobody is given the cargo, even if the tanks will fill. The schedule says when they will, so that the lawyers can raise the limit.
+- The lawyers enter a settlement's price with the limit. A settlement is only valued, and can't be recorded as paid, so a partner that has left keeps any position that's too small for a cargo.
+- Ownership and terms may be backdated. Everything from the effective date is worked out again, which can show a past loading as out of turn, or clear a breach from every statement.
+- There are no opening balances. Everyone starts level, and the tanks count as empty before the earliest report, so a venture that's already running has to enter its history.
+- A partner that has sold up gets no last part cargo ahead of the others. With less than a standard cargo left, it's refused even its own oil while another partner is eligible, and a buyer is eligible before it has produced any. A seller that has loaded all that it produced still bears some later losses.
+- A loading that's entered again to mend it goes last in its day. So another partner's loading from that day can show as out of turn, until that's canceled and entered again too.
+- The admin is trusted with every role. It can issue itself any account's token, and so act in that name.
 - A day is Nigeria's (UTC+1). The terminal can't record a day that hasn't begun. Days run from 1950 to 2199.
 - Within a day, production counts first, then losses, and then loadings in the order of entry. So a loading that needs its own day's oil has to wait for that day's report.
 - One entry is at most 10 million barrels, a limit or a capacity a billion, and a price $10,000.

@@ -2,7 +2,7 @@
 
 An HTTP service, on Postgres, that tracks how much jointly produced oil each partner has taken, and decides who is entitled to the next tanker load.
 
-A partner's **position** is the oil that it has loaded, minus its own part of every cargo that anyone has loaded. It's positive if the partner is ahead. The next cargo goes to the partner furthest behind, among those that it wouldn't put past the agreed limit. No balance is stored: each answer is worked out from the records. NOTES.md has the finer rules, and the questions that the spec leaves open.
+A partner's **position** is the oil that it has loaded, minus its own part of every cargo that anyone has loaded. It's positive if the partner is ahead. The next cargo goes to the partner furthest behind, among those that it wouldn't put past the agreed limit. No balance is stored: each answer is worked out from the records. NOTES.md has the finer rules.
 
 ## Running it
 Build it with `stet build`, which writes tmp/main. It needs Postgres 14 or later, and creates its own tables.
