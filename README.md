@@ -111,7 +111,7 @@ That leaves reading and writing the database, the forecast's rate, finding what 
 - **Reports in drawn orders,** on top of an older database's, never open a gap or leave a day's oil out of a schedule. Two first reports are also sent at once.
 - **Roles** are tried on every route that the server has. A new route fails that test if a role that isn't listed for it can write through it, or if the admin, the terminal or a stranger can read it. No reply to a partner may have another's statement summary. A statement is private, but it's no secret, since any account can read the records that it's worked out from.
 - Generated sequences of requests never get a 500.
-- test/long_history.py runs the built server on 50 years of records for 20 partners, where a request takes about 0.2 s.
+- test/long_history.py runs the built server on 50 years of records for 20 partners, where a request takes about 0.2 s. With a new price entered for every day until 2199, a schedule of 1,000 cargoes takes about 1 s.
 
 ## The code
 The rules use no database: src/ledger.stet, agreement.stet, turn.stet, books.stet, reported.stet and schedule.stet. books_rules.stet and schedule_rules.stet define the terms that the claims use, and src/proofs/ has lemmas. src/records.stet reads the history for them, access.stet says who may do what, and database.stet has the tables. Most of the other files are routes.

@@ -101,35 +101,25 @@ fn first_differing<T>(
     }
   }
 
-  var first: Date? = none, entered_later = Set<Date>()
-  for done, change in reverse changes {
+  var days = Set<Date>()
+  for done, change in changes {
     invariant every day: Date {
-      entered_later.has(day)
-        == (is_within(day, after, through)
-          and any at in done..changes.size { changes[at].effective_on == day })
-    }
-
-    invariant if first is some(day) {
-      is_within(day, after, through)
-        and any at, each in changes { is_in_force(changes, at, day) and differs(each.value) }
-    }
-
-    invariant every at in done..changes.size {
-      day = changes[at].effective_on
-      if is_within(day, after, through)
-          and is_in_force(changes, at, day)
-          and differs(changes[at].value) {
-        first is some(found) and found <= day
-      }
+      days.has(day)
+        == (is_within(day, after, through) and any at in 0..done {
+          changes[at].effective_on == day
+            and is_in_force(changes[..done], at, day)
+            and differs(changes[at].value)
+        })
     }
 
     day = change.effective_on
-    if not is_within(day, after, through) or entered_later.has(day) { continue }
-    entered_later.add(day)
-    if differs(change.value) { first = min(first else day, day) }
+    if not is_within(day, after, through) { continue }
+
+    // Each entry replaces any earlier one with the same date.
+    if differs(change.value) { days.add(day) } else { _ = days.swap_remove(day) }
   }
 
-  first
+  days.keys().min()
 }
 
 fn is_within(day: Date, after: Date, through: Date?) -> Bool { after < day <= (through else day) }

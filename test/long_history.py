@@ -46,6 +46,10 @@ def timed(token, method, path, body=None):
     return reply
 
 
+def run_sql(statement):
+    subprocess.run(["psql", "-qXc", statement, os.environ["DATABASE_URL"]], check=True)
+
+
 def wait_until_up():
     for _ in range(300):
         try:
@@ -86,7 +90,7 @@ def insert_history():
           ('loading', {LARGEST}, n / 2 % {PARTNERS} + 1, 'B' || n)
         ) entry (kind, barrels, partner_id, bill)
         where kind <> 'loading' or n % 2 = 1"""
-    subprocess.run(["psql", "-qXc", statement, os.environ["DATABASE_URL"]], check=True)
+    run_sql(statement)
 
 
 def check_routes(lawyer, terminal):
@@ -134,6 +138,24 @@ def check_busy_terminal(terminal):
     assert statuses == [201] * 16, statuses
 
 
+# Each of 1,000 cargoes has a window with no end, in which every day has a new price. Only the last
+# day that can be entered changes the limit.
+def check_distant_change(lawyer, terminal):
+    today, last_day = YESTERDAY + datetime.timedelta(days=1), datetime.date(2199, 12, 31)
+    run_sql(f"""
+        insert into terms (effective_on, limit_ahead, cargo_size, settlement_price, recorded_by)
+        select date '{today}' + n, 1000000000, 10000, n % 10000, 2
+        from generate_series(0, {(last_day - today).days}) n""")
+    terms = {"limit_ahead": 0, "cargo_size": 10_000, "settlement_price": 0}
+    succeed(lawyer, "POST", "/terms", {"effective_on": last_day, **terms})
+    timed(terminal, "POST", "/production", {"day": today, "barrels": LARGEST})
+
+    cargoes = timed(lawyer, "GET", "/schedule?daily_production=0")["cargoes"]
+    assert [cargo["agreement_changes_on"] for cargo in cargoes] == [str(last_day)] * 1000
+    turn = timed(lawyer, "GET", f"/partners/{cargoes[0]['partner_id']}/statement")["turn"]
+    assert turn["agreement_changes_on"] is None
+
+
 server = subprocess.Popen([os.environ["PROGRAM"]], env={**os.environ, "ADMIN_TOKEN": ADMIN})
 try:
     wait_until_up()
@@ -142,6 +164,7 @@ try:
     insert_history()
     check_race(terminal, check_routes(lawyer, terminal))
     check_busy_terminal(terminal)
+    check_distant_change(lawyer, terminal)
 finally:
     server.terminate()
     server.wait()
