@@ -936,13 +936,10 @@ fn missing_from(days: [Int]) -> List<Int> {
 fn gaps_in(days: [Int]) -> Int { missing_from(days).count(day => days.has(day - 1)) }
 
 // The wells give 150,000 barrels every day, the tanks hold three days' worth, and no ship can load.
-test "in whatever order reports come, a schedule accounts for every day's oil" (
-  stored: OldReports,
-  sent: NewReports,
-) {
-  set_time_limit(5m)
+fn check_every_day_counts(stored: [Lately], sent: [Lately]) {
   with_server(() => {
     venture = full_size_venture(450_000)
+    expect venture.agree("{date(-30)}", 0, 950_000).status() == 201
     var days: List<Int> = Set.of(stored).keys().map(day => Int(day))
     for day in days { insert_old_report(day) }
 
@@ -954,7 +951,8 @@ test "in whatever order reports come, a schedule accounts for every day's oil" (
 
       planned = venture.schedule()
       if planned.status() == 200 {
-        expect planned.json_at("shut_in") == "{(10 - first + 1 - 3) * 150_000}.00"
+        // Oil that has been reported counts as stored, even beyond the capacity.
+        expect planned.json_at("shut_in") == "{(10 - max(first + 2, last)) * 150_000}.00"
         expect planned.text_at("tanks_full_on") == "{date(max(first + 3, last))}"
       } else {
         expect_skipped(planned, [missing_from(days).first() else panic("no day is skipped")])
@@ -969,6 +967,19 @@ test "in whatever order reports come, a schedule accounts for every day's oil" (
       expect days.has(day) != opens_gap and venture.stock() == "{days.size * 150_000}.00"
     }
   })
+}
+
+test "in whatever order reports come, a schedule accounts for every day's oil" (
+  stored: OldReports,
+  sent: NewReports,
+) {
+  set_time_limit(5m)
+  check_every_day_counts(stored, sent)
+}
+
+// Generated reports seldom cover so many days in a row.
+test "a schedule accounts for every day's oil once the reports overfill the tanks" {
+  check_every_day_counts([-6, -3], [0, -4, -5, -7, -1, -2, -1, 0])
 }
 
 // ## A window that outlasts its terms
