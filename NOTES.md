@@ -5,7 +5,7 @@ None.
 
 ## Rules that must always hold
 1. The amounts by which partners are ahead or behind add up to exactly zero barrels.
-2. The next cargo goes to the eligible partner furthest behind.
+2. The next cargo goes to the eligible partner furthest behind, and never to one that's passing.
 3. A change in ownership affects only oil produced from its effective date onward.
 4. No partner is offered a cargo that would put it further ahead than the agreed limit.
 5. Every barrel produced is in the tanks, lost or loaded, once. The tanks never give more than they hold.
@@ -13,14 +13,16 @@ None.
 7. Only the terminal records oil, only lawyers change the agreement, and no partner reads another's statement.
 8. No accepted report, even one sent at the same moment as another, opens a new gap between reported days.
 9. A cargo's window never spans an entered change of shares, limit or cargo size without saying so.
+10. Entering or withdrawing a pass never changes a position, or the verdict on a loading that's already recorded.
+11. No partner can pass for another.
 
 ## Other rules
 - Oil still in the tanks belongs to somebody, so a partner's *position* is what it has loaded, minus its own part of every cargo that anyone has loaded. The tanks are one mixed pool, so a cargo or a loss is made of each partner's oil in proportion to what each has in them.
-- A partner is eligible if it would be no further ahead than the limit once it had loaded a standard cargo. One with no share can't pay oil back, so the whole cargo also has to be covered by oil that it has produced and not yet taken.
-- A ship that was loaded out of turn, or past the limit, is refused unless the terminal gives a written `exception`. It then counts, and every statement shows the breach. Neither an exception nor a correction needs a lawyer's consent.
+- A partner is eligible if it isn't passing that day, and would be no further ahead than the limit once it had loaded a standard cargo. One with no share can't pay oil back, so the whole cargo also has to be covered by oil that it has produced and not yet taken.
+- A ship that was loaded out of turn, past the limit or on a day that its partner has passed is refused unless the terminal gives a written `exception`. It then counts, and every statement shows the breach. Neither an exception nor a correction needs a lawyer's consent.
 - If nobody is eligible, nobody is given the cargo, even if the tanks will fill. The schedule says when they will, so that the lawyers can raise the limit.
 - The lawyers enter a settlement's price with the limit. A settlement is only valued, and can't be recorded as paid, so a partner that has left keeps any position that's too small for a cargo.
-- Ownership and terms may be backdated. Everything from the effective date is worked out again, which can show a past loading as out of turn, or clear a breach from every statement.
+- Ownership and terms may be backdated. Everything from the effective date is worked out again, which can show a past loading as out of turn, or clear a breach from every statement. Only who was passing for each loading stays as it was recorded.
 - There are no opening balances. Everyone starts level, and the tanks count as empty before the earliest report, so a venture that's already running has to enter its history.
 - A partner that has sold up gets no last part cargo ahead of the others. With less than a standard cargo left, it's refused even its own oil while another partner is eligible, and a buyer is eligible before it has produced any. A seller that has loaded all that it produced still bears some later losses.
 - A loading that's entered again to mend it goes last in its day. So another partner's loading from that day can show as out of turn, until that's canceled and entered again too.
@@ -39,4 +41,7 @@ None.
 - The forecast is the average of the last seven production reports, with no losses. It also fills the days since the last report, so `tanks_full_on` can be in the past. A loss or a loading since that report makes room from the day after its own. Report a shutdown as zero barrels.
 - The schedule is a forecast, and reserves nothing. It follows future ownership and terms, may put several cargoes on one day, and ends early at 1,000 offers. A statement looks 1,096 days ahead.
 - The schedule and statements need a tank capacity, and ownership and terms that are in force today. Oil is recorded even if it exceeds the capacity.
+- A loading that's corrected to zero and then back again is the same loading, so it keeps who was passing for it. Only one that's entered again is judged by the passes as they then stand.
+- Passes that follow one another with no day between count as one for `turn_lost_on`. Whether a partner would have had a cargo but for its own pass goes by the figures when that cargo is ready, with everyone else's passes left standing.
+- A withdrawn pass is still listed with the `through` that was entered. One that's already over can be withdrawn, which frees no day.
 - Every account can read the joint records, positions and schedule.
