@@ -44,6 +44,10 @@ pub fn sign_in(request: http.SignInRequest, admin_token: keys.Key) -> auth.SignI
 // Returns the caller's account id, or refuses a caller in any other role.
 fn account_in_role(caller: SignedIn<Text>, role: Role) -> Int {
   if caller.role != Int(role) { fail error.forbidden("Your role doesn't allow that.") }
+  account_of(caller)
+}
+
+fn account_of(caller: SignedIn<Text>) -> Int {
   caller.id.to_int() else panic("sign_in gives each caller the number of their account")
 }
 
@@ -65,6 +69,13 @@ pub Terminal is verbs.Caller<Text> {
   }
 }
 
+// Whether the caller is that partner, or a lawyer.
+fn acts_for(edit tx: Tx, caller: SignedIn<Text>, partner_id: Int) -> Bool {
+  if caller.role == Int(Role.lawyer) { return true }
+  own = Accounts.readable(caller.owner())
+  tx.one<Int>("select id from {own} where partner_id = {partner_id}") is not none
+}
+
 // Someone who may read the statement of the partner in the path: that partner, or a lawyer.
 pub check StatementReader { pub partner_id: Int }
 
@@ -73,14 +84,25 @@ data OfPartner { id: Int }
 pub StatementReader is verbs.Caller<Text> {
   checks = ["own partner or lawyer"]
   fn admit(take by: SignedIn<Text>, given: OfPartner, edit tx: Tx) -> StatementReader {
-    if by.role != Int(Role.lawyer) {
-      own = Accounts.readable(by.owner())
-      if tx.one<Int>("select id from {own} where partner_id = {given.id}") is none {
-        fail error.forbidden("A statement is only for its partner and the lawyers.")
-      }
+    if not acts_for(edit tx, by, given.id) {
+      fail error.forbidden("A statement is only for its partner and the lawyers.")
     }
 
     StatementReader { partner_id: given.id }
+  }
+}
+
+// Someone who may pass for the partner in the path: that partner, or a lawyer.
+pub check Passer { pub account_id: Int, pub partner_id: Int }
+
+pub Passer is verbs.Caller<Text> {
+  checks = ["own partner or lawyer"]
+  fn admit(take by: SignedIn<Text>, given: OfPartner, edit tx: Tx) -> Passer {
+    if not acts_for(edit tx, by, given.id) {
+      fail error.forbidden("Only the partner itself or a lawyer can enter its pass.")
+    }
+
+    Passer { account_id: account_of(by), partner_id: given.id }
   }
 }
 
@@ -127,6 +149,16 @@ AgreedTerms is tables.Shared { name = "terms" }
 
 pub fn terms() -> sql.Rows<AgreedTerms> { AgreedTerms.rows().read_only() }
 pub fn terms_for(_: Lawyer) -> sql.Writable<AgreedTerms, sql.Everyone> { AgreedTerms.rows() }
+
+pub type Passes {}
+Passes is tables.Shared { name = "pass" }
+
+pub fn passes() -> sql.Rows<Passes> { Passes.rows().read_only() }
+pub fn passes_for(_: Lawyer) -> sql.Writable<Passes, sql.Everyone> { Passes.rows() }
+
+pub fn own_passes(passer: Passer) -> sql.Writable<Passes, sql.Everyone> {
+  Passes.rows().restrict_to("partner_id = {passer.partner_id}")
+}
 
 pub type Corrections {}
 Corrections is tables.Shared { name = "correction" }

@@ -114,5 +114,27 @@ pub Migrations is db.Schema {
           recorded_at timestamptz not null default now())
         """,
     ),
+    // `withdrawn_on` is the terminal's day, from which the pass no longer counts. The partner's id
+    // is compared as a range, since `=` in an exclusion constraint would need an extension.
+    db.step(
+      "create_pass",
+      """
+        create table pass (
+          id bigserial primary key,
+          partner_id bigint not null references partner,
+          first_day date not null,
+          last_day date not null,
+          recorded_by bigint not null references account,
+          recorded_at timestamptz not null default now(),
+          withdrawn_by bigint references account,
+          withdrawn_at timestamptz,
+          withdrawn_on date,
+          check (first_day <= last_day),
+          check ((withdrawn_by is null) = (withdrawn_on is null)),
+          constraint one_pass_a_day exclude using gist (
+            int8range(partner_id, partner_id, '[]') with &&,
+            daterange(first_day, last_day, '[]') with &&) where (withdrawn_by is null))
+        """,
+    ),
   ]
 }

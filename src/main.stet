@@ -16,6 +16,7 @@ import ./database
 import ./movements
 import ./ownership
 import ./partners
+import ./passes
 import ./records
 import ./reports
 import ./schedule
@@ -45,6 +46,7 @@ fn add_routes(edit router: http.Router<Text>) {
   partners.add_routes(edit router)
   ownership.add_routes(edit router)
   terms.add_routes(edit router)
+  passes.add_routes(edit router)
   tanks.add_routes(edit router)
 
   // These work through the whole history, which takes about 0.2 s for 50 years and 20 partners.

@@ -1062,6 +1062,107 @@ test "a replaced or repeated entry brings no warning, but a cargo size that chan
   })
 }
 
+// ## Passes
+
+fn send_pass(client: TestClient, partner_id: Int, from: Int, through: Int) -> Reply {
+  body = json.object().put("from", "{date(from)}").put("through", "{date(through)}")
+  client.post("/partners/{partner_id}/passes", body.finish())
+}
+
+fn Venture.withdraw_pass(self, id: Int) { expect @lawyer.delete("/passes/{id}").status() == 204 }
+
+test "a pass needs no agreement, but can't be past, backward or on a day that's already passed" {
+  with_server(() => {
+    venture = new_venture()
+    abia = add_account("partner", 1)
+    expect send_pass(abia, 1, 0, 9).status() == 201
+
+    for (from, through, expected) in [
+      (-1, 0, "400 past_day"),
+      (-1, -2, "400 past_day"),
+      (12, 11, "400 ends_before_start"),
+      (5, 4, "400 ends_before_start"),
+      (9, 13, "409 already_passed"),
+      (0, 0, "409 already_passed"),
+    ] {
+      expect refusal(send_pass(abia, 1, from, through)) == expected
+    }
+
+    expect send_pass(venture.lawyer, 1, 11, 11).status() == 201
+    expect refusal(send_pass(abia, 1, 10, 12)) == "409 already_passed"
+    expect send_pass(abia, 1, 10, 10).status() == 201
+    expect send_pass(venture.lawyer, 2, 0, 9).status() == 201
+
+    wait(14h + 10m)  // It's now 23:10 UTC, and the next day in Nigeria.
+    expect refusal(send_pass(venture.lawyer, 3, 0, 9)) == "400 past_day"
+  })
+}
+
+test "only a partner itself or a lawyer enters its pass" {
+  with_server(() => {
+    venture = new_venture()
+    for own in 1..=3 {
+      partner = add_account("partner", own)
+
+      // These reach past the accounts' ids, which mustn't be taken for partners'.
+      for asked in 0..=7 {
+        expect send_pass(partner, asked, 0, 9).status() == if asked == own { 201 } else { 403 }
+      }
+    }
+
+    for client in [venture.terminal, admin()] {
+      expect send_pass(client, 1, 10, 13).status() == 403
+    }
+
+    expect send_pass(anonymous(), 1, 10, 13).status() == 401
+    for from in [10, -1] {
+      unknown = send_pass(venture.lawyer, 9, from, 13)
+      expect unknown.status() == 404 and unknown.body == venture.statement(9).body
+    }
+
+    listed = venture.terminal.get("/passes")
+    expect column(listed, "items", "partner_id") == "1 2 3"
+    expect column(listed, "items", "recorded_by") == "4 5 6"
+  })
+}
+
+test "only a lawyer withdraws a pass, which stays on the list and can be entered again" {
+  with_server(() => {
+    venture = new_venture()
+    abia = add_account("partner", 1)
+    expect send_pass(venture.lawyer, 1, 10, 13).status() == 201
+    id = send_pass(abia, 1, 0, 9).int_at("id")
+    expect abia.delete("/passes/{id}").status() == 403
+
+    wait(24h)
+    venture.withdraw_pass(id)
+    for gone in [id, 99] {
+      expect venture.lawyer.delete("/passes/{gone}").status() == 404
+    }
+
+    listed = abia.get("/passes")
+    expect column(listed, "items", "id") == "{id} 1"
+    expect column(listed, "items", "from") == dates([0, 10])
+    expect column(listed, "items", "through") == dates([9, 13])
+    expect column(listed, "items", "recorded_by") == "4 2"
+    expect listed.text_at("items.0.recorded_at").starts_with("{date(0)}")
+    expect listed.text_at("items.0.withdrawn_at").starts_with("{date(1)}")
+    expect listed.int_at("items.0.withdrawn_by") == 2
+    expect not listed.json_at("items.1").contains("withdrawn")
+
+    expect send_pass(abia, 1, 1, 9).status() == 201
+  })
+}
+
+test "of two passes at once for the same day, only one is kept" {
+  with_server(() => {
+    venture = new_venture()
+    bonny = add_account("partner", 2)
+    expect at_once(_ => send_pass(bonny, 2, 20, 20)) == ["409 already_passed", "ok"]
+    expect venture.lawyer.get("/passes").int_at("items.size") == 1
+  })
+}
+
 // ## Roles
 
 test "each write is refused to every role but its own" {
@@ -1082,6 +1183,8 @@ test "each write is refused to every role but its own" {
       ("lawyer", "DELETE", "/ownership/99"),
       ("lawyer", "POST", "/terms"),
       ("lawyer", "DELETE", "/terms/99"),
+      ("lawyer", "POST", "/partners/2/passes"),
+      ("lawyer", "DELETE", "/passes/99"),
       ("terminal", "POST", "/production"),
       ("terminal", "POST", "/losses"),
       ("terminal", "POST", "/loadings"),
@@ -1102,6 +1205,7 @@ test "the joint records are open to every account, and to nobody else" {
     partner = add_account("partner", 1)
     for path in [
       "/partners", "/ownership", "/terms", "/movements", "/corrections", "/positions", "/schedule",
+      "/passes",
     ] {
       expect partner.get(path).status() == 200 and anonymous().get(path).status() == 401
     }
@@ -1111,7 +1215,7 @@ test "the joint records are open to every account, and to nobody else" {
 // The access test finds the routes for itself. Each list below says what a role may use, so a new
 // route fails that test until it's added to a list.
 const joint_records: Str =
-  "/partners /ownership /terms /movements /corrections /positions /schedule /healthz"
+  "/partners /ownership /terms /movements /corrections /positions /schedule /passes /healthz"
 
 fn writes_other_than(paths: Str) -> Text { "POST PUT PATCH DELETE /* except {paths}" }
 
@@ -1139,7 +1243,9 @@ fn set_up_roles(name: Str) -> Customer {
     expect venture.correct(loading, Barrels(barrels)).status() == 201
   }
 
-  for path in ["/partners", "/ownership", "/terms", "/movements", "/corrections"] {
+  for id in ids { expect send_pass(lawyer, id, 5, 9).status() == 201 }
+
+  for path in ["/partners", "/ownership", "/terms", "/movements", "/corrections", "/passes"] {
     next = lawyer.get("{path}?limit=1").text_at("next")
     expect lawyer.get("{path}?limit=1&after={next}").json_at("items.0")
       == lawyer.get(path).json_at("items.1")
@@ -1153,13 +1259,18 @@ fn set_up_roles(name: Str) -> Customer {
     staff_only: ["/accounts/*"],
     refused: [
       (anonymous(), "/* except /healthz"),
-      (lawyer, writes_other_than("/partners /ownership /ownership/:id /terms /terms/:id")),
+      (
+        lawyer,
+        writes_other_than(
+          "/partners /ownership /ownership/:id /terms /terms/:id /partners/:id/passes /passes/:id"
+        ),
+      ),
       (
         terminal,
         writes_other_than("/production /losses /loadings /movements/:id/corrections /tanks"),
       ),
       (admin(), writes_other_than("/accounts /accounts/:id/token")),
-      (partner, "POST PUT PATCH DELETE /*"),
+      (partner, writes_other_than("/partners/:id/passes")),
       (terminal, "GET /* except {joint_records}"),
       (admin(), "GET /* except {joint_records}"),
     ],
@@ -1173,6 +1284,8 @@ fn set_up_roles(name: Str) -> Customer {
       ([terminal, partner, admin()], "select * from ownership"),
       ([terminal, partner, admin()], "select * from ownership_share"),
       ([terminal, partner, admin()], "select * from terms"),
+      ([terminal, admin()], "select * from pass"),
+      ([partner], "select * from pass where (partner_id <> {ids[0]} or withdrawn_by is not null)"),
       ([lawyer, terminal, partner], "select account::text from account"),
     ],
   }
