@@ -139,7 +139,11 @@ pub fn shares() -> sql.Rows<Shares> { Shares.rows().read_only() }
 pub fn shares_for(_: Lawyer) -> sql.Writable<Shares, sql.Everyone> { Shares.rows() }
 
 pub type Movements {}
-Movements is tables.Shared { name = "movement" }
+
+Movements is tables.Shared {
+  name = "movement"
+  fixed = ["passing"]  // No update may change who was passing for a loading.
+}
 
 pub fn movements() -> sql.Rows<Movements> { Movements.rows().read_only() }
 pub fn movements_for(_: Terminal) -> sql.Writable<Movements, sql.Everyone> { Movements.rows() }

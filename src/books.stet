@@ -10,7 +10,13 @@ import ./units { Barrels, Share, Volume }
 
 pub type Kind = production | loss | loading(Seat)
 
-pub data Movement { id: Int, day: Date, kind: Kind, barrels: Volume }
+pub data Movement {
+  id: Int,
+  day: Date,
+  kind: Kind,
+  barrels: Volume,
+  passing: List<Seat> = [],  // who was passing on a loading's day, when it was recorded
+}
 
 // Why the records can't be true.
 pub type Problem = no_owners(Date) | no_terms(Date) | not_enough_oil(Date)
@@ -106,11 +112,13 @@ pub data Cargo {
   day: Date,
   lifter: Seat,
   barrels: Volume,
+  passing: List<Seat>,
   verdict: Verdict,
   parts: List<Barrels>,  // what each seat supplied
 }
 
-// Judges each loading by the ledger just before it, and the agreement on its day.
+// Judges each loading by the ledger just before it, the agreement on its day, and who was passing
+// when it was recorded.
 pub fn cargoes(agreement: Agreement, movements: [Movement]) -> List<Cargo> {
   claim if succeeds { are_judged(agreement, movements, result) }
 
@@ -131,12 +139,12 @@ pub fn cargoes(agreement: Agreement, movements: [Movement]) -> List<Cargo> {
     invariant account_for(loaded, ledger)
 
     if movement.kind is :loading(lifter) {
-      Movement { id, day, barrels, .. } = movement
+      Movement { id, day, barrels, passing, .. } = movement
       if barrels > ledger.stock { fail Problem.not_enough_oil(day) }
       shares = agreement.shares_on(day) else fail Problem.no_owners(day)
       terms = agreement.terms_on(day) else fail Problem.no_terms(day)
-      verdict = turn.judge(ledger, shares, terms, lifter, barrels)
-      cargo = Cargo { id, day, lifter, barrels, verdict, parts: ledger.parts_of(barrels) }
+      verdict = turn.judge(ledger, shares, passing, terms, lifter, barrels)
+      cargo = Cargo { id, day, lifter, barrels, passing, verdict, parts: ledger.parts_of(barrels) }
       prove is_judged(agreement, movements[..at], movement, cargo)
       spec earlier = loaded
       loaded.push(cargo)

@@ -89,14 +89,14 @@ spec fn is_judged(
   cargo: Cargo,
 ) -> Bool {
   opaque
-  Cargo { id, day, lifter, barrels, verdict, parts } = cargo
-  loading == Movement { id, day, kind: :loading(lifter), barrels }
+  Cargo { id, day, lifter, barrels, passing, verdict, parts } = cargo
+  loading == Movement { id, day, kind: :loading(lifter), barrels, passing }
     and replayed(agreement, earlier) is some(ledger)
     and agreement.shares_on(day) is some(shares)
     and agreement.terms_on(day) is some(terms)
     and barrels <= ledger.stock
     and lifter < shares.size == ledger.holdings.size
-    and is_fair(ledger, shares, terms, lifter, barrels, verdict)
+    and is_fair(ledger, shares, passing, terms, lifter, barrels, verdict)
     and parts == ledger.parts_of(barrels)
 }
 

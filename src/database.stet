@@ -136,5 +136,10 @@ pub Migrations is db.Schema {
             daterange(first_day, last_day, '[]') with &&) where (withdrawn_by is null))
         """,
     ),
+    // The ids of the partners that were passing on a loading's day, when it was recorded.
+    db.step(
+      "add_movement_passing",
+      "alter table movement add passing bigint[] not null default array[]::bigint[]",
+    ),
   ]
 }

@@ -1064,9 +1064,27 @@ test "a replaced or repeated entry brings no warning, but a cargo size that chan
 
 // ## Passes
 
+// The shares are 50%, 30% and 20%, and the tanks hold 1,050,000 barrels of their 3,000,000. A cargo
+// is 950,000.
+fn venture_with_a_cargo_ready(limit: Barrels = 800_000) -> Venture {
+  venture = new_venture()
+  expect venture.own("{date(-30)}", [(1, 50), (2, 30), (3, 20)]).status() == 201
+  expect venture.agree("{date(-30)}", limit, 950_000).status() == 201
+  expect venture.set_capacity(3_000_000).status() == 204
+  for day in -6..=0 { expect venture.report(day).status() == 201 }
+  venture
+}
+
 fn send_pass(client: TestClient, partner_id: Int, from: Int, through: Int) -> Reply {
   body = json.object().put("from", "{date(from)}").put("through", "{date(through)}")
   client.post("/partners/{partner_id}/passes", body.finish())
+}
+
+// Has the partner enter its own pass, and returns the pass's id.
+fn pass(partner_id: Int, from: Int, through: Int) -> Int {
+  reply = send_pass(add_account("partner", partner_id), partner_id, from, through)
+  expect reply.status() == 201
+  reply.int_at("id")
 }
 
 fn Venture.withdraw_pass(self, id: Int) { expect @lawyer.delete("/passes/{id}").status() == 204 }
@@ -1161,6 +1179,147 @@ test "of two passes at once for the same day, only one is kept" {
     expect at_once(_ => send_pass(bonny, 2, 20, 20)) == ["409 already_passed", "ok"]
     expect venture.lawyer.get("/passes").int_at("items.size") == 1
   })
+}
+
+// Loads a standard cargo.
+fn Venture.ship(self, partner_id: Int, day: Int = 0, exception: Str? = none) -> Reply {
+  @load("BL-{partner_id}", "{date(day)}", partner_id, 950_000, exception)
+}
+
+// How each past cargo was judged.
+fn Venture.verdicts(self) -> Text {
+  statement = @statement(1)
+  List
+    .filled_by(statement.int_at("past_cargoes.size"), at => {
+      ["entitled", "passing", "breach"]
+        .map(field => "{field} {statement.json_at("past_cargoes.{at}.{field}")}")
+        .join(", ")
+    })
+    .join("; ")
+}
+
+test "the next in line loads on a pass, and keeps its verdict through a withdrawal and corrections" {
+  with_server(() => {
+    venture = venture_with_a_cargo_ready()
+    expect refusal(venture.ship(2)) == "409 out_of_turn"
+    first = pass(1, 0, 9)
+    expect send_pass(venture.lawyer, 1, 10, 13).status() == 201
+
+    expect refusal(venture.ship(1)) == "409 passed"
+    expect refusal(venture.ship(3)) == "409 out_of_turn"
+    id = venture.ship(2).int_at("id")
+    verdict = "entitled 2, passing [1], breach null"
+    expect venture.figures("position") == "-475000.00 665000.00 -190000.00"
+    expect venture.verdicts() == verdict
+
+    venture.withdraw_pass(first)
+    expect venture.figures("position") == "-475000.00 665000.00 -190000.00"
+    expect venture.verdicts() == verdict
+    expect venture.correct(id, 940_000).status() == 201 and venture.verdicts() == verdict
+
+    // It's still the same loading after it has been brought back, or the terms are backdated.
+    for barrels in [0, 940_000] { expect venture.correct(id, Barrels(barrels)).status() == 201 }
+    expect venture.agree("{date(-3)}", 900_000, 950_000).status() == 201
+    expect venture.verdicts() == verdict
+  })
+}
+
+test "a passing partner's ship needs an exception, and is then in breach" {
+  with_server(() => {
+    venture = venture_with_a_cargo_ready()
+    for partner_id in [3, 1] { _ = pass(partner_id, 0, 0) }
+    expect venture.ship(1, exception: "A ship turned up").status() == 201
+    expect venture.verdicts() == `entitled 2, passing [1,3], breach "passed"`
+  })
+}
+
+test "a later pass doesn't clear a breach, unless the loading is entered again" {
+  with_server(() => {
+    venture = venture_with_a_cargo_ready()
+    id = venture.ship(2, exception: "Abia had no ship").int_at("id")
+    _ = pass(1, 0, 9)
+    expect venture.verdicts() == `entitled 1, passing [], breach "out_of_turn"`
+
+    expect venture.correct(id, 0).status() == 201 and venture.ship(2).status() == 201
+    expect venture.verdicts() == "entitled 2, passing [1], breach null"
+  })
+}
+
+test "a pass lifts nobody's limit, so the turn may go by the real size" {
+  with_server(() => {
+    venture = venture_with_a_cargo_ready(limit: 600_000)
+    _ = pass(1, 0, 15)
+    expect refusal(venture.ship(2)) == "409 over_limit"
+    expect venture.load("A", "{date(0)}", 2, 800_000).status() == 201
+    expect venture.verdicts() == "entitled 2, passing [1], breach null"
+    expect venture.statement(2).json_at("figures.position") == "560000.00"
+  })
+}
+
+test "a withdrawal frees a pass's days from today on, and earlier days stay passed" {
+  with_server(() => {
+    venture = venture_with_a_cargo_ready()
+    id = pass(1, 0, 9)
+    wait(each(24h * 3, 24h * 2 + 14h + 10m))  // The second is 23:10 UTC on the day before.
+    venture.withdraw_pass(id)
+
+    expect refusal(venture.ship(2, day: 3)) == "409 out_of_turn"
+    expect venture.ship(2, day: 2).status() == 201
+    expect venture.verdicts() == "entitled 2, passing [1], breach null"
+  })
+}
+
+test "a pass and its partner's loading at once leave the loading refused, or clear of the pass" {
+  with_server(() => {
+    venture = venture_with_a_cargo_ready()
+    abia = add_account("partner", 1)
+    outcomes = at_once(at => if at == 0 { send_pass(abia, 1, 0, 0) } else { venture.ship(1) })
+
+    expect venture.lawyer.get("/passes").int_at("items.size") == 1
+    if outcomes == ["ok", "ok"] {
+      expect venture.verdicts() == "entitled 1, passing [], breach null"
+    } else {
+      expect outcomes == ["409 passed", "ok"] and venture.verdicts() == ""
+    }
+  })
+}
+
+test "a withdrawal and a loading at once leave the loading refused, or covered by the pass" {
+  with_server(() => {
+    venture = venture_with_a_cargo_ready()
+    id = pass(1, 0, 9)
+    outcomes =
+      at_once(at => if at == 0 { venture.lawyer.delete("/passes/{id}") } else { venture.ship(2) })
+
+    if outcomes == ["ok", "ok"] {
+      expect venture.verdicts() == "entitled 2, passing [1], breach null"
+    } else {
+      expect outcomes == ["409 out_of_turn", "ok"] and venture.verdicts() == ""
+    }
+  })
+}
+
+test "a loading from before there were passes has nobody passing" {
+  older = database.Migrations.steps[..11]  // up to create_tank_capacity
+  test_db.run(
+    main,
+    older,
+    inserts: [
+      "insert into partner (name) values ('Abia'), ('Bonny')",
+      """
+        insert into movement (day, kind, barrels, partner_id, bill_of_lading, recorded_by) values
+          ('2027-03-01', 'production', 1000, null, null, 1), ('2027-03-01', 'loading', 600, 1, 'A', 1)
+        """,
+    ],
+    () => {
+      venture = new_venture(partners: 0)
+      _ = venture.own("2027-01-01", [(1, 60), (2, 40)])
+      _ = venture.agree("2027-01-01", 500)
+      _ = venture.set_capacity(1000)
+      _ = pass(1, 0, 9)
+      expect venture.verdicts() == "entitled 1, passing [], breach null"
+    },
+  )
 }
 
 // ## Roles

@@ -111,11 +111,12 @@ fn add_loading(terminal: Terminal, edit tx: Tx, new: NewLoading) -> Created<Adde
   check_not_future(new.day)
   partners.check_exists(edit tx, new.partner_id)
   check_bill_is_free(edit tx, new.bill_of_lading)
+  passing = records.passing_on(edit tx, new.day)
   added = row.required(tx.execute_one<Added>("""
     insert into {access.movements_for(terminal)}
-      (day, kind, barrels, partner_id, bill_of_lading, exception, recorded_by)
+      (day, kind, barrels, partner_id, bill_of_lading, exception, passing, recorded_by)
     values ({new.day}, 'loading', {new.barrels}, {new.partner_id}, {new.bill_of_lading},
-      {new.exception}, {terminal.account_id})
+      {new.exception}, {passing}::bigint[], {terminal.account_id})
     returning id
     """))
 
@@ -157,6 +158,7 @@ fn objection(history: Records, id: Int) -> error.Error? {
       error.conflict("That would put the partner further ahead than the limit.", code: "over_limit")
     :no_share =>
       error.conflict("That partner has no share, and too little oil left.", code: "no_share")
+    :passed => error.conflict("That partner has passed that day.", code: "passed")
     :out_of_turn => {
       entitled = latest.verdict.entitled else panic("the lifter was eligible, so somebody was next")
       error.conflict(

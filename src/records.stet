@@ -9,6 +9,7 @@ import ./agreement { Agreement, Dated, Terms }
 import ./books { Cargo, Movement, Problem }
 import ./ledger { Ledger, Seat }
 import ./partners { Partner }
+import ./passing { Pass, Passes }
 import ./reported
 import ./schedule { Outlook, Schedule }
 import ./units { Share, Volume }
@@ -25,7 +26,7 @@ pub MovementKind is Json
 pub MovementKind is Row
 
 pub fn load(edit tx: Tx) -> Records {
-  partners = tx.all<Partner>("select id, name from {access.partners()} order by id")
+  partners = load_partners(edit tx)
   agreement = Agreement {
     partners: partners.size,
     ownership: load_ownership(edit tx, partners),
@@ -34,6 +35,12 @@ pub fn load(edit tx: Tx) -> Records {
 
   movements = load_movements(edit tx, partners)
   Records { partners, agreement, movements }
+}
+
+// The ids of the partners that are passing on `day`, for a loading to keep.
+pub fn passing_on(edit tx: Tx, day: Date) -> List<Int> {
+  partners = load_partners(edit tx)
+  load_passes(edit tx, partners).on(day).map(seat => partners[seat].id)
 }
 
 // Call this after a write. It fails the transaction if the history no longer makes sense.
@@ -65,6 +72,8 @@ pub spec fn was_checked() -> Bool {
 pub fn Records.cargoes(self) -> List<Cargo> {
   books.cargoes(@agreement, @movements) catch problem { fail refusal(problem) }
 }
+
+pub fn Records.ids_of(self, seats: [Seat]) -> List<Int> { seats.map(seat => @partners[seat].id) }
 
 // The ledger at the end of `day`.
 pub fn Records.ledger_on(self, day: Date) -> Ledger {
@@ -118,6 +127,10 @@ fn written(day: Date) -> error.Sentence {
   "{day.year}-{day.month / 10}{day.month % 10}-{day.day / 10}{day.day % 10}"
 }
 
+fn load_partners(edit tx: Tx) -> List<Partner> {
+  tx.all<Partner>("select id, name from {access.partners()} order by id")
+}
+
 fn seat_of(partners: [Partner], id: Int) -> Seat {
   partners.find_where(partner => partner.id == id) else panic("a foreign key names a partner")
 }
@@ -148,18 +161,30 @@ fn load_terms(edit tx: Tx) -> List<Dated<Terms>> {
   rows.map(row => Dated { effective_on: row.effective_on, value: row.terms })
 }
 
+data PassRow is Row { partner_id: Int, pass: Pass }
+
+// Passes are no part of `Records`, so they can't change a position or a recorded loading's verdict.
+fn load_passes(edit tx: Tx, partners: [Partner]) -> Passes {
+  rows =
+    tx.all<PassRow>("select partner_id, first_day, last_day, withdrawn_on from {access.passes()}")
+  var by_seat = List.filled(partners.size, List<Pass>())
+  for row in rows { by_seat[seat_of(partners, row.partner_id)].push(row.pass) }
+  Passes { by_seat }
+}
+
 data MovementRow is Row {
   id: Int,
   day: Date,
   kind: MovementKind,
   barrels: Volume,
   partner_id: Int?,
+  passing: List<Int>,
 }
 
 fn load_movements(edit tx: Tx, partners: [Partner]) -> List<Movement> {
   // A loading of no barrels has been canceled, but a day without production counts in a forecast.
   rows = tx.all<MovementRow>("""
-    select id, day, kind, barrels, partner_id from {access.movements()}
+    select id, day, kind, barrels, partner_id, passing from {access.movements()}
     where barrels > 0 or kind = 'production'
     """)
 
@@ -170,7 +195,8 @@ fn load_movements(edit tx: Tx, partners: [Partner]) -> List<Movement> {
       :loading => :loading(seat_of(partners, row.partner_id else panic("a loading has a partner")))
     }
 
-    Movement { id: row.id, day: row.day, kind, barrels: row.barrels }
+    passing = row.passing.map(id => seat_of(partners, id))
+    Movement { id: row.id, day: row.day, kind, barrels: row.barrels, passing }
   })
 
   books.sort_movements(edit movements)

@@ -201,7 +201,7 @@ fn Schedule.offer_cargoes(
   // A whole cargo is only left in the tanks if nobody may take it, or the schedule ends here.
   claim ledger.stock < terms.cargo_size
     or @offers.size >= max_offers
-    or turn.next_lifter(ledger, shares, terms.limit_ahead, terms.cargo_size) is none
+    or turn.next_lifter(ledger, shares, [], terms.limit_ahead, terms.cargo_size) is none
 
   // If nobody may, the schedule says so.
   claim ledger.stock < terms.cargo_size
@@ -216,9 +216,9 @@ fn Schedule.offer_cargoes(
     invariant has_offered(was, Progress { schedule: self, ledger }, shares, terms, day, outlook)
 
     spec before = ledger
-    standings = turn.standings(ledger, shares, terms.limit_ahead, barrels)
+    standings = turn.standings(ledger, shares, [], terms.limit_ahead, barrels)
     load_by = outlook.load_by(day, ledger.stock)
-    lifter = turn.load_next(edit ledger, shares, terms.limit_ahead, barrels)
+    lifter = turn.load_next(edit ledger, shares, [], terms.limit_ahead, barrels)
 
     // A cargo that nobody can take is listed once, and not on each day that it waits.
     was_stalled = @offers.last() is some(last) and last.lifter is none

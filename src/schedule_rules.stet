@@ -13,8 +13,8 @@ pub spec fn Offer.is_in_turn(self, shares: [Share], terms: Terms) -> Bool {
   @barrels == terms.cargo_size
     and @barrels <= @before.stock
     and shares.size == @before.holdings.size
-    and is_next(@before, shares, terms.limit_ahead, @barrels, @lifter)
-    and are_standings(@before, shares, terms.limit_ahead, @barrels, @standings)
+    and is_next(@before, shares, [], terms.limit_ahead, @barrels, @lifter)
+    and are_standings(@before, shares, [], terms.limit_ahead, @barrels, @standings)
     and if @lifter is some(seat) {
       is_loaded(@before, seat, @barrels, @after)
     } else {

@@ -121,6 +121,7 @@ table Reason     | words: Str {
   tie            | "a tie goes to whoever has produced more, and then to the first registered"
   over_limit     | "taking it would put this partner further ahead than the limit"
   no_share       | "this partner has no share, and too little oil left for a cargo"
+  passed         | "this partner has passed that day"
 }
 
 // A cargo that's offered before the partner's own.
@@ -141,6 +142,7 @@ fn wait_for(history: Records, offer: Offer, seat: Seat) -> Wait {
   reason: Reason = match own.bar {
     some(:over_limit) => :over_limit
     some(:no_share) => :no_share
+    some(:passed) => :passed
     none => if their_position == own.position { :tie } else { :further_behind }
   }
 
@@ -179,6 +181,7 @@ pub proof fn reasons_are_true(
       and (offer.before.holdings[lifter].produced > holding.produced or lifter < seat)
     :over_limit => wait.position_if_taken > terms.limit_ahead
     :no_share => shares[seat] == 0 and holding.untaken() < offer.barrels
+    :passed => false  // The schedule doesn't follow passes yet.
   }
 }
 
@@ -221,6 +224,7 @@ data PastCargo {
   barrels: Barrels,
   supplied: Barrels,  // the part of it that was this partner's oil
   position_after: Barrels,
+  passing: List<Int>,
   entitled: Int?,
   breach: Breach?,
 }
@@ -256,6 +260,7 @@ fn past_cargoes(history: Records, seat: Seat) -> List<PastCargo> {
       barrels: cargo.barrels,
       supplied: cargo.parts[seat],
       position_after: position,
+      passing: history.ids_of(cargo.passing),
       entitled: cargo.verdict.entitled.map(entitled => history.partners[entitled].id),
       breach: cargo.verdict.breach,
     })

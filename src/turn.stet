@@ -7,6 +7,7 @@ import ./units { Barrels, Share }
 pub type Bar =
   | over_limit  // It would end up further ahead than the agreed limit.
   | no_share    // It has no future production to repay with, and too little oil left for a cargo.
+  | passed      // It could take the cargo, but has passed that day.
 
 // Where one partner stands when a cargo is ready.
 pub data Standing {
@@ -22,7 +23,8 @@ spec fn can_repay(ledger: Ledger, shares: [Share], cargo: Barrels, seat: Seat) -
   shares[seat] > 0 or holding.loaded + cargo <= holding.produced - holding.lost
 }
 
-pub spec fn is_eligible(
+// Whether the partner is eligible, leaving aside any pass of its own.
+spec fn could_take(
   ledger: Ledger,
   shares: [Share],
   limit: Barrels,
@@ -32,6 +34,17 @@ pub spec fn is_eligible(
   holding = ledger.holdings[seat]
   holding.loaded + cargo - holding.supplied - ledger.part_of(cargo, seat) <= limit
     and can_repay(ledger, shares, cargo, seat)
+}
+
+pub spec fn is_eligible(
+  ledger: Ledger,
+  shares: [Share],
+  passing: [Seat],
+  limit: Barrels,
+  cargo: Barrels,
+  seat: Seat,
+) -> Bool {
+  could_take(ledger, shares, limit, cargo, seat) and not passing.has(seat)
 }
 
 // Whether `first` is further behind than `second`, or wins a tie with it.
@@ -47,19 +60,22 @@ spec fn goes_before(ledger: Ledger, first: Seat, second: Seat) -> Bool {
 pub spec fn is_next(
   ledger: Ledger,
   shares: [Share],
+  passing: [Seat],
   limit: Barrels,
   cargo: Barrels,
   lifter: Seat?,
 ) -> Bool {
   match lifter {
     some(chosen) => chosen < shares.size
-      and is_eligible(ledger, shares, limit, cargo, chosen)
+      and is_eligible(ledger, shares, passing, limit, cargo, chosen)
       and every seat in 0..shares.size {
         seat == chosen
-          or not is_eligible(ledger, shares, limit, cargo, seat)
+          or not is_eligible(ledger, shares, passing, limit, cargo, seat)
           or goes_before(ledger, chosen, seat)
       }
-    none => every seat in 0..shares.size { not is_eligible(ledger, shares, limit, cargo, seat) }
+    none => every seat in 0..shares.size {
+      not is_eligible(ledger, shares, passing, limit, cargo, seat)
+    }
   }
 }
 
@@ -67,6 +83,7 @@ pub spec fn is_next(
 pub spec fn are_standings(
   ledger: Ledger,
   shares: [Share],
+  passing: [Seat],
   limit: Barrels,
   cargo: Barrels,
   shown: [Standing],
@@ -76,9 +93,10 @@ pub spec fn are_standings(
     standing.position == holding.loaded - holding.supplied
       and standing.position_after == standing.position + cargo - ledger.part_of(cargo, seat)
       and match standing.bar {
-        none => is_eligible(ledger, shares, limit, cargo, seat)
+        none => is_eligible(ledger, shares, passing, limit, cargo, seat)
         some(:over_limit) => standing.position_after > limit
         some(:no_share) => not can_repay(ledger, shares, cargo, seat)
+        some(:passed) => passing.has(seat) and could_take(ledger, shares, limit, cargo, seat)
       }
   }
 }
@@ -87,11 +105,12 @@ pub spec fn are_standings(
 pub fn standings(
   ledger: Ledger,
   shares: [Share],
+  passing: [Seat],
   limit: Barrels,
   cargo: Barrels,
 ) -> List<Standing> {
   require 0 <= cargo <= ledger.stock and shares.size == ledger.holdings.size
-  claim are_standings(ledger, shares, limit, cargo, result)
+  claim are_standings(ledger, shares, passing, limit, cargo, result)
 
   parts = ledger.parts_of(cargo)
   List.filled_by(shares.size, seat => {
@@ -101,6 +120,8 @@ pub fn standings(
       :no_share
     } else if position_after > limit {
       :over_limit
+    } else if passing.has(seat) {
+      :passed
     } else {
       none
     }
@@ -113,26 +134,36 @@ pub fn standings(
 // seat.
 pub fn Standing.priority(self) -> (Barrels, Barrels, Seat) { (@position, -@produced, @seat) }
 
-pub fn next_lifter(ledger: Ledger, shares: [Share], limit: Barrels, cargo: Barrels) -> Seat? {
+pub fn next_lifter(
+  ledger: Ledger,
+  shares: [Share],
+  passing: [Seat],
+  limit: Barrels,
+  cargo: Barrels,
+) -> Seat? {
   require 0 <= cargo <= ledger.stock and shares.size == ledger.holdings.size
 
   // The cargo goes to an eligible partner.
   claim if result is some(lifter) {
-    lifter < shares.size and is_eligible(ledger, shares, limit, cargo, lifter)
+    lifter < shares.size and is_eligible(ledger, shares, passing, limit, cargo, lifter)
   }
+
+  // No ship is expected of a partner that has said that it has none.
+  claim if result is some(lifter) { not passing.has(lifter) }
 
   // If anyone is eligible then somebody gets it, and no eligible partner is further behind.
   claim every seat in 0..shares.size {
-    if is_eligible(ledger, shares, limit, cargo, seat) {
+    if is_eligible(ledger, shares, passing, limit, cargo, seat) {
       result is some(lifter)
         and ledger.holdings[lifter].position() <= ledger.holdings[seat].position()
     }
   }
 
   // That, with the rule for ties, leaves only one answer.
-  claim is_next(ledger, shares, limit, cargo, result)
+  claim is_next(ledger, shares, passing, limit, cargo, result)
 
-  eligible = standings(ledger, shares, limit, cargo).filter(standing => standing.bar is none)
+  eligible =
+    standings(ledger, shares, passing, limit, cargo).filter(standing => standing.bar is none)
   eligible.min_by(standing => standing.priority())?.seat
 }
 
@@ -142,23 +173,30 @@ pub proof fn a_sale_moves_no_turn(
   ledger: Ledger,
   before: [Share],
   after: [Share],
+  passing: [Seat],
   limit: Barrels,
   cargo: Barrels,
 ) {
   require 0 <= cargo <= ledger.stock and before.size == after.size == ledger.holdings.size
-  claim if next_lifter(ledger, before, limit, cargo) is some(was)
-      and next_lifter(ledger, after, limit, cargo) is some(now)
-      and is_eligible(ledger, after, limit, cargo, was)
-      and is_eligible(ledger, before, limit, cargo, now) {
+  claim if next_lifter(ledger, before, passing, limit, cargo) is some(was)
+      and next_lifter(ledger, after, passing, limit, cargo) is some(now)
+      and is_eligible(ledger, after, passing, limit, cargo, was)
+      and is_eligible(ledger, before, passing, limit, cargo, now) {
     now == was
   }
 }
 
 // Loads the next cargo, for a forecast. Returns who got it, or none if nobody is eligible.
-pub fn load_next(edit ledger: Ledger, shares: [Share], limit: Barrels, cargo: Barrels) -> Seat? {
+pub fn load_next(
+  edit ledger: Ledger,
+  shares: [Share],
+  passing: [Seat],
+  limit: Barrels,
+  cargo: Barrels,
+) -> Seat? {
   require 0 <= cargo <= ledger.stock and shares.size == ledger.holdings.size
 
-  claim is_next(old ledger, shares, limit, cargo, result)
+  claim is_next(old ledger, shares, passing, limit, cargo, result)
 
   // The cargo is charged to that partner, and without a taker it stays in the tanks.
   claim match result {
@@ -174,13 +212,13 @@ pub fn load_next(edit ledger: Ledger, shares: [Share], limit: Barrels, cargo: Ba
   // A partner that has left never sails with more oil than it produced.
   claim if result is some(lifter) { shares[lifter] > 0 or ledger.holdings[lifter].untaken() >= 0 }
 
-  lifter = try next_lifter(ledger, shares, limit, cargo)
+  lifter = try next_lifter(ledger, shares, passing, limit, cargo)
   ledger.load(lifter, cargo)
   lifter
 }
 
 // How a real loading broke the agreement.
-pub type Breach = over_limit | no_share | out_of_turn
+pub type Breach = over_limit | no_share | passed | out_of_turn
 
 pub data Verdict { entitled: Seat?, breach: Breach? }
 
@@ -188,6 +226,7 @@ pub data Verdict { entitled: Seat?, breach: Breach? }
 pub spec fn is_fair(
   ledger: Ledger,
   shares: [Share],
+  passing: [Seat],
   terms: Terms,
   lifter: Seat,
   barrels: Barrels,
@@ -195,13 +234,15 @@ pub spec fn is_fair(
 ) -> Bool {
   limit = terms.limit_ahead
   standard = min(terms.cargo_size, ledger.stock)
-  size = if is_next(ledger, shares, limit, standard, none) { barrels } else { standard }
-  was_eligible = is_eligible(ledger, shares, limit, barrels, lifter)
+  size = if is_next(ledger, shares, passing, limit, standard, none) { barrels } else { standard }
+  was_able = could_take(ledger, shares, limit, barrels, lifter)
+  was_eligible = is_eligible(ledger, shares, passing, limit, barrels, lifter)
 
-  is_next(ledger, shares, limit, size, verdict.entitled) and match verdict.breach {
+  is_next(ledger, shares, passing, limit, size, verdict.entitled) and match verdict.breach {
     none => was_eligible and verdict.entitled == lifter
     some(:out_of_turn) => was_eligible and verdict.entitled != lifter
-    some(:over_limit) => can_repay(ledger, shares, barrels, lifter) and not was_eligible
+    some(:passed) => was_able and passing.has(lifter)
+    some(:over_limit) => can_repay(ledger, shares, barrels, lifter) and not was_able
     some(:no_share) => not can_repay(ledger, shares, barrels, lifter)
   }
 }
@@ -212,6 +253,7 @@ pub spec fn is_fair(
 pub fn judge(
   ledger: Ledger,
   shares: [Share],
+  passing: [Seat],
   terms: Terms,
   lifter: Seat,
   barrels: Barrels,
@@ -219,30 +261,44 @@ pub fn judge(
   require 0 <= barrels <= ledger.stock and lifter < shares.size == ledger.holdings.size
   claim (result.breach is none)
     == (result.entitled == lifter
-      and is_eligible(ledger, shares, terms.limit_ahead, barrels, lifter))
-  claim if next_lifter(ledger, shares, terms.limit_ahead, min(terms.cargo_size, ledger.stock))
-      is some(next) {
+      and is_eligible(ledger, shares, passing, terms.limit_ahead, barrels, lifter))
+  claim if next_lifter(
+    ledger,
+    shares,
+    passing,
+    terms.limit_ahead,
+    min(terms.cargo_size, ledger.stock),
+  ) is some(next) {
     result.entitled == next
   }
 
-  claim is_fair(ledger, shares, terms, lifter, barrels, result)
+  claim is_fair(ledger, shares, passing, terms, lifter, barrels, result)
 
   standard = min(terms.cargo_size, ledger.stock)
-  entitled = next_lifter(ledger, shares, terms.limit_ahead, standard)
-    else next_lifter(ledger, shares, terms.limit_ahead, barrels)
-  breach: Breach? = match standings(ledger, shares, terms.limit_ahead, barrels)[lifter].bar {
+  entitled = next_lifter(ledger, shares, passing, terms.limit_ahead, standard)
+    else next_lifter(ledger, shares, passing, terms.limit_ahead, barrels)
+  breach: Breach? = match standings(
+    ledger, shares, passing, terms.limit_ahead, barrels,
+  )[lifter].bar {
     some(:over_limit) => :over_limit
     some(:no_share) => :no_share
+    some(:passed) => :passed
     none => if entitled == lifter { none } else { :out_of_turn }
   }
 
   Verdict { entitled, breach }
 }
 
-// On the same ledger, shares and terms, a partner that loads what it was offered isn't in breach.
-pub proof fn an_offer_can_be_loaded(ledger: Ledger, shares: [Share], terms: Terms, lifter: Seat) {
+// On the same ledger, shares, passes and terms, a partner that loads its offer isn't in breach.
+pub proof fn an_offer_can_be_loaded(
+  ledger: Ledger,
+  shares: [Share],
+  passing: [Seat],
+  terms: Terms,
+  lifter: Seat,
+) {
   require terms.cargo_size <= ledger.stock and lifter < shares.size == ledger.holdings.size
-  claim if is_next(ledger, shares, terms.limit_ahead, terms.cargo_size, lifter) {
-    judge(ledger, shares, terms, lifter, terms.cargo_size).breach is none
+  claim if is_next(ledger, shares, passing, terms.limit_ahead, terms.cargo_size, lifter) {
+    judge(ledger, shares, passing, terms, lifter, terms.cargo_size).breach is none
   }
 }
