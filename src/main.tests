@@ -648,7 +648,7 @@ test "the schedule gives each cargo a partner and a window" {
     planned = running_venture().lawyer.get("/schedule?days=10")
     expect column(planned, "cargoes", "partner_id") == "1 2 3 1"
     expect planned.json_at("cargoes.0")
-      == `{"partner_id":1,"name":"Abia","barrels":600.00,"ready_on":"2027-03-02","load_by":"2027-03-04","agreement_changes_on":null}`
+      == `{"partner_id":1,"name":"Abia","barrels":600.00,"ready_on":"2027-03-02","load_by":"2027-03-04","agreement_changes_on":null,"passing":[]}`
     expect planned.text_at("through") == "2027-03-11"
     expect planned.json_at("tanks_full_on") == "null"
   })
@@ -1014,7 +1014,7 @@ test "a cargo and a statement warn of a limit that drops before the ship has to 
     expect warnings(before) == dates([none, none])
     for planned in [venture.schedule(), venture.lawyer.get("/schedule?days=0")] {
       expect planned.json_at("cargoes.0")
-        == `{"partner_id":1,"name":"Abia","barrels":950000.00,"ready_on":"2027-03-01","load_by":"2027-03-14","agreement_changes_on":"2027-03-04"}`
+        == `{"partner_id":1,"name":"Abia","barrels":950000.00,"ready_on":"2027-03-01","load_by":"2027-03-14","agreement_changes_on":"2027-03-04","passing":[]}`
     }
 
     // The warning reserves nothing.
@@ -1322,6 +1322,52 @@ test "a loading from before there were passes has nobody passing" {
   )
 }
 
+// The cargoes of the next two weeks.
+fn Venture.cargoes(self, field: Str) -> Text {
+  column(@lawyer.get("/schedule?days=14"), "cargoes", field)
+}
+
+test "the schedule goes past a partner until its passes end, and its statement says why" {
+  with_server(() => {
+    venture = venture_with_a_cargo_ready()
+    expect venture.cargoes("partner_id") == "1 2 3" and venture.cargoes("passing") == "[] [] []"
+    expect venture.cargoes("ready_on") == dates([0, 6, 12])
+
+    _ = pass(1, 0, 9)
+    expect venture.cargoes("partner_id") == "2 3 1" and venture.cargoes("passing") == "[1] [1] []"
+    expect venture.cargoes("ready_on") == dates([0, 6, 12])
+    expect venture.cargoes("load_by") == dates([13, 19, 25])
+    expect venture.statement(2).json_at("turn.passing") == "[1]"
+    expect column(venture.statement(1), "waits_for", "reason") == `"passed" "passed"`
+    expect venture.statement(1).text_at("summary")
+      == "Abia is level. Its turn is cargo 3 in the schedule, ready on 2027-03-13. It doesn't get the cargo of 2027-03-01, because this partner has passed that day."
+
+    expect send_pass(venture.lawyer, 1, 10, 13).status() == 201
+    expect venture.lawyer.get("/schedule?days=14").json_at("nobody_eligible_on") == dates([12])
+    expect venture.cargoes("partner_id") == "2 3 1"
+    expect venture.cargoes("ready_on") == dates([0, 6, 14])
+    expect venture.cargoes("load_by") == dates([13, 19, 25])
+    expect venture.cargoes("agreement_changes_on") == dates([none, none, none])
+  })
+}
+
+test "a pass is accepted even if the tanks will then fill, and the schedule says so" {
+  with_server(() => {
+    venture = venture_with_a_cargo_ready(limit: 600_000)
+    _ = pass(1, 0, 15)
+    planned = venture.lawyer.get("/schedule?days=16")
+    expect planned.json_at("nobody_eligible_on") == dates([0])
+    expect planned.json_at("tanks_full_on") == dates([14])
+    expect planned.json_at("shut_in") == "450000.00"
+    expect column(planned, "cargoes", "partner_id") == "1 2 3"
+    expect column(planned, "cargoes", "ready_on") == dates([16, 16, 16])
+
+    // The limit is the reason that's given first.
+    _ = pass(2, 0, 0)
+    expect venture.statement(2).text_at("waits_for.0.reason") == "over_limit"
+  })
+}
+
 // ## Roles
 
 test "each write is refused to every role but its own" {
@@ -1626,6 +1672,8 @@ type DaysFromNow = Int where -8 <= it <= 3
 // Counts back from the latest entry, and wraps around.
 type Recent = Int where 0 <= it <= 5
 
+type DaysAhead = Int where 0 <= it <= 5
+
 type Lifter = entitled | partner(PartnerId)
 type CargoKind = standard | short | heavy | whole_stock
 
@@ -1641,6 +1689,8 @@ type Step =
   | withdraw_sale(Recent)
   | agree(DaysFromNow, limit: Small, cargo: Small)
   | withdraw_deal(Recent)
+  | pass(PartnerId, from: DaysAhead, more: DaysAhead)
+  | withdraw_pass(Recent)
   | resize_tanks(Small)
   | sleep
   | crash
@@ -1749,6 +1799,27 @@ fn Twins.agree(edit self, days_from_now: Int, limit: Int, cargo: Int, markup: In
   @settle(reply, 201, model => model.deals.push(Deal { ..deal, id: id_of(reply) }))
 }
 
+fn Twins.pass(edit self, partner_id: Int, days_ahead: Int, more: Int) {
+  from = @model.today + days_ahead
+  reply = send_pass(@venture.lawyer, partner_id, from, from + more)
+  days = List.filled_by(more + 1, at => from + at)
+  @settle(reply, 201, model => model.pass(plain.Pass {
+    id: id_of(reply),
+    partner: partner_id - 1,
+    days,
+  }))
+}
+
+fn Twins.withdraw_pass(edit self, recent: Recent) {
+  at = index_of(recent, @model.passes.size) else return
+  reply = @venture.lawyer.delete("/passes/{@model.passes[at].id}")
+  if @model.passes[at].is_withdrawn {
+    expect reply.status() == 404
+  } else {
+    @settle(reply, 204, model => model.withdraw_pass(at))
+  }
+}
+
 fn Twins.take_step(edit self, step: Step) {
   match step {
     :report(days_ago, size) => @enter(days_ago, :production, size * 10_137)
@@ -1774,6 +1845,8 @@ fn Twins.take_step(edit self, step: Step) {
       reply = @venture.lawyer.delete("/terms/{@model.deals[at].id}")
       @settle(reply, 204, model => _ = model.deals.remove(at))
     }
+    :pass(partner_id, days_ahead, more) => @pass(partner_id, days_ahead, more)
+    :withdraw_pass(recent) => @withdraw_pass(recent)
     :resize_tanks(size) => {
       @model.capacity = size * 30_000
       expect @venture.set_capacity(amount(@model.capacity)).status() == 204
@@ -1875,6 +1948,36 @@ test "the exact model agrees on each window, whatever the lawyers enter for the 
   })
 }
 
+// Under a high limit, passes alone decide the turn, and they often meet, overlap and end.
+type Move =
+  | pass(PartnerId, from: DaysAhead, more: DaysAhead)
+  | withdraw_pass(Recent)
+  | sail(Lifter, DaysAgo, has_exception: Bool)
+  | sleep
+
+type Moves = List<Move> where it.size <= 12
+
+test "the exact model agrees on each turn and verdict, whoever passes" (
+  is_limit_high: Bool,
+  moves: Moves,
+) {
+  set_time_limit(5m)
+  with_server(() => {
+    var twins = twins_after([])
+    if is_limit_high { twins.agree(-7, 200_000, 60_000) }
+    for count, move in moves {
+      twins.take_step(match move {
+        :pass(partner_id, from, more) => :pass(partner_id, from, more)
+        :withdraw_pass(recent) => :withdraw_pass(recent)
+        :sail(lifter, days_ago, has_exception) => :sail(lifter, :short, days_ago, has_exception)
+        :sleep => :sleep
+      })
+
+      twins.compare(count)
+    }
+  })
+}
+
 // Generated steps seldom reach some of these.
 test "the exact model agrees on each kind of refusal" {
   with_server(() => {
@@ -1902,11 +2005,17 @@ test "the exact model agrees on each kind of refusal" {
       :sail_in_turn,
       :spill(3, 9),
       :resize_tanks(1),
+      :agree(0, 9, 1),
+      :pass(1, 0, 2),
+      :pass(1, 2, 0),
+      :sail(:partner(1), :short, 0, false),
+      :withdraw_pass(0),
+      :withdraw_pass(0),
     ])
 
     expect twins.refusals.keys().sorted() == [
-      "already_reported", "day_skipped", "no_owners", "no_share", "no_terms", "not_enough_oil",
-      "out_of_order", "out_of_turn", "over_limit",
+      "already_passed", "already_reported", "day_skipped", "no_owners", "no_share", "no_terms",
+      "not_enough_oil", "out_of_order", "out_of_turn", "over_limit", "passed",
     ]
   })
 }

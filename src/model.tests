@@ -15,9 +15,12 @@ pub fn date(day: Int) -> Date {
 
 pub type Kind = production | loss | loading(Int)
 
-pub data Entry { id: Int = 0, day: Int, kind: Kind, barrels: Int }
+pub data Entry { id: Int = 0, day: Int, kind: Kind, barrels: Int, passing: List<Int> = [] }
 pub data Sale { id: Int = 0, day: Int, percents: List<Int> }
 pub data Deal { id: Int = 0, day: Int, limit: Int, cargo: Int, cents: Int }
+
+// A withdrawal takes days out of `days`.
+pub data Pass { id: Int, partner: Int, days: List<Int>, is_withdrawn: Bool = false }
 
 // Each list is in the order of entry.
 pub data Model {
@@ -27,6 +30,7 @@ pub data Model {
   entries: List<Entry> = [],
   sales: List<Sale> = [],
   deals: List<Deal> = [],
+  passes: List<Pass> = [],
 }
 
 // The code of a 409.
@@ -40,6 +44,28 @@ fn Model.shares(self, day: Int) -> List<Int>? {
 pub fn Model.deal(self, day: Int) -> Deal? {
   @deals.filter(each => each.day <= day).sorted_by(each => each.day).last()
 }
+
+fn Model.passing(self, day: Int) -> List<Int> {
+  @passes.filter(pass => pass.days.has(day)).map(pass => pass.partner).sorted()
+}
+
+// Adds a pass, or fails as the server should.
+pub fn Model.pass(edit self, pass: Pass) {
+  standing = @passes.filter(each => each.partner == pass.partner and not each.is_withdrawn)
+  if standing.any(each => each.days.any(day => pass.days.has(day))) {
+    fail Refused { code: "already_passed" }
+  }
+
+  @passes.push(pass)
+}
+
+pub fn Model.withdraw_pass(edit self, at: Int) {
+  today = @today
+  @passes[at].is_withdrawn = true
+  @passes[at].days.retain(day => day < today)
+}
+
+fn ids(partners: [Int]) -> List<Int> { partners.map(partner => partner + 1) }
 
 // ## The books
 
@@ -104,23 +130,24 @@ fn Books.ahead_after(self, partner: Int, barrels: Int) -> Int {
 }
 
 // Why the partner isn't eligible for a cargo.
-fn Books.bar(self, partner: Int, barrels: Int, shares: [Int], limit: Int) -> Text? {
+fn Books.bar(self, partner: Int, barrels: Int, shares: [Int], limit: Int, passing: [Int]) -> Text? {
   account = @accounts[partner]
   if shares[partner] == 0 and barrels > account.oil - account.ahead { return "no_share" }
-  if @ahead_after(partner, barrels) > limit { "over_limit" } else { none }
+  if @ahead_after(partner, barrels) > limit { return "over_limit" }
+  if passing.has(partner) { "passed" } else { none }
 }
 
-fn Books.next(self, barrels: Int, shares: [Int], limit: Int) -> Int? {
+fn Books.next(self, barrels: Int, shares: [Int], limit: Int, passing: [Int]) -> Int? {
   List
     .filled_by(shares.size, partner => partner)
     .sorted_by(partner => (@accounts[partner].ahead, -@accounts[partner].produced))
-    .first_where(partner => @bar(partner, barrels, shares, limit) is none)
+    .first_where(partner => @bar(partner, barrels, shares, limit, passing) is none)
 }
 
 fn Books.sail(edit self, entry: Entry, lifter: Int, shares: [Int], deal: Deal) {
-  entitled = @next(min(deal.cargo, @stock()), shares, deal.limit)
-    else @next(entry.barrels, shares, deal.limit)
-  var breach = @bar(lifter, entry.barrels, shares, deal.limit)
+  entitled = @next(min(deal.cargo, @stock()), shares, deal.limit, entry.passing)
+    else @next(entry.barrels, shares, deal.limit, entry.passing)
+  var breach = @bar(lifter, entry.barrels, shares, deal.limit, entry.passing)
   if breach is none and entitled != lifter { breach = "out_of_turn" }
 
   parts = @parts(entry.barrels)
@@ -157,7 +184,7 @@ pub fn Model.books(self, day: Int) -> Books {
 pub fn Model.entitled(self) -> Int? {
   books = @books(@today)
   deal = try @deal(@today)
-  books.next(min(deal.cargo, books.stock()), try @shares(@today), deal.limit)
+  books.next(min(deal.cargo, books.stock()), try @shares(@today), deal.limit, @passing(@today))
 }
 
 fn Model.reported_days(self) -> List<Int> {
@@ -172,7 +199,7 @@ pub fn Model.record(edit self, entry: Entry, has_exception: Bool) {
     fail Refused { code: "already_reported" }
   }
 
-  @entries.push(entry)
+  @entries.push(Entry { ..copy entry, passing: @passing(entry.day) })
   books = @books(@today)
   adjoins = reported.is_empty() or reported.has(entry.day - 1) or reported.has(entry.day + 1)
   if entry.kind is :production and not adjoins { fail Refused { code: "day_skipped" } }
@@ -224,7 +251,14 @@ pub fn Model.positions(self, day: Int) -> Positions {
 // ## The forecast
 
 // A cargo that's ready, and the books at that moment.
-data Ready { day: Int, lifter: Int?, deal: Deal, shares: List<Int>, books: Books }
+data Ready {
+  day: Int,
+  lifter: Int?,
+  deal: Deal,
+  shares: List<Int>,
+  passing: List<Int>,
+  books: Books,
+}
 
 data Run {
   daily: Int,
@@ -270,9 +304,13 @@ fn Model.run(self, days: Int, daily: Int? = none, until: Int? = none) -> Run {
 
     deal = @deal(day) else fail Refused { code: "no_terms" }
     while books.stock() >= deal.cargo {
-      lifter = books.next(deal.cargo, shares, deal.limit)
+      passing = @passing(day)
+      lifter = books.next(deal.cargo, shares, deal.limit, passing)
       is_still_waiting = lifter is none and run.ready.last() is some(last) and last.lifter is none
-      if not is_still_waiting { run.ready.push(Ready { day, lifter, deal, shares, books }) }
+      if not is_still_waiting {
+        run.ready.push(Ready { day, lifter, deal, shares, passing, books })
+      }
+
       if run.ready.size == 1000 or (until is not none and lifter == until) {
         run.through = day
         return run
@@ -328,6 +366,7 @@ data PlannedCargo {
   ready_on: Date,
   load_by: Date?,
   agreement_changes_on: Date?,
+  passing: List<Int>,
 }
 
 pub fn Model.forecast(self, days: Int, daily: Int?) -> Forecast {
@@ -341,6 +380,7 @@ pub fn Model.forecast(self, days: Int, daily: Int?) -> Forecast {
       ready_on: date(ready.day),
       load_by: @load_by(ready, run.daily).map(day => date(day)),
       agreement_changes_on: @changes_on(ready, run.daily),
+      passing: ids(ready.passing),
     }),
     nobody_eligible_on: run.ready
       .first_where(ready => ready.lifter is none)
@@ -368,6 +408,7 @@ data Turn {
   ready_on: Date,
   load_by: Date?,
   agreement_changes_on: Date?,
+  passing: List<Int>,
   barrels: Barrels,
   position_before: Barrels,
   position_after: Barrels,
@@ -389,6 +430,7 @@ data PastCargo {
   barrels: Barrels,
   supplied: Barrels,
   position_after: Barrels,
+  passing: List<Int>,
   entitled: Int?,
   breach: Text?,
 }
@@ -402,7 +444,7 @@ fn Ready.as_wait(self, partner: Int) -> Wait {
     their_position: theirs.map(ahead => amount(ahead)),
     position: amount(position),
     position_if_taken: amount(@books.ahead_after(partner, @deal.cargo)),
-    reason: @books.bar(partner, @deal.cargo, @shares, @deal.limit)
+    reason: @books.bar(partner, @deal.cargo, @shares, @deal.limit, @passing)
       else if theirs == position { "tie" } else { "further_behind" },
   }
 }
@@ -415,6 +457,7 @@ fn Sailing.as_seen_by(self, partner: Int) -> PastCargo {
     barrels: amount(@entry.barrels),
     supplied: amount(@parts[partner]),
     position_after: amount(@after[partner].ahead),
+    passing: ids(@entry.passing),
     entitled: @entitled.map(entitled => entitled + 1),
     breach: @breach,
   }
@@ -440,6 +483,7 @@ pub fn Model.statement(self, partner: Int) -> Statement {
       ready_on: date(ready.day),
       load_by: @load_by(ready, run.daily).map(day => date(day)),
       agreement_changes_on: @changes_on(ready, run.daily),
+      passing: ids(ready.passing),
       barrels: amount(ready.deal.cargo),
       position_before: amount(ready.books.accounts[partner].ahead),
       position_after: amount(ready.books.ahead_after(partner, ready.deal.cargo)),

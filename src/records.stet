@@ -84,6 +84,7 @@ pub fn Records.ledger_on(self, day: Date) -> Ledger {
 pub fn Records.schedule(
   self,
   ledger: Ledger,
+  passes: Passes,
   outlook: Outlook,
   today: Date,
   days: Int,
@@ -94,7 +95,7 @@ pub fn Records.schedule(
   }
 
   last_day = today.plus_days(days) else panic("a schedule ends within a few years")
-  planned = schedule.plan(ledger, @agreement, outlook, today, last_day) catch problem {
+  planned = schedule.plan(ledger, @agreement, passes, outlook, today, last_day) catch problem {
     fail refusal(problem)
   }
 
@@ -164,7 +165,7 @@ fn load_terms(edit tx: Tx) -> List<Dated<Terms>> {
 data PassRow is Row { partner_id: Int, pass: Pass }
 
 // Passes are no part of `Records`, so they can't change a position or a recorded loading's verdict.
-fn load_passes(edit tx: Tx, partners: [Partner]) -> Passes {
+pub fn load_passes(edit tx: Tx, partners: [Partner]) -> Passes {
   rows =
     tx.all<PassRow>("select partner_id, first_day, last_day, withdrawn_on from {access.passes()}")
   var by_seat = List.filled(partners.size, List<Pass>())

@@ -83,6 +83,7 @@ data PlannedCargo {
   ready_on: Date,
   load_by: Date?,
   agreement_changes_on: Date?,
+  passing: List<Int>,
 }
 
 Forecast is Json { writes_null = true }
@@ -104,7 +105,8 @@ fn show_schedule(_: SignedIn<Text>, edit tx: Tx, query: ScheduleQuery) -> Foreca
   var outlook = schedule.outlook_from(history.movements, tanks.capacity(edit tx), today)
   if query.daily_production is some(barrels) { outlook.daily_production = barrels }
 
-  planned = history.schedule(history.ledger_on(today), outlook, today, query.days)
+  passes = records.load_passes(edit tx, history.partners)
+  planned = history.schedule(history.ledger_on(today), passes, outlook, today, query.days)
   cargoes = planned.offers.filter_map(offer => {
     partner = history.partners[try offer.lifter]
     PlannedCargo {
@@ -114,6 +116,7 @@ fn show_schedule(_: SignedIn<Text>, edit tx: Tx, query: ScheduleQuery) -> Foreca
       ready_on: offer.ready_on,
       load_by: offer.load_by,
       agreement_changes_on: history.agreement.first_change(offer.ready_on, offer.load_by),
+      passing: history.ids_of(offer.passing),
     }
   })
 

@@ -5,6 +5,7 @@ import time { Date }
 import ./agreement { Agreement, Terms }
 import ./books { Movement, Problem }
 import ./ledger { Ledger, Seat, has_only_produced, is_loaded, is_produced }
+import ./passing { Passes }
 import ./turn { Standing, are_standings, is_next }
 import ./units { Allowance, Barrels, CargoSize, Share, Volume }
 
@@ -58,7 +59,8 @@ pub data Offer {
   ready_on: Date,
   load_by: Date?,
   barrels: CargoSize,
-  lifter: Seat?,  // It's none if nobody is eligible. The oil then stays in the tanks.
+  lifter: Seat?,        // It's none if nobody is eligible. The oil then stays in the tanks.
+  passing: List<Seat>,  // on `ready_on`
   standings: List<Standing>,
   before: ProofOnly<Ledger>,  // the forecast's ledger when the cargo is ready
   after: ProofOnly<Ledger>,   // and once it has been loaded, or left
@@ -77,18 +79,31 @@ pub type Schedule {
 pub fn plan(
   take ledger: Ledger,
   agreement: Agreement,
+  passes: Passes,
   outlook: Outlook,
   today: Date,
   last_day: Date,
 ) -> Schedule {
   require outlook.outflows.all(outflow => outflow.day <= today)
-  spec basis = Basis { recorded: old ledger, outlook, today }
+  spec basis = Basis { recorded: old ledger, passes, outlook, today }
 
-  // Each cargo goes to the eligible partner furthest behind, by the shares and terms of its day,
-  // and by the recorded positions as the earlier offers have moved them.
+  // Each cargo goes to the eligible partner furthest behind, by the shares, passes and terms of its
+  // day, and by the recorded positions as the earlier offers have moved them.
   claim if succeeds {
     are_chained(old ledger, result.offers)
-      and every offer in result.offers { offer.follows(agreement) }
+      and every offer in result.offers { offer.follows(agreement, passes) }
+  }
+
+  // No cargo goes to a partner on a day that it has passed.
+  claim if succeeds {
+    every offer in result.offers {
+      if offer.lifter is some(seat) { not passes.is_passing(seat, offer.ready_on) }
+    }
+  }
+
+  // A cargo that's waiting for a taker is offered afresh, by each day's own passes.
+  claim before Schedule.offer_cargoes(_, _, _, passing, _, day, _) {
+    passes.are_passing(passing, day)
   }
 
   // Each day's oil is divided by that day's shares.
@@ -149,9 +164,10 @@ pub fn plan(
     if day < today { continue }
 
     terms = agreement.terms_on(day) else fail Problem.no_terms(day)
-    schedule.offer_cargoes(edit ledger, shares, terms, day, outlook)
+    passing = passes.on(day)
+    schedule.offer_cargoes(edit ledger, shares, passing, terms, day, outlook)
     spec offered = Progress { schedule, ledger }
-    proof offering_keeps_plan(basis, agreement, filled, offered, shares, terms, day)
+    proof offering_keeps_plan(basis, agreement, filled, offered, shares, passing, terms, day)
     if schedule.offers.size >= max_offers {
       schedule.through = day
       break
@@ -192,6 +208,7 @@ fn Schedule.offer_cargoes(
   edit self,
   edit ledger: Ledger,
   shares: [Share],
+  passing: [Seat],
   terms: Terms,
   day: Date,
   outlook: Outlook,
@@ -201,7 +218,7 @@ fn Schedule.offer_cargoes(
   // A whole cargo is only left in the tanks if nobody may take it, or the schedule ends here.
   claim ledger.stock < terms.cargo_size
     or @offers.size >= max_offers
-    or turn.next_lifter(ledger, shares, [], terms.limit_ahead, terms.cargo_size) is none
+    or turn.next_lifter(ledger, shares, passing, terms.limit_ahead, terms.cargo_size) is none
 
   // If nobody may, the schedule says so.
   claim ledger.stock < terms.cargo_size
@@ -209,16 +226,24 @@ fn Schedule.offer_cargoes(
     or (@offers.last() is some(last) and last.lifter is none)
 
   spec was = Progress { schedule: old self, ledger: old ledger }
-  claim has_offered(was, Progress { schedule: self, ledger }, shares, terms, day, outlook)
+  claim has_offered(was, Progress { schedule: self, ledger }, shares, passing, terms, day, outlook)
 
   barrels = terms.cargo_size
   while ledger.stock >= barrels and @offers.size < max_offers {
-    invariant has_offered(was, Progress { schedule: self, ledger }, shares, terms, day, outlook)
+    invariant has_offered(
+      was,
+      Progress { schedule: self, ledger },
+      shares,
+      passing,
+      terms,
+      day,
+      outlook,
+    )
 
     spec before = ledger
-    standings = turn.standings(ledger, shares, [], terms.limit_ahead, barrels)
+    standings = turn.standings(ledger, shares, passing, terms.limit_ahead, barrels)
     load_by = outlook.load_by(day, ledger.stock)
-    lifter = turn.load_next(edit ledger, shares, [], terms.limit_ahead, barrels)
+    lifter = turn.load_next(edit ledger, shares, passing, terms.limit_ahead, barrels)
 
     // A cargo that nobody can take is listed once, and not on each day that it waits.
     was_stalled = @offers.last() is some(last) and last.lifter is none
@@ -228,6 +253,7 @@ fn Schedule.offer_cargoes(
         load_by,
         barrels,
         lifter,
+        passing,
         standings,
         before: proof_only(before),
         after: proof_only(ledger),

@@ -3,7 +3,7 @@
 part of schedule
 
 // What a schedule is made from.
-spec data Basis { recorded: Ledger, outlook: Outlook, today: Date }
+spec data Basis { recorded: Ledger, passes: Passes, outlook: Outlook, today: Date }
 
 // ## Whom the cargoes go to
 
@@ -13,8 +13,8 @@ pub spec fn Offer.is_in_turn(self, shares: [Share], terms: Terms) -> Bool {
   @barrels == terms.cargo_size
     and @barrels <= @before.stock
     and shares.size == @before.holdings.size
-    and is_next(@before, shares, [], terms.limit_ahead, @barrels, @lifter)
-    and are_standings(@before, shares, [], terms.limit_ahead, @barrels, @standings)
+    and is_next(@before, shares, @passing, terms.limit_ahead, @barrels, @lifter)
+    and are_standings(@before, shares, @passing, terms.limit_ahead, @barrels, @standings)
     and if @lifter is some(seat) {
       is_loaded(@before, seat, @barrels, @after)
     } else {
@@ -22,9 +22,10 @@ pub spec fn Offer.is_in_turn(self, shares: [Share], terms: Terms) -> Bool {
     }
 }
 
-spec fn Offer.follows(self, agreement: Agreement) -> Bool {
+spec fn Offer.follows(self, agreement: Agreement, passes: Passes) -> Bool {
   agreement.shares_on(@ready_on) is some(shares)
     and agreement.terms_on(@ready_on) is some(terms)
+    and passes.are_passing(@passing, @ready_on)
     and @is_in_turn(shares, terms)
 }
 

@@ -7,7 +7,7 @@ import server/db { Tx }
 import server/http
 import server/verbs { Verbs }
 import ./access { StatementReader }
-import ./agreement { Agreement, Terms }
+import ./agreement { Terms }
 import ./books { Cargo }
 import ./ledger { Seat }
 import ./records { Records }
@@ -48,14 +48,15 @@ fn show_statement(reader: StatementReader, edit tx: Tx, query: StatementQuery) -
   today = units.today()
   outlook = schedule.outlook_from(history.movements, tanks.capacity(edit tx), today)
   ledger = history.ledger_on(today)
-  planned = history.schedule(ledger, outlook, today, schedule.max_days)
+  passes = records.load_passes(edit tx, history.partners)
+  planned = history.schedule(ledger, passes, outlook, today, schedule.max_days)
   terms = history.agreement.terms_on(today) else panic("there's no schedule without terms")
 
   figures = reports.figures_of(history, ledger, today, seat)
   own_offer = planned.offers.find_where(offer => offer.lifter == seat)
   earlier = planned.offers[..own_offer else planned.offers.size]
   waits_for = earlier.map(offer => wait_for(history, offer, seat))
-  turn = own_offer.map(at => turn_at(planned, history.agreement, at, seat))
+  turn = own_offer.map(at => turn_at(planned, history, at, seat))
 
   Statement {
     on: today,
@@ -95,6 +96,7 @@ data Turn {
   ready_on: Date,
   load_by: Date?,
   agreement_changes_on: Date?,
+  passing: List<Int>,
   barrels: Barrels,
   position_before: Barrels,
   position_after: Barrels,
@@ -102,13 +104,14 @@ data Turn {
 
 Turn is Json { writes_null = true }
 
-fn turn_at(planned: Schedule, agreement: Agreement, at: Size, seat: Seat) -> Turn {
+fn turn_at(planned: Schedule, history: Records, at: Size, seat: Seat) -> Turn {
   offer = planned.offers[at]
   Turn {
     place: planned.offers[..=at].count(each => each.lifter is not none),
     ready_on: offer.ready_on,
     load_by: offer.load_by,
-    agreement_changes_on: agreement.first_change(offer.ready_on, offer.load_by),
+    agreement_changes_on: history.agreement.first_change(offer.ready_on, offer.load_by),
+    passing: history.ids_of(offer.passing),
     barrels: offer.barrels,
     position_before: offer.standings[seat].position,
     position_after: offer.standings[seat].position_after,
@@ -181,7 +184,7 @@ pub proof fn reasons_are_true(
       and (offer.before.holdings[lifter].produced > holding.produced or lifter < seat)
     :over_limit => wait.position_if_taken > terms.limit_ahead
     :no_share => shares[seat] == 0 and holding.untaken() < offer.barrels
-    :passed => false  // The schedule doesn't follow passes yet.
+    :passed => offer.passing.has(seat) and wait.position_if_taken <= terms.limit_ahead
   }
 }
 

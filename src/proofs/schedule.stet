@@ -17,7 +17,7 @@ spec fn Basis.is_planned(self, agreement: Agreement, now: Progress, last: Int) -
     and every offer in schedule.offers {
       @today <= offer.ready_on
         and offer.ready_on.day_number() <= last
-        and offer.follows(agreement)
+        and offer.follows(agreement, @passes)
         and @could_hold(offer.before, offer.ready_on.day_number())
         and offer.has_true_deadline(@outlook)
     }
@@ -46,6 +46,7 @@ spec fn has_offered(
   was: Progress,
   now: Progress,
   shares: [Share],
+  passing: [Seat],
   terms: Terms,
   day: Date,
   outlook: Outlook,
@@ -62,6 +63,7 @@ spec fn has_offered(
     and every at in earlier.size..offers.size {
       offer = offers[at]
       offer.ready_on == day
+        and offer.passing == passing
         and offer.is_in_turn(shares, terms)
         and offer.has_true_deadline(outlook)
         and offer.before.stock <= was.ledger.stock
@@ -99,6 +101,7 @@ proof fn offering_keeps_plan(
   was: Progress,
   now: Progress,
   shares: [Share],
+  passing: [Seat],
   terms: Terms,
   day: Date,
 ) {
@@ -107,9 +110,9 @@ proof fn offering_keeps_plan(
   spec offers = now.schedule.offers
 
   require agreement.shares_on(day) is some(in_force) and in_force == shares
-  require agreement.terms_on(day) == terms
+  require agreement.terms_on(day) == terms and basis.passes.are_passing(passing, day)
   require basis.today <= day and basis.is_planned(agreement, was, number)
-  require has_offered(was, now, shares, terms, day, basis.outlook)
+  require has_offered(was, now, shares, passing, terms, day, basis.outlook)
 
   claim basis.is_planned(agreement, now, number)
 
