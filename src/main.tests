@@ -648,7 +648,7 @@ test "the schedule gives each cargo a partner and a window" {
     planned = running_venture().lawyer.get("/schedule?days=10")
     expect column(planned, "cargoes", "partner_id") == "1 2 3 1"
     expect planned.json_at("cargoes.0")
-      == `{"partner_id":1,"name":"Abia","barrels":600.00,"ready_on":"2027-03-02","load_by":"2027-03-04","agreement_changes_on":null,"passing":[]}`
+      == `{"partner_id":1,"name":"Abia","barrels":600.00,"ready_on":"2027-03-02","load_by":"2027-03-04","agreement_changes_on":null,"passing":[],"turn_lost_on":null}`
     expect planned.text_at("through") == "2027-03-11"
     expect planned.json_at("tanks_full_on") == "null"
   })
@@ -1014,7 +1014,7 @@ test "a cargo and a statement warn of a limit that drops before the ship has to 
     expect warnings(before) == dates([none, none])
     for planned in [venture.schedule(), venture.lawyer.get("/schedule?days=0")] {
       expect planned.json_at("cargoes.0")
-        == `{"partner_id":1,"name":"Abia","barrels":950000.00,"ready_on":"2027-03-01","load_by":"2027-03-14","agreement_changes_on":"2027-03-04","passing":[]}`
+        == `{"partner_id":1,"name":"Abia","barrels":950000.00,"ready_on":"2027-03-01","load_by":"2027-03-14","agreement_changes_on":"2027-03-04","passing":[],"turn_lost_on":null}`
     }
 
     // The warning reserves nothing.
@@ -1365,6 +1365,70 @@ test "a pass is accepted even if the tanks will then fill, and the schedule says
     // The limit is the reason that's given first.
     _ = pass(2, 0, 0)
     expect venture.statement(2).text_at("waits_for.0.reason") == "over_limit"
+  })
+}
+
+test "a partner that steps in is told when the other's passes end, or its own begins" {
+  with_server(() => {
+    venture = venture_with_a_cargo_ready()
+    first = pass(1, 0, 9)
+    expect venture.cargoes("turn_lost_on") == dates([10, 10, none])
+    expect venture.statement(2).text_at("summary")
+      == "Bonny is level. Its turn is cargo 1 in the schedule, ready on 2027-03-01. No eligible partner is further behind. Because of a pass, this turn may be lost on 2027-03-11."
+
+    expect send_pass(venture.lawyer, 1, 10, 13).status() == 201
+    expect venture.cargoes("turn_lost_on") == dates([none, 14, none])
+
+    id = venture.ship(2).int_at("id")
+    venture.withdraw_pass(first)
+    expect venture.correct(id, 940_000).status() == 201
+    expect venture.lawyer.get("/schedule?days=14").json_at("cargoes.0")
+      == `{"partner_id":1,"name":"Abia","barrels":950000.00,"ready_on":"2027-03-07","load_by":"2027-03-20","agreement_changes_on":null,"passing":[],"turn_lost_on":"2027-03-11"}`
+  })
+}
+
+test "a summary warns of a pass before the agreement, and an endless window of any later day" {
+  with_server(() => {
+    venture = venture_with_a_cargo_ready()
+    _ = pass(1, 0, 9)
+    expect venture.agree("{date(4)}", 900_000, 950_000).status() == 201
+    statement = venture.statement(2)
+    expect statement.json_at("turn.turn_lost_on") == dates([10])
+    expect statement.json_at("turn.agreement_changes_on") == dates([4])
+    expect statement.text_at("summary").ends_with(
+      "behind. Because of a pass, this turn may be lost on 2027-03-11. The agreement changes on 2027-03-05, so a ship that loads from then on is judged afresh."
+    )
+
+    _ = pass(1, 10, 400)
+    shut_down = venture.lawyer.get("/schedule?days=0&daily_production=0")
+    expect column(shut_down, "cargoes", "partner_id") == "2"
+    expect column(shut_down, "cargoes", "load_by") == "null"
+    expect column(shut_down, "cargoes", "turn_lost_on") == dates([401])
+  })
+}
+
+test "a turn isn't lost to a partner that wouldn't have had the cargo anyway" {
+  with_server(() => {
+    venture = venture_with_a_cargo_ready()
+    _ = pass(3, 0, 2)  // It's behind Bonny in the line.
+    _ = pass(1, 0, 12)
+    expect venture.statement(2).json_at("turn.turn_lost_on") == dates([13])
+    expect venture.statement(2).json_at("turn.load_by") == dates([13])
+
+    // Abia sells up, and has too little oil left for a cargo.
+    expect venture.own("{date(0)}", [(2, 60), (3, 40)]).status() == 201
+    expect venture.statement(2).json_at("turn.passing") == "[1,3]"
+    expect venture.statement(2).json_at("turn.turn_lost_on") == "null"
+  })
+}
+
+test "of two partners that stood aside, the first to come back may take the turn" {
+  with_server(() => {
+    venture = venture_with_a_cargo_ready()
+    _ = pass(1, 0, 9)
+    for (from, through) in [(6, 8), (3, 4), (0, 2)] { _ = pass(2, from, through) }
+    expect venture.statement(3).json_at("turn.ready_on") == dates([0])
+    expect venture.statement(3).json_at("turn.turn_lost_on") == dates([5])
   })
 }
 

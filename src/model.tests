@@ -351,6 +351,25 @@ fn Model.changes_on(self, ready: Ready, daily: Int) -> Date? {
   none
 }
 
+// Tries each day of the window. One that has no end is tried until every pass is over.
+fn Model.lost_on(self, ready: Ready, daily: Int) -> Date? {
+  lifter = try ready.lifter
+  would_have_had = ready.passing.filter(partner => {
+    others = ready.passing.filter(other => other != partner)
+    ready.books.next(ready.deal.cargo, ready.shares, ready.deal.limit, others) == partner
+  })
+
+  last_passed = try @passes.flat_map(pass => pass.days).max()
+  for day in ready.day + 1..=(@load_by(ready, daily) else (last_passed + 1)) {
+    passing = @passing(day)
+    if passing.has(lifter) or would_have_had.any(partner => not passing.has(partner)) {
+      return date(day)
+    }
+  }
+
+  none
+}
+
 pub data Forecast is Json {
   through: Date,
   daily_production: Barrels,
@@ -367,6 +386,7 @@ data PlannedCargo {
   load_by: Date?,
   agreement_changes_on: Date?,
   passing: List<Int>,
+  turn_lost_on: Date?,
 }
 
 pub fn Model.forecast(self, days: Int, daily: Int?) -> Forecast {
@@ -381,6 +401,7 @@ pub fn Model.forecast(self, days: Int, daily: Int?) -> Forecast {
       load_by: @load_by(ready, run.daily).map(day => date(day)),
       agreement_changes_on: @changes_on(ready, run.daily),
       passing: ids(ready.passing),
+      turn_lost_on: @lost_on(ready, run.daily),
     }),
     nobody_eligible_on: run.ready
       .first_where(ready => ready.lifter is none)
@@ -409,6 +430,7 @@ data Turn {
   load_by: Date?,
   agreement_changes_on: Date?,
   passing: List<Int>,
+  turn_lost_on: Date?,
   barrels: Barrels,
   position_before: Barrels,
   position_after: Barrels,
@@ -484,6 +506,7 @@ pub fn Model.statement(self, partner: Int) -> Statement {
       load_by: @load_by(ready, run.daily).map(day => date(day)),
       agreement_changes_on: @changes_on(ready, run.daily),
       passing: ids(ready.passing),
+      turn_lost_on: @lost_on(ready, run.daily),
       barrels: amount(ready.deal.cargo),
       position_before: amount(ready.books.accounts[partner].ahead),
       position_after: amount(ready.books.ahead_after(partner, ready.deal.cargo)),

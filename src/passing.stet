@@ -1,4 +1,4 @@
-// Which partners are passing on a given day.
+// Which partners are passing on a given day, and when each begins or stops.
 import sql { Row }
 import time { Date }
 import ./ledger { Seat }
@@ -16,7 +16,27 @@ fn Pass.covers(self, day: Date) -> Bool {
   @from <= day <= @through
 }
 
-pub data Passes { by_seat: List<List<Pass>> }
+// The first day after those that it covers.
+fn Pass.end(self) -> Date {
+  over = @through.plus_days(1) else panic("a pass ends by 2199")
+  min(over, @withdrawn_on else over)
+}
+
+pub type Passes { by_seat: List<List<Pass>> }
+  claim every own in @by_seat { is_in_order(own) }
+
+spec fn is_in_order(own: [Pass]) -> Bool {
+  every later in 0..own.size {
+    every earlier in 0..later { own[earlier].from <= own[later].from }
+  }
+}
+
+pub fn Passes.new(by_seat: [List<Pass>]) -> Passes {
+  claim result.by_seat.size == by_seat.size
+  claim every seat, own in by_seat { is_permutation(result.by_seat[seat], own) }
+
+  Passes { by_seat: by_seat.map(own => own.sorted_by(pass => pass.from)) }
+}
 
 pub spec fn Passes.is_passing(self, seat: Int, day: Date) -> Bool {
   0 <= seat < @by_seat.size and any pass in @by_seat[seat] {
@@ -39,4 +59,30 @@ pub fn Passes.on(self, day: Date) -> List<Seat> {
   }
 
   seats
+}
+
+// Finds the first day, from `start` on, that the seat is passing.
+pub fn Passes.first_passed(self, seat: Seat, start: Date) -> Date? {
+  claim if result is some(first) { start <= first and @is_passing(seat, first) }
+  claim every day: Date {
+    if start <= day and @is_passing(seat, day) { result is some(first) and first <= day }
+  }
+
+  next = try @by_seat[seat].first_where(pass => pass.covers(max(pass.from, start)))
+  max(next.from, start)
+}
+
+// Finds the first day, from `start` on, that the seat isn't passing.
+pub fn Passes.first_free(self, seat: Seat, start: Date) -> Date {
+  claim start <= result and not @is_passing(seat, result)
+  claim every day: Date {
+    if start <= day < result { @is_passing(seat, day) }
+  }
+
+  var free = start
+  for pass in @by_seat[seat] {
+    if pass.covers(free) { free = pass.end() }
+  }
+
+  free
 }

@@ -170,7 +170,7 @@ pub fn load_passes(edit tx: Tx, partners: [Partner]) -> Passes {
     tx.all<PassRow>("select partner_id, first_day, last_day, withdrawn_on from {access.passes()}")
   var by_seat = List.filled(partners.size, List<Pass>())
   for row in rows { by_seat[seat_of(partners, row.partner_id)].push(row.pass) }
-  Passes { by_seat }
+  Passes(by_seat)
 }
 
 data MovementRow is Row {

@@ -84,6 +84,7 @@ data PlannedCargo {
   load_by: Date?,
   agreement_changes_on: Date?,
   passing: List<Int>,
+  turn_lost_on: Date?,
 }
 
 Forecast is Json { writes_null = true }
@@ -117,6 +118,7 @@ fn show_schedule(_: SignedIn<Text>, edit tx: Tx, query: ScheduleQuery) -> Foreca
       load_by: offer.load_by,
       agreement_changes_on: history.agreement.first_change(offer.ready_on, offer.load_by),
       passing: history.ids_of(offer.passing),
+      turn_lost_on: offer.turn_lost_on(passes),
     }
   })
 

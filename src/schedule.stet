@@ -66,6 +66,22 @@ pub data Offer {
   after: ProofOnly<Ledger>,   // and once it has been loaded, or left
 }
 
+// Finds the first day of the window on which the lifter is passing, or a partner that would have
+// had the cargo but for its own pass no longer is.
+pub fn Offer.turn_lost_on(self, passes: Passes) -> Date? {
+  lifter = try @lifter
+  stood_aside = @standings.filter(other => {
+    other.bar == :passed and other.priority() < @standings[lifter].priority()
+  })
+
+  next_day = try @ready_on.plus_days(1)
+  var days = stood_aside.map(other => passes.first_free(other.seat, next_day))
+  if passes.first_passed(lifter, next_day) is some(day) { days.push(day) }
+
+  first = try days.min()
+  if first <= (@load_by else first) { first } else { none }
+}
+
 pub type Schedule {
   pub readonly offers: List<Offer> = [],
   pub readonly through: Date,

@@ -22,7 +22,7 @@ fn march_plan(
   today: Int = 2,
 ) -> Schedule {
   outlook = Outlook { capacity, daily_production, reported_through: march(1) }
-  plan(Ledger(3), agreement, Passes { by_seat: [[], [], []] }, outlook, march(today), march(31))
+  plan(Ledger(3), agreement, Passes([[], [], []]), outlook, march(today), march(31))
 }
 
 fn Schedule.lifters(self) -> List<Seat> { @offers.filter_map(offer => offer.lifter) }

@@ -10,6 +10,7 @@ import ./access { StatementReader }
 import ./agreement { Terms }
 import ./books { Cargo }
 import ./ledger { Seat }
+import ./passing { Passes }
 import ./records { Records }
 import ./reports { Figures }
 import ./schedule { Offer, Schedule }
@@ -56,7 +57,7 @@ fn show_statement(reader: StatementReader, edit tx: Tx, query: StatementQuery) -
   own_offer = planned.offers.find_where(offer => offer.lifter == seat)
   earlier = planned.offers[..own_offer else planned.offers.size]
   waits_for = earlier.map(offer => wait_for(history, offer, seat))
-  turn = own_offer.map(at => turn_at(planned, history, at, seat))
+  turn = own_offer.map(at => turn_at(planned, history, passes, at, seat))
 
   Statement {
     on: today,
@@ -97,6 +98,7 @@ data Turn {
   load_by: Date?,
   agreement_changes_on: Date?,
   passing: List<Int>,
+  turn_lost_on: Date?,
   barrels: Barrels,
   position_before: Barrels,
   position_after: Barrels,
@@ -104,7 +106,7 @@ data Turn {
 
 Turn is Json { writes_null = true }
 
-fn turn_at(planned: Schedule, history: Records, at: Size, seat: Seat) -> Turn {
+fn turn_at(planned: Schedule, history: Records, passes: Passes, at: Size, seat: Seat) -> Turn {
   offer = planned.offers[at]
   Turn {
     place: planned.offers[..=at].count(each => each.lifter is not none),
@@ -112,6 +114,7 @@ fn turn_at(planned: Schedule, history: Records, at: Size, seat: Seat) -> Turn {
     load_by: offer.load_by,
     agreement_changes_on: history.agreement.first_change(offer.ready_on, offer.load_by),
     passing: history.ids_of(offer.passing),
+    turn_lost_on: offer.turn_lost_on(passes),
     barrels: offer.barrels,
     position_before: offer.standings[seat].position,
     position_after: offer.standings[seat].position_after,
@@ -209,13 +212,18 @@ fn summarize(figures: Figures, turn: Turn?, waits_for: [Wait], through: Date) ->
     "The tanks won't hold a whole cargo by then."
   }
 
-  warning = match turn?.agreement_changes_on {
+  pass_warning = match turn?.turn_lost_on {
+    some(day) => " Because of a pass, this turn may be lost on {day}."
+    none => ""
+  }
+
+  agreement_warning = match turn?.agreement_changes_on {
     some(day) =>
       " The agreement changes on {day}, so a ship that loads from then on is judged afresh."
     none => ""
   }
 
-  "{figures.name} is {standing}. {when} {why}{warning}"
+  "{figures.name} is {standing}. {when} {why}{pass_warning}{agreement_warning}"
 }
 
 // ## How the position came about

@@ -90,7 +90,9 @@ pub spec fn are_standings(
 ) -> Bool {
   shown.size == shares.size and every seat, standing in shown {
     holding = ledger.holdings[seat]
-    standing.position == holding.loaded - holding.supplied
+    standing.seat == seat
+      and standing.produced == holding.produced
+      and standing.position == holding.loaded - holding.supplied
       and standing.position_after == standing.position + cargo - ledger.part_of(cargo, seat)
       and match standing.bar {
         none => is_eligible(ledger, shares, passing, limit, cargo, seat)
