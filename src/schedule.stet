@@ -66,20 +66,43 @@ pub data Offer {
   after: ProofOnly<Ledger>,   // and once it has been loaded, or left
 }
 
-// Finds the first day of the window on which the lifter is passing, or a partner that would have
-// had the cargo but for its own pass no longer is.
+// Whether another partner only has the cargo because `seat` is passing.
+fn Offer.has_stood_aside(self, seat: Seat) -> Bool {
+  claim result == @shows_aside(seat)
+
+  @lifter is some(lifter)
+    and @standings[seat].bar == :passed
+    and @standings[seat].priority() < @standings[lifter].priority()
+}
+
+// Finds the first day of the window on which the lifter is passing, or a partner that stood aside
+// no longer is.
 pub fn Offer.turn_lost_on(self, passes: Passes) -> Date? {
-  lifter = try @lifter
-  stood_aside = @standings.filter(other => {
-    other.bar == :passed and other.priority() < @standings[lifter].priority()
-  })
+  claim if result is some(day) {
+    @ready_on < day <= (@load_by else day) and @is_lost_on(passes, @standings.size, day)
+  }
+
+  claim every day: Date {
+    if @ready_on < day <= (@load_by else day) and @is_lost_on(passes, @standings.size, day) {
+      result is some(lost) and lost <= day
+    }
+  }
 
   next_day = try @ready_on.plus_days(1)
-  var days = stood_aside.map(other => passes.first_free(other.seat, next_day))
-  if passes.first_passed(lifter, next_day) is some(day) { days.push(day) }
+  var first = passes.first_passed(try @lifter, next_day)
+  for seat in 0..@standings.size {
+    invariant if first is some(day) { next_day <= day and @is_lost_on(passes, seat, day) }
+    invariant every day: Date {
+      if next_day <= day and @is_lost_on(passes, seat, day) { first is some(lost) and lost <= day }
+    }
 
-  first = try days.min()
-  if first <= (@load_by else first) { first } else { none }
+    if not @has_stood_aside(seat) { continue }
+    back = passes.first_free(seat, next_day)
+    first = min(back, first else back)
+  }
+
+  day = try first
+  if day <= (@load_by else day) { day } else { none }
 }
 
 pub type Schedule {
@@ -190,6 +213,7 @@ pub fn plan(
     }
   }
 
+  proof lifters_are_not_passing(schedule.offers, agreement, passes)
   schedule
 }
 

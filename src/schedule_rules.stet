@@ -41,6 +41,43 @@ spec fn are_chained(start: Ledger, offers: [Offer]) -> Bool {
   }
 }
 
+// ## How long a turn lasts
+
+// Whether the cargo would have gone to `seat`, if only the others had been passing.
+spec fn Offer.was_passed_up_by(self, shares: [Share], terms: Terms, seat: Seat) -> Bool {
+  others = @passing.filter(other => other != seat)
+  @passing.has(seat) and is_next(@before, shares, others, terms.limit_ahead, @barrels, seat)
+}
+
+// Whether the lifter is passing on `day`, or a partner that passed up the cargo no longer is.
+spec fn Offer.is_at_risk(self, shares: [Share], passes: Passes, terms: Terms, day: Date) -> Bool {
+  @lifter is some(lifter)
+    and @ready_on < day <= (@load_by else day)
+    and (passes.is_passing(lifter, day) or any seat in 0..shares.size {
+      @was_passed_up_by(shares, terms, seat) and not passes.is_passing(seat, day)
+    })
+}
+
+// `turn_lost_on` is the first such day, for any offer that `plan` can make.
+pub proof fn a_lost_turn_is_foretold(offer: Offer, shares: [Share], passes: Passes, terms: Terms) {
+  require offer.is_in_turn(shares, terms)
+
+  claim if offer.turn_lost_on(passes) is some(day) { offer.is_at_risk(shares, passes, terms, day) }
+  claim every day: Date {
+    if offer.turn_lost_on(passes) returns lost_on {
+      if offer.is_at_risk(shares, passes, terms, day) { lost_on is some(first) and first <= day }
+    }
+  }
+
+  prove every day: Date {
+    offer.is_at_risk(shares, passes, terms, day)
+      == (offer.ready_on < day <= (offer.load_by else day)
+        and offer.is_lost_on(passes, offer.standings.size, day))
+  } by {
+    standings_show_the_risk(offer, shares, passes, terms, day)
+  }
+}
+
 // ## How full the tanks are
 
 // The forecast begins at the last report, since the days after that have oil too.

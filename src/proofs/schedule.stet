@@ -1,4 +1,4 @@
-// Why each day of `plan` keeps its claims.
+// Why each day of `plan` keeps its claims, and why `turn_lost_on` finds the right day.
 part of schedule
 
 // The forecast partway through.
@@ -128,6 +128,13 @@ proof fn offering_keeps_plan(
   }
 }
 
+proof fn lifters_are_not_passing(offers: [Offer], agreement: Agreement, passes: Passes) {
+  require every offer in offers { offer.follows(agreement, passes) }
+  claim every offer in offers {
+    if offer.lifter is some(seat) { not passes.is_passing(seat, offer.ready_on) }
+  }
+}
+
 proof fn outflows_leave(basis: Basis, day: Int) {
   require basis.outlook.outflows.all(outflow => outflow.day <= basis.today)
   claim basis.outlook.still_there(day) <= basis.outlook.still_there(day - 1)
@@ -143,4 +150,48 @@ proof fn later_offers_ship_later(earlier: [Offer], offers: [Offer], day: Int) {
   require earlier.size <= offers.size and offers[..earlier.size] == earlier
   require every at in earlier.size..offers.size { offers[at].ready_on.day_number() >= day }
   claim shipped_before(offers, day) == shipped_before(earlier, day)
+}
+
+// ## How long a turn lasts
+
+// What `has_stood_aside` returns.
+spec fn Offer.shows_aside(self, seat: Int) -> Bool {
+  @lifter is some(lifter)
+    and @standings.get(lifter) is some(own)
+    and @standings.get(seat) is some(other)
+    and other.bar == :passed
+    and (other.position, own.produced, other.seat) < (own.position, other.produced, own.seat)
+}
+
+// What `turn_lost_on` looks for, among the lifter and the first `seats` partners.
+spec fn Offer.is_lost_on(self, passes: Passes, seats: Int, day: Date) -> Bool {
+  @lifter is some(lifter)
+    and (passes.is_passing(lifter, day)
+      or any seat in 0..seats { @shows_aside(seat) and not passes.is_passing(seat, day) })
+}
+
+proof fn standings_show_who_passed_up(offer: Offer, shares: [Share], terms: Terms, seat: Seat) {
+  require offer.is_in_turn(shares, terms) and seat < shares.size
+  claim offer.shows_aside(seat)
+    == (offer.lifter is not none and offer.was_passed_up_by(shares, terms, seat))
+}
+
+proof fn standings_show_the_risk(
+  offer: Offer,
+  shares: [Share],
+  passes: Passes,
+  terms: Terms,
+  day: Date,
+) {
+  require offer.is_in_turn(shares, terms)
+  claim offer.is_at_risk(shares, passes, terms, day)
+    == (offer.ready_on < day <= (offer.load_by else day)
+      and offer.is_lost_on(passes, offer.standings.size, day))
+
+  prove every seat in 0..shares.size {
+    offer.shows_aside(seat)
+      == (offer.lifter is not none and offer.was_passed_up_by(shares, terms, seat))
+  } by {
+    standings_show_who_passed_up(offer, shares, terms, seat)
+  }
 }
