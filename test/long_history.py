@@ -1,6 +1,6 @@
 #!/usr/bin/env python3
 """Runs the built server on 50 years of daily records for 20 partners, with the largest figures that
-it accepts, and has several terminals claim one turn at once."""
+it accepts and 5,000 passes, and has several callers claim one turn, or pass one day, at once."""
 import datetime
 import json
 import os
@@ -15,6 +15,7 @@ ADMIN = "the-admin-token-for-this-script"
 PARTNERS = 20
 DAYS = 50 * 365
 LARGEST = 10_000_000
+PASSES = 5000
 YESTERDAY = datetime.datetime.now(datetime.timezone.utc).date() - datetime.timedelta(days=1)
 FIRST_DAY = YESTERDAY - datetime.timedelta(days=DAYS)
 
@@ -138,6 +139,46 @@ def check_busy_terminal(terminal):
     assert statuses == [201] * 16, statuses
 
 
+# The partner furthest behind passes a day at a time, and the latest is entered first. So each of
+# 1,000 cargoes has to follow the whole run of passes to its end. Each past loading has all the
+# other partners passing.
+def check_many_passes(lawyer, terminal):
+    path = f"/schedule?days=1096&daily_production={LARGEST}"
+    passer = succeed(lawyer, "GET", path)["cargoes"][0]["partner_id"]
+    run_sql(f"""
+        insert into pass (partner_id, first_day, last_day, recorded_by)
+        select {passer}, date '{YESTERDAY}' + n, date '{YESTERDAY}' + n, 2
+        from generate_series({PASSES - 1}, 0, -1) n;
+        update movement
+        set passing = array(select id from partner where id <> partner_id order by id)
+        where kind = 'loading';""")
+    assert len(timed(lawyer, "GET", "/passes")["items"]) == 500
+
+    cargoes = timed(lawyer, "GET", path)["cargoes"]
+    assert [cargo["passing"] for cargo in cargoes] == [[passer]] * 1000
+    assert all(cargo["partner_id"] != passer and cargo["turn_lost_on"] is None for cargo in cargoes)
+    statement = timed(lawyer, "GET", f"/partners/{passer}/statement")
+    assert statement["turn"] is None
+    assert {wait["reason"] for wait in statement["waits_for"]} == {"passed"}
+
+    # At this rate the window outlasts the passes.
+    [cargo] = timed(lawyer, "GET", "/schedule?days=1096&daily_production=10000")["cargoes"]
+    assert cargo["turn_lost_on"] == str(YESTERDAY + datetime.timedelta(days=PASSES))
+
+    loading = {"day": YESTERDAY, "partner_id": cargoes[0]["partner_id"], "barrels": 1000}
+    timed(terminal, "POST", "/loadings", {**loading, "bill_of_lading": "P"})
+
+
+def check_pass_race(lawyer):
+    path, days = "/partners/1/passes", {"from": "2199-01-01", "through": "2199-12-31"}
+    added = timed(lawyer, "POST", path, days)
+    timed(lawyer, "DELETE", f"/passes/{added['id']}")
+    with ThreadPoolExecutor(8) as pool:
+        replies = pool.map(lambda _: call(lawyer, "POST", path, days), range(8))
+    outcomes = sorted((status, reply.get("code")) for status, reply in replies)
+    assert outcomes == [(201, None)] + [(409, "already_passed")] * 7, outcomes
+
+
 # Each of 1,000 cargoes has a window with no end, in which every day has a new price. Only the last
 # day that can be entered changes the limit.
 def check_distant_change(lawyer, terminal):
@@ -164,6 +205,8 @@ try:
     insert_history()
     check_race(terminal, check_routes(lawyer, terminal))
     check_busy_terminal(terminal)
+    check_many_passes(lawyer, terminal)
+    check_pass_race(lawyer)
     check_distant_change(lawyer, terminal)
 finally:
     server.terminate()
