@@ -2,7 +2,7 @@
 
 An HTTP service, on Postgres, that tracks how much jointly produced oil each partner has taken, and decides who is entitled to the next tanker load.
 
-A partner's **position** is the oil that it has loaded, minus its own part of every cargo that anyone has loaded. It's positive if the partner is ahead. The next cargo goes to the partner furthest behind, among those that it wouldn't put past the agreed limit. No balance is stored: each answer is worked out from the records. NOTES.md has the finer rules.
+A partner's **position** is the oil that it has loaded, minus its own part of every cargo that anyone has loaded. It's positive if the partner is ahead. The next cargo goes to the partner furthest behind, among those that haven't passed that day, and that it wouldn't put past the agreed limit. No balance is stored: each answer is worked out from the records. NOTES.md has the finer rules.
 
 ## Running it
 Build it with `stet build`, which writes tmp/main. It needs Postgres 14 or later, and creates its own tables.
@@ -49,11 +49,13 @@ Bodies are JSON. Barrels and US dollars have up to 2 decimal places, and percent
 | `POST /ownership` | lawyer | `effective_on`, and `shares` of `partner_id` and `percent` that add up to 100 |
 | `POST /terms` | lawyer | `effective_on`, `limit_ahead`, `cargo_size`, `settlement_price` |
 | `DELETE /ownership/:id`, `/terms/:id` | lawyer | Withdraws a mistaken entry, which stays on the list |
+| `POST /partners/:id/passes` | that partner, lawyer | `from`, `through`: the days that it has no ship, both included |
+| `DELETE /passes/:id` | lawyer | Withdraws a pass from today on. It stays on the list |
 | `PUT /tanks` | terminal | `capacity` |
 | `POST /production`, `/losses` | terminal | `day`, `barrels` |
 | `POST /loadings` | terminal | `day`, `partner_id`, `barrels`, `bill_of_lading`, `exception?` |
 | `POST /movements/:id/corrections` | terminal | `barrels`, `reason`. Zero cancels a loss or a loading |
-| `GET /partners`, `/ownership`, `/terms`, `/movements`, `/corrections` | any | A page of `items`. Pass its `next` as `after`. `/movements` takes `from?` |
+| `GET /partners`, `/ownership`, `/terms`, `/passes`, `/movements`, `/corrections` | any | A page of `items`. Pass its `next` as `after`. `/movements` takes `from?` |
 | `GET /positions` | any | The stock and each partner's figures, at the end of the day `on?` |
 | `GET /schedule` | any | The cargoes of the next `days?` (90, and at most 1096), at `daily_production?` |
 | `GET /partners/:id/statement` | that partner, lawyer | Its figures, its `turn`, each cargo that it `waits_for` and why, its `settlement` at `price?`, and the `past_cargoes` |
@@ -67,7 +69,25 @@ A cargo's partner is the one entitled on `ready_on`, but a ship is judged on the
 
 An older database may already have skipped days. Until they're all reported, the schedule and statements get 409 `day_skipped`, after their other refusals, with a message that names the earliest. Everything else works meanwhile.
 
-A loading is refused with 409 and the `code` `out_of_turn`, `over_limit`, `no_share` or `out_of_order`, unless it has an `exception` that says what happened. Nothing overrides `not_enough_oil`, `no_owners`, `no_terms` or `already_reported`. A write that's sent again with the same `Idempotency-Key` header is only done once, apart from a request for a token.
+A loading is refused with 409 and the `code` `out_of_turn`, `over_limit`, `no_share`, `passed` or `out_of_order`, unless it has an `exception` that says what happened. Nothing overrides `not_enough_oil`, `no_owners`, `no_terms` or `already_reported`. A write that's sent again with the same `Idempotency-Key` header is only done once, apart from a request for a token.
+
+## Passes
+A partner with no ship can **pass** on some days, so that the next in line can load. It isn't eligible on those days, but it keeps its position, and so its claim to the oil. In the example above, Bonny's cargo is next. Here the lawyers raise the limit so that Abia can take another, and enter a pass for Bonny, as Bonny's own account also could:
+
+```sh
+api "$lawyer" /terms --json '{"effective_on": "'$today'",
+  "limit_ahead": 800000, "cargo_size": 950000, "settlement_price": 78.50}'
+api "$lawyer" /partners/2/passes --json '{"from": "'$today'", "through": "'$(date -d "$today + 9 days" +%F)'"}'
+api "$lawyer" '/schedule?days=14&daily_production=150000'
+```
+
+The cargo that's ready in 6 days is now Abia's, with `passing` [2] and a `turn_lost_on` 10 days from today. Bonny gets the one after it.
+
+- **Entering one** needs no ownership or terms. It gets 400 `past_day` if it begins before today, then 400 `ends_before_start`, and then 409 `already_passed` if it shares a day with another of the partner's that isn't withdrawn. A pass lifts nobody's limit, and it's accepted even if the tanks will then fill, so look at the schedule afterward.
+- **Only a lawyer can withdraw one,** since others charter ships on it. That frees its days from today on, and earlier days stay passed. `GET /passes` gives each one's `id`, `partner_id`, `from` and `through`, and who recorded or withdrew it and when.
+- **A loading** is judged by who was passing on its day, as that stood when it was recorded. No later pass, withdrawal or correction changes who that was, but a loading that's canceled and entered again is a new one. A passing partner's own loading gets `passed`, which comes after `no_share` and `over_limit`, and before `out_of_turn`.
+- **`passing`** has the ids, ascending, of the partners passing for a scheduled cargo, a statement's `turn` or a past cargo. In `waits_for`, the reason `passed` also comes after `no_share` and `over_limit`.
+- **`turn_lost_on`** tells a cargo's partner how long it has. It's the first day after `ready_on`, up to and including `load_by`, on which that partner is passing, or one that would have had the cargo but for its own pass no longer is. It's null if there's no such day. If `load_by` is null any later day counts, and the day may be after the schedule's `through`. A statement's `turn` has it too, and its summary says so, before any sentence that the agreement changes. A pass doesn't count for `agreement_changes_on`.
 
 ## How it's checked
 ### Proved
@@ -81,16 +101,16 @@ These hold for every input on which the calculation finishes. A sum too large fo
 - On the same ledger, new shares can't move a cargo between two partners that are eligible for it either way. They can change who is eligible, as a partner joins or leaves.
 
 **Real loadings**
-- Each is judged by the ledger just before it and the agreement on its day. The verdict names the eligible partner furthest behind, with ties as NOTES.md says, and it has a breach exactly when the lifter was another partner or wasn't eligible for what it took.
-- Without an exception, a loading is only accepted if it's the latest and has no breach. A partner that loads a standard cargo in its turn isn't found in breach, as long as the ledger before it and its day's agreement stay the same. A late or corrected entry can change the verdict.
+- Each is judged by the ledger just before it, the agreement on its day, and the passing partners that were stored with it, none of whom is eligible. The verdict names the eligible partner furthest behind, with ties as NOTES.md says, and it has a breach exactly when the lifter was another partner or wasn't eligible for what it took.
+- Without an exception, a loading is only accepted if it's the latest and has no breach. A partner that loads a standard cargo in its turn isn't found in breach, as long as the ledger before it, its day's agreement and who is passing stay the same. A late or corrected entry can change the verdict.
 
 **The schedule**
-- Each offer is a standard cargo for the eligible partner furthest behind, by its day's shares and terms, and by the recorded positions as the earlier offers have moved them. It has no taker only if nobody is eligible, and it moves nobody ahead to beyond the limit.
+- Each offer is a standard cargo for the eligible partner furthest behind, by its day's shares, passes and terms, and by the recorded positions as the earlier offers have moved them. It has no taker only if nobody is eligible, and it moves nobody ahead to beyond the limit. It never goes to a partner that's passing on its `ready_on`.
 - `tanks_full_on` is the first day that the tanks overflow, if oil comes at the forecast's rate, each loss or loading since the last report leaves on its own day, and each cargo loads on its `ready_on`. It's missing only if they don't overflow by `through`, and then nothing is shut in.
 - The tanks don't first overflow after today, if every cargo has a taker and they have room for a cargo and a day's oil. A day's offers leave a whole cargo in the tanks only if nobody may take it, or the schedule has reached its 1,000 offers.
 - No offer counts on more oil than the forecast gives, or on estimated oil that the tanks had no room for that day. If none is shut in, `load_by` is the last day with room, given that the earlier cargoes have loaded.
 - In the reply, each cargo's `agreement_changes_on` is the first day of its window on which the shares, the limit or the cargo size differ from those on `ready_on`, and is null only if there's none. The same holds for a statement's turn. Leaving out withdrawn entries, and the summary's sentence, are only tested.
-- It covers all the days asked for, unless it reaches 1,000 offers. The calculation is only refused for lack of ownership or terms.
+- An offer's `turn_lost_on` is the first day of its window on which its partner is passing, or one that would have had it but for its own pass no longer is. It's null only if there's no such day. Putting it in the reply and the summary is only tested., unless it reaches 1,000 offers. The calculation is only refused for lack of ownership or terms.
 - No schedule is made, for a statement either, from records that skip a day between two reports. The search for such a day finds the earliest, and only one that was really skipped.
 
 **A statement**
@@ -103,15 +123,16 @@ These hold for every input on which the calculation finishes. A sum too large fo
 ### Checked at run time
 - A write that could spoil the history works through all of it before it commits, and is refused if the tanks would ever give more than they held, or a movement would have no owners or terms. Each such handler is proved to make that check after any write by `execute`, `execute_one` or `must_change`, but a write that was added in another way wouldn't be noticed. A new handler doesn't compile until it's listed in src/main.stet.
 - A production report is checked against all the others before it commits. It's proved to be kept only if it's the first, or next to a reported day, in the records that its transaction read.
-- The database refuses shares that don't add up to 100%, a second production report for a day, and a bill of lading that's repeated exactly.
+- The database refuses shares that don't add up to 100%, a second production report for a day, a bill of lading that's repeated exactly, and two passes of one partner that share a day, unless one is withdrawn.
 
 ### Only tested
-That leaves reading and writing the database, the forecast's rate, finding what has left since the last report, which hundredth goes to whom, registering a partner partway through, that a valid request is accepted, that a bill or a name in another spelling is refused, the rest of the replies, roles, retries and races.
-- **An exact model,** src/model.tests, takes generated steps beside the server: production, losses, loadings of several sizes, exceptions, corrections, withdrawals, new terms and partners, backdating and restarts. Each refusal's code, the positions, the schedule and a statement's figures have to match after every step. It's also run on future shares and terms that replace, repeat and undo each other. A second model, in floats, bounds the rounding.
+That leaves reading and writing the database, storing who was passing with a loading, that a pass or its withdrawal changes no position or recorded verdict, that no partner can pass for another, the forecast's rate, finding what has left since the last report, which hundredth goes to whom, registering a partner partway through, that a valid request is accepted, that a bill or a name in another spelling is refused, the rest of the replies, roles, retries and races.
+- **An exact model,** src/model.tests, takes generated steps beside the server: production, losses, loadings of several sizes, exceptions, corrections, passes, withdrawals, new terms and partners, backdating and restarts. Each refusal's code, the positions, the schedule and a statement's figures have to match after every step. It's also run on future shares and terms that replace, repeat and undo each other, and on passes that meet, overlap and are withdrawn. A second model, in floats, bounds the rounding.
 - **Reports in drawn orders,** on top of an older database's, never open a gap or leave a day's oil out of a schedule. Two first reports are also sent at once.
+- **Passes sent at once** with each other or with a loading, and a withdrawal with a loading, end as if one came first.
 - **Roles** are tried on every route that the server has. A new route fails that test if a role that isn't listed for it can write through it, or if the admin, the terminal or a stranger can read it. No reply to a partner may have another's statement summary. A statement is private, but it's no secret, since any account can read the records that it's worked out from.
 - Generated sequences of requests never get a 500.
-- test/long_history.py runs the built server on 50 years of records for 20 partners, where a request takes about 0.2 s. With a new price entered for every day until 2199, a schedule of 1,000 cargoes takes about 1 s.
+- test/long_history.py runs the built server on 50 years of records for 20 partners, where a request takes about 0.2 s, or up to 0.3 s with 5,000 passes. With a new price entered for every day until 2199, a schedule of 1,000 cargoes takes about 1 s.
 
 ## The code
-The rules use no database: src/ledger.stet, agreement.stet, turn.stet, books.stet, reported.stet and schedule.stet. books_rules.stet and schedule_rules.stet define the terms that the claims use, and src/proofs/ has lemmas. src/records.stet reads the history for them, access.stet says who may do what, and database.stet has the tables. Most of the other files are routes.
+The rules use no database: src/ledger.stet, agreement.stet, passing.stet, turn.stet, books.stet, reported.stet and schedule.stet. books_rules.stet and schedule_rules.stet define the terms that the claims use, and src/proofs/ has lemmas. src/records.stet reads the history for them, access.stet says who may do what, and database.stet has the tables. Most of the other files are routes.
