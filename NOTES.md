@@ -1,10 +1,10 @@
 # Notes
 
 ## Open questions about the spec
-None.
+- **Is it right that a rounded position isn't always the nearest barrel?** `round=barrel` was asked to give each partner its nearest, but those don't always add up to zero, as SPEC.md and rule 1 require. 0.80, −0.40 and −0.40 would be 1, 0 and 0, so one partner would pay for a barrel that nobody is paid for. Rule 1 is kept, so on just such figures some partners get the whole barrel on their other side: here 1, −1 and 0. Two equal positions can then be a barrel apart, and differ from what staff get by hand. Who is moved is our choice, under "Other rules".
 
 ## Rules that must always hold
-1. The amounts by which partners are ahead or behind add up to exactly zero barrels.
+1. The amounts by which partners are ahead or behind add up to exactly zero barrels, even when they're rounded.
 2. The next cargo goes to the eligible partner furthest behind, and never to one that's passing.
 3. A change in ownership affects only oil produced from its effective date onward.
 4. No partner is offered a cargo that would put it further ahead than the agreed limit.
@@ -15,6 +15,8 @@ None.
 9. A cargo's window never spans an entered change of shares, limit or cargo size without saying so.
 10. Entering or withdrawing a pass never changes a position, or the verdict on a loading that's already recorded.
 11. No partner can pass for another.
+12. A rounded position is a whole number, less than one barrel from the exact one.
+13. Rounding never changes whose turn it is.
 
 ## Other rules
 - Oil still in the tanks belongs to somebody, so a partner's *position* is what it has loaded, minus its own part of every cargo that anyone has loaded. The tanks are one mixed pool, so a cargo or a loss is made of each partner's oil in proportion to what each has in them.
@@ -30,7 +32,9 @@ None.
 - A day is Nigeria's (UTC+1). The terminal can't record a day that hasn't begun. Days run from 1950 to 2199.
 - Within a day, production counts first, then losses, and then loadings in the order of entry. So a loading that needs its own day's oil has to wait for that day's report.
 - One entry is at most 10 million barrels, a limit or a capacity a billion, and a price $10,000.
-- A hundredth of a barrel that can't be divided goes to the largest remainder, and then to the partner registered first. Each settlement is rounded by itself, so together they can be a few cents from zero.
+- A hundredth of a barrel that can't be divided goes to the largest remainder, and then to the partner registered first. Each settlement is rounded by itself, so together they can be a few cents from zero. With `round=barrel` they come to exactly zero.
+- If the nearest whole barrels add up to more than zero, the positions that were rounded up the most each go down a barrel, until the sum is zero. If it's less, those that were rounded down the most go up. In a tie, the partner registered first is moved. A statement has the same rounded position as `/positions`.
+- An empty `round=` gets 400 like any other wrong value, though an empty `on` or `price` counts as left out.
 - A tie for a cargo goes to the partner that has produced more so far, and then to the partner registered first.
 - The turn goes by the standard cargo size, or by the whole stock if that's less. If nobody is eligible for that, it goes by the real size. A loading of any size needs the turn, and a partner that's still furthest behind afterward keeps it.
 - A loading that's dated before one already recorded needs an exception.
