@@ -110,7 +110,8 @@ These hold for every input on which the calculation finishes. A sum too large fo
 - The tanks don't first overflow after today, if every cargo has a taker and they have room for a cargo and a day's oil. A day's offers leave a whole cargo in the tanks only if nobody may take it, or the schedule has reached its 1,000 offers.
 - No offer counts on more oil than the forecast gives, or on estimated oil that the tanks had no room for that day. If none is shut in, `load_by` is the last day with room, given that the earlier cargoes have loaded.
 - In the reply, each cargo's `agreement_changes_on` is the first day of its window on which the shares, the limit or the cargo size differ from those on `ready_on`, and is null only if there's none. The same holds for a statement's turn. Leaving out withdrawn entries, and the summary's sentence, are only tested.
-- An offer's `turn_lost_on` is the first day of its window on which its partner is passing, or one that would have had it but for its own pass no longer is. It's null only if there's no such day. Putting it in the reply and the summary is only tested., unless it reaches 1,000 offers. The calculation is only refused for lack of ownership or terms.
+- An offer's `turn_lost_on` is the first day of its window on which its partner is passing, or one that would have had it but for its own pass no longer is. It's null only if there's no such day. Putting it in the reply and the summary is only tested.
+- It covers all the days asked for, unless it reaches 1,000 offers. The calculation is only refused for lack of ownership or terms.
 - No schedule is made, for a statement either, from records that skip a day between two reports. The search for such a day finds the earliest, and only one that was really skipped.
 
 **A statement**
