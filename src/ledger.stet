@@ -38,6 +38,8 @@ pub fn Ledger.new(partners: Size) -> Ledger {
   Ledger { holdings: List.filled(partners, Holding {}) }
 }
 
+pub fn Ledger.positions(self) -> List<Barrels> { @holdings.map(holding => holding.position()) }
+
 // Whether `part` is `weight / whole` of `total`, to within a hundredth of a barrel.
 spec fn is_in_proportion(part: Int, total: Int, weight: Int, whole: Int) -> Bool {
   -whole < part * whole - total * weight < whole

@@ -1,4 +1,3 @@
-fn Ledger.positions(self) -> List<Barrels> { @holdings.map(holding => holding.position()) }
 fn Ledger.in_tanks(self) -> List<Barrels> { @holdings.map(holding => holding.in_tanks()) }
 
 test "a cargo puts its lifter ahead by what the others supplied" {

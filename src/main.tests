@@ -1064,11 +1064,14 @@ test "a replaced or repeated entry brings no warning, but a cargo size that chan
 
 // ## Passes
 
-// The shares are 50%, 30% and 20%, and the tanks hold 1,050,000 barrels of their 3,000,000. A cargo
-// is 950,000.
 fn venture_with_a_cargo_ready(limit: Barrels = 800_000) -> Venture {
-  venture = new_venture()
-  expect venture.own("{date(-30)}", [(1, 50), (2, 30), (3, 20)]).status() == 201
+  venture_shared_as([(1, 50), (2, 30), (3, 20)], limit)
+}
+
+// The tanks hold 1,050,000 barrels of their 3,000,000. A cargo is 950,000.
+fn venture_shared_as(shares: [(Int, units.Percent)], limit: Barrels = 800_000) -> Venture {
+  venture = new_venture(shares.size)
+  expect venture.own("{date(-30)}", shares).status() == 201
   expect venture.agree("{date(-30)}", limit, 950_000).status() == 201
   expect venture.set_capacity(3_000_000).status() == 204
   for day in -6..=0 { expect venture.report(day).status() == 201 }
@@ -1429,6 +1432,72 @@ test "of two partners that stood aside, the first to come back may take the turn
     for (from, through) in [(6, 8), (3, 4), (0, 2)] { _ = pass(2, from, through) }
     expect venture.statement(3).json_at("turn.ready_on") == dates([0])
     expect venture.statement(3).json_at("turn.turn_lost_on") == dates([5])
+  })
+}
+
+// ## Whole barrels
+
+fn Venture.positions(self, query: Str) -> Text {
+  column(@lawyer.get("/positions?{query}"), "partners", "position")
+}
+
+// The positions are 475,001.20, -285,000.72 and -190,000.48.
+fn venture_with_fractions() -> Venture {
+  venture = venture_with_a_cargo_ready()
+  expect venture.load("A", "{date(0)}", 1, 950_002.40).status() == 201
+  venture
+}
+
+test "positions are given in whole barrels on request, and the other figures stay exact" {
+  with_server(() => {
+    venture = venture_with_fractions()
+    expect venture.figures("position") == "475001.20 -285000.72 -190000.48"
+    expect venture.positions("round=barrel") == "475001.00 -285001.00 -190000.00"
+
+    exact = venture.lawyer.get("/positions")
+    expect exact.json_at("stock") == "99997.60"
+    expect exact.json_at("partners.1.supplied") == "285000.72"
+    expected = exact.body
+      .replace(`"position":475001.20`, `"position":475001.00`)
+      .replace(`"position":-285000.72`, `"position":-285001.00`)
+      .replace(`"position":-190000.48`, `"position":-190000.00`)
+    for client in [venture.lawyer, venture.terminal, admin(), add_account("partner", 3)] {
+      expect client.get("/positions?round=barrel").body == expected
+    }
+
+    expect anonymous().get("/positions?round=barrel").status() == 401
+  })
+}
+
+test "an earlier day's positions are given in whole barrels too" {
+  with_server(() => {
+    venture = venture_with_a_cargo_ready()
+    expect venture.load("A", "{date(-1)}", 1, 800_002.40).status() == 201
+    expect venture.load("B", "{date(0)}", 2, 200_000).status() == 201
+    expect venture.positions("round=barrel&on={date(-2)}") == "0.00 0.00 0.00"
+    expect venture.positions("round=barrel&on={date(-1)}") == "400001.00 -240001.00 -160000.00"
+    expect venture.positions("round=barrel") == "300001.00 -100001.00 -200000.00"
+  })
+}
+
+test "positions in whole barrels add up to zero, even if the nearest barrels don't" {
+  with_server(() => {
+    venture = venture_with_a_cargo_ready()
+    expect venture.load("A", "{date(0)}", 1, 950_001).status() == 201
+    expect venture.figures("position") == "475000.50 -285000.30 -190000.20"
+    expect venture.positions("round=barrel") == "475000.00 -285000.00 -190000.00"
+  })
+}
+
+test "whole barrels are the only rounding that can be asked for" {
+  with_server(() => {
+    venture = venture_with_fractions()
+    for value in ["tonne", "Barrel", "barrels", "0", "null", "%20", ""] {
+      reply = venture.lawyer.get("/positions?round={value}")
+      expect reply.status() == 400 and reply.text_at("field") == "round"
+    }
+
+    expect venture.positions("on=") == venture.figures("position")
   })
 }
 

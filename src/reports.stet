@@ -1,11 +1,13 @@
 // What the service derives from the records. Nothing here is stored.
+import error
 import json { Json }
 import time { Date }
 import server/db { Tx }
 import server/http { SignedIn }
 import server/verbs { Verbs }
-import ./ledger { Ledger, Seat }
+import ./ledger { Ledger }
 import ./records { Records }
+import ./rounding
 import ./schedule
 import ./tanks
 import ./units { Barrels, Day, Share, Volume }
@@ -31,7 +33,13 @@ pub data Figures is Json {
   position: Barrels,
 }
 
-data PositionsQuery is http.Query { on: Day? = none }
+// What positions are rounded to.
+pub type Unit = barrel
+
+// Reads a query's `round`, which may be left out but not empty.
+pub fn unit_of(round: Unit??) -> Unit? { error.check_field("round", try round, "must be barrel") }
+
+data PositionsQuery is http.Query { on: Day? = none, round: Unit?? = none }
 
 fn show_positions(_: SignedIn<Text>, edit tx: Tx, query: PositionsQuery) -> Positions {
   // The reply's own figures add up, so it leaves out no partner.
@@ -40,26 +48,34 @@ fn show_positions(_: SignedIn<Text>, edit tx: Tx, query: PositionsQuery) -> Posi
       and result.partners.sum(figures => figures.in_tanks) == result.stock
   }
 
+  unit = unit_of(query.round)
   history = records.load(edit tx)
   day = query.on else units.today()
   ledger = history.ledger_on(day)
-  partners = List.filled_by(history.partners.size, seat => figures_of(history, ledger, day, seat))
-  Positions { on: day, stock: ledger.stock, partners }
+  Positions { on: day, stock: ledger.stock, partners: figures_of(history, ledger, day, unit) }
 }
 
-pub fn figures_of(history: Records, ledger: Ledger, day: Date, seat: Seat) -> Figures {
-  holding = ledger.holdings[seat]
-  Figures {
-    partner_id: history.partners[seat].id,
-    name: history.partners[seat].name,
-    percent: if history.agreement.shares_on(day) is some(shares) { shares[seat] } else { 0 },
-    produced: holding.produced,
-    lost: holding.lost,
-    in_tanks: holding.in_tanks(),
-    supplied: holding.supplied,
-    loaded: holding.loaded,
-    position: holding.position(),
+// Every partner's figures, since how one position is rounded can depend on the others.
+pub fn figures_of(history: Records, ledger: Ledger, day: Date, unit: Unit?) -> List<Figures> {
+  positions = match unit {
+    some(:barrel) => rounding.to_whole_barrels(ledger.positions())
+    none => ledger.positions()
   }
+
+  List.filled_by(history.partners.size, seat => {
+    holding = ledger.holdings[seat]
+    Figures {
+      partner_id: history.partners[seat].id,
+      name: history.partners[seat].name,
+      percent: if history.agreement.shares_on(day) is some(shares) { shares[seat] } else { 0 },
+      produced: holding.produced,
+      lost: holding.lost,
+      in_tanks: holding.in_tanks(),
+      supplied: holding.supplied,
+      loaded: holding.loaded,
+      position: positions[seat],
+    }
+  })
 }
 
 // ## The schedule

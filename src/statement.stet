@@ -53,7 +53,7 @@ fn show_statement(reader: StatementReader, edit tx: Tx, query: StatementQuery) -
   planned = history.schedule(ledger, passes, outlook, today, schedule.max_days)
   terms = history.agreement.terms_on(today) else panic("there's no schedule without terms")
 
-  figures = reports.figures_of(history, ledger, today, seat)
+  figures = reports.figures_of(history, ledger, today, none)[seat]
   own_offer = planned.offers.find_where(offer => offer.lifter == seat)
   earlier = planned.offers[..own_offer else planned.offers.size]
   waits_for = earlier.map(offer => wait_for(history, offer, seat))
