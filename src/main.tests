@@ -1441,6 +1441,10 @@ fn Venture.positions(self, query: Str) -> Text {
   column(@lawyer.get("/positions?{query}"), "partners", "position")
 }
 
+fn Venture.rounded_statement(self, id: Int) -> Reply {
+  @lawyer.get("/partners/{id}/statement?round=barrel")
+}
+
 // The positions are 475,001.20, -285,000.72 and -190,000.48.
 fn venture_with_fractions() -> Venture {
   venture = venture_with_a_cargo_ready()
@@ -1489,15 +1493,101 @@ test "positions in whole barrels add up to zero, even if the nearest barrels don
   })
 }
 
+test "a statement rounds its position, its first sentence and its settlement, and nothing else" {
+  with_server(() => {
+    venture = venture_with_fractions()
+    exact = venture.statement(2)
+    expect exact.json_at("settlement.would_receive") == "22800057.60"
+
+    rounded = venture.rounded_statement(2)
+    expect rounded.json_at("figures.position") == "-285001.00"
+    expect rounded.text_at("summary").starts_with("Bonny is 285,001.00 barrels behind.")
+    expect rounded.body
+      == exact.body
+        .replace(`"position":-285000.72`, `"position":-285001.00`)
+        .replace("285,000.72", "285,001.00")
+        .replace("22800057.60", "22800080.00")
+
+    repriced = venture.lawyer.get("/partners/2/statement?round=barrel&price=78.50")
+    expect repriced.json_at("settlement.would_receive") == "22372578.50"
+    for reply in [exact, rounded, repriced] {
+      expect reply.json_at("past_cargoes.0.position_after") == "-285000.72"
+      expect reply.json_at("turn.position_before") == "-285000.72"
+    }
+  })
+}
+
+test "half a barrel is settled as a whole one, on both sides" {
+  with_server(() => {
+    venture = venture_shared_as([(1, 50), (2, 50)])
+    expect venture.load("A", "{date(0)}", 1, 950_001).status() == 201
+    expect venture.figures("position") == "475000.50 -475000.50"
+    expect venture.positions("round=barrel") == "475001.00 -475001.00"
+    expect venture.rounded_statement(1).json_at("settlement.would_pay") == "38000080.00"
+    expect venture.rounded_statement(2).json_at("settlement.would_receive") == "38000080.00"
+  })
+}
+
+test "nobody pays for a rounded barrel that nobody is paid for" {
+  with_server(() => {
+    venture = venture_with_a_cargo_ready()
+    expect venture.load("A", "{date(0)}", 1, 950_001).status() == 201
+
+    // By itself, Abia's 475,000.50 would go up.
+    abia = venture.rounded_statement(1)
+    expect abia.json_at("figures")
+      == venture.lawyer.get("/positions?round=barrel").json_at("partners.0")
+    expect abia.text_at("summary").starts_with("Abia is 475,000.00 barrels ahead.")
+    expect abia.json_at("settlement.would_pay") == "38000000.00"
+    expect venture.rounded_statement(2).json_at("settlement.would_receive") == "22800000.00"
+    expect venture.rounded_statement(3).json_at("settlement.would_receive") == "15200000.00"
+  })
+}
+
+test "partners whose positions round to zero are level, but keep their turns" {
+  with_server(() => {
+    venture = venture_shared_as([(1, 60), (2, 40)])
+    expect venture.load("A", "{date(0)}", 1, 1).status() == 201
+    expect venture.figures("position") == "0.40 -0.40"
+    expect venture.positions("round=barrel") == "0.00 0.00"
+    for id in 1..=2 {
+      (exact, rounded) = (venture.statement(id), venture.rounded_statement(id))
+      (first, rest) = rounded.text_at("summary").cut_text(". ")
+      expect first.ends_with(" is level") and rest == exact.text_at("summary").cut_text(". ").1
+      expect rounded.json_at("settlement")
+        == `{"price":80.00,"would_receive":0.00,"would_pay":0.00}`
+      for field in ["turn", "waits_for", "past_cargoes"] {
+        expect rounded.json_at(field) == exact.json_at(field)
+      }
+    }
+
+    expect venture.rounded_statement(2).int_at("turn.place") == 1
+    expect venture.rounded_statement(1).text_at("waits_for.0.reason") == "further_behind"
+  })
+}
+
+test "a rounded statement is only for its partner and the lawyers" {
+  with_server(() => {
+    venture = venture_with_fractions()
+    calabar = add_account("partner", 3)
+    expect calabar.get("/partners/3/statement?round=barrel").status() == 200
+    for client in [calabar, venture.terminal, admin()] {
+      expect client.get("/partners/2/statement?round=barrel").status() == 403
+    }
+  })
+}
+
 test "whole barrels are the only rounding that can be asked for" {
   with_server(() => {
     venture = venture_with_fractions()
-    for value in ["tonne", "Barrel", "barrels", "0", "null", "%20", ""] {
-      reply = venture.lawyer.get("/positions?round={value}")
-      expect reply.status() == 400 and reply.text_at("field") == "round"
-    }
+    for path in ["/positions", "/partners/2/statement"] {
+      for value in ["tonne", "Barrel", "barrels", "0", "null", "%20", ""] {
+        reply = venture.lawyer.get("{path}?round={value}")
+        expect reply.status() == 400 and reply.text_at("field") == "round"
+      }
 
-    expect venture.positions("on=") == venture.figures("position")
+      expect venture.lawyer.get("{path}?on=&price=").body == venture.lawyer.get(path).body
+    }
   })
 }
 

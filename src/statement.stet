@@ -12,7 +12,7 @@ import ./books { Cargo }
 import ./ledger { Seat }
 import ./passing { Passes }
 import ./records { Records }
-import ./reports { Figures }
+import ./reports { Figures, Unit }
 import ./schedule { Offer, Schedule }
 import ./tanks
 import ./turn { Breach }
@@ -35,7 +35,7 @@ data Statement {
 
 Statement is Json { writes_null = true }
 
-data StatementQuery is http.Query { price: Price? = none }
+data StatementQuery is http.Query { price: Price? = none, round: Unit?? = none }
 
 fn show_statement(reader: StatementReader, edit tx: Tx, query: StatementQuery) -> Statement {
   // The turn's window doesn't span a change in the agreement without saying so.
@@ -44,6 +44,7 @@ fn show_statement(reader: StatementReader, edit tx: Tx, query: StatementQuery) -
       and history.agreement.is_first_change(own.ready_on, own.load_by, own.agreement_changes_on)
   }
 
+  unit = reports.unit_of(query.round)
   history = records.load(edit tx)
   seat = error.found(history.partners.find_where(partner => partner.id == reader.partner_id))
   today = units.today()
@@ -53,7 +54,7 @@ fn show_statement(reader: StatementReader, edit tx: Tx, query: StatementQuery) -
   planned = history.schedule(ledger, passes, outlook, today, schedule.max_days)
   terms = history.agreement.terms_on(today) else panic("there's no schedule without terms")
 
-  figures = reports.figures_of(history, ledger, today, none)[seat]
+  figures = reports.figures_of(history, ledger, today, unit)[seat]
   own_offer = planned.offers.find_where(offer => offer.lifter == seat)
   earlier = planned.offers[..own_offer else planned.offers.size]
   waits_for = earlier.map(offer => wait_for(history, offer, seat))
