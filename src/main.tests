@@ -2098,6 +2098,10 @@ fn expect_same<T: json.Json + Equal + Owned>(reply: Reply, modeled: fn() -> T fa
 fn Twins.compare(self, count: Int) {
   lawyer = @venture.lawyer
   expect_same(lawyer.get("/positions"), () => @model.positions(@model.today))
+  expect_same(
+    lawyer.get("/positions?round=barrel"),
+    () => @model.positions(@model.today, is_rounded: true),
+  )
 
   earlier = @model.today - 1 - count % 9
   expect_same(lawyer.get("/positions?on={date(earlier)}"), () => @model.positions(earlier))
@@ -2111,6 +2115,10 @@ fn Twins.compare(self, count: Int) {
 
   partner = count % @model.partners
   expect_same(@venture.statement(partner + 1), () => @model.statement(partner))
+  expect_same(
+    @venture.rounded_statement(partner + 1),
+    () => @model.statement(partner, is_rounded: true),
+  )
 }
 
 // The tanks hold about four cargoes, and the last two days haven't been reported.

@@ -227,8 +227,25 @@ data Figures {
   position: Barrels,
 }
 
-pub fn Model.positions(self, day: Int) -> Positions {
+// If the nearest barrels add up to too much, those that went up the most come down, and the reverse
+// if it's too little.
+pub fn in_whole_barrels(exact: [Int]) -> List<Int> {
+  var whole = exact.map(ahead => (ahead.abs() + 50) / 100 * 100 * ahead.sign())
+  excess = whole.sum() / 100
+  order = List
+    .filled_by(exact.size, at => at)
+    .sorted_by(at => if excess > 0 { exact[at] - whole[at] } else { whole[at] - exact[at] })
+  for at in order[..excess.abs()] {
+    whole[at] += if excess > 0 { -100 } else { 100 }
+  }
+
+  whole
+}
+
+pub fn Model.positions(self, day: Int, is_rounded: Bool = false) -> Positions {
   books = @books(day)
+  exact = books.accounts.map(account => account.ahead)
+  shown = if is_rounded { in_whole_barrels(exact) } else { exact }
   partners = List.filled_by(@partners, partner => {
     account = books.accounts[partner]
     Figures {
@@ -241,7 +258,7 @@ pub fn Model.positions(self, day: Int) -> Positions {
       in_tanks: amount(account.oil),
       supplied: amount(account.loaded - account.ahead),
       loaded: amount(account.loaded),
-      position: amount(account.ahead),
+      position: amount(shown[partner]),
     }
   })
 
@@ -485,15 +502,16 @@ fn Sailing.as_seen_by(self, partner: Int) -> PastCargo {
   }
 }
 
-pub fn Model.statement(self, partner: Int) -> Statement {
+pub fn Model.statement(self, partner: Int, is_rounded: Bool = false) -> Statement {
   deal = @deal(@today) else fail Refused { code: "no_terms" }
   books = @books(@today)
   run = @run(1096, until: partner)
-  ahead = books.accounts[partner].ahead
+  figures = @positions(@today, is_rounded).partners[partner]
+  ahead = figures.position.units
   worth = Usd.units(round_half_even(ahead.abs() * deal.cents, 100))
 
   Statement {
-    figures: @positions(@today).partners[partner],
+    figures,
     limit_ahead: amount(deal.limit),
     settlement: Settlement {
       price: Usd.units(deal.cents),

@@ -116,6 +116,22 @@ def check_routes(lawyer, terminal):
     return furthest_behind["partner_id"]
 
 
+def check_whole_barrels(lawyer):
+    exact = succeed(lawyer, "GET", "/positions")["partners"]
+    rounded = timed(lawyer, "GET", "/positions?round=barrel")["partners"]
+    assert sum(partner["position"] for partner in rounded) == 0
+    for before, after in zip(exact, rounded, strict=True):
+        position = after["position"]
+        assert position % 1 == 0 and abs(position - before["position"]) < 1
+        assert after == {**before, "position": position}
+
+    furthest_ahead = max(rounded, key=lambda partner: partner["position"])
+    path = f"/partners/{furthest_ahead['partner_id']}/statement?round=barrel"
+    statement = timed(lawyer, "GET", path)
+    assert statement["figures"] == furthest_ahead
+    assert statement["settlement"]["would_pay"] == furthest_ahead["position"] * 10_000
+
+
 def check_race(terminal, partner_id):
     def load(number):
         cargo = {"day": YESTERDAY, "partner_id": partner_id, "barrels": LARGEST}
@@ -205,6 +221,7 @@ try:
     insert_history()
     check_race(terminal, check_routes(lawyer, terminal))
     check_busy_terminal(terminal)
+    check_whole_barrels(lawyer)
     check_many_passes(lawyer, terminal)
     check_pass_race(lawyer)
     check_distant_change(lawyer, terminal)
