@@ -19,6 +19,7 @@ import ./partners
 import ./passes
 import ./records
 import ./reports
+import ./rounding
 import ./schedule
 import ./statement
 import ./tanks
@@ -40,6 +41,10 @@ claim never uses access.terms_for except [corrections.withdraw_terms, terms.add_
 
 // A forecast is only made from a history that skips no day.
 claim never uses schedule.plan except [records.Records.schedule]
+
+// Only a reply's figures are rounded, so the books, the turn and the schedule use exact positions.
+claim never uses rounding.to_whole_barrels except [reports.figures_of]
+claim never uses reports.figures_of except [reports.show_positions, statement.show_statement]
 
 fn add_routes(edit router: http.Router<Text>) {
   accounts.add_routes(edit router)

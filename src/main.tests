@@ -1809,7 +1809,7 @@ fn Model.balances(self) -> ([F64; 3], [F64; 3]) {
 }
 
 // The server rounds by up to a hundredth of a barrel for each entry.
-const rounding = 0.25
+const rounding_error = 0.25
 
 // Whether the partner could be next, if each comparison is moved by `margin` in its favor.
 fn Model.is_next(self, partner: Int, margin: F64) -> Bool {
@@ -1842,10 +1842,10 @@ fn take_action(venture: Venture, edit model: Model, action: Action, bill: Str) {
     :load(id) => {
       status = venture.load(bill, model_date(today), id).status()
       if status == 201 {
-        expect model.stock() >= 600 and model.is_next(id - 1, rounding)
+        expect model.stock() >= 600 and model.is_next(id - 1, rounding_error)
         model.days[today].lifters.push(id - 1)
       } else {
-        expect status == 409 and (model.stock() < 600 or not model.is_next(id - 1, -rounding))
+        expect status == 409 and (model.stock() < 600 or not model.is_next(id - 1, -rounding_error))
       }
     }
     :sell(split, days_off) => {
@@ -1876,8 +1876,8 @@ test "the server stays close to a model that doesn't round" (actions: Actions) {
       for at in 0..3 {
         position = json.decode<Barrels>(shown.json_at("partners.{at}.position"))
         in_tanks = json.decode<Barrels>(shown.json_at("partners.{at}.in_tanks"))
-        expect (F64(position) - ahead[at]).abs() < rounding
-        expect (F64(in_tanks) - oil[at]).abs() < rounding
+        expect (F64(position) - ahead[at]).abs() < rounding_error
+        expect (F64(in_tanks) - oil[at]).abs() < rounding_error
         total += position
       }
 

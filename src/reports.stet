@@ -57,6 +57,21 @@ fn show_positions(_: SignedIn<Text>, edit tx: Tx, query: PositionsQuery) -> Posi
 
 // Every partner's figures, since how one position is rounded can depend on the others.
 pub fn figures_of(history: Records, ledger: Ledger, day: Date, unit: Unit?) -> List<Figures> {
+  claim if history.partners.size == ledger.holdings.size {
+    result.sum(figures => figures.position) == 0
+      and result.sum(figures => figures.in_tanks) == ledger.stock
+  }
+
+  // A position is exact unless rounding was asked for, and then it's less than a barrel away.
+  claim every seat, figures in result {
+    exact = ledger.holdings[seat].position()
+    if unit is none {
+      figures.position == exact
+    } else {
+      rounding.is_whole_and_close(figures.position, exact)
+    }
+  }
+
   positions = match unit {
     some(:barrel) => rounding.to_whole_barrels(ledger.positions())
     none => ledger.positions()

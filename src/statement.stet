@@ -87,6 +87,11 @@ fn settle(position: Barrels, price: Price) -> Settlement {
     <= (result.would_pay - result.would_receive).units * 100 - position.units * price.units
     <= 50
 
+  // Whole barrels are valued exactly.
+  claim if position.units % 100 == 0 {
+    (result.would_pay - result.would_receive).units * 100 == position.units * price.units
+  }
+
   value = price.mul(position, :half_even) else panic("no position is worth 92 quadrillion dollars")
   Settlement { price, would_receive: max(-value, 0), would_pay: max(value, 0) }
 }
