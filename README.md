@@ -56,9 +56,9 @@ Bodies are JSON. Barrels and US dollars have up to 2 decimal places, and percent
 | `POST /loadings` | terminal | `day`, `partner_id`, `barrels`, `bill_of_lading`, `exception?` |
 | `POST /movements/:id/corrections` | terminal | `barrels`, `reason`. Zero cancels a loss or a loading |
 | `GET /partners`, `/ownership`, `/terms`, `/passes`, `/movements`, `/corrections` | any | A page of `items`. Pass its `next` as `after`. `/movements` takes `from?` |
-| `GET /positions` | any | The stock and each partner's figures, at the end of the day `on?` |
+| `GET /positions` | any | The stock and each partner's figures, at the end of the day `on?`. It takes `round?` |
 | `GET /schedule` | any | The cargoes of the next `days?` (90, and at most 1096), at `daily_production?` |
-| `GET /partners/:id/statement` | that partner, lawyer | Its figures, its `turn`, each cargo that it `waits_for` and why, its `settlement` at `price?`, and the `past_cargoes` |
+| `GET /partners/:id/statement` | that partner, lawyer | Its figures, its `turn`, each cargo that it `waits_for` and why, its `settlement` at `price?`, and the `past_cargoes`. It takes `round?` |
 | `GET /healthz` | public | Whether the server is up |
 
 A scheduled cargo can load from `ready_on`, and has to by `load_by`, or the tanks overflow. If the schedule can't prevent that, it gives `tanks_full_on` and the barrels that would be `shut_in`. `nobody_eligible_on` is the first day that a cargo has no taker.
@@ -88,6 +88,13 @@ The cargo that's ready in 6 days is now Abia's, with `passing` [2] and a `turn_l
 - **A loading** is judged by who was passing on its day, as that stood when it was recorded. No later pass, withdrawal or correction changes who that was, but a loading that's canceled and entered again is a new one. A passing partner's own loading gets `passed`, which comes after `no_share` and `over_limit`, and before `out_of_turn`.
 - **`passing`** has the ids, ascending, of the partners passing for a scheduled cargo, a statement's `turn` or a past cargo. In `waits_for`, the reason `passed` also comes after `no_share` and `over_limit`.
 - **`turn_lost_on`** tells a cargo's partner how long it has. It's the first day after `ready_on`, up to and including `load_by`, on which that partner is passing, or one that would have had the cargo but for its own pass no longer is. It's null if there's no such day. If `load_by` is null any later day counts, and the day may be after the schedule's `through`. A statement's `turn` has it too, and its summary says so, before any sentence that the agreement changes. A pass doesn't count for `agreement_changes_on`.
+
+## Whole barrels
+Add `round=barrel` to `/positions` or a statement to get positions in whole barrels, as in `/positions?on=2026-12-31&round=barrel` or `/partners/2/statement?price=78.50&round=barrel`. Any other value gets 400, with the `field` `round`.
+
+A position goes to the nearest barrel, and a half away from zero. It's still written with two places, so −285,000.72 becomes −285,001.00. That applies to each `position` in `/positions`, and in a statement to the `position` in its `figures`, the summary's first sentence, where zero is "level", and the `settlement`, which is the whole barrels times the price. Everything else stays exact, and nothing is stored. The turn goes by the exact positions, so a partner that's "level" may still wait for one that's further behind.
+
+**Rounded positions still add up to zero, so one may not be the nearest barrel.** If the nearest barrels don't add up, as few positions as it takes are rounded the other way, starting with the closest to a half, and in a tie with the partner registered first. So 475,000.50, −285,000.30 and −190,000.20 become 475,000.00, −285,000.00 and −190,000.00. At 475,001.00, the first partner would pay for a barrel that nobody is paid for. A statement has the same figure as `/positions`.
 
 ## How it's checked
 ### Proved
@@ -119,6 +126,12 @@ These hold for every input on which the calculation finishes. A sum too large fo
 - Its past cargoes show every loading's breach, and their running total comes to the position that all the movements give.
 - A settlement is the position times the price, to the nearest cent. Only those ahead pay, and only those behind receive.
 
+**Whole barrels**
+- Each rounded position is a whole number, less than one barrel from the exact one, and together they add up to exactly zero. Without rounding, each is exact.
+- Each is the nearest barrel, with a half going away from zero, whenever those add up to zero. In any case, moving a barrel from one partner to another wouldn't bring the two closer in all to their exact positions.
+- A settlement of whole barrels is exactly their number times the price.
+- Only the figures in these two replies use the rounding. The calculations of the books, the turn and the schedule never call it.
+
 **Where the proofs stop.** They start from the records as they've been read, and can't see what a SQL statement does. Apart from the sums in `/positions` and `agreement_changes_on`, they end before the reply is put together. The ownership rule compares two histories with the same partners.
 
 ### Checked at run time
@@ -127,8 +140,8 @@ These hold for every input on which the calculation finishes. A sum too large fo
 - The database refuses shares that don't add up to 100%, a second production report for a day, a bill of lading that's repeated exactly, and two passes of one partner that share a day, unless one is withdrawn.
 
 ### Only tested
-That leaves reading and writing the database, storing who was passing with a loading, that a pass or its withdrawal changes no position or recorded verdict, that no partner can pass for another, the forecast's rate, finding what has left since the last report, which hundredth goes to whom, registering a partner partway through, that a valid request is accepted, that a bill or a name in another spelling is refused, the rest of the replies, roles, retries and races.
-- **An exact model,** src/model.tests, takes generated steps beside the server: production, losses, loadings of several sizes, exceptions, corrections, passes, withdrawals, new terms and partners, backdating and restarts. Each refusal's code, the positions, the schedule and a statement's figures have to match after every step. It's also run on future shares and terms that replace, repeat and undo each other, and on passes that meet, overlap and are withdrawn. A second model, in floats, bounds the rounding.
+That leaves reading and writing the database, storing who was passing with a loading, that a pass or its withdrawal changes no position or recorded verdict, that no partner can pass for another, the forecast's rate, finding what has left since the last report, which hundredth goes to whom, who is moved by a barrel in a tie, that a rounded statement agrees with `/positions` and keeps its turn and its other figures, registering a partner partway through, that a valid request is accepted, that a bill or a name in another spelling is refused, the rest of the replies, roles, retries and races.
+- **An exact model,** src/model.tests, takes generated steps beside the server: production, losses, loadings of several sizes, exceptions, corrections, passes, withdrawals, new terms and partners, backdating and restarts. Each refusal's code, the positions, the schedule and a statement's figures have to match after every step, with and without `round`. It's also run on future shares and terms that replace, repeat and undo each other, and on passes that meet, overlap and are withdrawn. A second model, in floats, bounds the rounding.
 - **Reports in drawn orders,** on top of an older database's, never open a gap or leave a day's oil out of a schedule. Two first reports are also sent at once.
 - **Passes sent at once** with each other or with a loading, and a withdrawal with a loading, end as if one came first.
 - **Roles** are tried on every route that the server has. A new route fails that test if a role that isn't listed for it can write through it, or if the admin, the terminal or a stranger can read it. No reply to a partner may have another's statement summary. A statement is private, but it's no secret, since any account can read the records that it's worked out from.
@@ -136,4 +149,4 @@ That leaves reading and writing the database, storing who was passing with a loa
 - test/long_history.py runs the built server on 50 years of records for 20 partners, where a request takes about 0.2 s, or up to 0.3 s with 5,000 passes. With a new price entered for every day until 2199, a schedule of 1,000 cargoes takes about 1 s.
 
 ## The code
-The rules use no database: src/ledger.stet, agreement.stet, passing.stet, turn.stet, books.stet, reported.stet and schedule.stet. books_rules.stet and schedule_rules.stet define the terms that the claims use, and src/proofs/ has lemmas. src/records.stet reads the history for them, access.stet says who may do what, and database.stet has the tables. Most of the other files are routes.
+The rules use no database: src/ledger.stet, agreement.stet, passing.stet, turn.stet, books.stet, reported.stet, schedule.stet and rounding.stet. books_rules.stet and schedule_rules.stet define the terms that the claims use, and src/proofs/ has lemmas. src/records.stet reads the history for them, access.stet says who may do what, and database.stet has the tables. Most of the other files are routes.
