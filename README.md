@@ -101,25 +101,29 @@ A position goes to the nearest barrel, and a half away from zero. It's still wri
 These hold for every input on which the calculation finishes. A sum too large for 64 bits, or a history that the database wouldn't allow, such as one with no shares, panics and ends the request.
 
 **The books**
-- The positions add up to exactly zero, in every ledger and in the figures that `/positions` returns. Production and losses move nobody's position.
+- The positions add up to exactly zero, at every step of the books or a forecast, and in the figures that `/positions` returns. Production and losses move nobody's position.
 - The stock is production minus losses and loadings. All of it is somebody's, and nobody has less than none in the tanks.
 - Each partner's figures for a day come from every movement up to that day, once each and in order. Production is divided by the shares in force on its day, and a loss or a cargo by each partner's oil in the tanks, to within a hundredth of a barrel.
 - Entering or withdrawing a change in ownership leaves every partner's figures for each earlier day as they were. If nothing has been produced since its date, it changes none of their barrels, even where the oil was lost or loaded later.
-- On the same ledger, new shares can't move a cargo between two partners that are eligible for it either way. They can change who is eligible, as a partner joins or leaves.
+- As long as everyone's barrels stay the same, new shares can't move a cargo between two partners that are eligible for it either way. They can change who is eligible, as a partner joins or leaves, and oil that's produced under them can move the turn.
 
 **Real loadings**
-- Each is judged by the ledger just before it, the agreement on its day, and the passing partners that were stored with it, none of whom is eligible. The verdict names the eligible partner furthest behind, with ties as NOTES.md says, and it has a breach exactly when the lifter was another partner or wasn't eligible for what it took.
-- Without an exception, a loading is only accepted if it's the latest and has no breach. A partner that loads a standard cargo in its turn isn't found in breach, as long as the ledger before it, its day's agreement and who is passing stay the same. A late or corrected entry can change the verdict.
+- Each is judged by the books just before it, the agreement on its day, and who was passing when it was recorded. A passing partner isn't eligible.
+- The turn goes to the partner furthest behind among those eligible for a standard cargo, or for the whole stock if that's less. The loading's real size only decides the turn if there are none. Ties go as NOTES.md says.
+- A loading is a breach exactly when its partner didn't have the turn, or wasn't eligible for what it took.
+- Without an exception, a loading is only accepted if it's the latest and has no breach. A partner that loads a standard cargo in its turn isn't found in breach, as long as the books before it, its day's agreement and who is passing stay the same. A late or corrected entry can change the verdict.
 
 **The schedule**
-- Each offer is a standard cargo for the eligible partner furthest behind, by its day's shares, passes and terms, and by the recorded positions as the earlier offers have moved them. It has no taker only if nobody is eligible, and it moves nobody ahead to beyond the limit. It never goes to a partner that's passing on its `ready_on`.
+- Each cargo is of the standard size, and goes to the eligible partner furthest behind on its `ready_on`, if each earlier cargo loads as soon as it's ready. It has no taker only if nobody is eligible. It puts nobody past the limit, and never goes to a partner that's passing that day.
+- That holds for `ready_on` alone. **The turn may not last until `load_by`, even if neither warning below is given.** After a sale, for example, each day's oil changes whose oil a cargo is made of. REVIEWS.md has a case.
 - `tanks_full_on` is the first day that the tanks overflow, if oil comes at the forecast's rate, each loss or loading since the last report leaves on its own day, and each cargo loads on its `ready_on`. It's missing only if they don't overflow by `through`, and then nothing is shut in.
-- The tanks don't first overflow after today, if every cargo has a taker and they have room for a cargo and a day's oil. A day's offers leave a whole cargo in the tanks only if nobody may take it, or the schedule has reached its 1,000 offers.
-- No offer counts on more oil than the forecast gives, or on estimated oil that the tanks had no room for that day. If none is shut in, `load_by` is the last day with room, given that the earlier cargoes have loaded.
-- In the reply, each cargo's `agreement_changes_on` is the first day of its window on which the shares, the limit or the cargo size differ from those on `ready_on`, and is null only if there's none. The same holds for a statement's turn. Leaving out withdrawn entries, and the summary's sentence, are only tested.
-- An offer's `turn_lost_on` is the first day of its window on which its partner is passing, or one that would have had it but for its own pass no longer is. It's null only if there's no such day. Putting it in the reply and the summary is only tested.
-- It covers all the days asked for, unless it reaches 1,000 offers. The calculation is only refused for lack of ownership or terms.
-- No schedule is made, for a statement either, from records that skip a day between two reports. The search for such a day finds the earliest, and only one that was really skipped.
+- On that forecast, tanks that haven't overflowed by today won't do so later in the schedule, if every cargo has a taker and they can hold a cargo plus a day's oil. That's only proved if they can do so for every cargo size that the lawyers have entered and not withdrawn, even an old one.
+- A day's offers leave a whole cargo in the tanks only if nobody may take it, or the schedule has reached its 1,000 offers.
+- No cargo counts on more oil than the forecast gives, or on estimated oil that the tanks had no room for that day. If no oil is shut in, `load_by` is the last day with room, given that the earlier cargoes have loaded.
+- In the reply, each cargo's `agreement_changes_on` is the first day of its window on which the shares, the limit or the cargo size differ from those on `ready_on`, and is null only if there's none. The same holds for a statement's turn.
+- A cargo's `turn_lost_on` is the first day of its window on which its partner is passing, or one that would have had it but for its own pass no longer is. It's null only if there's no such day.
+- The schedule covers all the days asked for, unless it reaches 1,000 offers. Working it out only fails for lack of ownership or terms, though a request also needs a tank capacity.
+- No schedule or statement is made from records that skip a day between two reports. The search for such a day finds the earliest, and only one that was really skipped.
 
 **A statement**
 - The reason that it gives for waiting for a cargo is true of that cargo.
@@ -128,11 +132,11 @@ These hold for every input on which the calculation finishes. A sum too large fo
 
 **Whole barrels**
 - Each rounded position is a whole number, less than one barrel from the exact one, and together they add up to exactly zero. Without rounding, each is exact.
-- Each is the nearest barrel, with a half going away from zero, whenever those add up to zero. In any case, moving a barrel from one partner to another wouldn't bring the two closer in all to their exact positions.
+- Each is the nearest barrel, with a half going away from zero, whenever those add up to zero. When they don't, moving a barrel from one partner to another couldn't make the total rounding error smaller.
 - A settlement of whole barrels is exactly their number times the price.
-- Only the figures in these two replies use the rounding. The calculations of the books, the turn and the schedule never call it.
+- Only `/positions` and statements use the rounding. The books, the turn and the schedule are worked out without it.
 
-**Where the proofs stop.** They start from the records as they've been read, and can't see what a SQL statement does. Apart from the sums in `/positions` and `agreement_changes_on`, they end before the reply is put together. The ownership rule compares two histories with the same partners.
+**Where the proofs stop.** They cover the calculations, and can't see what a SQL statement does, such as leaving out withdrawn entries. Apart from the sums in `/positions` and `agreement_changes_on`, it's only tested that a request hands each calculation the right day, partner, position and price, and shows its answer in the reply. That includes picking a statement's `turn` and `waits_for` from the schedule, and wording its summary. The ownership rule compares two histories with the same partners.
 
 ### Checked at run time
 - A write that could spoil the history works through all of it before it commits, and is refused if the tanks would ever give more than they held, or a movement would have no owners or terms. Each such handler is proved to make that check after any write by `execute`, `execute_one` or `must_change`, but a write that was added in another way wouldn't be noticed. A new handler doesn't compile until it's listed in src/main.stet.
