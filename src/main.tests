@@ -1068,13 +1068,17 @@ fn venture_with_a_cargo_ready(limit: Barrels = 800_000) -> Venture {
   venture_shared_as([(1, 50), (2, 30), (3, 20)], limit)
 }
 
-// The tanks hold 1,050,000 barrels of their 3,000,000. A cargo is 950,000.
-fn venture_shared_as(shares: [(Int, units.Percent)], limit: Barrels = 800_000) -> Venture {
+// Seven reports leave 1,050,000 barrels in tanks that can hold 3,000,000. A cargo is 950,000.
+fn venture_shared_as(
+  shares: [(Int, units.Percent)],
+  limit: Barrels = 800_000,
+  reported: (Int, Int) = (-6, 0),
+) -> Venture {
   venture = new_venture(shares.size)
   expect venture.own("{date(-30)}", shares).status() == 201
   expect venture.agree("{date(-30)}", limit, 950_000).status() == 201
   expect venture.set_capacity(3_000_000).status() == 204
-  for day in -6..=0 { expect venture.report(day).status() == 201 }
+  for day in reported.0..=reported.1 { expect venture.report(day).status() == 201 }
   venture
 }
 
@@ -1588,6 +1592,73 @@ test "whole barrels are the only rounding that can be asked for" {
 
       expect venture.lawyer.get("{path}?on=&price=").body == venture.lawyer.get(path).body
     }
+  })
+}
+
+// ## A ship that loads before its day's report
+
+// Abia has produced more so far, but Bonny will have once today's oil is reported.
+fn venture_awaiting_a_report() -> Venture {
+  venture = venture_shared_as([(1, 60), (2, 40)], reported: (-7, -1))
+  expect venture.own("{date(-2)}", [(1, 30), (2, 70)]).status() == 201
+  venture
+}
+
+fn expect_report_needed(reply: Reply, day: Int) {
+  expect reply.status() == 409 and reply.text_at("code") == "report_needed"
+  expect reply.text_at("error").contains("{date(day)}")
+}
+
+test "a loading waits for its day's report if that would change whose turn it is" {
+  with_server(() => {
+    venture = venture_awaiting_a_report()
+    planned = venture.schedule()
+    expect planned.int_at("cargoes.0.partner_id") == 2
+    expect planned.json_at("cargoes.0.ready_on") == dates([0])
+    expect planned.json_at("cargoes.0.load_by") == dates([12])
+
+    for partner_id in [2, 1] { expect_report_needed(venture.ship(partner_id), 0) }
+    expect venture.lawyer.get("/movements").int_at("items.size") == 7
+    expect refusal(venture.load("A", "{date(0)}", 2, 1_100_000)) == "409 not_enough_oil"
+
+    expect venture.report(0).status() == 201
+    expect refusal(venture.ship(1)) == "409 out_of_turn" and venture.ship(2).status() == 201
+    expect venture.verdicts() == "entitled 2, passing [], breach null"
+  })
+}
+
+test "a small loading waits for the report that would make up a standard cargo" {
+  with_server(() => {
+    venture = venture_shared_as([(1, 80), (2, 20)], 500_000, reported: (-12, -1))
+    expect venture.ship(1, day: -6).status() == 201
+    for partner_id in 1..=2 {
+      expect_report_needed(venture.load("A", "{date(0)}", partner_id, 850_000), 0)
+    }
+  })
+}
+
+test "a loading waits for no report that would leave its verdict the same" {
+  with_server(() => {
+    venture = venture_shared_as([(1, 50), (2, 30), (3, 20)], reported: (-7, -1))
+    expect refusal(venture.ship(2)) == "409 out_of_turn" and venture.ship(1).status() == 201
+  })
+}
+
+test "a loading waits for no report if it has an exception, or is out of order" {
+  with_server(() => {
+    venture = venture_awaiting_a_report()
+    expect venture.ship(1, exception: "It has sailed").status() == 201
+    expect venture.verdicts() == "entitled 1, passing [], breach null"
+    expect venture.report(0).status() == 201
+    expect venture.verdicts() == `entitled 2, passing [], breach "out_of_turn"`
+  })
+
+  with_server(() => {
+    venture = venture_awaiting_a_report()
+    wait(24h * 2)
+    expect_report_needed(venture.ship(1, day: 2), 0)
+    expect venture.load("A", "{date(2)}", 1, 1, "A sample").status() == 201
+    expect refusal(venture.ship(1)) == "409 out_of_order"
   })
 }
 
