@@ -1662,6 +1662,67 @@ test "a loading waits for no report if it has an exception, or is out of order" 
   })
 }
 
+// A loss, or a partner's loading with an exception.
+data Departure { by: PartnerId?, days_ago: DaysAgo, size: Small }
+type Departures = List<Departure> where it.size <= 3
+
+// A venture with a sale, whose reports may lag behind its losses and loadings.
+data Past {
+  shares: Split,
+  sale: (Split, DaysFromNow),
+  limit: Small,
+  unreported: DaysAgo,
+  departures: Departures,
+}
+
+fn listed(split: Split) -> List<(Int, units.Percent)> {
+  List.filled_by(3, at => (at + 1, units.Percent(percents(split)[at])))
+}
+
+fn Past.venture(self) -> Venture {
+  limit = Barrels(1_100_000 - @limit * 100_000)
+  venture = venture_shared_as(listed(@shares), limit, (-6 - @unreported, -@unreported))
+  expect venture.own("{date(@sale.1)}", listed(@sale.0)).status() == 201
+  for at, departure in @departures {
+    (day, barrels) = ("{date(-departure.days_ago)}", Barrels(departure.size * 30_001))
+    reply = match departure.by {
+      some(id) => venture.load("Past {at}", day, id, barrels, "Why")
+      none => venture.lose(day, barrels)
+    }
+
+    expect reply.status() == 201
+  }
+
+  venture
+}
+
+// Sends a loading, and returns "ok" or its refusal. It's canceled if it was accepted.
+fn Venture.try_loading(self, day: Int, partner_id: Int, barrels: Barrels) -> Text {
+  reply = @load("Trial", "{date(day)}", partner_id, barrels)
+  if reply.status() != 201 { return refusal(reply) }
+  expect @correct(reply.int_at("id"), 0).status() == 201
+  "ok"
+}
+
+test "a loading that isn't told to wait gets the same answer once the reports come as forecast" (
+  past: Past,
+  size: Small,
+) {
+  set_time_limit(5m)
+  with_server(() => {
+    venture = past.venture()
+    barrels = min(Barrels(1_050_000 - size * 100_000), json.decode<Barrels>(venture.stock()))
+    early = List.filled_by(3, at => venture.try_loading(0, at + 1, barrels))
+    for day in 1 - past.unreported..=0 { expect venture.report(day).status() == 201 }
+
+    for at, answer in early {
+      later = venture.try_loading(0, at + 1, barrels)
+      expect later != "409 report_needed"
+      if answer != "409 report_needed" { expect answer == later }
+    }
+  })
+}
+
 // ## Roles
 
 test "each write is refused to every role but its own" {

@@ -191,6 +191,13 @@ fn Model.reported_days(self) -> List<Int> {
   @entries.filter(entry => entry.kind is :production).map(entry => entry.day)
 }
 
+// The average of the last seven reports.
+fn Model.daily(self) -> Int {
+  reports = @entries.filter(entry => entry.kind is :production).sorted_by(entry => -entry.day)
+  latest = reports.first_items(7)
+  round_half_even(latest.sum(entry => entry.barrels), latest.size)
+}
+
 // Adds what the terminal reports, or fails as the server should.
 pub fn Model.record(edit self, entry: Entry, has_exception: Bool) {
   earlier = copy @entries
@@ -209,7 +216,17 @@ pub fn Model.record(edit self, entry: Entry, has_exception: Bool) {
     fail Refused { code: "out_of_order" }
   }
 
-  if books.sailings.last()?.breach is some(code) { fail Refused { code } }
+  var caught_up = copy self
+  for day in (reported.max() else panic("there was oil to load")) + 1..=entry.day {
+    caught_up.entries.push(Entry { day, kind: :production, barrels: @daily() })
+  }
+
+  (now, then) = (books.sailings.last(), caught_up.books(@today).sailings.last())
+  if now?.entitled != then?.entitled or now?.breach != then?.breach {
+    fail Refused { code: "report_needed" }
+  }
+
+  if now?.breach is some(code) { fail Refused { code } }
 }
 
 // ## Positions
@@ -292,15 +309,9 @@ fn round_half_even(top: Int, bottom: Int) -> Int {
 
 // Plays out the next `days`. It stops at the first cargo for `until`, if that's a partner.
 fn Model.run(self, days: Int, daily: Int? = none, until: Int? = none) -> Run {
-  reports = @entries.filter(entry => entry.kind is :production).sorted_by(entry => -entry.day)
-  latest = reports.first_items(7)
-  reported = latest[0].day
-
+  reported = @reported_days().max() else panic("a test's venture has reports")
   var books = Books { accounts: @books(@today).accounts }
-  var run = Run {
-    daily: daily else round_half_even(latest.sum(entry => entry.barrels), latest.size),
-    through: @today + days,
-  }
+  var run = Run { daily: daily else @daily(), through: @today + days }
 
   // What a gauge would read. The books have already lost the oil that leaves after the last report.
   var level = @books(reported).stock()
