@@ -2,6 +2,7 @@
 
 ## Open questions about the spec
 - **Is it right that a rounded position isn't always the nearest barrel?** `round=barrel` was asked to give each partner its nearest, but those don't always add up to zero, as SPEC.md and rule 1 require. 0.80, −0.40 and −0.40 would be 1, 0 and 0, so one partner would pay for a barrel that nobody is paid for. Rule 1 is kept, so on just such figures some partners get the whole barrel on their other side: here 1, −1 and 0. Two equal positions can then be a barrel apart, and differ from what staff get by hand. Who is moved is our choice, under "Other rules".
+- **Do an older database's skipped days count as a loading's missing reports?** We take "missing" to mean the days after the last report, since only those have a forecast. So `report_needed` never names a day that was skipped between two reports, and reporting one can still change a verdict.
 
 ## Rules that must always hold
 1. The amounts by which partners are ahead or behind add up to exactly zero barrels, even when they're rounded.
@@ -17,6 +18,7 @@
 11. No partner can pass for another.
 12. A rounded position is a whole number, less than one barrel from the exact one.
 13. Rounding never changes whose turn it is.
+14. A loading accepted without an exception is no breach once its missing reports have come as forecast, if nothing else changed.
 
 ## Other rules
 - Oil still in the tanks belongs to somebody, so a partner's *position* is what it has loaded, minus its own part of every cargo that anyone has loaded. The tanks are one mixed pool, so a cargo or a loss is made of each partner's oil in proportion to what each has in them.

@@ -65,11 +65,13 @@ A scheduled cargo can load from `ready_on`, and has to by `load_by`, or the tank
 
 A cargo's partner is the one entitled on `ready_on`, but a ship is judged on the day that it loads. So each cargo, and a statement's `turn`, has `agreement_changes_on`: the first day after `ready_on`, up to and including `load_by`, on which the shares, the limit or the cargo size in force differ from those on `ready_on`. It's null if there's no such day. If `load_by` is null any later day counts, and the day may be after the schedule's `through`. A new price alone doesn't count, and nor does an entry that's withdrawn, is replaced by a later one with the same date, or repeats what's in force. If a turn has such a day, the statement's summary ends by saying so. **The field is a warning, and reserves nothing.**
 
-**Production reports can't skip a day.** Once there's a report, another is only accepted for the day directly before or after a reported day, and a report of zero counts. Any other gets 409 `day_skipped`, whose message gives the first and last days reported, unless `future_day`, `already_reported` or `no_owners` applies. Losses and loadings don't have to wait for a new report. **Check the first report's day, since it can't be changed afterward.** Its barrels can be corrected, but every day between it and a later or earlier report has to be reported too.
+**Production reports can't skip a day.** Once there's a report, another is only accepted for the day directly before or after a reported day, and a report of zero counts. Any other gets 409 `day_skipped`, whose message gives the first and last days reported, unless `future_day`, `already_reported` or `no_owners` applies. A loss doesn't have to wait for a new report, and nor do most loadings. **Check the first report's day, since it can't be changed afterward.** Its barrels can be corrected, but every day between it and a later or earlier report has to be reported too.
 
 An older database may already have skipped days. Until they're all reported, the schedule and statements get 409 `day_skipped`, after their other refusals, with a message that names the earliest. Everything else works meanwhile.
 
 A loading is refused with 409 and the `code` `out_of_turn`, `over_limit`, `no_share`, `passed` or `out_of_order`, unless it has an `exception` that says what happened. Nothing overrides `not_enough_oil`, `no_owners`, `no_terms` or `already_reported`. A write that's sent again with the same `Idempotency-Key` header is only done once, apart from a request for a token.
+
+**A loading may have to wait for its day's report.** One that's dated after the last report is judged twice: by the records, and as if each day since, through its own, were reported at the forecast's rate. If `entitled` or `breach` would differ, it gets 409 `report_needed`, whose message names the first missing day. Send the reports, and then the loading again. `out_of_order` and the refusals that nothing overrides come first. With an `exception` it's recorded at once, and its verdict may change when the reports come. So may any verdict, if they differ from the forecast.
 
 ## Passes
 A partner with no ship can **pass** on some days, so that the next in line can load. It isn't eligible on those days, but it keeps its position, and so its claim to the oil. In the example above, Bonny's cargo is next. Here the lawyers raise the limit so that Abia can take another, and enter a pass for Bonny, as Bonny's own account also could:
@@ -112,6 +114,7 @@ These hold for every input on which the calculation finishes. A sum too large fo
 - The turn goes to the partner furthest behind among those eligible for a standard cargo, or for the whole stock if that's less. The loading's real size only decides the turn if there are none. Ties go as NOTES.md says.
 - A loading is a breach exactly when its partner didn't have the turn, or wasn't eligible for what it took.
 - Without an exception, a loading is only accepted if it's the latest and has no breach. A partner that loads a standard cargo in its turn isn't found in breach, as long as the books before it, its day's agreement and who is passing stay the same. A late or corrected entry can change the verdict.
+- A loading is also only accepted without an exception if the latest cargo would still have no breach, once each day from the last report through its own was reported at the forecast's rate. That no other loading is told to wait is only tested.
 
 **The schedule**
 - Each cargo is of the standard size, and goes to the eligible partner furthest behind on its `ready_on`, if each earlier cargo loads as soon as it's ready. It has no taker only if nobody is eligible. It puts nobody past the limit, and never goes to a partner that's passing that day.
@@ -147,6 +150,7 @@ These hold for every input on which the calculation finishes. A sum too large fo
 That leaves reading and writing the database, storing who was passing with a loading, that a pass or its withdrawal changes no position or recorded verdict, that no partner can pass for another, the forecast's rate, finding what has left since the last report, which hundredth goes to whom, who is moved by a barrel in a tie, that a rounded statement agrees with `/positions` and keeps its turn and its other figures, registering a partner partway through, that a valid request is accepted, that a bill or a name in another spelling is refused, the rest of the replies, roles, retries and races.
 - **An exact model,** src/model.tests, takes generated steps beside the server: production, losses, loadings of several sizes, exceptions, corrections, passes, withdrawals, new terms and partners, backdating and restarts. Each refusal's code, the positions, the schedule and a statement's figures have to match after every step, with and without `round`. It's also run on future shares and terms that replace, repeat and undo each other, and on passes that meet, overlap and are withdrawn. A second model, in floats, bounds the rounding.
 - **Reports in drawn orders,** on top of an older database's, never open a gap or leave a day's oil out of a schedule. Two first reports are also sent at once.
+- **Loadings before their reports,** in drawn ventures, are told to wait, or get the same answer as they do once the reports have come as forecast.
 - **Passes sent at once** with each other or with a loading, and a withdrawal with a loading, end as if one came first.
 - **Roles** are tried on every route that the server has. A new route fails that test if a role that isn't listed for it can write through it, or if the admin, the terminal or a stranger can read it. No reply to a partner may have another's statement summary. A statement is private, but it's no secret, since any account can read the records that it's worked out from.
 - Generated sequences of requests never get a 500.

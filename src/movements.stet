@@ -8,10 +8,11 @@ import server/http { Created, SignedIn }
 import server/row
 import server/verbs { Verbs }
 import ./access { Terminal }
-import ./books
+import ./books { Cargo }
 import ./partners
 import ./records { MovementKind, Records }
 import ./reported
+import ./schedule
 import ./units { CargoSize, Day, Volume }
 import ./wire { Added, Name, Paging, Reason }
 
@@ -142,7 +143,22 @@ fn objection(history: Records, id: Int) -> error.Error? {
   claim if succeeds {
     books.cargoes(history.agreement, history.movements) returns listed
       and listed.last() is some(cargo)
-      and (result is none) == (cargo.id == id and cargo.verdict.breach is none)
+      and (result is none)
+        == (cargo.id == id
+          and cargo.verdict.breach is none
+          and awaited_report(history, cargo) returns none)
+  }
+
+  // A ship that's let through isn't blamed once the missing reports come as forecast.
+  claim if succeeds and result is none {
+    history.cargoes() returns listed and listed.last() is some(cargo) and {
+      rate = schedule.forecast_rate(history.movements)
+      missing = reported.still_to_come(history.movements, cargo.day, rate)
+      missing.is_empty()
+        or (history.plus(missing).cargoes() returns later
+          and later.last() is some(same)
+          and same.verdict.breach is none)
+    }
   }
 
   cargoes = history.cargoes()
@@ -151,6 +167,13 @@ fn objection(history: Records, id: Int) -> error.Error? {
   // Otherwise a partner could use one turn twice, by dating a second cargo before the first.
   if latest.id != id {
     return error.conflict("A later loading is already recorded.", code: "out_of_order")
+  }
+
+  if awaited_report(history, latest) is some(day) {
+    return error.conflict(
+      "That loading can't be judged until the production of {records.written(day)} is reported.",
+      code: "report_needed",
+    )
   }
 
   match try latest.verdict.breach {
@@ -167,6 +190,15 @@ fn objection(history: Records, id: Int) -> error.Error? {
       )
     }
   }
+}
+
+// The first day that's missing since the last report, if the latest cargo would be judged otherwise
+// once the days through its own were reported as forecast.
+fn awaited_report(history: Records, latest: Cargo) -> Date? {
+  rate = schedule.forecast_rate(history.movements)
+  missing = reported.still_to_come(history.movements, latest.day, rate)
+  first = try missing.first()
+  if history.plus(missing).cargoes().last()?.verdict == latest.verdict { none } else { first.day }
 }
 
 fn check_not_future(day: Date) {

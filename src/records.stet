@@ -73,6 +73,15 @@ pub fn Records.cargoes(self) -> List<Cargo> {
   books.cargoes(@agreement, @movements) catch problem { fail refusal(problem) }
 }
 
+// The records as they would be with some more movements.
+pub fn Records.plus(self, more: [Movement]) -> Records {
+  claim result.agreement == @agreement and is_permutation(result.movements, @movements + more)
+
+  var movements = @movements + more
+  books.sort_movements(edit movements)
+  Records { partners: @partners, agreement: @agreement, movements }
+}
+
 pub fn Records.ids_of(self, seats: [Seat]) -> List<Int> { seats.map(seat => @partners[seat].id) }
 
 // The ledger at the end of `day`.
@@ -124,7 +133,7 @@ fn refusal(problem: Problem) -> error.Error {
 }
 
 // An error's sentence can hold numbers, but not a Date.
-fn written(day: Date) -> error.Sentence {
+pub fn written(day: Date) -> error.Sentence {
   "{day.year}-{day.month / 10}{day.month % 10}-{day.day / 10}{day.day % 10}"
 }
 

@@ -2,6 +2,36 @@
 // the oil of a day that's skipped between two reports would be counted nowhere.
 import time { Date }
 import ./books { Movement }
+import ./units { Volume }
+
+// The last day that has a report, or none if there are no reports.
+pub fn last_day(movements: [Movement]) -> Date? {
+  claim is_last_day(movements, result)
+
+  movements.filter(each => each.kind is :production).map(each => each.day).max()
+}
+
+pub spec fn is_last_day(movements: [Movement], found: Date?) -> Bool {
+  match found {
+    some(last) => movements.any(each => each.kind is :production and each.day == last)
+      and movements.all(each => each.kind is not :production or each.day <= last)
+    none => movements.all(each => each.kind is not :production)
+  }
+}
+
+// A report of `barrels` for each day after the last that has one, up to and including `through`.
+pub fn still_to_come(movements: [Movement], through: Date, barrels: Volume) -> List<Movement> {
+  claim if last_day(movements) is some(last) {
+    result.size == max(through.day_number() - last.day_number(), 0) and every at, report in result {
+      report.day.day_number() == last.day_number() + 1 + at
+        and report.kind is :production
+        and report.barrels == barrels
+    }
+  }
+
+  first = last_day(movements)?.plus_days(1) else return []
+  first.through(through).map(day => Movement { id: 0, day, kind: :production, barrels })
+}
 
 // Whether there are reports before and after the day with this `day_number`, but none for it.
 pub spec fn is_skipped(movements: [Movement], day: Int) -> Bool {

@@ -6,6 +6,7 @@ import ./agreement { Agreement, Terms }
 import ./books { Movement, Problem }
 import ./ledger { Ledger, Seat, has_only_produced, is_loaded, is_produced }
 import ./passing { Passes }
+import ./reported
 import ./turn { Standing, are_standings, is_next }
 import ./units { Allowance, Barrels, CargoSize, Share, Volume }
 
@@ -29,13 +30,17 @@ pub data Outlook {
 // `movements` are in order of day.
 pub fn outlook_from(movements: [Movement], capacity: Allowance, today: Date) -> Outlook {
   so_far = movements.filter(movement => movement.day <= today)
-  reports = so_far.filter(movement => movement.kind is :production)
+  reported_through = reported.last_day(so_far)
+  outflows = so_far.filter(movement => movement.day > (reported_through else today))
+  Outlook { capacity, daily_production: forecast_rate(so_far), reported_through, outflows }
+}
+
+// `movements` are in order of day.
+pub fn forecast_rate(movements: [Movement]) -> Volume {
+  reports = movements.filter(movement => movement.kind is :production)
   latest = reports.last_items(reports_averaged)
   total: Barrels = latest.sum(report => report.barrels)
-  daily_production = if latest.is_empty() { 0 } else { total.div(latest.size, :half_even) }
-  reported_through = latest.last()?.day
-  outflows = so_far.filter(movement => movement.day > (reported_through else today))
-  Outlook { capacity, daily_production, reported_through, outflows }
+  if latest.is_empty() { 0 } else { total.div(latest.size, :half_even) }
 }
 
 // The ledger has already lost the outflows, but each takes up room until the end of its own day.
@@ -193,7 +198,7 @@ pub fn plan(
     }
 
     shares = agreement.shares_on(day) else fail Problem.no_owners(day)
-    is_reported = outlook.reported_through is some(reported) and day <= reported
+    is_reported = outlook.reported_through is some(last) and day <= last
     inflow: Barrels = if is_reported { 0 } else { outlook.daily_production }
     capacity = outlook.capacity_on(day)
     schedule.fill_tanks(edit ledger, shares, day, inflow, capacity)
