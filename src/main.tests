@@ -1723,6 +1723,86 @@ test "a loading that isn't told to wait gets the same answer once the reports co
   })
 }
 
+// ## A window that outlasts its turn
+
+fn Venture.summary(self, id: Int) -> Text { @statement(id).text_at("summary") }
+
+fn lost_on_the_forecast(day: Int) -> Text { "On the forecast, this turn is lost on {date(day)}." }
+
+test "a turn is lost once the buyer's oil has caught up, or the limit bars the seller" {
+  with_server(() => {
+    venture = venture_shared_as([(1, 60), (2, 40)], 500_000)
+    expect venture.own("{date(-1)}", [(1, 30), (2, 70)]).status() == 201
+    expect venture.cargoes("partner_id") == "1 2 2"
+    expect venture.cargoes("ready_on") == dates([0, 6, 12])
+    expect venture.cargoes("load_by") == dates([13, 19, 25])
+    expect venture.cargoes("turn_lost_on") == dates([1, none, none])
+    expect column(venture.lawyer.get("/schedule?days=0"), "cargoes", "turn_lost_on") == dates([1])
+    expect venture.statement(1).json_at("turn.turn_lost_on") == dates([1])
+    expect venture.summary(1).ends_with("behind. {lost_on_the_forecast(1)}")
+
+    shut_down = venture.lawyer.get("/schedule?days=14&daily_production=0")
+    expect column(shut_down, "cargoes", "turn_lost_on") == "null"
+
+    _ = pass(2, 0, 9)
+    expect venture.schedule().json_at("cargoes.0.turn_lost_on") == dates([2])
+    expect venture.summary(1).ends_with("behind. {lost_on_the_forecast(2)}")
+
+    // A pass is only given as the reason if it falls on that same day.
+    _ = pass(1, 3, 3)
+    expect venture.summary(1).ends_with("behind. {lost_on_the_forecast(2)}")
+    _ = pass(1, 2, 2)
+    expect venture.schedule().json_at("cargoes.0.turn_lost_on") == dates([2])
+    expect venture.summary(1)
+      .ends_with("behind. Because of a pass, this turn may be lost on 2027-03-03.")
+  })
+}
+
+test "a turn is lost to a lower limit, or to a cargo size that the tanks don't hold yet" {
+  with_server(() => {
+    venture = venture_shared_as([(1, 60), (2, 40)])
+    (limit, cargo_size) = each((100_000, 950_000), (800_000, 1_500_001))
+    expect venture.agree("{date(3)}", Barrels(limit), Barrels(cargo_size)).status() == 201
+    for field in ["turn_lost_on", "agreement_changes_on"] {
+      expect venture.schedule().json_at("cargoes.0.{field}") == dates([3])
+    }
+
+    expect venture.summary(1).ends_with(
+      "behind. {lost_on_the_forecast(3)} The agreement changes on 2027-03-04, so a ship that loads from then on is judged afresh."
+    )
+  })
+}
+
+test "a turn is lost on the forecast no more than 60 days after it's ready" {
+  with_server(() => {
+    venture = venture_shared_as([(1, 60), (2, 40)])
+    day = each(60, 61)
+    expect venture.agree("{date(day)}", 100_000, 950_000).status() == 201
+    shut_down = venture.lawyer.get("/schedule?days=14&daily_production=0")
+    expect column(shut_down, "cargoes", "load_by") == "null" and warnings(shut_down) == dates([day])
+    expect column(shut_down, "cargoes", "turn_lost_on")
+      == if day == 60 { dates([60]) } else { "null" }
+  })
+}
+
+test "a turn is lost on its first day, if missing reports will change whose oil a past cargo was" {
+  with_server(() => {
+    venture = venture_shared_as([(1, 55), (2, 45)], reported: (-8, -2))
+    expect venture.own("{date(-1)}", [(1, 10), (2, 90)]).status() == 201
+    for id in 1..=2 {
+      expect venture.load("{id}", "{date(0)}", id, 100_000, "Why").status() == 201
+    }
+
+    // So far those cargoes count as 55% Abia's oil, but the reports will make that 45%.
+    turn = venture.statement(1)
+    expect turn.int_at("turn.place") == 1 and turn.json_at("turn.ready_on") == dates([0])
+    expect turn.json_at("turn.turn_lost_on") == dates([0])
+
+    for day in -1..=0 { expect venture.report(day).status() == 201 }
+    expect refusal(venture.ship(1)) == "409 out_of_turn"
+  })
+}
+
 // ## Roles
 
 test "each write is refused to every role but its own" {
