@@ -1803,6 +1803,78 @@ test "a turn is lost on its first day, if missing reports will change whose oil 
   })
 }
 
+type Notice =
+  | pass(PartnerId, from: DaysAhead, more: DaysAhead)
+  | terms(Soon, limit: Small, cargo: Small)
+
+type Notices = List<Notice> where it.size <= 3
+
+fn Venture.announce(self, notice: Notice) {
+  reply = match notice {
+    :pass(id, from, more) => send_pass(@lawyer, id, from * 2, from * 2 + more * 2)
+    :terms(day, limit, cargo) =>
+      @agree("{date(day * 2)}", Barrels(limit * 100_000), Barrels(400_000 + cargo * 150_000))
+  }
+
+  expect reply.status() == 201 or refusal(reply) == "409 already_passed"
+}
+
+fn day_at(reply: Reply, path: Str) -> Int? {
+  (try json.decode<time.Date?>(reply.json_at(path))).day_number() - date(0).day_number()
+}
+
+// Lives through the schedule up to the end of one cargo's window, and sends that cargo's ship on
+// each day of it. Returns the first day that it's refused.
+fn Venture.first_refusal(self, planned: Reply, at: Int) -> Int? {
+  ready_on = day_at(planned, "cargoes.{at}.ready_on") else panic("a cargo has one")
+  load_by = day_at(planned, "cargoes.{at}.load_by") else panic("the tanks are filling")
+  reported = day_at(planned, "reported_through") else panic("there are reports")
+  terms = @lawyer.get("/terms")
+  var cargo_size: Barrels = 950_000
+
+  wait(24h * load_by)
+  for day in min(reported + 1, 0)..=load_by {
+    room = 3_000_000 - json.decode<Barrels>(@stock())
+    if day > reported { expect @report(day, min(150_000, room)).status() == 201 }
+    for item in 0..terms.int_at("items.size") {
+      if day_at(terms, "items.{item}.effective_on") != day { continue }
+      cargo_size = json.decode<Barrels>(terms.json_at("items.{item}.cargo_size"))
+    }
+
+    for earlier in 0..at {
+      if day_at(planned, "cargoes.{earlier}.ready_on") != day { continue }
+      id = planned.int_at("cargoes.{earlier}.partner_id")
+      expect @load("B{earlier}", "{date(day)}", id, cargo_size, "As scheduled").status() == 201
+    }
+
+    own = planned.int_at("cargoes.{at}.partner_id")
+    if day >= ready_on and @try_loading(day, own, cargo_size) != "ok" { return day }
+  }
+
+  none
+}
+
+test "if all goes as forecast, no ship is refused in its window before turn_lost_on" (
+  past: Past,
+  notices: Notices,
+  cargo: Recent,
+) {
+  set_time_limit(5m)
+  with_server(() => {
+    venture = past.venture()
+    for notice in notices { venture.announce(notice) }
+    planned = venture.lawyer.get("/schedule?days=20")
+    at = index_of(cargo, planned.int_at("cargoes.size")) else return
+
+    lost_on = day_at(planned, "cargoes.{at}.turn_lost_on")
+    refused_on = venture.first_refusal(planned, at)
+    if refused_on is some(day) { expect lost_on is some(warned) and warned <= day }
+
+    // Only a pass brings a warning that may not come true.
+    if notices.all(notice => notice is :terms(_, _, _)) { expect lost_on == refused_on }
+  })
+}
+
 // ## Roles
 
 test "each write is refused to every role but its own" {

@@ -292,12 +292,14 @@ data Ready {
   shares: List<Int>,
   passing: List<Int>,
   books: Books,
+  expected: Int,  // how many of the run's entries come before it
 }
 
 data Run {
   daily: Int,
   through: Int,
   ready: List<Ready> = [],
+  entries: List<Entry> = [],  // what the terminal would record
   full_on: Int? = none,
   shut_in: Int = 0,
 }
@@ -325,6 +327,7 @@ fn Model.run(self, days: Int, daily: Int? = none, until: Int? = none) -> Run {
     books.produce(inflow - turned_away, shares)
     level += inflow - turned_away
     if day > reported {
+      run.entries.push(Entry { day, kind: :production, barrels: inflow - turned_away })
       level -= @entries.filter(each => each.day == day).sum(each => each.barrels)
     }
 
@@ -336,7 +339,15 @@ fn Model.run(self, days: Int, daily: Int? = none, until: Int? = none) -> Run {
       lifter = books.next(deal.cargo, shares, deal.limit, passing)
       is_still_waiting = lifter is none and run.ready.last() is some(last) and last.lifter is none
       if not is_still_waiting {
-        run.ready.push(Ready { day, lifter, deal, shares, passing, books })
+        run.ready.push(Ready {
+          day,
+          lifter,
+          deal,
+          shares,
+          passing,
+          books,
+          expected: run.entries.size,
+        })
       }
 
       if run.ready.size == 1000 or (until is not none and lifter == until) {
@@ -344,7 +355,9 @@ fn Model.run(self, days: Int, daily: Int? = none, until: Int? = none) -> Run {
         return run
       }
 
-      books.load(lifter else break, deal.cargo)
+      taker = lifter else break
+      books.load(taker, deal.cargo)
+      run.entries.push(Entry { day, kind: :loading(taker), barrels: deal.cargo })
       level -= deal.cargo
     }
   }
@@ -380,7 +393,7 @@ fn Model.changes_on(self, ready: Ready, daily: Int) -> Date? {
 }
 
 // Tries each day of the window. One that has no end is tried until every pass is over.
-fn Model.lost_on(self, ready: Ready, daily: Int) -> Date? {
+fn Model.lost_to_a_pass_on(self, ready: Ready, daily: Int) -> Date? {
   lifter = try ready.lifter
   would_have_had = ready.passing.filter(partner => {
     others = ready.passing.filter(other => other != partner)
@@ -396,6 +409,29 @@ fn Model.lost_on(self, ready: Ready, daily: Int) -> Date? {
   }
 
   none
+}
+
+// Records all that the run expects before the cargo, and then tries its ship on each day.
+fn Model.refused_on(self, ready: Ready, run: Run) -> Date? {
+  lifter = try ready.lifter
+  var future = copy self
+  future.entries += run.entries[..ready.expected]
+  for day in ready.day..=min(ready.day + 60, @load_by(ready, run.daily) else Int.max_value()) {
+    future.today = day
+    if day > ready.day {
+      future.entries.push(Entry { day, kind: :production, barrels: run.daily })
+    }
+
+    var trial = copy future
+    ship = Entry { day, kind: :loading(lifter), barrels: (try @deal(day)).cargo }
+    trial.record(ship, has_exception: false) catch _ { return date(day) }
+  }
+
+  none
+}
+
+fn Model.lost_on(self, ready: Ready, run: Run) -> Date? {
+  [@lost_to_a_pass_on(ready, run.daily), @refused_on(ready, run)].filter_map(day => day).min()
 }
 
 pub data Forecast is Json {
@@ -429,7 +465,7 @@ pub fn Model.forecast(self, days: Int, daily: Int?) -> Forecast {
       load_by: @load_by(ready, run.daily).map(day => date(day)),
       agreement_changes_on: @changes_on(ready, run.daily),
       passing: ids(ready.passing),
-      turn_lost_on: @lost_on(ready, run.daily),
+      turn_lost_on: @lost_on(ready, run),
     }),
     nobody_eligible_on: run.ready
       .first_where(ready => ready.lifter is none)
@@ -535,7 +571,7 @@ pub fn Model.statement(self, partner: Int, is_rounded: Bool = false) -> Statemen
       load_by: @load_by(ready, run.daily).map(day => date(day)),
       agreement_changes_on: @changes_on(ready, run.daily),
       passing: ids(ready.passing),
-      turn_lost_on: @lost_on(ready, run.daily),
+      turn_lost_on: @lost_on(ready, run),
       barrels: amount(ready.deal.cargo),
       position_before: amount(ready.books.accounts[partner].ahead),
       position_after: amount(ready.books.ahead_after(partner, ready.deal.cargo)),
