@@ -19,6 +19,7 @@
 12. A rounded position is a whole number, less than one barrel from the exact one.
 13. Rounding never changes whose turn it is.
 14. A loading accepted without an exception is no breach once its missing reports have come as forecast, if nothing else changed.
+15. No ship is refused before `turn_lost_on`, in its window and up to 60 days after `ready_on`, if oil comes at the schedule's rate, earlier cargoes load on their `ready_on`, and no later one loads.
 
 ## Other rules
 - Oil still in the tanks belongs to somebody, so a partner's *position* is what it has loaded, minus its own part of every cargo that anyone has loaded. The tanks are one mixed pool, so a cargo or a loss is made of each partner's oil in proportion to what each has in them.
@@ -49,5 +50,6 @@
 - The schedule and statements need a tank capacity, and ownership and terms that are in force today. Oil is recorded even if it exceeds the capacity.
 - A loading that's corrected to zero and then back again is the same loading, so it keeps who was passing for it. Only one that's entered again is judged by the passes as they then stand.
 - Passes that follow one another with no day between count as one for `turn_lost_on`. Whether a partner would have had a cargo but for its own pass goes by the figures when that cargo is ready, with everyone else's passes left standing.
+- For `turn_lost_on`, oil that the schedule shuts in before `ready_on` never comes, and a ship also counts as refused if a new cargo size is more than the tanks hold that day.
 - A withdrawn pass is still listed with the `through` that was entered. One that's already over can be withdrawn, which frees no day.
 - Every account can read the joint records, positions and schedule.

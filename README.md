@@ -63,8 +63,6 @@ Bodies are JSON. Barrels and US dollars have up to 2 decimal places, and percent
 
 A scheduled cargo can load from `ready_on`, and has to by `load_by`, or the tanks overflow. If the schedule can't prevent that, it gives `tanks_full_on` and the barrels that would be `shut_in`. `nobody_eligible_on` is the first day that a cargo has no taker.
 
-A cargo's partner is the one entitled on `ready_on`, but a ship is judged on the day that it loads. So each cargo, and a statement's `turn`, has `agreement_changes_on`: the first day after `ready_on`, up to and including `load_by`, on which the shares, the limit or the cargo size in force differ from those on `ready_on`. It's null if there's no such day. If `load_by` is null any later day counts, and the day may be after the schedule's `through`. A new price alone doesn't count, and nor does an entry that's withdrawn, is replaced by a later one with the same date, or repeats what's in force. If a turn has such a day, the statement's summary ends by saying so. **The field is a warning, and reserves nothing.**
-
 **Production reports can't skip a day.** Once there's a report, another is only accepted for the day directly before or after a reported day, and a report of zero counts. Any other gets 409 `day_skipped`, whose message gives the first and last days reported, unless `future_day`, `already_reported` or `no_owners` applies. A loss doesn't have to wait for a new report, and nor do most loadings. **Check the first report's day, since it can't be changed afterward.** Its barrels can be corrected, but every day between it and a later or earlier report has to be reported too.
 
 An older database may already have skipped days. Until they're all reported, the schedule and statements get 409 `day_skipped`, after their other refusals, with a message that names the earliest. Everything else works meanwhile.
@@ -72,6 +70,20 @@ An older database may already have skipped days. Until they're all reported, the
 A loading is refused with 409 and the `code` `out_of_turn`, `over_limit`, `no_share`, `passed` or `out_of_order`, unless it has an `exception` that says what happened. Nothing overrides `not_enough_oil`, `no_owners`, `no_terms` or `already_reported`. A write that's sent again with the same `Idempotency-Key` header is only done once, apart from a request for a token.
 
 **A loading may have to wait for its day's report.** One that's dated after the last report is judged twice: by the records, and as if each day since, through its own, were reported at the forecast's rate. If `entitled` or `breach` would differ, it gets 409 `report_needed`, whose message names the first missing day. Send the reports, and then the loading again. `out_of_order` and the refusals that nothing overrides come first. With an `exception` it's recorded at once, and its verdict may change when the reports come. So may any verdict, if they differ from the forecast.
+
+## Warnings
+A cargo's partner is the one entitled on `ready_on`, but a ship is judged on the day that it loads. So each cargo, and a statement's `turn`, has these fields. A cargo's window runs from `ready_on` through `load_by`, and has no end if that's null. A day in it may be after the schedule's `through`.
+
+- **`turn_lost_on`** is the earlier of two days in the window, or null if there's neither.
+  - The first after `ready_on` on which the partner is passing, or one that would have had the cargo but for its own pass no longer is. The summary then says "Because of a pass, this turn may be lost on …", even if the other day is the same.
+  - The first on which the partner would be refused that day's standard cargo, if oil is reported at the schedule's rate, earlier cargoes load on their `ready_on`, and no later one loads. The summary then says "On the forecast, this turn is lost on …". It can be `ready_on` itself, if oil has left since the last report, because the missing reports will change whose oil that was.
+- **`agreement_changes_on`** is the window's first day on which the shares, the limit or the cargo size in force differ from those on `ready_on`, or null. A pass or a new price alone doesn't count, and nor does an entry that's withdrawn, is replaced by a later one with the same date, or repeats what's in force. The summary ends by saying so.
+
+**Read the schedule again after each loading, above all after a sale.** The warnings reserve nothing, and a ship can be refused without one:
+- Nobody can know when an earlier ship will load, or how much. One that loads later in its window, or takes another size, can move the turns after it. After a sale it can move them by far more than a barrel, since each day's oil changes whose oil a cargo is made of.
+- So can a loss, a report that differs from the forecast, or anything else that's entered later.
+- The forecast is only searched for 60 days after `ready_on`, and only for a standard cargo. A null says nothing of later days, or of another size.
+- It takes each day's report to be in. Until then, a ship may get `report_needed` or `not_enough_oil`.
 
 ## Passes
 A partner with no ship can **pass** on some days, so that the next in line can load. It isn't eligible on those days, but it keeps its position, and so its claim to the oil. In the example above, Bonny's cargo is next. Here the lawyers raise the limit so that Abia can take another, and enter a pass for Bonny, as Bonny's own account also could:
@@ -89,7 +101,6 @@ The cargo that's ready in 6 days is now Abia's, with `passing` [2] and a `turn_l
 - **Only a lawyer can withdraw one,** since others charter ships on it. That frees its days from today on, and earlier days stay passed. `GET /passes` gives each one's `id`, `partner_id`, `from` and `through`, and who recorded or withdrew it and when.
 - **A loading** is judged by who was passing on its day, as that stood when it was recorded. No later pass, withdrawal or correction changes who that was, but a loading that's canceled and entered again is a new one. A passing partner's own loading gets `passed`, which comes after `no_share` and `over_limit`, and before `out_of_turn`.
 - **`passing`** has the ids, ascending, of the partners passing for a scheduled cargo, a statement's `turn` or a past cargo. In `waits_for`, the reason `passed` also comes after `no_share` and `over_limit`.
-- **`turn_lost_on`** tells a cargo's partner how long it has. It's the first day after `ready_on`, up to and including `load_by`, on which that partner is passing, or one that would have had the cargo but for its own pass no longer is. It's null if there's no such day. If `load_by` is null any later day counts, and the day may be after the schedule's `through`. A statement's `turn` has it too, and its summary says so, before any sentence that the agreement changes. A pass doesn't count for `agreement_changes_on`.
 
 ## Whole barrels
 Add `round=barrel` to `/positions` or a statement to get positions in whole barrels, as in `/positions?on=2026-12-31&round=barrel` or `/partners/2/statement?price=78.50&round=barrel`. Any other value gets 400, with the `field` `round`.
@@ -118,13 +129,13 @@ These hold for every input on which the calculation finishes. A sum too large fo
 
 **The schedule**
 - Each cargo is of the standard size, and goes to the eligible partner furthest behind on its `ready_on`, if each earlier cargo loads as soon as it's ready. It has no taker only if nobody is eligible. It puts nobody past the limit, and never goes to a partner that's passing that day.
-- That holds for `ready_on` alone. **The turn may not last until `load_by`, even if neither warning below is given.** After a sale, for example, each day's oil changes whose oil a cargo is made of. REVIEWS.md has a case.
+- That holds for `ready_on` alone, and by the positions as they're now recorded. The turn may not last until `load_by`.
 - `tanks_full_on` is the first day that the tanks overflow, if oil comes at the forecast's rate, each loss or loading since the last report leaves on its own day, and each cargo loads on its `ready_on`. It's missing only if they don't overflow by `through`, and then nothing is shut in.
 - On that forecast, tanks that haven't overflowed by today won't do so later in the schedule, if every cargo has a taker and they can hold a cargo plus a day's oil. That's only proved if they can do so for every cargo size that the lawyers have entered and not withdrawn, even an old one.
 - A day's offers leave a whole cargo in the tanks only if nobody may take it, or the schedule has reached its 1,000 offers.
 - No cargo counts on more oil than the forecast gives, or on estimated oil that the tanks had no room for that day. If no oil is shut in, `load_by` is the last day with room, given that the earlier cargoes have loaded.
 - In the reply, each cargo's `agreement_changes_on` is the first day of its window on which the shares, the limit or the cargo size differ from those on `ready_on`, and is null only if there's none. The same holds for a statement's turn.
-- A cargo's `turn_lost_on` is the first day of its window on which its partner is passing, or one that would have had it but for its own pass no longer is. It's null only if there's no such day.
+- Each of the two searches for `turn_lost_on` finds the first day of its kind, and finds none only if there's none. One is for a day on which the partner is passing, or one that would have had the cargo but for its own pass no longer is. The other adds each day's oil to the books that it's given, and stops once the tanks lack a standard cargo or the partner isn't next for it. Which books and days it's given, and taking the earlier answer, are only tested.
 - The schedule covers all the days asked for, unless it reaches 1,000 offers. Working it out only fails for lack of ownership or terms, though a request also needs a tank capacity.
 - No schedule or statement is made from records that skip a day between two reports. The search for such a day finds the earliest, and only one that was really skipped.
 
@@ -151,10 +162,11 @@ That leaves reading and writing the database, storing who was passing with a loa
 - **An exact model,** src/model.tests, takes generated steps beside the server: production, losses, loadings of several sizes, exceptions, corrections, passes, withdrawals, new terms and partners, backdating and restarts. Each refusal's code, the positions, the schedule and a statement's figures have to match after every step, with and without `round`. It's also run on future shares and terms that replace, repeat and undo each other, and on passes that meet, overlap and are withdrawn. A second model, in floats, bounds the rounding.
 - **Reports in drawn orders,** on top of an older database's, never open a gap or leave a day's oil out of a schedule. Two first reports are also sent at once.
 - **Loadings before their reports,** in drawn ventures, are told to wait, or get the same answer as they do once the reports have come as forecast.
+- **A scheduled ship** is sent on each day of its window, in drawn ventures where all goes as forecast. It's never refused before `turn_lost_on`, and unless somebody passes, it's refused on that day.
 - **Passes sent at once** with each other or with a loading, and a withdrawal with a loading, end as if one came first.
 - **Roles** are tried on every route that the server has. A new route fails that test if a role that isn't listed for it can write through it, or if the admin, the terminal or a stranger can read it. No reply to a partner may have another's statement summary. A statement is private, but it's no secret, since any account can read the records that it's worked out from.
 - Generated sequences of requests never get a 500.
-- test/long_history.py runs the built server on 50 years of records for 20 partners, where a request takes about 0.2 s, or up to 0.3 s with 5,000 passes. With a new price entered for every day until 2199, a schedule of 1,000 cargoes takes about 1 s.
+- test/long_history.py runs the built server on 50 years of records for 20 partners, where a request takes about 0.2 s. A schedule of 1,000 cargoes takes 0.3 s, or 0.5 s with 5,000 passes, or 1.3 s with a new price entered for every day until 2199.
 
 ## The code
-The rules use no database: src/ledger.stet, agreement.stet, passing.stet, turn.stet, books.stet, reported.stet, schedule.stet and rounding.stet. books_rules.stet and schedule_rules.stet define the terms that the claims use, and src/proofs/ has lemmas. src/records.stet reads the history for them, access.stet says who may do what, and database.stet has the tables. Most of the other files are routes.
+The rules use no database: src/ledger.stet, agreement.stet, passing.stet, turn.stet, books.stet, reported.stet, schedule.stet, window.stet and rounding.stet. books_rules.stet and schedule_rules.stet define the terms that the claims use, and src/proofs/ has lemmas. src/records.stet reads the history for them, access.stet says who may do what, and database.stet has the tables. Most of the other files are routes.

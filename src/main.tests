@@ -9,7 +9,7 @@ import unicode
 import server/access_test { Customer }
 import server/db { Schema }
 import server/request_search
-import server/scenarios { Reply, TestClient, anonymous, as_user, kill, start, wait }
+import server/scenarios { Reply, TestClient, anonymous, as_user, kill, move_clock, start, wait }
 import server/test_db
 import ./model as plain { Deal, Entry, Refused, Sale, amount, date }
 import ./units { Barrels }
@@ -1009,12 +1009,12 @@ test "a cargo and a statement warn of a limit that drops before the ship has to 
     expect venture.agree("{date(3)}", 100_000, 950_000).status() == 201
     statement = venture.statement(1)
     expect statement.text_at("summary")
-      == "Abia is level. Its turn is cargo 1 in the schedule, ready on 2027-03-01. No eligible partner is further behind. The agreement changes on 2027-03-04, so a ship that loads from then on is judged afresh."
+      == "Abia is level. Its turn is cargo 1 in the schedule, ready on 2027-03-01. No eligible partner is further behind. On the forecast, this turn is lost on 2027-03-04. The agreement changes on 2027-03-04, so a ship that loads from then on is judged afresh."
     expect statement.json_at("turn.agreement_changes_on") == dates([3])
     expect warnings(before) == dates([none, none])
     for planned in [venture.schedule(), venture.lawyer.get("/schedule?days=0")] {
       expect planned.json_at("cargoes.0")
-        == `{"partner_id":1,"name":"Abia","barrels":950000.00,"ready_on":"2027-03-01","load_by":"2027-03-14","agreement_changes_on":"2027-03-04","passing":[],"turn_lost_on":null}`
+        == `{"partner_id":1,"name":"Abia","barrels":950000.00,"ready_on":"2027-03-01","load_by":"2027-03-14","agreement_changes_on":"2027-03-04","passing":[],"turn_lost_on":"2027-03-04"}`
     }
 
     // The warning reserves nothing.
@@ -1832,7 +1832,7 @@ fn Venture.first_refusal(self, planned: Reply, at: Int) -> Int? {
   terms = @lawyer.get("/terms")
   var cargo_size: Barrels = 950_000
 
-  wait(24h * load_by)
+  move_clock(24h * load_by)
   for day in min(reported + 1, 0)..=load_by {
     room = 3_000_000 - json.decode<Barrels>(@stock())
     if day > reported { expect @report(day, min(150_000, room)).status() == 201 }

@@ -11,6 +11,7 @@ import ./rounding
 import ./schedule
 import ./tanks
 import ./units { Barrels, Day, Share, Volume }
+import ./window
 
 pub fn add_routes(edit router: http.Router<Text>) {
   router.query("GET /positions", show_positions)
@@ -139,9 +140,11 @@ fn show_schedule(_: SignedIn<Text>, edit tx: Tx, query: ScheduleQuery) -> Foreca
 
   passes = records.load_passes(edit tx, history.partners)
   planned = history.schedule(history.ledger_on(today), passes, outlook, today, query.days)
-  cargoes = planned.offers.filter_map(offer => {
-    partner = history.partners[try offer.lifter]
-    PlannedCargo {
+  lost = window.lost_turns(history, passes, outlook, planned, planned.offers.size)
+  var cargoes = List<PlannedCargo>()
+  for at, offer in planned.offers {
+    partner = history.partners[offer.lifter else continue]
+    cargoes.push(PlannedCargo {
       partner_id: partner.id,
       name: partner.name,
       barrels: offer.barrels,
@@ -149,9 +152,9 @@ fn show_schedule(_: SignedIn<Text>, edit tx: Tx, query: ScheduleQuery) -> Foreca
       load_by: offer.load_by,
       agreement_changes_on: history.agreement.first_change(offer.ready_on, offer.load_by),
       passing: history.ids_of(offer.passing),
-      turn_lost_on: offer.turn_lost_on(passes),
-    }
-  })
+      turn_lost_on: lost[at]?.on,
+    })
+  }
 
   Forecast {
     from: today,

@@ -82,7 +82,7 @@ fn Offer.has_stood_aside(self, seat: Seat) -> Bool {
 
 // Finds the first day of the window on which the lifter is passing, or a partner that stood aside
 // no longer is.
-pub fn Offer.turn_lost_on(self, passes: Passes) -> Date? {
+pub fn Offer.lost_to_a_pass_on(self, passes: Passes) -> Date? {
   claim if result is some(day) {
     @ready_on < day <= (@load_by else day) and @is_lost_on(passes, @standings.size, day)
   }
@@ -114,7 +114,8 @@ pub type Schedule {
   pub readonly offers: List<Offer> = [],
   pub readonly through: Date,
   pub readonly tanks_full_on: Date? = none,
-  pub readonly shut_in: Barrels = 0,  // production that the tanks would have no room for
+  pub readonly shut_in: Barrels = 0,            // production that the tanks would have no room for
+  pub readonly estimates: List<Movement> = [],  // each day's production that they would store
 }
   // No production is turned away without a warning.
   claim @shut_in == 0 or @tanks_full_on is not none
@@ -247,6 +248,9 @@ fn Schedule.fill_tanks(
   stored = min(inflow, max(capacity - ledger.stock, 0))
   ledger.produce(stored, shares)
   @shut_in += inflow - stored
+  if stored > 0 {
+    @estimates.push(Movement { id: 0, day, kind: :production, barrels: stored })
+  }
 }
 
 fn Schedule.offer_cargoes(

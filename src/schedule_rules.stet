@@ -58,13 +58,16 @@ spec fn Offer.is_at_risk(self, shares: [Share], passes: Passes, terms: Terms, da
     })
 }
 
-// `turn_lost_on` is the first such day, for any offer that `plan` can make.
+// `lost_to_a_pass_on` is the first such day, for any offer that `plan` can make.
 pub proof fn a_lost_turn_is_foretold(offer: Offer, shares: [Share], passes: Passes, terms: Terms) {
   require offer.is_in_turn(shares, terms)
 
-  claim if offer.turn_lost_on(passes) is some(day) { offer.is_at_risk(shares, passes, terms, day) }
+  claim if offer.lost_to_a_pass_on(passes) is some(day) {
+    offer.is_at_risk(shares, passes, terms, day)
+  }
+
   claim every day: Date {
-    if offer.turn_lost_on(passes) returns lost_on {
+    if offer.lost_to_a_pass_on(passes) returns lost_on {
       if offer.is_at_risk(shares, passes, terms, day) { lost_on is some(first) and first <= day }
     }
   }

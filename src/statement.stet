@@ -10,13 +10,13 @@ import ./access { StatementReader }
 import ./agreement { Terms }
 import ./books { Cargo }
 import ./ledger { Seat }
-import ./passing { Passes }
 import ./records { Records }
 import ./reports { Figures, Unit }
 import ./schedule { Offer, Schedule }
 import ./tanks
 import ./turn { Breach }
 import ./units { Barrels, Price, Share, Usd }
+import ./window { LostTurn }
 
 pub fn add_routes(edit router: http.Router<Text>) {
   router.query("GET /partners/:id/statement", show_statement)
@@ -58,11 +58,17 @@ fn show_statement(reader: StatementReader, edit tx: Tx, query: StatementQuery) -
   own_offer = planned.offers.find_where(offer => offer.lifter == seat)
   earlier = planned.offers[..own_offer else planned.offers.size]
   waits_for = earlier.map(offer => wait_for(history, offer, seat))
-  turn = own_offer.map(at => turn_at(planned, history, passes, at, seat))
+  lost = if own_offer is some(at) {
+    window.lost_turns(history, passes, outlook, planned, at + 1)[at]
+  } else {
+    none
+  }
+
+  turn = own_offer.map(at => turn_at(planned, history, at, seat, lost))
 
   Statement {
     on: today,
-    summary: summarize(figures, turn, waits_for, planned.through),
+    summary: summarize(figures, turn, lost, waits_for, planned.through),
     figures,
     limit_ahead: terms.limit_ahead,
     settlement: settle(figures.position, query.price else terms.settlement_price),
@@ -112,7 +118,7 @@ data Turn {
 
 Turn is Json { writes_null = true }
 
-fn turn_at(planned: Schedule, history: Records, passes: Passes, at: Size, seat: Seat) -> Turn {
+fn turn_at(planned: Schedule, history: Records, at: Size, seat: Seat, lost: LostTurn?) -> Turn {
   offer = planned.offers[at]
   Turn {
     place: planned.offers[..=at].count(each => each.lifter is not none),
@@ -120,7 +126,7 @@ fn turn_at(planned: Schedule, history: Records, passes: Passes, at: Size, seat: 
     load_by: offer.load_by,
     agreement_changes_on: history.agreement.first_change(offer.ready_on, offer.load_by),
     passing: history.ids_of(offer.passing),
-    turn_lost_on: offer.turn_lost_on(passes),
+    turn_lost_on: lost?.on,
     barrels: offer.barrels,
     position_before: offer.standings[seat].position,
     position_after: offer.standings[seat].position_after,
@@ -197,7 +203,13 @@ pub proof fn reasons_are_true(
   }
 }
 
-fn summarize(figures: Figures, turn: Turn?, waits_for: [Wait], through: Date) -> Text {
+fn summarize(
+  figures: Figures,
+  turn: Turn?,
+  lost: LostTurn?,
+  waits_for: [Wait],
+  through: Date,
+) -> Text {
   amount = figures.position.abs().text().with_commas()
   standing = if figures.position == 0 {
     "level"
@@ -218,8 +230,9 @@ fn summarize(figures: Figures, turn: Turn?, waits_for: [Wait], through: Date) ->
     "The tanks won't hold a whole cargo by then."
   }
 
-  pass_warning = match turn?.turn_lost_on {
-    some(day) => " Because of a pass, this turn may be lost on {day}."
+  turn_warning = match lost {
+    some(LostTurn { on, cause: :pass }) => " Because of a pass, this turn may be lost on {on}."
+    some(LostTurn { on, cause: :forecast }) => " On the forecast, this turn is lost on {on}."
     none => ""
   }
 
@@ -229,7 +242,7 @@ fn summarize(figures: Figures, turn: Turn?, waits_for: [Wait], through: Date) ->
     none => ""
   }
 
-  "{figures.name} is {standing}. {when} {why}{pass_warning}{agreement_warning}"
+  "{figures.name} is {standing}. {when} {why}{turn_warning}{agreement_warning}"
 }
 
 // ## How the position came about

@@ -212,6 +212,12 @@ def check_distant_change(lawyer, terminal):
     turn = timed(lawyer, "GET", f"/partners/{cargoes[0]['partner_id']}/statement")["turn"]
     assert turn["agreement_changes_on"] is None
 
+    # Each of those turns is now lost on the last day that's searched.
+    drop = today + datetime.timedelta(days=60)
+    succeed(lawyer, "POST", "/terms", {**terms, "effective_on": drop, "cargo_size": LARGEST})
+    cargoes = timed(lawyer, "GET", "/schedule?daily_production=0")["cargoes"]
+    assert [cargo["turn_lost_on"] for cargo in cargoes] == [str(drop)] * 1000
+
 
 server = subprocess.Popen([os.environ["PROGRAM"]], env={**os.environ, "ADMIN_TOKEN": ADMIN})
 try:

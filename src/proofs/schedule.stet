@@ -1,4 +1,4 @@
-// Why each day of `plan` keeps its claims, and why `turn_lost_on` finds the right day.
+// Why each day of `plan` keeps its claims, and why `lost_to_a_pass_on` finds the right day.
 part of schedule
 
 // The forecast partway through.
@@ -163,7 +163,7 @@ spec fn Offer.shows_aside(self, seat: Int) -> Bool {
     and (other.position, own.produced, other.seat) < (own.position, other.produced, own.seat)
 }
 
-// What `turn_lost_on` looks for, among the lifter and the first `seats` partners.
+// What `lost_to_a_pass_on` looks for, among the lifter and the first `seats` partners.
 spec fn Offer.is_lost_on(self, passes: Passes, seats: Int, day: Date) -> Bool {
   @lifter is some(lifter)
     and (passes.is_passing(lifter, day)

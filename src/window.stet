@@ -1,0 +1,134 @@
+// Finds the day of a cargo's window on which its partner loses the turn.
+import time { Date }
+import ./agreement { Agreement, Terms }
+import ./ledger { Ledger, Seat, is_produced }
+import ./passing { Passes }
+import ./records { Records }
+import ./schedule { Offer, Outlook, Schedule }
+import ./turn { is_next }
+import ./units { Share, Volume }
+
+// How many days after `ready_on` the forecast is searched. A pass is found however far off it is.
+const days_searched = 60
+
+pub type Cause = pass | forecast
+pub data LostTurn { on: Date, cause: Cause }
+
+// Returns when the turn is lost, if it is, for each of the schedule's first `count` offers.
+pub fn lost_turns(
+  history: Records,
+  passes: Passes,
+  outlook: Outlook,
+  planned: Schedule,
+  count: Size,
+) -> List<LostTurn?> {
+  if count == 0 { return [] }
+  offers = planned.offers[..count]
+
+  // The windows overlap, so each day's rules are only looked up once.
+  start = offers[0].ready_on
+  end = offers[count - 1].ready_on.plus_days(days_searched)
+    else panic("a schedule ends within a few years")
+  calendar = start.through(end).map(day => rules_on(history.agreement, passes, day))
+
+  // The schedule adds its estimates after all that's recorded. A real report goes before the losses
+  // and loadings of its day and later ones, which can leave other positions to judge a ship by.
+  var ledger = history.plus(planned.estimates).ledger_on(start), reached = start
+  var lost = List<LostTurn?>()
+  for offer in offers {
+    for estimate in planned.estimates.filter(each => reached < each.day <= offer.ready_on) {
+      ledger.produce(estimate.barrels, calendar[days_between(start, estimate.day)].shares)
+    }
+
+    reached = offer.ready_on
+    var refused_on: Date? = none
+    if offer.lifter is some(lifter) {
+      days = calendar[days_between(start, offer.ready_on)..][..=days_to_search(offer)]
+      refused_on =
+        first_refusal(ledger, lifter, outlook.daily_production, days).map(at => days[at].day)
+      ledger.load(lifter, offer.barrels)
+    }
+
+    lost.push(earlier_of(offer.lost_to_a_pass_on(passes), refused_on))
+  }
+
+  lost
+}
+
+fn days_between(first: Date, last: Date) -> Int { last.day_number() - first.day_number() }
+
+fn days_to_search(offer: Offer) -> Int {
+  load_by = offer.load_by else return days_searched
+  min(days_between(offer.ready_on, load_by), days_searched)
+}
+
+// If both fall on one day, the pass is the cause.
+fn earlier_of(passed_on: Date?, refused_on: Date?) -> LostTurn? {
+  if passed_on is some(on) and on <= (refused_on else on) { return LostTurn { on, cause: :pass } }
+  LostTurn { on: try refused_on, cause: :forecast }
+}
+
+// What a ship is judged by on one day.
+data Rules { day: Date, shares: List<Share>, passing: List<Seat>, terms: Terms }
+
+fn rules_on(agreement: Agreement, passes: Passes, day: Date) -> Rules {
+  shares = agreement.shares_on(day) else panic("there's no offer without owners")
+  terms = agreement.terms_on(day) else panic("there's no offer without terms")
+  Rules { day, shares, passing: passes.on(day), terms }
+}
+
+// Finds the first of `days` on which `lifter` would be refused a standard cargo, if no other ship
+// loads. `ready` already has the first day's oil.
+fn first_refusal(ready: Ledger, lifter: Seat, daily: Volume, days: [Rules]) -> Size? {
+  // The turn lasts until that day, and no longer.
+  claim every at in 0..(result else days.size) {
+    at < days.size
+      and filled(ready, daily, days, at) is some(ledger)
+      and has_turn(ledger, days[at], lifter)
+  }
+
+  claim if result is some(at) {
+    at < days.size
+      and filled(ready, daily, days, at) is some(ledger)
+      and not has_turn(ledger, days[at], lifter)
+  }
+
+  var ledger = copy ready
+  for at, rules in days {
+    invariant filled(ready, daily, days, at - 1) == ledger
+    invariant every done in 0..at {
+      filled(ready, daily, days, done) is some(then) and has_turn(then, days[done], lifter)
+    }
+
+    Rules { shares, passing, terms, .. } = rules
+    if at > 0 { ledger.produce(daily, shares) }
+    if terms.cargo_size > ledger.stock { return at }
+    verdict = turn.judge(ledger, shares, passing, terms, lifter, terms.cargo_size)
+    if verdict.breach is not none { return at }
+  }
+
+  none
+}
+
+// Whether the tanks hold a standard cargo, and `lifter` is the eligible partner furthest behind.
+spec fn has_turn(ledger: Ledger, rules: Rules, lifter: Seat) -> Bool {
+  Terms { limit_ahead, cargo_size, .. } = rules.terms
+  cargo_size <= ledger.stock
+    and rules.shares.size == ledger.holdings.size
+    and is_next(ledger, rules.shares, rules.passing, limit_ahead, cargo_size, lifter)
+}
+
+// The ledger on `days[at]`, if each day after the first has added `daily`.
+spec fn filled(ready: Ledger, daily: Volume, days: [Rules], at: Int) -> Ledger? {
+  if at <= 0 { return ready }
+  produced(try filled(ready, daily, days, at - 1), daily, (try days.get(at)).shares)
+}
+
+// A spec function can only call code through a function whose result is optional.
+fn produced(ledger: Ledger, barrels: Volume, shares: [Share]) -> Ledger? {
+  claim result is some(after) and is_produced(ledger, barrels, shares, after)
+
+  var next = copy ledger
+  next.produce(barrels, shares)
+  next
+}
