@@ -1073,12 +1073,13 @@ fn venture_shared_as(
   shares: [(Int, units.Percent)],
   limit: Barrels = 800_000,
   reported: (Int, Int) = (-6, 0),
+  daily: Barrels = 150_000,
 ) -> Venture {
   venture = new_venture(shares.size)
   expect venture.own("{date(-30)}", shares).status() == 201
   expect venture.agree("{date(-30)}", limit, 950_000).status() == 201
   expect venture.set_capacity(3_000_000).status() == 204
-  for day in reported.0..=reported.1 { expect venture.report(day).status() == 201 }
+  for day in reported.0..=reported.1 { expect venture.report(day, daily).status() == 201 }
   venture
 }
 
@@ -1872,6 +1873,56 @@ test "if all goes as forecast, no ship is refused in its window before turn_lost
 
     // Only a pass brings a warning that may not come true.
     if notices.all(notice => notice is :terms(_, _, _)) { expect lost_on == refused_on }
+  })
+}
+
+// ## A turn that hangs on less than a barrel
+
+const close_warning: Str =
+  "Another partner is within a barrel, so an earlier ship may change this turn."
+
+// Each of the last seven days gave `daily`, and today has a loss.
+fn venture_in_hundredths(shares: [(Int, units.Percent)], daily: Barrels, loss: Barrels) -> Venture {
+  venture = venture_shared_as(shares, daily: daily)
+  expect venture.lose("{date(0)}", loss).status() == 201
+  venture
+}
+
+test "a cargo names the other eligible partners that are within a barrel, unless it's the first" {
+  with_server(() => {
+    venture = venture_in_hundredths([(1, 40), (2, 30), (3, 30)], 150_000.01, 100.02)
+    expect venture.cargoes("partner_id") == "1 3 2"
+    expect venture.cargoes("ready_on") == dates([0, 6, 13])
+    for id in 1..=3 {
+      expect venture.summary(id).contains(close_warning) == (id == 3)
+    }
+
+    expect venture.cargoes("close_to") == "[] [2] []"
+    for statement in [venture.statement(3), venture.rounded_statement(3)] {
+      expect statement.json_at("turn.close_to") == "[2]"
+    }
+
+    _ = pass(2, 6, 6)
+    expect venture.cargoes("close_to") == "[] [] []"
+  })
+}
+
+test "the first cargo has nobody within a barrel, even after days with no taker" {
+  with_server(() => {
+    venture = venture_shared_as([(1, 40), (2, 30), (3, 30)])
+    for id in 1..=3 { _ = pass(id, 0, 1) }
+    expect venture.cargoes("ready_on") == dates([2, 6, 12])
+    expect venture.cargoes("close_to") == "[] [3] []"
+    expect venture.statement(1).json_at("turn.close_to") == "[]"
+  })
+}
+
+test "a partner that's a whole barrel away isn't within a barrel" {
+  with_server(() => {
+    venture = venture_shared_as([(1, 40), (2, 30), (3, 30)])
+    (hundredths, expected) = each((99, "[] [3] []"), (100, "[] [] []"))
+    expect venture.load("A", "{date(0)}", 3, amount(hundredths), "A sample").status() == 201
+    expect venture.cargoes("close_to") == expected
   })
 }
 
