@@ -648,7 +648,7 @@ test "the schedule gives each cargo a partner and a window" {
     planned = running_venture().lawyer.get("/schedule?days=10")
     expect column(planned, "cargoes", "partner_id") == "1 2 3 1"
     expect planned.json_at("cargoes.0")
-      == `{"partner_id":1,"name":"Abia","barrels":600.00,"ready_on":"2027-03-02","load_by":"2027-03-04","agreement_changes_on":null,"passing":[],"turn_lost_on":null}`
+      == `{"partner_id":1,"name":"Abia","barrels":600.00,"ready_on":"2027-03-02","load_by":"2027-03-04","agreement_changes_on":null,"passing":[],"turn_lost_on":null,"close_to":[]}`
     expect planned.text_at("through") == "2027-03-11"
     expect planned.json_at("tanks_full_on") == "null"
   })
@@ -1014,7 +1014,7 @@ test "a cargo and a statement warn of a limit that drops before the ship has to 
     expect warnings(before) == dates([none, none])
     for planned in [venture.schedule(), venture.lawyer.get("/schedule?days=0")] {
       expect planned.json_at("cargoes.0")
-        == `{"partner_id":1,"name":"Abia","barrels":950000.00,"ready_on":"2027-03-01","load_by":"2027-03-14","agreement_changes_on":"2027-03-04","passing":[],"turn_lost_on":"2027-03-04"}`
+        == `{"partner_id":1,"name":"Abia","barrels":950000.00,"ready_on":"2027-03-01","load_by":"2027-03-14","agreement_changes_on":"2027-03-04","passing":[],"turn_lost_on":"2027-03-04","close_to":[]}`
     }
 
     // The warning reserves nothing.
@@ -1391,7 +1391,7 @@ test "a partner that steps in is told when the other's passes end, or its own be
     venture.withdraw_pass(first)
     expect venture.correct(id, 940_000).status() == 201
     expect venture.lawyer.get("/schedule?days=14").json_at("cargoes.0")
-      == `{"partner_id":1,"name":"Abia","barrels":950000.00,"ready_on":"2027-03-07","load_by":"2027-03-20","agreement_changes_on":null,"passing":[],"turn_lost_on":"2027-03-11"}`
+      == `{"partner_id":1,"name":"Abia","barrels":950000.00,"ready_on":"2027-03-07","load_by":"2027-03-20","agreement_changes_on":null,"passing":[],"turn_lost_on":"2027-03-11","close_to":[]}`
   })
 }
 
@@ -1923,6 +1923,42 @@ test "a partner that's a whole barrel away isn't within a barrel" {
     (hundredths, expected) = each((99, "[] [3] []"), (100, "[] [] []"))
     expect venture.load("A", "{date(0)}", 3, amount(hundredths), "A sample").status() == 201
     expect venture.cargoes("close_to") == expected
+  })
+}
+
+type Hundredths = Int where 0 <= it <= 99
+type Delays = List<DaysAhead> where it.size == 6
+
+test "with steady shares, a ship that's refused because earlier ones were late had been warned" (
+  equal_share: Small,
+  daily: Hundredths,
+  loss: Hundredths,
+  delays: Delays,
+) {
+  set_time_limit(5m)
+  with_server(() => {
+    share = units.Percent(18 + equal_share * 2)
+    rate = 150_000 + amount(daily)
+    venture = venture_in_hundredths(
+      [(1, 100 - share * 2), (2, share), (3, share)],
+      rate,
+      100 + amount(loss),
+    )
+    planned = venture.lawyer.get("/schedule?days=35")
+    move_clock(24h * 40)
+    for day in 1..=40 { expect venture.report(day, rate).status() == 201 }
+
+    // The cargoes are at least six days apart, so each ship is in order and inside its window.
+    for at, delay in delays {
+      day = delay + (day_at(planned, "cargoes.{at}.ready_on") else panic("a cargo has one"))
+      reply =
+        venture.load("B{at}", "{date(day)}", planned.int_at("cargoes.{at}.partner_id"), 950_000)
+      if reply.status() == 201 { continue }
+
+      rivals = json.decode<List<Int>>(planned.json_at("cargoes.{at}.close_to"))
+      expect rivals.any(id => reply.text_at("error") == "It's the turn of partner {id}.")
+      return
+    }
   })
 }
 

@@ -434,6 +434,16 @@ fn Model.lost_on(self, ready: Ready, run: Run) -> Date? {
   [@lost_to_a_pass_on(ready, run.daily), @refused_on(ready, run)].filter_map(day => day).min()
 }
 
+fn Ready.close_to(self, run: Run) -> List<Int> {
+  lifter = @lifter else return []
+  if run.entries[..@expected].all(entry => entry.kind is :production) { return [] }
+  others = List.filled_by(@shares.size, partner => partner).filter(partner => partner != lifter)
+  ids(others.filter(other => {
+    (@books.accounts[other].ahead - @books.accounts[lifter].ahead).abs() < 100
+      and @books.bar(other, @deal.cargo, @shares, @deal.limit, @passing) is none
+  }))
+}
+
 pub data Forecast is Json {
   through: Date,
   daily_production: Barrels,
@@ -451,6 +461,7 @@ data PlannedCargo {
   agreement_changes_on: Date?,
   passing: List<Int>,
   turn_lost_on: Date?,
+  close_to: List<Int>,
 }
 
 pub fn Model.forecast(self, days: Int, daily: Int?) -> Forecast {
@@ -466,6 +477,7 @@ pub fn Model.forecast(self, days: Int, daily: Int?) -> Forecast {
       agreement_changes_on: @changes_on(ready, run.daily),
       passing: ids(ready.passing),
       turn_lost_on: @lost_on(ready, run),
+      close_to: ready.close_to(run),
     }),
     nobody_eligible_on: run.ready
       .first_where(ready => ready.lifter is none)
@@ -495,6 +507,7 @@ data Turn {
   agreement_changes_on: Date?,
   passing: List<Int>,
   turn_lost_on: Date?,
+  close_to: List<Int>,
   barrels: Barrels,
   position_before: Barrels,
   position_after: Barrels,
@@ -572,6 +585,7 @@ pub fn Model.statement(self, partner: Int, is_rounded: Bool = false) -> Statemen
       agreement_changes_on: @changes_on(ready, run.daily),
       passing: ids(ready.passing),
       turn_lost_on: @lost_on(ready, run),
+      close_to: ready.close_to(run),
       barrels: amount(ready.deal.cargo),
       position_before: amount(ready.books.accounts[partner].ahead),
       position_after: amount(ready.books.ahead_after(partner, ready.deal.cargo)),

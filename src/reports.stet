@@ -117,6 +117,7 @@ data PlannedCargo {
   agreement_changes_on: Date?,
   passing: List<Int>,
   turn_lost_on: Date?,
+  close_to: List<Int>,
 }
 
 Forecast is Json { writes_null = true }
@@ -153,6 +154,7 @@ fn show_schedule(_: SignedIn<Text>, edit tx: Tx, query: ScheduleQuery) -> Foreca
       agreement_changes_on: history.agreement.first_change(offer.ready_on, offer.load_by),
       passing: history.ids_of(offer.passing),
       turn_lost_on: lost[at]?.on,
+      close_to: [],
     })
   }
 

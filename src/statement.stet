@@ -111,6 +111,7 @@ data Turn {
   agreement_changes_on: Date?,
   passing: List<Int>,
   turn_lost_on: Date?,
+  close_to: List<Int>,
   barrels: Barrels,
   position_before: Barrels,
   position_after: Barrels,
@@ -127,6 +128,7 @@ fn turn_at(planned: Schedule, history: Records, at: Size, seat: Seat, lost: Lost
     agreement_changes_on: history.agreement.first_change(offer.ready_on, offer.load_by),
     passing: history.ids_of(offer.passing),
     turn_lost_on: lost?.on,
+    close_to: [],
     barrels: offer.barrels,
     position_before: offer.standings[seat].position,
     position_after: offer.standings[seat].position_after,
