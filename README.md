@@ -77,11 +77,13 @@ A cargo's partner is the one entitled on `ready_on`, but a ship is judged on the
 - **`turn_lost_on`** is the earlier of two days in the window, or null if there's neither.
   - The first after `ready_on` on which the partner is passing, or one that would have had the cargo but for its own pass no longer is. The summary then says "Because of a pass, this turn may be lost on …", even if the other day is the same.
   - The first on which the partner would be refused that day's standard cargo, if oil is reported at the schedule's rate, earlier cargoes load on their `ready_on`, and no later one loads. The summary then says "On the forecast, this turn is lost on …". It can be `ready_on` itself, if oil has left since the last report, because the missing reports will change whose oil that was.
+- **`close_to`** has the ids, ascending, of the other partners that are eligible for the cargo, and whose exact positions are less than one barrel from its partner's when it's ready. A hundredth of a barrel can swap such turns, if an earlier ship just loads a day late. If there are any, the summary says "Another partner is within a barrel, so an earlier ship may change this turn." It's empty for the schedule's first cargo.
 - **`agreement_changes_on`** is the window's first day on which the shares, the limit or the cargo size in force differ from those on `ready_on`, or null. A pass or a new price alone doesn't count, and nor does an entry that's withdrawn, is replaced by a later one with the same date, or repeats what's in force. The summary ends by saying so.
 
 **Read the schedule again after each loading, above all after a sale.** The warnings reserve nothing, and a ship can be refused without one:
 - Nobody can know when an earlier ship will load, or how much. One that loads later in its window, or takes another size, can move the turns after it. After a sale it can move them by far more than a barrel, since each day's oil changes whose oil a cargo is made of.
 - So can a loss, a report that differs from the forecast, or anything else that's entered later.
+- `close_to` only compares positions, so it doesn't warn of a partner that's just inside or outside the limit.
 - The forecast is only searched for 60 days after `ready_on`, and only for a standard cargo. A null says nothing of later days, or of another size.
 - It takes each day's report to be in. Until then, a ship may get `report_needed` or `not_enough_oil`.
 
@@ -136,6 +138,7 @@ These hold for every input on which the calculation finishes. A sum too large fo
 - No cargo counts on more oil than the forecast gives, or on estimated oil that the tanks had no room for that day. If no oil is shut in, `load_by` is the last day with room, given that the earlier cargoes have loaded.
 - In the reply, each cargo's `agreement_changes_on` is the first day of its window on which the shares, the limit or the cargo size differ from those on `ready_on`, and is null only if there's none. The same holds for a statement's turn.
 - Each of the two searches for `turn_lost_on` finds the first day of its kind, and finds none only if there's none. One is for a day on which the partner is passing, or one that would have had the cargo but for its own pass no longer is. The other adds each day's oil to the books that it's given, and stops once the tanks lack a standard cargo or the partner isn't next for it. Which books and days it's given, and taking the earlier answer, are only tested.
+- `close_to` has just the other eligible partners that are less than a barrel from the cargo's own, and nobody for the first cargo.
 - The schedule covers all the days asked for, unless it reaches 1,000 offers. Working it out only fails for lack of ownership or terms, though a request also needs a tank capacity.
 - No schedule or statement is made from records that skip a day between two reports. The search for such a day finds the earliest, and only one that was really skipped.
 
@@ -163,6 +166,7 @@ That leaves reading and writing the database, storing who was passing with a loa
 - **Reports in drawn orders,** on top of an older database's, never open a gap or leave a day's oil out of a schedule. Two first reports are also sent at once.
 - **Loadings before their reports,** in drawn ventures, are told to wait, or get the same answer as they do once the reports have come as forecast.
 - **A scheduled ship** is sent on each day of its window, in drawn ventures where all goes as forecast. It's never refused before `turn_lost_on`, and unless somebody passes, it's refused on that day.
+- **Late ships** among equal partners, with no sale, only move a turn to a partner that its `close_to` named.
 - **Passes sent at once** with each other or with a loading, and a withdrawal with a loading, end as if one came first.
 - **Roles** are tried on every route that the server has. A new route fails that test if a role that isn't listed for it can write through it, or if the admin, the terminal or a stranger can read it. No reply to a partner may have another's statement summary. A statement is private, but it's no secret, since any account can read the records that it's worked out from.
 - Generated sequences of requests never get a 500.

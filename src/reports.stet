@@ -154,7 +154,7 @@ fn show_schedule(_: SignedIn<Text>, edit tx: Tx, query: ScheduleQuery) -> Foreca
       agreement_changes_on: history.agreement.first_change(offer.ready_on, offer.load_by),
       passing: history.ids_of(offer.passing),
       turn_lost_on: lost[at]?.on,
-      close_to: [],
+      close_to: history.ids_of(planned.close_to(at)),
     })
   }
 

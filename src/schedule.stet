@@ -120,6 +120,31 @@ pub type Schedule {
   // No production is turned away without a warning.
   claim @shut_in == 0 or @tanks_full_on is not none
 
+// The other seats, ascending, that are eligible for the offer at `at`, and less than a barrel from
+// its lifter. The first cargo has none, since no earlier ship can move it.
+pub fn Schedule.close_to(self, at: Size) -> List<Seat> {
+  require at < @offers.size
+  claim every seat: Seat {
+    result.has(seat)
+      == (@offers[..at].any(earlier => earlier.lifter is not none)
+        and @offers[at].is_close_to(seat))
+  }
+
+  offer = @offers[at]
+  lifter = offer.lifter else return []
+  if @offers[..at].all(earlier => earlier.lifter is none) { return [] }
+
+  var seats = List<Seat>()
+  for seat, other in offer.standings {
+    invariant every each: Seat { seats.has(each) == (each < seat and offer.is_close_to(each)) }
+
+    gap = other.position - offer.standings[lifter].position
+    if seat != lifter and other.bar is none and gap.abs() < 1 { seats.push(seat) }
+  }
+
+  seats
+}
+
 // Returns the schedule from `today` to `last_day`, for a ledger that has all that's been recorded.
 pub fn plan(
   take ledger: Ledger,

@@ -81,6 +81,16 @@ pub proof fn a_lost_turn_is_foretold(offer: Offer, shares: [Share], passes: Pass
   }
 }
 
+// Whether `seat` is eligible for another partner's cargo, and less than a barrel from that partner.
+spec fn Offer.is_close_to(self, seat: Seat) -> Bool {
+  @lifter is some(lifter)
+    and seat != lifter
+    and @standings.get(lifter) is some(own)
+    and @standings.get(seat) is some(other)
+    and other.bar is none
+    and -100 < other.position.units - own.position.units < 100
+}
+
 // ## How full the tanks are
 
 // The forecast begins at the last report, since the days after that have oil too.

@@ -128,7 +128,7 @@ fn turn_at(planned: Schedule, history: Records, at: Size, seat: Seat, lost: Lost
     agreement_changes_on: history.agreement.first_change(offer.ready_on, offer.load_by),
     passing: history.ids_of(offer.passing),
     turn_lost_on: lost?.on,
-    close_to: [],
+    close_to: history.ids_of(planned.close_to(at)),
     barrels: offer.barrels,
     position_before: offer.standings[seat].position,
     position_after: offer.standings[seat].position_after,
@@ -238,13 +238,19 @@ fn summarize(
     none => ""
   }
 
+  close_warning = if turn is some(own) and not own.close_to.is_empty() {
+    " Another partner is within a barrel, so an earlier ship may change this turn."
+  } else {
+    ""
+  }
+
   agreement_warning = match turn?.agreement_changes_on {
     some(day) =>
       " The agreement changes on {day}, so a ship that loads from then on is judged afresh."
     none => ""
   }
 
-  "{figures.name} is {standing}. {when} {why}{turn_warning}{agreement_warning}"
+  "{figures.name} is {standing}. {when} {why}{turn_warning}{close_warning}{agreement_warning}"
 }
 
 // ## How the position came about
