@@ -1962,6 +1962,41 @@ test "with steady shares, a ship that's refused because earlier ones were late h
   })
 }
 
+// ## Query names
+
+fn expect_unknown(reply: Reply, name: Str) {
+  expect reply.status() == 400 and reply.text_at("code") == "unknown_name"
+  expect reply.text_at("field") == name
+}
+
+test "a query name that a report doesn't take is refused, once the caller is known" {
+  with_server(() => {
+    venture = venture_with_a_cargo_ready()
+    expect venture.load("A", "{date(-1)}", 1, 800_000).status() == 201
+    expect venture.load("B", "{date(0)}", 2, 200_000).status() == 201
+
+    dated = "/partners/2/statement?on={date(-1)}&round=barrel"
+    expect_unknown(venture.lawyer.get(dated), "on")
+    expect add_account("partner", 3).get(dated).status() == 403
+    for path in [dated, "/positions?x", "/schedule?x"] {
+      expect anonymous().get(path).status() == 401
+    }
+
+    expect_unknown(venture.lawyer.get("/positions?date={date(-1)}"), "date")
+    expect_unknown(venture.lawyer.get("/positions?price="), "price")
+    expect_unknown(venture.lawyer.get("/schedule?days=5&day=1&x=2"), "day")
+    expect_unknown(venture.lawyer.get("/partners/9/statement?x"), "x")
+
+    for name in ["on", "%6Fn"] {
+      expect venture.positions("{name}={date(-1)}&round=barrel")
+        == "400000.00 -240000.00 -160000.00"
+    }
+
+    repriced = venture.lawyer.get("/partners/2/statement?price=78.50&round=barrel")
+    expect repriced.json_at("settlement.would_receive") == "7850000.00"
+  })
+}
+
 // ## Roles
 
 test "each write is refused to every role but its own" {
