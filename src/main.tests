@@ -1997,6 +1997,52 @@ test "a query name that a report doesn't take is refused, once the caller is kno
   })
 }
 
+table Report | path: Str               | takes: Str {
+  positions  | "/positions"            | "on round"
+  schedule   | "/schedule"             | "days daily_production"
+  statement  | "/partners/1/statement" | "price round"
+}
+
+type Word = on | round | days | daily_production | price | id | date
+type Slip = capitals | indented | bracketed | dotted
+type Value = left_out | empty | five | today
+
+data Asked { word: Word, slip: Slip?, value: Value }
+type Query = List<Asked> where it.size <= 4
+
+fn Asked.name(self) -> Text {
+  match @slip {
+    none => "{@word}"
+    some(:capitals) => @word.name.upper_ascii()
+    some(:indented) => " {@word}"
+    some(:bracketed) => "{@word}[]"
+    some(:dotted) => "{@word}.é"
+  }
+}
+
+fn Asked.written(self) -> Text {
+  @name().percent_encode() + match @value {
+    :left_out => ""
+    :empty => "="
+    :five => "=5"
+    :today => "=2027-03-01"
+  }
+}
+
+test "no report ignores a query name, whatever else is wrong with the query" (query: Query) {
+  set_time_limit(5m)
+  with_server(() => {
+    lawyer = running_venture().lawyer
+    for report in Report.all {
+      reply = lawyer.get("{report.path}?{query.map(asked => asked.written()).join("&")}")
+      match query.first_where(asked => not report.takes.words().has(asked.name())) {
+        some(unknown) => expect_unknown(reply, unknown.name())
+        none => { expect not reply.contains("unknown_name") }
+      }
+    }
+  })
+}
+
 // ## Roles
 
 test "each write is refused to every role but its own" {
