@@ -20,6 +20,7 @@
 13. Rounding never changes whose turn it is.
 14. A loading accepted without an exception is no breach once its missing reports have come as forecast, if nothing else changed.
 15. No ship is refused before `turn_lost_on`, in its window and up to 60 days after `ready_on`, if oil comes at the schedule's rate, earlier cargoes load on their `ready_on`, and no later one loads.
+16. Positions, schedules and statements never ignore a query name.
 
 ## Other rules
 - Oil still in the tanks belongs to somebody, so a partner's *position* is what it has loaded, minus its own part of every cargo that anyone has loaded. The tanks are one mixed pool, so a cargo or a loss is made of each partner's oil in proportion to what each has in them.
@@ -37,7 +38,7 @@
 - One entry is at most 10 million barrels, a limit or a capacity a billion, and a price $10,000.
 - A hundredth of a barrel that can't be divided goes to the largest remainder, and then to the partner registered first. Each settlement is rounded by itself, so together they can be a few cents from zero. With `round=barrel` they come to exactly zero.
 - If the nearest whole barrels add up to more than zero, the positions that were rounded up the most each go down a barrel, until the sum is zero. If it's less, those that were rounded down the most go up. In a tie, the partner registered first is moved. A statement has the same rounded position as `/positions`.
-- An empty `round=` gets 400 like any other wrong value, though an empty `on` or `price` counts as left out.
+- An empty `round=` gets 400 like any other wrong value, though an empty `on` or `price` counts as left out, on the route that takes it.
 - A tie for a cargo goes to the partner that has produced more so far, and then to the partner registered first.
 - The turn goes by the standard cargo size, or by the whole stock if that's less. If nobody is eligible for that, it goes by the real size. A loading of any size needs the turn, and a partner that's still furthest behind afterward keeps it.
 - A loading that's dated before one already recorded needs an exception.

@@ -61,6 +61,8 @@ Bodies are JSON. Barrels and US dollars have up to 2 decimal places, and percent
 | `GET /partners/:id/statement` | that partner, lawyer | Its figures, its `turn`, each cargo that it `waits_for` and why, its `settlement` at `price?`, and the `past_cargoes`. It takes `round?` |
 | `GET /healthz` | public | Whether the server is up |
 
+`/positions`, `/schedule` and statements refuse a query name that isn't listed for them, even if it has no value. It gets 400 `unknown_name`, with the first such name as its `field`. That comes after 401 and 403, and before a wrong value. **A statement is always today's,** so use `/positions?on=` for an earlier balance. The other routes ignore a name that they don't take.
+
 A scheduled cargo can load from `ready_on`, and has to by `load_by`, or the tanks overflow. If the schedule can't prevent that, it gives `tanks_full_on` and the barrels that would be `shut_in`. `nobody_eligible_on` is the first day that a cargo has no taker.
 
 **Production reports can't skip a day.** Once there's a report, another is only accepted for the day directly before or after a reported day, and a report of zero counts. Any other gets 409 `day_skipped`, whose message gives the first and last days reported, unless `future_day`, `already_reported` or `no_owners` applies. A loss doesn't have to wait for a new report, and nor do most loadings. **Check the first report's day, since it can't be changed afterward.** Its barrels can be corrected, but every day between it and a later or earlier report has to be reported too.
@@ -169,6 +171,7 @@ That leaves reading and writing the database, storing who was passing with a loa
 - **Late ships** among equal partners, with no sale, only move a turn to a partner that its `close_to` named.
 - **Passes sent at once** with each other or with a loading, and a withdrawal with a loading, end as if one came first.
 - **Roles** are tried on every route that the server has. A new route fails that test if a role that isn't listed for it can write through it, or if the admin, the terminal or a stranger can read it. No reply to a partner may have another's statement summary. A statement is private, but it's no secret, since any account can read the records that it's worked out from.
+- **Drawn queries** never have a name ignored by `/positions`, `/schedule` or a statement.
 - Generated sequences of requests never get a 500.
 - test/long_history.py runs the built server on 50 years of records for 20 partners, where a request takes about 0.2 s. A schedule of 1,000 cargoes takes 0.3 s, or 0.5 s with 5,000 passes, or 1.3 s with a new price entered for every day until 2199.
 

@@ -1585,13 +1585,13 @@ test "a rounded statement is only for its partner and the lawyers" {
 test "whole barrels are the only rounding that can be asked for" {
   with_server(() => {
     venture = venture_with_fractions()
-    for path in ["/positions", "/partners/2/statement"] {
+    for (path, other) in [("/positions", "on"), ("/partners/2/statement", "price")] {
       for value in ["tonne", "Barrel", "barrels", "0", "null", "%20", ""] {
         reply = venture.lawyer.get("{path}?round={value}")
         expect reply.status() == 400 and reply.text_at("field") == "round"
       }
 
-      expect venture.lawyer.get("{path}?on=&price=").body == venture.lawyer.get(path).body
+      expect venture.lawyer.get("{path}?{other}=").body == venture.lawyer.get(path).body
     }
   })
 }

@@ -12,6 +12,7 @@ import ./schedule
 import ./tanks
 import ./units { Barrels, Day, Share, Volume }
 import ./window
+import ./wire
 
 pub fn add_routes(edit router: http.Router<Text>) {
   router.query("GET /positions", show_positions)
@@ -42,13 +43,19 @@ pub fn unit_of(round: Unit??) -> Unit? { error.check_field("round", try round, "
 
 data PositionsQuery is http.Query { on: Day? = none, round: Unit?? = none }
 
-fn show_positions(_: SignedIn<Text>, edit tx: Tx, query: PositionsQuery) -> Positions {
+fn show_positions(
+  _: SignedIn<Text>,
+  edit tx: Tx,
+  request: http.Request,
+  sent: http.Later<PositionsQuery>,
+) -> Positions {
   // The reply's own figures add up, so it leaves out no partner.
   claim if succeeds {
     result.partners.sum(figures => figures.position) == 0
       and result.partners.sum(figures => figures.in_tanks) == result.stock
   }
 
+  query = wire.read_whole(request, sent)
   unit = unit_of(query.round)
   history = records.load(edit tx)
   day = query.on else units.today()
@@ -126,7 +133,12 @@ PlannedCargo is Json { writes_null = true }
 type DaysAhead = Int where 0 <= it <= schedule.max_days
 data ScheduleQuery is http.Query { days: DaysAhead = 90, daily_production: Volume? = none }
 
-fn show_schedule(_: SignedIn<Text>, edit tx: Tx, query: ScheduleQuery) -> Forecast {
+fn show_schedule(
+  _: SignedIn<Text>,
+  edit tx: Tx,
+  request: http.Request,
+  sent: http.Later<ScheduleQuery>,
+) -> Forecast {
   // No cargo's window spans a change in the agreement without saying so.
   claim if succeeds {
     last records.load returned history and every cargo in result.cargoes {
@@ -134,6 +146,7 @@ fn show_schedule(_: SignedIn<Text>, edit tx: Tx, query: ScheduleQuery) -> Foreca
     }
   }
 
+  query = wire.read_whole(request, sent)
   history = records.load(edit tx)
   today = units.today()
   var outlook = schedule.outlook_from(history.movements, tanks.capacity(edit tx), today)

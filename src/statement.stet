@@ -17,6 +17,7 @@ import ./tanks
 import ./turn { Breach }
 import ./units { Barrels, Price, Share, Usd }
 import ./window { LostTurn }
+import ./wire
 
 pub fn add_routes(edit router: http.Router<Text>) {
   router.query("GET /partners/:id/statement", show_statement)
@@ -37,13 +38,19 @@ Statement is Json { writes_null = true }
 
 data StatementQuery is http.Query { price: Price? = none, round: Unit?? = none }
 
-fn show_statement(reader: StatementReader, edit tx: Tx, query: StatementQuery) -> Statement {
+fn show_statement(
+  reader: StatementReader,
+  edit tx: Tx,
+  request: http.Request,
+  sent: http.Later<StatementQuery>,
+) -> Statement {
   // The turn's window doesn't span a change in the agreement without saying so.
   claim if succeeds and result.turn is some(own) {
     last records.load returned history
       and history.agreement.is_first_change(own.ready_on, own.load_by, own.agreement_changes_on)
   }
 
+  query = wire.read_whole(request, sent)
   unit = reports.unit_of(query.round)
   history = records.load(edit tx)
   seat = error.found(history.partners.find_where(partner => partner.id == reader.partner_id))

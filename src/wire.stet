@@ -1,7 +1,11 @@
 // Types that the requests and replies of several routes share.
+import error
+import format
 import json { Json }
 import sql { Row }
 import unicode
+import url
+import server/http
 import server/owned
 
 pub type Name = Text where not it.is_blank() and it.char_count() <= 100
@@ -18,3 +22,16 @@ pub data Added is Json, Row { id: Int }
 
 // Reads a list's `after` and `limit` from the query string.
 pub type Paging = owned.Wanted<500>
+
+const query_names<T: http.Query>: List<Str> = format.names_of<T, http.InQuery>()
+
+// Reads a query, but first refuses any name that isn't one of T's, which the library would ignore.
+pub fn read_whole<T: http.Query + http.Input>(request: http.Request, query: http.Later<T>) -> T {
+  for param in url.parse_query(request.target().cut('?').1 else "") {
+    if query_names<T>.has(param.name) { continue }
+    refusal = error.bad_request("isn't a name that this route takes", code: "unknown_name")
+    fail error.with_field(refusal, param.name)
+  }
+
+  query.read()
+}
