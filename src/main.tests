@@ -1641,6 +1641,7 @@ test "a small loading waits for the report that would make up a standard cargo" 
 test "a loading waits for no report that would leave its verdict the same" {
   with_server(() => {
     venture = venture_shared_as([(1, 50), (2, 30), (3, 20)], reported: (-7, -1))
+    for id in 1..=3 { expect not venture.summary(id).contains("only reported") }
     expect refusal(venture.ship(2)) == "409 out_of_turn" and venture.ship(1).status() == 201
   })
 }
@@ -2040,6 +2041,59 @@ test "no report ignores a query name, whatever else is wrong with the query" (qu
         none => { expect not reply.contains("unknown_name") }
       }
     }
+  })
+}
+
+// ## A balance that's waiting for a report
+
+fn report_warning(day: Int) -> Text {
+  "Production is only reported through {date(day)}, so this position may change."
+}
+
+test "a balance says that it may change, until its loading's day is reported" {
+  with_server(() => {
+    venture = venture_awaiting_a_report()
+    expect not venture.summary(1).contains("only reported")
+    expect venture.ship(1, exception: "It has sailed").status() == 201
+    expect venture.figures("position") == "461428.57 -461428.57"
+    for id in 1..=2 { expect venture.summary(id).ends_with(report_warning(-1)) }
+
+    paths: List<Text> = [
+      "/positions",
+      "/positions?on={date(-5)}",
+      "/partners/1/statement",
+      "/partners/2/statement",
+    ]
+    for path in paths {
+      expect venture.lawyer.get(path).json_at("reported_through") == dates([-1])
+    }
+
+    expect venture.report(0).status() == 201
+    expect venture.figures("position") == "486875.00 -486875.00"
+    for id in 1..=2 { expect not venture.summary(id).contains("only reported") }
+    for path in paths {
+      expect venture.lawyer.get(path).json_at("reported_through") == dates([0])
+    }
+  })
+}
+
+test "a balance says that there are no reports" {
+  with_server(() => {
+    venture = full_size_venture(3_000_000)
+    for reply in [venture.lawyer.get("/positions"), venture.statement(1)] {
+      expect reply.json_at("reported_through") == "null"
+    }
+  })
+}
+
+test "a summary gives its four warnings in order" {
+  with_server(() => {
+    venture = venture_shared_as([(1, 40), (2, 30), (3, 30)], reported: (-7, -1))
+    expect venture.load("A", "{date(0)}", 2, 0.10, "A sample").status() == 201
+    expect venture.agree("{date(9)}", 100_000, 950_000).status() == 201
+    expect venture.summary(3).ends_with(
+      "behind. {lost_on_the_forecast(9)} {close_warning} {report_warning(-1)} The agreement changes on 2027-03-10, so a ship that loads from then on is judged afresh."
+    )
   })
 }
 
