@@ -2097,6 +2097,35 @@ test "a summary gives its four warnings in order" {
   })
 }
 
+test "no missing report moves a position whose statement didn't say that it might" (
+  past: Past,
+  canceled: Recent?,
+  size: Small,
+) {
+  set_time_limit(5m)
+  with_server(() => {
+    venture = past.venture()
+    var departures = copy past.departures
+    if canceled is some(recent) and index_of(recent, departures.size) is some(at) {
+      expect venture.correct(8 + at, 0).status() == 201  // The seven reports came first.
+      _ = departures.remove(at)
+    }
+
+    early = List.filled_by(3, at => venture.statement(at + 1))
+    for day in 1 - past.unreported..=0 {
+      expect venture.report(day, Barrels(size * 50_000)).status() == 201
+    }
+
+    for at, statement in early {
+      was_warned = statement.text_at("summary").contains(report_warning(-past.unreported))
+      position = venture.statement(at + 1).json_at("figures.position")
+      expect was_warned or position == statement.json_at("figures.position")
+      expect was_warned
+        == departures.any(each => each.by is not none and each.days_ago < past.unreported)
+    }
+  })
+}
+
 // ## Roles
 
 test "each write is refused to every role but its own" {

@@ -191,6 +191,8 @@ fn Model.reported_days(self) -> List<Int> {
   @entries.filter(entry => entry.kind is :production).map(entry => entry.day)
 }
 
+fn Model.reported_through(self) -> Date? { date(try @reported_days().max()) }
+
 // The average of the last seven reports.
 fn Model.daily(self) -> Int {
   reports = @entries.filter(entry => entry.kind is :production).sorted_by(entry => -entry.day)
@@ -231,7 +233,7 @@ pub fn Model.record(edit self, entry: Entry, has_exception: Bool) {
 
 // ## Positions
 
-pub data Positions is Json { stock: Barrels, partners: List<Figures> }
+pub data Positions is Json { reported_through: Date?, stock: Barrels, partners: List<Figures> }
 
 data Figures {
   partner_id: Int,
@@ -279,7 +281,7 @@ pub fn Model.positions(self, day: Int, is_rounded: Bool = false) -> Positions {
     }
   })
 
-  Positions { stock: amount(books.stock()), partners }
+  Positions { reported_through: @reported_through(), stock: amount(books.stock()), partners }
 }
 
 // ## The forecast
@@ -490,6 +492,7 @@ pub fn Model.forecast(self, days: Int, daily: Int?) -> Forecast {
 // ## Statements
 
 pub data Statement is Json {
+  reported_through: Date?,
   figures: Figures,
   limit_ahead: Barrels,
   settlement: Settlement,
@@ -571,6 +574,7 @@ pub fn Model.statement(self, partner: Int, is_rounded: Bool = false) -> Statemen
   worth = Usd.units(round_half_even(ahead.abs() * deal.cents, 100))
 
   Statement {
+    reported_through: @reported_through(),
     figures,
     limit_ahead: amount(deal.limit),
     settlement: Settlement {
