@@ -63,6 +63,8 @@ Bodies are JSON. Barrels and US dollars have up to 2 decimal places, and percent
 
 `/positions`, `/schedule` and statements refuse a query name that isn't listed for them, even if it has no value. It gets 400 `unknown_name`, with the first such name as its `field`. That comes after 401 and 403, and before a wrong value. **A statement is always today's,** so use `/positions?on=` for an earlier balance. The other routes ignore a name that they don't take.
 
+**Check `reported_through` before you sign a balance.** `/positions`, the schedule and statements all have it. It's the last day whose production is reported, whatever `on` is, or null if there's none. The reports up to a loading's day decide whose oil it took. So if a loading that isn't canceled is dated after it, every summary says "Production is only reported through …, so this position may change." A correction or a backdated entry can move a position too, and nothing warns of that.
+
 A scheduled cargo can load from `ready_on`, and has to by `load_by`, or the tanks overflow. If the schedule can't prevent that, it gives `tanks_full_on` and the barrels that would be `shut_in`. `nobody_eligible_on` is the first day that a cargo has no taker.
 
 **Production reports can't skip a day.** Once there's a report, another is only accepted for the day directly before or after a reported day, and a report of zero counts. Any other gets 409 `day_skipped`, whose message gives the first and last days reported, unless `future_day`, `already_reported` or `no_owners` applies. A loss doesn't have to wait for a new report, and nor do most loadings. **Check the first report's day, since it can't be changed afterward.** Its barrels can be corrected, but every day between it and a later or earlier report has to be reported too.
@@ -81,6 +83,8 @@ A cargo's partner is the one entitled on `ready_on`, but a ship is judged on the
   - The first on which the partner would be refused that day's standard cargo, if oil is reported at the schedule's rate, earlier cargoes load on their `ready_on`, and no later one loads. The summary then says "On the forecast, this turn is lost on …". It can be `ready_on` itself, if oil has left since the last report, because the missing reports will change whose oil that was.
 - **`close_to`** has the ids, ascending, of the other partners that are eligible for the cargo, and whose exact positions are less than one barrel from its partner's when it's ready. A hundredth of a barrel can swap such turns, if an earlier ship just loads a day late. If there are any, the summary says "Another partner is within a barrel, so an earlier ship may change this turn." It's empty for the schedule's first cargo.
 - **`agreement_changes_on`** is the window's first day on which the shares, the limit or the cargo size in force differ from those on `ready_on`, or null. A pass or a new price alone doesn't count, and nor does an entry that's withdrawn, is replaced by a later one with the same date, or repeats what's in force. The summary ends by saying so.
+
+A summary's warnings come in this order: a lost turn, a partner within a barrel, missing reports, and the agreement.
 
 **Read the schedule again after each loading, above all after a sale.** The warnings reserve nothing, and a ship can be refused without one:
 - Nobody can know when an earlier ship will load, or how much. One that loads later in its window, or takes another size, can move the turns after it. After a sale it can move them by far more than a barrel, since each day's oil changes whose oil a cargo is made of.
@@ -123,6 +127,7 @@ These hold for every input on which the calculation finishes. A sum too large fo
 - Each partner's figures for a day come from every movement up to that day, once each and in order. Production is divided by the shares in force on its day, and a loss or a cargo by each partner's oil in the tanks, to within a hundredth of a barrel.
 - Entering or withdrawing a change in ownership leaves every partner's figures for each earlier day as they were. If nothing has been produced since its date, it changes none of their barrels, even where the oil was lost or loaded later.
 - As long as everyone's barrels stay the same, new shares can't move a cargo between two partners that are eligible for it either way. They can change who is eligible, as a partner joins or leaves, and oil that's produced under them can move the turn.
+- In `/positions` and a statement, `reported_through` is the last day that has a report, and is null only if none has.
 
 **Real loadings**
 - Each is judged by the books just before it, the agreement on its day, and who was passing when it was recorded. A passing partner isn't eligible.
@@ -155,7 +160,7 @@ These hold for every input on which the calculation finishes. A sum too large fo
 - A settlement of whole barrels is exactly their number times the price.
 - Only `/positions` and statements use the rounding. The books, the turn and the schedule are worked out without it.
 
-**Where the proofs stop.** They cover the calculations, and can't see what a SQL statement does, such as leaving out withdrawn entries. Apart from the sums in `/positions` and `agreement_changes_on`, it's only tested that a request hands each calculation the right day, partner, position and price, and shows its answer in the reply. That includes picking a statement's `turn` and `waits_for` from the schedule, and wording its summary. The ownership rule compares two histories with the same partners.
+**Where the proofs stop.** They cover the calculations, and can't see what a SQL statement does, such as leaving out withdrawn entries. Apart from the sums in `/positions`, `reported_through` and `agreement_changes_on`, it's only tested that a request hands each calculation the right day, partner, position and price, and shows its answer in the reply. That includes picking a statement's `turn` and `waits_for` from the schedule, and wording its summary. The ownership rule compares two histories with the same partners.
 
 ### Checked at run time
 - A write that could spoil the history works through all of it before it commits, and is refused if the tanks would ever give more than they held, or a movement would have no owners or terms. Each such handler is proved to make that check after any write by `execute`, `execute_one` or `must_change`, but a write that was added in another way wouldn't be noticed. A new handler doesn't compile until it's listed in src/main.stet.
@@ -166,7 +171,7 @@ These hold for every input on which the calculation finishes. A sum too large fo
 That leaves reading and writing the database, storing who was passing with a loading, that a pass or its withdrawal changes no position or recorded verdict, that no partner can pass for another, the forecast's rate, finding what has left since the last report, which hundredth goes to whom, who is moved by a barrel in a tie, that a rounded statement agrees with `/positions` and keeps its turn and its other figures, registering a partner partway through, that a valid request is accepted, that a bill or a name in another spelling is refused, the rest of the replies, roles, retries and races.
 - **An exact model,** src/model.tests, takes generated steps beside the server: production, losses, loadings of several sizes, exceptions, corrections, passes, withdrawals, new terms and partners, backdating and restarts. Each refusal's code, the positions, the schedule and a statement's figures have to match after every step, with and without `round`. It's also run on future shares and terms that replace, repeat and undo each other, and on passes that meet, overlap and are withdrawn. A second model, in floats, bounds the rounding.
 - **Reports in drawn orders,** on top of an older database's, never open a gap or leave a day's oil out of a schedule. Two first reports are also sent at once.
-- **Loadings before their reports,** in drawn ventures, are told to wait, or get the same answer as they do once the reports have come as forecast.
+- **Loadings before their reports,** in drawn ventures, are told to wait, or get the same answer as they do once the reports have come as forecast. Those reports only move a position whose summary warned of it.
 - **A scheduled ship** is sent on each day of its window, in drawn ventures where all goes as forecast. It's never refused before `turn_lost_on`, and unless somebody passes, it's refused on that day.
 - **Late ships** among equal partners, with no sale, only move a turn to a partner that its `close_to` named.
 - **Passes sent at once** with each other or with a loading, and a withdrawal with a loading, end as if one came first.

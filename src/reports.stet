@@ -7,6 +7,7 @@ import server/http { SignedIn }
 import server/verbs { Verbs }
 import ./ledger { Ledger }
 import ./records { Records }
+import ./reported
 import ./rounding
 import ./schedule
 import ./tanks
@@ -21,7 +22,8 @@ pub fn add_routes(edit router: http.Router<Text>) {
 
 // ## Positions
 
-data Positions is Json { on: Date, stock: Barrels, partners: List<Figures> }
+data Positions { on: Date, reported_through: Date?, stock: Barrels, partners: List<Figures> }
+Positions is Json { writes_null = true }
 
 pub data Figures is Json {
   partner_id: Int,
@@ -55,12 +57,23 @@ fn show_positions(
       and result.partners.sum(figures => figures.in_tanks) == result.stock
   }
 
+  // It says how far the reports go, whichever day was asked about.
+  claim if succeeds {
+    last records.load returned history
+      and reported.is_last_day(history.movements, result.reported_through)
+  }
+
   query = wire.read_whole(request, sent)
   unit = unit_of(query.round)
   history = records.load(edit tx)
   day = query.on else units.today()
   ledger = history.ledger_on(day)
-  Positions { on: day, stock: ledger.stock, partners: figures_of(history, ledger, day, unit) }
+  Positions {
+    on: day,
+    reported_through: reported.last_day(history.movements),
+    stock: ledger.stock,
+    partners: figures_of(history, ledger, day, unit),
+  }
 }
 
 // Every partner's figures, since how one position is rounded can depend on the others.

@@ -11,6 +11,7 @@ import ./agreement { Terms }
 import ./books { Cargo }
 import ./ledger { Seat }
 import ./records { Records }
+import ./reported
 import ./reports { Figures, Unit }
 import ./schedule { Offer, Schedule }
 import ./tanks
@@ -25,6 +26,7 @@ pub fn add_routes(edit router: http.Router<Text>) {
 
 data Statement {
   on: Date,
+  reported_through: Date?,
   summary: Text,
   figures: Figures,
   limit_ahead: Barrels,
@@ -50,6 +52,12 @@ fn show_statement(
       and history.agreement.is_first_change(own.ready_on, own.load_by, own.agreement_changes_on)
   }
 
+  // It says how far the reports go.
+  claim if succeeds {
+    last records.load returned history
+      and reported.is_last_day(history.movements, result.reported_through)
+  }
+
   query = wire.read_whole(request, sent)
   unit = reports.unit_of(query.round)
   history = records.load(edit tx)
@@ -72,10 +80,14 @@ fn show_statement(
   }
 
   turn = own_offer.map(at => turn_at(planned, history, at, seat, lost))
+  reported_through = reported.last_day(history.movements)
+  sentences = summarize(figures, turn, waits_for, planned.through)
+    + warnings(history, reported_through, turn, lost)
 
   Statement {
     on: today,
-    summary: summarize(figures, turn, lost, waits_for, planned.through),
+    reported_through,
+    summary: sentences.join(" "),
     figures,
     limit_ahead: terms.limit_ahead,
     settlement: settle(figures.position, query.price else terms.settlement_price),
@@ -212,13 +224,7 @@ pub proof fn reasons_are_true(
   }
 }
 
-fn summarize(
-  figures: Figures,
-  turn: Turn?,
-  lost: LostTurn?,
-  waits_for: [Wait],
-  through: Date,
-) -> Text {
+fn summarize(figures: Figures, turn: Turn?, waits_for: [Wait], through: Date) -> List<Text> {
   amount = figures.position.abs().text().with_commas()
   standing = if figures.position == 0 {
     "level"
@@ -239,25 +245,36 @@ fn summarize(
     "The tanks won't hold a whole cargo by then."
   }
 
-  turn_warning = match lost {
-    some(LostTurn { on, cause: :pass }) => " Because of a pass, this turn may be lost on {on}."
-    some(LostTurn { on, cause: :forecast }) => " On the forecast, this turn is lost on {on}."
-    none => ""
+  ["{figures.name} is {standing}.", when, why]
+}
+
+// The sentences that end a summary.
+fn warnings(history: Records, reported_through: Date?, turn: Turn?, lost: LostTurn?) -> List<Text> {
+  var sentences = List<Text>()
+  if lost is some(LostTurn { on, cause }) {
+    sentences.push(match cause {
+      :pass => "Because of a pass, this turn may be lost on {on}."
+      :forecast => "On the forecast, this turn is lost on {on}."
+    })
   }
 
-  close_warning = if turn is some(own) and not own.close_to.is_empty() {
-    " Another partner is within a barrel, so an earlier ship may change this turn."
-  } else {
-    ""
+  if turn is some(own) and not own.close_to.is_empty() {
+    sentences.push("Another partner is within a barrel, so an earlier ship may change this turn.")
   }
 
-  agreement_warning = match turn?.agreement_changes_on {
-    some(day) =>
-      " The agreement changes on {day}, so a ship that loads from then on is judged afresh."
-    none => ""
+  // The reports up to a loading's day decide whose oil it took.
+  if reported_through is some(day)
+      and history.movements.any(each => each.kind is :loading(_) and each.day > day) {
+    sentences.push("Production is only reported through {day}, so this position may change.")
   }
 
-  "{figures.name} is {standing}. {when} {why}{turn_warning}{close_warning}{agreement_warning}"
+  if turn?.agreement_changes_on is some(day) {
+    sentences.push(
+      "The agreement changes on {day}, so a ship that loads from then on is judged afresh."
+    )
+  }
+
+  sentences
 }
 
 // ## How the position came about
