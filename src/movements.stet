@@ -121,7 +121,9 @@ fn add_loading(terminal: Terminal, edit tx: Tx, new: NewLoading) -> Created<Adde
     returning id
     """))
 
-  if objection(records.load(edit tx), added.id) is some(refusal) and new.exception is none {
+  if new.exception is not none {
+    records.check(edit tx)
+  } else if objection(records.load(edit tx), added.id) is some(refusal) {
     fail refusal
   }
 

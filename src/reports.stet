@@ -167,7 +167,7 @@ fn show_schedule(
 
   passes = records.load_passes(edit tx, history.partners)
   planned = history.schedule(history.ledger_on(today), passes, outlook, today, query.days)
-  lost = window.lost_turns(history, passes, outlook, planned, planned.offers.size)
+  lost = window.lost_turns(history, passes, outlook, planned, 0, planned.offers.size)
   var cargoes = List<PlannedCargo>()
   for at, offer in planned.offers {
     partner = history.partners[offer.lifter else continue]

@@ -74,7 +74,7 @@ fn show_statement(
   earlier = planned.offers[..own_offer else planned.offers.size]
   waits_for = earlier.map(offer => wait_for(history, offer, seat))
   lost = if own_offer is some(at) {
-    window.lost_turns(history, passes, outlook, planned, at + 1)[at]
+    window.lost_turns(history, passes, outlook, planned, at, at + 1)[0]
   } else {
     none
   }

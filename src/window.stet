@@ -14,20 +14,21 @@ const days_searched = 60
 pub type Cause = pass | forecast
 pub data LostTurn { on: Date, cause: Cause }
 
-// Returns when the turn is lost, if it is, for each of the schedule's first `count` offers.
+// Returns when the turn is lost, if it is, for each of `planned.offers[from..to]`.
 pub fn lost_turns(
   history: Records,
   passes: Passes,
   outlook: Outlook,
   planned: Schedule,
-  count: Size,
+  from: Size,
+  to: Size,
 ) -> List<LostTurn?> {
-  if count == 0 { return [] }
-  offers = planned.offers[..count]
+  if from == to { return [] }
+  offers = planned.offers[..to]
 
   // The windows overlap, so each day's rules are only looked up once.
   start = offers[0].ready_on
-  end = offers[count - 1].ready_on.plus_days(days_searched)
+  end = offers[to - 1].ready_on.plus_days(days_searched)
     else panic("a schedule ends within a few years")
   calendar = start.through(end).map(day => rules_on(history.agreement, passes, day))
 
@@ -35,21 +36,18 @@ pub fn lost_turns(
   // and loadings of its day and later ones, which can leave other positions to judge a ship by.
   var ledger = history.plus(planned.estimates).ledger_on(start), reached = start
   var lost = List<LostTurn?>()
-  for offer in offers {
+  for at, offer in offers {
     for estimate in planned.estimates.filter(each => reached < each.day <= offer.ready_on) {
       ledger.produce(estimate.barrels, calendar[days_between(start, estimate.day)].shares)
     }
 
     reached = offer.ready_on
-    var refused_on: Date? = none
-    if offer.lifter is some(lifter) {
-      days = calendar[days_between(start, offer.ready_on)..][..=days_to_search(offer)]
-      refused_on =
-        first_refusal(ledger, lifter, outlook.daily_production, days).map(at => days[at].day)
-      ledger.load(lifter, offer.barrels)
+    if at >= from {
+      ahead = calendar[days_between(start, offer.ready_on)..]
+      lost.push(lost_turn(offer, ledger, passes, outlook.daily_production, ahead))
     }
 
-    lost.push(earlier_of(offer.lost_to_a_pass_on(passes), refused_on))
+    if offer.lifter is some(lifter) { ledger.load(lifter, offer.barrels) }
   }
 
   lost
@@ -57,14 +55,23 @@ pub fn lost_turns(
 
 fn days_between(first: Date, last: Date) -> Int { last.day_number() - first.day_number() }
 
-fn days_to_search(offer: Offer) -> Int {
-  load_by = offer.load_by else return days_searched
-  min(days_between(offer.ready_on, load_by), days_searched)
-}
+// `ready` is the ledger when the cargo is ready, and `ahead` has the rules from that day on.
+fn lost_turn(
+  offer: Offer,
+  ready: Ledger,
+  passes: Passes,
+  daily: Volume,
+  ahead: [Rules],
+) -> LostTurn? {
+  length = offer.load_by.map(last => days_between(offer.ready_on, last)) else days_searched
+  days = ahead[..=min(length, days_searched)]
+  refused_on = first_refusal(ready, try offer.lifter, daily, days).map(at => days[at].day)
 
-// If both fall on one day, the pass is the cause.
-fn earlier_of(passed_on: Date?, refused_on: Date?) -> LostTurn? {
-  if passed_on is some(on) and on <= (refused_on else on) { return LostTurn { on, cause: :pass } }
+  // If both fall on one day, the pass is the cause.
+  if offer.lost_to_a_pass_on(passes) is some(on) and on <= (refused_on else on) {
+    return LostTurn { on, cause: :pass }
+  }
+
   LostTurn { on: try refused_on, cause: :forecast }
 }
 
@@ -103,8 +110,8 @@ fn first_refusal(ready: Ledger, lifter: Seat, daily: Volume, days: [Rules]) -> S
     Rules { shares, passing, terms, .. } = rules
     if at > 0 { ledger.produce(daily, shares) }
     if terms.cargo_size > ledger.stock { return at }
-    verdict = turn.judge(ledger, shares, passing, terms, lifter, terms.cargo_size)
-    if verdict.breach is not none { return at }
+    next = turn.next_lifter(ledger, shares, passing, terms.limit_ahead, terms.cargo_size)
+    if next != lifter { return at }
   }
 
   none

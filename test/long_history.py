@@ -185,6 +185,16 @@ def check_many_passes(lawyer, terminal):
     timed(terminal, "POST", "/loadings", {**loading, "bill_of_lading": "P"})
 
 
+# Today has no report yet, so this loading is judged twice.
+def check_unreported_day(lawyer, terminal):
+    cargo = succeed(lawyer, "GET", "/schedule")["cargoes"][0]
+    today = YESTERDAY + datetime.timedelta(days=1)
+    loading = {"day": today, "partner_id": cargo["partner_id"], "barrels": 1, "bill_of_lading": "U"}
+    timed(terminal, "POST", "/loadings", loading)
+    statement = timed(lawyer, "GET", "/partners/1/statement")
+    assert f"only reported through {YESTERDAY}" in statement["summary"]
+
+
 def check_pass_race(lawyer):
     path, days = "/partners/1/passes", {"from": "2199-01-01", "through": "2199-12-31"}
     added = timed(lawyer, "POST", path, days)
@@ -229,6 +239,7 @@ try:
     check_busy_terminal(terminal)
     check_whole_barrels(lawyer)
     check_many_passes(lawyer, terminal)
+    check_unreported_day(lawyer, terminal)
     check_pass_race(lawyer)
     check_distant_change(lawyer, terminal)
 finally:
