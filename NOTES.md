@@ -1,7 +1,7 @@
 # Notes
 
 ## Open questions about the spec
-- **Is it right that a rounded position isn't always the nearest barrel?** `round=barrel` was asked to give each partner its nearest, but those don't always add up to zero, as SPEC.md and rule 1 require. 0.80, −0.40 and −0.40 would be 1, 0 and 0, so one partner would pay for a barrel that nobody is paid for. Rule 1 is kept, so on just such figures some partners get the whole barrel on their other side: here 1, −1 and 0. Two equal positions can then be a barrel apart, and differ from what staff get by hand. Who is moved is our choice, under "Other rules".
+- **Should the schedule name a partner that missing reports will take the turn from?** If oil has left since the last report, those reports can move the positions, even if they come as forecast. Each cargo's partner was to stay as it is, so it does, and `turn_lost_on` is then `ready_on` itself, to keep rule 15.
 - **Do an older database's skipped days count as a loading's missing reports?** We take "missing" to mean the days after the last report, since only those have a forecast. So `report_needed` never names a day that was skipped between two reports, and reporting one can still change a verdict.
 
 ## Rules that must always hold

@@ -38,6 +38,8 @@ api "$lawyer" /partners/2/statement
 
 The statement begins "Bonny Energy is 380,000.00 barrels behind. Its turn is cargo 1 in the schedule", and values a settlement at $29,830,000.
 
+**Guard `ADMIN_TOKEN`, since changing it doesn't shut out whoever had it.** An admin account that was made with the old one still works, and can issue any other's token. No route lists the accounts, so after a leak, issue a new token for every id in the database's `account` table but the first.
+
 ## Routes
 Bodies are JSON. Barrels and US dollars have up to 2 decimal places, and percentages up to 6. "Any" is any account. A field with `?` is optional.
 
@@ -67,11 +69,18 @@ Bodies are JSON. Barrels and US dollars have up to 2 decimal places, and percent
 
 A scheduled cargo can load from `ready_on`, and has to by `load_by`, or the tanks overflow. If the schedule can't prevent that, it gives `tanks_full_on` and the barrels that would be `shut_in`. `nobody_eligible_on` is the first day that a cargo has no taker.
 
+- **Windows overlap, but ships have to load in order.** One that comes before an earlier cargo has loaded or been passed can get `out_of_turn`, even inside its own window.
+- **After a shutdown, `load_by` can be weeks too late.** The forecast is the average of the last seven reports, so it stays low for a week after the wells restart. Ask `/schedule` with the real `daily_production`. A statement neither shows its rate nor takes another.
+- **`daily_production` also applies to past days that have no report.** So asking about a shutdown with 0 can hide that the tanks are already full.
+- **While nobody is eligible, `waits_for` only gives the first day's reason,** though another may take its place. If a pass has ended and there's still no turn, look at the limit.
+
 **Production reports can't skip a day.** Once there's a report, another is only accepted for the day directly before or after a reported day, and a report of zero counts. Any other gets 409 `day_skipped`, whose message gives the first and last days reported, unless `future_day`, `already_reported` or `no_owners` applies. A loss doesn't have to wait for a new report, and nor do most loadings. **Check the first report's day, since it can't be changed afterward.** Its barrels can be corrected, but every day between it and a later or earlier report has to be reported too.
 
 An older database may already have skipped days. Until they're all reported, the schedule and statements get 409 `day_skipped`, after their other refusals, with a message that names the earliest. Everything else works meanwhile.
 
 A loading is refused with 409 and the `code` `out_of_turn`, `over_limit`, `no_share`, `passed` or `out_of_order`, unless it has an `exception` that says what happened. Nothing overrides `not_enough_oil`, `no_owners`, `no_terms` or `already_reported`. A write that's sent again with the same `Idempotency-Key` header is only done once, apart from a request for a token.
+
+**Type a bill of lading, and don't paste it.** Case and spaces at either end are ignored, but one with an invisible character or another kind of hyphen counts as new, so a ship could be counted twice.
 
 **A loading may have to wait for its day's report.** One that's dated after the last report is judged twice: by the records, and as if each day since, through its own, were reported at the forecast's rate. If `entitled` or `breach` would differ, it gets 409 `report_needed`, whose message names the first missing day. Send the reports, and then the loading again. `out_of_order` and the refusals that nothing overrides come first. With an `exception` it's recorded at once, and its verdict may change when the reports come. So may any verdict, if they differ from the forecast.
 
@@ -107,7 +116,7 @@ The cargo that's ready in 6 days is now Abia's, with `passing` [2] and a `turn_l
 
 - **Entering one** needs no ownership or terms. It gets 400 `past_day` if it begins before today, then 400 `ends_before_start`, and then 409 `already_passed` if it shares a day with another of the partner's that isn't withdrawn. A pass lifts nobody's limit, and it's accepted even if the tanks will then fill, so look at the schedule afterward.
 - **Only a lawyer can withdraw one,** since others charter ships on it. That frees its days from today on, and earlier days stay passed. `GET /passes` gives each one's `id`, `partner_id`, `from` and `through`, and who recorded or withdrew it and when.
-- **A loading** is judged by who was passing on its day, as that stood when it was recorded. No later pass, withdrawal or correction changes who that was, but a loading that's canceled and entered again is a new one. A passing partner's own loading gets `passed`, which comes after `no_share` and `over_limit`, and before `out_of_turn`.
+- **A loading** is judged by who was passing on its day, as that stood when it was recorded. No later pass, withdrawal or correction changes who that was, but a loading that's canceled and entered again is a new one. **A ship that has to wait for its day's report is judged by the passes as they stand when it's recorded,** and not when it sailed. So before you withdraw a pass, or enter one for today, check that every ship that has sailed is recorded. A passing partner's own loading gets `passed`, which comes after `no_share` and `over_limit`, and before `out_of_turn`.
 - **`passing`** has the ids, ascending, of the partners passing for a scheduled cargo, a statement's `turn` or a past cargo. In `waits_for`, the reason `passed` also comes after `no_share` and `over_limit`.
 
 ## Whole barrels
@@ -115,7 +124,7 @@ Add `round=barrel` to `/positions` or a statement to get positions in whole barr
 
 A position goes to the nearest barrel, and a half away from zero. It's still written with two places, so −285,000.72 becomes −285,001.00. That applies to each `position` in `/positions`, and in a statement to the `position` in its `figures`, the summary's first sentence, where zero is "level", and the `settlement`, which is the whole barrels times the price. Everything else stays exact, and nothing is stored. The turn goes by the exact positions, so a partner that's "level" may still wait for one that's further behind.
 
-**Rounded positions still add up to zero, so one may not be the nearest barrel.** If the nearest barrels don't add up, as few positions as it takes are rounded the other way, starting with the closest to a half, and in a tie with the partner registered first. So 475,000.50, −285,000.30 and −190,000.20 become 475,000.00, −285,000.00 and −190,000.00. At 475,001.00, the first partner would pay for a barrel that nobody is paid for. A statement has the same figure as `/positions`.
+**Rounded positions still add up to zero, so one may not be the nearest barrel.** If the nearest barrels don't add up, as few positions as it takes are rounded the other way, starting with the closest to a half, and in a tie with the partner registered first. So 475,000.50, −285,000.30 and −190,000.20 become 475,000.00, −285,000.00 and −190,000.00. At 475,001.00, the first partner would pay for a barrel that nobody is paid for. A statement has the same figure as `/positions`. This is common, and more so with many partners. Two equal positions can then be a barrel apart, and differ from what you'd get by hand.
 
 ## How it's checked
 ### Proved
