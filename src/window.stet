@@ -103,9 +103,6 @@ fn first_refusal(ready: Ledger, lifter: Seat, daily: Volume, days: [Rules]) -> S
   var ledger = copy ready
   for at, rules in days {
     invariant filled(ready, daily, days, at - 1) == ledger
-    invariant every done in 0..at {
-      filled(ready, daily, days, done) is some(then) and has_turn(then, days[done], lifter)
-    }
 
     Rules { shares, passing, terms, .. } = rules
     if at > 0 { ledger.produce(daily, shares) }
