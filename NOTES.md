@@ -19,7 +19,7 @@
 12. A rounded position is a whole number, less than one barrel from the exact one.
 13. Rounding never changes whose turn it is.
 14. A loading accepted without an exception is no breach once its missing reports have come as forecast, if nothing else changed.
-15. No ship is refused before `turn_lost_on`, in its window and up to 60 days after `ready_on`, if oil comes at the schedule's rate, earlier cargoes load on their `ready_on`, and no later one loads.
+15. No ship is refused before `turn_lost_on`, in its window and up to 60 days after `ready_on`, if oil is reported at the schedule's rate, earlier cargoes load on their `ready_on`, and no later one loads.
 16. Positions, schedules and statements never ignore a query name.
 
 ## Other rules

@@ -96,7 +96,7 @@ A cargo's partner is the one entitled on `ready_on`, but a ship is judged on the
 A summary's warnings come in this order: a lost turn, a partner within a barrel, missing reports, and the agreement.
 
 **Read the schedule again after each loading, above all after a sale.** The warnings reserve nothing, and a ship can be refused without one:
-- Nobody can know when an earlier ship will load, or how much. One that loads later in its window, or takes another size, can move the turns after it. After a sale it can move them by far more than a barrel, since each day's oil changes whose oil a cargo is made of.
+- Nobody can know when an earlier ship will load, or how much. One that loads later in its window, or takes another size, can move the turns after it. After a sale it can move the positions by far more than a barrel, since each day's oil changes whose oil a cargo is made of.
 - So can a loss, a report that differs from the forecast, or anything else that's entered later.
 - `close_to` only compares positions, so it doesn't warn of a partner that's just inside or outside the limit.
 - The forecast is only searched for 60 days after `ready_on`, and only for a standard cargo. A null says nothing of later days, or of another size.
