@@ -183,7 +183,7 @@ That leaves reading and writing the database, storing who was passing with a loa
 - **Loadings before their reports,** in drawn ventures, are told to wait, or get the same answer as they do once the reports have come as forecast. Those reports only move a position whose summary warned of it.
 - **A scheduled ship** is sent on each day of its window, in drawn ventures where all goes as forecast. It's never refused before `turn_lost_on`, and unless somebody passes, it's refused on that day.
 - **Late ships** among equal partners, with no sale, only move a turn to a partner that its `close_to` named.
-- **Passes sent at once** with each other or with a loading, and a withdrawal with a loading, end as if one came first.
+- **Passes sent at once** with each other or with a loading, and a withdrawal or a report with a loading, end as if one came first.
 - **Roles** are tried on every route that the server has. A new route fails that test if a role that isn't listed for it can write through it, or if the admin, the terminal or a stranger can read it. No reply to a partner may have another's statement summary. A statement is private, but it's no secret, since any account can read the records that it's worked out from.
 - **Drawn queries** never have a name ignored by `/positions`, `/schedule` or a statement.
 - Generated sequences of requests never get a 500.

@@ -1664,6 +1664,15 @@ test "a loading waits for no report if it has an exception, or is out of order" 
   })
 }
 
+test "a report and the wrong ship at once leave the ship refused" {
+  with_server(() => {
+    venture = venture_awaiting_a_report()
+    outcomes = at_once(at => if at == 0 { venture.report(0) } else { venture.ship(1) })
+    expect outcomes == ["409 report_needed", "ok"] or outcomes == ["409 out_of_turn", "ok"]
+    expect venture.verdicts() == ""
+  })
+}
+
 // A loss, or a partner's loading with an exception.
 data Departure { by: PartnerId?, days_ago: DaysAgo, size: Small }
 type Departures = List<Departure> where it.size <= 3
