@@ -1,9 +1,5 @@
 # Notes
 
-## Open questions about the spec
-- **Should the schedule name a partner that missing reports will take the turn from?** If oil has left since the last report, those reports can move the positions, even if they come as forecast. Each cargo's partner was to stay as it is, so it does, and `turn_lost_on` is then `ready_on` itself, to keep rule 15.
-- **Do an older database's skipped days count as a loading's missing reports?** We take "missing" to mean the days after the last report, since only those have a forecast. So `report_needed` never names a day that was skipped between two reports, and reporting one can still change a verdict.
-
 ## Rules that must always hold
 1. The amounts by which partners are ahead or behind add up to exactly zero barrels, even when they're rounded.
 2. The next cargo goes to the eligible partner furthest behind, and never to one that's passing.
