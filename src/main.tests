@@ -1,5 +1,5 @@
-// These tests run the real server beside an empty database, on a simulated network and clock. The
-// clock starts on 2027-03-01.
+// These tests run the real server beside an empty database, on a simulated network and clock. A day
+// is a number, which counts from the day that the clock starts on, 2027-03-01.
 import error
 import json
 import keys { FakeKeys }
@@ -145,15 +145,15 @@ fn shares_body(day: Str, shares: [(Int, units.Percent)]) -> Text {
   "\{\"effective_on\":\"{day}\",\"shares\":[{items.join(",")}]}"
 }
 
-fn Venture.own(self, day: Str, shares: [(Int, units.Percent)]) -> Reply {
-  @lawyer.post("/ownership", shares_body(day, shares))
+fn Venture.own(self, day: Int, shares: [(Int, units.Percent)]) -> Reply {
+  @lawyer.post("/ownership", shares_body("{date(day)}", shares))
 }
 
 test "ownership changes are listed by date, with who entered them" {
   with_server(() => {
     venture = new_venture()
-    expect venture.own("2027-06-01", [(3, 66.666667), (1, 33.333333)]).status() == 201
-    expect venture.own("2027-01-01", [(1, 100)]).status() == 201
+    expect venture.own(92, [(3, 66.666667), (1, 33.333333)]).status() == 201
+    expect venture.own(-59, [(1, 100)]).status() == 201
 
     listed = venture.terminal.get("/ownership")
     expect listed.text_at("items.0.effective_on") == "2027-01-01"
@@ -166,12 +166,12 @@ test "ownership changes are listed by date, with who entered them" {
 test "shares have to add up to 100%, with each registered partner once" {
   with_server(() => {
     venture = new_venture()
-    expect refusal(venture.own("2027-01-01", [(1, 50), (2, 49.999999)])) == "400 shares_not_100"
-    expect refusal(venture.own("2027-01-01", [])) == "400 shares_not_100"
-    expect refusal(venture.own("2027-01-01", [(1, 50), (1, 50)])) == "400 partner_repeated"
-    expect refusal(venture.own("2027-01-01", [(1, 50), (4, 50)])) == "400 unknown_partner"
-    expect venture.own("2027-01-01", [(1, 110), (2, -10)]).status() == 400
-    expect venture.own("0027-01-01", [(1, 100)]).status() == 400
+    expect refusal(venture.own(-59, [(1, 50), (2, 49.999999)])) == "400 shares_not_100"
+    expect refusal(venture.own(-59, [])) == "400 shares_not_100"
+    expect refusal(venture.own(-59, [(1, 50), (1, 50)])) == "400 partner_repeated"
+    expect refusal(venture.own(-59, [(1, 50), (4, 50)])) == "400 unknown_partner"
+    expect venture.own(-59, [(1, 110), (2, -10)]).status() == 400
+    expect venture.lawyer.post("/ownership", shares_body("0027-01-01", [(1, 100)])).status() == 400
     expect venture.lawyer.get("/ownership").int_at("items.size") == 0
   })
 }
@@ -192,19 +192,19 @@ test "the database itself refuses shares that don't add up" {
 // Abia owns 50%, Bonny 30% and Calabar 20%.
 fn owned_venture() -> Venture {
   venture = new_venture()
-  expect venture.own("2027-01-01", [(1, 50), (2, 30), (3, 20)]).status() == 201
+  expect venture.own(-59, [(1, 50), (2, 30), (3, 20)]).status() == 201
   venture
 }
 
-fn Venture.record(self, path: Str, day: Str, barrels: Barrels) -> Reply {
-  @terminal.post(path, json.object().put("day", day).put("barrels", barrels).finish())
+fn Venture.record(self, path: Str, day: Int, barrels: Barrels) -> Reply {
+  @terminal.post(path, json.object().put("day", "{date(day)}").put("barrels", barrels).finish())
 }
 
-fn Venture.produce(self, day: Str, barrels: Barrels) -> Reply {
+fn Venture.report(self, day: Int, barrels: Barrels = 150_000) -> Reply {
   @record("/production", day, barrels)
 }
 
-fn Venture.lose(self, day: Str, barrels: Barrels) -> Reply { @record("/losses", day, barrels) }
+fn Venture.lose(self, day: Int, barrels: Barrels) -> Reply { @record("/losses", day, barrels) }
 
 // One field of each item in a list, as in "50.00 30.00 20.00".
 fn column(reply: Reply, list: Str, field: Str) -> Text {
@@ -218,48 +218,48 @@ fn Venture.figures(self, field: Str) -> Text {
 test "production and losses are shared out, and put nobody ahead" {
   with_server(() => {
     venture = owned_venture()
-    expect venture.produce("2027-02-01", 1000).status() == 201
-    expect venture.lose("2027-02-01", 10.50).status() == 201
+    expect venture.report(-28, 1000).status() == 201
+    expect venture.lose(-28, 10.50).status() == 201
 
     expect venture.figures("produced") == "500.00 300.00 200.00"
     expect venture.figures("lost") == "5.25 3.15 2.10"
     expect venture.figures("position") == "0.00 0.00 0.00"
     expect venture.lawyer.get("/positions").json_at("stock") == "989.50"
     expect column(venture.lawyer.get("/movements"), "items", "kind") == `"production" "loss"`
-    expect venture.lawyer.get("/movements?from=2027-02-02").int_at("items.size") == 0
+    expect venture.lawyer.get("/movements?from={date(-27)}").int_at("items.size") == 0
   })
 }
 
 test "a backdated sale moves only the oil produced from its date" {
   with_server(() => {
     venture = owned_venture()
-    for day in ["2027-02-01", "2027-02-02"] { _ = venture.produce(day, 1000) }
-    before = venture.lawyer.get("/positions?on=2027-02-01").body
+    for day in [-28, -27] { _ = venture.report(day, 1000) }
+    before = venture.lawyer.get("/positions?on={date(-28)}").body
 
-    expect venture.own("2027-02-02", [(1, 50), (3, 50)]).status() == 201
+    expect venture.own(-27, [(1, 50), (3, 50)]).status() == 201
     expect venture.figures("produced") == "1000.00 300.00 700.00"
     expect venture.figures("percent") == "50.000000 0.000000 50.000000"
-    expect venture.lawyer.get("/positions?on=2027-02-01").body == before
+    expect venture.lawyer.get("/positions?on={date(-28)}").body == before
   })
 }
 
 test "an entry that can't be true is refused" {
   with_server(() => {
     venture = owned_venture()
-    _ = venture.produce("2027-02-01", 100)
-    for day in 2..=5 { _ = venture.produce("2027-02-0{day}", 0) }
-    _ = venture.lose("2027-02-05", 60)
-    _ = venture.produce("2027-02-06", 100)
+    _ = venture.report(-28, 100)
+    for day in -27..=-24 { _ = venture.report(day, 0) }
+    _ = venture.lose(-24, 60)
+    _ = venture.report(-23, 100)
 
-    expect refusal(venture.produce("2027-02-01", 100)) == "409 already_reported"
-    expect refusal(venture.produce("2026-12-31", 100)) == "409 no_owners"
-    expect refusal(venture.lose("2027-02-06", 140.01)) == "409 not_enough_oil"
+    expect refusal(venture.report(-28, 100)) == "409 already_reported"
+    expect refusal(venture.report(-60, 100)) == "409 no_owners"
+    expect refusal(venture.lose(-23, 140.01)) == "409 not_enough_oil"
 
-    // There was enough on its own day, but the loss of the 5th would then be short.
-    expect venture.lose("2027-02-02", 50).text_at("error")
-      == "More oil would leave the tanks on 2027-02-05 than they held."
+    // There was enough on its own day, but the later loss would then be short.
+    expect venture.lose(-27, 50).text_at("error")
+      == "More oil would leave the tanks on {date(-24)} than they held."
     for barrels in ["-1", "0.001", "10000000.01"] {
-      body = "\{\"day\":\"2027-02-07\",\"barrels\":{barrels}}"
+      body = "\{\"day\":\"{date(-22)}\",\"barrels\":{barrels}}"
       expect venture.terminal.post("/production", body).status() == 400
     }
 
@@ -271,17 +271,17 @@ test "a day can be reported once it has begun in Nigeria" {
   with_server(() => {
     venture = owned_venture()
     wait(13h + 50m)
-    expect refusal(venture.produce("2027-03-02", 1)) == "400 future_day"
+    expect refusal(venture.report(1, 1)) == "400 future_day"
     wait(20m)  // It's now 23:10 UTC.
-    expect venture.produce("2027-03-02", 1).status() == 201
+    expect venture.report(1, 1).status() == 201
   })
 }
 
 test "two losses at once can't both take the last of the oil" {
   with_server(() => {
     venture = owned_venture()
-    _ = venture.produce("2027-02-01", 100)
-    statuses = tasks.map_index(2, _ => venture.lose("2027-02-01", 60).status())
+    _ = venture.report(-28, 100)
+    statuses = tasks.map_index(2, _ => venture.lose(-28, 60).status())
     expect statuses.sorted() == [201, 409]
   })
 }
@@ -290,13 +290,13 @@ test "two losses at once can't both take the last of the oil" {
 
 fn Venture.agree(
   self,
-  day: Str,
+  day: Int,
   limit: Barrels,
   cargo_size: Barrels = 600,
   price: Int = 80,
 ) -> Reply {
   body = json.object()
-    .put("effective_on", day)
+    .put("effective_on", "{date(day)}")
     .put("limit_ahead", limit)
     .put("cargo_size", cargo_size)
     .put("settlement_price", price)
@@ -306,10 +306,10 @@ fn Venture.agree(
 test "terms are listed by date, and need a limit and a cargo that make sense" {
   with_server(() => {
     venture = new_venture()
-    expect venture.agree("2027-02-01", 0).status() == 201
-    expect venture.agree("2027-01-01", 500).status() == 201
-    expect venture.agree("2027-01-01", -1).status() == 400
-    expect venture.agree("2027-01-01", 500, cargo_size: 0).status() == 400
+    expect venture.agree(-28, 0).status() == 201
+    expect venture.agree(-59, 500).status() == 201
+    expect venture.agree(-59, -1).status() == 400
+    expect venture.agree(-59, 500, cargo_size: 0).status() == 400
     expect column(venture.terminal.get("/terms"), "items", "limit_ahead") == "500.00 0.00"
   })
 }
@@ -319,21 +319,21 @@ test "terms are listed by date, and need a limit and a cargo that make sense" {
 // The tanks hold 3000 barrels from 2027-02-01. A cargo is 600, and the limit is 500.
 fn stocked_venture() -> Venture {
   venture = owned_venture()
-  expect venture.agree("2027-01-01", 500).status() == 201
-  expect venture.produce("2027-02-01", 3000).status() == 201
+  expect venture.agree(-59, 500).status() == 201
+  expect venture.report(-28, 3000).status() == 201
   venture
 }
 
 fn loading_body(
   bill: Str,
-  day: Str,
+  day: Int,
   partner_id: Int,
   barrels: Barrels,
   exception: Str? = none,
 ) -> Text {
   var body = json.object()
     .put("bill_of_lading", bill)
-    .put("day", day)
+    .put("day", "{date(day)}")
     .put("partner_id", partner_id)
     .put("barrels", barrels)
   if exception is some(reason) { body = body.put("exception", reason) }
@@ -343,7 +343,7 @@ fn loading_body(
 fn Venture.load(
   self,
   bill: Str,
-  day: Str,
+  day: Int,
   partner_id: Int,
   barrels: Barrels = 600,
   exception: Str? = none,
@@ -354,14 +354,14 @@ fn Venture.load(
 test "loadings go in turn, and move the positions" {
   with_server(() => {
     venture = stocked_venture()
-    expect venture.load("A", "2027-02-02", 1).status() == 201
+    expect venture.load("A", -27, 1).status() == 201
     expect venture.figures("position") == "300.00 -180.00 -120.00"
 
-    early = venture.load("B", "2027-02-02", 3)
+    early = venture.load("B", -27, 3)
     expect refusal(early) == "409 out_of_turn"
     expect early.text_at("error") == "It's the turn of partner 2."
-    expect refusal(venture.load("B", "2027-02-02", 2, 1000)) == "409 over_limit"
-    expect venture.load("B", "2027-02-02", 2, 610).status() == 201
+    expect refusal(venture.load("B", -27, 2, 1000)) == "409 over_limit"
+    expect venture.load("B", -27, 2, 610).status() == 201
     expect venture.figures("position") == "-5.00 247.00 -242.00"
   })
 }
@@ -369,23 +369,23 @@ test "loadings go in turn, and move the positions" {
 test "an exception records a ship that broke the rules, but not one that can't have sailed" {
   with_server(() => {
     venture = stocked_venture()
-    expect venture.load("A", "2027-02-02", 3, 1000, "Berthed in error").status() == 201
+    expect venture.load("A", -27, 3, 1000, "Berthed in error").status() == 201
     expect venture.figures("position") == "-500.00 -300.00 800.00"
     expect venture.lawyer.get("/movements").text_at("items.1.exception") == "Berthed in error"
 
-    expect refusal(venture.load("A", "2027-02-03", 1, 600, "Why")) == "409 already_reported"
-    expect refusal(venture.load("B", "2027-02-03", 1, 2001, "Why")) == "409 not_enough_oil"
-    expect refusal(venture.load("B", "2027-02-03", 4, 600, "Why")) == "400 unknown_partner"
-    expect refusal(venture.load("B", "2027-03-02", 1, 600, "Why")) == "400 future_day"
-    expect venture.load("B", "2027-02-03", 3, 600, " ").status() == 400
+    expect refusal(venture.load("A", -26, 1, 600, "Why")) == "409 already_reported"
+    expect refusal(venture.load("B", -26, 1, 2001, "Why")) == "409 not_enough_oil"
+    expect refusal(venture.load("B", -26, 4, 600, "Why")) == "400 unknown_partner"
+    expect refusal(venture.load("B", 1, 1, 600, "Why")) == "400 future_day"
+    expect venture.load("B", -26, 3, 600, " ").status() == 400
   })
 }
 
 test "a ship isn't counted twice because its bill of lading was typed differently" {
   with_server(() => {
     venture = stocked_venture()
-    expect venture.load("BL-1", "2027-02-02", 3, 600, "Berthed early").status() == 201
-    _ = venture.load("bl-1 ", "2027-02-02", 3, 600, "Berthed early")
+    expect venture.load("BL-1", -27, 3, 600, "Berthed early").status() == 201
+    _ = venture.load("bl-1 ", -27, 3, 600, "Berthed early")
     expect venture.figures("loaded") == "0.00 0.00 600.00"
   })
 }
@@ -393,44 +393,44 @@ test "a ship isn't counted twice because its bill of lading was typed differentl
 test "a turn can't be used twice by backdating" {
   with_server(() => {
     venture = stocked_venture()
-    expect venture.load("A", "2027-02-05", 1).status() == 201
-    expect refusal(venture.load("B", "2027-02-04", 1)) == "409 out_of_order"
+    expect venture.load("A", -24, 1).status() == 201
+    expect refusal(venture.load("B", -25, 1)) == "409 out_of_order"
   })
 }
 
 test "a loading is judged by the terms of its day" {
   with_server(() => {
     venture = owned_venture()
-    _ = venture.produce("2027-02-01", 3000)
-    _ = venture.agree("2027-02-02", 100)
-    _ = venture.agree("2027-02-03", 300)
-    expect refusal(venture.load("A", "2027-02-01", 1)) == "409 no_terms"
-    expect refusal(venture.load("A", "2027-02-02", 1)) == "409 over_limit"
-    expect venture.load("A", "2027-02-03", 1).status() == 201
+    _ = venture.report(-28, 3000)
+    _ = venture.agree(-27, 100)
+    _ = venture.agree(-26, 300)
+    expect refusal(venture.load("A", -28, 1)) == "409 no_terms"
+    expect refusal(venture.load("A", -27, 1)) == "409 over_limit"
+    expect venture.load("A", -26, 1).status() == 201
   })
 }
 
 test "a sale doesn't give the buyer the turn for oil that was produced before it" {
   with_server(() => {
     venture = new_venture()
-    _ = venture.own("2027-01-01", [(1, 100)])
-    _ = venture.agree("2027-01-01", 600)
+    _ = venture.own(-59, [(1, 100)])
+    _ = venture.agree(-59, 600)
     _ = venture.set_capacity(1000)
-    _ = venture.produce("2027-02-28", 600)
+    _ = venture.report(-1, 600)
 
     // Every barrel in the tanks is Abia's.
-    expect venture.own("2027-03-01", [(1, 40), (2, 60)]).status() == 201
+    expect venture.own(0, [(1, 40), (2, 60)]).status() == 201
     expect column(venture.lawyer.get("/schedule?daily_production=0"), "cargoes", "partner_id")
       == "1"
-    expect refusal(venture.load("A", "2027-03-01", 2)) == "409 out_of_turn"
-    expect venture.load("A", "2027-03-01", 1).status() == 201
+    expect refusal(venture.load("A", 0, 2)) == "409 out_of_turn"
+    expect venture.load("A", 0, 1).status() == 201
   })
 }
 
 test "when several loadings claim one turn at once, only one gets it" {
   with_server(() => {
     venture = stocked_venture()
-    statuses = tasks.map_index(3, at => venture.load("B{at}", "2027-02-02", 1).status())
+    statuses = tasks.map_index(3, at => venture.load("B{at}", -27, 1).status())
     expect statuses.sorted() == [201, 409, 409]
     expect venture.figures("loaded") == "600.00 0.00 0.00"
   })
@@ -444,8 +444,8 @@ test "a retry doesn't record a loss twice, even if a reply is lost" {
       terminal: venture.terminal.with_header("idempotency-key", "k"),
     }
 
-    _ = simulate(only: [:lost_reply], () => retrying.lose("2027-02-02", 10))
-    expect retrying.lose("2027-02-02", 10).status() == 201
+    _ = simulate(only: [:lost_reply], () => retrying.lose(-27, 10))
+    expect retrying.lose(-27, 10).status() == 201
     expect venture.figures("lost") == "5.00 3.00 2.00"
   })
 }
@@ -460,7 +460,7 @@ fn Venture.correct(self, id: Int, barrels: Barrels) -> Reply {
 test "a correction changes the positions, and keeps the old figure" {
   with_server(() => {
     venture = stocked_venture()
-    id = venture.load("A", "2027-02-02", 1).int_at("id")
+    id = venture.load("A", -27, 1).int_at("id")
     expect venture.correct(id, 500).status() == 201
     expect venture.figures("position") == "250.00 -150.00 -100.00"
 
@@ -474,9 +474,9 @@ test "a correction changes the positions, and keeps the old figure" {
 test "correcting a loading to zero gives back the turn and the bill of lading" {
   with_server(() => {
     venture = stocked_venture()
-    id = venture.load("A", "2027-02-05", 1).int_at("id")
+    id = venture.load("A", -24, 1).int_at("id")
     expect venture.correct(id, 0).status() == 201
-    expect venture.load("A", "2027-02-02", 1).status() == 201
+    expect venture.load("A", -27, 1).status() == 201
     expect venture.correct(id, 600).status() == 409
   })
 }
@@ -484,7 +484,7 @@ test "correcting a loading to zero gives back the turn and the bill of lading" {
 test "a correction can't take away oil that has been loaded" {
   with_server(() => {
     venture = stocked_venture()
-    _ = venture.load("A", "2027-02-02", 1)
+    _ = venture.load("A", -27, 1)
     expect refusal(venture.correct(1, 599.99)) == "409 not_enough_oil"
     expect venture.correct(99, 1).status() == 404
     expect venture.lawyer.get("/corrections").int_at("items.size") == 0
@@ -495,15 +495,15 @@ test "a correction can't take away oil that has been loaded" {
 test "a withdrawn entry stops counting, but stays on the list" {
   with_server(() => {
     venture = stocked_venture()
-    sale = venture.own("2027-01-15", [(3, 100)]).int_at("id")
-    strict_terms = venture.agree("2027-01-15", 0).int_at("id")
+    sale = venture.own(-45, [(3, 100)]).int_at("id")
+    strict_terms = venture.agree(-45, 0).int_at("id")
     expect venture.figures("produced") == "0.00 0.00 3000.00"
 
     expect venture.lawyer.delete("/ownership/{sale}").status() == 204
     expect venture.lawyer.delete("/terms/{strict_terms}").status() == 204
     expect venture.lawyer.delete("/terms/{strict_terms}").status() == 404
     expect venture.figures("produced") == "1500.00 900.00 600.00"
-    expect venture.load("A", "2027-02-02", 1).status() == 201
+    expect venture.load("A", -27, 1).status() == 201
     for path in ["/ownership", "/terms"] {
       expect venture.lawyer.get(path).int_at("items.1.withdrawn_by") == 2
     }
@@ -531,9 +531,9 @@ fn at_once(call: concurrent fn(Int) -> Reply) -> List<Text> {
 test "two withdrawals at once can't leave oil with no owner, or a cargo with no terms" {
   with_server(() => {
     venture = stocked_venture()
-    expect venture.load("A", "2027-02-02", 1).status() == 201
-    expect venture.own("2027-01-15", [(3, 100)]).status() == 201
-    expect venture.agree("2027-01-15", 600).status() == 201
+    expect venture.load("A", -27, 1).status() == 201
+    expect venture.own(-45, [(3, 100)]).status() == 201
+    expect venture.agree(-45, 600).status() == 201
 
     (path, code) = each(("/ownership", "no_owners"), ("/terms", "no_terms"))
     expect at_once(at => venture.lawyer.delete("{path}/{at + 1}")) == ["409 {code}", "ok"]
@@ -544,11 +544,8 @@ test "two withdrawals at once can't leave oil with no owner, or a cargo with no 
 test "a correction can't take away the oil that a ship is loading at the same time" {
   with_server(() => {
     venture = stocked_venture()
-    outcomes = at_once(at => if at == 0 {
-      venture.correct(1, 599)
-    } else {
-      venture.load("A", "2027-02-02", 1)
-    })
+    outcomes =
+      at_once(at => if at == 0 { venture.correct(1, 599) } else { venture.load("A", -27, 1) })
 
     expect outcomes == ["409 not_enough_oil", "ok"]
     expect ["599.00", "2400.00"].has(venture.lawyer.get("/positions").json_at("stock"))
@@ -558,9 +555,9 @@ test "a correction can't take away the oil that a ship is loading at the same ti
 test "two corrections at once can't together take away oil that has been loaded" {
   with_server(() => {
     venture = owned_venture()
-    _ = venture.agree("2027-01-01", 500)
-    for day in ["2027-02-01", "2027-02-02"] { _ = venture.produce(day, 400) }
-    expect venture.load("A", "2027-02-02", 1).status() == 201
+    _ = venture.agree(-59, 500)
+    for day in [-28, -27] { _ = venture.report(day, 400) }
+    expect venture.load("A", -27, 1).status() == 201
 
     expect at_once(at => venture.correct(at + 1, 250)) == ["409 not_enough_oil", "ok"]
     expect venture.lawyer.get("/positions").json_at("stock") == "50.00"
@@ -586,19 +583,19 @@ test "a bill of lading counts once, however it's typed and by whichever route" (
   set_time_limit(5m)
   with_server(() => {
     venture = stocked_venture()
-    id = venture.load(first.of(1), "2027-02-02", 1).int_at("id")
-    again = venture.load(second.of(1), "2027-02-02", 2)
+    id = venture.load(first.of(1), -27, 1).int_at("id")
+    again = venture.load(second.of(1), -27, 2)
     expect again.status() == 409 and again.text_at("code") == "already_reported"
 
     // Canceling a loading frees its bill, and it can't come back while another has that.
     expect venture.correct(id, 0).status() == 201
-    other = venture.load(second.of(1), "2027-02-02", 1).int_at("id")
+    other = venture.load(second.of(1), -27, 1).int_at("id")
     expect refusal(venture.correct(id, 600)) == "409 already_reported"
     for (entry, barrels) in [(id, 0), (other, 590), (other, 0), (id, 600)] {
       expect venture.correct(entry, Barrels(barrels)).status() == 201
     }
 
-    expect venture.load(second.of(2), "2027-02-02", 2).status() == 201
+    expect venture.load(second.of(2), -27, 2).status() == 201
   })
 }
 
@@ -619,7 +616,7 @@ test "a bill or a partner that's entered twice at once is only kept once" {
     venture = stocked_venture()
     names = ["Delta", each("Delta", "delta ")]
     if each(true, false) {
-      expect at_once(at => venture.load(names[at], "2027-02-02", 1, 600, "Why"))
+      expect at_once(at => venture.load(names[at], -27, 1, 600, "Why"))
         == ["409 already_reported", "ok"]
     } else {
       expect at_once(at => venture.lawyer.post("/partners", "\{\"name\":\"{names[at]}\"}"))
@@ -637,9 +634,9 @@ fn Venture.set_capacity(self, barrels: Barrels) -> Reply {
 // The tanks can take 1000 barrels, and hold the 200 that were produced on the day before today.
 fn running_venture(limit: Barrels = 600) -> Venture {
   venture = owned_venture()
-  expect venture.agree("2027-01-01", limit).status() == 201
+  expect venture.agree(-59, limit).status() == 201
   expect venture.set_capacity(1000).status() == 204
-  expect venture.produce("2027-02-28", 200).status() == 201
+  expect venture.report(-1, 200).status() == 201
   venture
 }
 
@@ -682,9 +679,9 @@ test "the schedule says what's missing before it can be made" {
     _ = venture.set_capacity(1)
     _ = venture.set_capacity(1000)
     expect refusal(venture.lawyer.get("/schedule")) == "409 no_owners"
-    _ = venture.own("2027-01-01", [(1, 100)])
+    _ = venture.own(-59, [(1, 100)])
     expect refusal(venture.lawyer.get("/schedule")) == "409 no_terms"
-    _ = venture.agree("2027-01-01", 0)
+    _ = venture.agree(-59, 0)
     expect venture.lawyer.get("/schedule").json_at("capacity") == "1000.00"
   })
 }
@@ -694,11 +691,11 @@ test "the terminal can load each cargo as it was scheduled" {
     venture = running_venture()
     planned = venture.lawyer.get("/schedule?days=10")
     wait(24h * 10)
-    for day in 1..=11 { _ = venture.produce("2027-03-{day.zero_pad(2)}", 200) }
+    for day in 0..=10 { _ = venture.report(day, 200) }
     for at in 0..4 {
-      (day, id) =
-        (planned.text_at("cargoes.{at}.load_by"), planned.int_at("cargoes.{at}.partner_id"))
-      expect venture.load("B{at}", min(day, "2027-03-11"), id).status() == 201
+      day = day_at(planned, "cargoes.{at}.load_by") else panic("the tanks are filling")
+      id = planned.int_at("cargoes.{at}.partner_id")
+      expect venture.load("B{at}", min(day, 10), id).status() == 201
     }
   })
 }
@@ -706,12 +703,12 @@ test "the terminal can load each cargo as it was scheduled" {
 test "a ship makes no room for oil that came before it" {
   with_server(() => {
     venture = owned_venture()
-    _ = venture.agree("2027-01-01", 600)
+    _ = venture.agree(-59, 600)
     _ = venture.set_capacity(1000)
-    for day in 23..=27 { _ = venture.produce("2027-02-{day}", 200) }
+    for day in -6..=-2 { _ = venture.report(day, 200) }
 
-    // The tanks have been full since the 27th, so this leaves 400 barrels in them.
-    expect venture.load("A", "2027-03-01", 1).status() == 201
+    // The tanks have been full since the last report, so this leaves 400 barrels in them.
+    expect venture.load("A", 0, 1).status() == 201
 
     planned = venture.lawyer.get("/schedule?days=3")
     expect column(planned, "cargoes", "ready_on") == `"2027-03-02"`
@@ -727,9 +724,9 @@ fn Venture.statement(self, id: Int) -> Reply { @lawyer.get("/partners/{id}/state
 // Abia has taken a cargo, so the positions are 300, -180 and -120.
 fn venture_after_a_cargo(limit: Barrels) -> Venture {
   venture = running_venture(limit)
-  _ = venture.produce("2027-02-27", 200)
-  _ = venture.produce("2027-02-26", 200)
-  expect venture.load("A", "2027-02-28", 1).status() == 201
+  _ = venture.report(-2, 200)
+  _ = venture.report(-3, 200)
+  expect venture.load("A", -1, 1).status() == 201
   venture
 }
 
@@ -754,7 +751,7 @@ test "a statement explains a tie, the limit and having left" {
     expect venture.statement(2).text_at("waits_for.0.reason") == "tie"
     expect venture.statement(3).text_at("waits_for.0.reason") == "over_limit"
 
-    _ = venture.own("2027-03-01", [(1, 50), (2, 50)])
+    _ = venture.own(0, [(1, 50), (2, 50)])
     left = venture.statement(3)
     expect left.json_at("turn") == "null" and left.text_at("waits_for.0.reason") == "no_share"
     expect left.text_at("summary").starts_with("Calabar is level. It has no turn in the forecast")
@@ -777,8 +774,8 @@ test "a settlement pays those behind what it costs those ahead" {
 test "a statement traces the position through each cargo, and shows a breach" {
   with_server(() => {
     venture = venture_after_a_cargo(limit: 600)
-    _ = venture.produce("2027-03-01", 500)
-    _ = venture.load("B", "2027-03-01", 3, 500, "Bonny's ship was late")
+    _ = venture.report(0, 500)
+    _ = venture.load("B", 0, 3, 500, "Bonny's ship was late")
 
     statement = venture.statement(2)
     expect column(statement, "past_cargoes", "supplied") == "180.00 150.00"
@@ -828,14 +825,10 @@ test "each partner reads its own statement, and learns nothing by asking for ano
 // Abia owns 60% and Bonny 40%. A cargo is 950,000 barrels, and the limit is 600,000.
 fn full_size_venture(capacity: Barrels) -> Venture {
   venture = new_venture(partners: 2)
-  expect venture.own("{date(-30)}", [(1, 60), (2, 40)]).status() == 201
-  expect venture.agree("{date(-30)}", 600_000, 950_000).status() == 201
+  expect venture.own(-30, [(1, 60), (2, 40)]).status() == 201
+  expect venture.agree(-30, 600_000, 950_000).status() == 201
   expect venture.set_capacity(capacity).status() == 204
   venture
-}
-
-fn Venture.report(self, day: Int, barrels: Barrels = 150_000) -> Reply {
-  @produce("{date(day)}", barrels)
 }
 
 // Stores a report without the server's checks, as a version that allowed skipped days would have.
@@ -897,7 +890,7 @@ test "a database with skipped days gives no schedule or statement until they're 
     kill()
     start([])
 
-    expect venture.stock() == "450000.00" and venture.lose("{date(0)}", 100).status() == 201
+    expect venture.stock() == "450000.00" and venture.lose(0, 100).status() == 201
     expect_skipped(venture.report(-2), [-5, 0])
     for day in [-1, -2, -3] {
       for reply in [venture.schedule(), venture.statement(1)] { expect_skipped(reply, [-3]) }
@@ -917,7 +910,7 @@ test "a skipped day is the last reason to refuse a schedule or a statement" {
     expect refusal(venture.lawyer.get(path)) == "409 no_capacity"
     _ = venture.set_capacity(1000)
     expect refusal(venture.lawyer.get(path)) == "409 no_terms"
-    _ = venture.agree("2027-01-01", 600)
+    _ = venture.agree(-59, 600)
     expect venture.statement(4).status() == 404
     expect_skipped(venture.lawyer.get(path), [-1])
   })
@@ -939,7 +932,7 @@ fn gaps_in(days: [Int]) -> Int { missing_from(days).count(day => days.has(day - 
 fn check_every_day_counts(stored: [Lately], sent: [Lately]) {
   with_server(() => {
     venture = full_size_venture(450_000)
-    expect venture.agree("{date(-30)}", 0, 950_000).status() == 201
+    expect venture.agree(-30, 0, 950_000).status() == 201
     var days: List<Int> = Set.of(stored).keys().map(day => Int(day))
     for day in days { insert_old_report(day) }
 
@@ -1006,7 +999,7 @@ test "a cargo and a statement warn of a limit that drops before the ship has to 
     expect column(before, "cargoes", "ready_on") == dates([0, 6])
     expect column(before, "cargoes", "load_by") == dates([13, 19])
 
-    expect venture.agree("{date(3)}", 100_000, 950_000).status() == 201
+    expect venture.agree(3, 100_000, 950_000).status() == 201
     statement = venture.statement(1)
     expect statement.text_at("summary")
       == "Abia is level. Its turn is cargo 1 in the schedule, ready on 2027-03-01. No eligible partner is further behind. On the forecast, this turn is lost on 2027-03-04. The agreement changes on 2027-03-04, so a ship that loads from then on is judged afresh."
@@ -1019,29 +1012,29 @@ test "a cargo and a statement warn of a limit that drops before the ship has to 
 
     // The warning reserves nothing.
     wait(24h * 3)
-    expect refusal(venture.load("A", "{date(3)}", 1, 950_000)) == "409 over_limit"
+    expect refusal(venture.load("A", 3, 1, 950_000)) == "409 over_limit"
   })
 }
 
 test "withdrawn terms and a new price bring no warning, but new shares do" {
   with_server(() => {
     venture = venture_with_two_windows()
-    lowered = venture.agree("{date(3)}", 100_000, 950_000).int_at("id")
+    lowered = venture.agree(3, 100_000, 950_000).int_at("id")
     expect venture.lawyer.delete("/terms/{lowered}").status() == 204
-    expect venture.agree("{date(3)}", 600_000, 950_000, price: 90).status() == 201
+    expect venture.agree(3, 600_000, 950_000, price: 90).status() == 201
     expect warnings(venture.schedule()) == dates([none, none])
     expect venture.statement(1).json_at("turn.agreement_changes_on") == "null"
     expect venture.statement(1)
       .text_at("summary")
       .ends_with("No eligible partner is further behind.")
 
-    expect venture.own("{date(14)}", [(1, 50), (2, 50)]).status() == 201
+    expect venture.own(14, [(1, 50), (2, 50)]).status() == 201
     expect warnings(venture.schedule()) == dates([none, 14])
     shut_down = venture.lawyer.get("/schedule?days=10&daily_production=0")
     expect column(shut_down, "cargoes", "partner_id") == "1"
     expect column(shut_down, "cargoes", "load_by") == "null" and warnings(shut_down) == dates([14])
 
-    expect venture.own("{date(13)}", [(1, 50), (2, 50)]).status() == 201
+    expect venture.own(13, [(1, 50), (2, 50)]).status() == 201
     expect warnings(venture.schedule()) == dates([13, 13])
   })
 }
@@ -1050,13 +1043,13 @@ test "a replaced or repeated entry brings no warning, but a cargo size that chan
   with_server(() => {
     venture = venture_with_two_windows()
     expect venture.lawyer.post("/partners", `{"name":"Calabar"}`).status() == 201
-    expect venture.own("{date(2)}", [(1, 100)]).status() == 201
-    expect venture.own("{date(2)}", [(3, 0), (2, 40), (1, 60)]).status() == 201
-    expect venture.agree("{date(4)}", 600_000, 900_000).status() == 201
-    replacement = venture.agree("{date(4)}", 600_000, 950_000).int_at("id")
+    expect venture.own(2, [(1, 100)]).status() == 201
+    expect venture.own(2, [(3, 0), (2, 40), (1, 60)]).status() == 201
+    expect venture.agree(4, 600_000, 900_000).status() == 201
+    replacement = venture.agree(4, 600_000, 950_000).int_at("id")
     expect warnings(venture.schedule()) == dates([none, none])
 
-    expect venture.agree("{date(5)}", 600_000, 950_000).status() == 201
+    expect venture.agree(5, 600_000, 950_000).status() == 201
     expect venture.lawyer.delete("/terms/{replacement}").status() == 204
     expect warnings(venture.schedule()) == dates([4, none])
   })
@@ -1076,8 +1069,8 @@ fn venture_shared_as(
   daily: Barrels = 150_000,
 ) -> Venture {
   venture = new_venture(shares.size)
-  expect venture.own("{date(-30)}", shares).status() == 201
-  expect venture.agree("{date(-30)}", limit, 950_000).status() == 201
+  expect venture.own(-30, shares).status() == 201
+  expect venture.agree(-30, limit, 950_000).status() == 201
   expect venture.set_capacity(3_000_000).status() == 204
   for day in reported.0..=reported.1 { expect venture.report(day, daily).status() == 201 }
   venture
@@ -1191,7 +1184,7 @@ test "of two passes at once for the same day, only one is kept" {
 
 // Loads a standard cargo.
 fn Venture.ship(self, partner_id: Int, day: Int = 0, exception: Str? = none) -> Reply {
-  @load("BL-{partner_id}", "{date(day)}", partner_id, 950_000, exception)
+  @load("BL-{partner_id}", day, partner_id, 950_000, exception)
 }
 
 // How each past cargo was judged.
@@ -1227,7 +1220,7 @@ test "the next in line loads on a pass, and keeps its verdict through a withdraw
 
     // It's still the same loading after it has been brought back, or the terms are backdated.
     for barrels in [0, 940_000] { expect venture.correct(id, Barrels(barrels)).status() == 201 }
-    expect venture.agree("{date(-3)}", 900_000, 950_000).status() == 201
+    expect venture.agree(-3, 900_000, 950_000).status() == 201
     expect venture.verdicts() == verdict
   })
 }
@@ -1258,7 +1251,7 @@ test "a pass lifts nobody's limit, so the turn may go by the real size" {
     venture = venture_with_a_cargo_ready(limit: 600_000)
     _ = pass(1, 0, 15)
     expect refusal(venture.ship(2)) == "409 over_limit"
-    expect venture.load("A", "{date(0)}", 2, 800_000).status() == 201
+    expect venture.load("A", 0, 2, 800_000).status() == 201
     expect venture.verdicts() == "entitled 2, passing [1], breach null"
     expect venture.statement(2).json_at("figures.position") == "560000.00"
   })
@@ -1321,8 +1314,8 @@ test "a loading from before there were passes has nobody passing" {
     ],
     () => {
       venture = new_venture(partners: 0)
-      _ = venture.own("2027-01-01", [(1, 60), (2, 40)])
-      _ = venture.agree("2027-01-01", 500)
+      _ = venture.own(-59, [(1, 60), (2, 40)])
+      _ = venture.agree(-59, 500)
       _ = venture.set_capacity(1000)
       _ = pass(1, 0, 9)
       expect venture.verdicts() == "entitled 1, passing [], breach null"
@@ -1399,7 +1392,7 @@ test "a summary warns of a pass before the agreement, and an endless window of a
   with_server(() => {
     venture = venture_with_a_cargo_ready()
     _ = pass(1, 0, 9)
-    expect venture.agree("{date(4)}", 900_000, 950_000).status() == 201
+    expect venture.agree(4, 900_000, 950_000).status() == 201
     statement = venture.statement(2)
     expect statement.json_at("turn.turn_lost_on") == dates([10])
     expect statement.json_at("turn.agreement_changes_on") == dates([4])
@@ -1424,7 +1417,7 @@ test "a turn isn't lost to a partner that wouldn't have had the cargo anyway" {
     expect venture.statement(2).json_at("turn.load_by") == dates([13])
 
     // Abia sells up, and has too little oil left for a cargo.
-    expect venture.own("{date(0)}", [(2, 60), (3, 40)]).status() == 201
+    expect venture.own(0, [(2, 60), (3, 40)]).status() == 201
     expect venture.statement(2).json_at("turn.passing") == "[1,3]"
     expect venture.statement(2).json_at("turn.turn_lost_on") == "null"
   })
@@ -1453,7 +1446,7 @@ fn Venture.rounded_statement(self, id: Int) -> Reply {
 // The positions are 475,001.20, -285,000.72 and -190,000.48.
 fn venture_with_fractions() -> Venture {
   venture = venture_with_a_cargo_ready()
-  expect venture.load("A", "{date(0)}", 1, 950_002.40).status() == 201
+  expect venture.load("A", 0, 1, 950_002.40).status() == 201
   venture
 }
 
@@ -1481,8 +1474,8 @@ test "positions are given in whole barrels on request, and the other figures sta
 test "an earlier day's positions are given in whole barrels too" {
   with_server(() => {
     venture = venture_with_a_cargo_ready()
-    expect venture.load("A", "{date(-1)}", 1, 800_002.40).status() == 201
-    expect venture.load("B", "{date(0)}", 2, 200_000).status() == 201
+    expect venture.load("A", -1, 1, 800_002.40).status() == 201
+    expect venture.load("B", 0, 2, 200_000).status() == 201
     expect venture.positions("round=barrel&on={date(-2)}") == "0.00 0.00 0.00"
     expect venture.positions("round=barrel&on={date(-1)}") == "400001.00 -240001.00 -160000.00"
     expect venture.positions("round=barrel") == "300001.00 -100001.00 -200000.00"
@@ -1492,7 +1485,7 @@ test "an earlier day's positions are given in whole barrels too" {
 test "positions in whole barrels add up to zero, even if the nearest barrels don't" {
   with_server(() => {
     venture = venture_with_a_cargo_ready()
-    expect venture.load("A", "{date(0)}", 1, 950_001).status() == 201
+    expect venture.load("A", 0, 1, 950_001).status() == 201
     expect venture.figures("position") == "475000.50 -285000.30 -190000.20"
     expect venture.positions("round=barrel") == "475000.00 -285000.00 -190000.00"
   })
@@ -1525,7 +1518,7 @@ test "a statement rounds its position, its first sentence and its settlement, an
 test "half a barrel is settled as a whole one, on both sides" {
   with_server(() => {
     venture = venture_shared_as([(1, 50), (2, 50)])
-    expect venture.load("A", "{date(0)}", 1, 950_001).status() == 201
+    expect venture.load("A", 0, 1, 950_001).status() == 201
     expect venture.figures("position") == "475000.50 -475000.50"
     expect venture.positions("round=barrel") == "475001.00 -475001.00"
     expect venture.rounded_statement(1).json_at("settlement.would_pay") == "38000080.00"
@@ -1536,7 +1529,7 @@ test "half a barrel is settled as a whole one, on both sides" {
 test "nobody pays for a rounded barrel that nobody is paid for" {
   with_server(() => {
     venture = venture_with_a_cargo_ready()
-    expect venture.load("A", "{date(0)}", 1, 950_001).status() == 201
+    expect venture.load("A", 0, 1, 950_001).status() == 201
 
     // By itself, Abia's 475,000.50 would go up.
     abia = venture.rounded_statement(1)
@@ -1552,7 +1545,7 @@ test "nobody pays for a rounded barrel that nobody is paid for" {
 test "partners whose positions round to zero are level, but keep their turns" {
   with_server(() => {
     venture = venture_shared_as([(1, 60), (2, 40)])
-    expect venture.load("A", "{date(0)}", 1, 1).status() == 201
+    expect venture.load("A", 0, 1, 1).status() == 201
     expect venture.figures("position") == "0.40 -0.40"
     expect venture.positions("round=barrel") == "0.00 0.00"
     for id in 1..=2 {
@@ -1601,7 +1594,7 @@ test "whole barrels are the only rounding that can be asked for" {
 // Abia has produced more so far, but Bonny will have once today's oil is reported.
 fn venture_awaiting_a_report() -> Venture {
   venture = venture_shared_as([(1, 60), (2, 40)], reported: (-7, -1))
-  expect venture.own("{date(-2)}", [(1, 30), (2, 70)]).status() == 201
+  expect venture.own(-2, [(1, 30), (2, 70)]).status() == 201
   venture
 }
 
@@ -1620,7 +1613,7 @@ test "a loading waits for its day's report if that would change whose turn it is
 
     for partner_id in [2, 1] { expect_report_needed(venture.ship(partner_id), 0) }
     expect venture.lawyer.get("/movements").int_at("items.size") == 7
-    expect refusal(venture.load("A", "{date(0)}", 2, 1_100_000)) == "409 not_enough_oil"
+    expect refusal(venture.load("A", 0, 2, 1_100_000)) == "409 not_enough_oil"
 
     expect venture.report(0).status() == 201
     expect refusal(venture.ship(1)) == "409 out_of_turn" and venture.ship(2).status() == 201
@@ -1633,7 +1626,7 @@ test "a small loading waits for the report that would make up a standard cargo" 
     venture = venture_shared_as([(1, 80), (2, 20)], 500_000, reported: (-12, -1))
     expect venture.ship(1, day: -6).status() == 201
     for partner_id in 1..=2 {
-      expect_report_needed(venture.load("A", "{date(0)}", partner_id, 850_000), 0)
+      expect_report_needed(venture.load("A", 0, partner_id, 850_000), 0)
     }
   })
 }
@@ -1659,7 +1652,7 @@ test "a loading waits for no report if it has an exception, or is out of order" 
     venture = venture_awaiting_a_report()
     wait(24h * 2)
     expect_report_needed(venture.ship(1, day: 2), 0)
-    expect venture.load("A", "{date(2)}", 1, 1, "A sample").status() == 201
+    expect venture.load("A", 2, 1, 1, "A sample").status() == 201
     expect refusal(venture.ship(1)) == "409 out_of_order"
   })
 }
@@ -1693,9 +1686,9 @@ fn listed(split: Split) -> List<(Int, units.Percent)> {
 fn Past.venture(self) -> Venture {
   limit = Barrels(1_100_000 - @limit * 100_000)
   venture = venture_shared_as(listed(@shares), limit, (-6 - @unreported, -@unreported))
-  expect venture.own("{date(@sale.1)}", listed(@sale.0)).status() == 201
+  expect venture.own(@sale.1, listed(@sale.0)).status() == 201
   for at, departure in @departures {
-    (day, barrels) = ("{date(-departure.days_ago)}", Barrels(departure.size * 30_001))
+    (day, barrels) = (-departure.days_ago, Barrels(departure.size * 30_001))
     reply = match departure.by {
       some(id) => venture.load("Past {at}", day, id, barrels, "Why")
       none => venture.lose(day, barrels)
@@ -1709,7 +1702,7 @@ fn Past.venture(self) -> Venture {
 
 // Sends a loading, and returns "ok" or its refusal. It's canceled if it was accepted.
 fn Venture.try_loading(self, day: Int, partner_id: Int, barrels: Barrels) -> Text {
-  reply = @load("Trial", "{date(day)}", partner_id, barrels)
+  reply = @load("Trial", day, partner_id, barrels)
   if reply.status() != 201 { return refusal(reply) }
   expect @correct(reply.int_at("id"), 0).status() == 201
   "ok"
@@ -1743,7 +1736,7 @@ fn lost_on_the_forecast(day: Int) -> Text { "On the forecast, this turn is lost 
 test "a turn is lost once the buyer's oil has caught up, or the limit bars the seller" {
   with_server(() => {
     venture = venture_shared_as([(1, 60), (2, 40)], 500_000)
-    expect venture.own("{date(-1)}", [(1, 30), (2, 70)]).status() == 201
+    expect venture.own(-1, [(1, 30), (2, 70)]).status() == 201
     expect venture.cargoes("partner_id") == "1 2 2"
     expect venture.cargoes("ready_on") == dates([0, 6, 12])
     expect venture.cargoes("load_by") == dates([13, 19, 25])
@@ -1773,7 +1766,7 @@ test "a turn is lost to a lower limit, or to a cargo size that the tanks don't h
   with_server(() => {
     venture = venture_shared_as([(1, 60), (2, 40)])
     (limit, cargo_size) = each((100_000, 950_000), (800_000, 1_500_001))
-    expect venture.agree("{date(3)}", Barrels(limit), Barrels(cargo_size)).status() == 201
+    expect venture.agree(3, Barrels(limit), Barrels(cargo_size)).status() == 201
     for field in ["turn_lost_on", "agreement_changes_on"] {
       expect venture.schedule().json_at("cargoes.0.{field}") == dates([3])
     }
@@ -1788,7 +1781,7 @@ test "a turn is lost on the forecast no more than 60 days after it's ready" {
   with_server(() => {
     venture = venture_shared_as([(1, 60), (2, 40)])
     day = each(60, 61)
-    expect venture.agree("{date(day)}", 100_000, 950_000).status() == 201
+    expect venture.agree(day, 100_000, 950_000).status() == 201
     shut_down = venture.lawyer.get("/schedule?days=14&daily_production=0")
     expect column(shut_down, "cargoes", "load_by") == "null" and warnings(shut_down) == dates([day])
     expect column(shut_down, "cargoes", "turn_lost_on")
@@ -1799,9 +1792,9 @@ test "a turn is lost on the forecast no more than 60 days after it's ready" {
 test "a turn is lost on its first day, if missing reports will change whose oil a past cargo was" {
   with_server(() => {
     venture = venture_shared_as([(1, 55), (2, 45)], reported: (-8, -2))
-    expect venture.own("{date(-1)}", [(1, 10), (2, 90)]).status() == 201
+    expect venture.own(-1, [(1, 10), (2, 90)]).status() == 201
     for id in 1..=2 {
-      expect venture.load("{id}", "{date(0)}", id, 100_000, "Why").status() == 201
+      expect venture.load("{id}", 0, id, 100_000, "Why").status() == 201
     }
 
     // So far those cargoes count as 55% Abia's oil, but the reports will make that 45%.
@@ -1824,7 +1817,7 @@ fn Venture.announce(self, notice: Notice) {
   reply = match notice {
     :pass(id, from, more) => send_pass(@lawyer, id, from * 2, from * 2 + more * 2)
     :terms(day, limit, cargo) =>
-      @agree("{date(day * 2)}", Barrels(limit * 100_000), Barrels(400_000 + cargo * 150_000))
+      @agree(day * 2, Barrels(limit * 100_000), Barrels(400_000 + cargo * 150_000))
   }
 
   expect reply.status() == 201 or refusal(reply) == "409 already_passed"
@@ -1855,7 +1848,7 @@ fn Venture.first_refusal(self, planned: Reply, at: Int) -> Int? {
     for earlier in 0..at {
       if day_at(planned, "cargoes.{earlier}.ready_on") != day { continue }
       id = planned.int_at("cargoes.{earlier}.partner_id")
-      expect @load("B{earlier}", "{date(day)}", id, cargo_size, "As scheduled").status() == 201
+      expect @load("B{earlier}", day, id, cargo_size, "As scheduled").status() == 201
     }
 
     own = planned.int_at("cargoes.{at}.partner_id")
@@ -1894,7 +1887,7 @@ const close_warning: Str =
 // Each of the last seven days gave `daily`, and today has a loss.
 fn venture_in_hundredths(shares: [(Int, units.Percent)], daily: Barrels, loss: Barrels) -> Venture {
   venture = venture_shared_as(shares, daily: daily)
-  expect venture.lose("{date(0)}", loss).status() == 201
+  expect venture.lose(0, loss).status() == 201
   venture
 }
 
@@ -1931,7 +1924,7 @@ test "a partner that's a whole barrel away isn't within a barrel" {
   with_server(() => {
     venture = venture_shared_as([(1, 40), (2, 30), (3, 30)])
     (hundredths, expected) = each((99, "[] [3] []"), (100, "[] [] []"))
-    expect venture.load("A", "{date(0)}", 3, amount(hundredths), "A sample").status() == 201
+    expect venture.load("A", 0, 3, amount(hundredths), "A sample").status() == 201
     expect venture.cargoes("close_to") == expected
   })
 }
@@ -1961,8 +1954,7 @@ test "with steady shares, a ship that's refused because earlier ones were late h
     // The cargoes are at least six days apart, so each ship is in order and inside its window.
     for at, delay in delays {
       day = delay + (day_at(planned, "cargoes.{at}.ready_on") else panic("a cargo has one"))
-      reply =
-        venture.load("B{at}", "{date(day)}", planned.int_at("cargoes.{at}.partner_id"), 950_000)
+      reply = venture.load("B{at}", day, planned.int_at("cargoes.{at}.partner_id"), 950_000)
       if reply.status() == 201 { continue }
 
       rivals = json.decode<List<Int>>(planned.json_at("cargoes.{at}.close_to"))
@@ -1982,8 +1974,8 @@ fn expect_unknown(reply: Reply, name: Str) {
 test "a query name that a report doesn't take is refused, once the caller is known" {
   with_server(() => {
     venture = venture_with_a_cargo_ready()
-    expect venture.load("A", "{date(-1)}", 1, 800_000).status() == 201
-    expect venture.load("B", "{date(0)}", 2, 200_000).status() == 201
+    expect venture.load("A", -1, 1, 800_000).status() == 201
+    expect venture.load("B", 0, 2, 200_000).status() == 201
 
     dated = "/partners/2/statement?on={date(-1)}&round=barrel"
     expect_unknown(venture.lawyer.get(dated), "on")
@@ -2098,8 +2090,8 @@ test "a balance says that there are no reports" {
 test "a summary gives its four warnings in order" {
   with_server(() => {
     venture = venture_shared_as([(1, 40), (2, 30), (3, 30)], reported: (-7, -1))
-    expect venture.load("A", "{date(0)}", 2, 0.10, "A sample").status() == 201
-    expect venture.agree("{date(9)}", 100_000, 950_000).status() == 201
+    expect venture.load("A", 0, 2, 0.10, "A sample").status() == 201
+    expect venture.agree(9, 100_000, 950_000).status() == 201
     expect venture.summary(3).ends_with(
       "behind. {lost_on_the_forecast(9)} {close_warning} {report_warning(-1)} The agreement changes on 2027-03-10, so a ship that loads from then on is judged afresh."
     )
@@ -2202,14 +2194,14 @@ fn set_up_roles(name: Str) -> Customer {
 
   // Each is entered twice, so that one can be withdrawn.
   for _ in 0..2 {
-    expect venture.own("2027-01-01", [(ids[0], 60), (ids[1], 40)]).status() == 201
-    expect venture.agree("2027-01-01", 500).status() == 201
+    expect venture.own(-59, [(ids[0], 60), (ids[1], 40)]).status() == 201
+    expect venture.agree(-59, 500).status() == 201
   }
 
   // Yesterday and then the day before, so that the search can add a report for today.
-  day = "{date(-ids[1] / 2)}"
+  day = -ids[1] / 2
   expect venture.set_capacity(9000).status() == 204
-  expect venture.produce(day, 3000).status() == 201 and venture.lose(day, 10).status() == 201
+  expect venture.report(day, 3000).status() == 201 and venture.lose(day, 10).status() == 201
   loading = venture.load(name, day, ids[0], 600, "{name} came early").int_at("id")
   for barrels in [580, 590] {
     expect venture.correct(loading, Barrels(barrels)).status() == 201
@@ -2313,12 +2305,10 @@ table percents(split: Split) -> [Int; 3] {
 
 data ModelDay { produced: Int, losses: List<Int> = [], lifters: List<Int> = [] }
 
-// Day 0 is 2027-01-10. The limit is 400, and a cargo is 600.
+// Its days count from `first_day`. The limit is 400, and a cargo is 600.
 data Model { days: List<ModelDay>, sales: List<(Int, Split)> = [] }
 
-fn model_date(day: Int) -> Text {
-  "{time.Date.read("2027-01-10")?.plus_days(day) else panic("that's a date")}"
-}
+const first_day = -50
 
 fn Model.shares(self, day: Int) -> [Int; 3] {
   begun = @sales.filter(sale => sale.0 <= day).sorted_by(sale => sale.0)
@@ -2374,17 +2364,17 @@ fn take_action(venture: Venture, edit model: Model, action: Action, bill: Str) {
   today = model.days.size - 1
   match action {
     :produce_next_day(hundreds) => {
-      expect venture.produce(model_date(today + 1), Barrels(hundreds * 101)).status() == 201
+      expect venture.report(first_day + today + 1, Barrels(hundreds * 101)).status() == 201
       model.days.push(ModelDay { produced: hundreds * 101 })
     }
     :lose(tens) => {
       fits = tens * 10 <= model.stock()
-      expect venture.lose(model_date(today), Barrels(tens * 10)).status()
+      expect venture.lose(first_day + today, Barrels(tens * 10)).status()
         == if fits { 201 } else { 409 }
       if fits { model.days[today].losses.push(tens * 10) }
     }
     :load(id) => {
-      status = venture.load(bill, model_date(today), id).status()
+      status = venture.load(bill, first_day + today, id).status()
       if status == 201 {
         expect model.stock() >= 600 and model.is_next(id - 1, rounding_error)
         model.days[today].lifters.push(id - 1)
@@ -2394,7 +2384,7 @@ fn take_action(venture: Venture, edit model: Model, action: Action, bill: Str) {
     }
     :sell(split, days_off) => {
       shares = List.filled_by(3, at => (at + 1, units.Percent(percents(split)[at])))
-      expect venture.own(model_date(today + days_off), shares).status() == 201
+      expect venture.own(first_day + today + days_off, shares).status() == 201
       model.sales.push((today + days_off, split))
     }
     :crash => {
@@ -2408,8 +2398,8 @@ test "the server stays close to a model that doesn't round" (actions: Actions) {
   set_time_limit(5m)
   with_server(() => {
     venture = owned_venture()
-    _ = venture.agree("2027-01-01", 400)
-    _ = venture.produce(model_date(0), 2000)
+    _ = venture.agree(-59, 400)
+    _ = venture.report(first_day, 2000)
     var model = Model { days: [ModelDay { produced: 2000 }] }
     for step, action in actions {
       take_action(venture, edit model, action, "B{step}")
@@ -2502,11 +2492,11 @@ fn Twins.enter(
   day = @model.today - days_ago
   @bills += 1
   reply = match kind {
-    :production => @venture.produce("{date(day)}", amount(barrels))
-    :loss => @venture.lose("{date(day)}", amount(barrels))
+    :production => @venture.report(day, amount(barrels))
+    :loss => @venture.lose(day, amount(barrels))
     :loading(partner) => @venture.load(
       "B{@bills}",
-      "{date(day)}",
+      day,
       partner + 1,
       amount(barrels),
       if has_exception { "Why" } else { none },
@@ -2550,7 +2540,7 @@ fn Twins.correct(edit self, recent: Recent, barrels: Int) {
 fn Twins.sell(edit self, days_from_now: Int, shares: [Int]) {
   day = @model.today + days_from_now
   listed = List.filled_by(shares.size, at => (at + 1, units.Percent(shares[at])))
-  reply = @venture.own("{date(day)}", listed.filter(share => share.1 > 0))
+  reply = @venture.own(day, listed.filter(share => share.1 > 0))
   @settle(reply, 201, model => model.sales.push(Sale { id: id_of(reply), day, percents: shares }))
 }
 
