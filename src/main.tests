@@ -12,7 +12,7 @@ import server/request_search
 import server/scenarios { Reply, TestClient, anonymous, as_user, kill, move_clock, start, wait }
 import server/test_db
 import ./model as plain { Deal, Entry, Refused, Sale, amount, date }
-import ./units { Barrels }
+import ./units { Barrels, Percent }
 
 with scenarios
 
@@ -130,30 +130,93 @@ test "a partner's account, and no other, names a registered partner" {
 // Its partners' ids count from 1.
 data Venture { lawyer: TestClient, terminal: TestClient }
 
-fn new_venture(partners: Size = 3) -> Venture {
+// What a test's venture begins with. Whatever is none isn't entered. By default, the tanks hold
+// 1,050,000 barrels, so a cargo is ready today.
+data Setup {
+  shares: List<Percent> = [50, 30, 20],  // of Abia, Bonny and Calabar. Each share has a partner.
+  agreed_on: Int? = -30,                 // when the shares and the terms take effect
+  limit: Barrels? = 800_000,             // There are no terms without it.
+  cargo_size: Barrels = 950_000,
+  capacity: Barrels? = 3_000_000,
+  reported: (Int, Int)? = (-6, 0),  // the first and last days with a report
+  daily: Barrels = 150_000,
+  sale: (Int, List<Percent>)? = none,  // a day, and the new shares from then on
+  loading: (Int, Barrels)? = none,     // a day, and what Abia loaded on it
+}
+
+// The partners are registered, and that's all.
+const unowned = Setup { agreed_on: none, capacity: none, reported: none }
+
+// They have their shares too.
+const owned = Setup { ..unowned, agreed_on: -59, limit: none }
+
+// Small cargoes, and 3000 barrels that have been in the tanks since day -28.
+const stocked = Setup { ..owned, limit: 500, cargo_size: 600, reported: (-28, -28), daily: 3000 }
+
+// Small cargoes, and small tanks that hold the 200 barrels that were produced yesterday.
+const running = Setup {
+  ..owned,
+  limit: 600,
+  cargo_size: 600,
+  capacity: 1000,
+  reported: (-1, -1),
+  daily: 200,
+}
+
+// Abia's cargo can load from day 0 to day 13, and Bonny's from day 6 to day 19.
+const two_partners = Setup { shares: [60, 40], limit: 600_000 }
+
+// Abia has produced more so far, but Bonny will have once today's oil is reported.
+const awaiting_a_report = Setup { shares: [60, 40], reported: (-7, -1), sale: (-2, [30, 70]) }
+
+fn new_venture(setup: Setup = Setup {}) -> Venture {
   venture = Venture { lawyer: add_account("lawyer"), terminal: add_account("terminal") }
-  for name in ["Abia", "Bonny", "Calabar"].first_items(partners) {
+  for name in ["Abia", "Bonny", "Calabar"][..setup.shares.size] {
     expect venture.lawyer.post("/partners", json.object().put("name", name).finish()).status()
       == 201
+  }
+
+  if setup.agreed_on is some(day) {
+    expect venture.own(day, setup.shares).status() == 201
+    if setup.limit is some(limit) {
+      expect venture.agree(day, limit, setup.cargo_size).status() == 201
+    }
+  }
+
+  if setup.capacity is some(barrels) { expect venture.set_capacity(barrels).status() == 204 }
+  if setup.reported is some((first, last)) {
+    for day in first..=last { expect venture.report(day, setup.daily).status() == 201 }
+  }
+
+  if setup.sale is some((day, shares)) { expect venture.own(day, shares).status() == 201 }
+  if setup.loading is some((day, barrels)) {
+    expect venture.load("A", day, 1, barrels).status() == 201
   }
 
   venture
 }
 
-fn shares_body(day: Str, shares: [(Int, units.Percent)]) -> Text {
+fn shares_body(day: Str, shares: [(Int, Percent)]) -> Text {
   items = shares.map(((id, percent)) => "\{\"partner_id\":{id},\"percent\":{percent}}")
   "\{\"effective_on\":\"{day}\",\"shares\":[{items.join(",")}]}"
 }
 
-fn Venture.own(self, day: Int, shares: [(Int, units.Percent)]) -> Reply {
+// Gives each share its partner's id.
+fn listed(shares: [Percent]) -> List<(Int, Percent)> {
+  List.filled_by(shares.size, at => (at + 1, shares[at]))
+}
+
+fn Venture.own(self, day: Int, shares: [Percent]) -> Reply { @own_by_id(day, listed(shares)) }
+
+fn Venture.own_by_id(self, day: Int, shares: [(Int, Percent)]) -> Reply {
   @lawyer.post("/ownership", shares_body("{date(day)}", shares))
 }
 
 test "ownership changes are listed by date, with who entered them" {
   with_server(() => {
-    venture = new_venture()
-    expect venture.own(92, [(3, 66.666667), (1, 33.333333)]).status() == 201
-    expect venture.own(-59, [(1, 100)]).status() == 201
+    venture = new_venture(unowned)
+    expect venture.own_by_id(92, [(3, 66.666667), (1, 33.333333)]).status() == 201
+    expect venture.own(-59, [100]).status() == 201
 
     listed = venture.terminal.get("/ownership")
     expect listed.text_at("items.0.effective_on") == "2027-01-01"
@@ -165,12 +228,12 @@ test "ownership changes are listed by date, with who entered them" {
 
 test "shares have to add up to 100%, with each registered partner once" {
   with_server(() => {
-    venture = new_venture()
-    expect refusal(venture.own(-59, [(1, 50), (2, 49.999999)])) == "400 shares_not_100"
+    venture = new_venture(unowned)
+    expect refusal(venture.own(-59, [50, 49.999999])) == "400 shares_not_100"
     expect refusal(venture.own(-59, [])) == "400 shares_not_100"
-    expect refusal(venture.own(-59, [(1, 50), (1, 50)])) == "400 partner_repeated"
-    expect refusal(venture.own(-59, [(1, 50), (4, 50)])) == "400 unknown_partner"
-    expect venture.own(-59, [(1, 110), (2, -10)]).status() == 400
+    expect refusal(venture.own_by_id(-59, [(1, 50), (1, 50)])) == "400 partner_repeated"
+    expect refusal(venture.own_by_id(-59, [(1, 50), (4, 50)])) == "400 unknown_partner"
+    expect venture.own(-59, [110, -10]).status() == 400
     expect venture.lawyer.post("/ownership", shares_body("0027-01-01", [(1, 100)])).status() == 400
     expect venture.lawyer.get("/ownership").int_at("items.size") == 0
   })
@@ -178,7 +241,7 @@ test "shares have to add up to 100%, with each registered partner once" {
 
 test "the database itself refuses shares that don't add up" {
   with_server(() => {
-    _ = owned_venture()
+    _ = new_venture(owned)
     with db.Pool = db.new_pool(), db.Db = test_db.of_scene() {
       expect db.execute(
         "update ownership_share set percent = 1 where partner_id = 1"
@@ -188,13 +251,6 @@ test "the database itself refuses shares that don't add up" {
 }
 
 // ## Production and losses
-
-// Abia owns 50%, Bonny 30% and Calabar 20%.
-fn owned_venture() -> Venture {
-  venture = new_venture()
-  expect venture.own(-59, [(1, 50), (2, 30), (3, 20)]).status() == 201
-  venture
-}
 
 fn Venture.record(self, path: Str, day: Int, barrels: Barrels) -> Reply {
   @terminal.post(path, json.object().put("day", "{date(day)}").put("barrels", barrels).finish())
@@ -217,7 +273,7 @@ fn Venture.figures(self, field: Str) -> Text {
 
 test "production and losses are shared out, and put nobody ahead" {
   with_server(() => {
-    venture = owned_venture()
+    venture = new_venture(owned)
     expect venture.report(-28, 1000).status() == 201
     expect venture.lose(-28, 10.50).status() == 201
 
@@ -232,11 +288,11 @@ test "production and losses are shared out, and put nobody ahead" {
 
 test "a backdated sale moves only the oil produced from its date" {
   with_server(() => {
-    venture = owned_venture()
+    venture = new_venture(owned)
     for day in [-28, -27] { _ = venture.report(day, 1000) }
     before = venture.lawyer.get("/positions?on={date(-28)}").body
 
-    expect venture.own(-27, [(1, 50), (3, 50)]).status() == 201
+    expect venture.own_by_id(-27, [(1, 50), (3, 50)]).status() == 201
     expect venture.figures("produced") == "1000.00 300.00 700.00"
     expect venture.figures("percent") == "50.000000 0.000000 50.000000"
     expect venture.lawyer.get("/positions?on={date(-28)}").body == before
@@ -245,7 +301,7 @@ test "a backdated sale moves only the oil produced from its date" {
 
 test "an entry that can't be true is refused" {
   with_server(() => {
-    venture = owned_venture()
+    venture = new_venture(owned)
     _ = venture.report(-28, 100)
     for day in -27..=-24 { _ = venture.report(day, 0) }
     _ = venture.lose(-24, 60)
@@ -269,7 +325,7 @@ test "an entry that can't be true is refused" {
 
 test "a day can be reported once it has begun in Nigeria" {
   with_server(() => {
-    venture = owned_venture()
+    venture = new_venture(owned)
     wait(13h + 50m)
     expect refusal(venture.report(1, 1)) == "400 future_day"
     wait(20m)  // It's now 23:10 UTC.
@@ -279,7 +335,7 @@ test "a day can be reported once it has begun in Nigeria" {
 
 test "two losses at once can't both take the last of the oil" {
   with_server(() => {
-    venture = owned_venture()
+    venture = new_venture(owned)
     _ = venture.report(-28, 100)
     statuses = tasks.map_index(2, _ => venture.lose(-28, 60).status())
     expect statuses.sorted() == [201, 409]
@@ -305,7 +361,7 @@ fn Venture.agree(
 
 test "terms are listed by date, and need a limit and a cargo that make sense" {
   with_server(() => {
-    venture = new_venture()
+    venture = new_venture(unowned)
     expect venture.agree(-28, 0).status() == 201
     expect venture.agree(-59, 500).status() == 201
     expect venture.agree(-59, -1).status() == 400
@@ -315,14 +371,6 @@ test "terms are listed by date, and need a limit and a cargo that make sense" {
 }
 
 // ## Loadings
-
-// The tanks hold 3000 barrels from 2027-02-01. A cargo is 600, and the limit is 500.
-fn stocked_venture() -> Venture {
-  venture = owned_venture()
-  expect venture.agree(-59, 500).status() == 201
-  expect venture.report(-28, 3000).status() == 201
-  venture
-}
 
 fn loading_body(
   bill: Str,
@@ -353,7 +401,7 @@ fn Venture.load(
 
 test "loadings go in turn, and move the positions" {
   with_server(() => {
-    venture = stocked_venture()
+    venture = new_venture(stocked)
     expect venture.load("A", -27, 1).status() == 201
     expect venture.figures("position") == "300.00 -180.00 -120.00"
 
@@ -368,7 +416,7 @@ test "loadings go in turn, and move the positions" {
 
 test "an exception records a ship that broke the rules, but not one that can't have sailed" {
   with_server(() => {
-    venture = stocked_venture()
+    venture = new_venture(stocked)
     expect venture.load("A", -27, 3, 1000, "Berthed in error").status() == 201
     expect venture.figures("position") == "-500.00 -300.00 800.00"
     expect venture.lawyer.get("/movements").text_at("items.1.exception") == "Berthed in error"
@@ -383,7 +431,7 @@ test "an exception records a ship that broke the rules, but not one that can't h
 
 test "a ship isn't counted twice because its bill of lading was typed differently" {
   with_server(() => {
-    venture = stocked_venture()
+    venture = new_venture(stocked)
     expect venture.load("BL-1", -27, 3, 600, "Berthed early").status() == 201
     _ = venture.load("bl-1 ", -27, 3, 600, "Berthed early")
     expect venture.figures("loaded") == "0.00 0.00 600.00"
@@ -392,7 +440,7 @@ test "a ship isn't counted twice because its bill of lading was typed differentl
 
 test "a turn can't be used twice by backdating" {
   with_server(() => {
-    venture = stocked_venture()
+    venture = new_venture(stocked)
     expect venture.load("A", -24, 1).status() == 201
     expect refusal(venture.load("B", -25, 1)) == "409 out_of_order"
   })
@@ -400,7 +448,7 @@ test "a turn can't be used twice by backdating" {
 
 test "a loading is judged by the terms of its day" {
   with_server(() => {
-    venture = owned_venture()
+    venture = new_venture(owned)
     _ = venture.report(-28, 3000)
     _ = venture.agree(-27, 100)
     _ = venture.agree(-26, 300)
@@ -412,14 +460,14 @@ test "a loading is judged by the terms of its day" {
 
 test "a sale doesn't give the buyer the turn for oil that was produced before it" {
   with_server(() => {
-    venture = new_venture()
-    _ = venture.own(-59, [(1, 100)])
+    venture = new_venture(unowned)
+    _ = venture.own(-59, [100])
     _ = venture.agree(-59, 600)
     _ = venture.set_capacity(1000)
     _ = venture.report(-1, 600)
 
     // Every barrel in the tanks is Abia's.
-    expect venture.own(0, [(1, 40), (2, 60)]).status() == 201
+    expect venture.own(0, [40, 60]).status() == 201
     expect column(venture.lawyer.get("/schedule?daily_production=0"), "cargoes", "partner_id")
       == "1"
     expect refusal(venture.load("A", 0, 2)) == "409 out_of_turn"
@@ -429,7 +477,7 @@ test "a sale doesn't give the buyer the turn for oil that was produced before it
 
 test "when several loadings claim one turn at once, only one gets it" {
   with_server(() => {
-    venture = stocked_venture()
+    venture = new_venture(stocked)
     statuses = tasks.map_index(3, at => venture.load("B{at}", -27, 1).status())
     expect statuses.sorted() == [201, 409, 409]
     expect venture.figures("loaded") == "600.00 0.00 0.00"
@@ -438,7 +486,7 @@ test "when several loadings claim one turn at once, only one gets it" {
 
 test "a retry doesn't record a loss twice, even if a reply is lost" {
   with_server(() => {
-    venture = stocked_venture()
+    venture = new_venture(stocked)
     retrying = Venture {
       ..copy venture,
       terminal: venture.terminal.with_header("idempotency-key", "k"),
@@ -459,7 +507,7 @@ fn Venture.correct(self, id: Int, barrels: Barrels) -> Reply {
 
 test "a correction changes the positions, and keeps the old figure" {
   with_server(() => {
-    venture = stocked_venture()
+    venture = new_venture(stocked)
     id = venture.load("A", -27, 1).int_at("id")
     expect venture.correct(id, 500).status() == 201
     expect venture.figures("position") == "250.00 -150.00 -100.00"
@@ -473,7 +521,7 @@ test "a correction changes the positions, and keeps the old figure" {
 
 test "correcting a loading to zero gives back the turn and the bill of lading" {
   with_server(() => {
-    venture = stocked_venture()
+    venture = new_venture(stocked)
     id = venture.load("A", -24, 1).int_at("id")
     expect venture.correct(id, 0).status() == 201
     expect venture.load("A", -27, 1).status() == 201
@@ -483,7 +531,7 @@ test "correcting a loading to zero gives back the turn and the bill of lading" {
 
 test "a correction can't take away oil that has been loaded" {
   with_server(() => {
-    venture = stocked_venture()
+    venture = new_venture(stocked)
     _ = venture.load("A", -27, 1)
     expect refusal(venture.correct(1, 599.99)) == "409 not_enough_oil"
     expect venture.correct(99, 1).status() == 404
@@ -494,8 +542,8 @@ test "a correction can't take away oil that has been loaded" {
 
 test "a withdrawn entry stops counting, but stays on the list" {
   with_server(() => {
-    venture = stocked_venture()
-    sale = venture.own(-45, [(3, 100)]).int_at("id")
+    venture = new_venture(stocked)
+    sale = venture.own_by_id(-45, [(3, 100)]).int_at("id")
     strict_terms = venture.agree(-45, 0).int_at("id")
     expect venture.figures("produced") == "0.00 0.00 3000.00"
 
@@ -530,9 +578,9 @@ fn at_once(call: concurrent fn(Int) -> Reply) -> List<Text> {
 
 test "two withdrawals at once can't leave oil with no owner, or a cargo with no terms" {
   with_server(() => {
-    venture = stocked_venture()
+    venture = new_venture(stocked)
     expect venture.load("A", -27, 1).status() == 201
-    expect venture.own(-45, [(3, 100)]).status() == 201
+    expect venture.own_by_id(-45, [(3, 100)]).status() == 201
     expect venture.agree(-45, 600).status() == 201
 
     (path, code) = each(("/ownership", "no_owners"), ("/terms", "no_terms"))
@@ -543,7 +591,7 @@ test "two withdrawals at once can't leave oil with no owner, or a cargo with no 
 
 test "a correction can't take away the oil that a ship is loading at the same time" {
   with_server(() => {
-    venture = stocked_venture()
+    venture = new_venture(stocked)
     outcomes =
       at_once(at => if at == 0 { venture.correct(1, 599) } else { venture.load("A", -27, 1) })
 
@@ -554,7 +602,7 @@ test "a correction can't take away the oil that a ship is loading at the same ti
 
 test "two corrections at once can't together take away oil that has been loaded" {
   with_server(() => {
-    venture = owned_venture()
+    venture = new_venture(owned)
     _ = venture.agree(-59, 500)
     for day in [-28, -27] { _ = venture.report(day, 400) }
     expect venture.load("A", -27, 1).status() == 201
@@ -582,7 +630,7 @@ test "a bill of lading counts once, however it's typed and by whichever route" (
 ) {
   set_time_limit(5m)
   with_server(() => {
-    venture = stocked_venture()
+    venture = new_venture(stocked)
     id = venture.load(first.of(1), -27, 1).int_at("id")
     again = venture.load(second.of(1), -27, 2)
     expect again.status() == 409 and again.text_at("code") == "already_reported"
@@ -613,7 +661,7 @@ test "a partner is registered once, however its name is typed" (first: Spelling,
 
 test "a bill or a partner that's entered twice at once is only kept once" {
   with_server(() => {
-    venture = stocked_venture()
+    venture = new_venture(stocked)
     names = ["Delta", each("Delta", "delta ")]
     if each(true, false) {
       expect at_once(at => venture.load(names[at], -27, 1, 600, "Why"))
@@ -631,18 +679,9 @@ fn Venture.set_capacity(self, barrels: Barrels) -> Reply {
   @terminal.put("/tanks", json.object().put("capacity", barrels).finish())
 }
 
-// The tanks can take 1000 barrels, and hold the 200 that were produced on the day before today.
-fn running_venture(limit: Barrels = 600) -> Venture {
-  venture = owned_venture()
-  expect venture.agree(-59, limit).status() == 201
-  expect venture.set_capacity(1000).status() == 204
-  expect venture.report(-1, 200).status() == 201
-  venture
-}
-
 test "the schedule gives each cargo a partner and a window" {
   with_server(() => {
-    planned = running_venture().lawyer.get("/schedule?days=10")
+    planned = new_venture(running).lawyer.get("/schedule?days=10")
     expect column(planned, "cargoes", "partner_id") == "1 2 3 1"
     expect planned.json_at("cargoes.0")
       == `{"partner_id":1,"name":"Abia","barrels":600.00,"ready_on":"2027-03-02","load_by":"2027-03-04","agreement_changes_on":null,"passing":[],"turn_lost_on":null,"close_to":[]}`
@@ -653,7 +692,7 @@ test "the schedule gives each cargo a partner and a window" {
 
 test "the schedule warns that the tanks will fill if nobody is eligible" {
   with_server(() => {
-    planned = running_venture(limit: 100).lawyer.get("/schedule?days=10")
+    planned = new_venture(Setup { ..running, limit: 100 }).lawyer.get("/schedule?days=10")
     expect planned.int_at("cargoes.size") == 0
     expect planned.text_at("nobody_eligible_on") == "2027-03-02"
     expect planned.text_at("tanks_full_on") == "2027-03-05"
@@ -663,7 +702,7 @@ test "the schedule warns that the tanks will fill if nobody is eligible" {
 
 test "the schedule can be asked about another rate of production" {
   with_server(() => {
-    lawyer = running_venture().lawyer
+    lawyer = new_venture(running).lawyer
     expect lawyer.get("/schedule?daily_production=400").text_at("cargoes.0.ready_on")
       == "2027-03-01"
     expect lawyer.get("/schedule?daily_production=0").int_at("cargoes.size") == 0
@@ -674,12 +713,12 @@ test "the schedule can be asked about another rate of production" {
 
 test "the schedule says what's missing before it can be made" {
   with_server(() => {
-    venture = new_venture()
+    venture = new_venture(unowned)
     expect refusal(venture.lawyer.get("/schedule")) == "409 no_capacity"
     _ = venture.set_capacity(1)
     _ = venture.set_capacity(1000)
     expect refusal(venture.lawyer.get("/schedule")) == "409 no_owners"
-    _ = venture.own(-59, [(1, 100)])
+    _ = venture.own(-59, [100])
     expect refusal(venture.lawyer.get("/schedule")) == "409 no_terms"
     _ = venture.agree(-59, 0)
     expect venture.lawyer.get("/schedule").json_at("capacity") == "1000.00"
@@ -688,7 +727,7 @@ test "the schedule says what's missing before it can be made" {
 
 test "the terminal can load each cargo as it was scheduled" {
   with_server(() => {
-    venture = running_venture()
+    venture = new_venture(running)
     planned = venture.lawyer.get("/schedule?days=10")
     wait(24h * 10)
     for day in 0..=10 { _ = venture.report(day, 200) }
@@ -702,7 +741,7 @@ test "the terminal can load each cargo as it was scheduled" {
 
 test "a ship makes no room for oil that came before it" {
   with_server(() => {
-    venture = owned_venture()
+    venture = new_venture(owned)
     _ = venture.agree(-59, 600)
     _ = venture.set_capacity(1000)
     for day in -6..=-2 { _ = venture.report(day, 200) }
@@ -722,17 +761,11 @@ test "a ship makes no room for oil that came before it" {
 fn Venture.statement(self, id: Int) -> Reply { @lawyer.get("/partners/{id}/statement") }
 
 // Abia has taken a cargo, so the positions are 300, -180 and -120.
-fn venture_after_a_cargo(limit: Barrels) -> Venture {
-  venture = running_venture(limit)
-  _ = venture.report(-2, 200)
-  _ = venture.report(-3, 200)
-  expect venture.load("A", -1, 1).status() == 201
-  venture
-}
+const after_a_cargo = Setup { ..running, reported: (-3, -1), loading: (-1, 600) }
 
 test "a statement says why the turn falls where it does" {
   with_server(() => {
-    venture = venture_after_a_cargo(limit: 600)
+    venture = new_venture(after_a_cargo)
     expect venture.statement(2).text_at("summary")
       == "Bonny is 180.00 barrels behind. Its turn is cargo 1 in the schedule, ready on 2027-03-03. No eligible partner is further behind."
 
@@ -747,11 +780,11 @@ test "a statement says why the turn falls where it does" {
 
 test "a statement explains a tie, the limit and having left" {
   with_server(() => {
-    venture = running_venture(limit: 450)
+    venture = new_venture(Setup { ..running, limit: 450 })
     expect venture.statement(2).text_at("waits_for.0.reason") == "tie"
     expect venture.statement(3).text_at("waits_for.0.reason") == "over_limit"
 
-    _ = venture.own(0, [(1, 50), (2, 50)])
+    _ = venture.own(0, [50, 50])
     left = venture.statement(3)
     expect left.json_at("turn") == "null" and left.text_at("waits_for.0.reason") == "no_share"
     expect left.text_at("summary").starts_with("Calabar is level. It has no turn in the forecast")
@@ -760,7 +793,7 @@ test "a statement explains a tie, the limit and having left" {
 
 test "a settlement pays those behind what it costs those ahead" {
   with_server(() => {
-    venture = venture_after_a_cargo(limit: 600)
+    venture = new_venture(after_a_cargo)
     expect venture.statement(1).json_at("settlement")
       == `{"price":80.00,"would_receive":0.00,"would_pay":24000.00}`
     expect venture.statement(2).json_at("settlement.would_receive") == "14400.00"
@@ -773,7 +806,7 @@ test "a settlement pays those behind what it costs those ahead" {
 
 test "a statement traces the position through each cargo, and shows a breach" {
   with_server(() => {
-    venture = venture_after_a_cargo(limit: 600)
+    venture = new_venture(after_a_cargo)
     _ = venture.report(0, 500)
     _ = venture.load("B", 0, 3, 500, "Bonny's ship was late")
 
@@ -788,7 +821,7 @@ test "a statement traces the position through each cargo, and shows a breach" {
 
 test "a statement is only for its partner and the lawyers" {
   with_server(() => {
-    venture = running_venture()
+    venture = new_venture(running)
     bonny = add_account("partner", 2)
     expect bonny.get("/partners/2/statement").text_at("figures.name") == "Bonny"
     for client in [bonny, venture.terminal, admin()] {
@@ -801,7 +834,7 @@ test "a statement is only for its partner and the lawyers" {
 
 test "each partner reads its own statement, and learns nothing by asking for another" {
   with_server(() => {
-    venture = venture_after_a_cargo(limit: 600)
+    venture = new_venture(after_a_cargo)
     for own in 1..=3 {
       partner = add_account("partner", own)
 
@@ -820,16 +853,8 @@ test "each partner reads its own statement, and learns nothing by asking for ano
 }
 
 // ## Skipped days
-// Here a day is a number, and today is 0.
 
-// Abia owns 60% and Bonny 40%. A cargo is 950,000 barrels, and the limit is 600,000.
-fn full_size_venture(capacity: Barrels) -> Venture {
-  venture = new_venture(partners: 2)
-  expect venture.own(-30, [(1, 60), (2, 40)]).status() == 201
-  expect venture.agree(-30, 600_000, 950_000).status() == 201
-  expect venture.set_capacity(capacity).status() == 204
-  venture
-}
+const unreported = Setup { ..two_partners, capacity: 2_000_000, reported: none }
 
 // Stores a report without the server's checks, as a version that allowed skipped days would have.
 fn insert_old_report(day: Int, barrels: Barrels = 150_000) {
@@ -852,7 +877,7 @@ fn expect_skipped(reply: Reply, named: [Int]) {
 
 test "a report that skips a day is refused, and the tanks are still said to be full" {
   with_server(() => {
-    venture = full_size_venture(2_000_000)
+    venture = new_venture(unreported)
     for day in -15..=-4 { expect venture.report(day).status() == 201 }
 
     skipping = venture.report(0)
@@ -877,7 +902,7 @@ test "a report that skips a day is refused, and the tanks are still said to be f
 
 test "two first reports at once can't leave days between them" {
   with_server(() => {
-    venture = full_size_venture(2_000_000)
+    venture = new_venture(unreported)
     expect at_once(at => venture.report([-5, 0][at])) == ["409 day_skipped", "ok"]
     expect venture.stock() == "150000.00"
   })
@@ -885,7 +910,7 @@ test "two first reports at once can't leave days between them" {
 
 test "a database with skipped days gives no schedule or statement until they're reported" {
   with_server(() => {
-    venture = full_size_venture(2_000_000)
+    venture = new_venture(unreported)
     for day in [-5, -4, 0] { insert_old_report(day) }
     kill()
     start([])
@@ -903,7 +928,7 @@ test "a database with skipped days gives no schedule or statement until they're 
 
 test "a skipped day is the last reason to refuse a schedule or a statement" {
   with_server(() => {
-    venture = owned_venture()
+    venture = new_venture(owned)
     for day in [-2, 0] { insert_old_report(day) }
     path = each("/schedule", "/partners/1/statement")
 
@@ -931,7 +956,7 @@ fn gaps_in(days: [Int]) -> Int { missing_from(days).count(day => days.has(day - 
 // The wells give 150,000 barrels every day, the tanks hold three days' worth, and no ship can load.
 fn check_every_day_counts(stored: [Lately], sent: [Lately]) {
   with_server(() => {
-    venture = full_size_venture(450_000)
+    venture = new_venture(Setup { ..unreported, capacity: 450_000 })
     expect venture.agree(-30, 0, 950_000).status() == 201
     var days: List<Int> = Set.of(stored).keys().map(day => Int(day))
     for day in days { insert_old_report(day) }
@@ -977,13 +1002,6 @@ test "a schedule accounts for every day's oil once the reports overfill the tank
 
 // ## A window that outlasts its terms
 
-// Abia's cargo can load from day 0 to day 13, and Bonny's from day 6 to day 19.
-fn venture_with_two_windows() -> Venture {
-  venture = full_size_venture(3_000_000)
-  for day in -6..=0 { expect venture.report(day).status() == 201 }
-  venture
-}
-
 // What `column` gives for these days.
 fn dates(days: [Int?]) -> Text {
   days.map(each => json.encode(each.map(day => date(day)))).join(" ")
@@ -993,7 +1011,7 @@ fn warnings(planned: Reply) -> Text { column(planned, "cargoes", "agreement_chan
 
 test "a cargo and a statement warn of a limit that drops before the ship has to load" {
   with_server(() => {
-    venture = venture_with_two_windows()
+    venture = new_venture(two_partners)
     before = venture.schedule()
     expect column(before, "cargoes", "partner_id") == "1 2"
     expect column(before, "cargoes", "ready_on") == dates([0, 6])
@@ -1018,7 +1036,7 @@ test "a cargo and a statement warn of a limit that drops before the ship has to 
 
 test "withdrawn terms and a new price bring no warning, but new shares do" {
   with_server(() => {
-    venture = venture_with_two_windows()
+    venture = new_venture(two_partners)
     lowered = venture.agree(3, 100_000, 950_000).int_at("id")
     expect venture.lawyer.delete("/terms/{lowered}").status() == 204
     expect venture.agree(3, 600_000, 950_000, price: 90).status() == 201
@@ -1028,23 +1046,23 @@ test "withdrawn terms and a new price bring no warning, but new shares do" {
       .text_at("summary")
       .ends_with("No eligible partner is further behind.")
 
-    expect venture.own(14, [(1, 50), (2, 50)]).status() == 201
+    expect venture.own(14, [50, 50]).status() == 201
     expect warnings(venture.schedule()) == dates([none, 14])
     shut_down = venture.lawyer.get("/schedule?days=10&daily_production=0")
     expect column(shut_down, "cargoes", "partner_id") == "1"
     expect column(shut_down, "cargoes", "load_by") == "null" and warnings(shut_down) == dates([14])
 
-    expect venture.own(13, [(1, 50), (2, 50)]).status() == 201
+    expect venture.own(13, [50, 50]).status() == 201
     expect warnings(venture.schedule()) == dates([13, 13])
   })
 }
 
 test "a replaced or repeated entry brings no warning, but a cargo size that changes for a day does" {
   with_server(() => {
-    venture = venture_with_two_windows()
+    venture = new_venture(two_partners)
     expect venture.lawyer.post("/partners", `{"name":"Calabar"}`).status() == 201
-    expect venture.own(2, [(1, 100)]).status() == 201
-    expect venture.own(2, [(3, 0), (2, 40), (1, 60)]).status() == 201
+    expect venture.own(2, [100]).status() == 201
+    expect venture.own_by_id(2, [(3, 0), (2, 40), (1, 60)]).status() == 201
     expect venture.agree(4, 600_000, 900_000).status() == 201
     replacement = venture.agree(4, 600_000, 950_000).int_at("id")
     expect warnings(venture.schedule()) == dates([none, none])
@@ -1056,25 +1074,6 @@ test "a replaced or repeated entry brings no warning, but a cargo size that chan
 }
 
 // ## Passes
-
-fn venture_with_a_cargo_ready(limit: Barrels = 800_000) -> Venture {
-  venture_shared_as([(1, 50), (2, 30), (3, 20)], limit)
-}
-
-// Seven reports leave 1,050,000 barrels in tanks that can hold 3,000,000. A cargo is 950,000.
-fn venture_shared_as(
-  shares: [(Int, units.Percent)],
-  limit: Barrels = 800_000,
-  reported: (Int, Int) = (-6, 0),
-  daily: Barrels = 150_000,
-) -> Venture {
-  venture = new_venture(shares.size)
-  expect venture.own(-30, shares).status() == 201
-  expect venture.agree(-30, limit, 950_000).status() == 201
-  expect venture.set_capacity(3_000_000).status() == 204
-  for day in reported.0..=reported.1 { expect venture.report(day, daily).status() == 201 }
-  venture
-}
 
 fn send_pass(client: TestClient, partner_id: Int, from: Int, through: Int) -> Reply {
   body = json.object().put("from", "{date(from)}").put("through", "{date(through)}")
@@ -1092,7 +1091,7 @@ fn Venture.withdraw_pass(self, id: Int) { expect @lawyer.delete("/passes/{id}").
 
 test "a pass needs no agreement, but can't be past, backward or on a day that's already passed" {
   with_server(() => {
-    venture = new_venture()
+    venture = new_venture(unowned)
     abia = add_account("partner", 1)
     expect send_pass(abia, 1, 0, 9).status() == 201
 
@@ -1119,7 +1118,7 @@ test "a pass needs no agreement, but can't be past, backward or on a day that's 
 
 test "only a partner itself or a lawyer enters its pass" {
   with_server(() => {
-    venture = new_venture()
+    venture = new_venture(unowned)
     for own in 1..=3 {
       partner = add_account("partner", own)
 
@@ -1147,7 +1146,7 @@ test "only a partner itself or a lawyer enters its pass" {
 
 test "only a lawyer withdraws a pass, which stays on the list and can be entered again" {
   with_server(() => {
-    venture = new_venture()
+    venture = new_venture(unowned)
     abia = add_account("partner", 1)
     expect send_pass(venture.lawyer, 1, 10, 13).status() == 201
     id = send_pass(abia, 1, 0, 9).int_at("id")
@@ -1175,7 +1174,7 @@ test "only a lawyer withdraws a pass, which stays on the list and can be entered
 
 test "of two passes at once for the same day, only one is kept" {
   with_server(() => {
-    venture = new_venture()
+    venture = new_venture(unowned)
     bonny = add_account("partner", 2)
     expect at_once(_ => send_pass(bonny, 2, 20, 20)) == ["409 already_passed", "ok"]
     expect venture.lawyer.get("/passes").int_at("items.size") == 1
@@ -1201,7 +1200,7 @@ fn Venture.verdicts(self) -> Text {
 
 test "the next in line loads on a pass, and keeps its verdict through a withdrawal and corrections" {
   with_server(() => {
-    venture = venture_with_a_cargo_ready()
+    venture = new_venture()
     expect refusal(venture.ship(2)) == "409 out_of_turn"
     first = pass(1, 0, 9)
     expect send_pass(venture.lawyer, 1, 10, 13).status() == 201
@@ -1227,7 +1226,7 @@ test "the next in line loads on a pass, and keeps its verdict through a withdraw
 
 test "a passing partner's ship needs an exception, and is then in breach" {
   with_server(() => {
-    venture = venture_with_a_cargo_ready()
+    venture = new_venture()
     for partner_id in [3, 1] { _ = pass(partner_id, 0, 0) }
     expect venture.ship(1, exception: "A ship turned up").status() == 201
     expect venture.verdicts() == `entitled 2, passing [1,3], breach "passed"`
@@ -1236,7 +1235,7 @@ test "a passing partner's ship needs an exception, and is then in breach" {
 
 test "a later pass doesn't clear a breach, unless the loading is entered again" {
   with_server(() => {
-    venture = venture_with_a_cargo_ready()
+    venture = new_venture()
     id = venture.ship(2, exception: "Abia had no ship").int_at("id")
     _ = pass(1, 0, 9)
     expect venture.verdicts() == `entitled 1, passing [], breach "out_of_turn"`
@@ -1248,7 +1247,7 @@ test "a later pass doesn't clear a breach, unless the loading is entered again" 
 
 test "a pass lifts nobody's limit, so the turn may go by the real size" {
   with_server(() => {
-    venture = venture_with_a_cargo_ready(limit: 600_000)
+    venture = new_venture(Setup { limit: 600_000 })
     _ = pass(1, 0, 15)
     expect refusal(venture.ship(2)) == "409 over_limit"
     expect venture.load("A", 0, 2, 800_000).status() == 201
@@ -1259,7 +1258,7 @@ test "a pass lifts nobody's limit, so the turn may go by the real size" {
 
 test "a withdrawal frees a pass's days from today on, and earlier days stay passed" {
   with_server(() => {
-    venture = venture_with_a_cargo_ready()
+    venture = new_venture()
     id = pass(1, 0, 9)
     wait(each(24h * 3, 24h * 2 + 14h + 10m))  // The second is 23:10 UTC on the day before.
     venture.withdraw_pass(id)
@@ -1272,7 +1271,7 @@ test "a withdrawal frees a pass's days from today on, and earlier days stay pass
 
 test "a pass and its partner's loading at once leave the loading refused, or clear of the pass" {
   with_server(() => {
-    venture = venture_with_a_cargo_ready()
+    venture = new_venture()
     abia = add_account("partner", 1)
     outcomes = at_once(at => if at == 0 { send_pass(abia, 1, 0, 0) } else { venture.ship(1) })
 
@@ -1287,7 +1286,7 @@ test "a pass and its partner's loading at once leave the loading refused, or cle
 
 test "a withdrawal and a loading at once leave the loading refused, or covered by the pass" {
   with_server(() => {
-    venture = venture_with_a_cargo_ready()
+    venture = new_venture()
     id = pass(1, 0, 9)
     outcomes =
       at_once(at => if at == 0 { venture.lawyer.delete("/passes/{id}") } else { venture.ship(2) })
@@ -1313,8 +1312,8 @@ test "a loading from before there were passes has nobody passing" {
         """,
     ],
     () => {
-      venture = new_venture(partners: 0)
-      _ = venture.own(-59, [(1, 60), (2, 40)])
+      venture = new_venture(Setup { ..unowned, shares: [] })
+      _ = venture.own(-59, [60, 40])
       _ = venture.agree(-59, 500)
       _ = venture.set_capacity(1000)
       _ = pass(1, 0, 9)
@@ -1330,7 +1329,7 @@ fn Venture.cargoes(self, field: Str) -> Text {
 
 test "the schedule goes past a partner until its passes end, and its statement says why" {
   with_server(() => {
-    venture = venture_with_a_cargo_ready()
+    venture = new_venture()
     expect venture.cargoes("partner_id") == "1 2 3" and venture.cargoes("passing") == "[] [] []"
     expect venture.cargoes("ready_on") == dates([0, 6, 12])
 
@@ -1354,7 +1353,7 @@ test "the schedule goes past a partner until its passes end, and its statement s
 
 test "a pass is accepted even if the tanks will then fill, and the schedule says so" {
   with_server(() => {
-    venture = venture_with_a_cargo_ready(limit: 600_000)
+    venture = new_venture(Setup { limit: 600_000 })
     _ = pass(1, 0, 15)
     planned = venture.lawyer.get("/schedule?days=16")
     expect planned.json_at("nobody_eligible_on") == dates([0])
@@ -1371,7 +1370,7 @@ test "a pass is accepted even if the tanks will then fill, and the schedule says
 
 test "a partner that steps in is told when the other's passes end, or its own begins" {
   with_server(() => {
-    venture = venture_with_a_cargo_ready()
+    venture = new_venture()
     first = pass(1, 0, 9)
     expect venture.cargoes("turn_lost_on") == dates([10, 10, none])
     expect venture.statement(2).text_at("summary")
@@ -1390,7 +1389,7 @@ test "a partner that steps in is told when the other's passes end, or its own be
 
 test "a summary warns of a pass before the agreement, and an endless window of any later day" {
   with_server(() => {
-    venture = venture_with_a_cargo_ready()
+    venture = new_venture()
     _ = pass(1, 0, 9)
     expect venture.agree(4, 900_000, 950_000).status() == 201
     statement = venture.statement(2)
@@ -1410,14 +1409,14 @@ test "a summary warns of a pass before the agreement, and an endless window of a
 
 test "a turn isn't lost to a partner that wouldn't have had the cargo anyway" {
   with_server(() => {
-    venture = venture_with_a_cargo_ready()
+    venture = new_venture()
     _ = pass(3, 0, 2)  // It's behind Bonny in the line.
     _ = pass(1, 0, 12)
     expect venture.statement(2).json_at("turn.turn_lost_on") == dates([13])
     expect venture.statement(2).json_at("turn.load_by") == dates([13])
 
     // Abia sells up, and has too little oil left for a cargo.
-    expect venture.own(0, [(2, 60), (3, 40)]).status() == 201
+    expect venture.own_by_id(0, [(2, 60), (3, 40)]).status() == 201
     expect venture.statement(2).json_at("turn.passing") == "[1,3]"
     expect venture.statement(2).json_at("turn.turn_lost_on") == "null"
   })
@@ -1425,7 +1424,7 @@ test "a turn isn't lost to a partner that wouldn't have had the cargo anyway" {
 
 test "of two partners that stood aside, the first to come back may take the turn" {
   with_server(() => {
-    venture = venture_with_a_cargo_ready()
+    venture = new_venture()
     _ = pass(1, 0, 9)
     for (from, through) in [(6, 8), (3, 4), (0, 2)] { _ = pass(2, from, through) }
     expect venture.statement(3).json_at("turn.ready_on") == dates([0])
@@ -1444,15 +1443,11 @@ fn Venture.rounded_statement(self, id: Int) -> Reply {
 }
 
 // The positions are 475,001.20, -285,000.72 and -190,000.48.
-fn venture_with_fractions() -> Venture {
-  venture = venture_with_a_cargo_ready()
-  expect venture.load("A", 0, 1, 950_002.40).status() == 201
-  venture
-}
+const with_fractions = Setup { loading: (0, 950_002.40) }
 
 test "positions are given in whole barrels on request, and the other figures stay exact" {
   with_server(() => {
-    venture = venture_with_fractions()
+    venture = new_venture(with_fractions)
     expect venture.figures("position") == "475001.20 -285000.72 -190000.48"
     expect venture.positions("round=barrel") == "475001.00 -285001.00 -190000.00"
 
@@ -1473,7 +1468,7 @@ test "positions are given in whole barrels on request, and the other figures sta
 
 test "an earlier day's positions are given in whole barrels too" {
   with_server(() => {
-    venture = venture_with_a_cargo_ready()
+    venture = new_venture()
     expect venture.load("A", -1, 1, 800_002.40).status() == 201
     expect venture.load("B", 0, 2, 200_000).status() == 201
     expect venture.positions("round=barrel&on={date(-2)}") == "0.00 0.00 0.00"
@@ -1484,7 +1479,7 @@ test "an earlier day's positions are given in whole barrels too" {
 
 test "positions in whole barrels add up to zero, even if the nearest barrels don't" {
   with_server(() => {
-    venture = venture_with_a_cargo_ready()
+    venture = new_venture()
     expect venture.load("A", 0, 1, 950_001).status() == 201
     expect venture.figures("position") == "475000.50 -285000.30 -190000.20"
     expect venture.positions("round=barrel") == "475000.00 -285000.00 -190000.00"
@@ -1493,7 +1488,7 @@ test "positions in whole barrels add up to zero, even if the nearest barrels don
 
 test "a statement rounds its position, its first sentence and its settlement, and nothing else" {
   with_server(() => {
-    venture = venture_with_fractions()
+    venture = new_venture(with_fractions)
     exact = venture.statement(2)
     expect exact.json_at("settlement.would_receive") == "22800057.60"
 
@@ -1517,7 +1512,7 @@ test "a statement rounds its position, its first sentence and its settlement, an
 
 test "half a barrel is settled as a whole one, on both sides" {
   with_server(() => {
-    venture = venture_shared_as([(1, 50), (2, 50)])
+    venture = new_venture(Setup { shares: [50, 50] })
     expect venture.load("A", 0, 1, 950_001).status() == 201
     expect venture.figures("position") == "475000.50 -475000.50"
     expect venture.positions("round=barrel") == "475001.00 -475001.00"
@@ -1528,7 +1523,7 @@ test "half a barrel is settled as a whole one, on both sides" {
 
 test "nobody pays for a rounded barrel that nobody is paid for" {
   with_server(() => {
-    venture = venture_with_a_cargo_ready()
+    venture = new_venture()
     expect venture.load("A", 0, 1, 950_001).status() == 201
 
     // By itself, Abia's 475,000.50 would go up.
@@ -1544,7 +1539,7 @@ test "nobody pays for a rounded barrel that nobody is paid for" {
 
 test "partners whose positions round to zero are level, but keep their turns" {
   with_server(() => {
-    venture = venture_shared_as([(1, 60), (2, 40)])
+    venture = new_venture(Setup { shares: [60, 40] })
     expect venture.load("A", 0, 1, 1).status() == 201
     expect venture.figures("position") == "0.40 -0.40"
     expect venture.positions("round=barrel") == "0.00 0.00"
@@ -1566,7 +1561,7 @@ test "partners whose positions round to zero are level, but keep their turns" {
 
 test "a rounded statement is only for its partner and the lawyers" {
   with_server(() => {
-    venture = venture_with_fractions()
+    venture = new_venture(with_fractions)
     calabar = add_account("partner", 3)
     expect calabar.get("/partners/3/statement?round=barrel").status() == 200
     for client in [calabar, venture.terminal, admin()] {
@@ -1577,7 +1572,7 @@ test "a rounded statement is only for its partner and the lawyers" {
 
 test "whole barrels are the only rounding that can be asked for" {
   with_server(() => {
-    venture = venture_with_fractions()
+    venture = new_venture(with_fractions)
     for (path, other) in [("/positions", "on"), ("/partners/2/statement", "price")] {
       for value in ["tonne", "Barrel", "barrels", "0", "null", "%20", ""] {
         reply = venture.lawyer.get("{path}?round={value}")
@@ -1591,13 +1586,6 @@ test "whole barrels are the only rounding that can be asked for" {
 
 // ## A ship that loads before its day's report
 
-// Abia has produced more so far, but Bonny will have once today's oil is reported.
-fn venture_awaiting_a_report() -> Venture {
-  venture = venture_shared_as([(1, 60), (2, 40)], reported: (-7, -1))
-  expect venture.own(-2, [(1, 30), (2, 70)]).status() == 201
-  venture
-}
-
 fn expect_report_needed(reply: Reply, day: Int) {
   expect reply.status() == 409 and reply.text_at("code") == "report_needed"
   expect reply.text_at("error").contains("{date(day)}")
@@ -1605,7 +1593,7 @@ fn expect_report_needed(reply: Reply, day: Int) {
 
 test "a loading waits for its day's report if that would change whose turn it is" {
   with_server(() => {
-    venture = venture_awaiting_a_report()
+    venture = new_venture(awaiting_a_report)
     planned = venture.schedule()
     expect planned.int_at("cargoes.0.partner_id") == 2
     expect planned.json_at("cargoes.0.ready_on") == dates([0])
@@ -1623,7 +1611,7 @@ test "a loading waits for its day's report if that would change whose turn it is
 
 test "a small loading waits for the report that would make up a standard cargo" {
   with_server(() => {
-    venture = venture_shared_as([(1, 80), (2, 20)], 500_000, reported: (-12, -1))
+    venture = new_venture(Setup { shares: [80, 20], limit: 500_000, reported: (-12, -1) })
     expect venture.ship(1, day: -6).status() == 201
     for partner_id in 1..=2 {
       expect_report_needed(venture.load("A", 0, partner_id, 850_000), 0)
@@ -1633,7 +1621,7 @@ test "a small loading waits for the report that would make up a standard cargo" 
 
 test "a loading waits for no report that would leave its verdict the same" {
   with_server(() => {
-    venture = venture_shared_as([(1, 50), (2, 30), (3, 20)], reported: (-7, -1))
+    venture = new_venture(Setup { reported: (-7, -1) })
     for id in 1..=3 { expect not venture.summary(id).contains("only reported") }
     expect refusal(venture.ship(2)) == "409 out_of_turn" and venture.ship(1).status() == 201
   })
@@ -1641,7 +1629,7 @@ test "a loading waits for no report that would leave its verdict the same" {
 
 test "a loading waits for no report if it has an exception, or is out of order" {
   with_server(() => {
-    venture = venture_awaiting_a_report()
+    venture = new_venture(awaiting_a_report)
     expect venture.ship(1, exception: "It has sailed").status() == 201
     expect venture.verdicts() == "entitled 1, passing [], breach null"
     expect venture.report(0).status() == 201
@@ -1649,7 +1637,7 @@ test "a loading waits for no report if it has an exception, or is out of order" 
   })
 
   with_server(() => {
-    venture = venture_awaiting_a_report()
+    venture = new_venture(awaiting_a_report)
     wait(24h * 2)
     expect_report_needed(venture.ship(1, day: 2), 0)
     expect venture.load("A", 2, 1, 1, "A sample").status() == 201
@@ -1659,7 +1647,7 @@ test "a loading waits for no report if it has an exception, or is out of order" 
 
 test "a report and the wrong ship at once leave the ship refused" {
   with_server(() => {
-    venture = venture_awaiting_a_report()
+    venture = new_venture(awaiting_a_report)
     outcomes = at_once(at => if at == 0 { venture.report(0) } else { venture.ship(1) })
     expect outcomes == ["409 report_needed", "ok"] or outcomes == ["409 out_of_turn", "ok"]
     expect venture.verdicts() == ""
@@ -1679,14 +1667,14 @@ data Past {
   departures: Departures,
 }
 
-fn listed(split: Split) -> List<(Int, units.Percent)> {
-  List.filled_by(3, at => (at + 1, units.Percent(percents(split)[at])))
-}
-
 fn Past.venture(self) -> Venture {
-  limit = Barrels(1_100_000 - @limit * 100_000)
-  venture = venture_shared_as(listed(@shares), limit, (-6 - @unreported, -@unreported))
-  expect venture.own(@sale.1, listed(@sale.0)).status() == 201
+  venture = new_venture(Setup {
+    shares: as_shares(percents(@shares)),
+    limit: Barrels(1_100_000 - @limit * 100_000),
+    reported: (-6 - @unreported, -@unreported),
+    sale: (@sale.1, as_shares(percents(@sale.0))),
+  })
+
   for at, departure in @departures {
     (day, barrels) = (-departure.days_ago, Barrels(departure.size * 30_001))
     reply = match departure.by {
@@ -1735,8 +1723,8 @@ fn lost_on_the_forecast(day: Int) -> Text { "On the forecast, this turn is lost 
 
 test "a turn is lost once the buyer's oil has caught up, or the limit bars the seller" {
   with_server(() => {
-    venture = venture_shared_as([(1, 60), (2, 40)], 500_000)
-    expect venture.own(-1, [(1, 30), (2, 70)]).status() == 201
+    venture = new_venture(Setup { shares: [60, 40], limit: 500_000 })
+    expect venture.own(-1, [30, 70]).status() == 201
     expect venture.cargoes("partner_id") == "1 2 2"
     expect venture.cargoes("ready_on") == dates([0, 6, 12])
     expect venture.cargoes("load_by") == dates([13, 19, 25])
@@ -1764,7 +1752,7 @@ test "a turn is lost once the buyer's oil has caught up, or the limit bars the s
 
 test "a turn is lost to a lower limit, or to a cargo size that the tanks don't hold yet" {
   with_server(() => {
-    venture = venture_shared_as([(1, 60), (2, 40)])
+    venture = new_venture(Setup { shares: [60, 40] })
     (limit, cargo_size) = each((100_000, 950_000), (800_000, 1_500_001))
     expect venture.agree(3, Barrels(limit), Barrels(cargo_size)).status() == 201
     for field in ["turn_lost_on", "agreement_changes_on"] {
@@ -1779,7 +1767,7 @@ test "a turn is lost to a lower limit, or to a cargo size that the tanks don't h
 
 test "a turn is lost on the forecast no more than 60 days after it's ready" {
   with_server(() => {
-    venture = venture_shared_as([(1, 60), (2, 40)])
+    venture = new_venture(Setup { shares: [60, 40] })
     day = each(60, 61)
     expect venture.agree(day, 100_000, 950_000).status() == 201
     shut_down = venture.lawyer.get("/schedule?days=14&daily_production=0")
@@ -1791,8 +1779,8 @@ test "a turn is lost on the forecast no more than 60 days after it's ready" {
 
 test "a turn is lost on its first day, if missing reports will change whose oil a past cargo was" {
   with_server(() => {
-    venture = venture_shared_as([(1, 55), (2, 45)], reported: (-8, -2))
-    expect venture.own(-1, [(1, 10), (2, 90)]).status() == 201
+    venture = new_venture(Setup { shares: [55, 45], reported: (-8, -2) })
+    expect venture.own(-1, [10, 90]).status() == 201
     for id in 1..=2 {
       expect venture.load("{id}", 0, id, 100_000, "Why").status() == 201
     }
@@ -1884,16 +1872,10 @@ test "if all goes as forecast, no ship is refused in its window before turn_lost
 const close_warning: Str =
   "Another partner is within a barrel, so an earlier ship may change this turn."
 
-// Each of the last seven days gave `daily`, and today has a loss.
-fn venture_in_hundredths(shares: [(Int, units.Percent)], daily: Barrels, loss: Barrels) -> Venture {
-  venture = venture_shared_as(shares, daily: daily)
-  expect venture.lose(0, loss).status() == 201
-  venture
-}
-
 test "a cargo names the other eligible partners that are within a barrel, unless it's the first" {
   with_server(() => {
-    venture = venture_in_hundredths([(1, 40), (2, 30), (3, 30)], 150_000.01, 100.02)
+    venture = new_venture(Setup { shares: [40, 30, 30], daily: 150_000.01 })
+    expect venture.lose(0, 100.02).status() == 201
     expect venture.cargoes("partner_id") == "1 3 2"
     expect venture.cargoes("ready_on") == dates([0, 6, 13])
     for id in 1..=3 {
@@ -1912,7 +1894,7 @@ test "a cargo names the other eligible partners that are within a barrel, unless
 
 test "the first cargo has nobody within a barrel, even after days with no taker" {
   with_server(() => {
-    venture = venture_shared_as([(1, 40), (2, 30), (3, 30)])
+    venture = new_venture(Setup { shares: [40, 30, 30] })
     for id in 1..=3 { _ = pass(id, 0, 1) }
     expect venture.cargoes("ready_on") == dates([2, 6, 12])
     expect venture.cargoes("close_to") == "[] [3] []"
@@ -1922,7 +1904,7 @@ test "the first cargo has nobody within a barrel, even after days with no taker"
 
 test "a partner that's a whole barrel away isn't within a barrel" {
   with_server(() => {
-    venture = venture_shared_as([(1, 40), (2, 30), (3, 30)])
+    venture = new_venture(Setup { shares: [40, 30, 30] })
     (hundredths, expected) = each((99, "[] [3] []"), (100, "[] [] []"))
     expect venture.load("A", 0, 3, amount(hundredths), "A sample").status() == 201
     expect venture.cargoes("close_to") == expected
@@ -1940,13 +1922,10 @@ test "with steady shares, a ship that's refused because earlier ones were late h
 ) {
   set_time_limit(5m)
   with_server(() => {
-    share = units.Percent(18 + equal_share * 2)
+    share = Percent(18 + equal_share * 2)
     rate = 150_000 + amount(daily)
-    venture = venture_in_hundredths(
-      [(1, 100 - share * 2), (2, share), (3, share)],
-      rate,
-      100 + amount(loss),
-    )
+    venture = new_venture(Setup { shares: [100 - share * 2, share, share], daily: rate })
+    expect venture.lose(0, 100 + amount(loss)).status() == 201
     planned = venture.lawyer.get("/schedule?days=35")
     move_clock(24h * 40)
     for day in 1..=40 { expect venture.report(day, rate).status() == 201 }
@@ -1973,7 +1952,7 @@ fn expect_unknown(reply: Reply, name: Str) {
 
 test "a query name that a report doesn't take is refused, once the caller is known" {
   with_server(() => {
-    venture = venture_with_a_cargo_ready()
+    venture = new_venture()
     expect venture.load("A", -1, 1, 800_000).status() == 201
     expect venture.load("B", 0, 2, 200_000).status() == 201
 
@@ -2034,7 +2013,7 @@ fn Asked.written(self) -> Text {
 test "no report ignores a query name, whatever else is wrong with the query" (query: Query) {
   set_time_limit(5m)
   with_server(() => {
-    lawyer = running_venture().lawyer
+    lawyer = new_venture(running).lawyer
     for report in Report.all {
       reply = lawyer.get("{report.path}?{query.map(asked => asked.written()).join("&")}")
       match query.first_where(asked => not report.takes.words().has(asked.name())) {
@@ -2053,7 +2032,7 @@ fn report_warning(day: Int) -> Text {
 
 test "a balance says that it may change, until its loading's day is reported" {
   with_server(() => {
-    venture = venture_awaiting_a_report()
+    venture = new_venture(awaiting_a_report)
     expect not venture.summary(1).contains("only reported")
     expect venture.ship(1, exception: "It has sailed").status() == 201
     expect venture.figures("position") == "461428.57 -461428.57"
@@ -2080,7 +2059,7 @@ test "a balance says that it may change, until its loading's day is reported" {
 
 test "a balance says that there are no reports" {
   with_server(() => {
-    venture = full_size_venture(3_000_000)
+    venture = new_venture(Setup { ..two_partners, reported: none })
     for reply in [venture.lawyer.get("/positions"), venture.statement(1)] {
       expect reply.json_at("reported_through") == "null"
     }
@@ -2089,7 +2068,7 @@ test "a balance says that there are no reports" {
 
 test "a summary gives its four warnings in order" {
   with_server(() => {
-    venture = venture_shared_as([(1, 40), (2, 30), (3, 30)], reported: (-7, -1))
+    venture = new_venture(Setup { shares: [40, 30, 30], reported: (-7, -1) })
     expect venture.load("A", 0, 2, 0.10, "A sample").status() == 201
     expect venture.agree(9, 100_000, 950_000).status() == 201
     expect venture.summary(3).ends_with(
@@ -2131,7 +2110,7 @@ test "no missing report moves a position whose statement didn't say that it migh
 
 test "each write is refused to every role but its own" {
   with_server(() => {
-    venture = running_venture()
+    venture = new_venture(running)
     clients = [
       ("lawyer", venture.lawyer),
       ("terminal", venture.terminal),
@@ -2165,7 +2144,7 @@ test "each write is refused to every role but its own" {
 
 test "the joint records are open to every account, and to nobody else" {
   with_server(() => {
-    _ = running_venture()
+    _ = new_venture(running)
     partner = add_account("partner", 1)
     for path in [
       "/partners", "/ownership", "/terms", "/movements", "/corrections", "/positions", "/schedule",
@@ -2194,7 +2173,7 @@ fn set_up_roles(name: Str) -> Customer {
 
   // Each is entered twice, so that one can be withdrawn.
   for _ in 0..2 {
-    expect venture.own(-59, [(ids[0], 60), (ids[1], 40)]).status() == 201
+    expect venture.own_by_id(-59, [(ids[0], 60), (ids[1], 40)]).status() == 201
     expect venture.agree(-59, 500).status() == 201
   }
 
@@ -2263,7 +2242,7 @@ test "no route lets a role do another's job" {
 // The access test can't try this route against its queries, since its request only works once.
 test "a production report is only saved if the terminal sends it" {
   with_server(() => {
-    venture = owned_venture()
+    venture = new_venture(owned)
     body = `{"day":"2027-02-01","barrels":100}`
     for client in [venture.lawyer, add_account("partner", 1), admin()] {
       expect client.post("/production", body).status() == 403
@@ -2302,6 +2281,8 @@ table percents(split: Split) -> [Int; 3] {
   :second_leaves => [61, 0, 39]
   :third_alone   => [0, 0, 100]
 }
+
+fn as_shares(whole: [Int]) -> List<Percent> { whole.map(percent => Percent(percent)) }
 
 data ModelDay { produced: Int, losses: List<Int> = [], lifters: List<Int> = [] }
 
@@ -2383,7 +2364,7 @@ fn take_action(venture: Venture, edit model: Model, action: Action, bill: Str) {
       }
     }
     :sell(split, days_off) => {
-      shares = List.filled_by(3, at => (at + 1, units.Percent(percents(split)[at])))
+      shares = as_shares(percents(split))
       expect venture.own(first_day + today + days_off, shares).status() == 201
       model.sales.push((today + days_off, split))
     }
@@ -2397,7 +2378,7 @@ fn take_action(venture: Venture, edit model: Model, action: Action, bill: Str) {
 test "the server stays close to a model that doesn't round" (actions: Actions) {
   set_time_limit(5m)
   with_server(() => {
-    venture = owned_venture()
+    venture = new_venture(owned)
     _ = venture.agree(-59, 400)
     _ = venture.report(first_day, 2000)
     var model = Model { days: [ModelDay { produced: 2000 }] }
@@ -2539,8 +2520,7 @@ fn Twins.correct(edit self, recent: Recent, barrels: Int) {
 // Leaves out the partners that have no share.
 fn Twins.sell(edit self, days_from_now: Int, shares: [Int]) {
   day = @model.today + days_from_now
-  listed = List.filled_by(shares.size, at => (at + 1, units.Percent(shares[at])))
-  reply = @venture.own(day, listed.filter(share => share.1 > 0))
+  reply = @venture.own_by_id(day, listed(as_shares(shares)).filter(share => share.1 > 0))
   @settle(reply, 201, model => model.sales.push(Sale { id: id_of(reply), day, percents: shares }))
 }
 
@@ -2657,7 +2637,7 @@ fn Twins.compare(self, count: Int) {
 
 // The tanks hold about four cargoes, and the last two days haven't been reported.
 fn twins_after(steps: [Step]) -> Twins {
-  var twins = Twins { venture: new_venture() }
+  var twins = Twins { venture: new_venture(unowned) }
   twins.sell(-7, percents(:first))
   twins.agree(-7, 40_000, 60_000)
   twins.take_step(:resize_tanks(9))
