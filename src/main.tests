@@ -3,42 +3,45 @@
 import error
 import json
 import keys { FakeKeys }
+import sql
 import tasks
-import time
 import unicode
 import server/access_test { Customer }
 import server/db { Schema }
 import server/request_search
-import server/scenarios { Reply, TestClient, anonymous, as_user, kill, move_clock, start, wait }
+import server/scenarios { Reply, TestClient, anonymous, kill, move_clock, start, wait }
 import server/test_db
 import ./model as plain { Deal, Entry, Refused, Sale, amount, date }
+import ./scenes/clients { add_account, admin, at_once, column, dates, day_at, refusal, with_token }
+import ./scenes/drawn {
+  DaysAgo, DaysAhead, DaysFromNow, PartnerId, Past, Recent, Small, Soon, Split, as_shares, index_of,
+  percents,
+}
+import ./scenes/ventures {
+  Setup, Venture, awaiting_a_report, insert_old_report, listed, new_venture, owned, pass, running,
+  send_pass, shares_body, stocked, two_partners, unowned,
+}
 import ./units { Barrels, Percent }
 
 with scenarios
 
-const admin_token: Str = "the admin's token for tests"
+pub const admin_token: Str = "the admin's token for tests"
 
 // The test database accepts any client, so its password is empty.
-with Keys, KeyChecks =
+fn test_keys() -> FakeKeys {
   FakeKeys.with_keys([("DATABASE_URL", "".bytes), ("ADMIN_TOKEN", admin_token.bytes)])
-
-fn with_server(scene: fn()) { test_db.run(main, database.Migrations.steps, scene) }
-
-fn with_token(name: Str, token: Str) -> TestClient {
-  as_user(name).with_header("authorization", "Bearer {token}")
 }
 
-fn admin() -> TestClient { with_token("admin", admin_token) }
-
-fn add_account(role: Str, partner_id: Int? = none) -> TestClient {
-  var body = json.object().put("name", role).put("role", role)
-  if partner_id is some(id) { body = body.put("partner_id", id) }
-  id = admin().post("/accounts", body.finish()).int_at("id")
-  with_token("{role}{id}", admin().post("/accounts/{id}/token", "").text_at("token"))
+pub fn with_server(scene: fn()) {
+  with Keys, KeyChecks = test_keys() { test_db.run(main, database.Migrations.steps, scene) }
 }
 
-// A refusal's status and code, such as "409 name_taken".
-fn refusal(reply: Reply) -> Text { "{reply.status()} {reply.text_at("code")}" }
+// Changes the scene's database without going through the server.
+pub fn run_sql(statement: sql.Statement) {
+  with Keys, KeyChecks = test_keys() {
+    with db.Pool = db.new_pool(), db.Db = test_db.of_scene() { _ = db.execute(statement) }
+  }
+}
 
 // ## Accounts and partners
 
@@ -91,10 +94,8 @@ test "ADMIN_TOKEN is the first account's only token" {
 
     // A database may already hold one for it.
     holder = add_account("admin")
-    with db.Pool = db.new_pool(), db.Db = test_db.of_scene() {
-      _ = db.execute("delete from account where id = 1")
-      _ = db.execute("update account set id = 1")
-    }
+    run_sql("delete from account where id = 1")
+    run_sql("update account set id = 1")
 
     expect holder.get("/partners").status() == 401 and admin().get("/partners").status() == 200
   })
@@ -127,91 +128,6 @@ test "a partner's account, and no other, names a registered partner" {
 
 // ## Ownership
 
-// Its partners' ids count from 1.
-data Venture { lawyer: TestClient, terminal: TestClient }
-
-// What a test's venture begins with. Whatever is none isn't entered. By default, the tanks hold
-// 1,050,000 barrels, so a cargo is ready today.
-data Setup {
-  shares: List<Percent> = [50, 30, 20],  // of Abia, Bonny and Calabar. Each share has a partner.
-  agreed_on: Int? = -30,                 // when the shares and the terms take effect
-  limit: Barrels? = 800_000,             // There are no terms without it.
-  cargo_size: Barrels = 950_000,
-  capacity: Barrels? = 3_000_000,
-  reported: (Int, Int)? = (-6, 0),  // the first and last days with a report
-  daily: Barrels = 150_000,
-  sale: (Int, List<Percent>)? = none,  // a day, and the new shares from then on
-  loading: (Int, Barrels)? = none,     // a day, and what Abia loaded on it
-}
-
-// The partners are registered, and that's all.
-const unowned = Setup { agreed_on: none, capacity: none, reported: none }
-
-// They have their shares too.
-const owned = Setup { ..unowned, agreed_on: -59, limit: none }
-
-// Small cargoes, and 3000 barrels that have been in the tanks since day -28.
-const stocked = Setup { ..owned, limit: 500, cargo_size: 600, reported: (-28, -28), daily: 3000 }
-
-// Small cargoes, and small tanks that hold the 200 barrels that were produced yesterday.
-const running = Setup {
-  ..owned,
-  limit: 600,
-  cargo_size: 600,
-  capacity: 1000,
-  reported: (-1, -1),
-  daily: 200,
-}
-
-// Abia's cargo can load from day 0 to day 13, and Bonny's from day 6 to day 19.
-const two_partners = Setup { shares: [60, 40], limit: 600_000 }
-
-// Abia has produced more so far, but Bonny will have once today's oil is reported.
-const awaiting_a_report = Setup { shares: [60, 40], reported: (-7, -1), sale: (-2, [30, 70]) }
-
-fn new_venture(setup: Setup = Setup {}) -> Venture {
-  venture = Venture { lawyer: add_account("lawyer"), terminal: add_account("terminal") }
-  for name in ["Abia", "Bonny", "Calabar"][..setup.shares.size] {
-    expect venture.lawyer.post("/partners", json.object().put("name", name).finish()).status()
-      == 201
-  }
-
-  if setup.agreed_on is some(day) {
-    expect venture.own(day, setup.shares).status() == 201
-    if setup.limit is some(limit) {
-      expect venture.agree(day, limit, setup.cargo_size).status() == 201
-    }
-  }
-
-  if setup.capacity is some(barrels) { expect venture.set_capacity(barrels).status() == 204 }
-  if setup.reported is some((first, last)) {
-    for day in first..=last { expect venture.report(day, setup.daily).status() == 201 }
-  }
-
-  if setup.sale is some((day, shares)) { expect venture.own(day, shares).status() == 201 }
-  if setup.loading is some((day, barrels)) {
-    expect venture.load("A", day, 1, barrels).status() == 201
-  }
-
-  venture
-}
-
-fn shares_body(day: Str, shares: [(Int, Percent)]) -> Text {
-  items = shares.map(((id, percent)) => "\{\"partner_id\":{id},\"percent\":{percent}}")
-  "\{\"effective_on\":\"{day}\",\"shares\":[{items.join(",")}]}"
-}
-
-// Gives each share its partner's id.
-fn listed(shares: [Percent]) -> List<(Int, Percent)> {
-  List.filled_by(shares.size, at => (at + 1, shares[at]))
-}
-
-fn Venture.own(self, day: Int, shares: [Percent]) -> Reply { @own_by_id(day, listed(shares)) }
-
-fn Venture.own_by_id(self, day: Int, shares: [(Int, Percent)]) -> Reply {
-  @lawyer.post("/ownership", shares_body("{date(day)}", shares))
-}
-
 test "ownership changes are listed by date, with who entered them" {
   with_server(() => {
     venture = new_venture(unowned)
@@ -219,7 +135,7 @@ test "ownership changes are listed by date, with who entered them" {
     expect venture.own(-59, [100]).status() == 201
 
     listed = venture.terminal.get("/ownership")
-    expect listed.text_at("items.0.effective_on") == "2027-01-01"
+    expect listed.text_at("items.0.effective_on") == "{date(-59)}"
     expect listed.int_at("items.0.recorded_by") == 2
     expect listed.json_at("items.1.shares")
       == `[{"partner_id":1,"percent":33.333333},{"partner_id":3,"percent":66.666667}]`
@@ -242,34 +158,13 @@ test "shares have to add up to 100%, with each registered partner once" {
 test "the database itself refuses shares that don't add up" {
   with_server(() => {
     _ = new_venture(owned)
-    with db.Pool = db.new_pool(), db.Db = test_db.of_scene() {
-      expect db.execute(
-        "update ownership_share set percent = 1 where partner_id = 1"
-      ) fails error.Error { status: 500, .. }
-    }
+    expect run_sql(
+      "update ownership_share set percent = 1 where partner_id = 1"
+    ) fails error.Error { status: 500, .. }
   })
 }
 
 // ## Production and losses
-
-fn Venture.record(self, path: Str, day: Int, barrels: Barrels) -> Reply {
-  @terminal.post(path, json.object().put("day", "{date(day)}").put("barrels", barrels).finish())
-}
-
-fn Venture.report(self, day: Int, barrels: Barrels = 150_000) -> Reply {
-  @record("/production", day, barrels)
-}
-
-fn Venture.lose(self, day: Int, barrels: Barrels) -> Reply { @record("/losses", day, barrels) }
-
-// One field of each item in a list, as in "50.00 30.00 20.00".
-fn column(reply: Reply, list: Str, field: Str) -> Text {
-  List.filled_by(reply.int_at("{list}.size"), at => reply.json_at("{list}.{at}.{field}")).join(" ")
-}
-
-fn Venture.figures(self, field: Str) -> Text {
-  column(@lawyer.get("/positions"), "partners", field)
-}
 
 test "production and losses are shared out, and put nobody ahead" {
   with_server(() => {
@@ -344,21 +239,6 @@ test "two losses at once can't both take the last of the oil" {
 
 // ## Terms
 
-fn Venture.agree(
-  self,
-  day: Int,
-  limit: Barrels,
-  cargo_size: Barrels = 600,
-  price: Int = 80,
-) -> Reply {
-  body = json.object()
-    .put("effective_on", "{date(day)}")
-    .put("limit_ahead", limit)
-    .put("cargo_size", cargo_size)
-    .put("settlement_price", price)
-  @lawyer.post("/terms", body.finish())
-}
-
 test "terms are listed by date, and need a limit and a cargo that make sense" {
   with_server(() => {
     venture = new_venture(unowned)
@@ -371,33 +251,6 @@ test "terms are listed by date, and need a limit and a cargo that make sense" {
 }
 
 // ## Loadings
-
-fn loading_body(
-  bill: Str,
-  day: Int,
-  partner_id: Int,
-  barrels: Barrels,
-  exception: Str? = none,
-) -> Text {
-  var body = json.object()
-    .put("bill_of_lading", bill)
-    .put("day", "{date(day)}")
-    .put("partner_id", partner_id)
-    .put("barrels", barrels)
-  if exception is some(reason) { body = body.put("exception", reason) }
-  body.finish()
-}
-
-fn Venture.load(
-  self,
-  bill: Str,
-  day: Int,
-  partner_id: Int,
-  barrels: Barrels = 600,
-  exception: Str? = none,
-) -> Reply {
-  @terminal.post("/loadings", loading_body(bill, day, partner_id, barrels, exception))
-}
 
 test "loadings go in turn, and move the positions" {
   with_server(() => {
@@ -500,11 +353,6 @@ test "a retry doesn't record a loss twice, even if a reply is lost" {
 
 // ## Corrections
 
-fn Venture.correct(self, id: Int, barrels: Barrels) -> Reply {
-  body = json.object().put("barrels", barrels).put("reason", "Meter fault")
-  @terminal.post("/movements/{id}/corrections", body.finish())
-}
-
 test "a correction changes the positions, and keeps the old figure" {
   with_server(() => {
     venture = new_venture(stocked)
@@ -559,21 +407,6 @@ test "a withdrawn entry stops counting, but stays on the list" {
     expect refusal(venture.lawyer.delete("/ownership/1")) == "409 no_owners"
     expect refusal(venture.lawyer.delete("/terms/1")) == "409 no_terms"
   })
-}
-
-// Makes two calls at the same time, and says how they ended. They go in step, and in other runs in
-// simulated orders, which alone seldom have both calls read before either commits.
-fn at_once(call: concurrent fn(Int) -> Reply) -> List<Text> {
-  // This opens a database connection for each call, so that neither starts far behind the other.
-  _ = tasks.map_index(2, _ => admin().get("/positions"))
-
-  replies = if each(true, false) {
-    tasks.map_index(2, call)
-  } else {
-    simulate(only: [], () => tasks.map_index(2, call))
-  }
-
-  replies.map(reply => if reply.status() < 300 { "ok" } else { refusal(reply) }).sorted()
 }
 
 test "two withdrawals at once can't leave oil with no owner, or a cargo with no terms" {
@@ -675,10 +508,6 @@ test "a bill or a partner that's entered twice at once is only kept once" {
 
 // ## The schedule
 
-fn Venture.set_capacity(self, barrels: Barrels) -> Reply {
-  @terminal.put("/tanks", json.object().put("capacity", barrels).finish())
-}
-
 test "the schedule gives each cargo a partner and a window" {
   with_server(() => {
     planned = new_venture(running).lawyer.get("/schedule?days=10")
@@ -751,14 +580,12 @@ test "a ship makes no room for oil that came before it" {
 
     planned = venture.lawyer.get("/schedule?days=3")
     expect column(planned, "cargoes", "ready_on") == `"2027-03-02"`
-    expect planned.json_at("tanks_full_on") == `"2027-02-28"`
+    expect planned.json_at("tanks_full_on") == dates([-1])
     expect planned.json_at("shut_in") == "400.00"
   })
 }
 
 // ## Statements
-
-fn Venture.statement(self, id: Int) -> Reply { @lawyer.get("/partners/{id}/statement") }
 
 // Abia has taken a cargo, so the positions are 300, -180 and -120.
 const after_a_cargo = Setup { ..running, reported: (-3, -1), loading: (-1, 600) }
@@ -855,19 +682,6 @@ test "each partner reads its own statement, and learns nothing by asking for ano
 // ## Skipped days
 
 const unreported = Setup { ..two_partners, capacity: 2_000_000, reported: none }
-
-// Stores a report without the server's checks, as a version that allowed skipped days would have.
-fn insert_old_report(day: Int, barrels: Barrels = 150_000) {
-  with db.Pool = db.new_pool(), db.Db = test_db.of_scene() {
-    _ = db.execute("""
-      insert into movement (day, kind, barrels, recorded_by)
-      values ({date(day)}, 'production', {barrels}, 3)
-      """)
-  }
-}
-
-fn Venture.stock(self) -> Text { @lawyer.get("/positions").json_at("stock") }
-fn Venture.schedule(self) -> Reply { @lawyer.get("/schedule?days=10") }
 
 // Expects a refusal for a skipped day, whose message names these days.
 fn expect_skipped(reply: Reply, named: [Int]) {
@@ -1002,11 +816,6 @@ test "a schedule accounts for every day's oil once the reports overfill the tank
 
 // ## A window that outlasts its terms
 
-// What `column` gives for these days.
-fn dates(days: [Int?]) -> Text {
-  days.map(each => json.encode(each.map(day => date(day)))).join(" ")
-}
-
 fn warnings(planned: Reply) -> Text { column(planned, "cargoes", "agreement_changes_on") }
 
 test "a cargo and a statement warn of a limit that drops before the ship has to load" {
@@ -1074,20 +883,6 @@ test "a replaced or repeated entry brings no warning, but a cargo size that chan
 }
 
 // ## Passes
-
-fn send_pass(client: TestClient, partner_id: Int, from: Int, through: Int) -> Reply {
-  body = json.object().put("from", "{date(from)}").put("through", "{date(through)}")
-  client.post("/partners/{partner_id}/passes", body.finish())
-}
-
-// Has the partner enter its own pass, and returns the pass's id.
-fn pass(partner_id: Int, from: Int, through: Int) -> Int {
-  reply = send_pass(add_account("partner", partner_id), partner_id, from, through)
-  expect reply.status() == 201
-  reply.int_at("id")
-}
-
-fn Venture.withdraw_pass(self, id: Int) { expect @lawyer.delete("/passes/{id}").status() == 204 }
 
 test "a pass needs no agreement, but can't be past, backward or on a day that's already passed" {
   with_server(() => {
@@ -1179,23 +974,6 @@ test "of two passes at once for the same day, only one is kept" {
     expect at_once(_ => send_pass(bonny, 2, 20, 20)) == ["409 already_passed", "ok"]
     expect venture.lawyer.get("/passes").int_at("items.size") == 1
   })
-}
-
-// Loads a standard cargo.
-fn Venture.ship(self, partner_id: Int, day: Int = 0, exception: Str? = none) -> Reply {
-  @load("BL-{partner_id}", day, partner_id, 950_000, exception)
-}
-
-// How each past cargo was judged.
-fn Venture.verdicts(self) -> Text {
-  statement = @statement(1)
-  List
-    .filled_by(statement.int_at("past_cargoes.size"), at => {
-      ["entitled", "passing", "breach"]
-        .map(field => "{field} {statement.json_at("past_cargoes.{at}.{field}")}")
-        .join(", ")
-    })
-    .join("; ")
 }
 
 test "the next in line loads on a pass, and keeps its verdict through a withdrawal and corrections" {
@@ -1299,7 +1077,8 @@ test "a withdrawal and a loading at once leave the loading refused, or covered b
   })
 }
 
-test "a loading from before there were passes has nobody passing" {
+test "a loading from before there were passes has nobody passing"
+    with Keys, KeyChecks = test_keys() {
   older = database.Migrations.steps[..11]  // up to create_tank_capacity
   test_db.run(
     main,
@@ -1320,11 +1099,6 @@ test "a loading from before there were passes has nobody passing" {
       expect venture.verdicts() == "entitled 1, passing [], breach null"
     },
   )
-}
-
-// The cargoes of the next two weeks.
-fn Venture.cargoes(self, field: Str) -> Text {
-  column(@lawyer.get("/schedule?days=14"), "cargoes", field)
 }
 
 test "the schedule goes past a partner until its passes end, and its statement says why" {
@@ -1433,14 +1207,6 @@ test "of two partners that stood aside, the first to come back may take the turn
 }
 
 // ## Whole barrels
-
-fn Venture.positions(self, query: Str) -> Text {
-  column(@lawyer.get("/positions?{query}"), "partners", "position")
-}
-
-fn Venture.rounded_statement(self, id: Int) -> Reply {
-  @lawyer.get("/partners/{id}/statement?round=barrel")
-}
 
 // The positions are 475,001.20, -285,000.72 and -190,000.48.
 const with_fractions = Setup { loading: (0, 950_002.40) }
@@ -1654,48 +1420,6 @@ test "a report and the wrong ship at once leave the ship refused" {
   })
 }
 
-// A loss, or a partner's loading with an exception.
-data Departure { by: PartnerId?, days_ago: DaysAgo, size: Small }
-type Departures = List<Departure> where it.size <= 3
-
-// A venture with a sale, whose reports may lag behind its losses and loadings.
-data Past {
-  shares: Split,
-  sale: (Split, DaysFromNow),
-  limit: Small,
-  unreported: DaysAgo,
-  departures: Departures,
-}
-
-fn Past.venture(self) -> Venture {
-  venture = new_venture(Setup {
-    shares: as_shares(percents(@shares)),
-    limit: Barrels(1_100_000 - @limit * 100_000),
-    reported: (-6 - @unreported, -@unreported),
-    sale: (@sale.1, as_shares(percents(@sale.0))),
-  })
-
-  for at, departure in @departures {
-    (day, barrels) = (-departure.days_ago, Barrels(departure.size * 30_001))
-    reply = match departure.by {
-      some(id) => venture.load("Past {at}", day, id, barrels, "Why")
-      none => venture.lose(day, barrels)
-    }
-
-    expect reply.status() == 201
-  }
-
-  venture
-}
-
-// Sends a loading, and returns "ok" or its refusal. It's canceled if it was accepted.
-fn Venture.try_loading(self, day: Int, partner_id: Int, barrels: Barrels) -> Text {
-  reply = @load("Trial", day, partner_id, barrels)
-  if reply.status() != 201 { return refusal(reply) }
-  expect @correct(reply.int_at("id"), 0).status() == 201
-  "ok"
-}
-
 test "a loading that isn't told to wait gets the same answer once the reports come as forecast" (
   past: Past,
   size: Small,
@@ -1716,8 +1440,6 @@ test "a loading that isn't told to wait gets the same answer once the reports co
 }
 
 // ## A window that outlasts its turn
-
-fn Venture.summary(self, id: Int) -> Text { @statement(id).text_at("summary") }
 
 fn lost_on_the_forecast(day: Int) -> Text { "On the forecast, this turn is lost on {date(day)}." }
 
@@ -1809,10 +1531,6 @@ fn Venture.announce(self, notice: Notice) {
   }
 
   expect reply.status() == 201 or refusal(reply) == "409 already_passed"
-}
-
-fn day_at(reply: Reply, path: Str) -> Int? {
-  (try json.decode<time.Date?>(reply.json_at(path))).day_number() - date(0).day_number()
 }
 
 // Lives through the schedule up to the end of one cargo's window, and sends that cargo's ship on
@@ -2243,7 +1961,7 @@ test "no route lets a role do another's job" {
 test "a production report is only saved if the terminal sends it" {
   with_server(() => {
     venture = new_venture(owned)
-    body = `{"day":"2027-02-01","barrels":100}`
+    body = json.object().put("day", "{date(-28)}").put("barrels", 100).finish()
     for client in [venture.lawyer, add_account("partner", 1), admin()] {
       expect client.post("/production", body).status() == 403
     }
@@ -2261,9 +1979,6 @@ test "no sequence of requests gets a 500" (seed: request_search.Seed) {
 // ## Against a model that doesn't round
 // It follows NOTES.md in floats, so it shows that the server's rounding stays small.
 
-type Small = Int where 1 <= it <= 9
-type PartnerId = Int where 1 <= it <= 3
-type Split = first | even | second_leaves | third_alone
 type DaysOff = Int where -3 <= it <= 2
 
 type Action =
@@ -2274,15 +1989,6 @@ type Action =
   | crash
 
 type Actions = List<Action> where it.size <= 20
-
-table percents(split: Split) -> [Int; 3] {
-  :first         => [50, 30, 20]
-  :even          => [33, 33, 34]
-  :second_leaves => [61, 0, 39]
-  :third_alone   => [0, 0, 100]
-}
-
-fn as_shares(whole: [Int]) -> List<Percent> { whole.map(percent => Percent(percent)) }
 
 data ModelDay { produced: Int, losses: List<Int> = [], lifters: List<Int> = [] }
 
@@ -2404,14 +2110,6 @@ test "the server stays close to a model that doesn't round" (actions: Actions) {
 // ## Against an exact model
 // model.tests has the model. Each step is taken by both, and every reply has to match exactly.
 
-type DaysAgo = Int where 0 <= it <= 3
-type DaysFromNow = Int where -8 <= it <= 3
-
-// Counts back from the latest entry, and wraps around.
-type Recent = Int where 0 <= it <= 5
-
-type DaysAhead = Int where 0 <= it <= 5
-
 type Lifter = entitled | partner(PartnerId)
 type CargoKind = standard | short | heavy | whole_stock
 
@@ -2502,10 +2200,6 @@ fn Twins.sail(edit self, lifter: Lifter, cargo: CargoKind, days_ago: Int, has_ex
 
   partner = if lifter is :partner(id) { id - 1 } else { @model.entitled() else 0 }
   @enter(days_ago, :loading(partner), barrels, has_exception)
-}
-
-fn index_of(recent: Recent, size: Int) -> Int? {
-  if size == 0 { none } else { size - 1 - recent % size }
 }
 
 fn Twins.correct(edit self, recent: Recent, barrels: Int) {
@@ -2659,8 +2353,6 @@ test "the server agrees with an exact model" (steps: Steps) {
 }
 
 // With so few days and values, entries often replace, repeat or undo each other.
-type Soon = Int where 1 <= it <= 6
-
 type Amendment =
   | sell(Soon, is_even: Bool)
   | agree(Soon, is_stricter: Bool, is_smaller: Bool, is_dearer: Bool)
