@@ -1,4 +1,4 @@
-import ./model as plain { amount }
+import ./scenes/exact_model as plain { amount }
 
 test "each position goes to the nearest barrel, and a half away from zero" {
   expect to_whole_barrels([1.20, -0.72, -0.48]) == [1, -1, 0]

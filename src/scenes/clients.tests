@@ -4,7 +4,7 @@ import tasks
 import time
 import server/scenarios { Reply, TestClient, as_user }
 import ../main { admin_token }
-import ../model { date }
+import ./exact_model { date }
 
 pub fn with_token(name: Str, token: Str) -> TestClient {
   as_user(name).with_header("authorization", "Bearer {token}")

@@ -3,9 +3,9 @@
 import json
 import server/scenarios { Reply, TestClient }
 import ../main { run_sql }
-import ../model { date }
 import ../units { Barrels, Percent }
 import ./clients { add_account, column, refusal }
+import ./exact_model { date }
 
 // Its partners' ids count from 1.
 pub data Venture { lawyer: TestClient, terminal: TestClient }

@@ -1,9 +1,9 @@
-// A plain model of the venture, for main.tests to compare the server with. It follows NOTES.md, and
-// shares no code with the server. Amounts are in hundredths of a barrel, a partner is its id less
-// one, and day 0 is the day that the tests' clock starts on.
+// A plain model of the venture, for twins.tests to compare the server with. It follows README.md
+// and NOTES.md, and shares no code with the server. Amounts are in hundredths of a barrel, a
+// partner is its id less one, and day 0 is the day that the tests' clock starts on.
 import json { Json }
 import time { Date }
-import ./units { Barrels, Percent, Usd }
+import ../units { Barrels, Percent, Usd }
 
 pub fn amount(hundredths: Int) -> Barrels { Barrels.units(hundredths) }
 
