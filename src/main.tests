@@ -6,17 +6,15 @@ import keys { FakeKeys }
 import sql
 import tasks
 import unicode
-import server/access_test { Customer }
 import server/db { Schema }
-import server/request_search
-import server/scenarios { Reply, TestClient, anonymous, kill, move_clock, start, wait }
+import server/scenarios { Reply, anonymous, kill, move_clock, start, wait }
 import server/test_db
-import ./scenes/clients { add_account, admin, at_once, column, dates, day_at, refusal, with_token }
+import ./scenes/clients { add_account, admin, at_once, column, dates, day_at, refusal }
 import ./scenes/drawn { DaysAhead, PartnerId, Past, Recent, Small, Soon, index_of }
 import ./scenes/exact_model { amount, date }
 import ./scenes/ventures {
-  Setup, Venture, awaiting_a_report, insert_old_report, new_venture, owned, pass, running,
-  send_pass, shares_body, stocked, two_partners, unowned,
+  Setup, Venture, after_a_cargo, awaiting_a_report, insert_old_report, new_venture, owned, pass,
+  running, send_pass, shares_body, stocked, two_partners, unowned,
 }
 import ./units { Barrels, Percent }
 
@@ -38,89 +36,6 @@ pub fn run_sql(statement: sql.Statement) {
   with Keys, KeyChecks = test_keys() {
     with db.Pool = db.new_pool(), db.Db = test_db.of_scene() { _ = db.execute(statement) }
   }
-}
-
-// ## Accounts and partners
-
-test "only the admin hands out tokens, and a new token ends the last one" {
-  with_server(() => {
-    lawyer = add_account("lawyer")
-    expect lawyer.get("/partners").status() == 200 and anonymous().get("/partners").status() == 401
-    expect lawyer.post("/accounts/2/token", "").status() == 403
-    expect admin().post("/accounts/2/token", "").status() == 201
-    expect lawyer.get("/partners").status() == 401
-  })
-}
-
-type AccountId = Int where 1 <= it <= 5
-type Renewals = List<AccountId> where it.size <= 6
-
-test "each account signs in by the last token that it was given, and by no other" (
-  renewals: Renewals,
-) {
-  set_time_limit(5m)
-  with_server(() => {
-    lawyer = add_account("lawyer")
-    _ = lawyer.post("/partners", `{"name":"Abia"}`)
-    var holders: List<TestClient> = [
-      admin(),
-      lawyer,
-      add_account("terminal"),
-      add_account("partner", 1),
-      add_account("admin"),
-    ]
-    var replaced = List<TestClient>()
-
-    for id in renewals {
-      reply = holders[0].post("/accounts/{id}/token", "")
-      if reply.status() == 201 {
-        replaced.push(replace(edit holders[id - 1], with_token("new{id}", reply.text_at("token"))))
-      } else {
-        expect id == 1
-      }
-
-      for client in holders { expect client.get("/partners").status() == 200 }
-      for client in replaced { expect client.get("/partners").status() == 401 }
-    }
-  })
-}
-
-test "ADMIN_TOKEN is the first account's only token" {
-  with_server(() => {
-    expect admin().post("/accounts/1/token", "").status() == 409
-
-    // A database may already hold one for it.
-    holder = add_account("admin")
-    run_sql("delete from account where id = 1")
-    run_sql("update account set id = 1")
-
-    expect holder.get("/partners").status() == 401 and admin().get("/partners").status() == 200
-  })
-}
-
-test "a lawyer registers each partner once" {
-  with_server(() => {
-    lawyer = add_account("lawyer")
-    expect lawyer.post("/partners", `{"name":"Abia"}`).status() == 201
-    expect refusal(lawyer.post("/partners", `{"name":"Abia"}`)) == "409 name_taken"
-    expect lawyer.post("/partners", `{"name":" "}`).status() == 400
-    expect admin().post("/partners", `{"name":"Bonny"}`).status() == 403
-    expect lawyer.get("/partners").json_at("items") == `[{"id":1,"name":"Abia"}]`
-  })
-}
-
-test "a partner's account, and no other, names a registered partner" {
-  with_server(() => {
-    _ = add_account("lawyer").post("/partners", `{"name":"Abia"}`)
-    for (body, status) in [
-      (`{"name":"a","role":"partner"}`, 400),
-      (`{"name":"a","role":"partner","partner_id":2}`, 400),
-      (`{"name":"a","role":"lawyer","partner_id":1}`, 400),
-      (`{"name":"a","role":"partner","partner_id":1}`, 201),
-    ] {
-      expect admin().post("/accounts", body).status() == status
-    }
-  })
 }
 
 // ## Ownership
@@ -584,9 +499,6 @@ test "a ship makes no room for oil that came before it" {
 
 // ## Statements
 
-// Abia has taken a cargo, so the positions are 300, -180 and -120.
-const after_a_cargo = Setup { ..running, reported: (-3, -1), loading: (-1, 600) }
-
 test "a statement says why the turn falls where it does" {
   with_server(() => {
     venture = new_venture(after_a_cargo)
@@ -640,39 +552,6 @@ test "a statement traces the position through each cargo, and shows a breach" {
     expect column(statement, "past_cargoes", "entitled") == "1 2"
     expect column(statement, "past_cargoes", "breach") == `null "out_of_turn"`
     expect statement.json_at("figures.position") == "-330.00"
-  })
-}
-
-test "a statement is only for its partner and the lawyers" {
-  with_server(() => {
-    venture = new_venture(running)
-    bonny = add_account("partner", 2)
-    expect bonny.get("/partners/2/statement").text_at("figures.name") == "Bonny"
-    for client in [bonny, venture.terminal, admin()] {
-      expect client.get("/partners/1/statement").status() == 403
-    }
-
-    expect venture.statement(4).status() == 404
-  })
-}
-
-test "each partner reads its own statement, and learns nothing by asking for another" {
-  with_server(() => {
-    venture = new_venture(after_a_cargo)
-    for own in 1..=3 {
-      partner = add_account("partner", own)
-
-      // These reach past the accounts' ids, which mustn't be taken for partners'.
-      for asked in 0..=7 {
-        reply = partner.get("/partners/{asked}/statement")
-        if asked == own {
-          expect reply.status() == 200 and reply.body == venture.statement(own).body
-        } else {
-          expect reply.status() == 403
-          expect reply.text_at("error") == "A statement is only for its partner and the lawyers."
-        }
-      }
-    }
   })
 }
 
@@ -1658,87 +1537,6 @@ test "with steady shares, a ship that's refused because earlier ones were late h
   })
 }
 
-// ## Query names
-
-fn expect_unknown(reply: Reply, name: Str) {
-  expect reply.status() == 400 and reply.text_at("code") == "unknown_name"
-  expect reply.text_at("field") == name
-}
-
-test "a query name that a report doesn't take is refused, once the caller is known" {
-  with_server(() => {
-    venture = new_venture()
-    expect venture.load("A", -1, 1, 800_000).status() == 201
-    expect venture.load("B", 0, 2, 200_000).status() == 201
-
-    dated = "/partners/2/statement?on={date(-1)}&round=barrel"
-    expect_unknown(venture.lawyer.get(dated), "on")
-    expect add_account("partner", 3).get(dated).status() == 403
-    for path in [dated, "/positions?x", "/schedule?x"] {
-      expect anonymous().get(path).status() == 401
-    }
-
-    expect_unknown(venture.lawyer.get("/positions?date={date(-1)}"), "date")
-    expect_unknown(venture.lawyer.get("/positions?price="), "price")
-    expect_unknown(venture.lawyer.get("/schedule?days=5&day=1&x=2"), "day")
-    expect_unknown(venture.lawyer.get("/partners/9/statement?x"), "x")
-
-    for name in ["on", "%6Fn"] {
-      expect venture.positions("{name}={date(-1)}&round=barrel")
-        == "400000.00 -240000.00 -160000.00"
-    }
-
-    repriced = venture.lawyer.get("/partners/2/statement?price=78.50&round=barrel")
-    expect repriced.json_at("settlement.would_receive") == "7850000.00"
-  })
-}
-
-table Report | path: Str               | takes: Str {
-  positions  | "/positions"            | "on round"
-  schedule   | "/schedule"             | "days daily_production"
-  statement  | "/partners/1/statement" | "price round"
-}
-
-type Word = on | round | days | daily_production | price | id | date
-type Slip = capitals | indented | bracketed | dotted
-type Value = left_out | empty | five | today
-
-data Asked { word: Word, slip: Slip?, value: Value }
-type Query = List<Asked> where it.size <= 4
-
-fn Asked.name(self) -> Text {
-  match @slip {
-    none => "{@word}"
-    some(:capitals) => @word.name.upper_ascii()
-    some(:indented) => " {@word}"
-    some(:bracketed) => "{@word}[]"
-    some(:dotted) => "{@word}.é"
-  }
-}
-
-fn Asked.written(self) -> Text {
-  @name().percent_encode() + match @value {
-    :left_out => ""
-    :empty => "="
-    :five => "=5"
-    :today => "=2027-03-01"
-  }
-}
-
-test "no report ignores a query name, whatever else is wrong with the query" (query: Query) {
-  set_time_limit(5m)
-  with_server(() => {
-    lawyer = new_venture(running).lawyer
-    for report in Report.all {
-      reply = lawyer.get("{report.path}?{query.map(asked => asked.written()).join("&")}")
-      match query.first_where(asked => not report.takes.words().has(asked.name())) {
-        some(unknown) => expect_unknown(reply, unknown.name())
-        none => { expect not reply.contains("unknown_name") }
-      }
-    }
-  })
-}
-
 // ## A balance that's waiting for a report
 
 fn report_warning(day: Int) -> Text {
@@ -1819,156 +1617,4 @@ test "no missing report moves a position whose statement didn't say that it migh
         == departures.any(each => each.by is not none and each.days_ago < past.unreported)
     }
   })
-}
-
-// ## Roles
-
-test "each write is refused to every role but its own" {
-  with_server(() => {
-    venture = new_venture(running)
-    clients = [
-      ("lawyer", venture.lawyer),
-      ("terminal", venture.terminal),
-      ("partner", add_account("partner", 1)),
-      ("admin", admin()),
-    ]
-
-    for (owner, method, path) in [
-      ("admin", "POST", "/accounts"),
-      ("admin", "POST", "/accounts/99/token"),
-      ("lawyer", "POST", "/partners"),
-      ("lawyer", "POST", "/ownership"),
-      ("lawyer", "DELETE", "/ownership/99"),
-      ("lawyer", "POST", "/terms"),
-      ("lawyer", "DELETE", "/terms/99"),
-      ("lawyer", "POST", "/partners/2/passes"),
-      ("lawyer", "DELETE", "/passes/99"),
-      ("terminal", "POST", "/production"),
-      ("terminal", "POST", "/losses"),
-      ("terminal", "POST", "/loadings"),
-      ("terminal", "POST", "/movements/1/corrections"),
-      ("terminal", "PUT", "/tanks"),
-    ] {
-      expect anonymous().call(method, path, "").status() == 401
-      for (role, client) in clients {
-        expect (client.call(method, path, "").status() == 403) == (role != owner)
-      }
-    }
-  })
-}
-
-test "the joint records are open to every account, and to nobody else" {
-  with_server(() => {
-    _ = new_venture(running)
-    partner = add_account("partner", 1)
-    for path in [
-      "/partners", "/ownership", "/terms", "/movements", "/corrections", "/positions", "/schedule",
-      "/passes",
-    ] {
-      expect partner.get(path).status() == 200 and anonymous().get(path).status() == 401
-    }
-  })
-}
-
-// The access test finds the routes for itself. Each list below says what a role may use, so a new
-// route fails that test until it's added to a list.
-const joint_records: Str =
-  "/partners /ownership /terms /movements /corrections /positions /schedule /passes /healthz"
-
-fn writes_other_than(paths: Str) -> Text { "POST PUT PATCH DELETE /* except {paths}" }
-
-// The access test calls this twice on one server. The venture is joint, so its "customers" share
-// it.
-fn set_up_roles(name: Str) -> Customer {
-  venture = Venture { lawyer: add_account("lawyer"), terminal: add_account("terminal") }
-  Venture { lawyer, terminal } = venture
-  ids = ["Oil", "Gas"].map(word => {
-    lawyer.post("/partners", json.object().put("name", "{name} {word}").finish()).int_at("id")
-  })
-
-  // Each is entered twice, so that one can be withdrawn.
-  for _ in 0..2 {
-    expect venture.own_by_id(-59, [(ids[0], 60), (ids[1], 40)]).status() == 201
-    expect venture.agree(-59, 500).status() == 201
-  }
-
-  // Yesterday and then the day before, so that the search can add a report for today.
-  day = -ids[1] / 2
-  expect venture.set_capacity(9000).status() == 204
-  expect venture.report(day, 3000).status() == 201 and venture.lose(day, 10).status() == 201
-  loading = venture.load(name, day, ids[0], 600, "{name} came early").int_at("id")
-  for barrels in [580, 590] {
-    expect venture.correct(loading, Barrels(barrels)).status() == 201
-  }
-
-  for id in ids { expect send_pass(lawyer, id, 5, 9).status() == 201 }
-
-  for path in ["/partners", "/ownership", "/terms", "/movements", "/corrections", "/passes"] {
-    next = lawyer.get("{path}?limit=1").text_at("next")
-    expect lawyer.get("{path}?limit=1&after={next}").json_at("items.0")
-      == lawyer.get(path).json_at("items.1")
-  }
-
-  expect venture.statement(ids[1]).status() == 200
-  partner = add_account("partner", ids[0])
-  Customer {
-    people: [lawyer, terminal, partner],
-    staff: [admin()],
-    staff_only: ["/accounts/*"],
-    refused: [
-      (anonymous(), "/* except /healthz"),
-      (
-        lawyer,
-        writes_other_than(
-          "/partners /ownership /ownership/:id /terms /terms/:id /partners/:id/passes /passes/:id"
-        ),
-      ),
-      (
-        terminal,
-        writes_other_than("/production /losses /loadings /movements/:id/corrections /tanks"),
-      ),
-      (admin(), writes_other_than("/accounts /accounts/:id/token")),
-      (partner, writes_other_than("/partners/:id/passes")),
-      (terminal, "GET /* except {joint_records}"),
-      (admin(), "GET /* except {joint_records}"),
-    ],
-    // Every statement's summary begins like this.
-    never_sees: [([partner], "select name || ' is ' from partner where id <> {ids[0]}")],
-    never_changes: [
-      ([lawyer, partner, admin()], "select * from movement"),
-      ([lawyer, partner, admin()], "select * from correction"),
-      ([lawyer, partner, admin()], "select * from tank_capacity"),
-      ([terminal, partner, admin()], "select * from partner"),
-      ([terminal, partner, admin()], "select * from ownership"),
-      ([terminal, partner, admin()], "select * from ownership_share"),
-      ([terminal, partner, admin()], "select * from terms"),
-      ([terminal, admin()], "select * from pass"),
-      ([partner], "select * from pass where (partner_id <> {ids[0]} or withdrawn_by is not null)"),
-      ([lawyer, terminal, partner], "select account::text from account"),
-    ],
-  }
-}
-
-test "no route lets a role do another's job" {
-  set_time_limit(5m)
-  access_test.run(with_server, set_up_roles, [:shared("/*")], read_rows: test_db.rows)
-}
-
-// The access test can't try this route against its queries, since its request only works once.
-test "a production report is only saved if the terminal sends it" {
-  with_server(() => {
-    venture = new_venture(owned)
-    body = json.object().put("day", "{date(-28)}").put("barrels", 100).finish()
-    for client in [venture.lawyer, add_account("partner", 1), admin()] {
-      expect client.post("/production", body).status() == 403
-    }
-
-    expect venture.lawyer.get("/movements").int_at("items.size") == 0
-    expect venture.terminal.post("/production", body).status() == 201
-  })
-}
-
-test "no sequence of requests gets a 500" (seed: request_search.Seed) {
-  set_time_limit(5m)
-  request_search.run(with_server, seed, set_up_roles, requests: 200)
 }

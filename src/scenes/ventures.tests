@@ -49,6 +49,9 @@ pub const running = Setup {
   daily: 200,
 }
 
+// Abia has taken a cargo, so the positions are 300, -180 and -120.
+pub const after_a_cargo = Setup { ..running, reported: (-3, -1), loading: (-1, 600) }
+
 // Abia's cargo can load from day 0 to day 13, and Bonny's from day 6 to day 19.
 pub const two_partners = Setup { shares: [60, 40], limit: 600_000 }
 
