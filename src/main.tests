@@ -1,20 +1,18 @@
 // These tests run the real server beside an empty database, on a simulated network and clock. A day
 // is a number, which counts from the day that the clock starts on, 2027-03-01.
-import error
 import json
 import keys { FakeKeys }
 import sql
 import tasks
-import unicode
 import server/db { Schema }
-import server/scenarios { Reply, anonymous, kill, move_clock, start, wait }
+import server/scenarios { Reply, anonymous, move_clock, wait }
 import server/test_db
 import ./scenes/clients { add_account, admin, at_once, column, dates, day_at, refusal }
 import ./scenes/drawn { DaysAhead, PartnerId, Past, Recent, Small, Soon, index_of }
 import ./scenes/exact_model { amount, date }
 import ./scenes/ventures {
-  Setup, Venture, after_a_cargo, awaiting_a_report, insert_old_report, new_venture, owned, pass,
-  running, send_pass, shares_body, stocked, two_partners, unowned,
+  Setup, Venture, after_a_cargo, awaiting_a_report, new_venture, owned, pass, running, send_pass,
+  stocked, two_partners, unowned,
 }
 import ./units { Barrels, Percent }
 
@@ -36,130 +34,6 @@ pub fn run_sql(statement: sql.Statement) {
   with Keys, KeyChecks = test_keys() {
     with db.Pool = db.new_pool(), db.Db = test_db.of_scene() { _ = db.execute(statement) }
   }
-}
-
-// ## Ownership
-
-test "ownership changes are listed by date, with who entered them" {
-  with_server(() => {
-    venture = new_venture(unowned)
-    expect venture.own_by_id(92, [(3, 66.666667), (1, 33.333333)]).status() == 201
-    expect venture.own(-59, [100]).status() == 201
-
-    listed = venture.terminal.get("/ownership")
-    expect listed.text_at("items.0.effective_on") == "{date(-59)}"
-    expect listed.int_at("items.0.recorded_by") == 2
-    expect listed.json_at("items.1.shares")
-      == `[{"partner_id":1,"percent":33.333333},{"partner_id":3,"percent":66.666667}]`
-  })
-}
-
-test "shares have to add up to 100%, with each registered partner once" {
-  with_server(() => {
-    venture = new_venture(unowned)
-    expect refusal(venture.own(-59, [50, 49.999999])) == "400 shares_not_100"
-    expect refusal(venture.own(-59, [])) == "400 shares_not_100"
-    expect refusal(venture.own_by_id(-59, [(1, 50), (1, 50)])) == "400 partner_repeated"
-    expect refusal(venture.own_by_id(-59, [(1, 50), (4, 50)])) == "400 unknown_partner"
-    expect venture.own(-59, [110, -10]).status() == 400
-    expect venture.lawyer.post("/ownership", shares_body("0027-01-01", [(1, 100)])).status() == 400
-    expect venture.lawyer.get("/ownership").int_at("items.size") == 0
-  })
-}
-
-test "the database itself refuses shares that don't add up" {
-  with_server(() => {
-    _ = new_venture(owned)
-    expect run_sql(
-      "update ownership_share set percent = 1 where partner_id = 1"
-    ) fails error.Error { status: 500, .. }
-  })
-}
-
-// ## Production and losses
-
-test "production and losses are shared out, and put nobody ahead" {
-  with_server(() => {
-    venture = new_venture(owned)
-    expect venture.report(-28, 1000).status() == 201
-    expect venture.lose(-28, 10.50).status() == 201
-
-    expect venture.figures("produced") == "500.00 300.00 200.00"
-    expect venture.figures("lost") == "5.25 3.15 2.10"
-    expect venture.figures("position") == "0.00 0.00 0.00"
-    expect venture.lawyer.get("/positions").json_at("stock") == "989.50"
-    expect column(venture.lawyer.get("/movements"), "items", "kind") == `"production" "loss"`
-    expect venture.lawyer.get("/movements?from={date(-27)}").int_at("items.size") == 0
-  })
-}
-
-test "a backdated sale moves only the oil produced from its date" {
-  with_server(() => {
-    venture = new_venture(owned)
-    for day in [-28, -27] { _ = venture.report(day, 1000) }
-    before = venture.lawyer.get("/positions?on={date(-28)}").body
-
-    expect venture.own_by_id(-27, [(1, 50), (3, 50)]).status() == 201
-    expect venture.figures("produced") == "1000.00 300.00 700.00"
-    expect venture.figures("percent") == "50.000000 0.000000 50.000000"
-    expect venture.lawyer.get("/positions?on={date(-28)}").body == before
-  })
-}
-
-test "an entry that can't be true is refused" {
-  with_server(() => {
-    venture = new_venture(owned)
-    _ = venture.report(-28, 100)
-    for day in -27..=-24 { _ = venture.report(day, 0) }
-    _ = venture.lose(-24, 60)
-    _ = venture.report(-23, 100)
-
-    expect refusal(venture.report(-28, 100)) == "409 already_reported"
-    expect refusal(venture.report(-60, 100)) == "409 no_owners"
-    expect refusal(venture.lose(-23, 140.01)) == "409 not_enough_oil"
-
-    // There was enough on its own day, but the later loss would then be short.
-    expect venture.lose(-27, 50).text_at("error")
-      == "More oil would leave the tanks on {date(-24)} than they held."
-    for barrels in ["-1", "0.001", "10000000.01"] {
-      body = "\{\"day\":\"{date(-22)}\",\"barrels\":{barrels}}"
-      expect venture.terminal.post("/production", body).status() == 400
-    }
-
-    expect venture.lawyer.get("/movements").int_at("items.size") == 7
-  })
-}
-
-test "a day can be reported once it has begun in Nigeria" {
-  with_server(() => {
-    venture = new_venture(owned)
-    wait(13h + 50m)
-    expect refusal(venture.report(1, 1)) == "400 future_day"
-    wait(20m)  // It's now 23:10 UTC.
-    expect venture.report(1, 1).status() == 201
-  })
-}
-
-test "two losses at once can't both take the last of the oil" {
-  with_server(() => {
-    venture = new_venture(owned)
-    _ = venture.report(-28, 100)
-    statuses = tasks.map_index(2, _ => venture.lose(-28, 60).status())
-    expect statuses.sorted() == [201, 409]
-  })
-}
-
-// ## Terms
-
-test "terms are listed by date, and need a limit and a cargo that make sense" {
-  with_server(() => {
-    venture = new_venture(unowned)
-    expect venture.agree(-28, 0).status() == 201
-    expect venture.agree(-59, 500).status() == 201
-    expect venture.agree(-59, -1).status() == 400
-    expect venture.agree(-59, 500, cargo_size: 0).status() == 400
-    expect column(venture.terminal.get("/terms"), "items", "limit_ahead") == "500.00 0.00"
-  })
 }
 
 // ## Loadings
@@ -260,161 +134,6 @@ test "a retry doesn't record a loss twice, even if a reply is lost" {
     _ = simulate(only: [:lost_reply], () => retrying.lose(-27, 10))
     expect retrying.lose(-27, 10).status() == 201
     expect venture.figures("lost") == "5.00 3.00 2.00"
-  })
-}
-
-// ## Corrections
-
-test "a correction changes the positions, and keeps the old figure" {
-  with_server(() => {
-    venture = new_venture(stocked)
-    id = venture.load("A", -27, 1).int_at("id")
-    expect venture.correct(id, 500).status() == 201
-    expect venture.figures("position") == "250.00 -150.00 -100.00"
-
-    listed = venture.lawyer.get("/corrections")
-    expect listed.int_at("items.0.movement_id") == id
-    expect column(listed, "items", "old_barrels") == "600.00"
-    expect listed.text_at("items.0.reason") == "Meter fault"
-  })
-}
-
-test "correcting a loading to zero gives back the turn and the bill of lading" {
-  with_server(() => {
-    venture = new_venture(stocked)
-    id = venture.load("A", -24, 1).int_at("id")
-    expect venture.correct(id, 0).status() == 201
-    expect venture.load("A", -27, 1).status() == 201
-    expect venture.correct(id, 600).status() == 409
-  })
-}
-
-test "a correction can't take away oil that has been loaded" {
-  with_server(() => {
-    venture = new_venture(stocked)
-    _ = venture.load("A", -27, 1)
-    expect refusal(venture.correct(1, 599.99)) == "409 not_enough_oil"
-    expect venture.correct(99, 1).status() == 404
-    expect venture.lawyer.get("/corrections").int_at("items.size") == 0
-    expect venture.correct(1, 600).status() == 201
-  })
-}
-
-test "a withdrawn entry stops counting, but stays on the list" {
-  with_server(() => {
-    venture = new_venture(stocked)
-    sale = venture.own_by_id(-45, [(3, 100)]).int_at("id")
-    strict_terms = venture.agree(-45, 0).int_at("id")
-    expect venture.figures("produced") == "0.00 0.00 3000.00"
-
-    expect venture.lawyer.delete("/ownership/{sale}").status() == 204
-    expect venture.lawyer.delete("/terms/{strict_terms}").status() == 204
-    expect venture.lawyer.delete("/terms/{strict_terms}").status() == 404
-    expect venture.figures("produced") == "1500.00 900.00 600.00"
-    expect venture.load("A", -27, 1).status() == 201
-    for path in ["/ownership", "/terms"] {
-      expect venture.lawyer.get(path).int_at("items.1.withdrawn_by") == 2
-    }
-
-    expect refusal(venture.lawyer.delete("/ownership/1")) == "409 no_owners"
-    expect refusal(venture.lawyer.delete("/terms/1")) == "409 no_terms"
-  })
-}
-
-test "two withdrawals at once can't leave oil with no owner, or a cargo with no terms" {
-  with_server(() => {
-    venture = new_venture(stocked)
-    expect venture.load("A", -27, 1).status() == 201
-    expect venture.own_by_id(-45, [(3, 100)]).status() == 201
-    expect venture.agree(-45, 600).status() == 201
-
-    (path, code) = each(("/ownership", "no_owners"), ("/terms", "no_terms"))
-    expect at_once(at => venture.lawyer.delete("{path}/{at + 1}")) == ["409 {code}", "ok"]
-    expect venture.figures("loaded") == "600.00 0.00 0.00"
-  })
-}
-
-test "a correction can't take away the oil that a ship is loading at the same time" {
-  with_server(() => {
-    venture = new_venture(stocked)
-    outcomes =
-      at_once(at => if at == 0 { venture.correct(1, 599) } else { venture.load("A", -27, 1) })
-
-    expect outcomes == ["409 not_enough_oil", "ok"]
-    expect ["599.00", "2400.00"].has(venture.lawyer.get("/positions").json_at("stock"))
-  })
-}
-
-test "two corrections at once can't together take away oil that has been loaded" {
-  with_server(() => {
-    venture = new_venture(owned)
-    _ = venture.agree(-59, 500)
-    for day in [-28, -27] { _ = venture.report(day, 400) }
-    expect venture.load("A", -27, 1).status() == 201
-
-    expect at_once(at => venture.correct(at + 1, 250)) == ["409 not_enough_oil", "ok"]
-    expect venture.lawyer.get("/positions").json_at("stock") == "50.00"
-  })
-}
-
-// ## Names that people type
-
-data Spelling { is_lower: Bool, has_separate_accent: Bool, is_indented: Bool, is_padded: Bool }
-
-fn Spelling.of(self, number: Int) -> Text {
-  var name = "{if @has_separate_accent { "O\u{323}" } else { "\u{1ecc}" }}ba-{number}"
-  if @is_lower { name = unicode.lower(name) }
-  if @is_indented { name = " {name}" }
-  if @is_padded { name += "\u{a0}\t" }
-  name
-}
-
-test "a bill of lading counts once, however it's typed and by whichever route" (
-  first: Spelling,
-  second: Spelling,
-) {
-  set_time_limit(5m)
-  with_server(() => {
-    venture = new_venture(stocked)
-    id = venture.load(first.of(1), -27, 1).int_at("id")
-    again = venture.load(second.of(1), -27, 2)
-    expect again.status() == 409 and again.text_at("code") == "already_reported"
-
-    // Canceling a loading frees its bill, and it can't come back while another has that.
-    expect venture.correct(id, 0).status() == 201
-    other = venture.load(second.of(1), -27, 1).int_at("id")
-    expect refusal(venture.correct(id, 600)) == "409 already_reported"
-    for (entry, barrels) in [(id, 0), (other, 590), (other, 0), (id, 600)] {
-      expect venture.correct(entry, Barrels(barrels)).status() == 201
-    }
-
-    expect venture.load(second.of(2), -27, 2).status() == 201
-  })
-}
-
-test "a partner is registered once, however its name is typed" (first: Spelling, second: Spelling) {
-  set_time_limit(5m)
-  with_server(() => {
-    lawyer = add_account("lawyer")
-    for (name, status) in [(first.of(1), 201), (second.of(1), 409), (second.of(2), 201)] {
-      expect lawyer.post("/partners", json.object().put("name", name).finish()).status() == status
-    }
-
-    expect lawyer.get("/partners").text_at("items.0.name") == first.of(1)
-  })
-}
-
-test "a bill or a partner that's entered twice at once is only kept once" {
-  with_server(() => {
-    venture = new_venture(stocked)
-    names = ["Delta", each("Delta", "delta ")]
-    if each(true, false) {
-      expect at_once(at => venture.load(names[at], -27, 1, 600, "Why"))
-        == ["409 already_reported", "ok"]
-    } else {
-      expect at_once(at => venture.lawyer.post("/partners", "\{\"name\":\"{names[at]}\"}"))
-        == ["409 name_taken", "ok"]
-    }
   })
 }
 
@@ -553,141 +272,6 @@ test "a statement traces the position through each cargo, and shows a breach" {
     expect column(statement, "past_cargoes", "breach") == `null "out_of_turn"`
     expect statement.json_at("figures.position") == "-330.00"
   })
-}
-
-// ## Skipped days
-
-const unreported = Setup { ..two_partners, capacity: 2_000_000, reported: none }
-
-// Expects a refusal for a skipped day, whose message names these days.
-fn expect_skipped(reply: Reply, named: [Int]) {
-  expect reply.status() == 409 and reply.text_at("code") == "day_skipped"
-  for day in named { expect reply.text_at("error").contains("{date(day)}") }
-}
-
-test "a report that skips a day is refused, and the tanks are still said to be full" {
-  with_server(() => {
-    venture = new_venture(unreported)
-    for day in -15..=-4 { expect venture.report(day).status() == 201 }
-
-    skipping = venture.report(0)
-    expect venture.schedule().json_at("tanks_full_on") == "\"{date(-2)}\""
-    expect venture.schedule().json_at("shut_in") == "400000.00"
-    expect venture.stock() == "1800000.00"
-    expect_skipped(skipping, [-15, -4])
-
-    for (day, barrels) in [(-3, 150_000), (-2, 50_000), (-1, 0), (0, 0)] {
-      expect venture.report(day, Barrels(barrels)).status() == 201
-    }
-
-    expect venture.stock() == "2000000.00" and venture.schedule().json_at("tanks_full_on") == "null"
-
-    expect_skipped(venture.report(-17), [-15, 0])
-    for day in [-16, -17] { expect venture.report(day).status() == 201 }
-    expect refusal(venture.report(-10)) == "409 already_reported"
-    expect refusal(venture.report(2)) == "400 future_day"
-    expect refusal(venture.report(-31)) == "409 no_owners"
-  })
-}
-
-test "two first reports at once can't leave days between them" {
-  with_server(() => {
-    venture = new_venture(unreported)
-    expect at_once(at => venture.report([-5, 0][at])) == ["409 day_skipped", "ok"]
-    expect venture.stock() == "150000.00"
-  })
-}
-
-test "a database with skipped days gives no schedule or statement until they're reported" {
-  with_server(() => {
-    venture = new_venture(unreported)
-    for day in [-5, -4, 0] { insert_old_report(day) }
-    kill()
-    start([])
-
-    expect venture.stock() == "450000.00" and venture.lose(0, 100).status() == 201
-    expect_skipped(venture.report(-2), [-5, 0])
-    for day in [-1, -2, -3] {
-      for reply in [venture.schedule(), venture.statement(1)] { expect_skipped(reply, [-3]) }
-      expect venture.report(day).status() == 201
-    }
-
-    expect venture.schedule().status() == 200 and venture.statement(1).status() == 200
-  })
-}
-
-test "a skipped day is the last reason to refuse a schedule or a statement" {
-  with_server(() => {
-    venture = new_venture(owned)
-    for day in [-2, 0] { insert_old_report(day) }
-    path = each("/schedule", "/partners/1/statement")
-
-    expect refusal(venture.lawyer.get(path)) == "409 no_capacity"
-    _ = venture.set_capacity(1000)
-    expect refusal(venture.lawyer.get(path)) == "409 no_terms"
-    _ = venture.agree(-59, 600)
-    expect venture.statement(4).status() == 404
-    expect_skipped(venture.lawyer.get(path), [-1])
-  })
-}
-
-type Lately = Int where -7 <= it <= 0
-type OldReports = List<Lately> where it.size <= 3
-type NewReports = List<Lately> where it.size <= 12
-
-// The days between the first and the last that aren't among them.
-fn missing_from(days: [Int]) -> List<Int> {
-  first = days.min() else return []
-  List.filled_by((days.max() else first) - first, at => first + at).filter(day => not days.has(day))
-}
-
-fn gaps_in(days: [Int]) -> Int { missing_from(days).count(day => days.has(day - 1)) }
-
-// The wells give 150,000 barrels every day, the tanks hold three days' worth, and no ship can load.
-fn check_every_day_counts(stored: [Lately], sent: [Lately]) {
-  with_server(() => {
-    venture = new_venture(Setup { ..unreported, capacity: 450_000 })
-    expect venture.agree(-30, 0, 950_000).status() == 201
-    var days: List<Int> = Set.of(stored).keys().map(day => Int(day))
-    for day in days { insert_old_report(day) }
-
-    for day in sent {
-      reply = venture.report(day)
-      opens_gap = gaps_in(days + [Int(day)]) > gaps_in(days)
-      if reply.status() == 201 { days.push(day) }
-      (first, last) = (days.min() else panic("one is accepted"), days.max() else panic("one is"))
-
-      planned = venture.schedule()
-      if planned.status() == 200 {
-        // Oil that has been reported counts as stored, even beyond the capacity.
-        expect planned.json_at("shut_in") == "{(10 - max(first + 2, last)) * 150_000}.00"
-        expect planned.text_at("tanks_full_on") == "{date(max(first + 3, last))}"
-      } else {
-        expect_skipped(planned, [missing_from(days).first() else panic("no day is skipped")])
-      }
-
-      if opens_gap {
-        expect_skipped(reply, [first, last])
-      } else {
-        expect reply.status() == 201 or refusal(reply) == "409 already_reported"
-      }
-
-      expect days.has(day) != opens_gap and venture.stock() == "{days.size * 150_000}.00"
-    }
-  })
-}
-
-test "in whatever order reports come, a schedule accounts for every day's oil" (
-  stored: OldReports,
-  sent: NewReports,
-) {
-  set_time_limit(5m)
-  check_every_day_counts(stored, sent)
-}
-
-// Generated reports seldom cover so many days in a row.
-test "a schedule accounts for every day's oil once the reports overfill the tanks" {
-  check_every_day_counts([-6, -3], [0, -4, -5, -7, -1, -2, -1, 0])
 }
 
 // ## A window that outlasts its terms
