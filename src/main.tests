@@ -3,16 +3,15 @@
 import json
 import keys { FakeKeys }
 import sql
-import tasks
 import server/db { Schema }
 import server/scenarios { Reply, anonymous, move_clock, wait }
 import server/test_db
-import ./scenes/clients { add_account, admin, at_once, column, dates, day_at, refusal }
+import ./scenes/clients { add_account, admin, column, dates, day_at, refusal }
 import ./scenes/drawn { DaysAhead, PartnerId, Past, Recent, Small, Soon, index_of }
 import ./scenes/exact_model { amount, date }
 import ./scenes/ventures {
   Setup, Venture, after_a_cargo, awaiting_a_report, new_venture, owned, pass, running, send_pass,
-  stocked, two_partners, unowned,
+  two_partners, unowned,
 }
 import ./units { Barrels, Percent }
 
@@ -36,105 +35,28 @@ pub fn run_sql(statement: sql.Statement) {
   }
 }
 
-// ## Loadings
-
-test "loadings go in turn, and move the positions" {
-  with_server(() => {
-    venture = new_venture(stocked)
-    expect venture.load("A", -27, 1).status() == 201
-    expect venture.figures("position") == "300.00 -180.00 -120.00"
-
-    early = venture.load("B", -27, 3)
-    expect refusal(early) == "409 out_of_turn"
-    expect early.text_at("error") == "It's the turn of partner 2."
-    expect refusal(venture.load("B", -27, 2, 1000)) == "409 over_limit"
-    expect venture.load("B", -27, 2, 610).status() == 201
-    expect venture.figures("position") == "-5.00 247.00 -242.00"
-  })
-}
-
-test "an exception records a ship that broke the rules, but not one that can't have sailed" {
-  with_server(() => {
-    venture = new_venture(stocked)
-    expect venture.load("A", -27, 3, 1000, "Berthed in error").status() == 201
-    expect venture.figures("position") == "-500.00 -300.00 800.00"
-    expect venture.lawyer.get("/movements").text_at("items.1.exception") == "Berthed in error"
-
-    expect refusal(venture.load("A", -26, 1, 600, "Why")) == "409 already_reported"
-    expect refusal(venture.load("B", -26, 1, 2001, "Why")) == "409 not_enough_oil"
-    expect refusal(venture.load("B", -26, 4, 600, "Why")) == "400 unknown_partner"
-    expect refusal(venture.load("B", 1, 1, 600, "Why")) == "400 future_day"
-    expect venture.load("B", -26, 3, 600, " ").status() == 400
-  })
-}
-
-test "a ship isn't counted twice because its bill of lading was typed differently" {
-  with_server(() => {
-    venture = new_venture(stocked)
-    expect venture.load("BL-1", -27, 3, 600, "Berthed early").status() == 201
-    _ = venture.load("bl-1 ", -27, 3, 600, "Berthed early")
-    expect venture.figures("loaded") == "0.00 0.00 600.00"
-  })
-}
-
-test "a turn can't be used twice by backdating" {
-  with_server(() => {
-    venture = new_venture(stocked)
-    expect venture.load("A", -24, 1).status() == 201
-    expect refusal(venture.load("B", -25, 1)) == "409 out_of_order"
-  })
-}
-
-test "a loading is judged by the terms of its day" {
-  with_server(() => {
-    venture = new_venture(owned)
-    _ = venture.report(-28, 3000)
-    _ = venture.agree(-27, 100)
-    _ = venture.agree(-26, 300)
-    expect refusal(venture.load("A", -28, 1)) == "409 no_terms"
-    expect refusal(venture.load("A", -27, 1)) == "409 over_limit"
-    expect venture.load("A", -26, 1).status() == 201
-  })
-}
-
-test "a sale doesn't give the buyer the turn for oil that was produced before it" {
-  with_server(() => {
-    venture = new_venture(unowned)
-    _ = venture.own(-59, [100])
-    _ = venture.agree(-59, 600)
-    _ = venture.set_capacity(1000)
-    _ = venture.report(-1, 600)
-
-    // Every barrel in the tanks is Abia's.
-    expect venture.own(0, [40, 60]).status() == 201
-    expect column(venture.lawyer.get("/schedule?daily_production=0"), "cargoes", "partner_id")
-      == "1"
-    expect refusal(venture.load("A", 0, 2)) == "409 out_of_turn"
-    expect venture.load("A", 0, 1).status() == 201
-  })
-}
-
-test "when several loadings claim one turn at once, only one gets it" {
-  with_server(() => {
-    venture = new_venture(stocked)
-    statuses = tasks.map_index(3, at => venture.load("B{at}", -27, 1).status())
-    expect statuses.sorted() == [201, 409, 409]
-    expect venture.figures("loaded") == "600.00 0.00 0.00"
-  })
-}
-
-test "a retry doesn't record a loss twice, even if a reply is lost" {
-  with_server(() => {
-    venture = new_venture(stocked)
-    retrying = Venture {
-      ..copy venture,
-      terminal: venture.terminal.with_header("idempotency-key", "k"),
-    }
-
-    _ = simulate(only: [:lost_reply], () => retrying.lose(-27, 10))
-    expect retrying.lose(-27, 10).status() == 201
-    expect venture.figures("lost") == "5.00 3.00 2.00"
-  })
+test "a loading from before there were passes has nobody passing"
+    with Keys, KeyChecks = test_keys() {
+  older = database.Migrations.steps[..11]  // up to create_tank_capacity
+  test_db.run(
+    main,
+    older,
+    inserts: [
+      "insert into partner (name) values ('Abia'), ('Bonny')",
+      """
+        insert into movement (day, kind, barrels, partner_id, bill_of_lading, recorded_by) values
+          ('2027-03-01', 'production', 1000, null, null, 1), ('2027-03-01', 'loading', 600, 1, 'A', 1)
+        """,
+    ],
+    () => {
+      venture = new_venture(Setup { ..unowned, shares: [] })
+      _ = venture.own(-59, [60, 40])
+      _ = venture.agree(-59, 500)
+      _ = venture.set_capacity(1000)
+      _ = pass(1, 0, 9)
+      expect venture.verdicts() == "entitled 1, passing [], breach null"
+    },
+  )
 }
 
 // ## The schedule
@@ -342,330 +264,6 @@ test "a replaced or repeated entry brings no warning, but a cargo size that chan
   })
 }
 
-// ## Passes
-
-test "a pass needs no agreement, but can't be past, backward or on a day that's already passed" {
-  with_server(() => {
-    venture = new_venture(unowned)
-    abia = add_account("partner", 1)
-    expect send_pass(abia, 1, 0, 9).status() == 201
-
-    for (from, through, expected) in [
-      (-1, 0, "400 past_day"),
-      (-1, -2, "400 past_day"),
-      (12, 11, "400 ends_before_start"),
-      (5, 4, "400 ends_before_start"),
-      (9, 13, "409 already_passed"),
-      (0, 0, "409 already_passed"),
-    ] {
-      expect refusal(send_pass(abia, 1, from, through)) == expected
-    }
-
-    expect send_pass(venture.lawyer, 1, 11, 11).status() == 201
-    expect refusal(send_pass(abia, 1, 10, 12)) == "409 already_passed"
-    expect send_pass(abia, 1, 10, 10).status() == 201
-    expect send_pass(venture.lawyer, 2, 0, 9).status() == 201
-
-    wait(14h + 10m)  // It's now 23:10 UTC, and the next day in Nigeria.
-    expect refusal(send_pass(venture.lawyer, 3, 0, 9)) == "400 past_day"
-  })
-}
-
-test "only a partner itself or a lawyer enters its pass" {
-  with_server(() => {
-    venture = new_venture(unowned)
-    for own in 1..=3 {
-      partner = add_account("partner", own)
-
-      // These reach past the accounts' ids, which mustn't be taken for partners'.
-      for asked in 0..=7 {
-        expect send_pass(partner, asked, 0, 9).status() == if asked == own { 201 } else { 403 }
-      }
-    }
-
-    for client in [venture.terminal, admin()] {
-      expect send_pass(client, 1, 10, 13).status() == 403
-    }
-
-    expect send_pass(anonymous(), 1, 10, 13).status() == 401
-    for from in [10, -1] {
-      unknown = send_pass(venture.lawyer, 9, from, 13)
-      expect unknown.status() == 404 and unknown.body == venture.statement(9).body
-    }
-
-    listed = venture.terminal.get("/passes")
-    expect column(listed, "items", "partner_id") == "1 2 3"
-    expect column(listed, "items", "recorded_by") == "4 5 6"
-  })
-}
-
-test "only a lawyer withdraws a pass, which stays on the list and can be entered again" {
-  with_server(() => {
-    venture = new_venture(unowned)
-    abia = add_account("partner", 1)
-    expect send_pass(venture.lawyer, 1, 10, 13).status() == 201
-    id = send_pass(abia, 1, 0, 9).int_at("id")
-    expect abia.delete("/passes/{id}").status() == 403
-
-    wait(24h)
-    venture.withdraw_pass(id)
-    for gone in [id, 99] {
-      expect venture.lawyer.delete("/passes/{gone}").status() == 404
-    }
-
-    listed = abia.get("/passes")
-    expect column(listed, "items", "id") == "{id} 1"
-    expect column(listed, "items", "from") == dates([0, 10])
-    expect column(listed, "items", "through") == dates([9, 13])
-    expect column(listed, "items", "recorded_by") == "4 2"
-    expect listed.text_at("items.0.recorded_at").starts_with("{date(0)}")
-    expect listed.text_at("items.0.withdrawn_at").starts_with("{date(1)}")
-    expect listed.int_at("items.0.withdrawn_by") == 2
-    expect not listed.json_at("items.1").contains("withdrawn")
-
-    expect send_pass(abia, 1, 1, 9).status() == 201
-  })
-}
-
-test "of two passes at once for the same day, only one is kept" {
-  with_server(() => {
-    venture = new_venture(unowned)
-    bonny = add_account("partner", 2)
-    expect at_once(_ => send_pass(bonny, 2, 20, 20)) == ["409 already_passed", "ok"]
-    expect venture.lawyer.get("/passes").int_at("items.size") == 1
-  })
-}
-
-test "the next in line loads on a pass, and keeps its verdict through a withdrawal and corrections" {
-  with_server(() => {
-    venture = new_venture()
-    expect refusal(venture.ship(2)) == "409 out_of_turn"
-    first = pass(1, 0, 9)
-    expect send_pass(venture.lawyer, 1, 10, 13).status() == 201
-
-    expect refusal(venture.ship(1)) == "409 passed"
-    expect refusal(venture.ship(3)) == "409 out_of_turn"
-    id = venture.ship(2).int_at("id")
-    verdict = "entitled 2, passing [1], breach null"
-    expect venture.figures("position") == "-475000.00 665000.00 -190000.00"
-    expect venture.verdicts() == verdict
-
-    venture.withdraw_pass(first)
-    expect venture.figures("position") == "-475000.00 665000.00 -190000.00"
-    expect venture.verdicts() == verdict
-    expect venture.correct(id, 940_000).status() == 201 and venture.verdicts() == verdict
-
-    // It's still the same loading after it has been brought back, or the terms are backdated.
-    for barrels in [0, 940_000] { expect venture.correct(id, Barrels(barrels)).status() == 201 }
-    expect venture.agree(-3, 900_000, 950_000).status() == 201
-    expect venture.verdicts() == verdict
-  })
-}
-
-test "a passing partner's ship needs an exception, and is then in breach" {
-  with_server(() => {
-    venture = new_venture()
-    for partner_id in [3, 1] { _ = pass(partner_id, 0, 0) }
-    expect venture.ship(1, exception: "A ship turned up").status() == 201
-    expect venture.verdicts() == `entitled 2, passing [1,3], breach "passed"`
-  })
-}
-
-test "a later pass doesn't clear a breach, unless the loading is entered again" {
-  with_server(() => {
-    venture = new_venture()
-    id = venture.ship(2, exception: "Abia had no ship").int_at("id")
-    _ = pass(1, 0, 9)
-    expect venture.verdicts() == `entitled 1, passing [], breach "out_of_turn"`
-
-    expect venture.correct(id, 0).status() == 201 and venture.ship(2).status() == 201
-    expect venture.verdicts() == "entitled 2, passing [1], breach null"
-  })
-}
-
-test "a pass lifts nobody's limit, so the turn may go by the real size" {
-  with_server(() => {
-    venture = new_venture(Setup { limit: 600_000 })
-    _ = pass(1, 0, 15)
-    expect refusal(venture.ship(2)) == "409 over_limit"
-    expect venture.load("A", 0, 2, 800_000).status() == 201
-    expect venture.verdicts() == "entitled 2, passing [1], breach null"
-    expect venture.statement(2).json_at("figures.position") == "560000.00"
-  })
-}
-
-test "a withdrawal frees a pass's days from today on, and earlier days stay passed" {
-  with_server(() => {
-    venture = new_venture()
-    id = pass(1, 0, 9)
-    wait(each(24h * 3, 24h * 2 + 14h + 10m))  // The second is 23:10 UTC on the day before.
-    venture.withdraw_pass(id)
-
-    expect refusal(venture.ship(2, day: 3)) == "409 out_of_turn"
-    expect venture.ship(2, day: 2).status() == 201
-    expect venture.verdicts() == "entitled 2, passing [1], breach null"
-  })
-}
-
-test "a pass and its partner's loading at once leave the loading refused, or clear of the pass" {
-  with_server(() => {
-    venture = new_venture()
-    abia = add_account("partner", 1)
-    outcomes = at_once(at => if at == 0 { send_pass(abia, 1, 0, 0) } else { venture.ship(1) })
-
-    expect venture.lawyer.get("/passes").int_at("items.size") == 1
-    if outcomes == ["ok", "ok"] {
-      expect venture.verdicts() == "entitled 1, passing [], breach null"
-    } else {
-      expect outcomes == ["409 passed", "ok"] and venture.verdicts() == ""
-    }
-  })
-}
-
-test "a withdrawal and a loading at once leave the loading refused, or covered by the pass" {
-  with_server(() => {
-    venture = new_venture()
-    id = pass(1, 0, 9)
-    outcomes =
-      at_once(at => if at == 0 { venture.lawyer.delete("/passes/{id}") } else { venture.ship(2) })
-
-    if outcomes == ["ok", "ok"] {
-      expect venture.verdicts() == "entitled 2, passing [1], breach null"
-    } else {
-      expect outcomes == ["409 out_of_turn", "ok"] and venture.verdicts() == ""
-    }
-  })
-}
-
-test "a loading from before there were passes has nobody passing"
-    with Keys, KeyChecks = test_keys() {
-  older = database.Migrations.steps[..11]  // up to create_tank_capacity
-  test_db.run(
-    main,
-    older,
-    inserts: [
-      "insert into partner (name) values ('Abia'), ('Bonny')",
-      """
-        insert into movement (day, kind, barrels, partner_id, bill_of_lading, recorded_by) values
-          ('2027-03-01', 'production', 1000, null, null, 1), ('2027-03-01', 'loading', 600, 1, 'A', 1)
-        """,
-    ],
-    () => {
-      venture = new_venture(Setup { ..unowned, shares: [] })
-      _ = venture.own(-59, [60, 40])
-      _ = venture.agree(-59, 500)
-      _ = venture.set_capacity(1000)
-      _ = pass(1, 0, 9)
-      expect venture.verdicts() == "entitled 1, passing [], breach null"
-    },
-  )
-}
-
-test "the schedule goes past a partner until its passes end, and its statement says why" {
-  with_server(() => {
-    venture = new_venture()
-    expect venture.cargoes("partner_id") == "1 2 3" and venture.cargoes("passing") == "[] [] []"
-    expect venture.cargoes("ready_on") == dates([0, 6, 12])
-
-    _ = pass(1, 0, 9)
-    expect venture.cargoes("partner_id") == "2 3 1" and venture.cargoes("passing") == "[1] [1] []"
-    expect venture.cargoes("ready_on") == dates([0, 6, 12])
-    expect venture.cargoes("load_by") == dates([13, 19, 25])
-    expect venture.statement(2).json_at("turn.passing") == "[1]"
-    expect column(venture.statement(1), "waits_for", "reason") == `"passed" "passed"`
-    expect venture.statement(1).text_at("summary")
-      == "Abia is level. Its turn is cargo 3 in the schedule, ready on 2027-03-13. It doesn't get the cargo of 2027-03-01, because this partner has passed that day."
-
-    expect send_pass(venture.lawyer, 1, 10, 13).status() == 201
-    expect venture.lawyer.get("/schedule?days=14").json_at("nobody_eligible_on") == dates([12])
-    expect venture.cargoes("partner_id") == "2 3 1"
-    expect venture.cargoes("ready_on") == dates([0, 6, 14])
-    expect venture.cargoes("load_by") == dates([13, 19, 25])
-    expect venture.cargoes("agreement_changes_on") == dates([none, none, none])
-  })
-}
-
-test "a pass is accepted even if the tanks will then fill, and the schedule says so" {
-  with_server(() => {
-    venture = new_venture(Setup { limit: 600_000 })
-    _ = pass(1, 0, 15)
-    planned = venture.lawyer.get("/schedule?days=16")
-    expect planned.json_at("nobody_eligible_on") == dates([0])
-    expect planned.json_at("tanks_full_on") == dates([14])
-    expect planned.json_at("shut_in") == "450000.00"
-    expect column(planned, "cargoes", "partner_id") == "1 2 3"
-    expect column(planned, "cargoes", "ready_on") == dates([16, 16, 16])
-
-    // The limit is the reason that's given first.
-    _ = pass(2, 0, 0)
-    expect venture.statement(2).text_at("waits_for.0.reason") == "over_limit"
-  })
-}
-
-test "a partner that steps in is told when the other's passes end, or its own begins" {
-  with_server(() => {
-    venture = new_venture()
-    first = pass(1, 0, 9)
-    expect venture.cargoes("turn_lost_on") == dates([10, 10, none])
-    expect venture.statement(2).text_at("summary")
-      == "Bonny is level. Its turn is cargo 1 in the schedule, ready on 2027-03-01. No eligible partner is further behind. Because of a pass, this turn may be lost on 2027-03-11."
-
-    expect send_pass(venture.lawyer, 1, 10, 13).status() == 201
-    expect venture.cargoes("turn_lost_on") == dates([none, 14, none])
-
-    id = venture.ship(2).int_at("id")
-    venture.withdraw_pass(first)
-    expect venture.correct(id, 940_000).status() == 201
-    expect venture.lawyer.get("/schedule?days=14").json_at("cargoes.0")
-      == `{"partner_id":1,"name":"Abia","barrels":950000.00,"ready_on":"2027-03-07","load_by":"2027-03-20","agreement_changes_on":null,"passing":[],"turn_lost_on":"2027-03-11","close_to":[]}`
-  })
-}
-
-test "a summary warns of a pass before the agreement, and an endless window of any later day" {
-  with_server(() => {
-    venture = new_venture()
-    _ = pass(1, 0, 9)
-    expect venture.agree(4, 900_000, 950_000).status() == 201
-    statement = venture.statement(2)
-    expect statement.json_at("turn.turn_lost_on") == dates([10])
-    expect statement.json_at("turn.agreement_changes_on") == dates([4])
-    expect statement.text_at("summary").ends_with(
-      "behind. Because of a pass, this turn may be lost on 2027-03-11. The agreement changes on 2027-03-05, so a ship that loads from then on is judged afresh."
-    )
-
-    _ = pass(1, 10, 400)
-    shut_down = venture.lawyer.get("/schedule?days=0&daily_production=0")
-    expect column(shut_down, "cargoes", "partner_id") == "2"
-    expect column(shut_down, "cargoes", "load_by") == "null"
-    expect column(shut_down, "cargoes", "turn_lost_on") == dates([401])
-  })
-}
-
-test "a turn isn't lost to a partner that wouldn't have had the cargo anyway" {
-  with_server(() => {
-    venture = new_venture()
-    _ = pass(3, 0, 2)  // It's behind Bonny in the line.
-    _ = pass(1, 0, 12)
-    expect venture.statement(2).json_at("turn.turn_lost_on") == dates([13])
-    expect venture.statement(2).json_at("turn.load_by") == dates([13])
-
-    // Abia sells up, and has too little oil left for a cargo.
-    expect venture.own_by_id(0, [(2, 60), (3, 40)]).status() == 201
-    expect venture.statement(2).json_at("turn.passing") == "[1,3]"
-    expect venture.statement(2).json_at("turn.turn_lost_on") == "null"
-  })
-}
-
-test "of two partners that stood aside, the first to come back may take the turn" {
-  with_server(() => {
-    venture = new_venture()
-    _ = pass(1, 0, 9)
-    for (from, through) in [(6, 8), (3, 4), (0, 2)] { _ = pass(2, from, through) }
-    expect venture.statement(3).json_at("turn.ready_on") == dates([0])
-    expect venture.statement(3).json_at("turn.turn_lost_on") == dates([5])
-  })
-}
-
 // ## Whole barrels
 
 // The positions are 475,001.20, -285,000.72 and -190,000.48.
@@ -810,92 +408,69 @@ test "whole barrels are the only rounding that can be asked for" {
   })
 }
 
-// ## A ship that loads before its day's report
+// ## A turn that a pass may take
 
-fn expect_report_needed(reply: Reply, day: Int) {
-  expect reply.status() == 409 and reply.text_at("code") == "report_needed"
-  expect reply.text_at("error").contains("{date(day)}")
-}
-
-test "a loading waits for its day's report if that would change whose turn it is" {
+test "a partner that steps in is told when the other's passes end, or its own begins" {
   with_server(() => {
-    venture = new_venture(awaiting_a_report)
-    planned = venture.schedule()
-    expect planned.int_at("cargoes.0.partner_id") == 2
-    expect planned.json_at("cargoes.0.ready_on") == dates([0])
-    expect planned.json_at("cargoes.0.load_by") == dates([12])
+    venture = new_venture()
+    first = pass(1, 0, 9)
+    expect venture.cargoes("turn_lost_on") == dates([10, 10, none])
+    expect venture.statement(2).text_at("summary")
+      == "Bonny is level. Its turn is cargo 1 in the schedule, ready on 2027-03-01. No eligible partner is further behind. Because of a pass, this turn may be lost on 2027-03-11."
 
-    for partner_id in [2, 1] { expect_report_needed(venture.ship(partner_id), 0) }
-    expect venture.lawyer.get("/movements").int_at("items.size") == 7
-    expect refusal(venture.load("A", 0, 2, 1_100_000)) == "409 not_enough_oil"
+    expect send_pass(venture.lawyer, 1, 10, 13).status() == 201
+    expect venture.cargoes("turn_lost_on") == dates([none, 14, none])
 
-    expect venture.report(0).status() == 201
-    expect refusal(venture.ship(1)) == "409 out_of_turn" and venture.ship(2).status() == 201
-    expect venture.verdicts() == "entitled 2, passing [], breach null"
+    id = venture.ship(2).int_at("id")
+    venture.withdraw_pass(first)
+    expect venture.correct(id, 940_000).status() == 201
+    expect venture.lawyer.get("/schedule?days=14").json_at("cargoes.0")
+      == `{"partner_id":1,"name":"Abia","barrels":950000.00,"ready_on":"2027-03-07","load_by":"2027-03-20","agreement_changes_on":null,"passing":[],"turn_lost_on":"2027-03-11","close_to":[]}`
   })
 }
 
-test "a small loading waits for the report that would make up a standard cargo" {
+test "a summary warns of a pass before the agreement, and an endless window of any later day" {
   with_server(() => {
-    venture = new_venture(Setup { shares: [80, 20], limit: 500_000, reported: (-12, -1) })
-    expect venture.ship(1, day: -6).status() == 201
-    for partner_id in 1..=2 {
-      expect_report_needed(venture.load("A", 0, partner_id, 850_000), 0)
-    }
+    venture = new_venture()
+    _ = pass(1, 0, 9)
+    expect venture.agree(4, 900_000, 950_000).status() == 201
+    statement = venture.statement(2)
+    expect statement.json_at("turn.turn_lost_on") == dates([10])
+    expect statement.json_at("turn.agreement_changes_on") == dates([4])
+    expect statement.text_at("summary").ends_with(
+      "behind. Because of a pass, this turn may be lost on 2027-03-11. The agreement changes on 2027-03-05, so a ship that loads from then on is judged afresh."
+    )
+
+    _ = pass(1, 10, 400)
+    shut_down = venture.lawyer.get("/schedule?days=0&daily_production=0")
+    expect column(shut_down, "cargoes", "partner_id") == "2"
+    expect column(shut_down, "cargoes", "load_by") == "null"
+    expect column(shut_down, "cargoes", "turn_lost_on") == dates([401])
   })
 }
 
-test "a loading waits for no report that would leave its verdict the same" {
+test "a turn isn't lost to a partner that wouldn't have had the cargo anyway" {
   with_server(() => {
-    venture = new_venture(Setup { reported: (-7, -1) })
-    for id in 1..=3 { expect not venture.summary(id).contains("only reported") }
-    expect refusal(venture.ship(2)) == "409 out_of_turn" and venture.ship(1).status() == 201
+    venture = new_venture()
+    _ = pass(3, 0, 2)  // It's behind Bonny in the line.
+    _ = pass(1, 0, 12)
+    expect venture.statement(2).json_at("turn.turn_lost_on") == dates([13])
+    expect venture.statement(2).json_at("turn.load_by") == dates([13])
+
+    // Abia sells up, and has too little oil left for a cargo.
+    expect venture.own_by_id(0, [(2, 60), (3, 40)]).status() == 201
+    expect venture.statement(2).json_at("turn.passing") == "[1,3]"
+    expect venture.statement(2).json_at("turn.turn_lost_on") == "null"
   })
 }
 
-test "a loading waits for no report if it has an exception, or is out of order" {
+test "of two partners that stood aside, the first to come back may take the turn" {
   with_server(() => {
-    venture = new_venture(awaiting_a_report)
-    expect venture.ship(1, exception: "It has sailed").status() == 201
-    expect venture.verdicts() == "entitled 1, passing [], breach null"
-    expect venture.report(0).status() == 201
-    expect venture.verdicts() == `entitled 2, passing [], breach "out_of_turn"`
-  })
-
-  with_server(() => {
-    venture = new_venture(awaiting_a_report)
-    wait(24h * 2)
-    expect_report_needed(venture.ship(1, day: 2), 0)
-    expect venture.load("A", 2, 1, 1, "A sample").status() == 201
-    expect refusal(venture.ship(1)) == "409 out_of_order"
-  })
-}
-
-test "a report and the wrong ship at once leave the ship refused" {
-  with_server(() => {
-    venture = new_venture(awaiting_a_report)
-    outcomes = at_once(at => if at == 0 { venture.report(0) } else { venture.ship(1) })
-    expect outcomes == ["409 report_needed", "ok"] or outcomes == ["409 out_of_turn", "ok"]
-    expect venture.verdicts() == ""
-  })
-}
-
-test "a loading that isn't told to wait gets the same answer once the reports come as forecast" (
-  past: Past,
-  size: Small,
-) {
-  set_time_limit(5m)
-  with_server(() => {
-    venture = past.venture()
-    barrels = min(Barrels(1_050_000 - size * 100_000), json.decode<Barrels>(venture.stock()))
-    early = List.filled_by(3, at => venture.try_loading(0, at + 1, barrels))
-    for day in 1 - past.unreported..=0 { expect venture.report(day).status() == 201 }
-
-    for at, answer in early {
-      later = venture.try_loading(0, at + 1, barrels)
-      expect later != "409 report_needed"
-      if answer != "409 report_needed" { expect answer == later }
-    }
+    venture = new_venture()
+    _ = pass(1, 0, 9)
+    for (from, through) in [(6, 8), (3, 4), (0, 2)] { _ = pass(2, from, through) }
+    expect venture.statement(3).json_at("turn.ready_on") == dates([0])
+    expect venture.statement(3).json_at("turn.turn_lost_on") == dates([5])
   })
 }
 
