@@ -7,7 +7,9 @@ import ../units { Barrels }
 import ./clients { at_once, column, dates, refusal }
 import ./drawn { Past, Small }
 import ./exact_model { date }
-import ./ventures { Setup, Venture, awaiting_a_report, new_venture, owned, stocked, unowned }
+import ./ventures {
+  Setup, Venture, awaiting_a_report, insert_old_report, new_venture, owned, stocked, unowned,
+}
 
 with scenarios
 
@@ -168,6 +170,17 @@ test "a loading waits for no report if it has an exception, or is out of order" 
     expect_report_needed(venture.ship(1, day: 2), 0)
     expect venture.load("A", 2, 1, 1, "A sample").status() == 201
     expect refusal(venture.ship(1)) == "409 out_of_order"
+  })
+}
+
+test "a loading doesn't wait for an older database's skipped day, which can change its verdict" {
+  with_server(() => {
+    venture = new_venture(Setup { ..awaiting_a_report, reported: (-7, -2) })
+    insert_old_report(0)
+    expect refusal(venture.ship(2)) == "409 out_of_turn" and venture.ship(1).status() == 201
+
+    expect venture.report(-1).status() == 201
+    expect venture.verdicts() == `entitled 2, passing [], breach "out_of_turn"`
   })
 }
 

@@ -173,6 +173,21 @@ test "a withdrawal frees a pass's days from today on, and earlier days stay pass
   })
 }
 
+test "a ship that waits for its day's report is judged by the passes when it's recorded" {
+  with_server(() => {
+    venture = new_venture(Setup { reported: (-6, -1) })
+    id = pass(1, 0, 9)
+    expect refusal(venture.ship(2)) == "409 not_enough_oil"
+    expect refusal(venture.ship(2, exception: "It has sailed")) == "409 not_enough_oil"
+
+    venture.withdraw_pass(id)
+    expect venture.report(0).status() == 201
+    expect refusal(venture.ship(2)) == "409 out_of_turn"
+    expect venture.ship(2, exception: "It has sailed").status() == 201
+    expect venture.verdicts() == `entitled 1, passing [], breach "out_of_turn"`
+  })
+}
+
 test "a pass and its partner's loading at once leave the loading refused, or clear of the pass" {
   with_server(() => {
     venture = new_venture()

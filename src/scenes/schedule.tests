@@ -1,5 +1,5 @@
 // The schedule's cargoes and their windows, and when the tanks fill.
-import server/scenarios { wait }
+import server/scenarios { move_clock, wait }
 import ../main { with_server }
 import ./clients { column, dates, day_at, refusal }
 import ./ventures { Setup, new_venture, owned, running, unowned }
@@ -38,6 +38,35 @@ test "the schedule can be asked about another rate of production" {
   })
 }
 
+test "after a shutdown, load_by is weeks later than it is at the real rate" {
+  with_server(() => {
+    venture = new_venture(Setup { reported: (-20, -8) })
+    for day in -7..=-1 { expect venture.report(day, 0).status() == 201 }
+    expect venture.report(0).status() == 201
+
+    planned = venture.lawyer.get("/schedule?days=0")
+    expect planned.json_at("daily_production") == "21428.57"
+    expect planned.int_at("cargoes.0.partner_id") == 1
+    expect planned.json_at("cargoes.0.load_by") == dates([42])
+    expect venture.statement(1).json_at("turn.load_by") == dates([42])
+
+    restarted = venture.lawyer.get("/schedule?days=0&daily_production=150000")
+    expect restarted.json_at("cargoes.0.load_by") == dates([6])
+  })
+}
+
+test "another rate of production also applies to the days since the last report" {
+  with_server(() => {
+    lawyer = new_venture(Setup { reported: (-26, -20) }).lawyer
+    planned = lawyer.get("/schedule?days=0")
+    expect planned.json_at("tanks_full_on") == dates([-6])
+    expect planned.json_at("shut_in") == "1050000.00"
+
+    shut_down = lawyer.get("/schedule?days=0&daily_production=0")
+    expect shut_down.json_at("tanks_full_on") == "null" and shut_down.json_at("shut_in") == "0.00"
+  })
+}
+
 test "the schedule says what's missing before it can be made" {
   with_server(() => {
     venture = new_venture(unowned)
@@ -63,6 +92,26 @@ test "the terminal can load each cargo as it was scheduled" {
       id = planned.int_at("cargoes.{at}.partner_id")
       expect venture.load("B{at}", min(day, 10), id).status() == 201
     }
+  })
+}
+
+test "ships have to load in order, even where their windows overlap" {
+  with_server(() => {
+    venture = new_venture()
+    planned = venture.schedule()
+    expect column(planned, "cargoes", "partner_id") == "1 2"
+    expect column(planned, "cargoes", "ready_on") == dates([0, 6])
+    expect column(planned, "cargoes", "load_by") == dates([13, 19])
+
+    move_clock(24h * 6)
+    for day in 1..=6 { expect venture.report(day).status() == 201 }
+    early = venture.ship(2, day: 6)
+    expect refusal(early) == "409 out_of_turn"
+    expect early.text_at("error") == "It's the turn of partner 1."
+
+    for id in 1..=2 { expect venture.ship(id, day: 6).status() == 201 }
+    expect venture.verdicts()
+      == "entitled 1, passing [], breach null; entitled 2, passing [], breach null"
   })
 }
 

@@ -1,7 +1,8 @@
 // What a statement says of a partner's turn, its settlement and past cargoes.
 import server/scenarios
 import ../main { with_server }
-import ./clients { column }
+import ./clients { column, dates }
+import ./exact_model { date }
 import ./ventures { Setup, after_a_cargo, new_venture, running }
 
 with scenarios
@@ -31,6 +32,36 @@ test "a statement explains a tie, the limit and having left" {
     left = venture.statement(3)
     expect left.json_at("turn") == "null" and left.text_at("waits_for.0.reason") == "no_share"
     expect left.text_at("summary").starts_with("Calabar is level. It has no turn in the forecast")
+  })
+}
+
+test "a summary words each of those reasons" {
+  with_server(() => {
+    venture = new_venture()
+    expect venture.summary(2).ends_with(
+      "because a tie goes to whoever has produced more, and then to the first registered."
+    )
+
+    expect venture.agree(0, 700_000, 950_000).status() == 201
+    expect venture.statement(3).int_at("turn.place") == 3
+    expect venture.statement(3).json_at("turn.ready_on") == dates([12])
+    expect venture.summary(3)
+      .ends_with("because taking it would put this partner further ahead than the limit.")
+
+    expect venture.own(0, [50, 50, 0]).status() == 201
+    expect venture.statement(3).json_at("turn") == "null"
+    expect venture.summary(3)
+      .ends_with("because this partner has no share, and too little oil left for a cargo.")
+  })
+}
+
+test "with no reports, a statement has no turn and no cargo to wait for" {
+  with_server(() => {
+    statement = new_venture(Setup { reported: none }).statement(1)
+    expect statement.json_at("turn") == "null" and statement.json_at("waits_for") == "[]"
+    expect statement.text_at("summary").ends_with(
+      "It has no turn in the forecast, which runs to {date(1096)}. The tanks won't hold a whole cargo by then."
+    )
   })
 }
 

@@ -102,6 +102,21 @@ test "nobody pays for a rounded barrel that nobody is paid for" {
   })
 }
 
+test "equal positions can be rounded a barrel apart, and an exact one is settled to the even cent" {
+  with_server(() => {
+    venture = new_venture(Setup { shares: [50, 25, 25], loading: (0, 950_002) })
+    expect venture.figures("position") == "475001.00 -237500.50 -237500.50"
+    expect venture.rounded_statement(1).json_at("settlement.would_pay") == "38000080.00"
+    expect venture.rounded_statement(2).json_at("settlement.would_receive") == "19000000.00"
+    expect venture.rounded_statement(3).json_at("settlement.would_receive") == "19000080.00"
+
+    for (price, expected) in [("0.01", "2375.00"), ("0.03", "7125.02")] {
+      exact = venture.lawyer.get("/partners/2/statement?price={price}")
+      expect exact.json_at("settlement.would_receive") == expected
+    }
+  })
+}
+
 test "partners whose positions round to zero are level, but keep their turns" {
   with_server(() => {
     venture = new_venture(Setup { shares: [60, 40] })
