@@ -190,4 +190,4 @@ That leaves reading and writing the database, storing who was passing with a loa
 - test/long_history.py runs the built server on 50 years of records for 20 partners, where a request takes about 0.2 s. A schedule of 1,000 cargoes takes 0.3 s, or 0.4 s with 5,000 passes, or 1.3 s with a new price entered for every day until 2199.
 
 ## The code
-The rules use no database: src/ledger.stet, agreement.stet, passing.stet, turn.stet, books.stet, reported.stet, schedule.stet, window.stet and rounding.stet. books_rules.stet and schedule_rules.stet define the terms that the claims use, and src/proofs/ has lemmas. src/records.stet reads the history for them, access.stet says who may do what, and database.stet has the tables. Most of the other files are routes.
+The rules use no database: src/ledger.stet, agreement.stet, passes.stet, turn.stet, books.stet, reported.stet, schedule.stet, window.stet and rounding.stet. books_rules.stet and schedule_rules.stet define the terms that the claims use, and src/proofs/ has lemmas. src/records.stet reads the history for them, access.stet says who may do what, and database.stet has the tables. Most of the other files are routes.

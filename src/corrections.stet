@@ -10,7 +10,7 @@ import ./access { Lawyer, Terminal }
 import ./movements { check_bill_is_free }
 import ./records
 import ./units { Volume }
-import ./wire { Added, Paging, Reason }
+import ./wire { Added, Paging, Explanation }
 
 pub fn add_routes(edit router: http.Router<Text>) {
   router.read("GET /corrections", list_corrections)
@@ -33,7 +33,7 @@ fn list_corrections(_: SignedIn<Text>, paging: Paging) -> Page<Correction> {
   db.page<Correction>(access.corrections(), "id", paging.page())
 }
 
-data NewCorrection is Json { barrels: Volume, reason: Reason }
+data NewCorrection is Json { barrels: Volume, reason: Explanation }
 data Recorded is Row { barrels: Volume, bill_of_lading: Text? }
 
 // The reason stands in for an exception, so a correction isn't refused for a breach that it

@@ -16,11 +16,12 @@ import ./database
 import ./movements
 import ./ownership
 import ./partners
-import ./passes
+import ./pass_routes
+import ./positions
 import ./records
-import ./reports
 import ./rounding
 import ./schedule
+import ./schedule_routes
 import ./statement
 import ./tanks
 import ./terms
@@ -43,22 +44,23 @@ claim never uses access.terms_for except [corrections.withdraw_terms, terms.add_
 claim never uses schedule.plan except [records.Records.schedule]
 
 // Only a reply's figures are rounded, so the books, the turn and the schedule use exact positions.
-claim never uses rounding.to_whole_barrels except [reports.figures_of]
-claim never uses reports.figures_of except [reports.show_positions, statement.show_statement]
+claim never uses rounding.to_whole_barrels except [positions.figures_of]
+claim never uses positions.figures_of except [positions.show_positions, statement.show_statement]
 
 fn add_routes(edit router: http.Router<Text>) {
   accounts.add_routes(edit router)
   partners.add_routes(edit router)
   ownership.add_routes(edit router)
   terms.add_routes(edit router)
-  passes.add_routes(edit router)
+  pass_routes.add_routes(edit router)
   tanks.add_routes(edit router)
 
   // These work through the whole history, which takes about 0.2 s for 50 years and 20 partners.
   router.with(http.Options { cpu: 5s }, group => {
     movements.add_routes(edit group)
     corrections.add_routes(edit group)
-    reports.add_routes(edit group)
+    positions.add_routes(edit group)
+    schedule_routes.add_routes(edit group)
     statement.add_routes(edit group)
   })
 

@@ -14,7 +14,7 @@ import ./records { MovementKind, Records }
 import ./reported
 import ./schedule
 import ./units { CargoSize, Day, Volume }
-import ./wire { Added, Name, Paging, Reason }
+import ./wire { Added, Name, Paging, Explanation }
 
 pub fn add_routes(edit router: http.Router<Text>) {
   router.read("GET /movements", list_movements)
@@ -90,7 +90,7 @@ data NewLoading is Json {
   partner_id: Int,
   barrels: CargoSize,
   bill_of_lading: Name,
-  exception: Reason? = none,
+  exception: Explanation? = none,
 }
 
 // A ship that was loaded against the rules has still taken the oil, so an exception lets it be

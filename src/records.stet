@@ -9,7 +9,7 @@ import ./agreement { Agreement, Dated, Terms }
 import ./books { Cargo, Movement, Problem }
 import ./ledger { Ledger, Seat }
 import ./partners { Partner }
-import ./passing { Pass, Passes }
+import ./passes { Pass, Passes }
 import ./reported
 import ./schedule { Outlook, Schedule }
 import ./units { Share, Volume }

@@ -5,7 +5,7 @@ import time { Date }
 import ./agreement { Agreement, Terms }
 import ./books { Movement, Problem }
 import ./ledger { Ledger, Seat, has_only_produced, is_loaded, is_produced }
-import ./passing { Passes }
+import ./passes { Passes }
 import ./reported
 import ./turn { Standing, are_standings, is_next }
 import ./units { Allowance, Barrels, CargoSize, Share, Volume }

@@ -10,9 +10,9 @@ import ./access { StatementReader }
 import ./agreement { Terms }
 import ./books { Cargo }
 import ./ledger { Seat }
+import ./positions { Figures, Unit }
 import ./records { Records }
 import ./reported
-import ./reports { Figures, Unit }
 import ./schedule { Offer, Schedule }
 import ./tanks
 import ./turn { Breach }
@@ -58,8 +58,8 @@ fn show_statement(
       and reported.is_last_day(history.movements, result.reported_through)
   }
 
-  query = wire.read_whole(request, sent)
-  unit = reports.unit_of(query.round)
+  query = wire.read_strict_query(request, sent)
+  unit = positions.unit_of(query.round)
   history = records.load(edit tx)
   seat = error.found(history.partners.find_where(partner => partner.id == reader.partner_id))
   today = units.today()
@@ -69,7 +69,7 @@ fn show_statement(
   planned = history.schedule(ledger, passes, outlook, today, schedule.max_days)
   terms = history.agreement.terms_on(today) else panic("there's no schedule without terms")
 
-  figures = reports.figures_of(history, ledger, today, unit)[seat]
+  figures = positions.figures_of(history, ledger, today, unit)[seat]
   own_offer = planned.offers.find_where(offer => offer.lifter == seat)
   earlier = planned.offers[..own_offer else planned.offers.size]
   waits_for = earlier.map(offer => wait_for(history, offer, seat))
@@ -155,7 +155,7 @@ fn turn_at(planned: Schedule, history: Records, at: Size, seat: Seat, lost: Lost
 }
 
 // Why a cargo doesn't go to the statement's partner.
-table Reason     | words: Str {
+table WaitReason | words: Str {
   further_behind | "another partner is further behind"
   tie            | "a tie goes to whoever has produced more, and then to the first registered"
   over_limit     | "taking it would put this partner further ahead than the limit"
@@ -170,7 +170,7 @@ data Wait {
   their_position: Barrels?,
   position: Barrels,
   position_if_taken: Barrels,
-  reason: Reason,
+  reason: WaitReason,
 }
 
 Wait is Json { writes_null = true }
@@ -178,7 +178,7 @@ Wait is Json { writes_null = true }
 fn wait_for(history: Records, offer: Offer, seat: Seat) -> Wait {
   own = offer.standings[seat]
   their_position = offer.lifter.map(lifter => offer.standings[lifter].position)
-  reason: Reason = match own.bar {
+  reason: WaitReason = match own.bar {
     some(:over_limit) => :over_limit
     some(:no_share) => :no_share
     some(:passed) => :passed

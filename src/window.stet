@@ -2,7 +2,7 @@
 import time { Date }
 import ./agreement { Agreement, Terms }
 import ./ledger { Ledger, Seat, is_produced }
-import ./passing { Passes }
+import ./passes { Passes }
 import ./records { Records }
 import ./schedule { Offer, Outlook, Schedule }
 import ./turn { is_next }

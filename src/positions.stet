@@ -1,4 +1,4 @@
-// What the service derives from the records. Nothing here is stored.
+// The route that shows who is ahead or behind. A statement has the same figures.
 import error
 import json { Json }
 import time { Date }
@@ -9,18 +9,10 @@ import ./ledger { Ledger }
 import ./records { Records }
 import ./reported
 import ./rounding
-import ./schedule
-import ./tanks
-import ./units { Barrels, Day, Share, Volume }
-import ./window
+import ./units { Barrels, Day, Share }
 import ./wire
 
-pub fn add_routes(edit router: http.Router<Text>) {
-  router.query("GET /positions", show_positions)
-  router.query("GET /schedule", show_schedule)
-}
-
-// ## Positions
+pub fn add_routes(edit router: http.Router<Text>) { router.query("GET /positions", show_positions) }
 
 data Positions { on: Date, reported_through: Date?, stock: Barrels, partners: List<Figures> }
 Positions is Json { writes_null = true }
@@ -63,7 +55,7 @@ fn show_positions(
       and reported.is_last_day(history.movements, result.reported_through)
   }
 
-  query = wire.read_whole(request, sent)
+  query = wire.read_strict_query(request, sent)
   unit = unit_of(query.round)
   history = records.load(edit tx)
   day = query.on else units.today()
@@ -112,87 +104,4 @@ pub fn figures_of(history: Records, ledger: Ledger, day: Date, unit: Unit?) -> L
       position: positions[seat],
     }
   })
-}
-
-// ## The schedule
-
-data Forecast {
-  from: Date,
-  through: Date,
-  capacity: Barrels,
-  daily_production: Barrels,
-  reported_through: Date?,
-  cargoes: List<PlannedCargo>,
-  nobody_eligible_on: Date?,
-  tanks_full_on: Date?,
-  shut_in: Barrels,
-}
-
-data PlannedCargo {
-  partner_id: Int,
-  name: Text,
-  barrels: Barrels,
-  ready_on: Date,
-  load_by: Date?,
-  agreement_changes_on: Date?,
-  passing: List<Int>,
-  turn_lost_on: Date?,
-  close_to: List<Int>,
-}
-
-Forecast is Json { writes_null = true }
-PlannedCargo is Json { writes_null = true }
-
-type DaysAhead = Int where 0 <= it <= schedule.max_days
-data ScheduleQuery is http.Query { days: DaysAhead = 90, daily_production: Volume? = none }
-
-fn show_schedule(
-  _: SignedIn<Text>,
-  edit tx: Tx,
-  request: http.Request,
-  sent: http.Later<ScheduleQuery>,
-) -> Forecast {
-  // No cargo's window spans a change in the agreement without saying so.
-  claim if succeeds {
-    last records.load returned history and every cargo in result.cargoes {
-      history.agreement.is_first_change(cargo.ready_on, cargo.load_by, cargo.agreement_changes_on)
-    }
-  }
-
-  query = wire.read_whole(request, sent)
-  history = records.load(edit tx)
-  today = units.today()
-  var outlook = schedule.outlook_from(history.movements, tanks.capacity(edit tx), today)
-  if query.daily_production is some(barrels) { outlook.daily_production = barrels }
-
-  passes = records.load_passes(edit tx, history.partners)
-  planned = history.schedule(history.ledger_on(today), passes, outlook, today, query.days)
-  lost = window.lost_turns(history, passes, outlook, planned, 0, planned.offers.size)
-  var cargoes = List<PlannedCargo>()
-  for at, offer in planned.offers {
-    partner = history.partners[offer.lifter else continue]
-    cargoes.push(PlannedCargo {
-      partner_id: partner.id,
-      name: partner.name,
-      barrels: offer.barrels,
-      ready_on: offer.ready_on,
-      load_by: offer.load_by,
-      agreement_changes_on: history.agreement.first_change(offer.ready_on, offer.load_by),
-      passing: history.ids_of(offer.passing),
-      turn_lost_on: lost[at]?.on,
-      close_to: history.ids_of(planned.close_to(at)),
-    })
-  }
-
-  Forecast {
-    from: today,
-    through: planned.through,
-    capacity: outlook.capacity,
-    daily_production: outlook.daily_production,
-    reported_through: outlook.reported_through,
-    cargoes,
-    nobody_eligible_on: planned.offers.first_where(offer => offer.lifter is none)?.ready_on,
-    tanks_full_on: planned.tanks_full_on,
-    shut_in: planned.shut_in,
-  }
 }
