@@ -13,12 +13,12 @@ import ./access { Role }
 import ./accounts
 import ./corrections
 import ./database
+import ./forecast
 import ./movements
 import ./ownership
 import ./partners
 import ./pass_routes
 import ./positions
-import ./records
 import ./rounding
 import ./schedule
 import ./schedule_routes
@@ -41,7 +41,7 @@ claim never uses access.shares_for except [ownership.add_change]
 claim never uses access.terms_for except [corrections.withdraw_terms, terms.add_terms]
 
 // A forecast is only made from a history that skips no day.
-claim never uses schedule.plan except [records.Records.schedule]
+claim never uses schedule.plan except [forecast.Forecast.new]
 
 // Only a reply's figures are rounded, so the books, the turn and the schedule use exact positions.
 claim never uses rounding.to_whole_barrels except [positions.figures_of]

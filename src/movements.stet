@@ -11,6 +11,7 @@ import ./access { Terminal }
 import ./books { Cargo }
 import ./partners
 import ./records { MovementKind, Records }
+import ./refusals
 import ./reported
 import ./schedule
 import ./units { CargoSize, Day, Volume }
@@ -173,7 +174,7 @@ fn objection(history: Records, id: Int) -> error.Error? {
 
   if awaited_report(history, latest) is some(day) {
     return error.conflict(
-      "That loading can't be judged until the production of {records.written(day)} is reported.",
+      "That loading can't be judged until the production of {refusals.written(day)} is reported.",
       code: "report_needed",
     )
   }

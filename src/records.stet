@@ -6,12 +6,12 @@ import time { Date }
 import server/db { Tx }
 import ./access
 import ./agreement { Agreement, Dated, Terms }
-import ./books { Cargo, Movement, Problem }
+import ./books { Cargo, Movement }
 import ./ledger { Ledger, Seat }
 import ./partners { Partner }
 import ./passes { Pass, Passes }
+import ./refusals
 import ./reported
-import ./schedule { Outlook, Schedule }
 import ./units { Share, Volume }
 
 pub type Records {
@@ -56,7 +56,7 @@ pub fn check_report(edit tx: Tx, day: Date) {
   _ = history.cargoes()
   if reported.cut_off_from(history.movements, day) is some(others) {
     fail error.conflict(
-      "That would skip a day. The first day reported is {written(others.first)}, and the last is {written(others.last)}.",
+      "That would skip a day. The first day reported is {refusals.written(others.first)}, and the last is {refusals.written(others.last)}.",
       code: "day_skipped",
     )
   }
@@ -70,7 +70,7 @@ pub spec fn was_checked() -> Bool {
 }
 
 pub fn Records.cargoes(self) -> List<Cargo> {
-  books.cargoes(@agreement, @movements) catch problem { fail refusal(problem) }
+  books.cargoes(@agreement, @movements) catch problem { fail refusals.impossible(problem) }
 }
 
 // The records as they would be with some more movements.
@@ -86,55 +86,7 @@ pub fn Records.ids_of(self, seats: [Seat]) -> List<Int> { seats.map(seat => @par
 
 // The ledger at the end of `day`.
 pub fn Records.ledger_on(self, day: Date) -> Ledger {
-  books.ledger_on(@agreement, @movements, day) catch problem { fail refusal(problem) }
-}
-
-// `ledger` is the ledger on `today`.
-pub fn Records.schedule(
-  self,
-  ledger: Ledger,
-  passes: Passes,
-  outlook: Outlook,
-  today: Date,
-  days: Int,
-) -> Schedule {
-  // Every day from the first report to the last has its oil in the ledger.
-  claim if succeeds {
-    every day: Int { not reported.is_skipped(@movements, day) }
-  }
-
-  last_day = today.plus_days(days) else panic("a schedule ends within a few years")
-  planned = schedule.plan(ledger, @agreement, passes, outlook, today, last_day) catch problem {
-    fail refusal(problem)
-  }
-
-  // A new report can't skip a day, but an older database may have. The other refusals come first.
-  if reported.first_skipped(@movements) is some(day) {
-    fail error.conflict(
-      "The production of {written(day)} hasn't been reported.",
-      code: "day_skipped",
-    )
-  }
-
-  planned
-}
-
-fn refusal(problem: Problem) -> error.Error {
-  match problem {
-    :no_owners(day) =>
-      error.conflict("Nobody would own the oil produced on {written(day)}.", code: "no_owners")
-    :no_terms(day) =>
-      error.conflict("No terms would cover a loading on {written(day)}.", code: "no_terms")
-    :not_enough_oil(day) => error.conflict(
-      "More oil would leave the tanks on {written(day)} than they held.",
-      code: "not_enough_oil",
-    )
-  }
-}
-
-// An error's sentence can hold numbers, but not a Date.
-pub fn written(day: Date) -> error.Sentence {
-  "{day.year}-{day.month / 10}{day.month % 10}-{day.day / 10}{day.day % 10}"
+  books.ledger_on(@agreement, @movements, day) catch problem { fail refusals.impossible(problem) }
 }
 
 fn load_partners(edit tx: Tx) -> List<Partner> {

@@ -4,7 +4,8 @@ import time { Date }
 import server/db { Tx }
 import server/http { SignedIn }
 import server/verbs { Verbs }
-import ./records
+import ./forecast { Forecast }
+import ./records { Records }
 import ./schedule
 import ./tanks
 import ./units { Barrels, Volume }
@@ -13,7 +14,7 @@ import ./wire
 
 pub fn add_routes(edit router: http.Router<Text>) { router.query("GET /schedule", show_schedule) }
 
-data Forecast {
+data ShownSchedule {
   from: Date,
   through: Date,
   capacity: Barrels,
@@ -37,7 +38,7 @@ data PlannedCargo {
   close_to: List<Int>,
 }
 
-Forecast is Json { writes_null = true }
+ShownSchedule is Json { writes_null = true }
 PlannedCargo is Json { writes_null = true }
 
 type DaysAhead = Int where 0 <= it <= schedule.max_days
@@ -48,7 +49,7 @@ fn show_schedule(
   edit tx: Tx,
   request: http.Request,
   sent: http.Later<ScheduleQuery>,
-) -> Forecast {
+) -> ShownSchedule {
   // No cargo's window spans a change in the agreement without saying so.
   claim if succeeds {
     last records.load returned history and every cargo in result.cargoes {
@@ -58,13 +59,9 @@ fn show_schedule(
 
   query = wire.read_strict_query(request, sent)
   history = records.load(edit tx)
-  today = units.today()
-  var outlook = schedule.outlook_from(history.movements, tanks.capacity(edit tx), today)
-  if query.daily_production is some(barrels) { outlook.daily_production = barrels }
-
-  passes = records.load_passes(edit tx, history.partners)
-  planned = history.schedule(history.ledger_on(today), passes, outlook, today, query.days)
-  lost = window.lost_turns(history, passes, outlook, planned, 0, planned.offers.size)
+  forecast = load_forecast(edit tx, history, query.days, query.daily_production)
+  Forecast { today, outlook, planned, .. } = forecast
+  lost = window.lost_turns(history, forecast, 0, planned.offers.size)
   var cargoes = List<PlannedCargo>()
   for at, offer in planned.offers {
     partner = history.partners[offer.lifter else continue]
@@ -81,7 +78,7 @@ fn show_schedule(
     })
   }
 
-  Forecast {
+  ShownSchedule {
     from: today,
     through: planned.through,
     capacity: outlook.capacity,
@@ -92,4 +89,17 @@ fn show_schedule(
     tanks_full_on: planned.tanks_full_on,
     shut_in: planned.shut_in,
   }
+}
+
+// Returns the forecast for the next `days`, at the latest reports' rate unless another is given.
+pub fn load_forecast(
+  edit tx: Tx,
+  history: Records,
+  days: Int,
+  daily_production: Volume? = none,
+) -> Forecast {
+  today = units.today()
+  var outlook = schedule.outlook_from(history.movements, tanks.capacity(edit tx), today)
+  if daily_production is some(barrels) { outlook.daily_production = barrels }
+  Forecast(history, records.load_passes(edit tx, history.partners), outlook, today, days)
 }

@@ -9,12 +9,13 @@ import server/verbs { Verbs }
 import ./access { StatementReader }
 import ./agreement { Terms }
 import ./books { Cargo }
+import ./forecast { Forecast }
 import ./ledger { Seat }
 import ./positions { Figures, Unit }
 import ./records { Records }
 import ./reported
 import ./schedule { Offer, Schedule }
-import ./tanks
+import ./schedule_routes
 import ./turn { Breach }
 import ./units { Barrels, Price, Share, Usd }
 import ./window { LostTurn }
@@ -62,11 +63,8 @@ fn show_statement(
   unit = positions.unit_of(query.round)
   history = records.load(edit tx)
   seat = error.found(history.partners.find_where(partner => partner.id == reader.partner_id))
-  today = units.today()
-  outlook = schedule.outlook_from(history.movements, tanks.capacity(edit tx), today)
-  ledger = history.ledger_on(today)
-  passes = records.load_passes(edit tx, history.partners)
-  planned = history.schedule(ledger, passes, outlook, today, schedule.max_days)
+  forecast = schedule_routes.load_forecast(edit tx, history, schedule.max_days)
+  Forecast { today, ledger, planned, .. } = forecast
   terms = history.agreement.terms_on(today) else panic("there's no schedule without terms")
 
   figures = positions.figures_of(history, ledger, today, unit)[seat]
@@ -74,7 +72,7 @@ fn show_statement(
   earlier = planned.offers[..own_offer else planned.offers.size]
   waits_for = earlier.map(offer => wait_for(history, offer, seat))
   lost = if own_offer is some(at) {
-    window.lost_turns(history, passes, outlook, planned, at, at + 1)[0]
+    window.lost_turns(history, forecast, at, at + 1)[0]
   } else {
     none
   }
