@@ -1,8 +1,8 @@
 // A schedule that begins today, together with what it was made from.
 import time { Date }
+import ./history { History }
 import ./ledger { Ledger }
 import ./passes { Passes }
-import ./records { Records }
 import ./refusals
 import ./reported
 import ./schedule { Outlook, Schedule }
@@ -16,7 +16,7 @@ pub type Forecast {
 }
 
 pub fn Forecast.new(
-  history: Records,
+  history: History,
   take passes: Passes,
   take outlook: Outlook,
   today: Date,

@@ -9,8 +9,9 @@ import server/row
 import server/verbs { Verbs }
 import ./access { Terminal }
 import ./books { Cargo }
+import ./history { History }
 import ./partners
-import ./records { MovementKind, Records }
+import ./records { MovementKind }
 import ./refusals
 import ./reported
 import ./schedule
@@ -142,7 +143,7 @@ pub fn check_bill_is_free(edit tx: Tx, bill: Str) {
 }
 
 // Says why the loading with this id needs an exception. Fails if the history can't be true.
-fn objection(history: Records, id: Int) -> error.Error? {
+fn objection(history: History, id: Int) -> error.Error? {
   claim if succeeds {
     books.cargoes(history.agreement, history.movements) returns listed
       and listed.last() is some(cargo)
@@ -197,7 +198,7 @@ fn objection(history: Records, id: Int) -> error.Error? {
 
 // The first day that's missing since the last report, if the latest cargo would be judged otherwise
 // once the days through its own were reported as forecast.
-fn awaited_report(history: Records, latest: Cargo) -> Date? {
+fn awaited_report(history: History, latest: Cargo) -> Date? {
   rate = schedule.forecast_rate(history.movements)
   missing = reported.still_to_come(history.movements, latest.day, rate)
   first = try missing.first()

@@ -1,20 +1,18 @@
 // The companies in the venture. Lawyers register them, and none is ever removed.
 import error
 import json { Json }
-import sql { Row }
 import server/db { Page, Tx }
 import server/http { Created, SignedIn }
 import server/row
 import server/verbs { Verbs }
 import ./access { Lawyer }
+import ./history { Partner }
 import ./wire { Added, Name, Paging }
 
 pub fn add_routes(edit router: http.Router<Text>) {
   router.read("GET /partners", list_partners)
   router.change("POST /partners", add_partner)
 }
-
-pub data Partner is Json, Row { id: Int, name: Text }
 
 fn list_partners(_: SignedIn<Text>, paging: Paging) -> Page<Partner> {
   db.page<Partner>(access.partners(), "id", paging.page())

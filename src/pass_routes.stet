@@ -8,7 +8,7 @@ import server/db { Page, Tx }
 import server/http { Created, SignedIn }
 import server/verbs { Verbs }
 import ./access { Lawyer, Passer }
-import ./partners { Partner }
+import ./history { Partner }
 import ./units { Day }
 import ./wire { Added, Paging }
 

@@ -5,8 +5,9 @@ import time { Date }
 import server/db { Tx }
 import server/http { SignedIn }
 import server/verbs { Verbs }
+import ./history { History }
 import ./ledger { Ledger }
-import ./records { Records }
+import ./records
 import ./reported
 import ./rounding
 import ./units { Barrels, Day, Share }
@@ -69,7 +70,7 @@ fn show_positions(
 }
 
 // Every partner's figures, since how one position is rounded can depend on the others.
-pub fn figures_of(history: Records, ledger: Ledger, day: Date, unit: Unit?) -> List<Figures> {
+pub fn figures_of(history: History, ledger: Ledger, day: Date, unit: Unit?) -> List<Figures> {
   claim if history.partners.size == ledger.holdings.size {
     result.sum(figures => figures.position) == 0
       and result.sum(figures => figures.in_tanks) == ledger.stock

@@ -6,26 +6,19 @@ import time { Date }
 import server/db { Tx }
 import ./access
 import ./agreement { Agreement, Dated, Terms }
-import ./books { Cargo, Movement }
-import ./ledger { Ledger, Seat }
-import ./partners { Partner }
+import ./books { Movement }
+import ./history { History, Partner }
+import ./ledger { Seat }
 import ./passes { Pass, Passes }
 import ./refusals
 import ./reported
 import ./units { Share, Volume }
 
-pub type Records {
-  pub readonly partners: List<Partner>,
-  pub readonly agreement: Agreement,
-  pub readonly movements: List<Movement>,
-}
-  claim books.is_in_order(@movements) and @agreement.partners == @partners.size
-
 pub type MovementKind = production | loss | loading
 pub MovementKind is Json
 pub MovementKind is Row
 
-pub fn load(edit tx: Tx) -> Records {
+pub fn load(edit tx: Tx) -> History {
   partners = load_partners(edit tx)
   agreement = Agreement {
     partners: partners.size,
@@ -33,8 +26,7 @@ pub fn load(edit tx: Tx) -> Records {
     terms: load_terms(edit tx),
   }
 
-  movements = load_movements(edit tx, partners)
-  Records { partners, agreement, movements }
+  History(partners, agreement, load_movements(edit tx, partners))
 }
 
 // The ids of the partners that are passing on `day`, for a loading to keep.
@@ -67,26 +59,6 @@ pub spec fn was_checked() -> Bool {
   any load returned history {
     books.cargoes(history.agreement, history.movements) returned _
   }
-}
-
-pub fn Records.cargoes(self) -> List<Cargo> {
-  books.cargoes(@agreement, @movements) catch problem { fail refusals.impossible(problem) }
-}
-
-// The records as they would be with some more movements.
-pub fn Records.plus(self, more: [Movement]) -> Records {
-  claim result.agreement == @agreement and is_permutation(result.movements, @movements + more)
-
-  var movements = @movements + more
-  books.sort_movements(edit movements)
-  Records { partners: @partners, agreement: @agreement, movements }
-}
-
-pub fn Records.ids_of(self, seats: [Seat]) -> List<Int> { seats.map(seat => @partners[seat].id) }
-
-// The ledger at the end of `day`.
-pub fn Records.ledger_on(self, day: Date) -> Ledger {
-  books.ledger_on(@agreement, @movements, day) catch problem { fail refusals.impossible(problem) }
 }
 
 fn load_partners(edit tx: Tx) -> List<Partner> {
@@ -125,7 +97,7 @@ fn load_terms(edit tx: Tx) -> List<Dated<Terms>> {
 
 data PassRow is Row { partner_id: Int, pass: Pass }
 
-// Passes are no part of `Records`, so they can't change a position or a recorded loading's verdict.
+// Passes are no part of `History`, so they can't change a position or a recorded loading's verdict.
 pub fn load_passes(edit tx: Tx, partners: [Partner]) -> Passes {
   rows =
     tx.all<PassRow>("select partner_id, first_day, last_day, withdrawn_on from {access.passes()}")
@@ -150,7 +122,7 @@ fn load_movements(edit tx: Tx, partners: [Partner]) -> List<Movement> {
     where barrels > 0 or kind = 'production'
     """)
 
-  var movements = rows.map(row => {
+  rows.map(row => {
     kind: books.Kind = match row.kind {
       :production => :production
       :loss => :loss
@@ -160,7 +132,4 @@ fn load_movements(edit tx: Tx, partners: [Partner]) -> List<Movement> {
     passing = row.passing.map(id => seat_of(partners, id))
     Movement { id: row.id, day: row.day, kind, barrels: row.barrels, passing }
   })
-
-  books.sort_movements(edit movements)
-  movements
 }

@@ -5,7 +5,8 @@ import server/db { Tx }
 import server/http { SignedIn }
 import server/verbs { Verbs }
 import ./forecast { Forecast }
-import ./records { Records }
+import ./history { History }
+import ./records
 import ./schedule
 import ./tanks
 import ./units { Barrels, Volume }
@@ -94,7 +95,7 @@ fn show_schedule(
 // Returns the forecast for the next `days`, at the latest reports' rate unless another is given.
 pub fn load_forecast(
   edit tx: Tx,
-  history: Records,
+  history: History,
   days: Int,
   daily_production: Volume? = none,
 ) -> Forecast {

@@ -10,9 +10,10 @@ import ./access { StatementReader }
 import ./agreement { Terms }
 import ./books { Cargo }
 import ./forecast { Forecast }
+import ./history { History }
 import ./ledger { Seat }
 import ./positions { Figures, Unit }
-import ./records { Records }
+import ./records
 import ./reported
 import ./schedule { Offer, Schedule }
 import ./schedule_routes
@@ -136,7 +137,7 @@ data Turn {
 
 Turn is Json { writes_null = true }
 
-fn turn_at(planned: Schedule, history: Records, at: Size, seat: Seat, lost: LostTurn?) -> Turn {
+fn turn_at(planned: Schedule, history: History, at: Size, seat: Seat, lost: LostTurn?) -> Turn {
   offer = planned.offers[at]
   Turn {
     place: planned.offers[..=at].count(each => each.lifter is not none),
@@ -173,7 +174,7 @@ data Wait {
 
 Wait is Json { writes_null = true }
 
-fn wait_for(history: Records, offer: Offer, seat: Seat) -> Wait {
+fn wait_for(history: History, offer: Offer, seat: Seat) -> Wait {
   own = offer.standings[seat]
   their_position = offer.lifter.map(lifter => offer.standings[lifter].position)
   reason: WaitReason = match own.bar {
@@ -195,7 +196,7 @@ fn wait_for(history: Records, offer: Offer, seat: Seat) -> Wait {
 
 // Each reason that a statement gives is true, of any offer that `schedule.plan` can make.
 pub proof fn reasons_are_true(
-  history: Records,
+  history: History,
   offer: Offer,
   shares: [Share],
   terms: Terms,
@@ -247,7 +248,7 @@ fn summarize(figures: Figures, turn: Turn?, waits_for: [Wait], through: Date) ->
 }
 
 // The sentences that end a summary.
-fn warnings(history: Records, reported_through: Date?, turn: Turn?, lost: LostTurn?) -> List<Text> {
+fn warnings(history: History, reported_through: Date?, turn: Turn?, lost: LostTurn?) -> List<Text> {
   var sentences = List<Text>()
   if lost is some(LostTurn { on, cause }) {
     sentences.push(match cause {
@@ -299,7 +300,7 @@ spec fn show_each(lines: [PastCargo], cargoes: [Cargo], seat: Seat) -> Bool {
   }
 }
 
-fn past_cargoes(history: Records, seat: Seat) -> List<PastCargo> {
+fn past_cargoes(history: History, seat: Seat) -> List<PastCargo> {
   // It hides no breach, and its running total is the one that makes up the partner's position.
   claim if succeeds {
     history.cargoes() returns cargoes and show_each(result, cargoes, seat)

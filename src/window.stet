@@ -2,9 +2,9 @@
 import time { Date }
 import ./agreement { Agreement, Terms }
 import ./forecast { Forecast }
+import ./history { History }
 import ./ledger { Ledger, Seat, is_produced }
 import ./passes { Passes }
-import ./records { Records }
 import ./schedule { Offer }
 import ./turn { is_next }
 import ./units { Share, Volume }
@@ -16,7 +16,7 @@ pub type Cause = pass | forecast
 pub data LostTurn { on: Date, cause: Cause }
 
 // Returns when the turn is lost, if it is, for each of `planned.offers[from..to]`.
-pub fn lost_turns(history: Records, forecast: Forecast, from: Size, to: Size) -> List<LostTurn?> {
+pub fn lost_turns(history: History, forecast: Forecast, from: Size, to: Size) -> List<LostTurn?> {
   Forecast { passes, outlook, planned, .. } = forecast
   if from == to { return [] }
   offers = planned.offers[..to]
