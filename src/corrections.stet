@@ -6,6 +6,7 @@ import server/db { Page, Tx }
 import server/http { Created, SignedIn }
 import server/row
 import server/verbs { Verbs }
+import ./acceptance
 import ./access { Lawyer, Terminal }
 import ./movements { check_bill_is_free }
 import ./records
@@ -66,7 +67,7 @@ fn correct_movement(
     values ({id}, {was.barrels}, {new.barrels}, {new.reason}, {terminal.account_id}) returning id
     """))
 
-  records.check(edit tx)
+  acceptance.check(records.load(edit tx))
   Created(added)
 }
 
@@ -81,7 +82,7 @@ fn withdraw_ownership(lawyer: Lawyer, edit tx: Tx, id: Int) {
     set withdrawn_by = {lawyer.account_id}, withdrawn_at = now()
     where id = {id} and withdrawn_by is null
     """)
-  records.check(edit tx)
+  acceptance.check(records.load(edit tx))
 }
 
 fn withdraw_terms(lawyer: Lawyer, edit tx: Tx, id: Int) {
@@ -94,5 +95,5 @@ fn withdraw_terms(lawyer: Lawyer, edit tx: Tx, id: Int) {
     update {access.terms_for(lawyer)} set withdrawn_by = {lawyer.account_id}, withdrawn_at = now()
     where id = {id} and withdrawn_by is null
     """)
-  records.check(edit tx)
+  acceptance.check(records.load(edit tx))
 }

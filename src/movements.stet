@@ -7,16 +7,13 @@ import server/db { Page, Tx }
 import server/http { Created, SignedIn }
 import server/row
 import server/verbs { Verbs }
+import ./acceptance
 import ./access { Terminal }
-import ./books { Cargo }
-import ./history { History }
 import ./partners
 import ./records { MovementKind }
-import ./refusals
-import ./reported
-import ./schedule
 import ./units { CargoSize, Day, Volume }
 import ./wire { Added, Name, Paging, Explanation }
+import ./reported
 
 pub fn add_routes(edit router: http.Router<Text>) {
   router.read("GET /movements", list_movements)
@@ -67,7 +64,7 @@ fn add_production(terminal: Terminal, edit tx: Tx, new: Measurement) -> Created<
     """)
     else fail error.conflict("That day's production is already recorded.", code: "already_reported")
 
-  records.check_report(edit tx, new.day)
+  acceptance.check_report(records.load(edit tx), new.day)
   Created(added)
 }
 
@@ -83,7 +80,7 @@ fn add_loss(terminal: Terminal, edit tx: Tx, new: Measurement) -> Created<Added>
     values ({new.day}, 'loss', {new.barrels}, {terminal.account_id}) returning id
     """))
 
-  records.check(edit tx)
+  acceptance.check(records.load(edit tx))
   Created(added)
 }
 
@@ -106,7 +103,7 @@ fn add_loading(terminal: Terminal, edit tx: Tx, new: NewLoading) -> Created<Adde
   // Without an exception, a loading is only kept if the history has no objection to it.
   claim if succeeds and new.exception is none {
     last records.load returned history
-      and last objection(judged, id) returned none
+      and last acceptance.objection(judged, id) returned none
       and id == result.value.id
       and identical(judged, history)
   }
@@ -124,8 +121,8 @@ fn add_loading(terminal: Terminal, edit tx: Tx, new: NewLoading) -> Created<Adde
     """))
 
   if new.exception is not none {
-    records.check(edit tx)
-  } else if objection(records.load(edit tx), added.id) is some(refusal) {
+    acceptance.check(records.load(edit tx))
+  } else if acceptance.objection(records.load(edit tx), added.id) is some(refusal) {
     fail refusal
   }
 
@@ -140,69 +137,6 @@ pub fn check_bill_is_free(edit tx: Tx, bill: Str) {
   if wire.is_among(bill, bills) {
     fail error.conflict("That bill of lading is already recorded.", code: "already_reported")
   }
-}
-
-// Says why the loading with this id needs an exception. Fails if the history can't be true.
-fn objection(history: History, id: Int) -> error.Error? {
-  claim if succeeds {
-    books.cargoes(history.agreement, history.movements) returns listed
-      and listed.last() is some(cargo)
-      and (result is none)
-        == (cargo.id == id
-          and cargo.verdict.breach is none
-          and awaited_report(history, cargo) returns none)
-  }
-
-  // A ship that's let through isn't blamed once the missing reports come as forecast.
-  claim if succeeds and result is none {
-    history.cargoes() returns listed and listed.last() is some(cargo) and {
-      rate = schedule.forecast_rate(history.movements)
-      missing = reported.still_to_come(history.movements, cargo.day, rate)
-      missing.is_empty()
-        or (history.plus(missing).cargoes() returns later
-          and later.last() is some(same)
-          and same.verdict.breach is none)
-    }
-  }
-
-  cargoes = history.cargoes()
-  latest = cargoes.last() else panic("a loading has just been added")
-
-  // Otherwise a partner could use one turn twice, by dating a second cargo before the first.
-  if latest.id != id {
-    return error.conflict("A later loading is already recorded.", code: "out_of_order")
-  }
-
-  if awaited_report(history, latest) is some(day) {
-    return error.conflict(
-      "That loading can't be judged until the production of {refusals.written(day)} is reported.",
-      code: "report_needed",
-    )
-  }
-
-  match try latest.verdict.breach {
-    :over_limit =>
-      error.conflict("That would put the partner further ahead than the limit.", code: "over_limit")
-    :no_share =>
-      error.conflict("That partner has no share, and too little oil left.", code: "no_share")
-    :passed => error.conflict("That partner has passed that day.", code: "passed")
-    :out_of_turn => {
-      entitled = latest.verdict.entitled else panic("the lifter was eligible, so somebody was next")
-      error.conflict(
-        "It's the turn of partner {history.partners[entitled].id}.",
-        code: "out_of_turn",
-      )
-    }
-  }
-}
-
-// The first day that's missing since the last report, if the latest cargo would be judged otherwise
-// once the days through its own were reported as forecast.
-fn awaited_report(history: History, latest: Cargo) -> Date? {
-  rate = schedule.forecast_rate(history.movements)
-  missing = reported.still_to_come(history.movements, latest.day, rate)
-  first = try missing.first()
-  if history.plus(missing).cargoes().last()?.verdict == latest.verdict { none } else { first.day }
 }
 
 fn check_not_future(day: Date) {

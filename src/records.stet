@@ -1,5 +1,4 @@
-// Reads the venture's whole history from the database, in the form that the rules work on.
-import error
+// Reads the venture's history and passes from the database.
 import json { Json }
 import sql { Row }
 import time { Date }
@@ -10,8 +9,6 @@ import ./books { Movement }
 import ./history { History, Partner }
 import ./ledger { Seat }
 import ./passes { Pass, Passes }
-import ./refusals
-import ./reported
 import ./units { Share, Volume }
 
 pub type MovementKind = production | loss | loading
@@ -33,25 +30,6 @@ pub fn load(edit tx: Tx) -> History {
 pub fn passing_on(edit tx: Tx, day: Date) -> List<Int> {
   partners = load_partners(edit tx)
   load_passes(edit tx, partners).on(day).map(seat => partners[seat].id)
-}
-
-// Call this after a write. It fails the transaction if the history no longer makes sense.
-pub fn check(edit tx: Tx) {
-  claim if succeeds { was_checked() }
-
-  _ = load(edit tx).cargoes()
-}
-
-// Call this in place of `check`, after adding the production report for `day`.
-pub fn check_report(edit tx: Tx, day: Date) {
-  history = load(edit tx)
-  _ = history.cargoes()
-  if reported.cut_off_from(history.movements, day) is some(others) {
-    fail error.conflict(
-      "That would skip a day. The first day reported is {refusals.written(others.first)}, and the last is {refusals.written(others.last)}.",
-      code: "day_skipped",
-    )
-  }
 }
 
 // Whether the history has been read, and found to make sense.

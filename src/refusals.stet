@@ -2,6 +2,8 @@
 import error
 import time { Date }
 import ./books { Problem }
+import ./reported { Span }
+import ./turn { Breach }
 
 pub fn impossible(problem: Problem) -> error.Error {
   match problem {
@@ -20,7 +22,39 @@ pub fn day_skipped(day: Date) -> error.Error {
   error.conflict("The production of {written(day)} hasn't been reported.", code: "day_skipped")
 }
 
+pub fn would_skip_a_day(others: Span) -> error.Error {
+  error.conflict(
+    "That would skip a day. The first day reported is {written(others.first)}, and the last is {written(others.last)}.",
+    code: "day_skipped",
+  )
+}
+
+pub fn out_of_order() -> error.Error {
+  error.conflict("A later loading is already recorded.", code: "out_of_order")
+}
+
+pub fn report_needed(day: Date) -> error.Error {
+  error.conflict(
+    "That loading can't be judged until the production of {written(day)} is reported.",
+    code: "report_needed",
+  )
+}
+
+pub fn in_breach(breach: Breach, entitled_id: Int?) -> error.Error {
+  match breach {
+    :over_limit =>
+      error.conflict("That would put the partner further ahead than the limit.", code: "over_limit")
+    :no_share =>
+      error.conflict("That partner has no share, and too little oil left.", code: "no_share")
+    :passed => error.conflict("That partner has passed that day.", code: "passed")
+    :out_of_turn => {
+      id = entitled_id else panic("the lifter was eligible, so somebody was next")
+      error.conflict("It's the turn of partner {id}.", code: "out_of_turn")
+    }
+  }
+}
+
 // An error's sentence can hold numbers, but not a Date.
-pub fn written(day: Date) -> error.Sentence {
+fn written(day: Date) -> error.Sentence {
   "{day.year}-{day.month / 10}{day.month % 10}-{day.day / 10}{day.day % 10}"
 }
