@@ -19,7 +19,13 @@ pub spec fn is_last_day(movements: [Movement], found: Date?) -> Bool {
   }
 }
 
-// A report of `barrels` for each day after the last that has one, up to and including `through`.
+// Stands in for a report that hasn't come. It's never stored, so it has an id that no row has. Ids
+// only order a day's movements of one kind, and a day has just one report.
+pub fn estimate(day: Date, barrels: Volume) -> Movement {
+  Movement { id: 0, day, kind: :production, barrels }
+}
+
+// An estimate of `barrels` for each day after the last that has one, up to and including `through`.
 pub fn still_to_come(movements: [Movement], through: Date, barrels: Volume) -> List<Movement> {
   claim if last_day(movements) is some(last) {
     result.size == max(through.day_number() - last.day_number(), 0) and every at, report in result {
@@ -30,7 +36,7 @@ pub fn still_to_come(movements: [Movement], through: Date, barrels: Volume) -> L
   }
 
   first = last_day(movements)?.plus_days(1) else return []
-  first.through(through).map(day => Movement { id: 0, day, kind: :production, barrels })
+  first.through(through).map(day => estimate(day, barrels))
 }
 
 // Whether there are reports before and after the day with this `day_number`, but none for it.

@@ -273,9 +273,7 @@ fn Schedule.fill_tanks(
   stored = min(inflow, max(capacity - ledger.stock, 0))
   ledger.produce(stored, shares)
   @shut_in += inflow - stored
-  if stored > 0 {
-    @estimates.push(Movement { id: 0, day, kind: :production, barrels: stored })
-  }
+  if stored > 0 { @estimates.push(reported.estimate(day, stored)) }
 }
 
 fn Schedule.offer_cargoes(
