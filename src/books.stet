@@ -5,7 +5,7 @@ part books_rules
 import time { Date }
 import ./agreement { Agreement, changes_ownership, earlier_shares_stay }
 import ./ledger { Ledger, Seat, is_loaded, is_lost, is_produced }
-import ./turn { Verdict, is_fair }
+import ./turn { Rules, Verdict, is_fair }
 import ./units { Barrels, Share, Volume }
 
 pub type Kind = production | loss | loading(Seat)
@@ -143,7 +143,7 @@ pub fn cargoes(agreement: Agreement, movements: [Movement]) -> List<Cargo> {
       if barrels > ledger.stock { fail Problem.not_enough_oil(day) }
       shares = agreement.shares_on(day) else fail Problem.no_owners(day)
       terms = agreement.terms_on(day) else fail Problem.no_terms(day)
-      verdict = turn.judge(ledger, shares, passing, terms, lifter, barrels)
+      verdict = turn.judge(ledger, Rules { shares, passing, terms }, lifter, barrels)
       cargo = Cargo { id, day, lifter, barrels, passing, verdict, parts: ledger.parts_of(barrels) }
       prove is_judged(agreement, movements[..at], movement, cargo)
       spec earlier = loaded

@@ -96,7 +96,7 @@ spec fn is_judged(
     and agreement.terms_on(day) is some(terms)
     and barrels <= ledger.stock
     and lifter < shares.size == ledger.holdings.size
-    and is_fair(ledger, shares, passing, terms, lifter, barrels, verdict)
+    and is_fair(ledger, Rules { shares, passing, terms }, lifter, barrels, verdict)
     and parts == ledger.parts_of(barrels)
 }
 

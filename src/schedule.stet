@@ -2,12 +2,12 @@
 part schedule_rules, proofs/schedule
 
 import time { Date }
-import ./agreement { Agreement, Terms }
+import ./agreement { Agreement }
 import ./books { Movement, Problem }
 import ./ledger { Ledger, Seat, has_only_produced, is_loaded, is_produced }
 import ./passes { Passes }
 import ./reported
-import ./turn { Standing, are_standings, is_next }
+import ./turn { Rules, Standing, are_standings, is_next }
 import ./units { Allowance, Barrels, CargoSize, Share, Volume }
 
 // How far ahead a schedule may look. A very small partner can wait years for a cargo.
@@ -172,8 +172,8 @@ pub fn plan(
   }
 
   // A cargo that's waiting for a taker is offered afresh, by each day's own passes.
-  claim before Schedule.offer_cargoes(_, _, _, passing, _, day, _) {
-    passes.are_passing(passing, day)
+  claim before Schedule.offer_cargoes(_, _, rules, day, _) {
+    passes.are_passing(rules.passing, day)
   }
 
   // Each day's oil is divided by that day's shares.
@@ -235,9 +235,10 @@ pub fn plan(
 
     terms = agreement.terms_on(day) else fail Problem.no_terms(day)
     passing = passes.on(day)
-    schedule.offer_cargoes(edit ledger, shares, passing, terms, day, outlook)
+    rules = Rules { shares, passing, terms }
+    schedule.offer_cargoes(edit ledger, rules, day, outlook)
     spec offered = Progress { schedule, ledger }
-    proof offering_keeps_plan(basis, agreement, filled, offered, shares, passing, terms, day)
+    proof offering_keeps_plan(basis, agreement, filled, offered, rules, day)
     if schedule.offers.size >= max_offers {
       schedule.through = day
       break
@@ -279,43 +280,33 @@ fn Schedule.fill_tanks(
 fn Schedule.offer_cargoes(
   edit self,
   edit ledger: Ledger,
-  shares: [Share],
-  passing: [Seat],
-  terms: Terms,
+  rules: Rules,
   day: Date,
   outlook: Outlook,
 ) {
-  require shares.size == ledger.holdings.size
+  require rules.shares.size == ledger.holdings.size
 
   // A whole cargo is only left in the tanks if nobody may take it, or the schedule ends here.
-  claim ledger.stock < terms.cargo_size
+  claim ledger.stock < rules.terms.cargo_size
     or @offers.size >= max_offers
-    or turn.next_lifter(ledger, shares, passing, terms.limit_ahead, terms.cargo_size) is none
+    or turn.next_lifter(ledger, rules, rules.terms.cargo_size) is none
 
   // If nobody may, the schedule says so.
-  claim ledger.stock < terms.cargo_size
+  claim ledger.stock < rules.terms.cargo_size
     or @offers.size >= max_offers
     or (@offers.last() is some(last) and last.lifter is none)
 
   spec was = Progress { schedule: old self, ledger: old ledger }
-  claim has_offered(was, Progress { schedule: self, ledger }, shares, passing, terms, day, outlook)
+  claim has_offered(was, Progress { schedule: self, ledger }, rules, day, outlook)
 
-  barrels = terms.cargo_size
+  barrels = rules.terms.cargo_size
   while ledger.stock >= barrels and @offers.size < max_offers {
-    invariant has_offered(
-      was,
-      Progress { schedule: self, ledger },
-      shares,
-      passing,
-      terms,
-      day,
-      outlook,
-    )
+    invariant has_offered(was, Progress { schedule: self, ledger }, rules, day, outlook)
 
     spec before = ledger
-    standings = turn.standings(ledger, shares, passing, terms.limit_ahead, barrels)
+    standings = turn.standings(ledger, rules, barrels)
     load_by = outlook.load_by(day, ledger.stock)
-    lifter = turn.load_next(edit ledger, shares, passing, terms.limit_ahead, barrels)
+    lifter = turn.load_next(edit ledger, rules, barrels)
 
     // A cargo that nobody can take is listed once, and not on each day that it waits.
     was_stalled = @offers.last() is some(last) and last.lifter is none
@@ -325,7 +316,7 @@ fn Schedule.offer_cargoes(
         load_by,
         barrels,
         lifter,
-        passing,
+        passing: rules.passing,
         standings,
         before: proof_only(before),
         after: proof_only(ledger),

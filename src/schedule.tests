@@ -1,4 +1,4 @@
-import ./agreement { Dated }
+import ./agreement { Dated, Terms }
 
 fn march(day: Int) -> Date { Date.of(2027, 3, day) else panic("March has that day") }
 

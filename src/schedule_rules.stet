@@ -8,13 +8,14 @@ spec data Basis { recorded: Ledger, passes: Passes, outlook: Outlook, today: Dat
 // ## Whom the cargoes go to
 
 // Whether the offer is a standard cargo for the eligible partner furthest behind.
-pub spec fn Offer.is_in_turn(self, shares: [Share], terms: Terms) -> Bool {
+pub spec fn Offer.is_in_turn(self, rules: Rules) -> Bool {
   opaque
-  @barrels == terms.cargo_size
+  @barrels == rules.terms.cargo_size
+    and @passing == rules.passing
     and @barrels <= @before.stock
-    and shares.size == @before.holdings.size
-    and is_next(@before, shares, @passing, terms.limit_ahead, @barrels, @lifter)
-    and are_standings(@before, shares, @passing, terms.limit_ahead, @barrels, @standings)
+    and rules.shares.size == @before.holdings.size
+    and is_next(@before, rules, @barrels, @lifter)
+    and are_standings(@before, rules, @barrels, @standings)
     and if @lifter is some(seat) {
       is_loaded(@before, seat, @barrels, @after)
     } else {
@@ -26,7 +27,7 @@ spec fn Offer.follows(self, agreement: Agreement, passes: Passes) -> Bool {
   agreement.shares_on(@ready_on) is some(shares)
     and agreement.terms_on(@ready_on) is some(terms)
     and passes.are_passing(@passing, @ready_on)
-    and @is_in_turn(shares, terms)
+    and @is_in_turn(Rules { shares, passing: @passing, terms })
 }
 
 // The ledger as the last of `offers` left it.
@@ -44,40 +45,38 @@ spec fn are_chained(start: Ledger, offers: [Offer]) -> Bool {
 // ## How long a turn lasts
 
 // Whether the cargo would have gone to `seat`, if only the others had been passing.
-spec fn Offer.was_passed_up_by(self, shares: [Share], terms: Terms, seat: Seat) -> Bool {
+spec fn Offer.was_passed_up_by(self, rules: Rules, seat: Seat) -> Bool {
   others = @passing.filter(other => other != seat)
-  @passing.has(seat) and is_next(@before, shares, others, terms.limit_ahead, @barrels, seat)
+  @passing.has(seat) and is_next(@before, Rules { ..rules, passing: others }, @barrels, seat)
 }
 
 // Whether the lifter is passing on `day`, or a partner that passed up the cargo no longer is.
-spec fn Offer.is_at_risk(self, shares: [Share], passes: Passes, terms: Terms, day: Date) -> Bool {
+spec fn Offer.is_at_risk(self, rules: Rules, passes: Passes, day: Date) -> Bool {
   @lifter is some(lifter)
     and @ready_on < day <= (@load_by else day)
-    and (passes.is_passing(lifter, day) or any seat in 0..shares.size {
-      @was_passed_up_by(shares, terms, seat) and not passes.is_passing(seat, day)
+    and (passes.is_passing(lifter, day) or any seat in 0..rules.shares.size {
+      @was_passed_up_by(rules, seat) and not passes.is_passing(seat, day)
     })
 }
 
 // `lost_to_a_pass_on` is the first such day, for any offer that `plan` can make.
-pub proof fn a_lost_turn_is_foretold(offer: Offer, shares: [Share], passes: Passes, terms: Terms) {
-  require offer.is_in_turn(shares, terms)
+pub proof fn a_lost_turn_is_foretold(offer: Offer, rules: Rules, passes: Passes) {
+  require offer.is_in_turn(rules)
 
-  claim if offer.lost_to_a_pass_on(passes) is some(day) {
-    offer.is_at_risk(shares, passes, terms, day)
-  }
+  claim if offer.lost_to_a_pass_on(passes) is some(day) { offer.is_at_risk(rules, passes, day) }
 
   claim every day: Date {
     if offer.lost_to_a_pass_on(passes) returns lost_on {
-      if offer.is_at_risk(shares, passes, terms, day) { lost_on is some(first) and first <= day }
+      if offer.is_at_risk(rules, passes, day) { lost_on is some(first) and first <= day }
     }
   }
 
   prove every day: Date {
-    offer.is_at_risk(shares, passes, terms, day)
+    offer.is_at_risk(rules, passes, day)
       == (offer.ready_on < day <= (offer.load_by else day)
         and offer.is_lost_on(passes, offer.standings.size, day))
   } by {
-    standings_show_the_risk(offer, shares, passes, terms, day)
+    standings_show_the_risk(offer, rules, passes, day)
   }
 }
 

@@ -7,7 +7,6 @@ import server/db { Tx }
 import server/http
 import server/verbs { Verbs }
 import ./access { StatementReader }
-import ./agreement { Terms }
 import ./books { Cargo }
 import ./forecast { Forecast }
 import ./history { History }
@@ -17,8 +16,8 @@ import ./records
 import ./reported
 import ./schedule { Offer, Schedule }
 import ./schedule_routes
-import ./turn { Breach }
-import ./units { Barrels, Price, Share, Usd }
+import ./turn { Breach, Rules }
+import ./units { Barrels, Price, Usd }
 import ./window { LostTurn }
 import ./wire
 
@@ -195,15 +194,9 @@ fn wait_for(history: History, offer: Offer, seat: Seat) -> Wait {
 }
 
 // Each reason that a statement gives is true, of any offer that `schedule.plan` can make.
-pub proof fn reasons_are_true(
-  history: History,
-  offer: Offer,
-  shares: [Share],
-  terms: Terms,
-  seat: Seat,
-) {
-  require offer.is_in_turn(shares, terms)
-    and seat < shares.size == history.partners.size
+pub proof fn reasons_are_true(history: History, offer: Offer, rules: Rules, seat: Seat) {
+  require offer.is_in_turn(rules)
+    and seat < rules.shares.size == history.partners.size
     and offer.lifter != seat
 
   spec wait = wait_for(history, offer, seat)
@@ -217,9 +210,9 @@ pub proof fn reasons_are_true(
       and offer.before.holdings[lifter].position() == wait.position
       and offer.before.holdings[lifter].produced >= holding.produced
       and (offer.before.holdings[lifter].produced > holding.produced or lifter < seat)
-    :over_limit => wait.position_if_taken > terms.limit_ahead
-    :no_share => shares[seat] == 0 and holding.untaken() < offer.barrels
-    :passed => offer.passing.has(seat) and wait.position_if_taken <= terms.limit_ahead
+    :over_limit => wait.position_if_taken > rules.terms.limit_ahead
+    :no_share => rules.shares[seat] == 0 and holding.untaken() < offer.barrels
+    :passed => offer.passing.has(seat) and wait.position_if_taken <= rules.terms.limit_ahead
   }
 }
 

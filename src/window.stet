@@ -1,12 +1,12 @@
 // Finds the day of a cargo's window on which its partner loses the turn.
 import time { Date }
-import ./agreement { Agreement, Terms }
+import ./agreement { Agreement }
 import ./forecast { Forecast }
 import ./history { History }
 import ./ledger { Ledger, Seat, is_produced }
 import ./passes { Passes }
 import ./schedule { Offer }
-import ./turn { is_next }
+import ./turn { Rules, is_next }
 import ./units { Share, Volume }
 
 // How many days after `ready_on` the forecast is searched. A pass is found however far off it is.
@@ -23,9 +23,10 @@ pub fn lost_turns(history: History, forecast: Forecast, from: Size, to: Size) ->
 
   // The windows overlap, so each day's rules are only looked up once.
   start = offers[0].ready_on
-  end = offers[to - 1].ready_on.plus_days(days_searched)
-    else panic("a schedule ends within a few years")
-  calendar = start.through(end).map(day => rules_on(history.agreement, passes, day))
+  end = days_after(offers[to - 1].ready_on, days_searched)
+  days = start.through(end)
+  passing = days.map(day => passes.on(day))
+  calendar = List.filled_by(days.size, at => rules_on(history.agreement, days[at], passing[at]))
 
   // The schedule adds its estimates after all that's recorded. A real report goes before the losses
   // and loadings of its day and later ones, which can leave other positions to judge a ship by.
@@ -48,6 +49,10 @@ pub fn lost_turns(history: History, forecast: Forecast, from: Size, to: Size) ->
   lost
 }
 
+fn days_after(first: Date, days: Int) -> Date {
+  first.plus_days(days) else panic("a schedule ends within a few years")
+}
+
 fn days_between(first: Date, last: Date) -> Int { last.day_number() - first.day_number() }
 
 // `ready` is the ledger when the cargo is ready, and `ahead` has the rules from that day on.
@@ -60,7 +65,8 @@ fn lost_turn(
 ) -> LostTurn? {
   length = offer.load_by.map(last => days_between(offer.ready_on, last)) else days_searched
   days = ahead[..=min(length, days_searched)]
-  refused_on = first_refusal(ready, try offer.lifter, daily, days).map(at => days[at].day)
+  refused_on =
+    first_refusal(ready, try offer.lifter, daily, days).map(at => days_after(offer.ready_on, at))
 
   // If both fall on one day, the pass is the cause.
   if offer.lost_to_a_pass_on(passes) is some(on) and on <= (refused_on else on) {
@@ -70,13 +76,10 @@ fn lost_turn(
   LostTurn { on: try refused_on, cause: :forecast }
 }
 
-// What a ship is judged by on one day.
-data Rules { day: Date, shares: List<Share>, passing: List<Seat>, terms: Terms }
-
-fn rules_on(agreement: Agreement, passes: Passes, day: Date) -> Rules {
+fn rules_on(agreement: Agreement, day: Date, passing: [Seat]) -> Rules {
   shares = agreement.shares_on(day) else panic("there's no offer without owners")
   terms = agreement.terms_on(day) else panic("there's no offer without terms")
-  Rules { day, shares, passing: passes.on(day), terms }
+  Rules { shares, passing, terms }
 }
 
 // Finds the first of `days` on which `lifter` would be refused a standard cargo, if no other ship
@@ -99,11 +102,9 @@ fn first_refusal(ready: Ledger, lifter: Seat, daily: Volume, days: [Rules]) -> S
   for at, rules in days {
     invariant filled(ready, daily, days, at - 1) == ledger
 
-    Rules { shares, passing, terms, .. } = rules
-    if at > 0 { ledger.produce(daily, shares) }
-    if terms.cargo_size > ledger.stock { return at }
-    next = turn.next_lifter(ledger, shares, passing, terms.limit_ahead, terms.cargo_size)
-    if next != lifter { return at }
+    if at > 0 { ledger.produce(daily, rules.shares) }
+    cargo = rules.terms.cargo_size
+    if cargo > ledger.stock or turn.next_lifter(ledger, rules, cargo) != lifter { return at }
   }
 
   none
@@ -111,10 +112,9 @@ fn first_refusal(ready: Ledger, lifter: Seat, daily: Volume, days: [Rules]) -> S
 
 // Whether the tanks hold a standard cargo, and `lifter` is the eligible partner furthest behind.
 spec fn has_turn(ledger: Ledger, rules: Rules, lifter: Seat) -> Bool {
-  Terms { limit_ahead, cargo_size, .. } = rules.terms
-  cargo_size <= ledger.stock
+  rules.terms.cargo_size <= ledger.stock
     and rules.shares.size == ledger.holdings.size
-    and is_next(ledger, rules.shares, rules.passing, limit_ahead, cargo_size, lifter)
+    and is_next(ledger, rules, rules.terms.cargo_size, lifter)
 }
 
 // The ledger on `days[at]`, if each day after the first has added `daily`.

@@ -45,9 +45,7 @@ spec fn has_filled(
 spec fn has_offered(
   was: Progress,
   now: Progress,
-  shares: [Share],
-  passing: [Seat],
-  terms: Terms,
+  rules: Rules,
   day: Date,
   outlook: Outlook,
 ) -> Bool {
@@ -63,8 +61,7 @@ spec fn has_offered(
     and every at in earlier.size..offers.size {
       offer = offers[at]
       offer.ready_on == day
-        and offer.passing == passing
-        and offer.is_in_turn(shares, terms)
+        and offer.is_in_turn(rules)
         and offer.has_true_deadline(outlook)
         and offer.before.stock <= was.ledger.stock
         and offer.before.stock.units + shipped(offers[..at]) == oil
@@ -100,19 +97,17 @@ proof fn offering_keeps_plan(
   agreement: Agreement,
   was: Progress,
   now: Progress,
-  shares: [Share],
-  passing: [Seat],
-  terms: Terms,
+  rules: Rules,
   day: Date,
 ) {
   spec number = day.day_number()
   spec earlier = was.schedule.offers
   spec offers = now.schedule.offers
 
-  require agreement.shares_on(day) is some(in_force) and in_force == shares
-  require agreement.terms_on(day) == terms and basis.passes.are_passing(passing, day)
+  require agreement.shares_on(day) is some(in_force) and in_force == rules.shares
+  require agreement.terms_on(day) == rules.terms and basis.passes.are_passing(rules.passing, day)
   require basis.today <= day and basis.is_planned(agreement, was, number)
-  require has_offered(was, now, shares, passing, terms, day, basis.outlook)
+  require has_offered(was, now, rules, day, basis.outlook)
 
   claim basis.is_planned(agreement, now, number)
 
@@ -170,28 +165,21 @@ spec fn Offer.is_lost_on(self, passes: Passes, seats: Int, day: Date) -> Bool {
       or any seat in 0..seats { @shows_aside(seat) and not passes.is_passing(seat, day) })
 }
 
-proof fn standings_show_who_passed_up(offer: Offer, shares: [Share], terms: Terms, seat: Seat) {
-  require offer.is_in_turn(shares, terms) and seat < shares.size
+proof fn standings_show_who_passed_up(offer: Offer, rules: Rules, seat: Seat) {
+  require offer.is_in_turn(rules) and seat < rules.shares.size
   claim offer.shows_aside(seat)
-    == (offer.lifter is not none and offer.was_passed_up_by(shares, terms, seat))
+    == (offer.lifter is not none and offer.was_passed_up_by(rules, seat))
 }
 
-proof fn standings_show_the_risk(
-  offer: Offer,
-  shares: [Share],
-  passes: Passes,
-  terms: Terms,
-  day: Date,
-) {
-  require offer.is_in_turn(shares, terms)
-  claim offer.is_at_risk(shares, passes, terms, day)
+proof fn standings_show_the_risk(offer: Offer, rules: Rules, passes: Passes, day: Date) {
+  require offer.is_in_turn(rules)
+  claim offer.is_at_risk(rules, passes, day)
     == (offer.ready_on < day <= (offer.load_by else day)
       and offer.is_lost_on(passes, offer.standings.size, day))
 
-  prove every seat in 0..shares.size {
-    offer.shows_aside(seat)
-      == (offer.lifter is not none and offer.was_passed_up_by(shares, terms, seat))
+  prove every seat in 0..rules.shares.size {
+    offer.shows_aside(seat) == (offer.lifter is not none and offer.was_passed_up_by(rules, seat))
   } by {
-    standings_show_who_passed_up(offer, shares, terms, seat)
+    standings_show_who_passed_up(offer, rules, seat)
   }
 }
