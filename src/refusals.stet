@@ -42,11 +42,11 @@ pub fn report_needed(day: Date) -> error.Error {
 
 pub fn in_breach(breach: Breach, entitled_id: Int?) -> error.Error {
   match breach {
-    :over_limit =>
+    :barred(:over_limit) =>
       error.conflict("That would put the partner further ahead than the limit.", code: "over_limit")
-    :no_share =>
+    :barred(:no_share) =>
       error.conflict("That partner has no share, and too little oil left.", code: "no_share")
-    :passed => error.conflict("That partner has passed that day.", code: "passed")
+    :barred(:passed) => error.conflict("That partner has passed that day.", code: "passed")
     :out_of_turn => {
       id = entitled_id else panic("the lifter was eligible, so somebody was next")
       error.conflict("It's the turn of partner {id}.", code: "out_of_turn")

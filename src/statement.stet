@@ -16,7 +16,7 @@ import ./records
 import ./reported
 import ./schedule { Offer, Schedule }
 import ./schedule_routes
-import ./turn { Breach, Rules }
+import ./turn { Bar, Breach, Rules }
 import ./units { Barrels, Price, Usd }
 import ./window { LostTurn }
 import ./wire
@@ -153,12 +153,29 @@ fn turn_at(planned: Schedule, history: History, at: Size, seat: Seat, lost: Lost
 }
 
 // Why a cargo doesn't go to the statement's partner.
-table WaitReason | words: Str {
-  further_behind | "another partner is further behind"
-  tie            | "a tie goes to whoever has produced more, and then to the first registered"
-  over_limit     | "taking it would put this partner further ahead than the limit"
-  no_share       | "this partner has no share, and too little oil left for a cargo"
-  passed         | "this partner has passed that day"
+type WaitReason = barred(Bar) | further_behind | tie
+
+// A reply gives a bar by its own name.
+WaitReason is StandIn {
+  fn stand_in(self) -> Text {
+    if self is :barred(bar) { bar.name } else { @name }
+  }
+
+  fn from_stand_in(take name: Text) -> WaitReason? {
+    match name {
+      "further_behind" => :further_behind
+      "tie" => :tie
+      else => :barred(try Bar.from_name(name))
+    }
+  }
+}
+
+table words_for(reason: WaitReason) -> Str {
+  :further_behind      => "another partner is further behind"
+  :tie                 => "a tie goes to whoever has produced more, and then to the first registered"
+  :barred(:over_limit) => "taking it would put this partner further ahead than the limit"
+  :barred(:no_share)   => "this partner has no share, and too little oil left for a cargo"
+  :barred(:passed)     => "this partner has passed that day"
 }
 
 // A cargo that's offered before the partner's own.
@@ -177,9 +194,7 @@ fn wait_for(history: History, offer: Offer, seat: Seat) -> Wait {
   own = offer.standings[seat]
   their_position = offer.lifter.map(lifter => offer.standings[lifter].position)
   reason: WaitReason = match own.bar {
-    some(:over_limit) => :over_limit
-    some(:no_share) => :no_share
-    some(:passed) => :passed
+    some(bar) => :barred(bar)
     none => if their_position == own.position { :tie } else { :further_behind }
   }
 
@@ -210,9 +225,10 @@ pub proof fn reasons_are_true(history: History, offer: Offer, rules: Rules, seat
       and offer.before.holdings[lifter].position() == wait.position
       and offer.before.holdings[lifter].produced >= holding.produced
       and (offer.before.holdings[lifter].produced > holding.produced or lifter < seat)
-    :over_limit => wait.position_if_taken > rules.terms.limit_ahead
-    :no_share => rules.shares[seat] == 0 and holding.untaken() < offer.barrels
-    :passed => offer.passing.has(seat) and wait.position_if_taken <= rules.terms.limit_ahead
+    :barred(:over_limit) => wait.position_if_taken > rules.terms.limit_ahead
+    :barred(:no_share) => rules.shares[seat] == 0 and holding.untaken() < offer.barrels
+    :barred(:passed) =>
+      offer.passing.has(seat) and wait.position_if_taken <= rules.terms.limit_ahead
   }
 }
 
@@ -230,7 +246,7 @@ fn summarize(figures: Figures, turn: Turn?, waits_for: [Wait], through: Date) ->
   }
 
   why = if waits_for.first() is some(first) {
-    "It doesn't get the cargo of {first.ready_on}, because {first.reason.words}."
+    "It doesn't get the cargo of {first.ready_on}, because {words_for(first.reason)}."
   } else if turn is not none {
     "No eligible partner is further behind."
   } else {

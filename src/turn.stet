@@ -174,7 +174,18 @@ pub fn load_next(edit ledger: Ledger, rules: Rules, cargo: Barrels) -> Seat? {
 }
 
 // How a real loading broke the agreement.
-pub type Breach = over_limit | no_share | passed | out_of_turn
+pub type Breach = barred(Bar) | out_of_turn
+
+// A reply gives a bar by its own name.
+pub Breach is StandIn {
+  fn stand_in(self) -> Text {
+    if self is :barred(bar) { bar.name } else { @name }
+  }
+
+  fn from_stand_in(take name: Text) -> Breach? {
+    if name == "out_of_turn" { :out_of_turn } else { :barred(try Bar.from_name(name)) }
+  }
+}
 
 pub data Verdict { entitled: Seat?, breach: Breach? }
 
@@ -194,9 +205,9 @@ pub spec fn is_fair(
   is_next(ledger, rules, size, verdict.entitled) and match verdict.breach {
     none => was_eligible and verdict.entitled == lifter
     some(:out_of_turn) => was_eligible and verdict.entitled != lifter
-    some(:passed) => was_able and rules.passing.has(lifter)
-    some(:over_limit) => can_repay(ledger, rules, barrels, lifter) and not was_able
-    some(:no_share) => not can_repay(ledger, rules, barrels, lifter)
+    some(:barred(:passed)) => was_able and rules.passing.has(lifter)
+    some(:barred(:over_limit)) => can_repay(ledger, rules, barrels, lifter) and not was_able
+    some(:barred(:no_share)) => not can_repay(ledger, rules, barrels, lifter)
   }
 }
 
@@ -216,9 +227,7 @@ pub fn judge(ledger: Ledger, rules: Rules, lifter: Seat, barrels: Barrels) -> Ve
   standard = min(rules.terms.cargo_size, ledger.stock)
   entitled = next_lifter(ledger, rules, standard) else next_lifter(ledger, rules, barrels)
   breach: Breach? = match standings(ledger, rules, barrels)[lifter].bar {
-    some(:over_limit) => :over_limit
-    some(:no_share) => :no_share
-    some(:passed) => :passed
+    some(bar) => :barred(bar)
     none => if entitled == lifter { none } else { :out_of_turn }
   }
 

@@ -35,13 +35,13 @@ test "a partner that has left may only take oil that it produced" {
   ledger = after_one_cargo()  // The second partner has 1200 untaken.
   expect next_lifter(ledger, rules(5000, owners: [50, 0, 50]), 1200) == 1
   expect next_lifter(ledger, rules(5000, owners: [50, 0, 50]), 1200.01) == 2
-  expect judge(ledger, rules(5000, owners: [50, 0, 50]), 1, 1200.01).breach == :no_share
+  expect judge(ledger, rules(5000, owners: [50, 0, 50]), 1, 1200.01).breach == :barred(:no_share)
 }
 
 test "a real cargo keeps its turn at another size, but not past the limit" {
   ledger = after_one_cargo()
   expect judge(ledger, rules(150), 1, 650) == Verdict { entitled: 1, breach: none }
-  expect judge(ledger, rules(150), 1, 651).breach == :over_limit
+  expect judge(ledger, rules(150), 1, 651).breach == :barred(:over_limit)
   expect judge(ledger, rules(150), 2, 10) == Verdict { entitled: 1, breach: :out_of_turn }
 }
 
@@ -61,10 +61,11 @@ test "the turn goes past those who are passing, to the next furthest behind" {
 
 test "a pass is a breach after having no share or being over the limit, and before the turn" {
   ledger = after_one_cargo()
-  expect judge(ledger, rules(0, passing: [1], owners: [50, 0, 50]), 1, 1200.01).breach == :no_share
-  expect judge(ledger, rules(150, passing: [1]), 1, 651).breach == :over_limit
+  expect judge(ledger, rules(0, passing: [1], owners: [50, 0, 50]), 1, 1200.01).breach
+    == :barred(:no_share)
+  expect judge(ledger, rules(150, passing: [1]), 1, 651).breach == :barred(:over_limit)
   expect judge(ledger, rules(1000, passing: [1]), 1, 600)
-    == Verdict { entitled: 2, breach: :passed }
+    == Verdict { entitled: 2, breach: :barred(:passed) }
   expect judge(ledger, rules(1000, passing: [2]), 2, 600)
-    == Verdict { entitled: 1, breach: :passed }
+    == Verdict { entitled: 1, breach: :barred(:passed) }
 }
