@@ -34,7 +34,7 @@ fn find_in_force<T>(changes: [Dated<T>], day: Date) -> Size? {
   latest
 }
 
-spec fn is_in_force<T>(changes: [Dated<T>], at: Int, day: Date) -> Bool {
+pub spec fn is_in_force<T>(changes: [Dated<T>], at: Int, day: Date) -> Bool {
   0 <= at < changes.size and changes[at].effective_on <= day and every other in 0..changes.size {
     date = changes[other].effective_on
     date > day
@@ -60,91 +60,6 @@ pub fn Agreement.terms_on(self, day: Date) -> Terms? {
   }
 
   @terms[try find_in_force(@terms, day)].value
-}
-
-// Finds the first day after `ready_on`, up to any `load_by`, on which a ship would be judged by
-// other shares, another limit or another cargo size.
-pub fn Agreement.first_change(self, ready_on: Date, load_by: Date?) -> Date? {
-  claim @is_first_change(ready_on, load_by, result)
-
-  shares = @shares_on(ready_on)
-  terms = @terms_on(ready_on)
-  sale = first_differing(@ownership, ready_on, load_by, new => shares != new)
-  amendment = first_differing(@terms, ready_on, load_by, new => {
-    terms?.limit_ahead != new.limit_ahead or terms?.cargo_size != new.cargo_size
-  })
-
-  if sale is some(sold) and amendment is some(amended) {
-    min(sold, amended)
-  } else {
-    sale else amendment
-  }
-}
-
-// Finds the first day after `after`, up to any `through`, on which a value that `differs` takes
-// effect. It makes one pass, since a schedule calls it for each of up to 1,000 cargoes.
-fn first_differing<T>(
-  changes: [Dated<T>],
-  after: Date,
-  through: Date?,
-  differs: fn(T) -> Bool,
-) -> Date? {
-  claim if result is some(day) {
-    is_within(day, after, through)
-      and any at, change in changes { is_in_force(changes, at, day) and differs(change.value) }
-  }
-
-  claim every at, change in changes {
-    day = change.effective_on
-    if is_within(day, after, through) and is_in_force(changes, at, day) and differs(change.value) {
-      result is some(found) and found <= day
-    }
-  }
-
-  var days = Set<Date>()
-  for done, change in changes {
-    invariant every day: Date {
-      days.has(day)
-        == (is_within(day, after, through) and any at in 0..done {
-          changes[at].effective_on == day
-            and is_in_force(changes[..done], at, day)
-            and differs(changes[at].value)
-        })
-    }
-
-    day = change.effective_on
-    if not is_within(day, after, through) { continue }
-
-    // Each entry replaces any earlier one with the same date.
-    if differs(change.value) { days.add(day) } else { _ = days.swap_remove(day) }
-  }
-
-  days.keys().min()
-}
-
-fn is_within(day: Date, after: Date, through: Date?) -> Bool { after < day <= (through else day) }
-
-// Whether the shares, the limit or the cargo size in force differ between the two days.
-spec fn Agreement.differs(self, one: Date, other: Date) -> Bool {
-  @shares_on(one) != @shares_on(other)
-    or @terms_on(one)?.limit_ahead != @terms_on(other)?.limit_ahead
-    or @terms_on(one)?.cargo_size != @terms_on(other)?.cargo_size
-}
-
-// Whether `found` is the first day of a cargo's window on which the agreement differs from that on
-// `ready_on`, or none if there's no such day.
-pub spec fn Agreement.is_first_change(self, ready_on: Date, load_by: Date?, found: Date?) -> Bool {
-  is_real = if found is some(day) {
-    ready_on < day <= (load_by else day) and @differs(ready_on, day)
-  } else {
-    true
-  }
-
-  is_real and every day: Date {
-    if ready_on < day <= (load_by else day) and @differs(ready_on, day) {
-      found is some(first) and first <= day
-    }
-  }
 }
 
 // Whether `longer` is `shorter` with one more change of ownership, the one at `at`.

@@ -71,45 +71,6 @@ pub data Offer {
   after: ProofOnly<Ledger>,   // and once it has been loaded, or left
 }
 
-// Whether another partner only has the cargo because `seat` is passing.
-fn Offer.has_stood_aside(self, seat: Seat) -> Bool {
-  claim result == @shows_aside(seat)
-
-  @lifter is some(lifter)
-    and @standings[seat].bar == :passed
-    and @standings[seat].priority() < @standings[lifter].priority()
-}
-
-// Finds the first day of the window on which the lifter is passing, or a partner that stood aside
-// no longer is.
-pub fn Offer.lost_to_a_pass_on(self, passes: Passes) -> Date? {
-  claim if result is some(day) {
-    @ready_on < day <= (@load_by else day) and @is_lost_on(passes, @standings.size, day)
-  }
-
-  claim every day: Date {
-    if @ready_on < day <= (@load_by else day) and @is_lost_on(passes, @standings.size, day) {
-      result is some(lost) and lost <= day
-    }
-  }
-
-  next_day = try @ready_on.plus_days(1)
-  var first = passes.first_passed(try @lifter, next_day)
-  for seat in 0..@standings.size {
-    invariant if first is some(day) { next_day <= day and @is_lost_on(passes, seat, day) }
-    invariant every day: Date {
-      if next_day <= day and @is_lost_on(passes, seat, day) { first is some(lost) and lost <= day }
-    }
-
-    if not @has_stood_aside(seat) { continue }
-    back = passes.first_free(seat, next_day)
-    first = min(back, first else back)
-  }
-
-  day = try first
-  if day <= (@load_by else day) { day } else { none }
-}
-
 pub type Schedule {
   pub readonly offers: List<Offer> = [],
   pub readonly through: Date,
@@ -119,31 +80,6 @@ pub type Schedule {
 }
   // No production is turned away without a warning.
   claim @shut_in == 0 or @tanks_full_on is not none
-
-// The other seats, ascending, that are eligible for the offer at `at`, and less than a barrel from
-// its lifter. The first cargo has none, since no earlier ship can move it.
-pub fn Schedule.close_to(self, at: Size) -> List<Seat> {
-  require at < @offers.size
-  claim every seat: Seat {
-    result.has(seat)
-      == (@offers[..at].any(earlier => earlier.lifter is not none)
-        and @offers[at].is_close_to(seat))
-  }
-
-  offer = @offers[at]
-  lifter = offer.lifter else return []
-  if @offers[..at].all(earlier => earlier.lifter is none) { return [] }
-
-  var seats = List<Seat>()
-  for seat, other in offer.standings {
-    invariant every each: Seat { seats.has(each) == (each < seat and offer.is_close_to(each)) }
-
-    gap = other.position - offer.standings[lifter].position
-    if seat != lifter and other.bar is none and gap.abs() < 1 { seats.push(seat) }
-  }
-
-  seats
-}
 
 // Returns the schedule from `today` to `last_day`, for a ledger that has all that's been recorded.
 pub fn plan(

@@ -10,7 +10,7 @@ import ./records
 import ./schedule
 import ./tanks
 import ./units { Barrels, Volume }
-import ./window
+import ./warnings
 import ./wire
 
 pub fn add_routes(edit router: http.Router<Text>) { router.query("GET /schedule", show_schedule) }
@@ -54,7 +54,9 @@ fn show_schedule(
   // No cargo's window spans a change in the agreement without saying so.
   claim if succeeds {
     last records.load returned history and every cargo in result.cargoes {
-      history.agreement.is_first_change(cargo.ready_on, cargo.load_by, cargo.agreement_changes_on)
+      warnings.is_first_change(
+        history.agreement, cargo.ready_on, cargo.load_by, cargo.agreement_changes_on,
+      )
     }
   }
 
@@ -62,7 +64,7 @@ fn show_schedule(
   history = records.load(edit tx)
   forecast = load_forecast(edit tx, history, query.days, query.daily_production)
   Forecast { today, outlook, planned, .. } = forecast
-  lost = window.lost_turns(history, forecast, 0, planned.offers.size)
+  lost = warnings.lost_turns(history, forecast, 0, planned.offers.size)
   var cargoes = List<PlannedCargo>()
   for at, offer in planned.offers {
     partner = history.partners[offer.lifter else continue]
@@ -72,10 +74,10 @@ fn show_schedule(
       barrels: offer.barrels,
       ready_on: offer.ready_on,
       load_by: offer.load_by,
-      agreement_changes_on: history.agreement.first_change(offer.ready_on, offer.load_by),
+      agreement_changes_on: warnings.first_change(history.agreement, offer.ready_on, offer.load_by),
       passing: history.ids_of(offer.passing),
       turn_lost_on: lost[at]?.on,
-      close_to: history.ids_of(planned.close_to(at)),
+      close_to: history.ids_of(warnings.close_to(planned, at)),
     })
   }
 

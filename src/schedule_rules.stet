@@ -42,54 +42,6 @@ spec fn are_chained(start: Ledger, offers: [Offer]) -> Bool {
   }
 }
 
-// ## How long a turn lasts
-
-// Whether the cargo would have gone to `seat`, if only the others had been passing.
-spec fn Offer.was_passed_up_by(self, rules: Rules, seat: Seat) -> Bool {
-  others = @passing.filter(other => other != seat)
-  @passing.has(seat) and is_next(@before, Rules { ..rules, passing: others }, @barrels, seat)
-}
-
-// Whether the lifter is passing on `day`, or a partner that passed up the cargo no longer is.
-spec fn Offer.is_at_risk(self, rules: Rules, passes: Passes, day: Date) -> Bool {
-  @lifter is some(lifter)
-    and @ready_on < day <= (@load_by else day)
-    and (passes.is_passing(lifter, day) or any seat in 0..rules.shares.size {
-      @was_passed_up_by(rules, seat) and not passes.is_passing(seat, day)
-    })
-}
-
-// `lost_to_a_pass_on` is the first such day, for any offer that `plan` can make.
-pub proof fn a_lost_turn_is_foretold(offer: Offer, rules: Rules, passes: Passes) {
-  require offer.is_in_turn(rules)
-
-  claim if offer.lost_to_a_pass_on(passes) is some(day) { offer.is_at_risk(rules, passes, day) }
-
-  claim every day: Date {
-    if offer.lost_to_a_pass_on(passes) returns lost_on {
-      if offer.is_at_risk(rules, passes, day) { lost_on is some(first) and first <= day }
-    }
-  }
-
-  prove every day: Date {
-    offer.is_at_risk(rules, passes, day)
-      == (offer.ready_on < day <= (offer.load_by else day)
-        and offer.is_lost_on(passes, offer.standings.size, day))
-  } by {
-    standings_show_the_risk(offer, rules, passes, day)
-  }
-}
-
-// Whether `seat` is eligible for another partner's cargo, and less than a barrel from that partner.
-spec fn Offer.is_close_to(self, seat: Seat) -> Bool {
-  @lifter is some(lifter)
-    and seat != lifter
-    and @standings.get(lifter) is some(own)
-    and @standings.get(seat) is some(other)
-    and other.bar is none
-    and -100 < other.position.units - own.position.units < 100
-}
-
 // ## How full the tanks are
 
 // The forecast begins at the last report, since the days after that have oil too.

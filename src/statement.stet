@@ -18,7 +18,7 @@ import ./schedule { Offer, Schedule }
 import ./schedule_routes
 import ./turn { Bar, Breach, Rules }
 import ./units { Barrels, Price, Usd }
-import ./window { LostTurn }
+import ./warnings { LostTurn }
 import ./wire
 
 pub fn add_routes(edit router: http.Router<Text>) {
@@ -50,7 +50,9 @@ fn show_statement(
   // The turn's window doesn't span a change in the agreement without saying so.
   claim if succeeds and result.turn is some(own) {
     last records.load returned history
-      and history.agreement.is_first_change(own.ready_on, own.load_by, own.agreement_changes_on)
+      and warnings.is_first_change(
+        history.agreement, own.ready_on, own.load_by, own.agreement_changes_on,
+      )
   }
 
   // It says how far the reports go.
@@ -72,7 +74,7 @@ fn show_statement(
   earlier = planned.offers[..own_offer else planned.offers.size]
   waits_for = earlier.map(offer => wait_for(history, offer, seat))
   lost = if own_offer is some(at) {
-    window.lost_turns(history, forecast, at, at + 1)[0]
+    warnings.lost_turns(history, forecast, at, at + 1)[0]
   } else {
     none
   }
@@ -80,7 +82,7 @@ fn show_statement(
   turn = own_offer.map(at => turn_at(planned, history, at, seat, lost))
   reported_through = reported.last_day(history.movements)
   sentences = summarize(figures, turn, waits_for, planned.through)
-    + warnings(history, reported_through, turn, lost)
+    + word_warnings(history, reported_through, turn, lost)
 
   Statement {
     on: today,
@@ -142,10 +144,10 @@ fn turn_at(planned: Schedule, history: History, at: Size, seat: Seat, lost: Lost
     place: planned.offers[..=at].count(each => each.lifter is not none),
     ready_on: offer.ready_on,
     load_by: offer.load_by,
-    agreement_changes_on: history.agreement.first_change(offer.ready_on, offer.load_by),
+    agreement_changes_on: warnings.first_change(history.agreement, offer.ready_on, offer.load_by),
     passing: history.ids_of(offer.passing),
     turn_lost_on: lost?.on,
-    close_to: history.ids_of(planned.close_to(at)),
+    close_to: history.ids_of(warnings.close_to(planned, at)),
     barrels: offer.barrels,
     position_before: offer.standings[seat].position,
     position_after: offer.standings[seat].position_after,
@@ -257,7 +259,12 @@ fn summarize(figures: Figures, turn: Turn?, waits_for: [Wait], through: Date) ->
 }
 
 // The sentences that end a summary.
-fn warnings(history: History, reported_through: Date?, turn: Turn?, lost: LostTurn?) -> List<Text> {
+fn word_warnings(
+  history: History,
+  reported_through: Date?,
+  turn: Turn?,
+  lost: LostTurn?,
+) -> List<Text> {
   var sentences = List<Text>()
   if lost is some(LostTurn { on, cause }) {
     sentences.push(match cause {

@@ -1,4 +1,4 @@
-// Why each day of `plan` keeps its claims, and why `lost_to_a_pass_on` finds the right day.
+// Why each day of `plan` keeps its claims.
 part of schedule
 
 // The forecast partway through.
@@ -145,41 +145,4 @@ proof fn later_offers_ship_later(earlier: [Offer], offers: [Offer], day: Int) {
   require earlier.size <= offers.size and offers[..earlier.size] == earlier
   require every at in earlier.size..offers.size { offers[at].ready_on.day_number() >= day }
   claim shipped_before(offers, day) == shipped_before(earlier, day)
-}
-
-// ## How long a turn lasts
-
-// What `has_stood_aside` returns.
-spec fn Offer.shows_aside(self, seat: Int) -> Bool {
-  @lifter is some(lifter)
-    and @standings.get(lifter) is some(own)
-    and @standings.get(seat) is some(other)
-    and other.bar == :passed
-    and (other.position, own.produced, other.seat) < (own.position, other.produced, own.seat)
-}
-
-// What `lost_to_a_pass_on` looks for, among the lifter and the first `seats` partners.
-spec fn Offer.is_lost_on(self, passes: Passes, seats: Int, day: Date) -> Bool {
-  @lifter is some(lifter)
-    and (passes.is_passing(lifter, day)
-      or any seat in 0..seats { @shows_aside(seat) and not passes.is_passing(seat, day) })
-}
-
-proof fn standings_show_who_passed_up(offer: Offer, rules: Rules, seat: Seat) {
-  require offer.is_in_turn(rules) and seat < rules.shares.size
-  claim offer.shows_aside(seat)
-    == (offer.lifter is not none and offer.was_passed_up_by(rules, seat))
-}
-
-proof fn standings_show_the_risk(offer: Offer, rules: Rules, passes: Passes, day: Date) {
-  require offer.is_in_turn(rules)
-  claim offer.is_at_risk(rules, passes, day)
-    == (offer.ready_on < day <= (offer.load_by else day)
-      and offer.is_lost_on(passes, offer.standings.size, day))
-
-  prove every seat in 0..rules.shares.size {
-    offer.shows_aside(seat) == (offer.lifter is not none and offer.was_passed_up_by(rules, seat))
-  } by {
-    standings_show_who_passed_up(offer, rules, seat)
-  }
 }
