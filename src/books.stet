@@ -143,8 +143,10 @@ pub fn cargoes(agreement: Agreement, movements: [Movement]) -> List<Cargo> {
       if barrels > ledger.stock { fail Problem.not_enough_oil(day) }
       shares = agreement.shares_on(day) else fail Problem.no_owners(day)
       terms = agreement.terms_on(day) else fail Problem.no_terms(day)
-      verdict = turn.judge(ledger, Rules { shares, passing, terms }, lifter, barrels)
-      cargo = Cargo { id, day, lifter, barrels, passing, verdict, parts: ledger.parts_of(barrels) }
+      rules = Rules { shares, passing, terms }
+      verdict = turn.judge(ledger, rules, lifter, barrels)
+      parts = ledger.parts_of(barrels)
+      cargo = Cargo { id, day, lifter, barrels, passing: rules.passing, verdict, parts }
       prove is_judged(agreement, movements[..at], movement, cargo)
       spec earlier = loaded
       loaded.push(cargo)

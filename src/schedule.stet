@@ -170,8 +170,7 @@ pub fn plan(
     if day < today { continue }
 
     terms = agreement.terms_on(day) else fail Problem.no_terms(day)
-    passing = passes.on(day)
-    rules = Rules { shares, passing, terms }
+    rules = Rules { shares, passing: passes.on(day), terms }
     schedule.offer_cargoes(edit ledger, rules, day, outlook)
     spec offered = Progress { schedule, ledger }
     proof offering_keeps_plan(basis, agreement, filled, offered, rules, day)

@@ -1,4 +1,6 @@
-// The route that shows the schedule, which schedule.stet works out.
+// The route that shows the schedule, which schedule.stet works out. A statement shares its forecast
+// and its windows.
+import format { Flat }
 import json { Json }
 import time { Date }
 import server/db { Tx }
@@ -7,10 +9,10 @@ import server/verbs { Verbs }
 import ./forecast { Forecast }
 import ./history { History }
 import ./records
-import ./schedule
+import ./schedule { Offer }
 import ./tanks
 import ./units { Barrels, Volume }
-import ./warnings
+import ./warnings { Warnings }
 import ./wire
 
 pub fn add_routes(edit router: http.Router<Text>) { router.query("GET /schedule", show_schedule) }
@@ -27,10 +29,13 @@ data ShownSchedule {
   shut_in: Barrels,
 }
 
-data PlannedCargo {
-  partner_id: Int,
-  name: Text,
-  barrels: Barrels,
+data PlannedCargo { partner_id: Int, name: Text, barrels: Barrels, window: Flat<Window> }
+
+ShownSchedule is Json { writes_null = true }
+
+// When a cargo can load, and its warnings. A statement's turn has these fields too. Both also have
+// `barrels`, which isn't here because they write it in different places.
+pub data Window {
   ready_on: Date,
   load_by: Date?,
   agreement_changes_on: Date?,
@@ -39,8 +44,18 @@ data PlannedCargo {
   close_to: List<Int>,
 }
 
-ShownSchedule is Json { writes_null = true }
-PlannedCargo is Json { writes_null = true }
+pub Window is Json { writes_null = true }
+
+pub fn Window.new(history: History, offer: Offer, found: Warnings) -> Window {
+  Window {
+    ready_on: offer.ready_on,
+    load_by: offer.load_by,
+    agreement_changes_on: found.agreement_changes_on,
+    passing: history.ids_of(offer.passing),
+    turn_lost_on: found.lost_turn?.on,
+    close_to: history.ids_of(found.close_to),
+  }
+}
 
 type DaysAhead = Int where 0 <= it <= schedule.max_days
 data ScheduleQuery is http.Query { days: DaysAhead = 90, daily_production: Volume? = none }
@@ -54,9 +69,8 @@ fn show_schedule(
   // No cargo's window spans a change in the agreement without saying so.
   claim if succeeds {
     last records.load returned history and every cargo in result.cargoes {
-      warnings.is_first_change(
-        history.agreement, cargo.ready_on, cargo.load_by, cargo.agreement_changes_on,
-      )
+      Window { ready_on, load_by, agreement_changes_on, .. } = cargo.window.value
+      warnings.is_first_change(history.agreement, ready_on, load_by, agreement_changes_on)
     }
   }
 
@@ -64,20 +78,16 @@ fn show_schedule(
   history = records.load(edit tx)
   forecast = load_forecast(edit tx, history, query.days, query.daily_production)
   Forecast { today, outlook, planned, .. } = forecast
-  lost = warnings.lost_turns(history, forecast, 0, planned.offers.size)
+  found = warnings.on_each_offer(history, forecast)
   var cargoes = List<PlannedCargo>()
   for at, offer in planned.offers {
     partner = history.partners[offer.lifter else continue]
+    window = Flat(Window(history, offer, found[at]))
     cargoes.push(PlannedCargo {
       partner_id: partner.id,
       name: partner.name,
       barrels: offer.barrels,
-      ready_on: offer.ready_on,
-      load_by: offer.load_by,
-      agreement_changes_on: warnings.first_change(history.agreement, offer.ready_on, offer.load_by),
-      passing: history.ids_of(offer.passing),
-      turn_lost_on: lost[at]?.on,
-      close_to: history.ids_of(warnings.close_to(planned, at)),
+      window,
     })
   }
 

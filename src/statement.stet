@@ -1,6 +1,7 @@
 // A partner's statement: where it stands, why its turn falls where it does, and what a settlement
 // would be worth.
 import error
+import format { Flat }
 import json { Json }
 import time { Date }
 import server/db { Tx }
@@ -15,10 +16,10 @@ import ./positions { Figures, Unit }
 import ./records
 import ./reported
 import ./schedule { Offer, Schedule }
-import ./schedule_routes
+import ./schedule_routes { Window }
 import ./turn { Bar, Breach, Rules }
 import ./units { Barrels, Price, Usd }
-import ./warnings { LostTurn }
+import ./warnings { LostTurn, Warnings }
 import ./wire
 
 pub fn add_routes(edit router: http.Router<Text>) {
@@ -49,10 +50,9 @@ fn show_statement(
 ) -> Statement {
   // The turn's window doesn't span a change in the agreement without saying so.
   claim if succeeds and result.turn is some(own) {
+    Window { ready_on, load_by, agreement_changes_on, .. } = own.window.value
     last records.load returned history
-      and warnings.is_first_change(
-        history.agreement, own.ready_on, own.load_by, own.agreement_changes_on,
-      )
+      and warnings.is_first_change(history.agreement, ready_on, load_by, agreement_changes_on)
   }
 
   // It says how far the reports go.
@@ -73,16 +73,11 @@ fn show_statement(
   own_offer = planned.offers.find_where(offer => offer.lifter == seat)
   earlier = planned.offers[..own_offer else planned.offers.size]
   waits_for = earlier.map(offer => wait_for(history, offer, seat))
-  lost = if own_offer is some(at) {
-    warnings.lost_turns(history, forecast, at, at + 1)[0]
-  } else {
-    none
-  }
-
-  turn = own_offer.map(at => turn_at(planned, history, at, seat, lost))
+  found = own_offer.map(at => warnings.on_offer(history, forecast, at)) else Warnings {}
+  turn = own_offer.map(at => turn_at(history, planned, at, seat, found))
   reported_through = reported.last_day(history.movements)
   sentences = summarize(figures, turn, waits_for, planned.through)
-    + word_warnings(history, reported_through, turn, lost)
+    + word_warnings(history, reported_through, found)
 
   Statement {
     on: today,
@@ -125,29 +120,17 @@ fn settle(position: Barrels, price: Price) -> Settlement {
 
 data Turn {
   place: Int,  // It's 1 for the next cargo.
-  ready_on: Date,
-  load_by: Date?,
-  agreement_changes_on: Date?,
-  passing: List<Int>,
-  turn_lost_on: Date?,
-  close_to: List<Int>,
+  window: Flat<Window>,
   barrels: Barrels,
   position_before: Barrels,
   position_after: Barrels,
 }
 
-Turn is Json { writes_null = true }
-
-fn turn_at(planned: Schedule, history: History, at: Size, seat: Seat, lost: LostTurn?) -> Turn {
+fn turn_at(history: History, planned: Schedule, at: Size, seat: Seat, found: Warnings) -> Turn {
   offer = planned.offers[at]
   Turn {
     place: planned.offers[..=at].count(each => each.lifter is not none),
-    ready_on: offer.ready_on,
-    load_by: offer.load_by,
-    agreement_changes_on: warnings.first_change(history.agreement, offer.ready_on, offer.load_by),
-    passing: history.ids_of(offer.passing),
-    turn_lost_on: lost?.on,
-    close_to: history.ids_of(warnings.close_to(planned, at)),
+    window: Flat(Window(history, offer, found)),
     barrels: offer.barrels,
     position_before: offer.standings[seat].position,
     position_after: offer.standings[seat].position_after,
@@ -243,7 +226,8 @@ fn summarize(figures: Figures, turn: Turn?, waits_for: [Wait], through: Date) ->
   }
 
   when = match turn {
-    some(own) => "Its turn is cargo {own.place} in the schedule, ready on {own.ready_on}."
+    some(own) =>
+      "Its turn is cargo {own.place} in the schedule, ready on {own.window.value.ready_on}."
     none => "It has no turn in the forecast, which runs to {through}."
   }
 
@@ -259,21 +243,16 @@ fn summarize(figures: Figures, turn: Turn?, waits_for: [Wait], through: Date) ->
 }
 
 // The sentences that end a summary.
-fn word_warnings(
-  history: History,
-  reported_through: Date?,
-  turn: Turn?,
-  lost: LostTurn?,
-) -> List<Text> {
+fn word_warnings(history: History, reported_through: Date?, found: Warnings) -> List<Text> {
   var sentences = List<Text>()
-  if lost is some(LostTurn { on, cause }) {
+  if found.lost_turn is some(LostTurn { on, cause }) {
     sentences.push(match cause {
       :pass => "Because of a pass, this turn may be lost on {on}."
       :forecast => "On the forecast, this turn is lost on {on}."
     })
   }
 
-  if turn is some(own) and not own.close_to.is_empty() {
+  if not found.close_to.is_empty() {
     sentences.push("Another partner is within a barrel, so an earlier ship may change this turn.")
   }
 
@@ -283,7 +262,7 @@ fn word_warnings(
     sentences.push("Production is only reported through {day}, so this position may change.")
   }
 
-  if turn?.agreement_changes_on is some(day) {
+  if found.agreement_changes_on is some(day) {
     sentences.push(
       "The agreement changes on {day}, so a ship that loads from then on is judged afresh."
     )

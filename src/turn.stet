@@ -3,9 +3,9 @@ import ./agreement { Terms }
 import ./ledger { Ledger, Seat, is_loaded }
 import ./units { Barrels, Share }
 
-// What a cargo is judged by on one day. It borrows its lists, since one is made for every loading
-// in the history.
-pub data Rules { shares: [Share], passing: [Seat], terms: Terms }
+// What a cargo is judged by on one day. It borrows the agreement's shares, since one is made for
+// every loading in the history.
+pub data Rules { shares: [Share], passing: List<Seat>, terms: Terms }
 
 // Why a partner may not take a cargo.
 pub type Bar =

@@ -12,6 +12,62 @@ import ./schedule { Offer, Schedule }
 import ./turn { Rules, is_next }
 import ./units { Share, Volume }
 
+pub data Warnings {
+  lost_turn: LostTurn? = none,
+  close_to: List<Seat> = [],
+  agreement_changes_on: Date? = none,
+}
+
+// Returns the warnings on the forecast's offer at `at`.
+pub fn on_offer(history: History, forecast: Forecast, at: Size) -> Warnings {
+  var rehearsal = Rehearsal(history, forecast, forecast.planned.offers[at].ready_on)
+  gather(history.agreement, forecast, edit rehearsal, at)
+}
+
+// Returns the warnings on each of the forecast's offers. One that has no taker has none.
+pub fn on_each_offer(history: History, forecast: Forecast) -> List<Warnings> {
+  // No cargo's window spans a change in the agreement without saying so.
+  claim if succeeds {
+    result.size == forecast.planned.offers.size and every at, offer in forecast.planned.offers {
+      offer.lifter is none
+        or is_first_change(
+          history.agreement,
+          offer.ready_on,
+          offer.load_by,
+          result[at].agreement_changes_on,
+        )
+    }
+  }
+
+  last = forecast.planned.offers.last() else return []
+  var rehearsal = Rehearsal(history, forecast, last.ready_on), gathered = List<Warnings>()
+  for at, offer in forecast.planned.offers {
+    gathered.push(
+      if offer.lifter is none {
+        Warnings {}
+      } else {
+        gather(history.agreement, forecast, edit rehearsal, at)
+      }
+    )
+  }
+
+  gathered
+}
+
+fn gather(
+  agreement: Agreement,
+  forecast: Forecast,
+  edit rehearsal: Rehearsal,
+  at: Size,
+) -> Warnings {
+  offer = forecast.planned.offers[at]
+  Warnings {
+    lost_turn: rehearsal.lost_turn(forecast, at),
+    close_to: close_to(forecast.planned, at),
+    agreement_changes_on: first_change(agreement, offer.ready_on, offer.load_by),
+  }
+}
+
 // ## A turn that is lost
 
 // How many days after `ready_on` the forecast is searched. A pass is found however far off it is.
@@ -20,38 +76,70 @@ const days_searched = 60
 pub type Cause = pass | forecast
 pub data LostTurn { on: Date, cause: Cause }
 
-// Returns when the turn is lost, if it is, for each of `planned.offers[from..to]`.
-pub fn lost_turns(history: History, forecast: Forecast, from: Size, to: Size) -> List<LostTurn?> {
-  Forecast { passes, outlook, planned, .. } = forecast
-  if from == to { return [] }
-  offers = planned.offers[..to]
+// Goes through a forecast's offers in order, with the books as they'll be if it comes true.
+type Rehearsal {
+  start: Date,            // when the first offer is ready
+  calendar: List<Rules>,  // from `start` on. Windows overlap, so each day is only looked up once.
+  ledger: Ledger,
+  reached: Date,  // the last day whose oil is in the ledger
+  offers_done: Size = 0,
+}
 
-  // The windows overlap, so each day's rules are only looked up once.
-  start = offers[0].ready_on
-  end = days_after(offers[to - 1].ready_on, days_searched)
-  days = start.through(end)
-  passing = days.map(day => passes.on(day))
-  calendar = List.filled_by(days.size, at => rules_on(history.agreement, days[at], passing[at]))
+// Its calendar covers the windows of the offers that are ready by `last_ready_on`.
+fn Rehearsal.new(history: History, forecast: Forecast, last_ready_on: Date) -> Rehearsal {
+  start = forecast.planned.offers[0].ready_on
+  days = start.through(days_after(last_ready_on, days_searched))
+  calendar = days.map(day => rules_on(history.agreement, forecast.passes, day))
 
   // The schedule adds its estimates after all that's recorded. A real report goes before the losses
   // and loadings of its day and later ones, which can leave other positions to judge a ship by.
-  var ledger = history.plus(planned.estimates).ledger_on(start), reached = start
-  var lost = List<LostTurn?>()
-  for at, offer in offers {
-    for estimate in planned.estimates.filter(each => reached < each.day <= offer.ready_on) {
-      ledger.produce(estimate.barrels, calendar[days_between(start, estimate.day)].shares)
-    }
+  ledger = history.plus(forecast.planned.estimates).ledger_on(start)
+  Rehearsal { start, calendar, ledger, reached: start }
+}
 
-    reached = offer.ready_on
-    if at >= from {
-      ahead = calendar[days_between(start, offer.ready_on)..]
-      lost.push(lost_turn(offer, ledger, passes, outlook.daily_production, ahead))
-    }
+fn rules_on(agreement: Agreement, passes: Passes, day: Date) -> Rules {
+  shares = agreement.shares_on(day) else panic("there's no offer without owners")
+  terms = agreement.terms_on(day) else panic("there's no offer without terms")
+  Rules { shares, passing: passes.on(day), terms }
+}
 
-    if offer.lifter is some(lifter) { ledger.load(lifter, offer.barrels) }
+// Brings the ledger to the moment when the offer at `at` is ready.
+fn Rehearsal.advance_to(edit self, planned: Schedule, at: Size) {
+  require at >= @offers_done
+
+  for earlier in planned.offers[@offers_done..at] {
+    @produce_through(planned, earlier.ready_on)
+    if earlier.lifter is some(lifter) { @ledger.load(lifter, earlier.barrels) }
   }
 
-  lost
+  @produce_through(planned, planned.offers[at].ready_on)
+  @offers_done = at
+}
+
+fn Rehearsal.produce_through(edit self, planned: Schedule, day: Date) {
+  for estimate in planned.estimates.filter(each => @reached < each.day <= day) {
+    @ledger.produce(estimate.barrels, @calendar[days_between(@start, estimate.day)].shares)
+  }
+
+  @reached = day
+}
+
+// Finds the day of the offer's window on which its partner loses the turn.
+fn Rehearsal.lost_turn(edit self, forecast: Forecast, at: Size) -> LostTurn? {
+  @advance_to(forecast.planned, at)
+  offer = forecast.planned.offers[at]
+  first = days_between(@start, offer.ready_on)
+  length = offer.load_by.map(last => days_between(offer.ready_on, last)) else days_searched
+  days = @calendar[first..=first + min(length, days_searched)]
+  refused = first_refusal(@ledger, try offer.lifter, forecast.outlook.daily_production, days)
+  refused_on = refused.map(waited => days_after(offer.ready_on, waited))
+
+  // If both fall on one day, the pass is the cause.
+  if lost_to_a_pass_on(offer, forecast.passes) is some(on) and on <= (refused_on else on) {
+    return LostTurn { on, cause: :pass }
+  }
+
+  LostTurn { on: try refused_on, cause: :forecast }
 }
 
 fn days_after(first: Date, days: Int) -> Date {
@@ -59,33 +147,6 @@ fn days_after(first: Date, days: Int) -> Date {
 }
 
 fn days_between(first: Date, last: Date) -> Int { last.day_number() - first.day_number() }
-
-// `ready` is the ledger when the cargo is ready, and `ahead` has the rules from that day on.
-fn lost_turn(
-  offer: Offer,
-  ready: Ledger,
-  passes: Passes,
-  daily: Volume,
-  ahead: [Rules],
-) -> LostTurn? {
-  length = offer.load_by.map(last => days_between(offer.ready_on, last)) else days_searched
-  days = ahead[..=min(length, days_searched)]
-  refused_on =
-    first_refusal(ready, try offer.lifter, daily, days).map(at => days_after(offer.ready_on, at))
-
-  // If both fall on one day, the pass is the cause.
-  if lost_to_a_pass_on(offer, passes) is some(on) and on <= (refused_on else on) {
-    return LostTurn { on, cause: :pass }
-  }
-
-  LostTurn { on: try refused_on, cause: :forecast }
-}
-
-fn rules_on(agreement: Agreement, day: Date, passing: [Seat]) -> Rules {
-  shares = agreement.shares_on(day) else panic("there's no offer without owners")
-  terms = agreement.terms_on(day) else panic("there's no offer without terms")
-  Rules { shares, passing, terms }
-}
 
 // Finds the first of `days` on which `lifter` would be refused a standard cargo, if no other ship
 // loads. `ready` already has the first day's oil.
@@ -162,7 +223,7 @@ fn has_stood_aside(offer: Offer, seat: Seat) -> Bool {
 
 // The other seats, ascending, that are eligible for the offer at `at`, and less than a barrel from
 // its lifter. The first cargo has none, since no earlier ship can move it.
-pub fn close_to(planned: Schedule, at: Size) -> List<Seat> {
+fn close_to(planned: Schedule, at: Size) -> List<Seat> {
   require at < planned.offers.size
   claim every seat: Seat {
     result.has(seat)
@@ -191,7 +252,7 @@ pub fn close_to(planned: Schedule, at: Size) -> List<Seat> {
 
 // Finds the first day after `ready_on`, up to any `load_by`, on which a ship would be judged by
 // other shares, another limit or another cargo size.
-pub fn first_change(agreement: Agreement, ready_on: Date, load_by: Date?) -> Date? {
+fn first_change(agreement: Agreement, ready_on: Date, load_by: Date?) -> Date? {
   claim is_first_change(agreement, ready_on, load_by, result)
 
   shares = agreement.shares_on(ready_on)
