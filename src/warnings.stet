@@ -117,7 +117,9 @@ fn Rehearsal.advance_to(edit self, planned: Schedule, at: Size) {
 }
 
 fn Rehearsal.produce_through(edit self, planned: Schedule, day: Date) {
-  for estimate in planned.estimates.filter(each => @reached < each.day <= day) {
+  first = planned.estimates.partition_point(estimate => estimate.day <= @reached)
+  for estimate in planned.estimates[first..] {
+    if estimate.day > day { break }
     @ledger.produce(estimate.barrels, @calendar[days_between(@start, estimate.day)].shares)
   }
 
