@@ -54,7 +54,8 @@ pub fn on_each_offer(history: History, forecast: Forecast) -> List<Warnings> {
   gathered
 }
 
-fn gather(
+// Without `inline`, the build merges the three searches into this function, and they run slower.
+inline fn gather(
   agreement: Agreement,
   forecast: Forecast,
   edit rehearsal: Rehearsal,
